@@ -1,0 +1,36 @@
+# Notes
+
+## Open questions
+- **Is an é that's stored as one character the same as an e followed by an accent?** The spec says "exactly", so here it isn't. The comparison says that the two only look alike, and both people retype. Treating them as equal would mean rewriting what was typed, which changes some Japanese names.
+- **May the painter read the first entry before the second has come?** The spec only hides it from the other relative. Here she can't either, so that she can't pass it on by accident.
+- **Can a lock be undone?** Here it can't. If a mistake turns up before firing, the painter cancels the plate and starts another.
+
+## Rules that always hold
+1. Nobody sees what a relative typed for a line until the other relative has sent theirs. That goes for retyping too.
+2. Each plate is spelled by two different people, and nobody can answer in another's name.
+3. A line is agreed only when both typed exactly the same, apart from spaces around it.
+4. A line that's disputed or reopened has to be typed again by both. Neither's earlier answer counts.
+5. The painter can lock an inscription only if every line is agreed, and it hasn't changed since she opened it. That holds even if it was changed and then changed back.
+6. A locked inscription never changes.
+7. Only a painter starts, locks, fires or cancels a plate, or chooses who spells it. She can't type or correct a line.
+8. Someone who takes over from a relative is shown nothing that was typed before, and agrees to nothing that they haven't typed.
+9. A plate's history is only ever added to.
+
+## Who may see and do what
+- **A visitor** can sign in, or ask for a link to choose a password. Nobody joins without being asked.
+- **A relative** sees only the plates that they're asked to spell: the painter's message, the firing day, the other relative's name, their own answers, and the lines that both have sent. They can send answers, take back those that are still sealed, and reopen an agreed line until it's locked. They don't see the order's name, the history or anyone's email address.
+- **A painter** sees every plate in the studio, with its history, and who has answered. She can reopen an agreed line, and remind or replace a relative.
+- **An admin** is a painter who also gives out roles.
+
+## Other rules
+- A birth plate has given names, a family name, a date and a place. A wedding plate has two partners' names, a date and a place. Only the place may be left empty, and it's left off the plate if both do that.
+- A line has up to 60 characters, with at least one letter or digit. Characters that can't be seen are refused, apart from the joiners that some scripts need.
+- A date is entered as a day, a month and a four-digit year, so 3 and 03 are the same day. It has to exist, and a birth can't be in the future. The painter chooses how it's written out, until she locks it.
+- A relative sends all the lines that wait for them at once. If the plate has changed since their screen showed it, they're asked to look again.
+- Reopening a line takes a reason, which both relatives and the painter see.
+- A painter can't be asked to spell. A relative who later becomes a painter is still just a relative on the plates that they were asked for.
+- Replacing a relative discards their sealed answers. If anything has been compared, every line starts over.
+- The firing day is optional, and only a reminder: nothing closes when it passes. It can't be set to a day that's over in the Netherlands.
+- A locked plate can be marked as fired. Any plate that isn't fired can be canceled. Neither can be undone, and no plate is deleted.
+- Relatives get an email when they're asked, reminded or have to retype, and when the inscription is locked. The painter who started a plate gets one when it's agreed. No email has a line of the inscription in it.
+- An invitation can't be deleted while that person is asked to spell a plate that's still open.
