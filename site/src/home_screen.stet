@@ -1,0 +1,22 @@
+// The first screen, which is the studio for a painter.
+import ../../src/account
+import ../../src/orders
+import ./layout { Shell }
+
+view Home() at "/" in Shell {
+  live is_painter = await Server.account.is_painter()
+
+  <title>"Plates"</title>
+  <main class="flow">
+    <h1>"Plates"</h1>
+    if @is_painter { <Studio/> }
+  </main>
+}
+
+view Studio() {
+  live plates = Server.orders.list()
+
+  <ul class="list">
+    for plate in @plates else [] { <li>{plate.name}</li> }
+  </ul>
+}
