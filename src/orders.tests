@@ -1,11 +1,78 @@
-import server/scenarios { anonymous }
+import test_tabs { css }
+import server/scenarios { anonymous, wait }
 import ./account { joined, signed_in }
+import ./cast { asked, contact, new_plate }
 import ./main { play }
+import ./people { invited }
 
 test "a new studio has no plates, and only a painter may list them" with scenarios {
   play(() => {
     expect signed_in("admin").send(Server.orders.list()).is_empty()
     expect joined("ann").send(Server.orders.list()) fails e and e.kind is :forbidden
     expect anonymous().send(Server.orders.list()) fails e and e.kind is :signed_out
+  })
+}
+
+test "someone who is asked again keeps their account and their name" with scenarios {
+  play(() => {
+    cast = asked()
+    again = NewPlate { ..new_plate(), first: Contact { name: "Anne", email: " ANN@example.com " } }
+    _ = cast.painter.send(Server.orders.start(again))
+    expect cast.painter.send(Server.orders.list()).size == 2
+    expect cast.painter.send(Server.people.list()).size == 3
+    expect cast.ann.send(Server.account.my_name()) == "ann"
+    expect cast.ann.send(Server.orders.start(again)) fails e and e.kind is :forbidden
+  })
+}
+
+test "a plate needs two different relatives, and a refusal invites nobody" with scenarios {
+  play(() => {
+    (painter, (_, gone_id)) = (signed_in("admin"), invited("gone"))
+    painter.send(Server.people.set_disabled(gone_id, true))
+    for (second, refusal) in [
+      ("ANN", "Ask two different people."),
+      ("admin", "That's a painter. Ask someone who knows the family."),
+      ("gone", "That account is disabled. You can enable it under People."),
+      ("no one", "That isn't an email address."),
+    ] {
+      expect painter.send(Server.orders.start(new_plate("ann", second))) fails e
+        and e.message == refusal
+    }
+
+    expect painter.send(Server.orders.list()).is_empty()
+    expect painter.send(Server.people.list()).size == 2
+  })
+}
+
+test "a firing day can be today, until midnight in the Netherlands" with scenarios {
+  play(() => {
+    painter = signed_in("admin")
+    var today = new_plate()
+    today.order.firing_day = time.Date.of(2027, 3, 1)
+    wait(13h)
+    _ = painter.send(Server.orders.start(today))
+    wait(1h)
+    expect painter.send(Server.orders.start(today)) fails e
+      and e.message == "That day has already passed."
+  })
+}
+
+test "the painter starts a plate, and a mistake keeps what she typed" with scenarios, test_tabs {
+  play(() => {
+    tab = signed_in("admin").open_tab("/")
+    tab.click("New plate")
+    tab.click("Wedding plate")
+    tab.type("Order name", "Jansen wedding")
+    tab.type("Message to the relatives", "For the wedding in June")
+    tab.type("First relative's name", "Ann")
+    tab.type("First relative's email", "ann@example.com")
+    tab.type("Second relative's name", "Bo")
+    tab.type("Second relative's email", "ann@example.com")
+    tab.click("Ask them both")
+    expect tab.texts(css("fieldset .field-error")) == ["Ask two different people."]
+    tab.type("Second relative's email", "bo@example.com")
+    tab.click("Ask them both")
+    tab.visit("/")
+    expect tab.has_text(css("main"), "Jansen wedding")
   })
 }

@@ -13,4 +13,9 @@ pub type Message = Text
 // Relatives see the message but not the name, which is likely to have a spelling in it.
 pub data Order { name: OrderName, message: Message, firing_day: time.Date? = none }
 
-pub data Plate { occasion: Occasion, order: Order, painter_id: Text }
+// The account ids of the two relatives who spell a plate.
+pub data Spellers { first: Text, second: Text } where first != second
+
+pub fn Spellers.has(self, id: Str) -> Bool { id == @first or id == @second }
+
+pub data Plate { occasion: Occasion, order: Order, painter_id: Text, spellers: Spellers }

@@ -3,7 +3,8 @@
 
 fn sample_plate() -> Plate {
   order = plate.Order { name: "De Vries", message: "For the new baby" }
-  Plate { occasion: :birth, order, painter_id: "marit" }
+  spellers = plate.Spellers { first: "ann", second: "bo" }
+  Plate { occasion: :birth, order, painter_id: "marit", spellers }
 }
 
 // Returns the rule that `user_id` would break by this edit. Marit is the only painter.

@@ -8,7 +8,10 @@ view Home() at "/" in Shell {
 
   <title>"Plates"</title>
   <main class="flow">
-    <h1>"Plates"</h1>
+    <header>
+      <h1>"Plates"</h1>
+      if @is_painter { <a class="button primary" href="/new">"New plate"</a> }
+    </header>
     if @is_painter { <Studio/> }
   </main>
 }

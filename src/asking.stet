@@ -1,0 +1,39 @@
+// Asking relatives to spell a plate.
+import calls
+import server/backend { Staff, Tx }
+import server/members
+import server/password_reset
+import ./roles { Role }
+import ./state { database, State, UserName }
+
+// Someone whom the painter wants to ask.
+pub data Contact { name: UserName, email: Text }
+
+// Returns their account's id, and invites them if they have no password yet. A refusal is shown at
+// the form's `field`.
+pub fn ask(edit db: State, edit tx: Tx, painter: Staff, contact: Contact, field: Str) -> Text {
+  email = contact.email.trim()
+  if tx.members.by_name(email) is some(member) {
+    check_can_spell(member, field)
+    if not member.invited { return member.id }
+  }
+
+  invitee = password_reset.invite(edit tx, email, members.as_staff(painter), database) catch error {
+    if error.server_kind() is not :bad_name { fail error }
+    fail calls.invalid("That isn't an email address.", field: field)
+  }
+
+  db.names.put(invitee.id, contact.name)
+  invitee.id
+}
+
+fn check_can_spell(member: members.Member, field: Str) {
+  if member.disabled {
+    fail calls.invalid("That account is disabled. You can enable it under People.", field: field)
+  }
+
+  // A painter can read every plate's history, so her answers wouldn't be independent.
+  if member.role >= Role.painter.rank() {
+    fail calls.invalid("That's a painter. Ask someone who knows the family.", field: field)
+  }
+}

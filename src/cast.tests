@@ -1,0 +1,30 @@
+// The people and the plate that most scenes begin with.
+import server/scenarios { TestClient, anonymous, checkpoint }
+import ../share/occasions { Occasion }
+import ./account { mailed_code, signed_in }
+import ./asking { Contact }
+import ./orders { NewPlate }
+import ./plate { Order }
+import ./reset
+
+// The painter has asked Ann and Bo to spell the plate that has this id.
+pub data Cast { painter: TestClient, ann: TestClient, bo: TestClient, id: Text }
+
+pub fn contact(name: Str) -> Contact { Contact { name, email: "{name}@example.com" } }
+
+pub fn new_plate(first: Str = "ann", second: Str = "bo", occasion: Occasion = :birth) -> NewPlate {
+  order = Order { name: "De Vries baby", message: "For Marijke's first grandchild" }
+  NewPlate { occasion, order, first: contact(first), second: contact(second) }
+}
+
+pub fn asked(occasion: Occasion = :birth) -> Cast {
+  (painter, since) = (signed_in("admin"), checkpoint())
+  id = painter.send(Server.orders.start(new_plate(occasion: occasion)))
+  Cast { painter, ann: accepted("ann", since), bo: accepted("bo", since), id }
+}
+
+// Follows the link in someone's invitation, and signs them in.
+pub fn accepted(name: Str, since: scenarios.Checkpoint) -> TestClient {
+  anonymous().send(Server.reset.set_password(mailed_code(name, since), "a-password"))
+  signed_in(name)
+}
