@@ -1,0 +1,53 @@
+// What a relative may type for a line. Nothing here changes a letter, since that's for them to do.
+import time
+import unicode
+import ../share/dates
+import ../share/form { Field }
+import ../share/occasions { Occasion }
+
+const max_characters = 60
+
+// Returns why this can't go on the plate, in words for the person who typed it.
+pub fn problem(occasion: Occasion, field: Field, typed: Str, now: Moment) -> Text? {
+  text = unicode.trim(typed)
+  match field {
+    :date => date_problem(occasion, text, now)
+    :place if text.is_empty() => none
+    else => words_problem(text)
+  }
+}
+
+fn words_problem(text: Str) -> Text? {
+  if text.char_count() > max_characters { return "Only {max_characters} characters fit on a line." }
+
+  var has_letter = false
+  for character in text.chars {
+    if is_invisible(character) {
+      return "This has an invisible character in it. Please type it, rather than pasting it."
+    }
+
+    if unicode.is_letter(character) or unicode.is_digit(character) { has_letter = true }
+  }
+
+  if has_letter { none } else { "Type the name as it should be painted." }
+}
+
+fn is_invisible(character: Char) -> Bool {
+  // These two joiners decide how Persian and Indic letters are drawn.
+  if character is '\u{200c}' | '\u{200d}' { return false }
+  unicode.category(character) is :control | :format | :line_separator | :paragraph_separator
+}
+
+fn date_problem(occasion: Occasion, text: Str, now: Moment) -> Text? {
+  (day, month, _) =
+    dates.parts(text) else return "Enter the day, the month and a four-digit year as numbers."
+  if month > 12 and 1 <= day <= 12 {
+    return "There's no month {month}. Did you swap the day and the month?"
+  }
+
+  date = dates.parse(text) else return "There's no such day in the calendar."
+
+  // The family may live anywhere, and no clock is more than 14 hours ahead of UTC.
+  if occasion == :birth and date > time.date(now + 14h) { return "That day hasn't come yet." }
+  none
+}

@@ -1,0 +1,37 @@
+// It's already 2 March in Auckland.
+fn problem_with(field: Field, typed: Str, occasion: Occasion = :birth) -> Text? {
+  problem(occasion, field, typed, time.parse("2027-03-01T12:00:00Z") else never)
+}
+
+test "a name in any script is accepted, with or without spaces around it" {
+  name = each("Zoë", " 't Hart\u{a0}", "Nguyễn", "美咲", "علی\u{200c}رضا", "Willem III")
+  expect problem_with(:first_name, name) is none
+}
+
+test "only the place may be left empty" {
+  expect problem_with(:place, each("", "  ")) is none
+  expect problem_with(each(:first_name, :second_name), each("", " ", "-", "\u{200d}"))
+    == "Type the name as it should be painted."
+  expect problem_with(:date, "") is not none
+}
+
+test "a line has up to 60 characters, and none that can't be seen" {
+  expect problem_with(:place, " " + "é".repeat(60)) is none
+  expect problem_with(:place, "é".repeat(61)) == "Only 60 characters fit on a line."
+  expect problem_with(:place, each("Del\nft", "Del\u{200b}ft", "\u{202e}Delft")) is some(why)
+    and why.contains("invisible")
+}
+
+test "a date has to exist" {
+  expect problem_with(:date, "29-02-2024") is none
+  expect problem_with(:date, each("29-02-2025", "00-01-2025", "13-13-2025"))
+    == "There's no such day in the calendar."
+  expect problem_with(:date, "04-13-2026")
+    == "There's no month 13. Did you swap the day and the month?"
+}
+
+test "a wedding may be in the future, but not a birth" {
+  expect problem_with(:date, "02-03-2027") is none
+  expect problem_with(:date, "03-03-2027") == "That day hasn't come yet."
+  expect problem_with(:date, each("03-03-2027", "31-12-9999", "01-05-1977"), :wedding) is none
+}
