@@ -1,4 +1,5 @@
 // The short form that both relatives fill in. Each of its fields is one line on the plate.
+import json { Json }
 import ./occasions { Occasion }
 
 pub type Field = first_name | second_name | date | place
@@ -16,6 +17,8 @@ pub table label(occasion: Occasion, field: Field) -> Str {
 
 // One value for each field, so that none can be missing or come twice.
 pub data PerField<T> { first_name: T, second_name: T, date: T, place: T }
+
+pub PerField<T: Json> is Json
 
 pub fn per_field<T: Owned>(make: fn(Field) -> T) -> PerField<T> {
   PerField {

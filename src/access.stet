@@ -1,5 +1,6 @@
 // Who may see and do what. Queries and mutations get their rows from these functions, and don't
 // test the user themselves.
+import calls
 import server/backend { Staff }
 import ./plate { Plate }
 import ./state { State }
@@ -7,4 +8,19 @@ import ./state { State }
 // Every plate in the studio, with its id.
 pub fn studio_plates(db: State, _painter: Staff) -> List<(Text, Plate)> {
   db.plates.all().to_list()
+}
+
+// The plates that someone is asked to spell, with their ids, newest first.
+pub fn plates_to_spell(db: State, user_id: Str) -> List<(Text, Plate)> {
+  db.plates.all_with_key(it => it.speller, user_id).reversed().to_list()
+}
+
+// A stranger gets the same answer whether or not the plate exists.
+pub fn plate_to_spell(db: State, user_id: Str, id: Str) -> Plate {
+  claim succeeds
+    == (db.plates.row(id) is some(saved)
+      and (user_id == saved.spellers.first or user_id == saved.spellers.second))
+
+  if db.plates.get(id) is some(plate) and plate.spellers.has(user_id) { return plate }
+  fail calls.not_found("You aren't asked to spell this plate. Was the link meant for someone else?")
 }

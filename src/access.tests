@@ -2,8 +2,11 @@ import server/access_test { Customer }
 import server/scenarios { anonymous }
 import server/two_worlds
 import ./account { joined, signed_in }
+import ./cast { asked, entry, new_plate, retyped }
 import ./main { play }
 import ./people { invited }
+import ./orders
+import ./spelling
 
 // This fails if a user can see or change what's another's, or use what's only for staff. It finds
 // each export by itself.
@@ -15,10 +18,30 @@ test "each route keeps users apart" with scenarios {
   ])
 }
 
-// The test above lets a `:shared` route send anything. This one plays a scene twice, changing only
-// a secret, and fails if any route then sends an outsider something different. Copy it for each
-// thing that your app hides, such as a private title or a bid.
-test "only staff can tell what a member's email address is" with scenarios {
+// The next tests play a scene twice, changing only a secret, and fail if any route then sends an
+// outsider something different. Bo's own answer is left out, since that's what opens Ann's.
+test "neither the other relative nor the painter can tell what a sealed answer is" with scenarios {
+  set_time_limit(5m)
+  is_retyping = each(false, true)
+  two_worlds.run(play, except: ["POST /_calls/spelling/send"], worlds => {
+    cast = asked()
+    if is_retyping { cast.both_send(entry("Zoë"), entry("Zoe")) }
+    (one, another) = if is_retyping {
+      (retyped("Zoë"), retyped("Zoey"))
+    } else {
+      (entry("Zoë"), entry("Zoey", date: "02-01-2027"))
+    }
+
+    _ = worlds.secretly_either(
+      owner: cast.ann,
+      outsiders: [copy cast.bo, copy cast.painter, anonymous()],
+      () => cast.ann.post_call(cast.sending(cast.ann, one)),
+      () => cast.ann.post_call(cast.sending(cast.ann, another)),
+    )
+  })
+}
+
+test "only painters can tell what someone's email address is" with scenarios {
   set_time_limit(5m)
   two_worlds.run(play, worlds => {
     (admin, (bo, _)) = (signed_in("admin"), invited("bo"))
@@ -44,6 +67,10 @@ fn set_up_users(name: Str) -> Customer {
   expect signed_out.post("/_calls/sign_out", "").status() == 204
   ((clerk, _), (leaver, leaver_id)) =
     (invited("clerk-{name}", :painter), invited("left-{name}", :painter))
+  var plate = new_plate(name, "cousin-{name}")
+  plate.order.message = "For {name}'s niece"
+  (answered, _) = (admin.send(Server.orders.start(plate)), admin.send(Server.orders.start(plate)))
+  user.send(Server.spelling.send(answered, 0, entry(name)))
   Customer {
     people: [user],
     staff: [copy admin, copy clerk],  // They may see every user's data.

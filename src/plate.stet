@@ -1,5 +1,6 @@
 // A plate, as it's saved.
 import time
+import ../share/form { PerField }
 import ../share/occasions { Occasion }
 
 // A form shows the message that follows each `where`.
@@ -18,4 +19,29 @@ pub data Spellers { first: Text, second: Text } where first != second
 
 pub fn Spellers.has(self, id: Str) -> Bool { id == @first or id == @second }
 
-pub data Plate { occasion: Occasion, order: Order, painter_id: Text, spellers: Spellers }
+pub fn Spellers.other(self, id: Str) -> Text {
+  if id == @first { @second } else { @first }
+}
+
+// What's known of a line once both relatives have answered. An answer that's still waiting for the
+// other one is kept apart from the plate (sealing.stet).
+pub type Line = blank | agreed(Text) | disputed(first: Text, second: Text)
+
+pub fn Line.is_agreed(self) -> Bool { self is :agreed(_) }
+
+pub const blank_lines: PerField<Line> = form.per_field(_ => Line.blank)
+
+pub data Plate {
+  occasion: Occasion,
+  order: Order,
+  painter_id: Text,
+  spellers: Spellers,
+  lines: PerField<Line> = blank_lines,
+  // This goes up whenever a line changes, so it also tells of one that was changed back.
+  revision: Int = 0,
+}
+
+pub fn Plate.set_lines(edit self, lines: PerField<Line>) {
+  if lines != @lines { @revision += 1 }
+  @lines = lines
+}

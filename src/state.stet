@@ -5,18 +5,35 @@ import server/saved_state
 import server/store
 import ./plate { Plate }
 import ./roles { Role }
+import ./sealing { Envelopes }
 
 // A form shows the message that follows each `where`.
 pub type UserName = Text
   where not it.is_blank() and it.char_count() <= 100, "Enter a name of up to 100 characters."
 
+pub data PlateIndexes { speller: store.Index<Text> }
+
+pub PlateIndexes is store.Indexes<Text, Plate> {
+  fn add_keys(edit self, _id: Text, plate: Plate) {
+    @speller.add(plate.spellers.first)
+    @speller.add(plate.spellers.second)
+  }
+}
+
 pub type State {
   // By user id. Show these to others, and not email addresses.
   pub names: store.Table<Text, UserName> = store.Table(),
-  pub plates: store.Table<Text, Plate> = store.Table(),  // by id
+  // By id.
+  pub plates: store.Table<Text, Plate, store.InMemory, PlateIndexes> = store.Table(),
+  // The sealed answers, by plate id.
+  pub envelopes: store.Table<Text, Envelopes> = store.Table(),
 }
 
 pub State is store.Tables
+
+pub fn State.envelopes_of(self, id: Str) -> Envelopes {
+  @envelopes.get(id) else sealing.no_envelopes()
+}
 
 pub const database = saved_state.Database<State>.new()
 
@@ -39,7 +56,7 @@ pub State is saved_state.Stored {
   // This runs after every change, whichever mutation, job or sign-up made it. If a rule is broken,
   // nothing is saved. state.tests breaks each one on purpose.
   fn rules(before: State, after: State, edit tx: saved_state.Tx) {
-    State { names, plates } = after
+    State { names, plates, envelopes: _ } = after
     is_painter = tx.role >= Role.painter.rank()
 
     only_own_name = names.all_changes(before.names, (member_id, _, _) => member_id == tx.user_id)

@@ -1,0 +1,54 @@
+// The first answer for a line waits in an envelope, which is opened when the second one comes. So
+// a line never has more than one envelope. Whose it is isn't a secret, but what's in it is.
+import unicode
+import server/private_rows { Private }
+import ../share/form { PerField }
+import ./plate { Line, Spellers }
+
+pub type Envelope = Private<Text>
+pub type Envelopes = PerField<Envelope?>
+
+pub fn no_envelopes() -> Envelopes { form.per_field(_ => none) }
+
+// Whether the line is waiting for this relative's answer.
+pub fn waits_for(user_id: Str, line: Line, envelope: Envelope?) -> Bool {
+  not line.is_agreed() and envelope?.owner != user_id
+}
+
+pub fn own_answer(user_id: Str, envelope: Envelope?) -> Text? {
+  claim (result is not none) == (envelope?.owner == user_id)
+
+  sealed = try envelope
+  sealed.read(private_rows.read_as(user_id))
+}
+
+pub data Outcome { line: Line, envelope: Envelope? }
+
+// Compares what a relative typed with the other's answer, or seals it if that hasn't come.
+pub fn answer(
+  spellers: Spellers,
+  user_id: Str,
+  typed: Str,
+  line: Line,
+  envelope: Envelope?,
+) -> Outcome {
+  mine = unicode.trim(typed)
+  theirs = envelope?.read(private_rows.read_as(spellers.other(user_id)))
+    else return Outcome { line, envelope: Private(user_id, Text(mine)) }
+
+  compared = if user_id == spellers.first { compare(mine, theirs) } else { compare(theirs, mine) }
+  Outcome { line: compared, envelope: none }
+}
+
+fn compare(first: Str, second: Str) -> Line {
+  if first == second { :agreed(first) } else { :disputed(first, second) }
+}
+
+// Returns the envelopes that aren't this person's.
+pub fn without(envelopes: Envelopes, user_id: Str) -> Envelopes {
+  form.per_field(field => if envelopes.get(field)?.owner == user_id {
+    none
+  } else {
+    envelopes.get(field)
+  })
+}

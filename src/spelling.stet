@@ -1,0 +1,104 @@
+// What a relative sees of a plate, and how they answer.
+import calls
+import time
+import server/backend { Tx, User }
+import ../share/form { Field, PerField }
+import ../share/occasions { Occasion }
+import ./access
+import ./account
+import ./answers
+import ./plate { Plate }
+import ./progress { Speller, Status, Verdict }
+import ./sealing { Envelopes, Outcome }
+import ./state { State }
+
+// A plate, as one of its relatives sees it.
+pub data Request {
+  key id: Text,
+  revision: Int,
+  occasion: Occasion,
+  message: Text,
+  firing_day: time.Date?,
+  painter: Text,
+  status: Status,
+  me: Speller,
+  other: Speller,
+  lines: PerField<Verdict>,
+  my_sealed: PerField<Text?>,
+}
+
+export query mine(user: User, db: State) -> List<Request> {
+  access.plates_to_spell(db, user.id).map(((id, plate)) => request(db, user.id, id, plate))
+}
+
+export query get(user: User, db: State, id: Text) -> Request {
+  request(db, user.id, id, access.plate_to_spell(db, user.id, id))
+}
+
+fn request(db: State, user_id: Str, id: Str, plate: Plate) -> Request {
+  envelopes = db.envelopes_of(id)
+  Request {
+    id,
+    revision: plate.revision,
+    occasion: plate.occasion,
+    message: plate.order.message,
+    firing_day: plate.order.firing_day,
+    painter: account.name_of(db, plate.painter_id),
+    status: progress.status(plate),
+    me: progress.speller(db, id, plate, user_id),
+    other: progress.speller(db, id, plate, plate.spellers.other(user_id)),
+    lines: form.per_field(field => progress.verdict(plate.lines.get(field))),
+    my_sealed: form.per_field(field => sealing.own_answer(user_id, envelopes.get(field))),
+  }
+}
+
+const out_of_date = "This plate has changed since you saw it. Please look again."
+
+// `typed` has an answer for each line that waits for the user. `revision` is the one that they saw,
+// so that an answer which arrives late can't count toward a later round.
+// allow(mass-assignment): PerField is only a container, and here it holds just what was typed.
+export mutation send(edit db: State, edit tx: Tx, id: Text, revision: Int, typed: PerField<Text?>) {
+  var plate = access.plate_to_spell(db, tx.user_id, id)
+  envelopes = db.envelopes_of(id)
+  if revision != plate.revision { fail calls.invalid(out_of_date) }
+  check_turn(tx.user_id, plate, envelopes, typed)
+  check_answers(plate.occasion, typed, tx.now)
+
+  outcomes = form.per_field(field => {
+    (line, envelope) = (plate.lines.get(field), envelopes.get(field))
+    text = typed.get(field) else return Outcome { line, envelope }
+    sealing.answer(plate.spellers, tx.user_id, text, line, envelope)
+  })
+
+  plate.set_lines(form.per_field(field => outcomes.get(field).line))
+  db.plates.put(id, plate)
+  db.envelopes.put(id, form.per_field(field => outcomes.get(field).envelope))
+}
+
+fn check_turn(user_id: Str, plate: Plate, envelopes: Envelopes, typed: PerField<Text?>) {
+  if not progress.is_awaited(user_id, plate, envelopes) {
+    fail calls.invalid("You've already sent your answers.")
+  }
+
+  awaited = form.per_field(
+    field => sealing.waits_for(user_id, plate.lines.get(field), envelopes.get(field))
+  )
+  answered = form.per_field(field => typed.get(field) is not none)
+  if answered != awaited { fail calls.invalid(out_of_date) }
+}
+
+fn check_answers(occasion: Occasion, typed: PerField<Text?>, now: Moment) {
+  problems = Field.all.filter_map(field => {
+    why = try answers.problem(occasion, field, try typed.get(field), now)
+    calls.invalid(why, field: field.name)
+  })
+
+  if not problems.is_empty() { fail calls.invalid_fields(problems) }
+}
+
+// Discards the user's sealed answers, so that they can type them again.
+export mutation take_back(edit db: State, edit tx: Tx, id: Text, revision: Int) {
+  plate = access.plate_to_spell(db, tx.user_id, id)
+  if revision != plate.revision { fail calls.invalid(out_of_date) }
+  db.envelopes.put(id, sealing.without(db.envelopes_of(id), tx.user_id))
+}
