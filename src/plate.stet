@@ -25,7 +25,11 @@ pub fn Spellers.other(self, id: Str) -> Text {
 
 // What's known of a line once both relatives have answered. An answer that's still waiting for the
 // other one is kept apart from the plate (sealing.stet).
-pub type Line = blank | agreed(Text) | disputed(first: Text, second: Text)
+pub type Line = blank | agreed(Text) | disputed(Dispute)
+
+// `tries` counts the comparisons in a row that failed. It makes each of them a change to the line,
+// even if both relatives type just what they did before.
+pub data Dispute { first: Text, second: Text, tries: Int }
 
 pub fn Line.is_agreed(self) -> Bool { self is :agreed(_) }
 

@@ -1,7 +1,7 @@
 // How far a plate has come, as the painter and both relatives may all see it.
 import ../share/form { Field }
 import ./account
-import ./plate { Line, Plate }
+import ./plate { Dispute, Line, Plate }
 import ./sealing { Envelopes }
 import ./state { State }
 
@@ -22,7 +22,7 @@ pub fn verdict(line: Line) -> Verdict {
   match line {
     :blank => :blank
     :agreed(text) => :agreed(text)
-    :disputed(first, second) => :disputed(first, second)
+    :disputed(Dispute { first, second, .. }) => :disputed(first, second)
   }
 }
 

@@ -3,7 +3,7 @@
 import unicode
 import server/private_rows { Private }
 import ../share/form { PerField }
-import ./plate { Line, Spellers }
+import ./plate { Dispute, Line, Spellers }
 
 pub type Envelope = Private<Text>
 pub type Envelopes = PerField<Envelope?>
@@ -36,12 +36,11 @@ pub fn answer(
   theirs = envelope?.read(private_rows.read_as(spellers.other(user_id)))
     else return Outcome { line, envelope: Private(user_id, Text(mine)) }
 
-  compared = if user_id == spellers.first { compare(mine, theirs) } else { compare(theirs, mine) }
-  Outcome { line: compared, envelope: none }
-}
+  if mine == theirs { return Outcome { line: :agreed(mine), envelope: none } }
 
-fn compare(first: Str, second: Str) -> Line {
-  if first == second { :agreed(first) } else { :disputed(first, second) }
+  (first, second) = if user_id == spellers.first { (mine, theirs[..]) } else { (theirs[..], mine) }
+  tries = if line is :disputed(earlier) { earlier.tries + 1 } else { 1 }
+  Outcome { line: :disputed(Dispute { first, second, tries }), envelope: none }
 }
 
 // Returns the envelopes that aren't this person's.

@@ -64,6 +64,16 @@ test "a relative can't skip a line, overwrite an agreed one, or answer an earlie
   })
 }
 
+test "a round counts even if both type just what they did before" {
+  play(() => {
+    cast = asked()
+    cast.both_send(entry("Zoë"), entry("Zoe"))
+    late = cast.sending(cast.ann, retyped("Zoë"))
+    cast.both_send(retyped("Zoë"), retyped("Zoe"))
+    expect cast.ann.send(late) fails e and e.message == out_of_date
+  })
+}
+
 test "a relative can take back their own answers, until they're compared" {
   play(() => {
     cast = asked()
