@@ -13,12 +13,13 @@ import server/http
 import server/private_rows
 import server/saved_state
 import ./people
+import ./promises  // so that they are proved
 import ./routes
 import ./sealing
 import ./state { database }
 
 // A sealed answer is only ever opened to show it to its author, or to compare it with the other's.
-claim never uses private_rows.read_as except [sealing.own_answer, sealing.answer]
+claim never uses private_rows.read_as except [sealing.own_answer, sealing.answer, state.State.rules]
 
 fn main() {
   system.private_file_modes()  // so that this machine's other users can't read what it saves

@@ -5,6 +5,7 @@ import server/saved_state
 import server/store
 import ./plate { Plate }
 import ./roles { Role }
+import ./rules
 import ./sealing { Envelopes }
 
 // A form shows the message that follows each `where`.
@@ -56,13 +57,53 @@ pub State is saved_state.Stored {
   // This runs after every change, whichever mutation, job or sign-up made it. If a rule is broken,
   // nothing is saved. state.tests breaks each one on purpose.
   fn rules(before: State, after: State, edit tx: saved_state.Tx) {
-    State { names, plates, envelopes: _ } = after
+    State { names, plates, envelopes } = after
     is_painter = tx.role >= Role.painter.rank()
 
     only_own_name = names.all_changes(before.names, (member_id, _, _) => member_id == tx.user_id)
     tx.guard_rule("only a painter can set someone else's name", only_own_name or is_painter)
 
-    same_orders = plates.all_changes(before.plates, (_, was, now) => was?.order == now?.order)
-    tx.guard_rule("only a painter starts a plate or manages it", same_orders or is_painter)
+    by_right_person = plates.all_changes(before.plates, (_, was, now) => match (was, now) {
+      (none, some(added)) => is_painter and rules.begins_blank(added)
+      (some(a), some(b)) => is_painter or a == b or rules.is_relatives_change(a, b, tx.user_id)
+      (_, none) => was is none
+    })
+
+    kept_by_right_person =
+      tx.keeps_rule("only a painter starts a plate or manages it", by_right_person)
+    proved require kept_by_right_person
+
+    own_answers = envelopes.all_changes(before.envelopes, (id, _, _) => {
+      (was, now) = (before.envelopes_of(id), after.envelopes_of(id))
+      rules.seals_own_answers(before.plates.get(id), was, now, tx.user_id)
+    })
+
+    kept_own_answers = tx.keeps_rule("nobody answers in another's name", own_answers)
+    proved require kept_own_answers
+
+    from_both = all_edits(before, after, (id, was, now) => {
+      (sealed, left) = (before.envelopes_of(id), after.envelopes_of(id))
+      rules.lines_come_from_both(was, now, sealed, left, tx.user_id)
+    })
+
+    kept_from_both =
+      tx.keeps_rule("a line is only settled by a new answer from each relative", from_both)
+    proved require kept_from_both
+
+    changes_show = all_edits(before, after, (_, was, now) => rules.revision_shows_changes(was, now))
+    kept_changes_show =
+      tx.keeps_rule("every change to an inscription raises its revision", changes_show)
+    proved require kept_changes_show
   }
+}
+
+// Tests each plate that a change has edited, as it was and as it is now.
+fn all_edits(before: State, after: State, holds: fn(Str, Plate, Plate) -> Bool) -> Bool {
+  after.plates.all_changes(before.plates, (id, was, now) => {
+    if was is some(old_plate) and now is some(new_plate) {
+      holds(id, old_plate, new_plate)
+    } else {
+      true
+    }
+  })
 }

@@ -1,27 +1,91 @@
 // These tests break each rule in `State.rules` on purpose. The mutations never do, so nothing else
 // would notice if a rule were weakened or removed.
+import server/private_rows { Private }
+import ./plate { Dispute, Line, Order, Spellers }
+import ../share/form
 
-fn sample_plate() -> Plate {
-  order = plate.Order { name: "De Vries", message: "For the new baby" }
-  spellers = plate.Spellers { first: "ann", second: "bo" }
+fn blank_plate() -> Plate {
+  order = Order { name: "De Vries", message: "For the new baby" }
+  spellers = Spellers { first: "ann", second: "bo" }
   Plate { occasion: :birth, order, painter_id: "marit", spellers }
 }
 
+// Ann and Bo have agreed on all but the place, for which Ann has sealed "Delft".
+fn nearly_agreed() -> State {
+  var db = State {}, saved = blank_plate()
+  saved.lines = form.per_field(field => if field == :place { Line.blank } else { :agreed("Zoë") })
+  db.plates.put("1", saved)
+  seal(edit db, "ann", "Delft")
+  db
+}
+
+fn seal(edit db: State, author_id: Str, text: Str, field: form.Field = :place) {
+  var envelopes = sealing.no_envelopes()
+  envelopes.set(field, Private(author_id, Text(text)))
+  db.envelopes.put("1", envelopes)
+}
+
+fn revise(edit db: State, change: fn(edit Plate)) {
+  var saved = db.plates.get("1") else never
+  change(edit saved)
+  saved.revision += 1
+  db.plates.put("1", saved)
+}
+
+fn settle_place(edit db: State, line: Line) {
+  revise(edit db, saved => saved.lines.place = line)
+  db.envelopes.remove("1")
+}
+
 // Returns the rule that `user_id` would break by this edit. Marit is the only painter.
-fn broken_rule(before: State, user_id: Str, make_edit: fn(edit State)) -> Text? {
+fn broken(user_id: Str, before: State = nearly_agreed(), make_edit: fn(edit State)) -> Text? {
   role = if user_id == "marit" { Role.painter } else { Role.relative }
   var after = copy before, tx = saved_state.fake_tx(user_id, Moment.epoch(), role.rank())
   make_edit(edit after)
   saved_state.run_rules(before, after, edit tx)
-  tx.broken_rule.map(rule => "{rule}")
+  tx.broken_rule.map(rule => "{rule.text()}")
 }
 
 test "only a painter can set someone else's name" {
-  expect broken_rule(State {}, each("ann", "marit"), db => db.names.put("ann", "Ann")) is none
-  expect broken_rule(State {}, "bo", db => db.names.put("ann", "Ann")) is not none
+  expect broken(each("ann", "marit"), db => db.names.put("ann", "Ann")) is none
+  expect broken("bo", db => db.names.put("ann", "Ann")) is not none
 }
 
-test "only a painter starts a plate" {
-  expect broken_rule(State {}, "marit", db => db.plates.put("1", sample_plate())) is none
-  expect broken_rule(State {}, "ann", db => db.plates.put("1", sample_plate())) is not none
+test "only a painter starts a plate or manages it" {
+  rule = "only a painter starts a plate or manages it"
+  expect broken("marit", db => db.plates.put("2", blank_plate())) is none
+  expect broken("ann", db => db.plates.put("2", blank_plate())) == rule
+  expect broken("marit", db => db.plates.put("2", db.plates.get("1") else never)) == rule
+  expect broken("marit", db => db.plates.remove("1")) == rule
+  expect broken("ann", db => revise(edit db, saved => saved.order.name = "Mine")) == rule
+  expect broken("mal", db => revise(edit db, _ => {})) == rule
+}
+
+test "nobody answers in another's name" {
+  rule = "nobody answers in another's name"
+  expect broken("ann", db => seal(edit db, "ann", "Gouda")) is none
+  expect broken(each("bo", "marit"), db => seal(edit db, "ann", "Gouda")) == rule
+  expect broken("marit", db => seal(edit db, "marit", "Gouda")) == rule
+  expect broken("ann", db => seal(edit db, "ann", "Zoe", :first_name)) == rule
+}
+
+test "a line is only settled by a new answer from each relative" {
+  rule = "a line is only settled by a new answer from each relative"
+  expect broken("bo", db => settle_place(edit db, :agreed("Delft"))) is none
+  expect broken("bo", db => settle_place(edit db, :agreed("Gouda"))) == rule
+  expect broken(each("ann", "marit"), db => settle_place(edit db, :agreed("Delft"))) == rule
+  expect broken("bo", db => revise(edit db, saved => saved.lines.place = :agreed("Delft"))) == rule
+  expect broken("marit", db => revise(edit db, saved => saved.lines.date = :agreed("1"))) == rule
+
+  dispute = Dispute { first: "Delft", second: "Gouda", tries: 1 }
+  expect broken("bo", db => settle_place(edit db, :disputed(dispute))) is none
+  forged = each(Dispute { ..dispute, first: "Breda" }, Dispute { ..dispute, second: "Delft" })
+  expect broken("bo", db => settle_place(edit db, :disputed(forged))) == rule
+}
+
+test "every change to an inscription raises its revision" {
+  expect broken("bo", db => {
+    settle_place(edit db, :agreed("Delft"))
+    _ = db.plates.update("1", saved => saved.revision = 0)
+  }) == "every change to an inscription raises its revision"
 }

@@ -9,6 +9,7 @@ view NewPlateScreen() at "/new" in Shell {
   <title>"New plate"</title>
   <main class="flow narrow">
     <h1>"New plate"</h1>
+    // allow(unchecked-edit): it only adds a plate, and suggests an occasion.
     <form
       on.submit={
         _ = await Server.orders.start(form)

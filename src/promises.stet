@@ -1,0 +1,64 @@
+// Promises that compare several calls. Nothing calls these functions, which are only here to be
+// proved.
+import unicode
+import server/backend { User }
+import server/private_rows { Private }
+import ../share/form { Field }
+import ./plate { Line, Spellers }
+import ./sealing
+import ./spelling
+import ./state { State }
+
+// Whichever relative goes first, one answer changes nothing on the plate. With the second, the line
+// is agreed just if the two match apart from surrounding spaces, and it then says what both typed.
+pub fn agreed_just_if_same(
+  spellers: Spellers,
+  user_id: Str,
+  line: Line,
+  one: Str,
+  two: Str,
+) -> Bool {
+  claim result
+
+  if not spellers.has(user_id) { return true }
+  sealed = sealing.answer(spellers, user_id, one, line, none)
+  compared = sealing.answer(spellers, spellers.other(user_id), two, sealed.line, sealed.envelope)
+  sealed.line == line and match compared.line {
+    :agreed(text) => text == unicode.trim(one) and text == unicode.trim(two)
+    :disputed(_) => unicode.trim(one) != unicode.trim(two)
+    else => false
+  }
+}
+
+// What's in someone else's envelope makes no difference to what a relative is shown of any plate.
+pub fn relative_sees_no_sealed_answer(
+  edit db: State,
+  user: User,
+  asked_id: Text,
+  secret: Secret,
+) -> ProofOnly<Bool> fails nothing {
+  claim result
+
+  before = outcome(() => spelling.get(user, db, asked_id))
+  if not change_answer(edit db, user.id, secret) { return proof_only(true) }
+  after = outcome(() => spelling.get(user, db, asked_id))
+  proof_only(identical(before, after))
+}
+
+pub data Secret { plate_id: Text, field: Field, text: Text }
+
+// Puts another text in an envelope. Returns false if there's none, or it's the reader's own.
+fn change_answer(edit db: State, reader_id: Str, secret: Secret) -> Bool {
+  var envelopes = db.envelopes_of(secret.plate_id)
+  author_id = copy (envelopes.get(secret.field)?.owner else return false)
+  if author_id == reader_id { return false }
+  envelopes.set(secret.field, Private(author_id, secret.text))
+  db.envelopes.put(secret.plate_id, envelopes)
+  true
+}
+
+type Outcome<T, E> = replied(T) | refused(E)
+
+fn outcome<T, E>(query: fn() -> T fails E) -> Outcome<T, E> {
+  :replied(query() catch failure { return :refused(failure) })
+}

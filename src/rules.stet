@@ -1,0 +1,73 @@
+// How a plate may change. State.rules holds every change to these. They call none of the code that
+// makes the changes, so that one slip can't be in both.
+import server/private_rows
+import ../share/form { Field }
+import ./plate { Line, Plate }
+import ./sealing { Envelope, Envelopes }
+
+fn for_each_field(holds: fn(Field) -> Bool) -> Bool {
+  holds(:first_name) and holds(:second_name) and holds(:date) and holds(:place)
+}
+
+pub fn begins_blank(plate: Plate) -> Bool {
+  for_each_field(field => plate.lines.get(field) == :blank)
+}
+
+// Whether the only changes are those that a relative may make.
+pub fn is_relatives_change(was: Plate, now: Plate, user_id: Str) -> Bool {
+  (user_id == was.spellers.first or user_id == was.spellers.second)
+    and now == Plate { ..was, lines: now.lines, revision: now.revision }
+}
+
+pub fn revision_shows_changes(was: Plate, now: Plate) -> Bool {
+  now.revision > was.revision
+    or (now.revision == was.revision
+      and now.lines == was.lines
+      and now.occasion == was.occasion
+      and now.spellers == was.spellers)
+}
+
+// Whether each new envelope is the user's own, for a line that they have to answer.
+pub fn seals_own_answers(plate: Plate?, was: Envelopes, now: Envelopes, user_id: Str) -> Bool {
+  for_each_field(field => {
+    envelope = now.get(field) else return true
+    if was.get(field) == now.get(field) { return true }
+    asked = plate else return false
+    envelope.owner == user_id
+      and (user_id == asked.spellers.first or user_id == asked.spellers.second)
+      and asked.lines.get(field) is not :agreed(_)
+  })
+}
+
+// Whether each line that has changed was compared by one relative with the other's sealed answer,
+// which is then used up.
+pub fn lines_come_from_both(
+  was: Plate,
+  now: Plate,
+  sealed: Envelopes,
+  left: Envelopes,
+  user_id: Str,
+) -> Bool {
+  for_each_field(field => {
+    (old_line, line) = (was.lines.get(field), now.lines.get(field))
+    line == old_line
+      or (old_line is not :agreed(_)
+        and left.get(field) is none
+        and has_others_answer(was, line, sealed.get(field), user_id))
+  })
+}
+
+fn has_others_answer(plate: Plate, line: Line, sealed: Envelope?, user_id: Str) -> Bool {
+  (first, second) = match line {
+    :agreed(text) => (text, text)
+    :disputed(dispute) if dispute.first != dispute.second => (dispute.first, dispute.second)
+    else => return false
+  }
+
+  (user_id == plate.spellers.first and holds_answer(sealed, plate.spellers.second, second))
+    or (user_id == plate.spellers.second and holds_answer(sealed, plate.spellers.first, first))
+}
+
+fn holds_answer(envelope: Envelope?, author_id: Str, text: Str) -> Bool {
+  envelope?.read(private_rows.read_as(author_id)) == text
+}
