@@ -19,6 +19,32 @@ pub fn parse(text: Str) -> time.Date? {
   time.Date.of(year, month, day)
 }
 
+// How the painter writes the date on a plate.
+pub type DateStyle = dutch | english | digits
+
+const dutch_months: [Str; 12] = [
+  "januari", "februari", "maart", "april", "mei", "juni",
+  "juli", "augustus", "september", "oktober", "november", "december",
+]
+
+pub fn written(date: time.Date, style: DateStyle) -> Text {
+  match style {
+    :dutch => "{date.day} {dutch_months[date.month - 1]} {date.year}"
+    :english => "{date.day} {time.month_names[date.month - 1]} {date.year}"
+    :digits => "{date.day.zero_pad(2)}-{date.month.zero_pad(2)}-{date.year}"
+  }
+}
+
+test "a date is written with its day first, in each style" {
+  date = parse("05-03-2027") else never
+  expect DateStyle.all.map(style => written(date, style))
+    == ["5 maart 2027", "5 March 2027", "05-03-2027"]
+}
+
+test "what's painted can be read back as the same day" (date: time.Date) {
+  if date.year >= 1000 { expect parse(written(date, :digits)) == date }
+}
+
 test "the boxes make one text for each day" {
   expect join(each("3", " 03 "), each("4", "04"), "2026") == "03-04-2026"
   expect parse("03-04-2026") == time.Date.of(2026, 4, 3)

@@ -20,3 +20,34 @@
 .sign-in-again > .row { order: -1 }
 .sign-in-again::backdrop { background: var(--background) }
 fieldset[name=code] { display: contents }
+
+/* A plate's screens have the work on one side, and its picture on the other. */
+.bench { display: grid; gap: 2rem 3rem; align-items: start; grid-template-columns: minmax(0, 1fr) }
+.bench > figure, .bench > aside { width: 100%; max-width: 26rem; margin: 0 auto }
+.bench figcaption { margin-top: 1.5rem; text-align: center; font-size: 0.85rem; color: var(--muted-foreground) }
+@media (min-width: 56rem) {
+  .bench { grid-template-columns: minmax(0, 3fr) minmax(0, 2fr) }
+  .bench > figure { position: sticky; top: 5rem }
+}
+.next-step { display: grid; gap: 0.25rem }
+
+.lines { display: grid; margin: 0; padding: 0; list-style: none }
+.line { display: grid; grid-template-columns: minmax(0, 1fr); gap: 0.5rem; margin: 0; padding-block: 1.1rem }
+.line:first-child { padding-top: 0 }
+.line:last-child { padding-bottom: 0 }
+.line + .line { border-top: 1px solid var(--border) }
+.line h3 { font: 600 0.95rem var(--font-sans) }
+.lettering { font: 1.6rem/1.25 var(--font-lettering); color: var(--primary-text); white-space: pre-wrap; overflow-wrap: anywhere }
+.sealed { padding: 0.6rem 0.9rem; border: 1px dashed var(--input); border-radius: var(--radius) }
+.sealed small { display: flex; align-items: center; gap: 0.35rem; color: var(--muted-foreground) }
+.answer { gap: 0.1rem }
+.answer input { height: 2.9rem; font: 1.35rem var(--font-lettering) }
+.date-boxes { display: grid; grid-template-columns: 4.5rem 4.5rem 6.5rem; gap: 0.6rem }
+.date-boxes label { font-weight: 400 }
+
+.requests { display: grid; gap: 1rem; grid-template-columns: repeat(auto-fill, minmax(min(100%, 28rem), 1fr)); padding: 0; list-style: none }
+.requests > li { position: relative; display: grid; grid-template-columns: minmax(6rem, 1fr) 2fr; gap: 1.25rem; align-items: center; margin: 0 }
+.requests > li:hover { border-color: var(--primary) }
+.requests .stack { --gap: 0.5rem }
+.requests a { color: inherit; text-decoration: none }
+.requests a::after { content: ""; position: absolute; inset: 0 }

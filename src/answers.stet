@@ -2,7 +2,7 @@
 import time
 import unicode
 import ../share/dates
-import ../share/form { Field }
+import ../share/inscription { Field }
 import ../share/occasions { Occasion }
 
 const max_characters = 60

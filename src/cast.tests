@@ -1,7 +1,7 @@
 // The people and the plate that most scenes begin with.
 import calls { ExportCall }
 import server/scenarios { TestClient, anonymous, checkpoint }
-import ../share/form { PerField }
+import ../share/inscription { PerField }
 import ../share/occasions { Occasion }
 import ./account { mailed_code, signed_in }
 import ./asking { Contact }

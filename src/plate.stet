@@ -1,6 +1,7 @@
 // A plate, as it's saved.
 import time
-import ../share/form { PerField }
+import ../share/dates { DateStyle }
+import ../share/inscription { PerField, per_field }
 import ../share/occasions { Occasion }
 
 // A form shows the message that follows each `where`.
@@ -33,15 +34,16 @@ pub data Dispute { first: Text, second: Text, tries: Int }
 
 pub fn Line.is_agreed(self) -> Bool { self is :agreed(_) }
 
-pub const blank_lines: PerField<Line> = form.per_field(_ => Line.blank)
+pub const blank_lines: PerField<Line> = per_field(_ => Line.blank)
 
 pub data Plate {
   occasion: Occasion,
+  date_style: DateStyle = :dutch,
   order: Order,
   painter_id: Text,
   spellers: Spellers,
   lines: PerField<Line> = blank_lines,
-  // This goes up whenever a line changes, so it also tells of one that was changed back.
+  // This goes up whenever the inscription changes, so it also tells of one that was changed back.
   revision: Int = 0,
 }
 

@@ -1,5 +1,5 @@
 // How far a plate has come, as the painter and both relatives may all see it.
-import ../share/form { Field }
+import ../share/inscription { Field }
 import ./account
 import ./plate { Dispute, Line, Plate }
 import ./sealing { Envelopes }

@@ -3,7 +3,7 @@
 import unicode
 import server/backend { User }
 import server/private_rows { Private }
-import ../share/form { Field }
+import ../share/inscription { Field }
 import ./plate { Line, Spellers }
 import ./sealing
 import ./spelling

@@ -1,7 +1,7 @@
 // How a plate may change. State.rules holds every change to these. They call none of the code that
 // makes the changes, so that one slip can't be in both.
 import server/private_rows
-import ../share/form { Field }
+import ../share/inscription { Field }
 import ./plate { Line, Plate }
 import ./sealing { Envelope, Envelopes }
 
@@ -24,6 +24,7 @@ pub fn revision_shows_changes(was: Plate, now: Plate) -> Bool {
     or (now.revision == was.revision
       and now.lines == was.lines
       and now.occasion == was.occasion
+      and now.date_style == was.date_style
       and now.spellers == was.spellers)
 }
 

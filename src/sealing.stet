@@ -2,13 +2,13 @@
 // a line never has more than one envelope. Whose it is isn't a secret, but what's in it is.
 import unicode
 import server/private_rows { Private }
-import ../share/form { PerField }
+import ../share/inscription { PerField, per_field }
 import ./plate { Dispute, Line, Spellers }
 
 pub type Envelope = Private<Text>
 pub type Envelopes = PerField<Envelope?>
 
-pub fn no_envelopes() -> Envelopes { form.per_field(_ => none) }
+pub fn no_envelopes() -> Envelopes { per_field(_ => none) }
 
 // Whether the line is waiting for this relative's answer.
 pub fn waits_for(user_id: Str, line: Line, envelope: Envelope?) -> Bool {
@@ -45,7 +45,7 @@ pub fn answer(
 
 // Returns the envelopes that aren't this person's.
 pub fn without(envelopes: Envelopes, user_id: Str) -> Envelopes {
-  form.per_field(field => if envelopes.get(field)?.owner == user_id {
+  per_field(field => if envelopes.get(field)?.owner == user_id {
     none
   } else {
     envelopes.get(field)

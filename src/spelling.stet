@@ -2,7 +2,8 @@
 import calls
 import time
 import server/backend { Tx, User }
-import ../share/form { Field, PerField }
+import ../share/dates { DateStyle }
+import ../share/inscription { Field, PerField, per_field }
 import ../share/occasions { Occasion }
 import ./access
 import ./account
@@ -17,6 +18,7 @@ pub data Request {
   key id: Text,
   revision: Int,
   occasion: Occasion,
+  date_style: DateStyle,
   message: Text,
   firing_day: time.Date?,
   painter: Text,
@@ -41,14 +43,15 @@ fn request(db: State, user_id: Str, id: Str, plate: Plate) -> Request {
     id,
     revision: plate.revision,
     occasion: plate.occasion,
+    date_style: plate.date_style,
     message: plate.order.message,
     firing_day: plate.order.firing_day,
     painter: account.name_of(db, plate.painter_id),
     status: progress.status(plate),
     me: progress.speller(db, id, plate, user_id),
     other: progress.speller(db, id, plate, plate.spellers.other(user_id)),
-    lines: form.per_field(field => progress.verdict(plate.lines.get(field))),
-    my_sealed: form.per_field(field => sealing.own_answer(user_id, envelopes.get(field))),
+    lines: per_field(field => progress.verdict(plate.lines.get(field))),
+    my_sealed: per_field(field => sealing.own_answer(user_id, envelopes.get(field))),
   }
 }
 
@@ -64,15 +67,15 @@ export mutation send(edit db: State, edit tx: Tx, id: Text, revision: Int, typed
   check_turn(tx.user_id, plate, envelopes, typed)
   check_answers(plate.occasion, typed, tx.now)
 
-  outcomes = form.per_field(field => {
+  outcomes = per_field(field => {
     (line, envelope) = (plate.lines.get(field), envelopes.get(field))
     text = typed.get(field) else return Outcome { line, envelope }
     sealing.answer(plate.spellers, tx.user_id, text, line, envelope)
   })
 
-  plate.set_lines(form.per_field(field => outcomes.get(field).line))
+  plate.set_lines(per_field(field => outcomes.get(field).line))
   db.plates.put(id, plate)
-  db.envelopes.put(id, form.per_field(field => outcomes.get(field).envelope))
+  db.envelopes.put(id, per_field(field => outcomes.get(field).envelope))
 }
 
 fn check_turn(user_id: Str, plate: Plate, envelopes: Envelopes, typed: PerField<Text?>) {
@@ -80,10 +83,9 @@ fn check_turn(user_id: Str, plate: Plate, envelopes: Envelopes, typed: PerField<
     fail calls.invalid("You've already sent your answers.")
   }
 
-  awaited = form.per_field(
-    field => sealing.waits_for(user_id, plate.lines.get(field), envelopes.get(field))
-  )
-  answered = form.per_field(field => typed.get(field) is not none)
+  awaited =
+    per_field(field => sealing.waits_for(user_id, plate.lines.get(field), envelopes.get(field)))
+  answered = per_field(field => typed.get(field) is not none)
   if answered != awaited { fail calls.invalid(out_of_date) }
 }
 

@@ -1,5 +1,6 @@
 import tasks
-import server/scenarios { anonymous, kill, start }
+import test_tabs { BrowserTab, css }
+import server/scenarios { anonymous, becomes_true, kill, start, wait }
 import ./account { joined }
 import ./cast { Cast, asked, entry, retyped }
 import ./main { play }
@@ -126,5 +127,83 @@ test "an answer counts once, even if the server crashes or its disk fails as it'
     bo.send(sending)
     view = cast.bos_view()
     expect view.revision == 1 and view.status == :disputed and view.me.is_awaited
+  })
+}
+
+// ## Through the page
+
+pub fn type_date(tab: BrowserTab, day: Str, month: Str, year: Str) {
+  tab.type("Day", day)
+  tab.type("Month", month)
+  tab.type("Year", year)
+}
+
+fn fill_in(tab: BrowserTab, given_names: Str) {
+  tab.type("Given names", given_names)
+  tab.type("Family name", "de Vries")
+  type_date(tab, "3", "2", "2027")
+}
+
+test "two relatives fill in the form, and both see the agreed plate" with test_tabs {
+  play(() => {
+    cast = asked()
+    (ann, bo) = (cast.ann.open_tab("/"), cast.bo.open_tab("/spell/{cast.id}"))
+    expect ann.texts(css(".requests .badge")) == ["Your turn"]
+    ann.click("For Marijke's first grandchild")
+    fill_in(ann, "Zoë")
+    expect ann.is_visible("That's Wednesday, February 3, 2027.")
+    expect ann.texts(css(".painted")) == ["Zoë", "de Vries", "3 februari 2027"]
+    ann.click("Send my answers")
+    expect ann.is_visible("Waiting for bo") and ann.count(css(".sealed")) == 4
+
+    wait(15s)
+    expect not bo.screen().contains("Zoë") and bo.count(css(".painted")) == 0
+    fill_in(bo, "Zoë")
+    bo.click("Send my answers")
+    expect becomes_true(15s, () => ann.is_visible("You agree on every line"))
+    expect ann.texts(css(".lettering")) == ["Zoë", "de Vries", "3 februari 2027"]
+    expect ann.is_visible("Left off the plate")
+  })
+}
+
+test "each mistake is explained at its line, and what was typed stays" with test_tabs {
+  play(() => {
+    cast = asked()
+    tab = cast.ann.open_tab("/spell/{cast.id}")
+    tab.type("Given names", "Zoë")
+    type_date(tab, "2", "14", "2027")
+    tab.click("Send my answers")
+    expect tab.texts(css("#line-second_name .field-error"))
+      == ["Type the name as it should be painted."]
+    expect tab.texts(css("#line-date .field-error"))
+      == ["There's no month 14. Did you swap the day and the month?"]
+    expect tab.value("Given names") == "Zoë"
+  })
+}
+
+test "answers that are taken back return to the form" with test_tabs {
+  play(() => {
+    cast = asked()
+    cast.ann.send(cast.sending(cast.ann, entry("Zoe")))
+    tab = cast.ann.open_tab("/spell/{cast.id}")
+    tab.click("Change my answers")
+    expect tab.value("Given names") == "Zoe" and tab.value("Month") == "02"
+    tab.type("Given names", "Zoë")
+    tab.click("Send my answers")
+    expect cast.anns_view().my_sealed == entry("Zoë")
+  })
+}
+
+test "answers count for one round, whatever the network does" with test_tabs {
+  play(() => {
+    cast = asked()
+    cast.bo.send(cast.sending(cast.bo, entry("Zoe")))
+    tab = cast.ann.open_tab("/spell/{cast.id}")
+    fill_in(tab, "Zoë")
+    tab.set_network(each(:lost_request(1), :lost_reply(1), :repeat(5s)))
+    tab.click("Send my answers")
+    wait(45s)
+    expect cast.anns_view().revision == 1 and cast.anns_view().me.is_awaited
+    expect tab.value("Given names") == ""
   })
 }

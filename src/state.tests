@@ -2,7 +2,7 @@
 // would notice if a rule were weakened or removed.
 import server/private_rows { Private }
 import ./plate { Dispute, Line, Order, Spellers }
-import ../share/form
+import ../share/inscription { Field, per_field }
 
 fn blank_plate() -> Plate {
   order = Order { name: "De Vries", message: "For the new baby" }
@@ -13,13 +13,13 @@ fn blank_plate() -> Plate {
 // Ann and Bo have agreed on all but the place, for which Ann has sealed "Delft".
 fn nearly_agreed() -> State {
   var db = State {}, saved = blank_plate()
-  saved.lines = form.per_field(field => if field == :place { Line.blank } else { :agreed("Zoë") })
+  saved.lines = per_field(field => if field == :place { Line.blank } else { :agreed("Zoë") })
   db.plates.put("1", saved)
   seal(edit db, "ann", "Delft")
   db
 }
 
-fn seal(edit db: State, author_id: Str, text: Str, field: form.Field = :place) {
+fn seal(edit db: State, author_id: Str, text: Str, field: Field = :place) {
   var envelopes = sealing.no_envelopes()
   envelopes.set(field, Private(author_id, Text(text)))
   db.envelopes.put("1", envelopes)

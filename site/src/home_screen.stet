@@ -1,10 +1,13 @@
 // The first screen, which is the studio for a painter.
 import ../../src/account
 import ../../src/orders
+import ../../src/spelling
 import ./layout { Shell }
+import ./request_list { RequestList }
 
 view Home() at "/" in Shell {
   live is_painter = await Server.account.is_painter()
+  live requests = await Server.spelling.mine()
 
   <title>"Plates"</title>
   <main class="flow">
@@ -13,6 +16,7 @@ view Home() at "/" in Shell {
       if @is_painter { <a class="button primary" href="/new">"New plate"</a> }
     </header>
     if @is_painter { <Studio/> }
+    if not @is_painter or not @requests.is_empty() { <RequestList requests={@requests}/> }
   </main>
 }
 

@@ -1,5 +1,6 @@
 // The short form that both relatives fill in. Each of its fields is one line on the plate.
 import json { Json }
+import ./dates { DateStyle }
 import ./occasions { Occasion }
 
 pub type Field = first_name | second_name | date | place
@@ -13,6 +14,17 @@ pub table label(occasion: Occasion, field: Field) -> Str {
   :wedding | :second_name => "Second partner"
   :wedding | :date        => "Wedding date"
   :wedding | :place       => "Wedding place"
+}
+
+// An answer as it's painted, which is just as it was typed unless it's the date.
+pub fn lettering(field: Field, answer: Str, style: DateStyle) -> Text {
+  claim if field != :date { result == answer }
+
+  if field == :date and dates.parse(answer) is some(date) {
+    dates.written(date, style)
+  } else {
+    answer
+  }
 }
 
 // One value for each field, so that none can be missing or come twice.

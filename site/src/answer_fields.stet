@@ -1,0 +1,89 @@
+// The fields that a relative types in. Nothing is suggested, corrected or remembered, since the
+// browser would put words in their mouth, and the other relative may use the same one.
+import locale
+import ../../share/dates
+import ../../share/inscription { Field, PerField, per_field }
+import ../../share/occasions { Occasion }
+
+pub data DateBoxes { day: Text = "", month: Text = "", year: Text = "" }
+
+fn DateBoxes.text(self) -> Text { dates.join(@day, @month, @year) }
+
+// What's in the form. The date's entry in `words` isn't used.
+pub data Typing { words: PerField<Text> = per_field(_ => ""), date: DateBoxes = DateBoxes {} }
+
+pub fn Typing.answer(self, field: Field) -> Text {
+  if field == :date { @date.text() } else { @words.get(field) }
+}
+
+// Fills the form with answers that were taken back.
+pub fn Typing.of(answers: PerField<Text?>) -> Typing {
+  var typing = Typing { words: per_field(field => answers.get(field) else "") }
+  if (answers.date else "").split('-').list() is [day, month, year] {
+    typing.date = DateBoxes { day, month, year }
+  }
+
+  typing
+}
+
+pub view AnswerField(occasion: Occasion, field: Field, edit typing: Typing) {
+  if field == :date {
+    <DateField label={inscription.label(occasion, field)} boxes={edit @typing.date}/>
+  } else {
+    <WordsField
+      occasion={occasion}
+      field={field}
+      text={@typing.words.get(field)}
+      on.input={@typing.words.set(field, value)}
+    />
+  }
+}
+
+table hint(occasion: Occasion, field: Field) -> Str {
+  _        | :place      => "Leave this empty if the plate shouldn't have a place on it."
+  :birth   | :first_name => "All that should be on the plate, with every accent and hyphen."
+  :birth   | _           => "Mind the capitals in words such as van and de."
+  :wedding | :first_name => "The name that comes first on the invitation, as it should be painted."
+  :wedding | _           => "With every accent, hyphen and capital."
+}
+
+view WordsField(occasion: Occasion, field: Field, text: Str, on.input: Text) {
+  <fieldset class="answer" name={field.name}>
+    <div class="input">
+      <input
+        id="answer-{field.name}"
+        name={field.name}
+        aria-label={inscription.label(occasion, field)}
+        aria-describedby="hint-{field.name}"
+        value={text}
+        on.input={on.input(value)}
+        autocomplete="off"
+        autocapitalize="off"
+        autocorrect="off"
+        spellcheck="false"
+      />
+    </div>
+    <small class="hint" id="hint-{field.name}">{hint(occasion, field)}</small>
+  </fieldset>
+}
+
+view DateField(label: Str, edit boxes: DateBoxes) {
+  <fieldset class="answer" name="date" aria-label={label}>
+    <div class="date-boxes">
+      <label>
+        "Day" <input name="date" inputmode="numeric" autocomplete="off" value={edit @boxes.day}/>
+      </label>
+      <label>
+        "Month" <input inputmode="numeric" autocomplete="off" value={edit @boxes.month}/>
+      </label>
+      <label>"Year" <input inputmode="numeric" autocomplete="off" value={edit @boxes.year}/></label>
+    </div>
+    <small class="hint" role="status">
+      if dates.parse(@boxes.text()) is some(date) {
+        "That's {locale.date(date, :full)}."
+      } else {
+        "In numbers, with the day first."
+      }
+    </small>
+  </fieldset>
+}

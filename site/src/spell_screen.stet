@@ -1,0 +1,138 @@
+// Where a relative fills in the form, sees the differences, and retypes.
+import icons { Icon }
+import locale
+import ../../share/dates
+import ../../share/inscription { Field, PerField, per_field }
+import ../../src/spelling { Request }
+import ./answer_fields { AnswerField, Typing }
+import ./layout { Shell }
+import ./line_view { Lettering, LineView }
+import ./plate_picture { PlatePicture }
+
+view SpellScreen(id: Text) at "/spell/{id}" in Shell {
+  live request = await Server.spelling.get(id)
+  var typing = Typing {}
+
+  <title>{@request.occasion.title}</title>
+  <main class="flow">
+    <hgroup>
+      <h1>{@request.message}</h1>
+      <p>
+        "{@request.occasion.title}, painted by {@request.painter}"
+        if @request.firing_day is some(day) { " · Firing day: {locale.date(day, :long)}" }
+      </p>
+    </hgroup>
+    <div class="bench">
+      <div class="stack">
+        <NextStep request={@request}/>
+        <AnswerForm request={@request} typing={edit @typing}/>
+      </div>
+      <figure>
+        <PlatePicture occasion={@request.occasion} lettering={preview(@request, @typing)}/>
+        <figcaption>"A sketch. The real plate is painted by hand."</figcaption>
+      </figure>
+    </div>
+  </main>
+}
+
+view NextStep(request: Request) {
+  (title, detail) = next_step(request)
+
+  <div class="alert next-step" role="status"><strong>{title}</strong> <p>{detail}</p></div>
+}
+
+fn next_step(request: Request) -> (Text, Text) {
+  other = request.other.name
+  match request.status {
+    :agreed => ("You agree on every line", "{request.painter} will read it once more, and lock it.")
+    _ if not request.me.is_awaited => (
+      "Waiting for {other}",
+      "Your answers are sealed until {other} has sent theirs. We'll email you if anything differs.",
+    )
+    :blank => (
+      "Please fill this in by yourself",
+      "{other} gets the same form, and neither of you sees the other's until you've both sent it. Copy from the card or the certificate if you can.",
+    )
+    :disputed => (
+      "Please check, and type again",
+      "You and {other} both retype each marked line, even if you were right the first time.",
+    )
+  }
+}
+
+view AnswerForm(request: Request, edit typing: Typing) {
+  live has_sealed = not request.my_sealed.all(answer => answer is none)
+
+  fn send() {
+    answers = per_field(field => if is_mine_to_type(request, field) {
+      some(@typing.answer(field))
+    } else {
+      none
+    })
+
+    await Server.spelling.send(request.id, request.revision, answers)
+    @typing = Typing {}
+  }
+
+  fn take_back() {
+    sealed = Typing.of(request.my_sealed)
+    await Server.spelling.take_back(request.id, request.revision)
+    @typing = sealed
+  }
+
+  <form class="card" data-never-store="" on.submit={await send()}>
+    <ul class="lines">
+      for field in Field.all {
+        <LineView
+          occasion={request.occasion}
+          field={field}
+          verdict={request.lines.get(field)}
+          style={request.date_style}
+        >
+          if request.my_sealed.get(field) is some(answer) {
+            <SealedAnswer text={inscription.lettering(field, answer, request.date_style)}/>
+          } else if is_mine_to_type(request, field) {
+            <AnswerField occasion={request.occasion} field={field} typing={edit @typing}/>
+          }
+        </LineView>
+      }
+    </ul>
+    if request.me.is_awaited {
+      <footer><button class="primary">"Send my answers"</button></footer>
+    } else if @has_sealed {
+      <footer>
+        <button type="button" on.click={await take_back()}>"Change my answers"</button>
+      </footer>
+    }
+  </form>
+}
+
+view SealedAnswer(text: Str) {
+  <div class="sealed">
+    <Lettering text={text}/>
+    <small><Icon name={icons.mail}/>"Sealed. Only you can see this."</small>
+  </div>
+}
+
+fn is_mine_to_type(request: Request, field: Field) -> Bool {
+  request.me.is_awaited
+    and request.my_sealed.get(field) is none
+    and request.lines.get(field) is not :agreed(_)
+}
+
+// The plate as it would be if the other relative agreed with this one.
+fn preview(request: Request, typing: Typing) -> PerField<Text?> {
+  per_field(field => {
+    answer = match request.lines.get(field) {
+      :agreed(text) => text
+      else => request.my_sealed.get(field) else try typed_so_far(typing, field)
+    }
+
+    inscription.lettering(field, answer, request.date_style)
+  })
+}
+
+fn typed_so_far(typing: Typing, field: Field) -> Text? {
+  text = typing.answer(field)
+  if text.is_blank() or (field == :date and dates.parse(text) is none) { none } else { text.trim() }
+}
