@@ -1,6 +1,7 @@
 // How far a plate has come, as the painter and both relatives may all see it.
-import ../share/inscription { Field }
+import ../share/inscription { Field, PerField, per_field }
 import ./account
+import ./differences { Comparison }
 import ./plate { Dispute, Line, Plate }
 import ./sealing { Envelopes }
 import ./state { State }
@@ -16,14 +17,26 @@ pub fn status(plate: Plate) -> Status {
   if plate.lines.all(line => line == :blank) { :blank } else { :disputed }
 }
 
-pub type Verdict = blank | agreed(Text) | disputed(first: Text, second: Text)
+pub type Verdict = blank | agreed(Text) | disputed(Comparison)
 
-pub fn verdict(line: Line) -> Verdict {
-  match line {
-    :blank => :blank
+pub fn verdicts(lines: PerField<Line>) -> PerField<Verdict> {
+  per_field(field => match lines.get(field) {
+    :blank => Verdict.blank
     :agreed(text) => :agreed(text)
-    :disputed(Dispute { first, second, .. }) => :disputed(first, second)
-  }
+    :disputed(dispute) => :disputed(explain(lines, field, dispute))
+  })
+}
+
+fn explain(lines: PerField<Line>, field: Field, dispute: Dispute) -> Comparison {
+  if field == :date { return differences.of_dates(dispute.first, dispute.second) }
+  var comparison = differences.of_words(dispute.first, dispute.second)
+  if field != :place and are_names_swapped(lines) { comparison.differences = [:order] }
+  comparison
+}
+
+fn are_names_swapped(lines: PerField<Line>) -> Bool {
+  lines.first_name is :disputed(upper) and lines.second_name is :disputed(lower)
+    and (upper.first, upper.second) == (lower.second, lower.first)
 }
 
 // Whether any line is waiting for this relative.

@@ -23,6 +23,7 @@ pub data Request {
   firing_day: time.Date?,
   painter: Text,
   status: Status,
+  am_first: Bool,
   me: Speller,
   other: Speller,
   lines: PerField<Verdict>,
@@ -48,9 +49,10 @@ fn request(db: State, user_id: Str, id: Str, plate: Plate) -> Request {
     firing_day: plate.order.firing_day,
     painter: account.name_of(db, plate.painter_id),
     status: progress.status(plate),
+    am_first: user_id == plate.spellers.first,
     me: progress.speller(db, id, plate, user_id),
     other: progress.speller(db, id, plate, plate.spellers.other(user_id)),
-    lines: per_field(field => progress.verdict(plate.lines.get(field))),
+    lines: progress.verdicts(plate.lines),
     my_sealed: per_field(field => sealing.own_answer(user_id, envelopes.get(field))),
   }
 }

@@ -207,3 +207,42 @@ test "answers count for one round, whatever the network does" with test_tabs {
     expect tab.value("Given names") == ""
   })
 }
+
+test "both see what differs, under the right names, and retype just those lines" with test_tabs {
+  play(() => {
+    cast = asked()
+    cast.both_send(entry("Zoë", date: "01-02-2027"), entry("Zoe", date: "02-01-2027"))
+    (ann, bo) = (cast.ann.open_tab("/spell/{cast.id}"), cast.bo.open_tab("/spell/{cast.id}"))
+    expect ann.texts(css("#line-first_name .authors span")) == ["You", "bo"]
+    expect bo.texts(css("#line-first_name .authors span")) == ["ann", "You"]
+    expect bo.texts(css(".differs .tile")) == ["ë", "e", "1", "2", "2", "1"]
+    expect bo.texts(css("#line-first_name .sr-only")) == ["ann: Z, o, ë. You: Z, o, e."]
+    expect ann.texts(css(".differences li"))
+      == ["An accent differs.", "The day and the month are swapped."]
+    expect ann.count(css("input")) == 4 and ann.value("Given names") == ""
+
+    for tab in [copy ann, bo] {
+      tab.type("Given names", "Zoë")
+      type_date(tab, "1", "2", "2027")
+      tab.click("Send my answers")
+    }
+
+    expect becomes_true(15s, () => ann.count(css(".badge.success")) == 4)
+  })
+}
+
+test "partners in the opposite order are pointed out" with test_tabs {
+  play(() => {
+    cast = asked(:wedding)
+    anns = PerField<Text?> {
+      first_name: "Daan",
+      second_name: "Noor",
+      date: "12-06-2027",
+      place: "",
+    }
+
+    cast.both_send(anns, PerField { ..anns, first_name: "Noor", second_name: "Daan" })
+    notes = cast.ann.open_tab("/spell/{cast.id}").texts(css(".differences li"))
+    expect notes == List.filled(2, Text("The two names are the other way round."))
+  })
+}

@@ -4,13 +4,14 @@ import ../../share/dates { DateStyle }
 import ../../share/inscription { Field }
 import ../../share/occasions { Occasion }
 import ../../src/progress { Verdict }
+import ./tiles { Authors, Tiles }
 
 // `children` goes under the verdict, and is for a relative's own answer.
 pub view LineView(
   occasion: Occasion,
   field: Field,
   verdict: Verdict,
-  style: DateStyle,
+  style: DateStyle, authors: Authors,
   children: view(),
 ) {
   <li class="line" id="line-{field.name}">
@@ -19,13 +20,13 @@ pub view LineView(
       match verdict {
         :blank => {}
         :agreed(_) => <span class="badge success"><Icon name={icons.check}/>"Agreed"</span>
-        :disputed(_, _) => <span class="badge danger">"Different"</span>
+        :disputed(_) => <span class="badge danger">"Different"</span>
       }
     </div>
     match verdict {
       :blank => {}
       :agreed(text) => <Lettering text={inscription.lettering(field, text, style)}/>
-      :disputed(first, second) => <p>"{first} / {second}"</p>
+      :disputed(comparison) => <Tiles comparison={comparison} authors={authors}/>
     }
     children()
   </li>

@@ -8,6 +8,7 @@ import ./answer_fields { AnswerField, Typing }
 import ./layout { Shell }
 import ./line_view { Lettering, LineView }
 import ./plate_picture { PlatePicture }
+import ./tiles { Authors }
 
 view SpellScreen(id: Text) at "/spell/{id}" in Shell {
   live request = await Server.spelling.get(id)
@@ -87,7 +88,7 @@ view AnswerForm(request: Request, edit typing: Typing) {
           occasion={request.occasion}
           field={field}
           verdict={request.lines.get(field)}
-          style={request.date_style}
+          style={request.date_style} authors={authors(request)}
         >
           if request.my_sealed.get(field) is some(answer) {
             <SealedAnswer text={inscription.lettering(field, answer, request.date_style)}/>
@@ -112,6 +113,11 @@ view SealedAnswer(text: Str) {
     <Lettering text={text}/>
     <small><Icon name={icons.mail}/>"Sealed. Only you can see this."</small>
   </div>
+}
+
+fn authors(request: Request) -> Authors {
+  other = request.other.name
+  if request.am_first { Authors { first: "You", second: other } } else { Authors { first: other, second: "You" } }
 }
 
 fn is_mine_to_type(request: Request, field: Field) -> Bool {

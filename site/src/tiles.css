@@ -1,0 +1,34 @@
+.tiles { --tile: 2.2rem; display: flex; gap: 0.6rem; align-items: start; user-select: none }
+.authors, .column { display: grid; grid-template-rows: var(--tile) var(--tile); gap: 2px }
+.authors { flex: none; width: 5.5rem; align-items: center; font-size: 0.85rem; color: var(--muted-foreground) }
+.authors span { overflow: hidden; text-overflow: ellipsis; white-space: nowrap }
+.strip { display: flex; flex-wrap: wrap; gap: 0.75rem 2px }
+
+.tile {
+  display: grid;
+  place-items: center;
+  min-width: 1.7rem;
+  border: 1px solid transparent;
+  border-radius: 3px;
+  background: var(--selected);
+  color: var(--primary-text);
+  font: 1.35rem/1 var(--font-lettering);
+}
+
+/* The heavy edge marks a difference for those who can't tell the colors apart. */
+.differs .tile {
+  border: 2px solid var(--destructive);
+  background: var(--destructive-soft);
+  color: var(--destructive);
+  font-weight: 700;
+}
+
+.differs .missing { border-style: dashed; background: none }
+.differs .space::after { content: "␣"; font-weight: 400 }
+.differences { padding: 0; list-style: none; font-weight: 500; color: var(--destructive) }
+.differences li { margin: 0 }
+
+@media (max-width: 30rem) {
+  .authors { width: 3.25rem }
+  .tile { min-width: 1.35rem; font-size: 1.15rem }
+}

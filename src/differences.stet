@@ -1,0 +1,107 @@
+// Lines up two answers character by character, and says in words how they differ. This only
+// explains a dispute. Whether there is one is decided in sealing.stet.
+import diff
+import text_search
+import unicode
+import ../share/dates
+
+// A character of each answer, as a person would count them. One that's missing is "".
+pub data Column { first: Text, second: Text }
+
+pub table Difference | note: Str {
+  day_and_month      | "The day and the month are swapped."
+  day                | "The day differs."
+  month              | "The month differs."
+  year               | "The year differs."
+  order              | "The two names are the other way round."
+  left_empty         | "One answer is empty."
+  accent             | "An accent differs."
+  capital            | "One has a capital where the other doesn't."
+  space              | "The spaces differ."
+  punctuation        | "A hyphen, an apostrophe or another sign differs."
+  extra_letter       | "One has a letter that the other doesn't."
+  letter             | "A letter differs."
+  look_alike         | "These only look alike: two keyboards made them in different ways. Type them afresh, without pasting."
+}
+
+pub data Comparison { columns: List<Column>, differences: List<Difference> }
+
+pub fn of_words(first: Str, second: Str) -> Comparison {
+  columns = align(characters(first), characters(second))
+  if first.is_empty() != second.is_empty() {
+    return Comparison { columns, differences: [:left_empty] }
+  }
+
+  if first != second and unicode.nfkc(first) == unicode.nfkc(second) {
+    return Comparison { columns, differences: [:look_alike] }
+  }
+
+  found = columns.filter_map(difference_in)
+  Comparison { columns, differences: Difference.all.filter(kind => found.has(kind)) }
+}
+
+// Dates all have the same shape, so each digit is compared with the one in the same place.
+pub fn of_dates(first: Str, second: Str) -> Comparison {
+  var columns = List<Column>()
+  add_side_by_side(edit columns, characters(first), characters(second))
+  (day, month, year) = dates.parts(first) else panic("only a date is accepted for this line")
+  (other_day, other_month, other_year) = dates.parts(second) else panic("so is the other")
+
+  var differences = List<Difference>()
+  if day != month and (day, month) == (other_month, other_day) {
+    differences.push(:day_and_month)
+  } else {
+    if day != other_day { differences.push(:day) }
+    if month != other_month { differences.push(:month) }
+  }
+
+  if year != other_year { differences.push(:year) }
+  Comparison { columns, differences }
+}
+
+fn characters(text: Str) -> List<Text> {
+  var found = List<Text>()
+  for character in unicode.graphemes(text) { found.push(character) }
+  found
+}
+
+// Accents and capitals are ignored while lining up, so that an ë goes above an e.
+fn align(first: [Text], second: [Text]) -> List<Column> {
+  var columns = List<Column>(), next_first = 0, next_second = 0
+  changes =
+    diff.items(first.map(it => text_search.fold(it)), second.map(it => text_search.fold(it)))
+  for change in changes {
+    :same(i, j) = change else continue
+    add_side_by_side(edit columns, first[next_first..i], second[next_second..j])
+    columns.push(Column { first: first[i], second: second[j] })
+    (next_first, next_second) = (i + 1, j + 1)
+  }
+
+  add_side_by_side(edit columns, first[next_first..], second[next_second..])
+  columns
+}
+
+fn add_side_by_side(edit columns: List<Column>, first: [Text], second: [Text]) {
+  for i in 0..max(first.size, second.size) {
+    columns.push(Column { first: first.get(i) else "", second: second.get(i) else "" })
+  }
+}
+
+fn difference_in(column: Column) -> Difference? {
+  Column { first, second } = column
+  if first == second { return none }
+  if unicode.nfkc(first) == unicode.nfkc(second) { return :look_alike }
+  if unicode.trim(first + second).is_empty() { return :space }
+  if is_sign(first) or is_sign(second) { return :punctuation }
+  if first.is_empty() or second.is_empty() { return :extra_letter }
+  if unicode.equals_no_case(first, second) { return :capital }
+  if text_search.fold(first) == text_search.fold(second) { :accent } else { :letter }
+}
+
+fn is_sign(character: Str) -> Bool {
+  for part in character.chars {
+    if unicode.is_punctuation_or_symbol(part) { return true }
+  }
+
+  false
+}

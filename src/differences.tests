@@ -1,0 +1,69 @@
+// The columns that differ, each written as "first/second".
+fn marked(comparison: Comparison) -> List<Text> {
+  comparison.columns.filter(it => it.first != it.second).map(it => "{it.first}/{it.second}")
+}
+
+fn check_words(first: Str, second: Str, columns: List<Text>, differences: List<Difference>) {
+  comparison = of_words(first, second)
+  expect marked(comparison) == columns
+  expect comparison.differences == differences
+}
+
+test "just the characters that differ are marked, and each kind is named" {
+  check_words("Zoë", "Zoë", [], [])
+  check_words("Zoë", "Zoe", ["ë/e"], [:accent])
+  check_words("Renée", "Renèe", ["é/è"], [:accent])
+  check_words("Søren", "Soren", ["ø/o"], [:accent])
+  check_words("van Dijk", "Van Dijk", ["v/V"], [:capital])
+  check_words("IJsbrand", "Ijsbrand", ["J/j"], [:capital])
+  check_words("de Vries", "deVries", [" /"], [:space])
+  check_words("Anne-Marie", "Anne Marie", ["-/ "], [:punctuation])
+  check_words("'t Hart", "’t Hart", ["'/’"], [:punctuation])
+  check_words("Mathijs", "Matthijs", ["/t"], [:extra_letter])
+  check_words("Carel", "Karel", ["C/K"], [:letter])
+  check_words(
+    "Chloë de Wit",
+    "Chloé De Witt",
+    ["ë/é", "d/D", "/t"],
+    [:accent, :capital, :extra_letter],
+  )
+  check_words("", "Ee", ["/E", "/e"], [:left_empty])
+}
+
+test "a difference that can't be seen is explained" {
+  check_words("Zoë", "Zoe\u{308}", ["ë/e\u{308}"], [:look_alike])
+  check_words("Dĳk", "Dijk", ["ĳ/i", "/j"], [:look_alike])
+  check_words("de Wit", "De\u{a0}Wit", ["d/D", " /\u{a0}"], [:capital, :look_alike])
+}
+
+test "a swapped day and month is told from other mistakes in a date" {
+  expect of_dates("03-02-2027", "02-03-2027").differences == [:day_and_month]
+  expect marked(of_dates("03-02-2027", "02-03-2027")) == ["3/2", "2/3"]
+  expect of_dates("01-12-2026", "12-01-2027").differences == [:day_and_month, :year]
+  expect of_dates("02-02-2026", "02-02-2027").differences == [:year]
+  expect of_dates("03-02-2027", "02-04-2027").differences == [:day, :month]
+  expect of_dates("12-02-2027", "21-02-2027").differences == [:day]
+}
+
+fn check_nothing_is_hidden(first: Str, second: Str) {
+  comparison = of_words(first, second)
+  expect comparison.columns.map(it => it.first).join("") == first
+  expect comparison.columns.map(it => it.second).join("") == second
+  expect marked(comparison).is_empty() == (first == second)
+  expect comparison.differences.is_empty() == (first == second)
+}
+
+test "both answers are shown whole, and are marked just if they differ" (
+  first: Text,
+  second: Text,
+) {
+  check_nothing_is_hidden(first, second)
+}
+
+test "that holds for answers that are nearly the same" (first: List<u8>, second: List<u8>) {
+  pieces: [Str] = ["e", "é", "E", "\u{301}", " ", "-", "n", "ĳ"]
+  check_nothing_is_hidden(
+    first.map(n => pieces[n % 8]).join(""),
+    second.map(n => pieces[n % 8]).join(""),
+  )
+}
