@@ -35,7 +35,8 @@ fn explain(lines: PerField<Line>, field: Field, dispute: Dispute) -> Comparison 
 }
 
 fn are_names_swapped(lines: PerField<Line>) -> Bool {
-  lines.first_name is :disputed(upper) and lines.second_name is :disputed(lower)
+  lines.first_name is :disputed(upper)
+    and lines.second_name is :disputed(lower)
     and (upper.first, upper.second) == (lower.second, lower.first)
 }
 

@@ -246,3 +246,20 @@ test "partners in the opposite order are pointed out" with test_tabs {
     expect notes == List.filled(2, Text("The two names are the other way round."))
   })
 }
+
+test "an accented letter can be picked, and goes where the caret is" with test_tabs {
+  play(() => {
+    cast = asked()
+    tab = cast.ann.open_tab("/spell/{cast.id}")
+    tab.click("Accents for Given names")
+    tab.click("Capitals")
+    tab.click("É")
+    expect tab.value("Given names") == "É" and tab.is_focused("Given names")
+
+    tab.type("Family name", "Bézée")
+    tab.press_in("Family name", "arrowleft")
+    tab.click("Accents for Family name")
+    tab.click("ñ")
+    expect tab.value("Family name") == "Bézéñe"
+  })
+}

@@ -1,9 +1,11 @@
 // The fields that a relative types in. Nothing is suggested, corrected or remembered, since the
 // browser would put words in their mouth, and the other relative may use the same one.
+import browser
 import locale
 import ../../share/dates
 import ../../share/inscription { Field, PerField, per_field }
 import ../../share/occasions { Occasion }
+import ./accent_picker { AccentPicker }
 
 pub data DateBoxes { day: Text = "", month: Text = "", year: Text = "" }
 
@@ -48,10 +50,21 @@ table hint(occasion: Occasion, field: Field) -> Str {
 }
 
 view WordsField(occasion: Occasion, field: Field, text: Str, on.input: Text) {
+  live id: HtmlName = "answer-{field.name}"
+
+  // A field remembers its selection while the picker has the focus.
+  fn insert(letter: Str) {
+    input = document.get_element_by_id(@id)?.as<HTMLInputElement>() else return
+    before = String.slice(text, 0, input.selection_start else 0) + letter
+    on.input(before + String.slice(text, input.selection_end else 0, text.utf16_size()))
+    Window.focus(@id)
+    Window.place_caret(@id, before)
+  }
+
   <fieldset class="answer" name={field.name}>
     <div class="input">
       <input
-        id="answer-{field.name}"
+        id={@id}
         name={field.name}
         aria-label={inscription.label(occasion, field)}
         aria-describedby="hint-{field.name}"
@@ -62,6 +75,7 @@ view WordsField(occasion: Occasion, field: Field, text: Str, on.input: Text) {
         autocorrect="off"
         spellcheck="false"
       />
+      <AccentPicker line={inscription.label(occasion, field)} on.pick={insert(value)}/>
     </div>
     <small class="hint" id="hint-{field.name}">{hint(occasion, field)}</small>
   </fieldset>

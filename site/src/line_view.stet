@@ -11,7 +11,8 @@ pub view LineView(
   occasion: Occasion,
   field: Field,
   verdict: Verdict,
-  style: DateStyle, authors: Authors,
+  style: DateStyle,
+  authors: Authors,
   children: view(),
 ) {
   <li class="line" id="line-{field.name}">

@@ -88,11 +88,15 @@ view AnswerForm(request: Request, edit typing: Typing) {
           occasion={request.occasion}
           field={field}
           verdict={request.lines.get(field)}
-          style={request.date_style} authors={authors(request)}
+          style={request.date_style}
+          authors={authors(request)}
         >
           if request.my_sealed.get(field) is some(answer) {
             <SealedAnswer text={inscription.lettering(field, answer, request.date_style)}/>
           } else if is_mine_to_type(request, field) {
+            if request.lines.get(field) != :blank {
+              <p>"Type it again, as it should be painted:"</p>
+            }
             <AnswerField occasion={request.occasion} field={field} typing={edit @typing}/>
           }
         </LineView>
@@ -117,7 +121,11 @@ view SealedAnswer(text: Str) {
 
 fn authors(request: Request) -> Authors {
   other = request.other.name
-  if request.am_first { Authors { first: "You", second: other } } else { Authors { first: other, second: "You" } }
+  if request.am_first {
+    Authors { first: "You", second: other }
+  } else {
+    Authors { first: other, second: "You" }
+  }
 }
 
 fn is_mine_to_type(request: Request, field: Field) -> Bool {

@@ -24,7 +24,11 @@ pub view Tiles(comparison: Comparison, authors: Authors) {
   </ul>
 }
 
-view Tile(character: Str) { <span class="tile" class.missing={character.is_empty()} class.space={character == " "}>{character}</span> }
+view Tile(character: Str) {
+  <span class="tile" class.missing={character.is_empty()} class.space={character == " "}>
+    {character}
+  </span>
+}
 
 // For a screen reader, to which two spellings may sound the same.
 fn spelled_out(comparison: Comparison, authors: Authors) -> Text {
