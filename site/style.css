@@ -51,3 +51,8 @@ fieldset[name=code] { display: contents }
 .requests .stack { --gap: 0.5rem }
 .requests a { color: inherit; text-decoration: none }
 .requests a::after { content: ""; position: absolute; inset: 0 }
+
+.spellers { align-items: stretch }
+.spellers .card { display: flex; align-items: start; gap: 0.75rem; padding: 1rem }
+.spellers .card > div { display: grid; flex: 1; gap: 0.2rem; min-width: 0; overflow-wrap: anywhere }
+.spellers h2 { font: 600 1rem var(--font-sans) }

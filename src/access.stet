@@ -5,9 +5,22 @@ import server/backend { Staff }
 import ./plate { Plate }
 import ./state { State }
 
-// Every plate in the studio, with its id.
-pub fn studio_plates(db: State, _painter: Staff) -> List<(Text, Plate)> {
-  db.plates.all().to_list()
+// A relative who is made a painter stays a relative on their own plates. Otherwise they could lock
+// what they had spelled themselves.
+fn is_hers_to_paint(painter: Staff, plate: Plate) -> Bool { not plate.spellers.has(painter.id) }
+
+// The studio's plates, with their ids.
+pub fn studio_plates(db: State, painter: Staff) -> List<(Text, Plate)> {
+  db.plates.all().to_list().filter(((_, plate)) => is_hers_to_paint(painter, plate))
+}
+
+pub fn studio_plate(db: State, painter: Staff, id: Str) -> Plate {
+  plate = db.plates.get(id) else fail calls.not_found("There's no such plate.")
+  if not is_hers_to_paint(painter, plate) {
+    fail calls.forbidden("You're one of this plate's relatives, so another painter looks after it.")
+  }
+
+  plate
 }
 
 // The plates that someone is asked to spell, with their ids, newest first.

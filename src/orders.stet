@@ -1,25 +1,13 @@
-// The studio's orders.
+// Starting a plate, and changing its order.
 import calls
 import time
 import tzdata
 import server/backend { After, Staff, Tx }
 import ../share/occasions { Occasion }
-import ./access
 import ./account_mail
 import ./asking { Contact }
 import ./plate { Order, Plate, Spellers }
 import ./state { State }
-
-pub data Summary { key id: Text, name: Text, occasion: Occasion, firing_day: time.Date? }
-
-export query list(painter: Staff, db: State) -> List<Summary> {
-  access.studio_plates(db, painter).map(((id, plate)) => Summary {
-    id,
-    name: plate.order.name,
-    occasion: plate.occasion,
-    firing_day: plate.order.firing_day,
-  })
-}
 
 pub data NewPlate { occasion: Occasion, order: Order, first: Contact, second: Contact }
 

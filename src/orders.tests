@@ -4,12 +4,13 @@ import ./account { joined, signed_in }
 import ./cast { asked, contact, new_plate }
 import ./main { play }
 import ./people { invited }
+import ./studio
 
 test "a new studio has no plates, and only a painter may list them" with scenarios {
   play(() => {
-    expect signed_in("admin").send(Server.orders.list()).is_empty()
-    expect joined("ann").send(Server.orders.list()) fails e and e.kind is :forbidden
-    expect anonymous().send(Server.orders.list()) fails e and e.kind is :signed_out
+    expect signed_in("admin").send(Server.studio.list()).is_empty()
+    expect joined("ann").send(Server.studio.list()) fails e and e.kind is :forbidden
+    expect anonymous().send(Server.studio.list()) fails e and e.kind is :signed_out
   })
 }
 
@@ -18,7 +19,7 @@ test "someone who is asked again keeps their account and their name" with scenar
     cast = asked()
     again = NewPlate { ..new_plate(), first: Contact { name: "Anne", email: " ANN@example.com " } }
     _ = cast.painter.send(Server.orders.start(again))
-    expect cast.painter.send(Server.orders.list()).size == 2
+    expect cast.painter.send(Server.studio.list()).size == 2
     expect cast.painter.send(Server.people.list()).size == 3
     expect cast.ann.send(Server.account.my_name()) == "ann"
     expect cast.ann.send(Server.orders.start(again)) fails e and e.kind is :forbidden
@@ -39,7 +40,7 @@ test "a plate needs two different relatives, and a refusal invites nobody" with 
         and e.message == refusal
     }
 
-    expect painter.send(Server.orders.list()).is_empty()
+    expect painter.send(Server.studio.list()).is_empty()
     expect painter.send(Server.people.list()).size == 2
   })
 }
@@ -72,7 +73,8 @@ test "the painter starts a plate, and a mistake keeps what she typed" with scena
     expect tab.texts(css("fieldset .field-error")) == ["Ask two different people."]
     tab.type("Second relative's email", "bo@example.com")
     tab.click("Ask them both")
-    tab.visit("/")
-    expect tab.has_text(css("main"), "Jansen wedding")
+    expect tab.texts(css("h1, .spellers h2")) == ["Jansen wedding", "Ann", "Bo"]
+    expect tab.texts(css(".line h3"))
+      == ["First partner", "Second partner", "Wedding date", "Wedding place"]
   })
 }

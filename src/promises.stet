@@ -1,13 +1,14 @@
 // Promises that compare several calls. Nothing calls these functions, which are only here to be
 // proved.
 import unicode
-import server/backend { User }
+import server/backend { Staff, User }
 import server/private_rows { Private }
 import ../share/inscription { Field }
 import ./plate { Line, Spellers }
 import ./sealing
 import ./spelling
 import ./state { State }
+import ./studio
 
 // Whichever relative goes first, one answer changes nothing on the plate. With the second, the line
 // is agreed just if the two match apart from surrounding spaces, and it then says what both typed.
@@ -42,6 +43,21 @@ pub fn relative_sees_no_sealed_answer(
   before = outcome(() => spelling.get(user, db, asked_id))
   if not change_answer(edit db, user.id, secret) { return proof_only(true) }
   after = outcome(() => spelling.get(user, db, asked_id))
+  proof_only(identical(before, after))
+}
+
+// Nor does it make any difference to what a painter is shown of a plate.
+pub fn painter_sees_no_sealed_answer(
+  edit db: State,
+  painter: Staff,
+  asked_id: Text,
+  secret: Secret,
+) -> ProofOnly<Bool> fails nothing {
+  claim result
+
+  before = outcome(() => studio.get(painter, db, asked_id))
+  if not change_answer(edit db, painter.id, secret) { return proof_only(true) }
+  after = outcome(() => studio.get(painter, db, asked_id))
   proof_only(identical(before, after))
 }
 

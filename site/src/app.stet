@@ -7,6 +7,7 @@ import ./account_screen
 import ./home_screen
 import ./new_plate_screen
 import ./people_screen
+import ./plate_screen
 import ./reset_screens
 import ./spell_screen
 import ./sign_in { SignInForm }

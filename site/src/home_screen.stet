@@ -1,6 +1,6 @@
 // The first screen, which is the studio for a painter.
 import ../../src/account
-import ../../src/orders
+import ../../src/studio
 import ../../src/spelling
 import ./layout { Shell }
 import ./request_list { RequestList }
@@ -21,9 +21,9 @@ view Home() at "/" in Shell {
 }
 
 view Studio() {
-  live plates = Server.orders.list()
+  live plates = Server.studio.list()
 
   <ul class="list">
-    for plate in @plates else [] { <li>{plate.name}</li> }
+    for plate in @plates else [] { <li><a href="/plates/{plate.id}">{plate.name}</a></li> }
   </ul>
 }

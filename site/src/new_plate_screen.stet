@@ -12,10 +12,10 @@ view NewPlateScreen() at "/new" in Shell {
     // allow(unchecked-edit): it only adds a plate, and suggests an occasion.
     <form
       on.submit={
-        _ = await Server.orders.start(form)
+        id = await Server.orders.start(form)
         form.reset()
         toasts.show("Both relatives will get an email.", kind: :success)
-        router.push("/")
+        router.push("/plates/{id}")
       }
     >
       <fieldset class="row">

@@ -1,0 +1,61 @@
+// Where a painter follows one plate.
+import locale
+import ../../share/inscription { Field }
+import ../../src/studio { Overview }
+import ./layout { Shell }
+import ./line_view { LineView }
+import ./plate_picture { PlatePicture }
+import ./spellers { Spellers }
+import ./status { agreed_lettering, StatusBadge }
+import ./tiles { Authors }
+
+view PlateScreen(id: Text) at "/plates/{id}" in Shell {
+  live plate = await Server.studio.get(id)
+
+  <title>{@plate.name}</title>
+  <main class="flow">
+    <header>
+      <hgroup>
+        <div class="row"><h1>{@plate.name}</h1> <StatusBadge status={@plate.status}/></div>
+        <p>
+          "{@plate.occasion.title} · “{@plate.message}”"
+          if @plate.firing_day is some(day) { " · Firing day: {locale.date(day, :long)}" }
+        </p>
+      </hgroup>
+    </header>
+    <div class="bench">
+      <div class="stack">
+        <Spellers plate={@plate}/>
+        <Lines plate={@plate}/>
+      </div>
+      <figure>
+        <PlatePicture
+          occasion={@plate.occasion}
+          lettering={agreed_lettering(@plate.lines, @plate.date_style)}
+        />
+        <figcaption>"A line appears here once both relatives agree on it."</figcaption>
+      </figure>
+    </div>
+  </main>
+}
+
+view Lines(plate: Overview) {
+  live authors = Authors { first: plate.first.name, second: plate.second.name }
+
+  <div class="card">
+    <ul class="lines">
+      for field in Field.all {
+        verdict = plate.lines.get(field)
+        <LineView
+          occasion={plate.occasion}
+          field={field}
+          verdict={verdict}
+          style={plate.date_style}
+          authors={@authors}
+        >
+          if verdict is :blank { <p class="muted">"Hidden until both have answered."</p> }
+        </LineView>
+      }
+    </ul>
+  </div>
+}
