@@ -38,6 +38,7 @@ fieldset[name=code] { display: contents }
 .line + .line { border-top: 1px solid var(--border) }
 .line h3 { font: 600 0.95rem var(--font-sans) }
 .lettering { font: 1.6rem/1.25 var(--font-lettering); color: var(--primary-text); white-space: pre-wrap; overflow-wrap: anywhere }
+.doubted .lettering { color: var(--muted-foreground) }
 .sealed { padding: 0.6rem 0.9rem; border: 1px dashed var(--input); border-radius: var(--radius) }
 .sealed small { display: flex; align-items: center; gap: 0.35rem; color: var(--muted-foreground) }
 .answer { gap: 0.1rem }

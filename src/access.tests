@@ -1,12 +1,13 @@
 import server/access_test { Customer }
-import server/scenarios { anonymous }
+import server/scenarios { TestClient, anonymous }
 import server/two_worlds
 import ./account { joined, signed_in }
 import ./cast { asked, entry, new_plate, retyped }
 import ./main { play }
 import ./people { invited }
-import ./orders
+import ./orders { NewPlate }
 import ./spelling
+import ./reopening
 
 // This fails if a user can see or change what's another's, or use what's only for staff. It finds
 // each export by itself.
@@ -23,7 +24,14 @@ test "each route keeps users apart" with scenarios {
 test "neither the other relative nor the painter can tell what a sealed answer is" with scenarios {
   set_time_limit(5m)
   is_retyping = each(false, true)
-  two_worlds.run(play, except: ["POST /_calls/spelling/send"], worlds => {
+  var left_out: List<Str> = ["POST /_calls/spelling/send"]
+
+  // Before the first comparison there's no line to reopen, so the scene just tries that itself.
+  if not is_retyping {
+    left_out += ["POST /_calls/reopening/by_relative", "POST /_calls/reopening/by_painter"]
+  }
+
+  two_worlds.run(play, except: left_out, worlds => {
     cast = asked()
     if is_retyping { cast.both_send(entry("Zoë"), entry("Zoe")) }
     (one, another) = if is_retyping {
@@ -38,6 +46,10 @@ test "neither the other relative nor the painter can tell what a sealed answer i
       () => cast.ann.post_call(cast.sending(cast.ann, one)),
       () => cast.ann.post_call(cast.sending(cast.ann, another)),
     )
+
+    revision = cast.bo.send(Server.spelling.get(cast.id)).revision
+    _ = cast.bo.post_call(Server.reopening.by_relative(cast.id, revision, :place, "Why?"))
+    _ = cast.painter.post_call(Server.reopening.by_painter(cast.id, revision + 1, :date, "Why?"))
   })
 }
 
@@ -67,15 +79,29 @@ fn set_up_users(name: Str) -> Customer {
   expect signed_out.post("/_calls/sign_out", "").status() == 204
   ((clerk, _), (leaver, leaver_id)) =
     (invited("clerk-{name}", :painter), invited("left-{name}", :painter))
+  cousin = joined("cousin-{name}")
   var plate = new_plate(name, "cousin-{name}")
   plate.order.message = "For {name}'s niece"
   (answered, _) = (admin.send(Server.orders.start(plate)), admin.send(Server.orders.start(plate)))
-  user.send(Server.spelling.send(answered, 0, entry(name)))
+  user.send(Server.spelling.send(answered, 0, entry("Little {name}")))
+  agree_on_plate(admin, user, cousin, plate)
   Customer {
-    people: [user],
+    people: [user, cousin],
     staff: [copy admin, copy clerk],  // They may see every user's data.
-    staff_only: ["/_calls/people/*", "/_calls/orders/*", "/_calls/studio/*"],
+    staff_only: [
+      "/_calls/people/*", "/_calls/orders/*", "/_calls/studio/*", "/_calls/reopening/by_painter",
+    ],
     refused: [(signed_out, "/_calls/account/my_name"), (clerk, only_for_admins)],
     leavers: [(leaver, admin.new_call(Server.people.set_disabled(leaver_id, true)))],
   }
+}
+
+fn agree_on_plate(admin: TestClient, first: TestClient, second: TestClient, plate: NewPlate) {
+  sending = Server.spelling.send(
+    admin.send(Server.orders.start(plate)),
+    0,
+    entry("Little {plate.first.name}"),
+  )
+  first.send(sending)
+  second.send(sending)
 }

@@ -26,6 +26,13 @@ pub fn asked(occasion: Occasion = :birth) -> Cast {
   Cast { painter, ann: accepted("ann", since), bo: accepted("bo", since), id }
 }
 
+// They've both sent `entry()`.
+pub fn agreed() -> Cast {
+  cast = asked()
+  cast.both_send(entry(), entry())
+  cast
+}
+
 // Follows the link in someone's invitation, and signs them in.
 pub fn accepted(name: Str, since: scenarios.Checkpoint) -> TestClient {
   anonymous().send(Server.reset.set_password(mailed_code(name, since), "a-password"))

@@ -1,4 +1,5 @@
 // A plate, as it's saved.
+import calls
 import time
 import ../share/dates { DateStyle }
 import ../share/inscription { PerField, per_field }
@@ -26,11 +27,18 @@ pub fn Spellers.other(self, id: Str) -> Text {
 
 // What's known of a line once both relatives have answered. An answer that's still waiting for the
 // other one is kept apart from the plate (sealing.stet).
-pub type Line = blank | agreed(Text) | disputed(Dispute)
+pub type Line = blank | agreed(Text) | disputed(Dispute) | reopened(Doubt)
 
 // `tries` counts the comparisons in a row that failed. It makes each of them a change to the line,
 // even if both relatives type just what they did before.
 pub data Dispute { first: Text, second: Text, tries: Int }
+
+pub type Reason = Text
+  where not it.is_blank() and it.char_count() <= 300,
+    "Say what may be wrong, in up to 300 characters."
+
+// `text` is what had been agreed.
+pub data Doubt { text: Text, by_id: Text, reason: Reason }
 
 pub fn Line.is_agreed(self) -> Bool { self is :agreed(_) }
 
@@ -50,4 +58,10 @@ pub data Plate {
 pub fn Plate.set_lines(edit self, lines: PerField<Line>) {
   if lines != @lines { @revision += 1 }
   @lines = lines
+}
+
+pub const out_of_date = "This plate has changed since you saw it. Please look again."
+
+pub fn Plate.check_revision(self, seen: Int) {
+  if seen != @revision { fail calls.invalid(out_of_date) }
 }

@@ -2,7 +2,7 @@
 import ../share/inscription { Field, PerField, per_field }
 import ./account
 import ./differences { Comparison }
-import ./plate { Dispute, Line, Plate }
+import ./plate { Dispute, Doubt, Line, Plate }
 import ./sealing { Envelopes }
 import ./state { State }
 
@@ -17,13 +17,18 @@ pub fn status(plate: Plate) -> Status {
   if plate.lines.all(line => line == :blank) { :blank } else { :disputed }
 }
 
-pub type Verdict = blank | agreed(Text) | disputed(Comparison)
+pub type Verdict = blank | agreed(Text) | disputed(Comparison) | reopened(Objection)
 
-pub fn verdicts(lines: PerField<Line>) -> PerField<Verdict> {
+// Why a line that had been agreed is open again.
+pub data Objection { text: Text, by: Text, reason: Text }
+
+pub fn verdicts(db: State, lines: PerField<Line>) -> PerField<Verdict> {
   per_field(field => match lines.get(field) {
     :blank => Verdict.blank
     :agreed(text) => :agreed(text)
     :disputed(dispute) => :disputed(explain(lines, field, dispute))
+    :reopened(Doubt { text, by_id, reason }) =>
+      :reopened(Objection { text, by: account.name_of(db, by_id), reason })
   })
 }
 

@@ -5,6 +5,7 @@ import ./account
 import ./account_mail
 import ./orders
 import ./people
+import ./reopening
 import ./reset
 import ./spelling
 import ./state { database }
@@ -22,6 +23,7 @@ pub fn add(edit router: backend.Router) {
   account.add_routes(edit router)
   orders.add_routes(edit router)
   people.add_routes(edit router)
+  reopening.add_routes(edit router)
   reset.add_routes(edit router)
   spelling.add_routes(edit router)
   studio.add_routes(edit router)

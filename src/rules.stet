@@ -41,7 +41,7 @@ pub fn seals_own_answers(plate: Plate?, was: Envelopes, now: Envelopes, user_id:
 }
 
 // Whether each line that has changed was compared by one relative with the other's sealed answer,
-// which is then used up.
+// which is then used up, or else was reopened.
 pub fn lines_come_from_both(
   was: Plate,
   now: Plate,
@@ -52,6 +52,10 @@ pub fn lines_come_from_both(
   for_each_field(field => {
     (old_line, line) = (was.lines.get(field), now.lines.get(field))
     line == old_line
+      or (old_line is :agreed(text)
+        and line is :reopened(doubt)
+        and doubt.text == text
+        and doubt.by_id == user_id)
       or (old_line is not :agreed(_)
         and left.get(field) is none
         and has_others_answer(was, line, sealed.get(field), user_id))

@@ -8,7 +8,7 @@ import ../share/occasions { Occasion }
 import ./access
 import ./account
 import ./answers
-import ./plate { Plate }
+import ./plate { out_of_date, Plate }
 import ./progress { Speller, Status, Verdict }
 import ./sealing { Envelopes, Outcome }
 import ./state { State }
@@ -52,12 +52,10 @@ fn request(db: State, user_id: Str, id: Str, plate: Plate) -> Request {
     am_first: user_id == plate.spellers.first,
     me: progress.speller(db, id, plate, user_id),
     other: progress.speller(db, id, plate, plate.spellers.other(user_id)),
-    lines: progress.verdicts(plate.lines),
+    lines: progress.verdicts(db, plate.lines),
     my_sealed: per_field(field => sealing.own_answer(user_id, envelopes.get(field))),
   }
 }
-
-const out_of_date = "This plate has changed since you saw it. Please look again."
 
 // `typed` has an answer for each line that waits for the user. `revision` is the one that they saw,
 // so that an answer which arrives late can't count toward a later round.
@@ -65,7 +63,7 @@ const out_of_date = "This plate has changed since you saw it. Please look again.
 export mutation send(edit db: State, edit tx: Tx, id: Text, revision: Int, typed: PerField<Text?>) {
   var plate = access.plate_to_spell(db, tx.user_id, id)
   envelopes = db.envelopes_of(id)
-  if revision != plate.revision { fail calls.invalid(out_of_date) }
+  plate.check_revision(revision)
   check_turn(tx.user_id, plate, envelopes, typed)
   check_answers(plate.occasion, typed, tx.now)
 
@@ -103,6 +101,6 @@ fn check_answers(occasion: Occasion, typed: PerField<Text?>, now: Moment) {
 // Discards the user's sealed answers, so that they can type them again.
 export mutation take_back(edit db: State, edit tx: Tx, id: Text, revision: Int) {
   plate = access.plate_to_spell(db, tx.user_id, id)
-  if revision != plate.revision { fail calls.invalid(out_of_date) }
+  plate.check_revision(revision)
   db.envelopes.put(id, sealing.without(db.envelopes_of(id), tx.user_id))
 }

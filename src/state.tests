@@ -1,7 +1,7 @@
 // These tests break each rule in `State.rules` on purpose. The mutations never do, so nothing else
 // would notice if a rule were weakened or removed.
 import server/private_rows { Private }
-import ./plate { Dispute, Line, Order, Spellers }
+import ./plate { Dispute, Doubt, Line, Order, Spellers }
 import ../share/inscription { Field, per_field }
 
 fn blank_plate() -> Plate {
@@ -81,6 +81,14 @@ test "a line is only settled by a new answer from each relative" {
   expect broken("bo", db => settle_place(edit db, :disputed(dispute))) is none
   forged = each(Dispute { ..dispute, first: "Breda" }, Dispute { ..dispute, second: "Delft" })
   expect broken("bo", db => settle_place(edit db, :disputed(forged))) == rule
+}
+
+test "a line is only reopened in one's own name, with what had been agreed" {
+  doubt = Doubt { text: "Zoë", by_id: "ann", reason: "Not sure" }
+  expect broken("ann", db => revise(edit db, saved => saved.lines.date = :reopened(doubt))) is none
+  forged = each(Doubt { ..doubt, text: "Zoe" }, Doubt { ..doubt, by_id: "bo" })
+  expect broken("ann", db => revise(edit db, saved => saved.lines.date = :reopened(forged)))
+    is not none
 }
 
 test "every change to an inscription raises its revision" {

@@ -4,6 +4,7 @@ import ../../share/dates { DateStyle }
 import ../../share/inscription { Field }
 import ../../share/occasions { Occasion }
 import ../../src/progress { Verdict }
+import ./reopen_dialog { ReopenButton }
 import ./tiles { Authors, Tiles }
 
 // `children` goes under the verdict, and is for a relative's own answer.
@@ -13,6 +14,7 @@ pub view LineView(
   verdict: Verdict,
   style: DateStyle,
   authors: Authors,
+  on.reopen,
   children: view(),
 ) {
   <li class="line" id="line-{field.name}">
@@ -22,12 +24,22 @@ pub view LineView(
         :blank => {}
         :agreed(_) => <span class="badge success"><Icon name={icons.check}/>"Agreed"</span>
         :disputed(_) => <span class="badge danger">"Different"</span>
+        :reopened(_) => <span class="badge warning">"Reopened"</span>
+      }
+      if verdict is :agreed(_) {
+        <ReopenButton line={inscription.label(occasion, field)} on.click={on.reopen()}/>
       }
     </div>
     match verdict {
       :blank => {}
       :agreed(text) => <Lettering text={inscription.lettering(field, text, style)}/>
       :disputed(comparison) => <Tiles comparison={comparison} authors={authors}/>
+      :reopened(objection) => {
+        <div class="doubted">
+          <Lettering text={inscription.lettering(field, objection.text, style)}/>
+        </div>
+        <p class="alert warning">"{objection.by}: “{objection.reason}”"</p>
+      }
     }
     children()
   </li>

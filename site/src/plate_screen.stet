@@ -1,10 +1,12 @@
 // Where a painter follows one plate.
 import locale
 import ../../share/inscription { Field }
+import ../../src/reopening
 import ../../src/studio { Overview }
 import ./layout { Shell }
 import ./line_view { LineView }
 import ./plate_picture { PlatePicture }
+import ./reopen_dialog { ReopenDialog }
 import ./spellers { Spellers }
 import ./status { agreed_lettering, StatusBadge }
 import ./tiles { Authors }
@@ -41,6 +43,7 @@ view PlateScreen(id: Text) at "/plates/{id}" in Shell {
 
 view Lines(plate: Overview) {
   live authors = Authors { first: plate.first.name, second: plate.second.name }
+  var doubted: Field? = none
 
   <div class="card">
     <ul class="lines">
@@ -52,10 +55,18 @@ view Lines(plate: Overview) {
           verdict={verdict}
           style={plate.date_style}
           authors={@authors}
+          on.reopen={@doubted = field}
         >
           if verdict is :blank { <p class="muted">"Hidden until both have answered."</p> }
         </LineView>
       }
     </ul>
   </div>
+  if @doubted is some(field) {
+    <ReopenDialog
+      line={inscription.label(plate.occasion, field)}
+      on.reopen={await Server.reopening.by_painter(plate.id, plate.revision, field, value)}
+      on.close={@doubted = none}
+    />
+  }
 }

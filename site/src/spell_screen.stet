@@ -3,11 +3,13 @@ import icons { Icon }
 import locale
 import ../../share/dates
 import ../../share/inscription { Field, PerField, per_field }
+import ../../src/reopening
 import ../../src/spelling { Request }
 import ./answer_fields { AnswerField, Typing }
 import ./layout { Shell }
 import ./line_view { Lettering, LineView }
 import ./plate_picture { PlatePicture }
+import ./reopen_dialog { ReopenDialog }
 import ./tiles { Authors }
 
 view SpellScreen(id: Text) at "/spell/{id}" in Shell {
@@ -63,6 +65,7 @@ fn next_step(request: Request) -> (Text, Text) {
 
 view AnswerForm(request: Request, edit typing: Typing) {
   live has_sealed = not request.my_sealed.all(answer => answer is none)
+  var doubted: Field? = none
 
   fn send() {
     answers = per_field(field => if is_mine_to_type(request, field) {
@@ -90,6 +93,7 @@ view AnswerForm(request: Request, edit typing: Typing) {
           verdict={request.lines.get(field)}
           style={request.date_style}
           authors={authors(request)}
+          on.reopen={@doubted = field}
         >
           if request.my_sealed.get(field) is some(answer) {
             <SealedAnswer text={inscription.lettering(field, answer, request.date_style)}/>
@@ -110,6 +114,13 @@ view AnswerForm(request: Request, edit typing: Typing) {
       </footer>
     }
   </form>
+  if @doubted is some(field) {
+    <ReopenDialog
+      line={inscription.label(request.occasion, field)}
+      on.reopen={await Server.reopening.by_relative(request.id, request.revision, field, value)}
+      on.close={@doubted = none}
+    />
+  }
 }
 
 view SealedAnswer(text: Str) {
