@@ -44,6 +44,9 @@ pub fn Line.is_agreed(self) -> Bool { self is :agreed(_) }
 
 pub const blank_lines: PerField<Line> = per_field(_ => Line.blank)
 
+// Lines can only change while a plate is open.
+pub type Stage = open | locked | fired | canceled
+
 pub data Plate {
   occasion: Occasion,
   date_style: DateStyle = :dutch,
@@ -53,7 +56,10 @@ pub data Plate {
   lines: PerField<Line> = blank_lines,
   // This goes up whenever the inscription changes, so it also tells of one that was changed back.
   revision: Int = 0,
+  stage: Stage = :open,
 }
+
+pub fn Plate.is_agreed(self) -> Bool { @lines.all(line => line.is_agreed()) }
 
 pub fn Plate.set_lines(edit self, lines: PerField<Line>) {
   if lines != @lines { @revision += 1 }
@@ -62,6 +68,19 @@ pub fn Plate.set_lines(edit self, lines: PerField<Line>) {
 
 pub const out_of_date = "This plate has changed since you saw it. Please look again."
 
+pub fn Plate.check_open(self) {
+  match @stage {
+    :open => {}
+    :locked => fail calls.invalid(
+      "The inscription is locked, so it can't be changed. If it's wrong, tell the painter at once."
+    )
+    :fired => fail calls.invalid("This plate has already been fired.")
+    :canceled => fail calls.invalid("This plate has been canceled.")
+  }
+}
+
+// Refuses a call unless the plate is still open, and is as its sender saw it.
 pub fn Plate.check_revision(self, seen: Int) {
+  @check_open()
   if seen != @revision { fail calls.invalid(out_of_date) }
 }

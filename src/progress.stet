@@ -6,15 +6,25 @@ import ./plate { Dispute, Doubt, Line, Plate }
 import ./sealing { Envelopes }
 import ./state { State }
 
+// These are in the order in which they need the painter.
 pub table Status | label: Str {
+  agreed         | "Agreed"
+  locked         | "Locked"
   disputed       | "Being retyped"
   blank          | "Being spelled"
-  agreed         | "Agreed"
+  fired          | "Fired"
+  canceled       | "Canceled"
 }
 
 pub fn status(plate: Plate) -> Status {
-  if plate.lines.all(line => line.is_agreed()) { return :agreed }
-  if plate.lines.all(line => line == :blank) { :blank } else { :disputed }
+  match plate.stage {
+    :open if plate.is_agreed() => :agreed
+    :open if plate.lines.all(line => line == :blank) => :blank
+    :open => :disputed
+    :locked => :locked
+    :fired => :fired
+    :canceled => :canceled
+  }
 }
 
 pub type Verdict = blank | agreed(Text) | disputed(Comparison) | reopened(Objection)
@@ -47,7 +57,10 @@ fn are_names_swapped(lines: PerField<Line>) -> Bool {
 
 // Whether any line is waiting for this relative.
 pub fn is_awaited(user_id: Str, plate: Plate, envelopes: Envelopes) -> Bool {
-  Field.all.any(field => sealing.waits_for(user_id, plate.lines.get(field), envelopes.get(field)))
+  plate.stage == :open
+    and Field.all.any(
+      field => sealing.waits_for(user_id, plate.lines.get(field), envelopes.get(field))
+    )
 }
 
 pub data Speller { name: Text, is_awaited: Bool }

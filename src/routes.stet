@@ -8,6 +8,7 @@ import ./people
 import ./reopening
 import ./reset
 import ./spelling
+import ./stages
 import ./state { database }
 import ./studio
 
@@ -26,6 +27,7 @@ pub fn add(edit router: backend.Router) {
   reopening.add_routes(edit router)
   reset.add_routes(edit router)
   spelling.add_routes(edit router)
+  stages.add_routes(edit router)
   studio.add_routes(edit router)
   backend.add_sign_out(edit router, database)
   router.background(() => account_mail.send_codes(database))

@@ -10,7 +10,7 @@ fn for_each_field(holds: fn(Field) -> Bool) -> Bool {
 }
 
 pub fn begins_blank(plate: Plate) -> Bool {
-  for_each_field(field => plate.lines.get(field) == :blank)
+  plate.stage == :open and for_each_field(field => plate.lines.get(field) == :blank)
 }
 
 // Whether the only changes are those that a relative may make.
@@ -20,12 +20,27 @@ pub fn is_relatives_change(was: Plate, now: Plate, user_id: Str) -> Bool {
 }
 
 pub fn revision_shows_changes(was: Plate, now: Plate) -> Bool {
-  now.revision > was.revision
-    or (now.revision == was.revision
-      and now.lines == was.lines
-      and now.occasion == was.occasion
-      and now.date_style == was.date_style
-      and now.spellers == was.spellers)
+  now.revision > was.revision or (now.revision == was.revision and is_same_inscription(was, now))
+}
+
+fn is_same_inscription(was: Plate, now: Plate) -> Bool {
+  now.lines == was.lines
+    and now.occasion == was.occasion
+    and now.date_style == was.date_style
+    and now.spellers == was.spellers
+}
+
+// An inscription can't change in the change that locks it either.
+pub fn stays_as_locked(was: Plate, now: Plate) -> Bool {
+  (was.stage == :open and now.stage == :open) or is_same_inscription(was, now)
+}
+
+pub fn moves_in_order(was: Plate, now: Plate) -> Bool {
+  match (was.stage, now.stage) {
+    (:open, :locked) => for_each_field(field => now.lines.get(field) is :agreed(_))
+    (:locked, :fired) | (:open, :canceled) | (:locked, :canceled) => true
+    else => now.stage == was.stage
+  }
 }
 
 // Whether each new envelope is the user's own, for a line that they have to answer.

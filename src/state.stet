@@ -94,6 +94,14 @@ pub State is saved_state.Stored {
     kept_changes_show =
       tx.keeps_rule("every change to an inscription raises its revision", changes_show)
     proved require kept_changes_show
+
+    in_order = all_edits(before, after, (_, was, now) => rules.moves_in_order(was, now))
+    kept_in_order = tx.keeps_rule("a plate is agreed, then locked, then fired", in_order)
+    proved require kept_in_order
+
+    stays_locked = all_edits(before, after, (_, was, now) => rules.stays_as_locked(was, now))
+    kept_stays_locked = tx.keeps_rule("a locked inscription never changes", stays_locked)
+    proved require kept_stays_locked
   }
 }
 

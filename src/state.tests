@@ -97,3 +97,41 @@ test "every change to an inscription raises its revision" {
     _ = db.plates.update("1", saved => saved.revision = 0)
   }) == "every change to an inscription raises its revision"
 }
+
+fn at_stage(stage: plate.Stage) -> State {
+  var db = nearly_agreed()
+  settle_place(edit db, :agreed("Delft"))
+  revise(edit db, saved => saved.stage = stage)
+  db
+}
+
+fn move(user_id: Str, before: State, to: plate.Stage) -> Text? {
+  broken(user_id, before: before, db => revise(edit db, saved => saved.stage = to))
+}
+
+test "a plate is agreed, then locked, then fired" {
+  rule = "a plate is agreed, then locked, then fired"
+  expect move("marit", at_stage(:open), :locked) is none
+  expect move("ann", at_stage(:open), :locked) is not none
+  expect move("marit", nearly_agreed(), :locked) == rule
+  expect move("marit", at_stage(each(:open, :canceled)), :fired) == rule
+  expect move("marit", at_stage(each(:locked, :fired, :canceled)), :open) == rule
+  expect move("marit", at_stage(:fired), :canceled) == rule
+}
+
+test "a locked inscription never changes" {
+  (rule, locked) = ("a locked inscription never changes", at_stage(each(:locked, :fired)))
+  doubt = Doubt { text: "Zoë", by_id: "ann", reason: "Not sure" }
+  expect broken(
+    "ann",
+    before: locked,
+    db => revise(edit db, saved => saved.lines.date = :reopened(doubt)),
+  ) == rule
+  expect broken(
+    "marit",
+    before: locked,
+    db => revise(edit db, saved => saved.date_style = :english),
+  ) == rule
+  expect broken("marit", before: locked, db => revise(edit db, saved => saved.order.name = "Paid"))
+    is none
+}

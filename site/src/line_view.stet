@@ -14,6 +14,7 @@ pub view LineView(
   verdict: Verdict,
   style: DateStyle,
   authors: Authors,
+  may_reopen: Bool,
   on.reopen,
   children: view(),
 ) {
@@ -26,7 +27,7 @@ pub view LineView(
         :disputed(_) => <span class="badge danger">"Different"</span>
         :reopened(_) => <span class="badge warning">"Reopened"</span>
       }
-      if verdict is :agreed(_) {
+      if may_reopen and verdict is :agreed(_) {
         <ReopenButton line={inscription.label(occasion, field)} on.click={on.reopen()}/>
       }
     </div>

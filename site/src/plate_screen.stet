@@ -8,7 +8,7 @@ import ./line_view { LineView }
 import ./plate_picture { PlatePicture }
 import ./reopen_dialog { ReopenDialog }
 import ./spellers { Spellers }
-import ./status { agreed_lettering, StatusBadge }
+import ./status { agreed_lettering, is_open, StatusBadge }
 import ./tiles { Authors }
 
 view PlateScreen(id: Text) at "/plates/{id}" in Shell {
@@ -55,6 +55,7 @@ view Lines(plate: Overview) {
           verdict={verdict}
           style={plate.date_style}
           authors={@authors}
+          may_reopen={is_open(plate.status)}
           on.reopen={@doubted = field}
         >
           if verdict is :blank { <p class="muted">"Hidden until both have answered."</p> }

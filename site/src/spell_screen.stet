@@ -10,6 +10,7 @@ import ./layout { Shell }
 import ./line_view { Lettering, LineView }
 import ./plate_picture { PlatePicture }
 import ./reopen_dialog { ReopenDialog }
+import ./status { is_open }
 import ./tiles { Authors }
 
 view SpellScreen(id: Text) at "/spell/{id}" in Shell {
@@ -47,7 +48,13 @@ view NextStep(request: Request) {
 fn next_step(request: Request) -> (Text, Text) {
   other = request.other.name
   match request.status {
-    :agreed => ("You agree on every line", "{request.painter} will read it once more, and lock it.")
+    :canceled => ("This plate has been canceled", "There's nothing more for you to do.")
+    :fired => ("The plate has been fired", "Thank you for getting it right.")
+    :locked => ("Locked for painting", "If you do see a mistake, tell {request.painter} at once.")
+    :agreed => (
+      "You agree on every line",
+      "{request.painter} will read it once more, and lock it. Until then, you can reopen a line.",
+    )
     _ if not request.me.is_awaited => (
       "Waiting for {other}",
       "Your answers are sealed until {other} has sent theirs. We'll email you if anything differs.",
@@ -93,6 +100,7 @@ view AnswerForm(request: Request, edit typing: Typing) {
           verdict={request.lines.get(field)}
           style={request.date_style}
           authors={authors(request)}
+          may_reopen={is_open(request.status)}
           on.reopen={@doubted = field}
         >
           if request.my_sealed.get(field) is some(answer) {

@@ -8,8 +8,12 @@ pub view StatusBadge(status: Status) { <span class="badge {tone(status)}">{statu
 table tone(status: Status) -> Literal {
   :disputed => "warning"
   :agreed   => "success"
+  :locked   => "primary"
+  :canceled => "danger"
   else      => ""
 }
+
+pub fn is_open(status: Status) -> Bool { status is :blank | :disputed | :agreed }
 
 pub fn agreed_lettering(lines: PerField<Verdict>, style: DateStyle) -> PerField<Text?> {
   per_field(field => if lines.get(field) is :agreed(text) {

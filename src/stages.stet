@@ -1,0 +1,55 @@
+// Locking an inscription, and what may happen to a plate after that.
+import calls
+import server/backend { Staff }
+import ../share/inscription { Field }
+import ./access
+import ./plate { Plate }
+import ./state { State }
+
+// `opened` is the revision that the painter read.
+export mutation lock(painter: Staff, edit db: State, id: Text, opened: Int) {
+  var plate = access.studio_plate(db, painter, id)
+  lock_inscription(edit plate, opened)
+  db.plates.put(id, plate)
+}
+
+fn lock_inscription(edit plate: Plate, opened: Int) {
+  spec is_agreed = every field: Field { (old plate).lines.get(field) is :agreed(_) }
+  claim succeeds == (old plate.stage == :open and is_agreed and old plate.revision == opened)
+  claim if succeeds { plate == Plate { ..old plate, stage: :locked } }
+
+  plate.check_open()
+  if plate.revision != opened {
+    fail calls.invalid("This inscription has changed since you opened it. Read it again first.")
+  }
+
+  if not plate.is_agreed() {
+    fail calls.invalid("The relatives haven't agreed on every line yet.")
+  }
+
+  plate.stage = :locked
+}
+
+export mutation mark_fired(painter: Staff, edit db: State, id: Text) {
+  var plate = access.studio_plate(db, painter, id)
+  match plate.stage {
+    :open => fail calls.invalid("Lock the inscription before you fire the plate.")
+    :canceled => fail calls.invalid("This plate has been canceled.")
+    :fired => return
+    :locked => plate.stage = :fired
+  }
+
+  db.plates.put(id, plate)
+}
+
+export mutation cancel(painter: Staff, edit db: State, id: Text) {
+  var plate = access.studio_plate(db, painter, id)
+  match plate.stage {
+    :fired => fail calls.invalid("This plate has already been fired.")
+    :canceled => return
+    :open | :locked => plate.stage = :canceled
+  }
+
+  db.plates.put(id, plate)
+  db.envelopes.remove(id)
+}
