@@ -89,8 +89,8 @@ fn set_up_users(name: Str) -> Customer {
     people: [user, cousin],
     staff: [copy admin, copy clerk],  // They may see every user's data.
     staff_only: [
-      "/_calls/people/*", "/_calls/orders/*", "/_calls/stages/*", "/_calls/studio/*",
-      "/_calls/reopening/by_painter",
+      "/_calls/people/*", "/_calls/orders/*", "/_calls/sheet/*", "/_calls/stages/*",
+      "/_calls/studio/*", "/_calls/reopening/by_painter",
     ],
     refused: [(signed_out, "/_calls/account/my_name"), (clerk, only_for_admins)],
     leavers: [(leaver, admin.new_call(Server.people.set_disabled(leaver_id, true)))],

@@ -7,6 +7,7 @@ import ./orders
 import ./people
 import ./reopening
 import ./reset
+import ./sheet
 import ./spelling
 import ./stages
 import ./state { database }
@@ -26,6 +27,7 @@ pub fn add(edit router: backend.Router) {
   people.add_routes(edit router)
   reopening.add_routes(edit router)
   reset.add_routes(edit router)
+  sheet.add_routes(edit router)
   spelling.add_routes(edit router)
   stages.add_routes(edit router)
   studio.add_routes(edit router)

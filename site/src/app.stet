@@ -9,6 +9,7 @@ import ./new_plate_screen
 import ./people_screen
 import ./plate_screen
 import ./reset_screens
+import ./sheet_screen
 import ./spell_screen
 import ./sign_in { SignInForm }
 

@@ -5,6 +5,7 @@ import ../../src/reopening
 import ../../src/studio { Overview }
 import ./layout { Shell }
 import ./line_view { LineView }
+import ./plate_actions { PlateActions }
 import ./plate_picture { PlatePicture }
 import ./reopen_dialog { ReopenDialog }
 import ./spellers { Spellers }
@@ -24,6 +25,7 @@ view PlateScreen(id: Text) at "/plates/{id}" in Shell {
           if @plate.firing_day is some(day) { " · Firing day: {locale.date(day, :long)}" }
         </p>
       </hgroup>
+      <PlateActions plate={@plate}/>
     </header>
     <div class="bench">
       <div class="stack">

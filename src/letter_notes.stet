@@ -1,0 +1,64 @@
+// Points out the characters that are easy to paint wrong, since an accent is small on paper.
+import unicode
+
+// `note` is for an accent that has a name here.
+pub data Letter { text: Text, needs_care: Bool, note: Text? }
+
+pub fn letters(line: Str) -> List<Letter> {
+  var found = List<Letter>()
+  for text in unicode.graphemes(line) {
+    found.push(Letter {
+      text,
+      needs_care: not plain.has(text[0]) or text.size > 1,
+      note: note(text),
+    })
+  }
+
+  found
+}
+
+const plain = ascii_set_where(c => c is 'a'..='z' | 'A'..='Z' | '0'..='9' | ' ')
+
+// A letter with several accents only gets a note if they all have names, since it would otherwise
+// seem to have fewer.
+fn note(letter: Str) -> Text? {
+  var parts = List<Char>()
+  for part in unicode.nfd(letter).chars { parts.push(part) }
+  if parts.size < 2 { return none }
+
+  names = parts[1..].filter_map(accent_name)
+  if names.size < parts.size - 1 { none } else { "{parts[0]} with {names.join(" and ")}" }
+}
+
+table accent_name(mark: Char) -> Str? {
+  '\u{300}' => "a grave accent, falling to the right"
+  '\u{301}' => "an acute accent, rising to the right"
+  '\u{302}' => "a circumflex, pointing up"
+  '\u{303}' => "a tilde"
+  '\u{304}' => "a bar above"
+  '\u{306}' => "a breve, like a small cup"
+  '\u{307}' => "one dot above"
+  '\u{308}' => "two dots above"
+  '\u{30a}' => "a ring above"
+  '\u{30b}' => "two acute accents"
+  '\u{30c}' => "a caron"
+  '\u{323}' => "one dot below"
+  '\u{326}' => "a comma below"
+  '\u{327}' => "a cedilla"
+  '\u{328}' => "a hook below, open to the right"
+  else      => none
+}
+
+test "accents are named, and other unusual characters are only pointed out" {
+  found = letters("Zoé-Søe\u{308} 2 ệẳ").filter(letter => letter.needs_care)
+  expect found.map(letter => letter.text) == ["é", "-", "ø", "e\u{308}", "ệ", "ẳ"]
+  expect found.filter_map(letter => letter.note) == [
+    "e with an acute accent, rising to the right",
+    "e with two dots above",
+    "e with one dot below and a circumflex, pointing up",
+  ]
+}
+
+test "the letters spell the whole line" (line: Text) {
+  expect letters(line).map(letter => letter.text).join("") == line
+}

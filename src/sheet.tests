@@ -1,0 +1,103 @@
+import test_tabs { BrowserTab, css }
+import server/scenarios { becomes_true, wait }
+import ./cast { Cast, agreed, asked, entry, retyped }
+import ./main { play }
+import ./reopening
+import ./stages
+
+with scenarios
+
+fn Cast.sheet(self) -> Sheet { @painter.send(Server.sheet.get(@id)) }
+
+fn lock(tab: BrowserTab) {
+  tab.click("Lock the inscription")
+  tab.click("Lock it")
+}
+
+test "there's nothing to paint while a line is disputed, or once the plate is canceled" {
+  play(() => {
+    cast = asked()
+    cast.both_send(entry("Zoë"), entry("Zoe"))
+    expect cast.sheet().lines.is_empty()
+    cast.both_send(retyped("Zoë"), retyped("Zoë"))
+    expect cast.sheet().lines.map(line => line.text)
+      == ["Zoë", "de Vries", "3 februari 2027", "Delft"]
+    cast.painter.send(Server.stages.cancel(cast.id))
+    expect cast.sheet().lines.is_empty()
+  })
+}
+
+test "the painter reads the sheet, locks it and fires the plate" with test_tabs {
+  play(() => {
+    cast = agreed()
+    (tab, ann) = (cast.painter.open_tab("/plates/{cast.id}"), cast.ann.open_tab("/spell/{cast.id}"))
+    tab.click("Read and lock")
+    expect tab.texts(css(".painted")) == ["Zoë", "de Vries", "3 februari 2027", "Delft"]
+    expect tab.texts(css(".letters")) == ["Zoë", "de Vries", "3 februari 2027", "Delft"]
+    expect tab.texts(css(".count"))
+      == ["3 characters", "8 characters", "15 characters", "5 characters"]
+    expect tab.texts(css(".notes li")) == ["ë: e with two dots above"]
+    expect tab.is_visible("Not locked yet. Don't paint from this.") and not tab.is_visible("Print")
+
+    lock(tab)
+    expect tab.is_visible("Print") and not tab.is_visible("Not locked yet. Don't paint from this.")
+    expect becomes_true(15s, () => ann.is_visible("Locked for painting"))
+    expect not ann.is_visible("Reopen Given names")
+
+    tab.visit("/plates/{cast.id}")
+    tab.click("Mark as fired")
+    tab.click("It's fired")
+    expect cast.sheet().status == :fired
+  })
+}
+
+fn change_name(cast: Cast) {
+  cast.ann.send(Server.reopening.by_relative(cast.id, 1, :first_name, "There's a y"))
+  cast.both_send(retyped("Zoey"), retyped("Zoey"))
+}
+
+test "a sheet that changes while it's open has to be opened again" with test_tabs {
+  play(() => {
+    cast = agreed()
+    tab = cast.painter.open_tab("/plates/{cast.id}/sheet")
+    change_name(cast)
+    expect becomes_true(15s, () => tab.is_visible("Open the new version"))
+    expect not tab.is_visible("Lock the inscription")
+    tab.click("Open the new version")
+    expect tab.texts(css(".letters"))[0] == "Zoey"
+    lock(tab)
+    expect cast.sheet().status == :locked
+  })
+}
+
+test "a change that comes while the painter is confirming stops the lock" with test_tabs {
+  play(() => {
+    cast = agreed()
+    tab = cast.painter.open_tab("/plates/{cast.id}/sheet")
+    tab.click("Lock the inscription")
+    change_name(cast)
+
+    // The server refuses if her page hasn't heard of the change. If it has, the question goes away.
+    if each(true, false) {
+      tab.click("Lock it")
+    } else {
+      wait(20s)
+      expect not tab.is_visible("Lock it")
+    }
+
+    expect tab.has_text(css("body"), "has changed since you opened it")
+    expect cast.sheet().status == :agreed
+  })
+}
+
+test "the painter cancels a plate, and its relatives see that" with test_tabs {
+  play(() => {
+    cast = asked()
+    tab = cast.painter.open_tab("/plates/{cast.id}")
+    tab.click("More")
+    tab.click("Cancel this plate")
+    tab.click("Cancel the plate")
+    ann = cast.ann.open_tab("/spell/{cast.id}")
+    expect ann.is_visible("This plate has been canceled") and ann.count(css("input")) == 0
+  })
+}
