@@ -46,6 +46,7 @@ fn check_firing_day(day: time.Date?, now: Moment, field: Str) {
   }
 }
 
-fn studio_day(now: Moment) -> time.Date {
+// The date on the studio's calendar.
+pub fn studio_day(now: Moment) -> time.Date {
   tzdata.load("Europe/Amsterdam")?.to_local(now).date else panic("the zone is built in")
 }

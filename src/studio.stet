@@ -1,22 +1,47 @@
 // What a painter sees of the studio's plates.
+import fields
 import time
-import server/backend { Staff }
+import server/backend { Now, Staff }
 import ../share/dates { DateStyle }
-import ../share/inscription { PerField }
+import ../share/inscription { Field, PerField }
 import ../share/occasions { Occasion }
 import ./access
+import ./orders
+import ./plate { Plate }
 import ./progress { Speller, Status, Verdict }
 import ./state { State }
 
-pub data Summary { key id: Text, name: Text, occasion: Occasion, firing_day: time.Date? }
+pub data Summary {
+  key id: Text,
+  name: Text,
+  occasion: Occasion,
+  status: Status,
+  agreed_lines: Int,
+  waiting_for: Text,
+  firing_day: time.Date?,
+  is_late: Bool,
+}
 
-export query list(painter: Staff, db: State) -> List<Summary> {
-  access.studio_plates(db, painter).map(((id, plate)) => Summary {
+pub Summary is fields.Fields
+
+export query list(painter: Staff, db: State, now: Now) -> List<Summary> {
+  today = orders.studio_day(now)
+  access.studio_plates(db, painter).map(((id, plate)) => summary(db, id, plate, today))
+}
+
+fn summary(db: State, id: Str, plate: Plate, today: time.Date) -> Summary {
+  spellers =
+    [plate.spellers.first, plate.spellers.second].map(it => progress.speller(db, id, plate, it))
+  Summary {
     id,
     name: plate.order.name,
     occasion: plate.occasion,
+    status: progress.status(plate),
+    agreed_lines: Field.all.count(field => plate.lines.get(field).is_agreed()),
+    waiting_for: spellers.filter(it => it.is_awaited).map(it => it.name).join(" and "),
     firing_day: plate.order.firing_day,
-  })
+    is_late: plate.stage is :open | :locked and plate.order.firing_day is some(day) and day < today,
+  }
 }
 
 pub data Overview {

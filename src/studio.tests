@@ -1,8 +1,11 @@
 import test_tabs { css }
-import server/scenarios { becomes_true }
-import ./cast { asked, entry }
+import time
+import server/scenarios { becomes_true, wait }
+import ./account { signed_in }
+import ./cast { Cast, asked, entry, new_plate }
 import ./main { play }
 import ./people { id_of }
+import ./stages
 
 with scenarios
 
@@ -35,5 +38,55 @@ test "a relative can't open the painter's view, even after becoming a painter" {
       and e.message.contains("another painter")
     expect cast.ann.send(Server.studio.list()).is_empty()
     cast.ann.send(cast.sending(cast.ann, entry()))
+  })
+}
+
+// Starts another plate for the same people, to be fired on this day in March.
+fn Cast.another(self, name: Str, day: Int) -> Cast {
+  var order = new_plate()
+  (order.order.name, order.order.firing_day) = (name, time.Date.of(2027, 3, day))
+  Cast { ..self, id: @painter.send(Server.orders.start(order)) }
+}
+
+test "the studio counts and lists its plates, with those that need the painter first"
+    with test_tabs {
+  play(() => {
+    cast = asked()
+    cast.bo.send(cast.sending(cast.bo, entry()))
+    cast.another("Bakker", 2).both_send(entry("Zoë"), entry("Zoe"))
+    cast.another("Smit", 20).both_send(entry(), entry())
+    cast.another("Visser", 3).both_send(entry(), entry())
+    (locked, fired) = (cast.another("Mulder", 9), cast.another("Bos", 1))
+    for plate in [copy locked, copy fired] {
+      plate.both_send(entry(), entry())
+      cast.painter.send(Server.stages.lock(plate.id, 1))
+    }
+
+    cast.painter.send(Server.stages.mark_fired(fired.id))
+    cast.painter.send(Server.stages.cancel(cast.another("Peters", 1).id))
+    wait(48h)
+
+    tab = cast.painter.open_tab("/")
+    expect tab.texts(css(".stats dt"))
+      == ["Ready to lock", "Ready to paint", "With the relatives", "Past their firing day"]
+    expect tab.texts(css(".stats dd")) == ["2", "1", "2", "1"]
+    expect tab.texts(css(".row-link")) == ["Visser", "Smit", "Mulder", "Bakker", "De Vries baby"]
+    expect tab.texts(css("tbody .badge"))
+      == ["Agreed", "Agreed", "Locked", "Being retyped", "Being spelled"]
+    expect tab.texts(css(".agreed-lines")) == ["4 of 4", "4 of 4", "4 of 4", "3 of 4", "0 of 4"]
+    expect tab.texts(css(".waiting-for")) == ["ann and bo", "ann"]
+    expect tab.texts(css("tbody .danger")) == ["Mar 2, 2027, passed"]
+    tab.click("Finished")
+    expect tab.texts(css(".row-link")) == ["Bos", "Peters"]
+
+    badges = cast.bo.open_tab("/").texts(css(".requests .badge"))
+    expect badges
+      == ["Your turn", "Canceled", "Fired", "Locked", "Agreed", "Agreed", "Waiting for ann"]
+  })
+}
+
+test "a new studio says how to begin" with test_tabs {
+  play(() => {
+    expect signed_in("admin").open_tab("/").is_visible("No plates yet")
   })
 }

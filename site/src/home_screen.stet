@@ -1,9 +1,10 @@
-// The first screen, which is the studio for a painter.
+// The first screen, which is the studio for a painter, and a relative's own plates for anyone else.
+import icons { Icon }
 import ../../src/account
-import ../../src/studio
 import ../../src/spelling
 import ./layout { Shell }
 import ./request_list { RequestList }
+import ./studio_table { Studio }
 
 view Home() at "/" in Shell {
   live is_painter = await Server.account.is_painter()
@@ -11,19 +12,19 @@ view Home() at "/" in Shell {
 
   <title>"Plates"</title>
   <main class="flow">
-    <header>
-      <h1>"Plates"</h1>
-      if @is_painter { <a class="button primary" href="/new">"New plate"</a> }
-    </header>
-    if @is_painter { <Studio/> }
-    if not @is_painter or not @requests.is_empty() { <RequestList requests={@requests}/> }
+    if @is_painter {
+      <header>
+        <h1>"The studio"</h1>
+        <a class="button primary" href="/new"><Icon name={icons.plus}/>"New plate"</a>
+      </header>
+      <Studio/>
+      if not @requests.is_empty() {
+        <h2>"Plates that you spell"</h2>
+        <RequestList requests={@requests}/>
+      }
+    } else {
+      <h1>"Your plates"</h1>
+      <RequestList requests={@requests}/>
+    }
   </main>
-}
-
-view Studio() {
-  live plates = Server.studio.list()
-
-  <ul class="list">
-    for plate in @plates else [] { <li><a href="/plates/{plate.id}">{plate.name}</a></li> }
-  </ul>
 }
