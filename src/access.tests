@@ -81,7 +81,7 @@ fn set_up_users(name: Str) -> Customer {
     (invited("clerk-{name}", :painter), invited("left-{name}", :painter))
   cousin = joined("cousin-{name}")
   var plate = new_plate(name, "cousin-{name}")
-  plate.order.message = "For {name}'s niece"
+  plate.details.message = "For {name}'s niece"
   (answered, _) = (admin.send(Server.orders.start(plate)), admin.send(Server.orders.start(plate)))
   user.send(Server.spelling.send(answered, 0, entry("Little {name}")))
   agree_on_plate(admin, user, cousin, plate)

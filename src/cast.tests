@@ -5,8 +5,7 @@ import ../share/inscription { PerField }
 import ../share/occasions { Occasion }
 import ./account { mailed_code, signed_in }
 import ./asking { Contact }
-import ./orders { NewPlate }
-import ./plate { Order }
+import ./orders { Details, NewPlate }
 import ./reset
 import ./spelling
 
@@ -16,8 +15,8 @@ pub data Cast { painter: TestClient, ann: TestClient, bo: TestClient, id: Text }
 pub fn contact(name: Str) -> Contact { Contact { name, email: "{name}@example.com" } }
 
 pub fn new_plate(first: Str = "ann", second: Str = "bo", occasion: Occasion = :birth) -> NewPlate {
-  order = Order { name: "De Vries baby", message: "For Marijke's first grandchild" }
-  NewPlate { occasion, order, first: contact(first), second: contact(second) }
+  details = Details { name: "De Vries baby", message: "For Marijke's first grandchild" }
+  NewPlate { occasion, details, first: contact(first), second: contact(second) }
 }
 
 pub fn asked(occasion: Occasion = :birth) -> Cast {

@@ -1,15 +1,34 @@
 // Starting a plate, and changing its order.
-import calls
+import calls { Edit }
 import time
 import tzdata
 import server/backend { After, Staff, Tx }
+import ../share/dates { DateStyle }
 import ../share/occasions { Occasion }
+import ./access
 import ./account_mail
 import ./asking { Contact }
-import ./plate { Order, Plate, Spellers }
+import ./plate { Message, Order, OrderName, Plate, Spellers }
 import ./state { State }
 
-pub data NewPlate { occasion: Occasion, order: Order, first: Contact, second: Contact }
+// What the painter says about a plate herself, and can change later.
+pub data Details {
+  name: OrderName,
+  message: Message,
+  firing_day: time.Date? = none,
+  date_style: DateStyle = :dutch,
+}
+
+pub fn Details.new(plate: Plate) -> Details {
+  Order { name, message, firing_day } = plate.order
+  Details { name, message, firing_day, date_style: plate.date_style }
+}
+
+fn Details.order(self) -> Order {
+  Order { name: @name, message: @message, firing_day: @firing_day }
+}
+
+pub data NewPlate { occasion: Occasion = :birth, details: Details, first: Contact, second: Contact }
 
 // Returns the plate's id. Checking the mail settings needs a port, which a transaction can't use,
 // so the transaction is NewPlate's `save`.
@@ -20,7 +39,7 @@ export mutation start(_: Staff, plate: NewPlate) -> After<NewPlate, Text> {
 
 NewPlate is backend.Change {
   fn save(self, painter: Staff, edit db: State, edit tx: Tx) -> Text {
-    check_firing_day(@order.firing_day, tx.now, "order.firing_day")
+    check_firing_day(@details.firing_day, tx.now, "details.firing_day")
     first = asking.ask(edit db, edit tx, painter, @first, "first.email")
     second = asking.ask(edit db, edit tx, painter, @second, "second.email")
     if first == second {
@@ -31,13 +50,42 @@ NewPlate is backend.Change {
     spellers = Spellers { first, second }
     db.plates.insert(id, Plate {
       occasion: @occasion,
-      order: @order,
+      date_style: @details.date_style,
+      order: @details.order(),
       painter_id: painter.id,
       spellers,
     })
 
     id
   }
+}
+
+export mutation change(
+  painter: Staff,
+  edit db: State,
+  edit tx: Tx,
+  id: Text,
+  edited: Edit<Details>,
+) -> Details {
+  var plate = access.studio_plate(db, painter, id)
+  if plate.stage != :locked { plate.check_open() }
+  details = edited.over(Details(plate))
+  if details.firing_day != plate.order.firing_day {
+    check_firing_day(details.firing_day, tx.now, "firing_day")
+  }
+
+  if details.date_style != plate.date_style {
+    if plate.stage == :locked {
+      fail calls.invalid("The inscription is locked, and so is its date.", field: "date_style")
+    }
+
+    plate.date_style = details.date_style
+    plate.revision += 1
+  }
+
+  plate.order = details.order()
+  db.plates.put(id, plate)
+  details
 }
 
 fn check_firing_day(day: time.Date?, now: Moment, field: Str) {

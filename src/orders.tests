@@ -1,9 +1,10 @@
 import test_tabs { css }
 import server/scenarios { anonymous, wait }
 import ./account { joined, signed_in }
-import ./cast { asked, contact, new_plate }
+import ./cast { agreed, asked, contact, new_plate }
 import ./main { play }
 import ./people { invited }
+import ./stages
 import ./studio
 
 test "a new studio has no plates, and only a painter may list them" with scenarios {
@@ -49,7 +50,7 @@ test "a firing day can be today, until midnight in the Netherlands" with scenari
   play(() => {
     painter = signed_in("admin")
     var today = new_plate()
-    today.order.firing_day = time.Date.of(2027, 3, 1)
+    today.details.firing_day = time.Date.of(2027, 3, 1)
     wait(13h)
     _ = painter.send(Server.orders.start(today))
     wait(1h)
@@ -76,5 +77,51 @@ test "the painter starts a plate, and a mistake keeps what she typed" with scena
     expect tab.texts(css("h1, .spellers h2")) == ["Jansen wedding", "Ann", "Bo"]
     expect tab.texts(css(".line h3"))
       == ["First partner", "Second partner", "Wedding date", "Wedding place"]
+  })
+}
+
+test "the painter edits an order whose firing day has passed" with scenarios, test_tabs {
+  play(() => {
+    cast = agreed()
+    tab = cast.painter.open_tab("/plates/{cast.id}")
+    tab.click("More")
+    tab.click("Edit the order")
+    tab.type("Firing day (optional)", "2027-03-01")
+    tab.click("Save")
+    wait(48h)
+
+    tab.click("More")
+    tab.click("Edit the order")
+    tab.type("Write the date as", "english")
+    tab.click("Save")
+    expect tab.texts(css(".painted.date")) == ["3 February 2027"]
+
+    tab.click("More")
+    tab.click("Edit the order")
+    tab.type("Firing day (optional)", "2027-03-02")
+    tab.click("Save")
+    expect tab.is_visible("That day has already passed.")
+  })
+}
+
+test "how the date is written is part of the inscription, and the order's name isn't"
+    with scenarios {
+  play(() => {
+    cast = agreed()
+    dutch = new_plate().details
+    english = Details { ..dutch, date_style: :english }
+    renamed = Details { ..english, name: "Paid" }
+    _ = cast.painter.send(Server.orders.change(cast.id, Edit.of(dutch, english)))
+    expect cast.painter.send(Server.stages.lock(cast.id, 1)) fails e
+      and e.message.contains("has changed")
+    _ = cast.painter.send(Server.orders.change(cast.id, Edit.of(english, renamed)))
+    cast.painter.send(Server.stages.lock(cast.id, 2))
+
+    expect cast.painter.send(Server.orders.change(cast.id, Edit.of(renamed, dutch))) fails e
+      and e.message == "The inscription is locked, and so is its date."
+    _ = cast.painter.send(Server.orders.change(cast.id, Edit.of(renamed, english)))
+    cast.painter.send(Server.stages.cancel(cast.id))
+    expect cast.painter.send(Server.orders.change(cast.id, Edit.of(english, renamed))) fails e
+      and e.message == "This plate has been canceled."
   })
 }

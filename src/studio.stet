@@ -2,11 +2,10 @@
 import fields
 import time
 import server/backend { Now, Staff }
-import ../share/dates { DateStyle }
 import ../share/inscription { Field, PerField }
 import ../share/occasions { Occasion }
 import ./access
-import ./orders
+import ./orders { Details }
 import ./plate { Plate }
 import ./progress { Speller, Status, Verdict }
 import ./state { State }
@@ -48,10 +47,7 @@ pub data Overview {
   id: Text,
   revision: Int,
   occasion: Occasion,
-  date_style: DateStyle,
-  name: Text,
-  message: Text,
-  firing_day: time.Date?,
+  details: Details,
   status: Status,
   first: Speller,
   second: Speller,
@@ -64,10 +60,7 @@ export query get(painter: Staff, db: State, id: Text) -> Overview {
     id,
     revision: plate.revision,
     occasion: plate.occasion,
-    date_style: plate.date_style,
-    name: plate.order.name,
-    message: plate.order.message,
-    firing_day: plate.order.firing_day,
+    details: Details(plate),
     status: progress.status(plate),
     first: progress.speller(db, id, plate, plate.spellers.first),
     second: progress.speller(db, id, plate, plate.spellers.second),

@@ -44,7 +44,7 @@ test "a relative can't open the painter's view, even after becoming a painter" {
 // Starts another plate for the same people, to be fired on this day in March.
 fn Cast.another(self, name: Str, day: Int) -> Cast {
   var order = new_plate()
-  (order.order.name, order.order.firing_day) = (name, time.Date.of(2027, 3, day))
+  (order.details.name, order.details.firing_day) = (name, time.Date.of(2027, 3, day))
   Cast { ..self, id: @painter.send(Server.orders.start(order)) }
 }
 

@@ -1,16 +1,23 @@
 // Where a painter starts a plate, and names the two relatives who will spell it.
+import editing { Draft }
 import router
 import widgets/toasts
 import ../../share/occasions { Occasion }
-import ../../src/orders
+import ../../src/asking { Contact }
+import ../../src/orders { NewPlate }
 import ./layout { Input, Shell }
+import ./order_forms { DetailsFields }
 
 view NewPlateScreen() at "/new" in Shell {
+  var draft = Draft<NewPlate>.blank()
+
   <title>"New plate"</title>
   <main class="flow narrow">
     <h1>"New plate"</h1>
-    // allow(unchecked-edit): it only adds a plate, and suggests an occasion.
     <form
+      class="card"
+      edits={edit @draft}
+      key={1}
       on.submit={
         id = await Server.orders.start(form)
         form.reset()
@@ -22,31 +29,26 @@ view NewPlateScreen() at "/new" in Shell {
         <legend>"Occasion"</legend>
         for occasion in Occasion.all {
           <label>
-            <input type="radio" name="occasion" value={occasion.name} checked={occasion == :birth}/>
+            <input type="radio" value={occasion.name} checked={edit @draft.occasion}/>
             {occasion.title}
           </label>
         }
       </fieldset>
-      <Input label="Order name" hint="Only painters see this." name="order.name" required/>
-      <Input
-        label="Message to the relatives"
-        hint="Say which plate this is without spelling any name or date, or they may both copy it."
-        placeholder="For the baby who was born last month"
-        name="order.message"
-        required
-      />
-      <Input label="Firing day (optional)" name="order.firing_day" type="date"/>
+      <DetailsFields details={edit @draft.details}/>
       <h2>"Two people who know the family"</h2>
-      <fieldset class="pair">
-        <Input label="First relative's name" name="first.name" required autocomplete="off"/>
-        <Input label="First relative's email" name="first.email" type="email" required/>
-        <Input label="Second relative's name" name="second.name" required autocomplete="off"/>
-        <Input label="Second relative's email" name="second.email" type="email" required/>
-      </fieldset>
+      <ContactFields who="First relative" contact={edit @draft.first}/>
+      <ContactFields who="Second relative" contact={edit @draft.second}/>
       <footer>
         <button type="button" on.click={router.push("/")}>"Cancel"</button>
         <button class="primary">"Ask them both"</button>
       </footer>
     </form>
   </main>
+}
+
+view ContactFields(who: Str, edit contact: Draft<Contact>) {
+  <fieldset class="pair" aria-label={who}>
+    <Input label="{who}'s name" value={edit @contact.name} required autocomplete="off"/>
+    <Input label="{who}'s email" type="email" value={edit @contact.email} required/>
+  </fieldset>
 }

@@ -4,8 +4,11 @@ import widgets/dialog
 import widgets/menus
 import ../../src/stages
 import ../../src/studio { Overview }
+import ./order_forms { OrderEditor }
 
 pub view PlateActions(plate: Overview) {
+  var is_editing = false
+
   fn mark_fired() {
     if await dialog.confirm(
       "Has this plate been fired?",
@@ -18,7 +21,7 @@ pub view PlateActions(plate: Overview) {
 
   fn cancel() {
     is_sure = await dialog.confirm(
-      "Cancel “{plate.name}”?",
+      "Cancel “{plate.details.name}”?",
       detail: "This can't be undone. To paint it after all, you'd start a new plate.",
       accept: "Cancel the plate",
       decline: "Keep it",
@@ -40,8 +43,12 @@ pub view PlateActions(plate: Overview) {
     if plate.status is not :fired | :canceled {
       <menus.Menu class="icon" aria-label="More">
         view label() { <Icon name={icons.ellipsis}/> }
+        <menus.MenuItem on.click={@is_editing = true}>"Edit the order"</menus.MenuItem>
         <menus.MenuItem on.click={await cancel()}>"Cancel this plate"</menus.MenuItem>
       </menus.Menu>
     }
   </div>
+  if @is_editing {
+    <OrderEditor plate={plate} on.close={@is_editing = false}/>
+  }
 }

@@ -15,14 +15,14 @@ import ./tiles { Authors }
 view PlateScreen(id: Text) at "/plates/{id}" in Shell {
   live plate = await Server.studio.get(id)
 
-  <title>{@plate.name}</title>
+  <title>{@plate.details.name}</title>
   <main class="flow">
     <header>
       <hgroup>
-        <div class="row"><h1>{@plate.name}</h1> <StatusBadge status={@plate.status}/></div>
+        <div class="row"><h1>{@plate.details.name}</h1> <StatusBadge status={@plate.status}/></div>
         <p>
-          "{@plate.occasion.title} · “{@plate.message}”"
-          if @plate.firing_day is some(day) { " · Firing day: {locale.date(day, :long)}" }
+          "{@plate.occasion.title} · “{@plate.details.message}”"
+          if @plate.details.firing_day is some(day) { " · Firing day: {locale.date(day, :long)}" }
         </p>
       </hgroup>
       <PlateActions plate={@plate}/>
@@ -35,7 +35,7 @@ view PlateScreen(id: Text) at "/plates/{id}" in Shell {
       <figure>
         <PlatePicture
           occasion={@plate.occasion}
-          lettering={agreed_lettering(@plate.lines, @plate.date_style)}
+          lettering={agreed_lettering(@plate.lines, @plate.details.date_style)}
         />
         <figcaption>"A line appears here once both relatives agree on it."</figcaption>
       </figure>
@@ -55,7 +55,7 @@ view Lines(plate: Overview) {
           occasion={plate.occasion}
           field={field}
           verdict={verdict}
-          style={plate.date_style}
+          style={plate.details.date_style}
           authors={@authors}
           may_reopen={is_open(plate.status)}
           on.reopen={@doubted = field}
