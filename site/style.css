@@ -56,4 +56,5 @@ fieldset[name=code] { display: contents }
 .spellers { align-items: stretch }
 .spellers .card { display: flex; align-items: start; gap: 0.75rem; padding: 1rem }
 .spellers .card > div { display: grid; flex: 1; gap: 0.2rem; min-width: 0; overflow-wrap: anywhere }
+.spellers .row { margin-top: 0.4rem }
 .spellers h2 { font: 600 1rem var(--font-sans) }

@@ -1,13 +1,16 @@
+import calls { Seen }
 import server/access_test { Customer }
 import server/scenarios { TestClient, anonymous }
 import server/two_worlds
 import ./account { joined, signed_in }
-import ./cast { asked, entry, new_plate, retyped }
+import ./cast { Cast, asked, contact, entry, new_plate, retyped }
 import ./main { play }
-import ./people { invited }
+import ./people { id_of, invited }
 import ./orders { NewPlate }
 import ./spelling
 import ./reopening
+import ./stages
+import ./replacing
 
 // This fails if a user can see or change what's another's, or use what's only for staff. It finds
 // each export by itself.
@@ -24,14 +27,7 @@ test "each route keeps users apart" with scenarios {
 test "neither the other relative nor the painter can tell what a sealed answer is" with scenarios {
   set_time_limit(5m)
   is_retyping = each(false, true)
-  var left_out: List<Str> = ["POST /_calls/spelling/send"]
-
-  // Before the first comparison there's no line to reopen, so the scene just tries that itself.
-  if not is_retyping {
-    left_out += ["POST /_calls/reopening/by_relative", "POST /_calls/reopening/by_painter"]
-  }
-
-  two_worlds.run(play, except: left_out, worlds => {
+  two_worlds.run(play, except: ["POST /_calls/spelling/send"], worlds => {
     cast = asked()
     if is_retyping { cast.both_send(entry("Zoë"), entry("Zoe")) }
     (one, another) = if is_retyping {
@@ -47,10 +43,19 @@ test "neither the other relative nor the painter can tell what a sealed answer i
       () => cast.ann.post_call(cast.sending(cast.ann, another)),
     )
 
-    revision = cast.bo.send(Server.spelling.get(cast.id)).revision
-    _ = cast.bo.post_call(Server.reopening.by_relative(cast.id, revision, :place, "Why?"))
-    _ = cast.painter.post_call(Server.reopening.by_painter(cast.id, revision + 1, :date, "Why?"))
+    take_each_step(cast)
   })
+}
+
+// The test can't make up a call whose arguments have to agree, so this sends one of each to copy.
+fn take_each_step(cast: Cast) {
+  (painter, bo) = (cast.painter, cast.bo)
+  (fired, doubted) = (agreed_plate(cast, new_plate()), agreed_plate(cast, new_plate()))
+  painter.send(Server.stages.lock(fired, 1))
+  painter.send(Server.stages.mark_fired(fired))
+  bo.send(Server.reopening.by_relative(doubted, 1, :place, "Why?"))
+  painter.send(Server.reopening.by_painter(doubted, 2, :date, "Why?"))
+  painter.send(Server.replacing.replace(doubted, Seen.of(3), id_of(painter, "ann"), contact("cy")))
 }
 
 test "only painters can tell what someone's email address is" with scenarios {
@@ -84,25 +89,27 @@ fn set_up_users(name: Str) -> Customer {
   plate.details.message = "For {name}'s niece"
   (answered, _) = (admin.send(Server.orders.start(plate)), admin.send(Server.orders.start(plate)))
   user.send(Server.spelling.send(answered, 0, entry("Little {name}")))
-  agree_on_plate(admin, user, cousin, plate)
+  cast = Cast { painter: admin, ann: user, bo: cousin, id: answered }
+  (_, spare) = (agreed_plate(cast, plate), agreed_plate(cast, plate))
+  admin.send(
+    Server.replacing.replace(spare, Seen.of(1), id_of(admin, name), contact("aunt-{name}"))
+  )
   Customer {
     people: [user, cousin],
     staff: [copy admin, copy clerk],  // They may see every user's data.
     staff_only: [
-      "/_calls/people/*", "/_calls/orders/*", "/_calls/sheet/*", "/_calls/stages/*",
-      "/_calls/studio/*", "/_calls/reopening/by_painter",
+      "/_calls/people/*", "/_calls/orders/*", "/_calls/asking/*", "/_calls/replacing/*",
+      "/_calls/sheet/*", "/_calls/stages/*", "/_calls/studio/*", "/_calls/reopening/by_painter",
     ],
     refused: [(signed_out, "/_calls/account/my_name"), (clerk, only_for_admins)],
     leavers: [(leaver, admin.new_call(Server.people.set_disabled(leaver_id, true)))],
   }
 }
 
-fn agree_on_plate(admin: TestClient, first: TestClient, second: TestClient, plate: NewPlate) {
-  sending = Server.spelling.send(
-    admin.send(Server.orders.start(plate)),
-    0,
-    entry("Little {plate.first.name}"),
-  )
-  first.send(sending)
-  second.send(sending)
+// Starts a plate that both relatives agree on, and returns its id.
+fn agreed_plate(cast: Cast, plate: NewPlate) -> Text {
+  id = cast.painter.send(Server.orders.start(plate))
+  answers = entry("Little {plate.first.name}")
+  Cast { ..cast, id }.both_send(answers, answers)
+  id
 }

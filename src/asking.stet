@@ -3,6 +3,8 @@ import calls
 import server/backend { Staff, Tx }
 import server/members
 import server/password_reset
+import ./access
+import ./plate { Plate }
 import ./roles { Role }
 import ./state { database, State, UserName }
 
@@ -36,4 +38,26 @@ fn check_can_spell(member: members.Member, field: Str) {
   if member.role >= Role.painter.rank() {
     fail calls.invalid("That's a painter. Ask someone who knows the family.", field: field)
   }
+}
+
+pub fn check_is_asked(plate: Plate, user_id: Str) {
+  if not plate.spellers.has(user_id) {
+    fail calls.invalid("They're no longer asked to spell this plate.")
+  }
+}
+
+pub data Account { id: Text, email: Text, is_invited: Bool, is_disabled: Bool }
+
+// The accounts of a plate's relatives. One whose invitation was deleted is left out.
+export query accounts(painter: Staff, id: Text) -> List<Account> {
+  spellers = access.studio_plate(database.state(), painter, id).spellers
+  [spellers.first, spellers.second].filter_map(user_id => {
+    member = try database.members().get(user_id)
+    Account {
+      id: member.id,
+      email: member.name,
+      is_invited: member.invited,
+      is_disabled: member.disabled,
+    }
+  })
 }

@@ -63,10 +63,11 @@ pub fn is_awaited(user_id: Str, plate: Plate, envelopes: Envelopes) -> Bool {
     )
 }
 
-pub data Speller { name: Text, is_awaited: Bool }
+pub data Speller { id: Text, name: Text, is_awaited: Bool }
 
 pub fn speller(db: State, id: Str, plate: Plate, user_id: Str) -> Speller {
   Speller {
+    id: user_id,
     name: account.name_of(db, user_id),
     is_awaited: is_awaited(user_id, plate, db.envelopes_of(id)),
   }

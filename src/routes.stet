@@ -3,9 +3,11 @@ import server/backend
 import server/http
 import ./account
 import ./account_mail
+import ./asking
 import ./orders
 import ./people
 import ./reopening
+import ./replacing
 import ./reset
 import ./sheet
 import ./spelling
@@ -23,9 +25,11 @@ pub fn config() -> http.Config {
 // A file's add_routes serves its queries and mutations.
 pub fn add(edit router: backend.Router) {
   account.add_routes(edit router)
+  asking.add_routes(edit router)
   orders.add_routes(edit router)
   people.add_routes(edit router)
   reopening.add_routes(edit router)
+  replacing.add_routes(edit router)
   reset.add_routes(edit router)
   sheet.add_routes(edit router)
   spelling.add_routes(edit router)

@@ -83,12 +83,21 @@ pub State is saved_state.Stored {
 
     from_both = all_edits(before, after, (id, was, now) => {
       (sealed, left) = (before.envelopes_of(id), after.envelopes_of(id))
-      rules.lines_come_from_both(was, now, sealed, left, tx.user_id)
+      now.spellers != was.spellers or rules.lines_come_from_both(was, now, sealed, left, tx.user_id)
     })
 
     kept_from_both =
       tx.keeps_rule("a line is only settled by a new answer from each relative", from_both)
     proved require kept_from_both
+
+    // That rule leaves a change of relatives to this one.
+    starts_over = all_edits(
+      before,
+      after,
+      (_, was, now) => now.spellers == was.spellers or rules.begins_blank(now),
+    )
+    kept_starts_over = tx.keeps_rule("every line is blank when a newcomer takes over", starts_over)
+    proved require kept_starts_over
 
     changes_show = all_edits(before, after, (_, was, now) => rules.revision_shows_changes(was, now))
     kept_changes_show =

@@ -135,3 +135,16 @@ test "a locked inscription never changes" {
   expect broken("marit", before: locked, db => revise(edit db, saved => saved.order.name = "Paid"))
     is none
 }
+
+test "every line is blank when a newcomer takes over" {
+  with_cy = Plate {
+    ..blank_plate(),
+    spellers: Spellers { first: "ann", second: "cy" },
+    revision: 1,
+  }
+
+  expect broken("marit", db => db.plates.put("1", with_cy)) is none
+  expect broken("ann", db => db.plates.put("1", with_cy)) is not none
+  expect broken("marit", db => revise(edit db, saved => saved.spellers = with_cy.spellers))
+    == "every line is blank when a newcomer takes over"
+}

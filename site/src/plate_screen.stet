@@ -1,6 +1,7 @@
 // Where a painter follows one plate.
 import locale
 import ../../share/inscription { Field }
+import ../../src/asking
 import ../../src/reopening
 import ../../src/studio { Overview }
 import ./layout { Shell }
@@ -14,6 +15,7 @@ import ./tiles { Authors }
 
 view PlateScreen(id: Text) at "/plates/{id}" in Shell {
   live plate = await Server.studio.get(id)
+  live accounts = await Server.asking.accounts(id)
 
   <title>{@plate.details.name}</title>
   <main class="flow">
@@ -29,7 +31,7 @@ view PlateScreen(id: Text) at "/plates/{id}" in Shell {
     </header>
     <div class="bench">
       <div class="stack">
-        <Spellers plate={@plate}/>
+        <Spellers plate={@plate} accounts={@accounts}/>
         <Lines plate={@plate}/>
       </div>
       <figure>
