@@ -2,6 +2,7 @@
 // test the user themselves.
 import calls
 import server/backend { Staff }
+import ./events { Event }
 import ./plate { Plate }
 import ./state { State }
 
@@ -21,6 +22,13 @@ pub fn studio_plate(db: State, painter: Staff, id: Str) -> Plate {
   }
 
   plate
+}
+
+// A plate's history, newest first. It isn't for relatives, since a newcomer would find earlier
+// answers there.
+pub fn history(db: State, painter: Staff, id: Str) -> List<Event> {
+  _ = studio_plate(db, painter, id)
+  db.history.all().under(id).reversed().values()
 }
 
 // The plates that someone is asked to spell, with their ids, newest first.

@@ -99,7 +99,8 @@ fn set_up_users(name: Str) -> Customer {
     staff: [copy admin, copy clerk],  // They may see every user's data.
     staff_only: [
       "/_calls/people/*", "/_calls/orders/*", "/_calls/asking/*", "/_calls/replacing/*",
-      "/_calls/sheet/*", "/_calls/stages/*", "/_calls/studio/*", "/_calls/reopening/by_painter",
+      "/_calls/history/*", "/_calls/sheet/*", "/_calls/stages/*", "/_calls/studio/*",
+      "/_calls/reopening/by_painter",
     ],
     refused: [(signed_out, "/_calls/account/my_name"), (clerk, only_for_admins)],
     leavers: [(leaver, admin.new_call(Server.people.set_disabled(leaver_id, true)))],

@@ -6,8 +6,10 @@ import server/backend { After, Staff, Tx }
 import ../share/dates { DateStyle }
 import ../share/occasions { Occasion }
 import ./access
+import ./account
 import ./account_mail
 import ./asking { Contact }
+import ./history
 import ./plate { Message, Order, OrderName, Plate, Spellers }
 import ./state { State }
 
@@ -56,6 +58,12 @@ NewPlate is backend.Change {
       spellers,
     })
 
+    history.record(
+      edit db,
+      edit tx,
+      id,
+      :started(account.name_of(db, first), account.name_of(db, second)),
+    )
     id
   }
 }
@@ -81,6 +89,7 @@ export mutation change(
 
     plate.date_style = details.date_style
     plate.revision += 1
+    history.record(edit db, edit tx, id, :restyled)
   }
 
   plate.order = details.order()

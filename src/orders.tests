@@ -88,7 +88,12 @@ test "the painter edits an order whose firing day has passed" with scenarios, te
     tab.click("Edit the order")
     tab.type("Firing day (optional)", "2027-03-01")
     tab.click("Save")
+
+    // A visible tab asks after the relatives' accounts every two seconds, and a jump of the clock
+    // would send all of those at once.
+    tab.hide()
     wait(48h)
+    tab.show()
 
     tab.click("More")
     tab.click("Edit the order")

@@ -4,6 +4,7 @@ import calls
 import server/backend { Staff, Tx }
 import ../share/inscription { Field }
 import ./access
+import ./history
 import ./plate { Doubt, Plate }
 import ./state { State }
 
@@ -20,6 +21,7 @@ export mutation by_relative(
   var saved = access.plate_to_spell(db, tx.user_id, id)
   reopen(edit saved, tx.user_id, revision, field, reason)
   db.plates.put(id, saved)
+  history.record(edit db, edit tx, id, :reopened(field, reason))
 }
 
 export mutation by_painter(
@@ -34,6 +36,7 @@ export mutation by_painter(
   var saved = access.studio_plate(db, painter, id)
   reopen(edit saved, tx.user_id, revision, field, reason)
   db.plates.put(id, saved)
+  history.record(edit db, edit tx, id, :reopened(field, reason))
 }
 
 fn reopen(edit saved: Plate, user_id: Str, revision: Int, field: Field, reason: Reason) {

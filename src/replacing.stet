@@ -2,8 +2,10 @@
 import calls { Seen }
 import server/backend { After, Staff, Tx }
 import ./access
+import ./account
 import ./account_mail
 import ./asking { Contact }
+import ./history
 import ./plate { blank_lines, Spellers }
 import ./sealing
 import ./state { State }
@@ -43,6 +45,12 @@ Replacement is backend.Change {
     plate.lines = blank_lines
     plate.revision += 1
     db.plates.put(@id, plate)
+    history.record(
+      edit db,
+      edit tx,
+      @id,
+      :replaced(account.name_of(db, @leaver_id), account.name_of(db, newcomer_id)),
+    )
   }
 }
 

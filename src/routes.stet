@@ -4,6 +4,7 @@ import server/http
 import ./account
 import ./account_mail
 import ./asking
+import ./history
 import ./orders
 import ./people
 import ./reopening
@@ -26,6 +27,7 @@ pub fn config() -> http.Config {
 pub fn add(edit router: backend.Router) {
   account.add_routes(edit router)
   asking.add_routes(edit router)
+  history.add_routes(edit router)
   orders.add_routes(edit router)
   people.add_routes(edit router)
   reopening.add_routes(edit router)

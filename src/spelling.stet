@@ -8,6 +8,7 @@ import ../share/occasions { Occasion }
 import ./access
 import ./account
 import ./answers
+import ./history
 import ./plate { out_of_date, Plate }
 import ./progress { Speller, Status, Verdict }
 import ./sealing { Envelopes, Outcome }
@@ -73,9 +74,11 @@ export mutation send(edit db: State, edit tx: Tx, id: Text, revision: Int, typed
     sealing.answer(plate.spellers, tx.user_id, text, line, envelope)
   })
 
+  was = copy plate
   plate.set_lines(per_field(field => outcomes.get(field).line))
   db.plates.put(id, plate)
   db.envelopes.put(id, per_field(field => outcomes.get(field).envelope))
+  history.record_comparison(edit db, edit tx, id, was, plate)
 }
 
 fn check_turn(user_id: Str, plate: Plate, envelopes: Envelopes, typed: PerField<Text?>) {

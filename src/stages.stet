@@ -1,16 +1,18 @@
 // Locking an inscription, and what may happen to a plate after that.
 import calls
-import server/backend { Staff }
+import server/backend { Staff, Tx }
 import ../share/inscription { Field }
 import ./access
+import ./history
 import ./plate { Plate }
 import ./state { State }
 
 // `opened` is the revision that the painter read.
-export mutation lock(painter: Staff, edit db: State, id: Text, opened: Int) {
+export mutation lock(painter: Staff, edit db: State, edit tx: Tx, id: Text, opened: Int) {
   var plate = access.studio_plate(db, painter, id)
   lock_inscription(edit plate, opened)
   db.plates.put(id, plate)
+  history.record(edit db, edit tx, id, :locked)
 }
 
 fn lock_inscription(edit plate: Plate, opened: Int) {
@@ -30,7 +32,7 @@ fn lock_inscription(edit plate: Plate, opened: Int) {
   plate.stage = :locked
 }
 
-export mutation mark_fired(painter: Staff, edit db: State, id: Text) {
+export mutation mark_fired(painter: Staff, edit db: State, edit tx: Tx, id: Text) {
   var plate = access.studio_plate(db, painter, id)
   match plate.stage {
     :open => fail calls.invalid("Lock the inscription before you fire the plate.")
@@ -40,9 +42,10 @@ export mutation mark_fired(painter: Staff, edit db: State, id: Text) {
   }
 
   db.plates.put(id, plate)
+  history.record(edit db, edit tx, id, :fired)
 }
 
-export mutation cancel(painter: Staff, edit db: State, id: Text) {
+export mutation cancel(painter: Staff, edit db: State, edit tx: Tx, id: Text) {
   var plate = access.studio_plate(db, painter, id)
   match plate.stage {
     :fired => fail calls.invalid("This plate has already been fired.")
@@ -51,5 +54,6 @@ export mutation cancel(painter: Staff, edit db: State, id: Text) {
   }
 
   db.plates.put(id, plate)
+  history.record(edit db, edit tx, id, :canceled)
   db.envelopes.remove(id)
 }

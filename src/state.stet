@@ -3,6 +3,7 @@
 import server/members
 import server/saved_state
 import server/store
+import ./events { Event }
 import ./plate { Plate }
 import ./roles { Role }
 import ./rules
@@ -28,6 +29,8 @@ pub type State {
   pub plates: store.Table<Text, Plate, store.InMemory, PlateIndexes> = store.Table(),
   // The sealed answers, by plate id.
   pub envelopes: store.Table<Text, Envelopes> = store.Table(),
+  // By plate id, and then in the order that they happened.
+  pub history: store.Table<(Text, Text), Event> = store.Table(),
 }
 
 pub State is store.Tables
@@ -57,7 +60,7 @@ pub State is saved_state.Stored {
   // This runs after every change, whichever mutation, job or sign-up made it. If a rule is broken,
   // nothing is saved. state.tests breaks each one on purpose.
   fn rules(before: State, after: State, edit tx: saved_state.Tx) {
-    State { names, plates, envelopes } = after
+    State { names, plates, envelopes, history } = after
     is_painter = tx.role >= Role.painter.rank()
 
     only_own_name = names.all_changes(before.names, (member_id, _, _) => member_id == tx.user_id)
@@ -111,6 +114,11 @@ pub State is saved_state.Stored {
     stays_locked = all_edits(before, after, (_, was, now) => rules.stays_as_locked(was, now))
     kept_stays_locked = tx.keeps_rule("a locked inscription never changes", stays_locked)
     proved require kept_stays_locked
+
+    tx.guard_rule(
+      "the history is only ever added to",
+      history.all_old_rows(before.history, _ => false),
+    )
   }
 }
 

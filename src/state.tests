@@ -148,3 +148,15 @@ test "every line is blank when a newcomer takes over" {
   expect broken("marit", db => revise(edit db, saved => saved.spellers = with_cy.spellers))
     == "every line is blank when a newcomer takes over"
 }
+
+test "the history is only ever added to" {
+  event = Event { at: Moment.epoch(), by: "Marit", what: :locked }
+  var before = nearly_agreed()
+  before.history.put(("1", "a"), event)
+  expect broken("marit", before: before, db => db.history.put(("1", "b"), event)) is none
+  expect broken("marit", before: before, db => db.history.remove(("1", "a"))) is not none
+  expect broken("marit", before: before, db => db.history.put(("1", "a"), Event {
+    ..event,
+    by: "Bo",
+  })) is not none
+}

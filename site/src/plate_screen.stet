@@ -2,8 +2,10 @@
 import locale
 import ../../share/inscription { Field }
 import ../../src/asking
+import ../../src/history
 import ../../src/reopening
 import ../../src/studio { Overview }
+import ./history_list { HistoryList }
 import ./layout { Shell }
 import ./line_view { LineView }
 import ./plate_actions { PlateActions }
@@ -16,6 +18,7 @@ import ./tiles { Authors }
 view PlateScreen(id: Text) at "/plates/{id}" in Shell {
   live plate = await Server.studio.get(id)
   live accounts = await Server.asking.accounts(id)
+  live entries = await Server.history.of_plate(id)
 
   <title>{@plate.details.name}</title>
   <main class="flow">
@@ -33,6 +36,7 @@ view PlateScreen(id: Text) at "/plates/{id}" in Shell {
       <div class="stack">
         <Spellers plate={@plate} accounts={@accounts}/>
         <Lines plate={@plate}/>
+        <HistoryList entries={@entries}/>
       </div>
       <figure>
         <PlatePicture

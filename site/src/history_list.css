@@ -1,0 +1,7 @@
+h2 { margin-top: 1rem }
+.history { margin: 0 0 0 0.3rem; padding: 0; list-style: none }
+.history li { position: relative; margin: 0; padding: 0 0 1.1rem 1.2rem; border-left: 2px solid var(--border); overflow-wrap: anywhere }
+.history li:last-child { border-color: transparent }
+.history li::before { content: ""; position: absolute; top: 0.35rem; left: -6px; width: 10px; height: 10px; border-radius: 50%; background: var(--primary) }
+strong { margin-right: 0.5rem; font-weight: 600 }
+.detail { color: var(--muted-foreground); white-space: pre-wrap }
