@@ -32,5 +32,5 @@
 - Replacing a relative discards their sealed answers. If anything has been compared, every line starts over.
 - The firing day is optional, and only a reminder: nothing closes when it passes. It can't be set to a day that's over in the Netherlands.
 - A locked plate can be marked as fired. Any plate that isn't fired can be canceled. Neither can be undone, and no plate is deleted.
-- Relatives get an email when they're asked, reminded or have to retype, and when the inscription is locked. The painter who started a plate gets one when it's agreed. No email has a line of the inscription in it.
+- Relatives get an email when they're asked, reminded or have to retype, and when the plate is locked or canceled. Someone who has no password yet gets only an invitation, which a reminder renews. The painter who started a plate gets one when it's agreed. No email has a line of the inscription in it.
 - An invitation can't be deleted while that person is asked to spell a plate that's still open.

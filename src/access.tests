@@ -11,6 +11,7 @@ import ./spelling
 import ./reopening
 import ./stages
 import ./replacing
+import ./asking
 
 // This fails if a user can see or change what's another's, or use what's only for staff. It finds
 // each export by itself.
@@ -55,6 +56,7 @@ fn take_each_step(cast: Cast) {
   painter.send(Server.stages.mark_fired(fired))
   bo.send(Server.reopening.by_relative(doubted, 1, :place, "Why?"))
   painter.send(Server.reopening.by_painter(doubted, 2, :date, "Why?"))
+  painter.send(Server.asking.remind(doubted, id_of(painter, "bo")))
   painter.send(Server.replacing.replace(doubted, Seen.of(3), id_of(painter, "ann"), contact("cy")))
 }
 

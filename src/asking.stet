@@ -1,10 +1,15 @@
 // Asking relatives to spell a plate.
 import calls
-import server/backend { Staff, Tx }
+import server/backend { After, Staff, Tx }
 import server/members
 import server/password_reset
 import ./access
+import ./account
+import ./account_mail
+import ./history
+import ./notices
 import ./plate { Plate }
+import ./progress
 import ./roles { Role }
 import ./state { database, State, UserName }
 
@@ -29,10 +34,10 @@ pub fn ask(edit db: State, edit tx: Tx, painter: Staff, contact: Contact, field:
   invitee.id
 }
 
+const disabled_account = "That account is disabled. You can enable it under People."
+
 fn check_can_spell(member: members.Member, field: Str) {
-  if member.disabled {
-    fail calls.invalid("That account is disabled. You can enable it under People.", field: field)
-  }
+  if member.disabled { fail calls.invalid(disabled_account, field: field) }
 
   // A painter can read every plate's history, so her answers wouldn't be independent.
   if member.role >= Role.painter.rank() {
@@ -43,6 +48,33 @@ fn check_can_spell(member: members.Member, field: Str) {
 pub fn check_is_asked(plate: Plate, user_id: Str) {
   if not plate.spellers.has(user_id) {
     fail calls.invalid("They're no longer asked to spell this plate.")
+  }
+}
+
+data Reminder { id: Text, user_id: Text }
+
+export mutation remind(_: Staff, id: Text, user_id: Text) -> After<Reminder, ()> {
+  account_mail.check_can_send()
+  After(Reminder { id, user_id })
+}
+
+Reminder is backend.Change {
+  fn save(self, painter: Staff, edit db: State, edit tx: Tx) {
+    plate = access.studio_plate(db, painter, @id)
+    plate.check_open()
+    check_is_asked(plate, @user_id)
+    if not progress.is_awaited(@user_id, plate, db.envelopes_of(@id)) {
+      fail calls.invalid("They've already answered.")
+    }
+
+    member = tx.members.get(@user_id) else panic("nobody on an open plate is removed")
+    if member.disabled { fail calls.invalid(disabled_account) }
+    if member.invited {
+      _ = password_reset.invite(edit tx, member.name, members.as_staff(painter), database)
+    }
+
+    notices.tell(edit tx, @user_id, @id, :your_turn)
+    history.record(edit db, edit tx, @id, :reminded(account.name_of(db, @user_id)))
   }
 }
 

@@ -11,6 +11,7 @@ pub type Happening =
   | compared(first: Text, second: Text, lines: List<ComparedLine>)
   | reopened(field: Field, reason: Text)
   | replaced(leaver: Text, newcomer: Text)
+  | reminded(relative: Text)
   | restyled
   | locked
   | fired

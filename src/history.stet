@@ -13,11 +13,9 @@ pub fn record(edit db: State, edit tx: Tx, id: Str, what: Happening) {
   db.history.insert((id, tx.new_id()), event)
 }
 
-// Records the lines that differ between `was` and `now`, if there are any.
+// Records the lines that differ between `was` and `now`.
 pub fn record_comparison(edit db: State, edit tx: Tx, id: Str, was: Plate, now: Plate) {
   fields = Field.all.filter(field => now.lines.get(field) != was.lines.get(field))
-  if fields.is_empty() { return }
-
   lines = fields.map(field => ComparedLine { field, line: now.lines.get(field) })
   (first, second) =
     (account.name_of(db, now.spellers.first), account.name_of(db, now.spellers.second))
@@ -42,6 +40,7 @@ fn summary(occasion: Occasion, event: Event) -> Text {
     :compared(first, second, _) => "{first} and {second} both answered"
     :reopened(field, _) => "{event.by} reopened “{inscription.label(occasion, field)}”"
     :replaced(leaver, newcomer) => "{event.by} asked {newcomer} in place of {leaver}"
+    :reminded(relative) => "{event.by} reminded {relative}"
     :restyled => "{event.by} changed how the date is written"
     :locked => "{event.by} locked the inscription"
     :fired => "{event.by} marked the plate as fired"

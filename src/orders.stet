@@ -9,7 +9,9 @@ import ./access
 import ./account
 import ./account_mail
 import ./asking { Contact }
+import ./events { Happening }
 import ./history
+import ./notices
 import ./plate { Message, Order, OrderName, Plate, Spellers }
 import ./state { State }
 
@@ -49,21 +51,18 @@ NewPlate is backend.Change {
     }
 
     id = tx.new_id()
-    spellers = Spellers { first, second }
-    db.plates.insert(id, Plate {
+    plate = Plate {
       occasion: @occasion,
       date_style: @details.date_style,
       order: @details.order(),
       painter_id: painter.id,
-      spellers,
-    })
+      spellers: Spellers { first, second },
+    }
 
-    history.record(
-      edit db,
-      edit tx,
-      id,
-      :started(account.name_of(db, first), account.name_of(db, second)),
-    )
+    db.plates.insert(id, plate)
+    started: Happening = :started(account.name_of(db, first), account.name_of(db, second))
+    history.record(edit db, edit tx, id, started)
+    notices.tell_relatives(edit tx, id, plate, :your_turn)
     id
   }
 }

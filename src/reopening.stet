@@ -5,6 +5,7 @@ import server/backend { Staff, Tx }
 import ../share/inscription { Field }
 import ./access
 import ./history
+import ./notices
 import ./plate { Doubt, Plate }
 import ./state { State }
 
@@ -18,10 +19,9 @@ export mutation by_relative(
   field: Field,
   reason: Reason,
 ) {
-  var saved = access.plate_to_spell(db, tx.user_id, id)
-  reopen(edit saved, tx.user_id, revision, field, reason)
-  db.plates.put(id, saved)
-  history.record(edit db, edit tx, id, :reopened(field, reason))
+  saved = access.plate_to_spell(db, tx.user_id, id)
+  saved.check_revision(revision)
+  reopen(edit db, edit tx, id, saved, field, reason)
 }
 
 export mutation by_painter(
@@ -33,16 +33,17 @@ export mutation by_painter(
   field: Field,
   reason: Reason,
 ) {
-  var saved = access.studio_plate(db, painter, id)
-  reopen(edit saved, tx.user_id, revision, field, reason)
-  db.plates.put(id, saved)
-  history.record(edit db, edit tx, id, :reopened(field, reason))
+  saved = access.studio_plate(db, painter, id)
+  saved.check_revision(revision)
+  reopen(edit db, edit tx, id, saved, field, reason)
 }
 
-fn reopen(edit saved: Plate, user_id: Str, revision: Int, field: Field, reason: Reason) {
-  saved.check_revision(revision)
-  var lines = copy saved.lines
+fn reopen(edit db: State, edit tx: Tx, id: Str, saved: Plate, field: Field, reason: Reason) {
   :agreed(text) = saved.lines.get(field) else fail calls.invalid("That line is still open.")
-  lines.set(field, :reopened(Doubt { text, by_id: user_id, reason }))
-  saved.set_lines(lines)
+  var reopened = copy saved
+  reopened.lines.set(field, :reopened(Doubt { text, by_id: tx.user_id, reason }))
+  reopened.revision += 1
+  db.plates.put(id, reopened)
+  history.record(edit db, edit tx, id, :reopened(field, reason))
+  notices.tell_relatives(edit tx, id, reopened, :your_turn)
 }

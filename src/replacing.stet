@@ -6,6 +6,7 @@ import ./account
 import ./account_mail
 import ./asking { Contact }
 import ./history
+import ./notices
 import ./plate { blank_lines, Spellers }
 import ./sealing
 import ./state { State }
@@ -45,6 +46,7 @@ Replacement is backend.Change {
     plate.lines = blank_lines
     plate.revision += 1
     db.plates.put(@id, plate)
+    notices.tell_relatives(edit tx, @id, plate, :your_turn)
     history.record(
       edit db,
       edit tx,

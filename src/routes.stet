@@ -5,6 +5,7 @@ import ./account
 import ./account_mail
 import ./asking
 import ./history
+import ./notices
 import ./orders
 import ./people
 import ./reopening
@@ -40,6 +41,7 @@ pub fn add(edit router: backend.Router) {
   backend.add_sign_out(edit router, database)
   router.background(() => account_mail.send_codes(database))
   router.background(() => account_mail.send_links(database))
+  router.background(() => notices.send_all())
 }
 
 // Says who sent each request.

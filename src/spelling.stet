@@ -9,6 +9,7 @@ import ./access
 import ./account
 import ./answers
 import ./history
+import ./notices
 import ./plate { out_of_date, Plate }
 import ./progress { Speller, Status, Verdict }
 import ./sealing { Envelopes, Outcome }
@@ -78,7 +79,16 @@ export mutation send(edit db: State, edit tx: Tx, id: Text, revision: Int, typed
   plate.set_lines(per_field(field => outcomes.get(field).line))
   db.plates.put(id, plate)
   db.envelopes.put(id, per_field(field => outcomes.get(field).envelope))
-  history.record_comparison(edit db, edit tx, id, was, plate)
+  if plate.lines != was.lines { report_comparison(edit db, edit tx, id, was, plate) }
+}
+
+fn report_comparison(edit db: State, edit tx: Tx, id: Str, was: Plate, now: Plate) {
+  history.record_comparison(edit db, edit tx, id, was, now)
+  if now.is_agreed() {
+    notices.tell(edit tx, now.painter_id, id, :agreed)
+  } else {
+    notices.tell_relatives(edit tx, id, now, :your_turn)
+  }
 }
 
 fn check_turn(user_id: Str, plate: Plate, envelopes: Envelopes, typed: PerField<Text?>) {

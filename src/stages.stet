@@ -4,6 +4,7 @@ import server/backend { Staff, Tx }
 import ../share/inscription { Field }
 import ./access
 import ./history
+import ./notices
 import ./plate { Plate }
 import ./state { State }
 
@@ -13,6 +14,7 @@ export mutation lock(painter: Staff, edit db: State, edit tx: Tx, id: Text, open
   lock_inscription(edit plate, opened)
   db.plates.put(id, plate)
   history.record(edit db, edit tx, id, :locked)
+  notices.tell_relatives(edit tx, id, plate, :locked)
 }
 
 fn lock_inscription(edit plate: Plate, opened: Int) {
@@ -55,5 +57,6 @@ export mutation cancel(painter: Staff, edit db: State, edit tx: Tx, id: Text) {
 
   db.plates.put(id, plate)
   history.record(edit db, edit tx, id, :canceled)
+  notices.tell_relatives(edit tx, id, plate, :canceled)
   db.envelopes.remove(id)
 }

@@ -25,6 +25,11 @@ pub view Spellers(plate: Overview, accounts: List<Account>) {
 view SpellerCard(plate: Overview, speller: Speller, account: Account?) {
   var is_replacing = false
 
+  fn remind() {
+    await Server.asking.remind(plate.id, speller.id)
+    toasts.show("{speller.name} will get an email.", kind: :success)
+  }
+
   <div class="card">
     <Avatar name={speller.name}/>
     <div>
@@ -33,6 +38,11 @@ view SpellerCard(plate: Overview, speller: Speller, account: Account?) {
       if is_open(plate.status) {
         <Presence speller={speller} account={account}/>
         <div class="row">
+          if speller.is_awaited {
+            <button class="small" aria-label="Remind {speller.name}" on.click={await remind()}>
+              "Remind"
+            </button>
+          }
           <button class="small" aria-label="Replace {speller.name}" on.click={@is_replacing = true}>
             "Replace"
           </button>

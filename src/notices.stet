@@ -1,0 +1,99 @@
+// The emails that tell someone that a plate needs them. None has an answer in it.
+import error
+import json { Json }
+import smtp
+import server/backend { Tx }
+import server/jobs
+import server/mail
+import server/members { Member }
+import ./account
+import ./mail_settings { Mailer }
+import ./plate { Plate }
+import ./progress
+import ./roles { Role }
+import ./state { database, State }
+
+pub type News = your_turn | agreed | locked | canceled
+
+data Notice { plate_id: Text, user_id: Text, news: News }
+
+Notice is Json { is_saved = true }
+
+data Notices {}
+
+Notices is jobs.Queue {
+  name = "notices"
+  Value = Notice
+}
+
+// Queues an email, in the change that it's about. Nobody is told of what they did themselves, and
+// someone who has no password yet gets only their invitation.
+pub fn tell(edit tx: Tx, user_id: Str, plate_id: Str, news: News) {
+  if user_id == tx.user_id or tx.members.get(user_id)?.invited != false { return }
+  Notices {}.add(edit tx, user_id, Notice { plate_id, user_id, news })
+}
+
+pub fn tell_relatives(edit tx: Tx, plate_id: Str, plate: Plate, news: News) {
+  tell(edit tx, plate.spellers.first, plate_id, news)
+  tell(edit tx, plate.spellers.second, plate_id, news)
+}
+
+// Sends the emails until the server stops. account_mail.stet logs what's wrong with the settings.
+pub fn send_all() {
+  (mailer, site_url) = (mail_settings.mailer(), mail_settings.site_url()) catch _ { return }
+  Notices {}.run_calls(database, :one_peer, job => send(mailer, site_url, job.value))
+}
+
+fn send(mailer: Mailer, site_url: Href, notice: Notice) {
+  member = database.members().get(notice.user_id) else return
+  (subject, text) = compose(database.state(), site_url, member, notice) else return
+  address =
+    smtp.Address.parse_international(member.name) else fail jobs.give_up(error.other("bad address"))
+  email = smtp.Mail {
+    sender: smtp.Mailbox { name: "Spelled Twice Before Firing", address: mailer.sender },
+    to: [smtp.Mailbox { name: "", address }],
+    subject,
+    text,
+  }
+
+  jobs.require_sent(mail.try_send_smtp(mailer.relay, "", email))
+}
+
+// Returns the subject and the text, or none if the plate has moved on since this was queued.
+fn compose(db: State, site_url: Href, member: Member, notice: Notice) -> (Text, Text)? {
+  id = notice.plate_id
+  plate = try db.plates.get(id)
+  if member.disabled or not is_still_true(db, plate, member, notice) { return none }
+
+  link: Href = if notice.news == :agreed {
+    "{site_url}/plates/{id}/sheet"
+  } else {
+    "{site_url}/spell/{id}"
+  }
+
+  about = if notice.news == :agreed { plate.order.name } else { plate.order.message }
+  (subject, text) = wording(notice.news, is_first_entry: progress.status(plate) == :blank)
+  (
+    subject,
+    "Dear {account.name_of(db, member.id)},\n\n{plate.occasion.title}: {about}\n\n{text}\n\n{link}\n",
+  )
+}
+
+fn is_still_true(db: State, plate: Plate, member: Member, notice: Notice) -> Bool {
+  is_asked = plate.spellers.has(member.id)
+  match notice.news {
+    :your_turn =>
+      is_asked and progress.is_awaited(member.id, plate, db.envelopes_of(notice.plate_id))
+    :agreed => member.role >= Role.painter.rank() and progress.status(plate) == :agreed
+    :locked => is_asked and plate.stage == :locked
+    :canceled => is_asked
+  }
+}
+
+table wording(news: News, is_first_entry: Bool) -> (Str, Str) {
+  :your_turn | true  => ("Please spell a plate", "Please type its names and date by yourself. Another relative does the same.")
+  :your_turn | false => ("Please type a line again", "A line isn't agreed yet, so you're both asked to check it and type it again.")
+  :agreed    | _     => ("An inscription is agreed", "Both relatives agree on every line. It's ready for you to read and lock.")
+  :locked    | _     => ("The inscription is locked", "It will be painted as you both typed it. Thank you.")
+  :canceled  | _     => ("The plate has been canceled", "There's nothing more for you to do.")
+}
