@@ -1,5 +1,5 @@
 // Joining, signing in, and a user's own account.
-import calls
+import calls { Edit }
 import server/backend { Password, Session, User }
 import ../share/joining { anyone_may_join }
 import ./account_mail
@@ -13,6 +13,13 @@ pub fn name_of(db: State, user_id: Str) -> Text {
 }
 
 export query my_name(user: User, db: State) -> Text { name_of(db, user.id) }
+
+// The first admin is called "Admin", and a painter may have misspelled a relative's name.
+export mutation rename(user: User, edit db: State, edited: Edit<UserName>) -> UserName {
+  name = edited.over(name_of(db, user.id))
+  db.names.put(user.id, name)
+  name
+}
 
 export query is_painter(user: User) -> Bool { user.role >= Role.painter.rank() }
 export query is_admin(user: User) -> Bool { user.role >= Role.admin.rank() }

@@ -1,13 +1,17 @@
 // A user's own account.
-import ../../src/account
+import editing { Draft }
+import widgets/toasts
+import ../../src/account { UserName }
 import ./layout { Input, Shell }
 
 view AccountScreen() at "/account" in Shell {
+  live name = await Server.account.my_name()
   var is_changed = false
 
   <title>"Your account"</title>
   <main class="flow narrow">
     <h1>"Your account"</h1>
+    <NameForm name={@name}/>
     <form
       class="card"
       on.submit={
@@ -31,10 +35,27 @@ view AccountScreen() at "/account" in Shell {
         required
         autocomplete="new-password"
       />
-      <button class="primary">"Change password"</button>
+      <button>"Change password"</button>
       <p role="status">
         if @is_changed { "Your password has been changed." }
       </p>
     </form>
   </main>
+}
+
+view NameForm(name: UserName) {
+  var draft = Draft.of(name)
+
+  <form
+    class="card"
+    edits={edit @draft}
+    key={1}
+    on.submit={
+      await Server.account.rename(form)
+      toasts.show("Your name has been saved.", kind: :success)
+    }
+  >
+    <Input label="Your name" hint="The others on a plate see this." value={edit @draft} required/>
+    <button>"Save name"</button>
+  </form>
 }
