@@ -10,6 +10,7 @@
 
 .brand { font-family: var(--font-lettering); font-size: 1.2rem; color: var(--primary-text) }
 .brand img { width: 1.75rem; height: 1.75rem }
+.search { max-width: 20rem }
 .hint { display: block; margin-top: 0.3rem; color: var(--muted-foreground) }
 .pair { display: grid; gap: 1rem; grid-template-columns: repeat(auto-fit, minmax(14rem, 1fr)); align-items: start }
 
@@ -23,7 +24,8 @@ fieldset[name=code] { display: contents }
 
 /* A plate's screens have the work on one side, and its picture on the other. */
 .bench { display: grid; gap: 2rem 3rem; align-items: start; grid-template-columns: minmax(0, 1fr) }
-.bench > figure, .bench > aside { width: 100%; max-width: 26rem; margin: 0 auto }
+.bench > figure { width: 100%; max-width: 26rem; margin: 0 auto }
+.bench > form { max-width: none }
 .bench figcaption { margin-top: 1.5rem; text-align: center; font-size: 0.85rem; color: var(--muted-foreground) }
 @media (min-width: 56rem) {
   .bench { grid-template-columns: minmax(0, 3fr) minmax(0, 2fr) }
@@ -36,13 +38,14 @@ fieldset[name=code] { display: contents }
 .line:first-child { padding-top: 0 }
 .line:last-child { padding-bottom: 0 }
 .line + .line { border-top: 1px solid var(--border) }
+.line p, .spellers p, .next-step p { margin: 0 }
 .line h3 { font: 600 0.95rem var(--font-sans) }
 .lettering { font: 1.6rem/1.25 var(--font-lettering); color: var(--primary-text); white-space: pre-wrap; overflow-wrap: anywhere }
 .doubted .lettering { color: var(--muted-foreground) }
 .sealed { padding: 0.6rem 0.9rem; border: 1px dashed var(--input); border-radius: var(--radius) }
 .sealed small { display: flex; align-items: center; gap: 0.35rem; color: var(--muted-foreground) }
 .answer { gap: 0.1rem }
-.answer input { height: 2.9rem; font: 1.35rem var(--font-lettering) }
+.answer input:not([type=checkbox]) { height: 2.9rem; font: 1.35rem var(--font-lettering) }
 .date-boxes { display: grid; grid-template-columns: 4.5rem 4.5rem 6.5rem; gap: 0.6rem }
 .date-boxes label { font-weight: 400 }
 

@@ -97,7 +97,7 @@ test "the painter edits an order whose firing day has passed" with scenarios, te
 
     tab.click("More")
     tab.click("Edit the order")
-    tab.type("Write the date as", "english")
+    tab.type("Date style on the plate", "english")
     tab.click("Save")
     expect tab.texts(css(".painted.date")) == ["3 February 2027"]
 

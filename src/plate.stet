@@ -10,8 +10,8 @@ pub type OrderName = Text
   where not it.is_blank() and it.char_count() <= 80, "Name the order, in up to 80 characters."
 
 pub type Message = Text
-  where not it.is_blank() and it.char_count() <= 300,
-    "Say which plate this is, in up to 300 characters."
+  where not it.is_blank() and it.char_count() <= 120,
+    "Say which plate this is, in up to 120 characters."
 
 // Relatives see the message but not the name, which is likely to have a spelling in it.
 pub data Order { name: OrderName, message: Message, firing_day: time.Date? = none }

@@ -4,4 +4,4 @@ h2 { margin-top: 1rem }
 .history li:last-child { border-color: transparent }
 .history li::before { content: ""; position: absolute; top: 0.35rem; left: -6px; width: 10px; height: 10px; border-radius: 50%; background: var(--primary) }
 strong { margin-right: 0.5rem; font-weight: 600 }
-.detail { color: var(--muted-foreground); white-space: pre-wrap }
+.detail { margin: 0.15rem 0 0; max-width: none; color: var(--muted-foreground); white-space: pre-wrap }

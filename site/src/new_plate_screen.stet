@@ -2,18 +2,29 @@
 import editing { Draft }
 import router
 import widgets/toasts
+import ../../share/inscription { per_field }
 import ../../share/occasions { Occasion }
+import ../../src/account
 import ../../src/asking { Contact }
 import ../../src/orders { NewPlate }
 import ./layout { Input, Shell }
 import ./order_forms { DetailsFields }
+import ./plate_picture { PlatePicture }
 
 view NewPlateScreen() at "/new" in Shell {
-  var draft = Draft<NewPlate>.blank()
+  live is_painter = await Server.account.is_painter()
 
   <title>"New plate"</title>
-  <main class="flow narrow">
+  <main class="flow">
     <h1>"New plate"</h1>
+    if @is_painter { <NewPlateForm/> } else { <p>"Only a painter can start a plate."</p> }
+  </main>
+}
+
+view NewPlateForm() {
+  var draft = Draft<NewPlate>.blank()
+
+  <div class="bench">
     <form
       class="card"
       edits={edit @draft}
@@ -43,7 +54,16 @@ view NewPlateScreen() at "/new" in Shell {
         <button class="primary">"Ask them both"</button>
       </footer>
     </form>
-  </main>
+    <figure>
+      <PlatePicture
+        occasion={@draft.occasion.value() else :birth}
+        lettering={per_field(_ => none)}
+      />
+      <figcaption>
+        "You don't type the lettering. The two relatives do, each by themselves."
+      </figcaption>
+    </figure>
+  </div>
 }
 
 view ContactFields(who: Str, edit contact: Draft<Contact>) {

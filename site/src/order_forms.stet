@@ -13,7 +13,7 @@ pub view DetailsFields(edit details: Draft<Details>, is_locked: Bool = false) {
   <Input label="Order name" hint="Only painters see this." value={edit @details.name} required/>
   <Input
     label="Message to the relatives"
-    hint="Say which plate this is without spelling any name or date, or they may both copy it."
+    hint="Say which plate this is. Leave out names and dates, or they may both copy yours."
     placeholder="For the baby who was born last month"
     value={edit @details.message}
     required
@@ -22,7 +22,7 @@ pub view DetailsFields(edit details: Draft<Details>, is_locked: Bool = false) {
     <Input label="Firing day (optional)" type="date" value={edit @details.firing_day}/>
     <div>
       <label>
-        "Write the date as"
+        "Date style on the plate"
         <select value={edit @details.date_style} disabled={is_locked}>
           for style in DateStyle.all {
             <option value={style.name}>{dates.written(example_day, style)}</option>

@@ -67,16 +67,20 @@ view SheetScreen(id: Text) at "/plates/{id}/sheet" in Shell {
 view Inscription(sheet: Sheet) {
   live lettering = per_field(field => sheet.lines.first_where(line => line.field == field)?.text)
 
-  if sheet.status == :agreed {
-    <p class="alert warning" role="status">"Not locked yet. Don't paint from this."</p>
-  } else {
-    <p class="alert success" role="status">"Locked. Both relatives agreed on every line."</p>
-  }
   <div class="bench">
-    <div class="card">
-      <ul class="lines">
-        for line in sheet.lines { <LineToPaint occasion={sheet.occasion} line={line}/> }
-      </ul>
+    <div class="stack">
+      if sheet.status == :agreed {
+        <div class="alert warning" role="status">"Not locked yet. Don't paint from this."</div>
+      } else {
+        <div class="alert success" role="status">
+          "Locked. Both relatives agreed on every line."
+        </div>
+      }
+      <div class="card">
+        <ul class="lines">
+          for line in sheet.lines { <LineToPaint occasion={sheet.occasion} line={line}/> }
+        </ul>
+      </div>
     </div>
     <figure><PlatePicture occasion={sheet.occasion} lettering={@lettering}/></figure>
   </div>

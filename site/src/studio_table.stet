@@ -74,7 +74,7 @@ view PlateTable(plates: List<Summary>, empty: Str) {
   live table =
     data_table.table(plates, plate => plate.id, @columns, default_sort: "status,firing_day")
 
-  <data_table.Search table={@table}/>
+  <div class="search"><data_table.Search table={@table}/></div>
   <data_table.Table table={@table} label="Plates" empty={empty}>
     view cell(plate, field) { <Cell plate={plate} field={field}/> }
   </data_table.Table>

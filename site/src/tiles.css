@@ -1,7 +1,7 @@
 .tiles { --tile: 2.2rem; display: flex; gap: 0.6rem; align-items: start; user-select: none }
 .authors, .column { display: grid; grid-template-rows: var(--tile) var(--tile); gap: 2px }
-.authors { flex: none; width: 5.5rem; align-items: center; font-size: 0.85rem; color: var(--muted-foreground) }
-.authors span { overflow: hidden; text-overflow: ellipsis; white-space: nowrap }
+.authors { flex: none; width: 5.5rem; align-items: center; font-size: 0.8rem; line-height: 1.15; color: var(--muted-foreground) }
+.authors span { max-height: 2.3em; overflow: hidden; text-overflow: ellipsis }
 .strip { display: flex; flex-wrap: wrap; gap: 0.75rem 2px }
 
 .tile {
@@ -29,6 +29,7 @@
 .differences li { margin: 0 }
 
 @media (max-width: 30rem) {
-  .authors { width: 3.25rem }
+  .tiles { gap: 0.3rem }
+  .authors { width: 3.9rem; font-size: 0.72rem }
   .tile { min-width: 1.35rem; font-size: 1.15rem }
 }
