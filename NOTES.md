@@ -24,7 +24,7 @@
 
 ## Other rules
 - A birth plate has given names, a family name, a date and a place. A wedding plate has two partners' names, a date and a place. Only the place may be left empty, and it's left off the plate if both do that.
-- A line has up to 60 characters, with at least one letter or digit. Characters that can't be seen are refused, apart from the joiners that some scripts need.
+- A line has up to 60 characters, with at least one letter or digit. Characters that can't be seen are refused, apart from the joiners and variation selectors that some scripts need.
 - A date is entered as a day, a month and a four-digit year, so 3 and 03 are the same day. It has to exist, and a birth can't be in the future. The painter chooses how it's written out, until she locks it.
 - A relative sends all the lines that wait for them at once. If the plate has changed since their screen showed it, they're asked to look again.
 - Reopening a line takes a reason, which both relatives and the painter see.

@@ -33,9 +33,13 @@ fn words_problem(text: Str) -> Text? {
 }
 
 fn is_invisible(character: Char) -> Bool {
-  // These two joiners decide how Persian and Indic letters are drawn.
-  if character is '\u{200c}' | '\u{200d}' { return false }
-  unicode.category(character) is :control | :format | :line_separator | :paragraph_separator
+  // Joiners and variation selectors decide how some Persian, Indic and Japanese letters are drawn.
+  if character is '\u{200c}' | '\u{200d}' | '\u{fe00}'..='\u{fe0f}' | '\u{e0100}'..='\u{e01ef}' {
+    return false
+  }
+
+  unicode.is_default_ignorable(character)
+    or unicode.category(character) is :control | :format | :line_separator | :paragraph_separator
 }
 
 fn date_problem(occasion: Occasion, text: Str, now: Moment) -> Text? {

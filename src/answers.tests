@@ -4,7 +4,8 @@ fn problem_with(field: Field, typed: Str, occasion: Occasion = :birth) -> Text? 
 }
 
 test "a name in any script is accepted, with or without spaces around it" {
-  name = each("Zoë", " 't Hart\u{a0}", "Nguyễn", "美咲", "علی\u{200c}رضا", "Willem III")
+  name =
+    each("Zoë", " 't Hart\u{a0}", "Nguyễn", "美咲", "علی\u{200c}رضا", "辻\u{e0100}", "Willem III")
   expect problem_with(:first_name, name) is none
 }
 
@@ -18,7 +19,8 @@ test "only the place may be left empty" {
 test "a line has up to 60 characters, and none that can't be seen" {
   expect problem_with(:place, " " + "é".repeat(60)) is none
   expect problem_with(:place, "é".repeat(61)) == "Only 60 characters fit on a line."
-  expect problem_with(:place, each("Del\nft", "Del\u{200b}ft", "\u{202e}Delft")) is some(why)
+  expect problem_with(:place, each("Del\nft", "Del\u{200b}ft", "\u{202e}Delft", "\u{3164}"))
+      is some(why)
     and why.contains("invisible")
 }
 
