@@ -42,6 +42,12 @@ pub fn per_field<T: Owned>(make: fn(Field) -> T) -> PerField<T> {
 }
 
 pub fn PerField.get<T>(self, field: Field) -> read T {
+  // The rules and the code both call this, so only these claims would notice a mistake in it.
+  claim if field == :first_name { identical(result, @first_name) }
+  claim if field == :second_name { identical(result, @second_name) }
+  claim if field == :date { identical(result, @date) }
+  claim if field == :place { identical(result, @place) }
+
   match field {
     :first_name => @first_name
     :second_name => @second_name

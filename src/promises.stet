@@ -6,6 +6,7 @@ import server/private_rows { Private }
 import ../share/inscription { Field }
 import ./plate { Line, Spellers }
 import ./sealing
+import ./sheet
 import ./spelling
 import ./state { State }
 import ./studio
@@ -46,7 +47,7 @@ pub fn relative_sees_no_sealed_answer(
   proof_only(identical(before, after))
 }
 
-// Nor does it make any difference to what a painter is shown of a plate.
+// Nor does it make any difference to what a painter is shown of a plate, or on its sheet.
 pub fn painter_sees_no_sealed_answer(
   edit db: State,
   painter: Staff,
@@ -55,10 +56,12 @@ pub fn painter_sees_no_sealed_answer(
 ) -> ProofOnly<Bool> fails nothing {
   claim result
 
-  before = outcome(() => studio.get(painter, db, asked_id))
+  overview = outcome(() => studio.get(painter, db, asked_id))
+  to_paint = outcome(() => sheet.get(painter, db, asked_id))
   if not change_answer(edit db, painter.id, secret) { return proof_only(true) }
-  after = outcome(() => studio.get(painter, db, asked_id))
-  proof_only(identical(before, after))
+  overview_after = outcome(() => studio.get(painter, db, asked_id))
+  to_paint_after = outcome(() => sheet.get(painter, db, asked_id))
+  proof_only(identical(overview, overview_after) and identical(to_paint, to_paint_after))
 }
 
 pub data Secret { plate_id: Text, field: Field, text: Text }

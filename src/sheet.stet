@@ -41,6 +41,12 @@ export query get(painter: Staff, db: State, id: Text) -> Sheet {
 }
 
 fn lines_to_paint(plate: Plate) -> List<SheetLine> {
+  // The painter is never handed part of an inscription, or a name or a place that wasn't agreed.
+  claim result.size == 0 or result.map(line => line.field) == Field.all
+  claim every line in result {
+    plate.lines.get(line.field) is :agreed(answer) and (line.field == :date or line.text == answer)
+  }
+
   if plate.stage == :canceled { return [] }
 
   var lines = List<SheetLine>()

@@ -1,6 +1,7 @@
 // What a relative sees of a plate, and how they answer.
 import calls
 import time
+import unicode
 import server/backend { Tx, User }
 import ../share/dates { DateStyle }
 import ../share/inscription { Field, PerField, per_field }
@@ -63,6 +64,16 @@ fn request(db: State, user_id: Str, id: Str, plate: Plate) -> Request {
 // so that an answer which arrives late can't count toward a later round.
 // allow(mass-assignment): PerField is only a container, and here it holds just what was typed.
 export mutation send(edit db: State, edit tx: Tx, id: Text, revision: Int, typed: PerField<Text?>) {
+  // A line that this call settles says what the caller typed. State.rules covers the other
+  // relative.
+  claim if succeeds and (old db).plates.row(id) is some(was) and db.plates.row(id) is some(now) {
+    every field: Field {
+      if now.lines.get(field) is :agreed(text) and was.lines.get(field) != :agreed(text) {
+        typed.get(field) is some(answer) and text == unicode.trim(answer)
+      }
+    }
+  }
+
   var plate = access.plate_to_spell(db, tx.user_id, id)
   envelopes = db.envelopes_of(id)
   plate.check_revision(revision)

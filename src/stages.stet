@@ -10,17 +10,24 @@ import ./state { State }
 
 // `opened` is the revision that the painter read.
 export mutation lock(painter: Staff, edit db: State, edit tx: Tx, id: Text, opened: Int) {
+  claim if succeeds {
+    (old db).plates.row(id) is some(was)
+      and was.revision == opened
+      and db.plates.row(id) == Plate { ..was, stage: :locked }
+  }
+
   var plate = access.studio_plate(db, painter, id)
-  lock_inscription(edit plate, opened)
+  check_can_lock(plate, opened)
+  plate.stage = :locked
   db.plates.put(id, plate)
   history.record(edit db, edit tx, id, :locked)
   notices.tell_relatives(edit tx, id, plate, :locked)
 }
 
-fn lock_inscription(edit plate: Plate, opened: Int) {
-  spec is_agreed = every field: Field { (old plate).lines.get(field) is :agreed(_) }
-  claim succeeds == (old plate.stage == :open and is_agreed and old plate.revision == opened)
-  claim if succeeds { plate == Plate { ..old plate, stage: :locked } }
+// The rules would all hold if every lock were refused, so this claims exactly when one isn't.
+fn check_can_lock(plate: Plate, opened: Int) {
+  spec is_agreed = every field: Field { plate.lines.get(field) is :agreed(_) }
+  claim succeeds == (plate.stage == :open and is_agreed and plate.revision == opened)
 
   plate.check_open()
   if plate.revision != opened {
@@ -30,8 +37,6 @@ fn lock_inscription(edit plate: Plate, opened: Int) {
   if not plate.is_agreed() {
     fail calls.invalid("The relatives haven't agreed on every line yet.")
   }
-
-  plate.stage = :locked
 }
 
 export mutation mark_fired(painter: Staff, edit db: State, edit tx: Tx, id: Text) {

@@ -68,7 +68,9 @@ pub State is saved_state.Stored {
 
     by_right_person = plates.all_changes(before.plates, (_, was, now) => match (was, now) {
       (none, some(added)) => is_painter and rules.begins_blank(added)
-      (some(a), some(b)) => is_painter or a == b or rules.is_relatives_change(a, b, tx.user_id)
+      (some(old_plate), some(edited)) => is_painter
+        or old_plate == edited
+        or rules.is_relatives_change(old_plate, edited, tx.user_id)
       (_, none) => was is none
     })
 
@@ -115,10 +117,9 @@ pub State is saved_state.Stored {
     kept_stays_locked = tx.keeps_rule("a locked inscription never changes", stays_locked)
     proved require kept_stays_locked
 
-    tx.guard_rule(
-      "the history is only ever added to",
-      history.all_old_rows(before.history, _ => false),
-    )
+    only_added = history.all_old_rows(before.history, _ => false)
+    kept_only_added = tx.keeps_rule("the history is only ever added to", only_added)
+    proved require kept_only_added
   }
 }
 
