@@ -1,9 +1,11 @@
 import test_tabs { css }
 import server/scenarios { becomes_true }
+import ../share/inscription { Field, per_field }
 import ./account { joined }
-import ./cast { agreed, asked, entry, retyped }
+import ./cast { Cast, agreed, asked, entry, retyped }
 import ./main { play }
 import ./spelling
+import ./stages
 import ./studio
 
 with scenarios
@@ -57,5 +59,87 @@ test "a line isn't reopened by a stranger, twice, or from a screen that's behind
       and e.message == "That line is still open."
     cast.both_send(retyped(date: "04-02-2027"), retyped(date: "04-02-2027"))
     expect cast.bo.send(first) fails e and e.message == plate.out_of_date
+  })
+}
+
+// ## Against a plain model
+
+type Who = ann | bo
+
+// A relative has the choice of two answers for each line, and `odd_one` gets the second.
+type Step = send(who: Who, odd_one: Field?) | take_back(Who) | reopen(Who, Field)
+
+// A line in the model: what each has typed since it was last opened.
+data Slate { ann: Text? = none, bo: Text? = none }
+
+fn Slate.of(self, who: Who) -> Text? {
+  if who == :ann { @ann } else { @bo }
+}
+
+fn Slate.write(edit self, who: Who, text: Text?) {
+  if who == :ann { @ann = text } else { @bo = text }
+}
+
+fn Slate.agreed(self) -> Text? {
+  if @ann == @bo { @ann } else { none }
+}
+
+// Takes the step on the server and on the slates, and checks that it's refused just if it should
+// be.
+fn take_step(cast: Cast, edit slates: [Slate; 4], step: Step) {
+  (:send(who, _) | :take_back(who) | :reopen(who, _)) = step
+  relative = if who == :ann { cast.ann } else { cast.bo }
+  revision = relative.send(Server.spelling.get(cast.id)).revision
+  match step {
+    :send(_, odd_one) => {
+      var typed = retyped()
+      for i, field in Field.all {
+        if slates[i].of(who) is not none { continue }
+        answer: Text = if field == odd_one { "02-01-2027" } else { "01-02-2027" }
+        typed.set(field, answer)
+        slates[i].write(who, answer)
+        if slates[i] is Slate { ann: some(a), bo: some(b) } and a != b { slates[i] = Slate {} }
+      }
+
+      expect (relative.send(Server.spelling.send(cast.id, revision, typed)) fails _)
+        == (typed == retyped())
+    }
+    :take_back(_) => {
+      relative.send(Server.spelling.take_back(cast.id, revision))
+      for edit slate in slates {
+        if slate.agreed() is none { slate.write(who, none) }
+      }
+    }
+    :reopen(_, field) => {
+      is_agreed = slates[Int(field)].agreed() is not none
+      expect (relative.send(Server.reopening.by_relative(cast.id, revision, field, "Why?")) fails _)
+        != is_agreed
+      if is_agreed { slates[Int(field)] = Slate {} }
+    }
+  }
+}
+
+test "after any steps, the same lines are agreed as in the model, and the plate can be finished" (
+  steps: [Step; 12],
+) {
+  set_time_limit(3m)
+  play(() => {
+    cast = asked()
+    var slates = [Slate {}; 4]
+    for step in steps {
+      take_step(cast, edit slates, step)
+      lines = cast.painter.send(Server.studio.get(cast.id)).lines
+      on_server =
+        Field.all.map(field => if lines.get(field) is :agreed(text) { some(text) } else { none })
+      expect on_server == slates.map(slate => slate.agreed())
+    }
+
+    for step in [Step.take_back(:ann), :take_back(:bo), :send(:ann, none), :send(:bo, none)] {
+      take_step(cast, edit slates, step)
+    }
+
+    cast.painter.send(
+      Server.stages.lock(cast.id, cast.painter.send(Server.studio.get(cast.id)).revision)
+    )
   })
 }
