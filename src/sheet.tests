@@ -36,6 +36,7 @@ test "the painter reads the sheet, locks it and fires the plate" with test_tabs 
     expect tab.texts(css(".letters")) == ["Zoë", "de Vries", "3 februari 2027", "Delft"]
     expect tab.texts(css(".count"))
       == ["3 characters", "8 characters", "15 characters", "5 characters"]
+    expect tab.texts(css(".care")) == ["ë"]
     expect tab.texts(css(".notes li")) == ["ë: e with two dots above"]
     expect tab.is_visible("Not locked yet. Don't paint from this.") and not tab.is_visible("Print")
 

@@ -149,6 +149,7 @@ test "two relatives fill in the form, and both see the agreed plate" with test_t
     cast = asked()
     (ann, bo) = (cast.ann.open_tab("/"), cast.bo.open_tab("/spell/{cast.id}"))
     expect ann.texts(css(".requests .badge")) == ["Your turn"]
+    expect ann.is_visible("Birth plate, with bo")
     ann.click("For Marijke's first grandchild")
     fill_in(ann, "Zoë")
     expect ann.is_visible("That's Wednesday, February 3, 2027.")
