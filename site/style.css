@@ -31,7 +31,7 @@ fieldset[name=code] { display: contents }
   .bench { grid-template-columns: minmax(0, 3fr) minmax(0, 2fr) }
   .bench > figure { position: sticky; top: 5rem }
 }
-.next-step { display: grid; gap: 0.25rem }
+.next-step { display: grid; gap: 0.25rem; scroll-margin-top: 5rem }
 
 .lines { display: grid; margin: 0; padding: 0; list-style: none }
 .line { display: grid; grid-template-columns: minmax(0, 1fr); gap: 0.5rem; margin: 0; padding-block: 1.1rem }

@@ -42,7 +42,7 @@ view SpellScreen(id: Text) at "/spell/{id}" in Shell {
 view NextStep(request: Request) {
   (title, detail) = next_step(request)
 
-  <div class="alert next-step" role="status"><strong>{title}</strong> <p>{detail}</p></div>
+  <div id="next-step" class="alert next-step" role="status"><strong>{title}</strong> <p>{detail}</p></div>
 }
 
 fn next_step(request: Request) -> (Text, Text) {
@@ -83,6 +83,9 @@ view AnswerForm(request: Request, edit typing: Typing) {
 
     await Server.spelling.send(request.id, request.revision, answers)
     @typing = Typing {}
+
+    // On a phone, the button is a long way below what happens next.
+    Window.scroll_into_view("next-step")
   }
 
   fn take_back() {
