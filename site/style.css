@@ -10,6 +10,7 @@
 
 .brand { font-family: var(--font-lettering); font-size: 1.2rem; color: var(--primary-text) }
 .brand img { width: 1.75rem; height: 1.75rem }
+@media print { .shell > header { display: none } }
 .search { max-width: 20rem }
 .hint { display: block; margin-top: 0.3rem; color: var(--muted-foreground) }
 .pair { display: grid; gap: 1rem; grid-template-columns: repeat(auto-fit, minmax(14rem, 1fr)); align-items: start }

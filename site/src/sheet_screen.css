@@ -7,5 +7,5 @@
 @media print {
   .screen-only { display: none }
   .bench { gap: 1rem }
-  .bench > figure { max-width: 7cm; break-inside: avoid }
+  .bench > figure { max-width: 5.5cm; break-inside: avoid }
 }
