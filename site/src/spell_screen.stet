@@ -42,7 +42,9 @@ view SpellScreen(id: Text) at "/spell/{id}" in Shell {
 view NextStep(request: Request) {
   (title, detail) = next_step(request)
 
-  <div id="next-step" class="alert next-step" role="status"><strong>{title}</strong> <p>{detail}</p></div>
+  <div id="next-step" class="alert next-step" role="status">
+    <strong>{title}</strong> <p>{detail}</p>
+  </div>
 }
 
 fn next_step(request: Request) -> (Text, Text) {
