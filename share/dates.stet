@@ -41,6 +41,15 @@ test "a date is written with its day first, in each style" {
     == ["5 maart 2027", "5 March 2027", "05-03-2027"]
 }
 
+test "each month has its Dutch name" {
+  days = List.filled_by(12, i => time.Date.of(2027, i + 1, i + 1) else never)
+  expect days.map(day => written(day, :dutch)) == [
+    "1 januari 2027", "2 februari 2027", "3 maart 2027", "4 april 2027", "5 mei 2027",
+    "6 juni 2027", "7 juli 2027", "8 augustus 2027", "9 september 2027", "10 oktober 2027",
+    "11 november 2027", "12 december 2027",
+  ]
+}
+
 test "what's painted can be read back as the same day" (date: time.Date) {
   if date.year >= 1000 { expect parse(written(date, :digits)) == date }
 }

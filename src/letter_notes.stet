@@ -4,9 +4,18 @@ import unicode
 // `note` is for an accent that has a name here.
 pub data Letter { text: Text, needs_care: Bool, note: Text? }
 
+// What a painter reads by going from each letter to the next.
+pub spec fn spelled(found: [Letter]) -> [u8] { found.flat_map(letter => letter.text.bytes) }
+
 pub fn letters(line: Str) -> List<Letter> {
-  var found = List<Letter>()
-  for text in unicode.graphemes(line) {
+  claim spelled(result) == line
+
+  // This starts afresh at each letter, since a proof can't tell that a `for` would reach the end.
+  var found = List<Letter>(), rest = line
+  while unicode.graphemes(rest).first() is some(text) {
+    invariant spelled(found) + rest == line
+
+    rest = rest[text.size..]
     found.push(Letter {
       text,
       needs_care: not plain.has(text[0]) or text.size > 1,
@@ -61,4 +70,10 @@ test "accents are named, and other unusual characters are only pointed out" {
 
 test "the letters spell the whole line" (line: Text) {
   expect letters(line).map(letter => letter.text).join("") == line
+}
+
+test "the letters are those that a person would count" (noise: Text) {
+  line =
+    noise + each("", "e\u{308}\u{301}", "🇳🇱🇧🇪🇳", "👩\u{200d}👧", "क्षि", "\u{1112}\u{1161}\u{11ab}")
+  expect letters(line).map(letter => letter.text) == unicode.graphemes(line).map(it => Text(it))
 }

@@ -5,6 +5,7 @@ import ../share/inscription { Field }
 import ../share/occasions { Occasion }
 import ./access
 import ./account
+import ./date_spec
 import ./letter_notes { Letter }
 import ./plate { Plate }
 import ./progress { Status }
@@ -26,6 +27,14 @@ pub data Sheet {
 }
 
 export query get(painter: Staff, db: State, id: Text) -> Sheet {
+  // The revision that she locks is that of the lines that she reads.
+  claim if succeeds {
+    db.plates.row(id) is some(saved)
+      and result.revision == saved.revision
+      and result.occasion == saved.occasion
+      and is_whole_inscription(result.lines, saved)
+  }
+
   plate = access.studio_plate(db, painter, id)
   Sheet {
     id,
@@ -40,18 +49,35 @@ export query get(painter: Staff, db: State, id: Text) -> Sheet {
   }
 }
 
+// The painter is handed all four lines if they're agreed and the plate isn't canceled, and
+// otherwise none.
+spec fn is_whole_inscription(lines: [SheetLine], plate: Plate) -> Bool {
+  is_agreed = every field: Field { plate.lines.get(field) is :agreed(_) }
+  if plate.stage == :canceled or not is_agreed { return lines.size == 0 }
+  lines.map(line => line.field) == Field.all and every line in lines { is_as_agreed(line, plate) }
+}
+
+// A line says what was agreed, and so do its large letters.
+spec fn is_as_agreed(line: SheetLine, plate: Plate) -> Bool {
+  :agreed(answer) = plate.lines.get(line.field) else return false
+  letter_notes.spelled(line.letters) == line.text
+    and if line.field == :date and date_spec.is_day(answer) {
+      line.text == date_spec.painted(answer, plate.date_style)
+    } else {
+      line.text == answer
+    }
+}
+
 fn lines_to_paint(plate: Plate) -> List<SheetLine> {
-  // The painter is never handed part of an inscription, or a name or a place that wasn't agreed.
-  claim result.size == 0 or result.map(line => line.field) == Field.all
-  claim every line in result {
-    plate.lines.get(line.field) is :agreed(answer) and (line.field == :date or line.text == answer)
-  }
+  claim is_whole_inscription(result, plate)
 
   if plate.stage == :canceled { return [] }
 
   var lines = List<SheetLine>()
   for field in Field.all {
     :agreed(answer) = plate.lines.get(field) else return []
+    proof date_spec.parses_just_days(answer)
+    proof date_spec.is_written_as_typed(answer, plate.date_style)
     text = inscription.lettering(field, answer, plate.date_style)
     lines.push(SheetLine { field, text, letters: letter_notes.letters(text) })
   }

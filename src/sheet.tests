@@ -1,7 +1,10 @@
 import test_tabs { BrowserTab, css }
 import server/scenarios { becomes_true, wait }
-import ./cast { Cast, agreed, asked, entry, retyped }
+import ../share/dates { DateStyle }
+import ../share/inscription { PerField }
+import ./cast { Cast, agreed, asked, entry, new_plate, retyped }
 import ./main { play }
+import ./orders
 import ./reopening
 import ./stages
 
@@ -49,6 +52,28 @@ test "the painter reads the sheet, locks it and fires the plate" with test_tabs 
     tab.click("Mark as fired")
     tab.click("It's fired")
     expect cast.sheet().status == :fired
+  })
+}
+
+test "the large letters and the picture both show what was agreed, in each date style"
+    with test_tabs {
+  (style, date) = each(
+    (DateStyle.dutch, "31 augustus 2026"),
+    (DateStyle.english, "31 August 2026"),
+    (DateStyle.digits, "31-08-2026"),
+  )
+
+  play(() => {
+    var cast = asked(), order = new_plate()
+    order.details.date_style = style
+    cast.id = cast.painter.send(Server.orders.start(order))
+    (name, family) = ("Zoe\u{308} Anne-Fleur", "'t Hart <Nguyễn>")
+    typed = PerField<Text?> { first_name: name, second_name: family, date: "31-08-2026", place: "" }
+    cast.both_send(typed, typed)
+    tab = cast.painter.open_tab("/plates/{cast.id}/sheet")
+    expect tab.texts(css(".letters")) == [name, family, date]
+    expect tab.texts(css(".painted")) == [name, family, date]
+    expect tab.is_visible("Left off the plate")
   })
 }
 
