@@ -34,6 +34,12 @@ pub fn ask(edit db: State, edit tx: Tx, painter: Staff, contact: Contact, field:
   invitee.id
 }
 
+// Tests the account that `ask` returned. A proof can't see what an invitation does to the accounts,
+// so call this after a change's last `ask`.
+pub fn check_account(tx: Tx, id: Str, field: Str) {
+  check_can_spell(tx.members.get(id) else panic("`ask` found or added them"), field)
+}
+
 const disabled_account = "That account is disabled. You can enable it under People."
 
 fn check_can_spell(member: members.Member, field: Str) {
@@ -60,7 +66,7 @@ export mutation remind(_: Staff, id: Text, user_id: Text) -> After<Reminder, ()>
 
 Reminder is backend.Change {
   fn save(self, painter: Staff, edit db: State, edit tx: Tx) {
-    plate = access.studio_plate(db, painter, @id)
+    plate = access.plate_to_manage(db, painter, tx, @id)
     plate.check_open()
     check_is_asked(plate, @user_id)
     if not progress.is_awaited(@user_id, plate, db.envelopes_of(@id)) {

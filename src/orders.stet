@@ -46,6 +46,8 @@ NewPlate is backend.Change {
     check_firing_day(@details.firing_day, tx.now, "details.firing_day")
     first = asking.ask(edit db, edit tx, painter, @first, "first.email")
     second = asking.ask(edit db, edit tx, painter, @second, "second.email")
+    asking.check_account(tx, first, "first.email")
+    asking.check_account(tx, second, "second.email")
     if first == second {
       fail calls.invalid("Ask two different people.", field: "second.email")
     }
@@ -74,7 +76,7 @@ export mutation change(
   id: Text,
   edited: Edit<Details>,
 ) -> Details {
-  var plate = access.studio_plate(db, painter, id)
+  var plate = access.plate_to_manage(db, painter, tx, id)
   if plate.stage != :locked { plate.check_open() }
   details = edited.over(Details(plate))
   if details.firing_day != plate.order.firing_day {

@@ -33,7 +33,7 @@ export mutation by_painter(
   field: Field,
   reason: Reason,
 ) {
-  saved = access.studio_plate(db, painter, id)
+  saved = access.plate_to_manage(db, painter, tx, id)
   saved.check_revision(revision)
   reopen(edit db, edit tx, id, saved, field, reason)
 }

@@ -26,10 +26,11 @@ export mutation replace(
 
 Replacement is backend.Change {
   fn save(self, painter: Staff, edit db: State, edit tx: Tx) {
-    var plate = access.studio_plate(db, painter, @id)
+    var plate = access.plate_to_manage(db, painter, tx, @id)
     plate.check_revision(@revision)
     asking.check_is_asked(plate, @leaver_id)
     newcomer_id = asking.ask(edit db, edit tx, painter, @newcomer, "email")
+    asking.check_account(tx, newcomer_id, "email")
     if plate.spellers.has(newcomer_id) {
       fail calls.invalid("They're already asked to spell this plate.", field: "email")
     }

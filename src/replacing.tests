@@ -79,6 +79,15 @@ test "nobody is replaced from a screen that's behind, by a relative, or after th
   })
 }
 
+test "a painter can't take a relative's place, even one who hasn't accepted her invitation" {
+  play(() => {
+    cast = asked()
+    cast.painter.send(Server.people.invite("Di", "di@example.com", :painter))
+    expect cast.painter.send(cast.replacing("bo", each("admin", " ADMIN", "di", "Di"))) fails e
+      and e.message == "That's a painter. Ask someone who knows the family."
+  })
+}
+
 test "an invitation can't be deleted while an open plate needs that person" {
   play(() => {
     painter = signed_in("admin")

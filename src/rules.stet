@@ -2,7 +2,7 @@
 // makes the changes, so that one slip can't be in both.
 import server/private_rows
 import ../share/inscription { Field }
-import ./plate { Line, Plate }
+import ./plate { Line, Plate, Spellers }
 import ./sealing { Envelope, Envelopes }
 
 fn for_each_field(holds: fn(Field) -> Bool) -> Bool {
@@ -13,10 +13,20 @@ pub fn begins_blank(plate: Plate) -> Bool {
   plate.stage == :open and for_each_field(field => plate.lines.get(field) == :blank)
 }
 
+pub fn is_speller(plate: Plate, user_id: Str) -> Bool {
+  user_id == plate.spellers.first or user_id == plate.spellers.second
+}
+
+// Tests each person who spells the plate now, and didn't before.
+pub fn all_newcomers(was: Plate?, now: Plate?, holds: fn(Str) -> Bool) -> Bool {
+  Spellers { first, second } = now?.spellers else return true
+  (was is some(earlier) and is_speller(earlier, first) or holds(first))
+    and (was is some(earlier) and is_speller(earlier, second) or holds(second))
+}
+
 // Whether the only changes are those that a relative may make.
 pub fn is_relatives_change(was: Plate, now: Plate, user_id: Str) -> Bool {
-  (user_id == was.spellers.first or user_id == was.spellers.second)
-    and now == Plate { ..was, lines: now.lines, revision: now.revision }
+  is_speller(was, user_id) and now == Plate { ..was, lines: now.lines, revision: now.revision }
 }
 
 pub fn revision_shows_changes(was: Plate, now: Plate) -> Bool {
@@ -50,7 +60,7 @@ pub fn seals_own_answers(plate: Plate?, was: Envelopes, now: Envelopes, user_id:
     if was.get(field) == now.get(field) { return true }
     asked = plate else return false
     envelope.owner == user_id
-      and (user_id == asked.spellers.first or user_id == asked.spellers.second)
+      and is_speller(asked, user_id)
       and asked.lines.get(field) is not :agreed(_)
   })
 }

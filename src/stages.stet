@@ -16,7 +16,7 @@ export mutation lock(painter: Staff, edit db: State, edit tx: Tx, id: Text, open
       and db.plates.row(id) == Plate { ..was, stage: :locked }
   }
 
-  var plate = access.studio_plate(db, painter, id)
+  var plate = access.plate_to_manage(db, painter, tx, id)
   check_can_lock(plate, opened)
   plate.stage = :locked
   db.plates.put(id, plate)
@@ -40,7 +40,7 @@ fn check_can_lock(plate: Plate, opened: Int) {
 }
 
 export mutation mark_fired(painter: Staff, edit db: State, edit tx: Tx, id: Text) {
-  var plate = access.studio_plate(db, painter, id)
+  var plate = access.plate_to_manage(db, painter, tx, id)
   match plate.stage {
     :open => fail calls.invalid("Lock the inscription before you fire the plate.")
     :canceled => fail calls.invalid("This plate has been canceled.")
@@ -53,7 +53,7 @@ export mutation mark_fired(painter: Staff, edit db: State, edit tx: Tx, id: Text
 }
 
 export mutation cancel(painter: Staff, edit db: State, edit tx: Tx, id: Text) {
-  var plate = access.studio_plate(db, painter, id)
+  var plate = access.plate_to_manage(db, painter, tx, id)
   match plate.stage {
     :fired => fail calls.invalid("This plate has already been fired.")
     :canceled => return

@@ -68,8 +68,8 @@ pub State is saved_state.Stored {
 
     by_right_person = plates.all_changes(before.plates, (_, was, now) => match (was, now) {
       (none, some(added)) => is_painter and rules.begins_blank(added)
-      (some(old_plate), some(edited)) => is_painter
-        or old_plate == edited
+      (some(old_plate), some(edited)) => old_plate == edited
+        or (is_painter and not rules.is_speller(old_plate, tx.user_id))
         or rules.is_relatives_change(old_plate, edited, tx.user_id)
       (_, none) => was is none
     })
@@ -77,6 +77,15 @@ pub State is saved_state.Stored {
     kept_by_right_person =
       tx.keeps_rule("only a painter starts a plate or manages it", by_right_person)
     proved require kept_by_right_person
+
+    only_relatives = plates.all_changes(before.plates, (_, was, now) => {
+      rules.all_newcomers(was, now, id => {
+        tx.members.get(id) is some(member) and member.role < Role.painter.rank()
+      })
+    })
+
+    kept_only_relatives = tx.keeps_rule("a painter isn't asked to spell", only_relatives)
+    proved require kept_only_relatives
 
     own_answers = envelopes.all_changes(before.envelopes, (id, _, _) => {
       (was, now) = (before.envelopes_of(id), after.envelopes_of(id))

@@ -37,13 +37,57 @@ fn settle_place(edit db: State, line: Line) {
   db.envelopes.remove("1")
 }
 
-// Returns the rule that `user_id` would break by this edit. Marit is the only painter.
-fn broken(user_id: Str, before: State = nearly_agreed(), make_edit: fn(edit State)) -> Text? {
-  role = if user_id == "marit" { Role.painter } else { Role.relative }
-  var after = copy before, tx = saved_state.fake_tx(user_id, Moment.epoch(), role.rank())
+// Returns the rule that `user_id` would break by this edit. Marit is a painter, and others have
+// `role`.
+fn broken(
+  user_id: Str,
+  before: State = nearly_agreed(),
+  role: Role = :relative,
+  make_edit: fn(edit State),
+) -> Text? {
+  rank = if user_id == "marit" { Role.painter.rank() } else { role.rank() }
+  broken_in(saved_state.fake_tx(user_id, Moment.epoch(), rank), before, make_edit)
+}
+
+// The ids of some accounts, since only someone who has one can be asked to spell.
+data Accounts { cy: Text, di: Text, painter: Text, admin: Text }
+
+// Like `broken`, for an edit in which Marit asks someone.
+fn broken_by_asking(before: State = at_stage(:open), make_edit: fn(edit State, Accounts)) -> Text? {
+  var tx = saved_state.fake_tx("marit", Moment.epoch(), Role.painter.rank())
+  accounts = Accounts {
+    cy: new_account(edit tx, "cy", :relative),
+    di: new_account(edit tx, "di", :relative),
+    painter: new_account(edit tx, "els", :painter),
+    admin: new_account(edit tx, "fem", :admin),
+  }
+
+  broken_in(tx, before, db => make_edit(edit db, accounts))
+}
+
+fn broken_in(take tx: saved_state.Tx, before: State, make_edit: fn(edit State)) -> Text? {
+  var after = copy before
   make_edit(edit after)
   saved_state.run_rules(before, after, edit tx)
   tx.broken_rule.map(rule => "{rule.text()}")
+}
+
+fn new_account(edit tx: saved_state.Tx, name: Str, role: Role) -> Text {
+  id = copy members.add_account(edit tx, "{name}@example.com", members.no_password(), database).id
+  members.set_role(edit tx, id, role.rank(), members.allowed_by_app(), database)
+  id
+}
+
+fn start_plate(edit db: State, first: Str, second: Str) {
+  db.plates.put("2", Plate { ..blank_plate(), spellers: Spellers { first, second } })
+}
+
+// Gives the plate these relatives, and blank lines.
+fn start_over(edit db: State, first: Str, second: Str) {
+  revise(edit db, saved => {
+    saved.spellers = Spellers { first, second }
+    saved.lines = blank_plate().lines
+  })
 }
 
 test "only a painter can set someone else's name" {
@@ -53,12 +97,32 @@ test "only a painter can set someone else's name" {
 
 test "only a painter starts a plate or manages it" {
   rule = "only a painter starts a plate or manages it"
-  expect broken("marit", db => db.plates.put("2", blank_plate())) is none
+  expect broken_by_asking((db, ids) => start_plate(edit db, ids.cy, ids.di)) is none
   expect broken("ann", db => db.plates.put("2", blank_plate())) == rule
   expect broken("marit", db => db.plates.put("2", db.plates.get("1") else never)) == rule
   expect broken("marit", db => db.plates.remove("1")) == rule
   expect broken("ann", db => revise(edit db, saved => saved.order.name = "Mine")) == rule
   expect broken("mal", db => revise(edit db, _ => {})) == rule
+}
+
+test "a relative who has become a painter can answer on their own plate, but not manage it" {
+  (rule, role) = ("only a painter starts a plate or manages it", each(Role.painter, Role.admin))
+  (open, locked) = (at_stage(:open), at_stage(:locked))
+  expect broken("bo", role: role, db => settle_place(edit db, :agreed("Delft"))) is none
+  expect move("bo", open, :locked, role) == rule and move("bo", open, :canceled, role) == rule
+  expect move("bo", locked, :fired, role) == rule and move("cy", open, :locked, role) is none
+  expect broken("bo", role: role, db => revise(edit db, it => it.date_style = :digits)) == rule
+  expect broken("bo", before: open, role: role, db => start_over(edit db, "bo", "ann")) == rule
+}
+
+test "a painter isn't asked to spell" {
+  rule = "a painter isn't asked to spell"
+  expect broken_by_asking((db, ids) => start_over(edit db, ids.cy, "bo")) is none
+  expect broken_by_asking((db, ids) => start_plate(edit db, ids.painter, ids.cy)) == rule
+  expect broken_by_asking((db, ids) => start_plate(edit db, ids.cy, ids.admin)) == rule
+  expect broken_by_asking((db, ids) => start_over(edit db, ids.admin, "bo")) == rule
+  expect broken_by_asking((db, ids) => start_over(edit db, "ann", ids.painter)) == rule
+  expect broken_by_asking((db, _) => start_over(edit db, "ann", "has no account")) == rule
 }
 
 test "nobody answers in another's name" {
@@ -105,8 +169,8 @@ fn at_stage(stage: plate.Stage) -> State {
   db
 }
 
-fn move(user_id: Str, before: State, to: plate.Stage) -> Text? {
-  broken(user_id, before: before, db => revise(edit db, saved => saved.stage = to))
+fn move(user_id: Str, before: State, to: plate.Stage, role: Role = :relative) -> Text? {
+  broken(user_id, before: before, role: role, db => revise(edit db, saved => saved.stage = to))
 }
 
 test "a plate is agreed, then locked, then fired" {
@@ -137,16 +201,12 @@ test "a locked inscription never changes" {
 }
 
 test "every line is blank when a newcomer takes over" {
-  with_cy = Plate {
-    ..blank_plate(),
-    spellers: Spellers { first: "ann", second: "cy" },
-    revision: 1,
-  }
-
-  expect broken("marit", db => db.plates.put("1", with_cy)) is none
-  expect broken("ann", db => db.plates.put("1", with_cy)) is not none
-  expect broken("marit", db => revise(edit db, saved => saved.spellers = with_cy.spellers))
-    == "every line is blank when a newcomer takes over"
+  expect broken_by_asking((db, ids) => start_over(edit db, "ann", ids.cy)) is none
+  expect broken("ann", db => start_over(edit db, "ann", "cy"))
+    == "only a painter starts a plate or manages it"
+  expect broken_by_asking((db, ids) => {
+    revise(edit db, saved => saved.spellers = Spellers { first: "ann", second: ids.cy })
+  }) == "every line is blank when a newcomer takes over"
 }
 
 test "the history is only ever added to" {

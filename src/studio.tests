@@ -1,10 +1,16 @@
+import calls { Edit, Seen }
 import test_tabs { css }
 import time
 import server/scenarios { becomes_true, wait }
-import ./account { signed_in }
-import ./cast { Cast, asked, entry, new_plate }
+import ./account { joined, signed_in }
+import ./cast { Cast, agreed, asked, contact, entry, new_plate }
 import ./main { play }
 import ./people { id_of }
+import ./asking
+import ./history
+import ./reopening
+import ./replacing
+import ./sheet
 import ./stages
 
 with scenarios
@@ -38,6 +44,32 @@ test "a relative can't open the painter's view, even after becoming a painter" {
       and e.message.contains("another painter")
     expect cast.ann.send(Server.studio.list()).is_empty()
     cast.ann.send(cast.sending(cast.ann, entry()))
+  })
+}
+
+test "a relative who becomes a painter can't manage their own plate, but can any other" {
+  play(() => {
+    (cast, _) = (agreed(), joined("cy"))
+    (ann, id, bo_id) = (cast.ann, cast.id, id_of(cast.painter, "bo"))
+    details = cast.painter.send(Server.studio.get(id)).details
+    cast.painter.send(Server.people.set_role(id_of(cast.painter, "ann"), each(:painter, :admin)))
+    for reply in [
+      ann.post_call(Server.sheet.get(id)),
+      ann.post_call(Server.history.of_plate(id)),
+      ann.post_call(Server.asking.accounts(id)),
+      ann.post_call(Server.asking.remind(id, bo_id)),
+      ann.post_call(Server.orders.change(id, Edit.of(details, details))),
+      ann.post_call(Server.reopening.by_painter(id, 1, :date, "Why?")),
+      ann.post_call(Server.replacing.replace(id, Seen.of(1), bo_id, contact("cy"))),
+      ann.post_call(Server.stages.lock(id, 1)),
+      ann.post_call(Server.stages.mark_fired(id)),
+      ann.post_call(Server.stages.cancel(id)),
+    ] {
+      expect reply.status() == 403 and reply.contains("another painter")
+    }
+
+    ann.send(Server.stages.cancel(cast.painter.send(Server.orders.start(new_plate("bo", "cy")))))
+    cast.painter.send(Server.stages.lock(id, 1))
   })
 }
 
