@@ -38,7 +38,8 @@ Replacement is backend.Change {
     // Until something has been compared, the other relative's sealed answers are still a whole
     // entry that nobody has seen, so they needn't type it again.
     if plate.lines == blank_lines {
-      db.envelopes.put(@id, sealing.without(db.envelopes_of(@id), @leaver_id))
+      stayer_id = plate.spellers.other(@leaver_id)
+      db.envelopes.put(@id, sealing.kept(db.envelopes_of(@id), author_id => author_id == stayer_id))
     } else {
       db.envelopes.remove(@id)
     }

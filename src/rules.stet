@@ -53,7 +53,7 @@ pub fn moves_in_order(was: Plate, now: Plate) -> Bool {
   }
 }
 
-// Whether each new envelope is the user's own, for a line that they have to answer.
+// Whether each new envelope is the user's own, for a line of an open plate that they have to answer.
 pub fn seals_own_answers(plate: Plate?, was: Envelopes, now: Envelopes, user_id: Str) -> Bool {
   for_each_field(field => {
     envelope = now.get(field) else return true
@@ -61,8 +61,44 @@ pub fn seals_own_answers(plate: Plate?, was: Envelopes, now: Envelopes, user_id:
     asked = plate else return false
     envelope.owner == user_id
       and is_speller(asked, user_id)
+      and asked.stage == :open
       and asked.lines.get(field) is not :agreed(_)
   })
+}
+
+// Whether each answer that's gone was taken back by its author, was compared, or had to go because
+// of what a painter did to the plate.
+pub fn discards_fairly(
+  saved: Plate?,
+  edited: Plate?,
+  sealed: Envelopes,
+  left: Envelopes,
+  user_id: Str,
+) -> Bool {
+  (some(was), some(now)) = (saved, edited) else return true
+  for_each_field(field => {
+    author_id = sealed.get(field)?.owner else return true
+    if left.get(field) == sealed.get(field) or not is_speller(was, author_id) { return true }
+    line = now.lines.get(field)
+    author_id == user_id
+      or (line != was.lines.get(field) and has_others_answer(was, line, sealed.get(field), user_id))
+      or not may_outlast(was, now, author_id)
+  })
+}
+
+pub fn leaves_no_stale_answer(was: Plate, now: Plate, left: Envelopes) -> Bool {
+  for_each_field(field => {
+    author_id = left.get(field)?.owner else return true
+    may_outlast(was, now, author_id)
+  })
+}
+
+// Canceling a plate ends every sealed answer. Replacing a relative ends all but the first entry of
+// the one who stays, since any later answer was typed after seeing the leaver's.
+fn may_outlast(was: Plate, now: Plate, author_id: Str) -> Bool {
+  if now.stage == :canceled and was.stage != :canceled { return false }
+  now.spellers == was.spellers
+    or (begins_blank(was) and is_speller(was, author_id) and is_speller(now, author_id))
 }
 
 // Whether each line that has changed was compared by one relative with the other's sealed answer,

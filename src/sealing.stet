@@ -43,11 +43,11 @@ pub fn answer(
   Outcome { line: :disputed(Dispute { first, second, tries }), envelope: none }
 }
 
-// Returns the envelopes that aren't this person's.
-pub fn without(envelopes: Envelopes, user_id: Str) -> Envelopes {
-  per_field(field => if envelopes.get(field)?.owner == user_id {
-    none
-  } else {
+// Returns the envelopes whose authors pass the test.
+pub fn kept(envelopes: Envelopes, keeps: fn(Str) -> Bool) -> Envelopes {
+  per_field(field => if envelopes.get(field) is some(sealed) and keeps(sealed.owner) {
     envelopes.get(field)
+  } else {
+    none
   })
 }

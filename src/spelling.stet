@@ -126,5 +126,5 @@ fn check_answers(occasion: Occasion, typed: PerField<Text?>, now: Moment) {
 export mutation take_back(edit db: State, edit tx: Tx, id: Text, revision: Int) {
   plate = access.plate_to_spell(db, tx.user_id, id)
   plate.check_revision(revision)
-  db.envelopes.put(id, sealing.without(db.envelopes_of(id), tx.user_id))
+  db.envelopes.put(id, sealing.kept(db.envelopes_of(id), author_id => author_id != tx.user_id))
 }

@@ -113,6 +113,23 @@ pub State is saved_state.Stored {
     kept_starts_over = tx.keeps_rule("every line is blank when a newcomer takes over", starts_over)
     proved require kept_starts_over
 
+    answers_last = envelopes.all_changes(before.envelopes, (id, _, _) => {
+      (sealed, left) = (before.envelopes_of(id), after.envelopes_of(id))
+      rules.discards_fairly(before.plates.get(id), plates.get(id), sealed, left, tx.user_id)
+    })
+
+    kept_answers_last = tx.keeps_rule("nobody discards another's answer at will", answers_last)
+    proved require kept_answers_last
+
+    none_outlast = all_edits(
+      before,
+      after,
+      (id, was, now) => rules.leaves_no_stale_answer(was, now, after.envelopes_of(id)),
+    )
+    kept_none_outlast =
+      tx.keeps_rule("a sealed answer doesn't outlast what it was for", none_outlast)
+    proved require kept_none_outlast
+
     changes_show = all_edits(before, after, (_, was, now) => rules.revision_shows_changes(was, now))
     kept_changes_show =
       tx.keeps_rule("every change to an inscription raises its revision", changes_show)

@@ -131,6 +131,58 @@ test "nobody answers in another's name" {
   expect broken(each("bo", "marit"), db => seal(edit db, "ann", "Gouda")) == rule
   expect broken("marit", db => seal(edit db, "marit", "Gouda")) == rule
   expect broken("ann", db => seal(edit db, "ann", "Zoe", :first_name)) == rule
+
+  var canceled = nearly_agreed()
+  cancel(edit canceled)
+  expect broken("ann", before: canceled, db => seal(edit db, "ann", "Gouda")) == rule
+}
+
+// Nothing has been compared, and this relative has sealed a place.
+fn first_entry(author_id: Str) -> State {
+  var db = State {}
+  db.plates.put("1", blank_plate())
+  seal(edit db, author_id, "Delft")
+  db
+}
+
+fn discard(edit db: State) { db.envelopes.remove("1") }
+
+fn cancel(edit db: State) { revise(edit db, saved => saved.stage = :canceled) }
+
+test "nobody discards another's answer at will" {
+  rule = "nobody discards another's answer at will"
+  expect broken("ann", db => discard(edit db)) is none
+  expect broken(each("bo", "marit", "mal", ""), db => discard(edit db)) == rule
+  expect broken("bo", db => seal(edit db, "bo", "Gouda")) == rule
+  expect broken("marit", db => {
+    cancel(edit db)
+    discard(edit db)
+  }) is none
+
+  // Replacing Bo ends Ann's answer only if something has been compared.
+  expect broken_by_asking(before: nearly_agreed(), (db, ids) => {
+    start_over(edit db, "ann", ids.cy)
+    discard(edit db)
+  }) is none
+
+  expect broken_by_asking(before: first_entry("ann"), (db, ids) => {
+    start_over(edit db, "ann", ids.cy)
+    discard(edit db)
+  }) == rule
+
+  expect broken_by_asking(before: first_entry("bo"), (db, ids) => {
+    start_over(edit db, "ann", ids.cy)
+    discard(edit db)
+  }) is none
+}
+
+test "a sealed answer doesn't outlast what it was for" {
+  rule = "a sealed answer doesn't outlast what it was for"
+  (anns, bos, later) = (first_entry("ann"), first_entry("bo"), nearly_agreed())
+  expect broken_by_asking(before: anns, (db, ids) => start_over(edit db, "ann", ids.cy)) is none
+  expect broken_by_asking(before: bos, (db, ids) => start_over(edit db, "ann", ids.cy)) == rule
+  expect broken_by_asking(before: later, (db, ids) => start_over(edit db, "ann", ids.cy)) == rule
+  expect broken("marit", db => cancel(edit db)) == rule
 }
 
 test "a line is only settled by a new answer from each relative" {
