@@ -4,11 +4,14 @@ import unicode
 import ../share/dates
 import ../share/inscription { Field }
 import ../share/occasions { Occasion }
+import ./date_spec
 
 const max_characters = 60
 
 // Returns why this can't go on the plate, in words for the person who typed it.
 pub fn problem(occasion: Occasion, field: Field, typed: Str, now: Moment) -> Text? {
+  claim (result is none) == is_fit(occasion, field, unicode.trim(typed), now)
+
   text = unicode.trim(typed)
   match field {
     :date => date_problem(occasion, text, now)
@@ -17,18 +20,32 @@ pub fn problem(occasion: Occasion, field: Field, typed: Str, now: Moment) -> Tex
   }
 }
 
+// Which characters count as invisible is only tested, since the code shares `is_invisible`.
+spec fn is_fit(occasion: Occasion, field: Field, text: Str, now: Moment) -> Bool {
+  match field {
+    :date =>
+      date_spec.day(text) is some(day) and (occasion != :birth or day <= time.date(now + 14h))
+    :place => text.is_empty() or is_line(text)
+    else => is_line(text)
+  }
+}
+
+spec fn is_line(text: Str) -> Bool {
+  text.char_count() <= 60
+    and (every character in text.chars { not is_invisible(character) })
+    and any character in text.chars { unicode.is_letter(character) or unicode.is_digit(character) }
+}
+
 fn words_problem(text: Str) -> Text? {
+  claim (result is none) == is_line(text)
+
   if text.char_count() > max_characters { return "Only {max_characters} characters fit on a line." }
 
-  var has_letter = false
-  for character in text.chars {
-    if is_invisible(character) {
-      return "This has an invisible character in it. Please type it, rather than pasting it."
-    }
-
-    if unicode.is_letter(character) or unicode.is_digit(character) { has_letter = true }
+  if text.chars.any(is_invisible) {
+    return "This has an invisible character in it. Please type it, rather than pasting it."
   }
 
+  has_letter = text.chars.any(it => unicode.is_letter(it) or unicode.is_digit(it))
   if has_letter { none } else { "Type the name as it should be painted." }
 }
 
@@ -43,6 +60,7 @@ fn is_invisible(character: Char) -> Bool {
 }
 
 fn date_problem(occasion: Occasion, text: Str, now: Moment) -> Text? {
+  proof date_spec.parses_just_days(text)
   (day, month, _) =
     dates.parts(text) else return "Enter the day, the month and a four-digit year as numbers."
   if month > 12 and 1 <= day <= 12 {

@@ -4,24 +4,22 @@
 import time
 import ../share/dates { DateStyle }
 
-// Whether this is DD-MM-YYYY, and is in the calendar.
-pub spec fn is_day(typed: [u8]) -> Bool {
-  typed.size == 10
-    and typed[2] == '-'
-    and typed[5] == '-'
-    and typed[6] != '0'
-    and typed[..2].parse_digits(10) is some(day)
-    and typed[3..5].parse_digits(10) is some(month)
-    and typed[6..].parse_digits(10) is some(year)
-    and time.Date.of(year, month, day) is not none
+// The day that this names, if it's DD-MM-YYYY and is in the calendar.
+pub spec fn day(typed: [u8]) -> time.Date? {
+  if typed.size != 10 or typed[2] != '-' or typed[5] != '-' or typed[6] == '0' { return none }
+  time.Date.of(
+    try typed[6..].parse_digits(10),
+    try typed[3..5].parse_digits(10),
+    try typed[..2].parse_digits(10),
+  )
 }
 
 // The day loses its leading zero and the month gets its name, unless the style is all digits.
 pub spec fn painted(typed: [u8], style: DateStyle) -> [u8] {
   if style == :digits or typed.size != 10 { return typed }
-  day = if typed[0] == '0' { typed[1..2] } else { typed[..2] }
+  day_number = if typed[0] == '0' { typed[1..2] } else { typed[..2] }
   (dutch, english) = month_names(value_of_digits(typed[3..5], 10))
-  day + " " + (if style == :dutch { dutch } else { english }) + " " + typed[6..]
+  day_number + " " + (if style == :dutch { dutch } else { english }) + " " + typed[6..]
 }
 
 spec fn month_names(month: Int) -> ([u8], [u8]) {
@@ -41,9 +39,7 @@ spec fn month_names(month: Int) -> ([u8], [u8]) {
   }
 }
 
-pub proof fn parses_just_days(typed: Str) {
-  claim (dates.parse(typed) is not none) == is_day(typed)
-}
+pub proof fn parses_just_days(typed: Str) { claim dates.parse(typed) == day(typed) }
 
 pub proof fn is_written_as_typed(typed: Str, style: DateStyle) {
   claim if dates.parse(typed) is some(date) { dates.written(date, style) == painted(typed, style) }

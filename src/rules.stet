@@ -5,7 +5,7 @@ import ../share/inscription { Field }
 import ./plate { Line, Plate, Spellers }
 import ./sealing { Envelope, Envelopes }
 
-fn for_each_field(holds: fn(Field) -> Bool) -> Bool {
+pub fn for_each_field(holds: fn(Field) -> Bool) -> Bool {
   holds(:first_name) and holds(:second_name) and holds(:date) and holds(:place)
 }
 
@@ -53,7 +53,8 @@ pub fn moves_in_order(was: Plate, now: Plate) -> Bool {
   }
 }
 
-// Whether each new envelope is the user's own, for a line of an open plate that they have to answer.
+// Whether each new envelope is the user's own, for a line of an open plate that they have to
+// answer.
 pub fn seals_own_answers(plate: Plate?, was: Envelopes, now: Envelopes, user_id: Str) -> Bool {
   for_each_field(field => {
     envelope = now.get(field) else return true

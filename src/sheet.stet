@@ -61,7 +61,7 @@ spec fn is_whole_inscription(lines: [SheetLine], plate: Plate) -> Bool {
 spec fn is_as_agreed(line: SheetLine, plate: Plate) -> Bool {
   :agreed(answer) = plate.lines.get(line.field) else return false
   letter_notes.spelled(line.letters) == line.text
-    and if line.field == :date and date_spec.is_day(answer) {
+    and if line.field == :date and date_spec.day(answer) is not none {
       line.text == date_spec.painted(answer, plate.date_style)
     } else {
       line.text == answer

@@ -14,6 +14,7 @@ import ./notices
 import ./plate { out_of_date, Plate }
 import ./progress { Speller, Status, Verdict }
 import ./sealing { Envelopes, Outcome }
+import ./sending_spec { Slot }
 import ./state { State }
 
 // A plate, as one of its relatives sees it.
@@ -73,6 +74,35 @@ export mutation send(edit db: State, edit tx: Tx, id: Text, revision: Int, typed
       }
     }
   }
+
+  // It's accepted just if it's valid, so the rules aren't kept by refusing everything.
+  claim succeeds
+    == ((old db).plates.row(id) is some(was)
+      and sending_spec.is_valid(
+        was,
+        (old db).envelopes_of(id),
+        old tx.user_id,
+        revision,
+        typed,
+        old tx.now,
+      ))
+
+  // What it seals, agrees or disputes is what the caller typed, and it leaves the other lines
+  // alone.
+  claim if succeeds and (old db).plates.row(id) is some(was) {
+    db.plates.row(id) is some(now) and every field: Field {
+      sending_spec.records(
+        was,
+        old tx.user_id,
+        typed.get(field),
+        Slot { line: was.lines.get(field), envelope: (old db).envelopes_of(id).get(field) },
+        Slot { line: now.lines.get(field), envelope: db.envelopes_of(id).get(field) },
+      )
+    }
+  }
+
+  claim db.plates.differs_only_at((old db).plates, id)
+  claim db.envelopes.differs_only_at((old db).envelopes, id)
 
   var plate = access.plate_to_spell(db, tx.user_id, id)
   envelopes = db.envelopes_of(id)

@@ -3,6 +3,7 @@
 import server/members
 import server/saved_state
 import server/store
+import ../share/inscription { Field }
 import ./events { Event }
 import ./plate { Plate }
 import ./roles { Role }
@@ -36,6 +37,12 @@ pub type State {
 pub State is store.Tables
 
 pub fn State.envelopes_of(self, id: Str) -> Envelopes {
+  // The rules and the code both call this, so only this claim would notice a mistake in it.
+  claim match @envelopes.row(id) {
+    some(saved) => result == saved
+    none => every field: Field { result.get(field) is none }
+  }
+
   @envelopes.get(id) else sealing.no_envelopes()
 }
 

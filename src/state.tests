@@ -2,7 +2,7 @@
 // would notice if a rule were weakened or removed.
 import server/private_rows { Private }
 import ./plate { Dispute, Doubt, Line, Order, Spellers }
-import ../share/inscription { Field, per_field }
+import ../share/inscription { per_field }
 
 fn blank_plate() -> Plate {
   order = Order { name: "De Vries", message: "For the new baby" }

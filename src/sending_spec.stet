@@ -1,0 +1,53 @@
+// What `spelling.send` has to do, for its claims. Like rules.stet, this calls none of the code that
+// does it, apart from `answers.problem`, which has claims of its own.
+import unicode
+import server/private_rows { Private }
+import ../share/inscription { Field, PerField }
+import ./answers
+import ./plate { Line, Plate }
+import ./rules
+import ./sealing { Envelope, Envelopes }
+
+// Whether a relative of an open plate, who has seen it as it is, gives a fit answer for each line
+// that waits for them, and for no other.
+pub spec fn is_valid(
+  plate: Plate,
+  sealed: Envelopes,
+  user_id: Str,
+  revision: Int,
+  typed: PerField<Text?>,
+  now: Moment,
+) -> Bool {
+  rules.is_speller(plate, user_id)
+    and plate.stage == :open
+    and plate.revision == revision
+    and not typed.all(answer => answer is none)
+    and rules.for_each_field(field => {
+      is_awaited = plate.lines.get(field) is not :agreed(_) and sealed.get(field)?.owner != user_id
+      match typed.get(field) {
+        none => not is_awaited
+        some(answer) => is_awaited and answers.problem(plate.occasion, field, answer, now) is none
+      }
+    })
+}
+
+// A line of a plate, with the answer that's sealed for it.
+pub data Slot { line: Line, envelope: Envelope? }
+
+// Whether a line went from `was` to `now` as it should, given what this relative typed for it.
+pub spec fn records(plate: Plate, user_id: Str, typed: Text?, was: Slot, now: Slot) -> Bool {
+  answer = typed else return now == was
+  mine = unicode.trim(answer)
+  is_first = user_id == plate.spellers.first
+  other_id = if is_first { plate.spellers.second } else { plate.spellers.first }
+  theirs = was.envelope?.read(private_rows.read_as(other_id))
+    else return now.line == was.line and now.envelope?.read(private_rows.read_as(user_id)) == mine
+
+  now.envelope is none and match now.line {
+    :agreed(text) => text == mine and text == theirs
+    :disputed(dispute) if is_first =>
+      mine != theirs and dispute.first == mine and dispute.second == theirs
+    :disputed(dispute) => mine != theirs and dispute.first == theirs and dispute.second == mine
+    else => false
+  }
+}
