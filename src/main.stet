@@ -16,10 +16,15 @@ import ./people
 import ./promises  // so that they are proved
 import ./routes
 import ./sealing
+import ./spelling
 import ./state { database }
 
 // A sealed answer is only ever opened to show it to its author, or to compare it with the other's.
 claim never uses private_rows.read_as except [sealing.own_answer, sealing.answer, state.State.rules]
+claim never uses private_rows.Private.read_for_index
+
+// Comparing shows both answers, so only sending one may do it.
+claim never uses sealing.answer except [spelling.send]
 
 fn main() {
   system.private_file_modes()  // so that this machine's other users can't read what it saves

@@ -1,6 +1,7 @@
 // The first answer for a line waits in an envelope, which is opened when the second one comes. So
 // a line never has more than one envelope. Whose it is isn't a secret, but what's in it is.
 import unicode
+import server/backend { User }
 import server/private_rows { Private }
 import ../share/inscription { PerField, per_field }
 import ./plate { Dispute, Line, Spellers }
@@ -15,11 +16,12 @@ pub fn waits_for(user_id: Str, line: Line, envelope: Envelope?) -> Bool {
   not line.is_agreed() and envelope?.owner != user_id
 }
 
-pub fn own_answer(user_id: Str, envelope: Envelope?) -> Text? {
-  claim (result is not none) == (envelope?.owner == user_id)
+// Only signing in makes a User, so this can't be asked for someone else's answer, or by an email.
+pub fn own_answer(user: User, envelope: Envelope?) -> Text? {
+  claim (result is not none) == (envelope?.owner == user.id)
 
   sealed = try envelope
-  sealed.read(private_rows.read_as(user_id))
+  sealed.read(private_rows.read_as(user.id))
 }
 
 pub data Outcome { line: Line, envelope: Envelope? }

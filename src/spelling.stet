@@ -35,14 +35,14 @@ pub data Request {
 }
 
 export query mine(user: User, db: State) -> List<Request> {
-  access.plates_to_spell(db, user.id).map(((id, plate)) => request(db, user.id, id, plate))
+  access.plates_to_spell(db, user.id).map(((id, plate)) => request(db, user, id, plate))
 }
 
 export query get(user: User, db: State, id: Text) -> Request {
-  request(db, user.id, id, access.plate_to_spell(db, user.id, id))
+  request(db, user, id, access.plate_to_spell(db, user.id, id))
 }
 
-fn request(db: State, user_id: Str, id: Str, plate: Plate) -> Request {
+fn request(db: State, user: User, id: Str, plate: Plate) -> Request {
   envelopes = db.envelopes_of(id)
   Request {
     id,
@@ -53,11 +53,11 @@ fn request(db: State, user_id: Str, id: Str, plate: Plate) -> Request {
     firing_day: plate.order.firing_day,
     painter: account.name_of(db, plate.painter_id),
     status: progress.status(plate),
-    am_first: user_id == plate.spellers.first,
-    me: progress.speller(db, id, plate, user_id),
-    other: progress.speller(db, id, plate, plate.spellers.other(user_id)),
+    am_first: user.id == plate.spellers.first,
+    me: progress.speller(db, id, plate, user.id),
+    other: progress.speller(db, id, plate, plate.spellers.other(user.id)),
     lines: progress.verdicts(db, plate.lines),
-    my_sealed: per_field(field => sealing.own_answer(user_id, envelopes.get(field))),
+    my_sealed: per_field(field => sealing.own_answer(user, envelopes.get(field))),
   }
 }
 
