@@ -46,7 +46,8 @@ pub fn send_all() {
 
 fn send(mailer: Mailer, site_url: Href, notice: Notice) {
   member = database.members().get(notice.user_id) else return
-  (subject, text) = compose(database.state(), site_url, member, notice) else return
+  (subject, text) =
+    compose(database.state(), site_url, member, notice.plate_id, notice.news) else return
   address =
     smtp.Address.parse_international(member.name) else fail jobs.give_up(error.other("bad address"))
   email = smtp.Mail {
@@ -60,30 +61,28 @@ fn send(mailer: Mailer, site_url: Href, notice: Notice) {
 }
 
 // Returns the subject and the text, or none if the plate has moved on since this was queued.
-fn compose(db: State, site_url: Href, member: Member, notice: Notice) -> (Text, Text)? {
-  id = notice.plate_id
+pub fn compose(db: State, site_url: Href, member: Member, id: Str, news: News) -> (Text, Text)? {
   plate = try db.plates.get(id)
-  if member.disabled or not is_still_true(db, plate, member, notice) { return none }
+  if member.disabled or not is_still_true(db, id, plate, member, news) { return none }
 
-  link: Href = if notice.news == :agreed {
+  link: Href = if news == :agreed {
     "{site_url}/plates/{id}/sheet"
   } else {
     "{site_url}/spell/{id}"
   }
 
-  about = if notice.news == :agreed { plate.order.name } else { plate.order.message }
-  (subject, text) = wording(notice.news, is_first_entry: progress.status(plate) == :blank)
+  about = if news == :agreed { plate.order.name } else { plate.order.message }
+  (subject, text) = wording(news, is_first_entry: progress.status(plate) == :blank)
   (
     subject,
     "Dear {account.name_of(db, member.id)},\n\n{plate.occasion.title}: {about}\n\n{text}\n\n{link}\n",
   )
 }
 
-fn is_still_true(db: State, plate: Plate, member: Member, notice: Notice) -> Bool {
+fn is_still_true(db: State, id: Str, plate: Plate, member: Member, news: News) -> Bool {
   is_asked = plate.spellers.has(member.id)
-  match notice.news {
-    :your_turn =>
-      is_asked and progress.is_awaited(member.id, plate, db.envelopes_of(notice.plate_id))
+  match news {
+    :your_turn => is_asked and progress.is_awaited(member.id, plate, db.envelopes_of(id))
     :agreed => member.role >= Role.painter.rank() and progress.status(plate) == :agreed
     :locked => is_asked and plate.stage == :locked
     :canceled => is_asked

@@ -1,9 +1,13 @@
 // Promises that compare several calls. Nothing calls these functions, which are only here to be
 // proved.
 import unicode
-import server/backend { Staff, User }
+import server/backend { Now, Staff, User }
+import server/members { Member }
 import server/private_rows { Private }
 import ../share/inscription { Field }
+import ./access
+import ./history
+import ./notices { News }
 import ./plate { Line, Spellers }
 import ./sealing
 import ./sheet
@@ -64,10 +68,73 @@ pub fn painter_sees_no_sealed_answer(
   proof_only(identical(overview, overview_after) and identical(to_paint, to_paint_after))
 }
 
+// Nor to the list of plates that a relative is asked to spell.
+pub fn relatives_list_has_no_sealed_answer(
+  edit db: State,
+  user: User,
+  secret: Secret,
+) -> ProofOnly<Bool> fails nothing {
+  claim result
+
+  before = outcome(() => spelling.mine(user, db))
+  if not change_answer(edit db, user.id, secret) { return proof_only(true) }
+  after = outcome(() => spelling.mine(user, db))
+  proof_only(identical(before, after))
+}
+
+// Nor to the studio's list.
+pub fn studios_list_has_no_sealed_answer(
+  edit db: State,
+  painter: Staff,
+  now: Now,
+  secret: Secret,
+) -> ProofOnly<Bool> fails nothing {
+  claim result
+
+  spec earlier = db
+  before = outcome(() => studio.list(painter, db, now))
+  if not change_answer(edit db, painter.id, secret) { return proof_only(true) }
+  after = outcome(() => studio.list(painter, db, now))
+  prove identical(access.studio_plates(earlier, painter), access.studio_plates(db, painter))
+  proof_only(identical(before, after))
+}
+
+// Nor to any plate's history.
+pub fn history_has_no_sealed_answer(
+  edit db: State,
+  painter: Staff,
+  asked_id: Text,
+  secret: Secret,
+) -> ProofOnly<Bool> fails nothing {
+  claim result
+
+  before = outcome(() => history.of_plate(painter, db, asked_id))
+  if not change_answer(edit db, painter.id, secret) { return proof_only(true) }
+  after = outcome(() => history.of_plate(painter, db, asked_id))
+  proof_only(identical(before, after))
+}
+
+// Nor to any email about a plate, even one to the answer's author.
+pub fn email_has_no_sealed_answer(
+  edit db: State,
+  site_url: Href,
+  member: Member,
+  about_id: Text,
+  news: News,
+  secret: Secret,
+) -> ProofOnly<Bool> fails nothing {
+  claim result
+
+  before = notices.compose(db, site_url, member, about_id, news)
+  if not change_answer(edit db, none, secret) { return proof_only(true) }
+  after = notices.compose(db, site_url, member, about_id, news)
+  proof_only(identical(before, after))
+}
+
 pub data Secret { plate_id: Text, field: Field, text: Text }
 
 // Puts another text in an envelope. Returns false if there's none, or it's the reader's own.
-fn change_answer(edit db: State, reader_id: Str, secret: Secret) -> Bool {
+fn change_answer(edit db: State, reader_id: Str?, secret: Secret) -> Bool {
   var envelopes = db.envelopes_of(secret.plate_id)
   author_id = copy (envelopes.get(secret.field)?.owner else return false)
   if author_id == reader_id { return false }

@@ -29,15 +29,15 @@ export query list(painter: Staff, db: State, now: Now) -> List<Summary> {
 }
 
 fn summary(db: State, id: Str, plate: Plate, today: time.Date) -> Summary {
-  spellers =
-    [plate.spellers.first, plate.spellers.second].map(it => progress.speller(db, id, plate, it))
+  first = progress.speller(db, id, plate, plate.spellers.first)
+  second = progress.speller(db, id, plate, plate.spellers.second)
   Summary {
     id,
     name: plate.order.name,
     occasion: plate.occasion,
     status: progress.status(plate),
     agreed_lines: Field.all.count(field => plate.lines.get(field).is_agreed()),
-    waiting_for: spellers.filter(it => it.is_awaited).map(it => it.name).join(" and "),
+    waiting_for: [first, second].filter(it => it.is_awaited).map(it => it.name).join(" and "),
     firing_day: plate.order.firing_day,
     is_late: plate.stage is :open | :locked and plate.order.firing_day is some(day) and day < today,
   }
