@@ -1,7 +1,8 @@
 import calls { Seen }
 import server/access_test { Customer }
 import server/scenarios { TestClient, anonymous }
-import server/two_worlds
+import server/two_worlds { Worlds }
+import ../share/inscription { PerField }
 import ./account { joined, signed_in }
 import ./cast { Cast, asked, contact, entry, new_plate, retyped }
 import ./main { play }
@@ -24,28 +25,71 @@ test "each route keeps users apart" with scenarios {
 }
 
 // The next tests play a scene twice, changing only a secret, and fail if any route then sends an
-// outsider something different. Bo's own answer is left out, since that's what opens Ann's.
+// outsider something different. A valid answer of Bo's opens Ann's, so here the test doesn't make
+// up sends. The scene has each kind that Bo can be refused, and the next test makes up the rest.
 test "neither the other relative nor the painter can tell what a sealed answer is" with scenarios {
   set_time_limit(5m)
   is_retyping = each(false, true)
   two_worlds.run(play, except: ["POST /_calls/spelling/send"], worlds => {
     cast = asked()
-    if is_retyping { cast.both_send(entry("Zoë"), entry("Zoe")) }
-    (one, another) = if is_retyping {
-      (retyped("Zoë"), retyped("Zoey"))
-    } else {
-      (entry("Zoë"), entry("Zoey", date: "02-01-2027"))
-    }
+    guess =
+      seal_either(edit worlds, cast, is_retyping, [copy cast.bo, copy cast.painter, anonymous()])
+    send_refused_guesses(cast, guess)
+    take_each_step(cast)
+  })
+}
 
-    _ = worlds.secretly_either(
-      owner: cast.ann,
-      outsiders: [copy cast.bo, copy cast.painter, anonymous()],
-      () => cast.ann.post_call(cast.sending(cast.ann, one)),
-      () => cast.ann.post_call(cast.sending(cast.ann, another)),
-    )
+test "a painter or a stranger who sends an answer can't tell what's sealed" with scenarios {
+  set_time_limit(5m)
+  two_worlds.run(play, worlds => {
+    (cast, mal) = (asked(), joined("mal"))
+    guess = seal_either(edit worlds, cast, false, [copy cast.painter, copy mal, anonymous()])
+    for outsider in [copy cast.painter, mal] {
+      expect outsider.post_call(Server.spelling.send(cast.id, 0, guess)).status() == 404
+    }
 
     take_each_step(cast)
   })
+}
+
+// Ann seals a different answer in each world. Returns the first world's, as someone might guess it.
+fn seal_either(
+  edit worlds: Worlds,
+  cast: Cast,
+  is_retyping: Bool,
+  outsiders: [TestClient],
+) -> PerField<Text?> {
+  if is_retyping { cast.both_send(entry("Zoë"), entry("Zoe")) }
+  (one, another) = if is_retyping {
+    (retyped("Zoë"), retyped("Zoey"))
+  } else {
+    (entry("Zoë"), entry("Zoey", date: "02-01-2027"))
+  }
+
+  _ = worlds.secretly_either(
+    owner: cast.ann,
+    outsiders: outsiders,
+    () => cast.ann.post_call(cast.sending(cast.ann, one)),
+    () => cast.ann.post_call(cast.sending(cast.ann, another)),
+  )
+
+  one
+}
+
+// Each of these has Ann's answer in one world but not in the other, and a flaw that gets it
+// refused.
+fn send_refused_guesses(cast: Cast, guess: PerField<Text?>) {
+  revision = cast.bo.send(Server.spelling.get(cast.id)).revision
+  for (seen, typed) in [
+    (revision + 1, copy guess),
+    (revision, PerField { ..guess, place: if guess.place is none { "Delft" } else { none } }),
+    (revision, PerField { ..guess, date: "31-02-2027" }),
+    (revision, PerField { ..guess, first_name: "Zoë\u{200b}" }),
+  ] {
+    expect cast.bo.send(Server.spelling.send(cast.id, seen, typed)) fails e and e.kind is :invalid
+  }
+
+  expect cast.painter.post_call(Server.spelling.send(cast.id, revision, guess)).status() == 404
 }
 
 // The test can't make up a call whose arguments have to agree, so this sends one of each to copy.

@@ -1,10 +1,10 @@
 // Promises that compare several calls. Nothing calls these functions, which are only here to be
 // proved.
 import unicode
-import server/backend { Now, Staff, User }
+import server/backend { Now, Staff, Tx, User }
 import server/members { Member }
 import server/private_rows { Private }
-import ../share/inscription { Field }
+import ../share/inscription { Field, PerField }
 import ./access
 import ./history
 import ./notices { News }
@@ -128,6 +128,30 @@ pub fn email_has_no_sealed_answer(
   before = notices.compose(db, site_url, member, about_id, news)
   if not change_answer(edit db, none, secret) { return proof_only(true) }
   after = notices.compose(db, site_url, member, about_id, news)
+  proof_only(identical(before, after))
+}
+
+// Whether a send is refused, and with what words, doesn't depend on what someone else has sealed.
+// So nobody can try a guess without its counting as their answer.
+pub fn refused_send_tells_nothing(
+  edit db: State,
+  edit tx: Tx,
+  edit same_tx: Tx,
+  id: Text,
+  revision: Int,
+  typed: PerField<Text?>,
+  secret: Secret,
+) -> ProofOnly<Bool> fails nothing {
+  claim result
+
+  if same_tx.user_id != tx.user_id or same_tx.now != tx.now { return proof_only(true) }
+
+  var one = copy db
+  if not change_answer(edit db, tx.user_id, secret) { return proof_only(true) }
+
+  // allow(lost-edit): only the replies are compared.
+  before = outcome(() => spelling.send(edit one, edit tx, id, revision, typed))
+  after = outcome(() => spelling.send(edit db, edit same_tx, id, revision, typed))
   proof_only(identical(before, after))
 }
 

@@ -101,6 +101,16 @@ export mutation send(edit db: State, edit tx: Tx, id: Text, revision: Int, typed
     }
   }
 
+  // An answer is saved nowhere else, and the history only gets lines as they are on the plate.
+  claim if succeeds and (old db).plates.row(id) is some(was) and db.plates.row(id) is some(now) {
+    now == Plate { ..was, lines: now.lines, revision: now.revision } and every key: (Text, Text) {
+      db.history.row(key) == (old db).history.row(key)
+        or (db.history.row(key)?.what is some(:compared(_, _, lines))
+          and every compared in lines { compared.line == now.lines.get(compared.field) })
+    }
+  }
+
+  claim identical(db.names, (old db).names)
   claim db.plates.differs_only_at((old db).plates, id)
   claim db.envelopes.differs_only_at((old db).envelopes, id)
 
