@@ -104,16 +104,56 @@ fn take_each_step(cast: Cast) {
   painter.send(Server.replacing.replace(doubted, Seen.of(3), id_of(painter, "ann"), contact("cy")))
 }
 
+test "a newcomer can't tell what was typed before they were asked" with scenarios {
+  set_time_limit(5m)
+  two_worlds.run(play, worlds => {
+    (cast, cy) = (asked(), joined("cy"))
+    cast.ann.send(cast.sending(cast.ann, entry("Zoë")))
+    _ = worlds.secretly_either(
+      owner: cast.painter,
+      outsiders: [copy cy],
+      () => cast.bo.post_call(cast.sending(cast.bo, entry("Zoë", date: "04-02-2027"))),
+      () => cast.bo.post_call(cast.sending(cast.bo, entry("Zoey", date: "02-01-2027"))),
+    )
+
+    bo_id = id_of(cast.painter, "bo")
+    cast.painter.send(Server.replacing.replace(cast.id, Seen.of(1), bo_id, contact("cy")))
+    cy.send(cast.sending(cy, entry("Zoë")))
+    take_each_step(cast)
+  })
+}
+
+test "a relative can't tell the order's name, or the other relative's email address"
+    with scenarios {
+  set_time_limit(5m)
+  two_worlds.run(play, worlds => {
+    cast = asked()
+    var one = new_plate("amy", "bo"), another = new_plate("amy", "bo")
+    (another.details.name, another.first.email) = ("De Vriesch baby", "amelia@example.com")
+    _ = worlds.secretly_either(
+      owner: cast.painter,
+      outsiders: [copy cast.bo, anonymous()],
+      () => cast.painter.post_call(Server.orders.start(one)),
+      () => cast.painter.post_call(Server.orders.start(another)),
+    )
+
+    cast.bo.send(Server.spelling.take_back(cast.id, 0))
+    take_each_step(cast)
+  })
+}
+
 test "only painters can tell what someone's email address is" with scenarios {
   set_time_limit(5m)
   two_worlds.run(play, worlds => {
     (admin, (bo, _)) = (signed_in("admin"), invited("bo"))
     _ = worlds.secretly_either(
       owner: admin,
-      outsiders: [bo, anonymous()],
+      outsiders: [copy bo, anonymous()],
       () => admin.post_call(Server.people.invite("Ann", "ann@example.com", :relative)),
       () => admin.post_call(Server.people.invite("Ann", "amy@example.com", :relative)),
     )
+
+    for outsider in [bo, anonymous()] { _ = outsider.post_call(Server.stages.lock("1", 0)) }
   })
 }
 
