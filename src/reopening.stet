@@ -39,6 +39,17 @@ export mutation by_painter(
 }
 
 fn reopen(edit db: State, edit tx: Tx, id: Str, saved: Plate, field: Field, reason: Reason) {
+  // It reopens the line that was asked for, and no other.
+  claim succeeds == (saved.lines.get(field) is :agreed(_))
+  claim if succeeds {
+    db.plates.row(id) is some(now)
+      and now.lines.get(field) is :reopened(doubt)
+      and doubt.reason == reason
+      and every other: Field {
+        other == field or now.lines.get(other) == saved.lines.get(other)
+      }
+  }
+
   :agreed(text) = saved.lines.get(field) else fail calls.invalid("That line is still open.")
   var reopened = copy saved
   reopened.lines.set(field, :reopened(Doubt { text, by_id: tx.user_id, reason }))

@@ -6,6 +6,9 @@ import ./plate { Line, Plate, Spellers }
 import ./sealing { Envelope, Envelopes }
 
 pub fn for_each_field(holds: fn(Field) -> Bool) -> Bool {
+  // Every rule about lines rests on this, so a field that it missed would have no rules at all.
+  claim result == every field: Field { holds(field) }
+
   holds(:first_name) and holds(:second_name) and holds(:date) and holds(:place)
 }
 

@@ -13,6 +13,7 @@ import ./history
 import ./notices
 import ./plate { out_of_date, Plate }
 import ./progress { Speller, Status, Verdict }
+import ./rules
 import ./sealing { Envelopes, Outcome }
 import ./sending_spec { Slot }
 import ./state { State }
@@ -164,6 +165,16 @@ fn check_answers(occasion: Occasion, typed: PerField<Text?>, now: Moment) {
 
 // Discards the user's sealed answers, so that they can type them again.
 export mutation take_back(edit db: State, edit tx: Tx, id: Text, revision: Int) {
+  // State.rules keeps it from discarding the other relative's.
+  claim succeeds
+    == ((old db).plates.row(id) is some(saved)
+      and rules.is_speller(saved, tx.user_id)
+      and saved.stage == :open
+      and saved.revision == revision)
+  claim if succeeds {
+    every field: Field { db.envelopes_of(id).get(field)?.owner != tx.user_id }
+  }
+
   plate = access.plate_to_spell(db, tx.user_id, id)
   plate.check_revision(revision)
   db.envelopes.put(id, sealing.kept(db.envelopes_of(id), author_id => author_id != tx.user_id))
