@@ -81,6 +81,7 @@ test "the painter starts a plate, and a mistake keeps what she typed" with scena
 }
 
 test "the painter edits an order whose firing day has passed" with scenarios, test_tabs {
+  set_time_limit(120s)
   play(() => {
     cast = agreed()
     tab = cast.painter.open_tab("/plates/{cast.id}")

@@ -100,6 +100,8 @@ test "only a painter starts a plate or manages it" {
   expect broken_by_asking((db, ids) => start_plate(edit db, ids.cy, ids.di)) is none
   expect broken("ann", db => db.plates.put("2", blank_plate())) == rule
   expect broken("marit", db => db.plates.put("2", db.plates.get("1") else never)) == rule
+  expect broken("marit", db => db.plates.put("2", Plate { ..blank_plate(), stage: :locked }))
+    == rule
   expect broken("marit", db => db.plates.remove("1")) == rule
   expect broken("ann", db => revise(edit db, saved => saved.order.name = "Mine")) == rule
   expect broken("mal", db => revise(edit db, _ => {})) == rule
@@ -132,6 +134,13 @@ test "nobody answers in another's name" {
   expect broken("marit", db => seal(edit db, "marit", "Gouda")) == rule
   expect broken("ann", db => seal(edit db, "ann", "Zoe", :first_name)) == rule
 
+  expect broken("ann", before: State {}, db => seal(edit db, "ann", "Gouda")) == rule
+
+  // Bo's answer for one line can wait beside Ann's for another.
+  expect broken("bo", before: first_entry("ann"), db => {
+    _ = db.envelopes.update("1", sealed => sealed.date = Private("bo", Text("03-02-2027")))
+  }) is none
+
   var canceled = nearly_agreed()
   cancel(edit canceled)
   expect broken("ann", before: canceled, db => seal(edit db, "ann", "Gouda")) == rule
@@ -145,6 +154,14 @@ fn first_entry(author_id: Str) -> State {
   db
 }
 
+// They've differed on the place, and Ann has sealed the same answer again.
+fn retyping() -> State {
+  var db = nearly_agreed()
+  settle_place(edit db, :disputed(Dispute { first: "Delft", second: "Gouda", tries: 1 }))
+  seal(edit db, "ann", "Delft")
+  db
+}
+
 fn discard(edit db: State) { db.envelopes.remove("1") }
 
 fn cancel(edit db: State) { revise(edit db, saved => saved.stage = :canceled) }
@@ -154,6 +171,9 @@ test "nobody discards another's answer at will" {
   expect broken("ann", db => discard(edit db)) is none
   expect broken(each("bo", "marit", "mal", ""), db => discard(edit db)) == rule
   expect broken("bo", db => seal(edit db, "bo", "Gouda")) == rule
+
+  // A comparison has to show on the plate, even if it comes out as the last one did.
+  expect broken("bo", before: retyping(), db => discard(edit db)) == rule
   expect broken("marit", db => {
     cancel(edit db)
     discard(edit db)
@@ -183,6 +203,11 @@ test "a sealed answer doesn't outlast what it was for" {
   expect broken_by_asking(before: bos, (db, ids) => start_over(edit db, "ann", ids.cy)) == rule
   expect broken_by_asking(before: later, (db, ids) => start_over(edit db, "ann", ids.cy)) == rule
   expect broken("marit", db => cancel(edit db)) == rule
+
+  // Nor may a newcomer find an answer that was somehow left in their name.
+  with_cy = Plate { ..blank_plate(), spellers: Spellers { first: "ann", second: "cy" } }
+  left = first_entry("cy").envelopes_of("1")
+  expect not rules.leaves_no_stale_answer(blank_plate(), with_cy, left)
 }
 
 test "a line is only settled by a new answer from each relative" {
@@ -199,6 +224,23 @@ test "a line is only settled by a new answer from each relative" {
   expect broken("bo", db => settle_place(edit db, :disputed(forged))) == rule
 }
 
+test "a dispute has each answer on its author's side, whoever goes first" {
+  rule = "a line is only settled by a new answer from each relative"
+  dispute = Dispute { first: "Gouda", second: "Delft", tries: 1 }
+  swapped = Dispute { first: "Delft", second: "Gouda", tries: 1 }
+  (anns, bos) = (first_entry("ann"), first_entry("bo"))
+  expect broken("ann", before: bos, db => settle_place(edit db, :disputed(dispute))) is none
+  expect broken("ann", before: bos, db => settle_place(edit db, :disputed(swapped))) == rule
+  expect broken("bo", before: anns, db => settle_place(edit db, :disputed(dispute))) == rule
+}
+
+test "an agreed line isn't overwritten, even if an answer was left sealed for it" {
+  var before = at_stage(:open)
+  seal(edit before, "ann", "Gouda")
+  expect broken("bo", before: before, db => settle_place(edit db, :agreed("Gouda")))
+    == "a line is only settled by a new answer from each relative"
+}
+
 test "a line is only reopened in one's own name, with what had been agreed" {
   doubt = Doubt { text: "Zoë", by_id: "ann", reason: "Not sure" }
   expect broken("ann", db => revise(edit db, saved => saved.lines.date = :reopened(doubt))) is none
@@ -208,10 +250,22 @@ test "a line is only reopened in one's own name, with what had been agreed" {
 }
 
 test "every change to an inscription raises its revision" {
+  rule = "every change to an inscription raises its revision"
   expect broken("bo", db => {
     settle_place(edit db, :agreed("Delft"))
     _ = db.plates.update("1", saved => saved.revision = 0)
-  }) == "every change to an inscription raises its revision"
+  }) == rule
+
+  var blank = State {}
+  blank.plates.put("1", blank_plate())
+  for edited in [
+    Plate { ..blank_plate(), occasion: :wedding },
+    Plate { ..blank_plate(), date_style: :digits },
+    Plate { ..blank_plate(), spellers: Spellers { first: "bo", second: "ann" } },
+    Plate { ..blank_plate(), revision: -1 },  // A later change could then repeat a revision.
+  ] {
+    expect broken("marit", before: blank, db => db.plates.put("1", edited)) == rule
+  }
 }
 
 fn at_stage(stage: plate.Stage) -> State {
@@ -233,6 +287,11 @@ test "a plate is agreed, then locked, then fired" {
   expect move("marit", at_stage(each(:open, :canceled)), :fired) == rule
   expect move("marit", at_stage(each(:locked, :fired, :canceled)), :open) == rule
   expect move("marit", at_stage(:fired), :canceled) == rule
+  expect move("marit", at_stage(each(:fired, :canceled)), :locked) == rule
+
+  var disputed = retyping()
+  discard(edit disputed)
+  expect move("marit", disputed, :locked) == rule
 }
 
 test "a locked inscription never changes" {
@@ -252,12 +311,27 @@ test "a locked inscription never changes" {
     is none
 }
 
+test "an inscription doesn't change as it's locked, or once it's canceled" {
+  (from, to): (plate.Stage, plate.Stage) = each((:open, :locked), (:canceled, :canceled))
+  expect broken("marit", before: at_stage(from), db => revise(edit db, saved => {
+    saved.stage = to
+    saved.date_style = :english
+  })) == "a locked inscription never changes"
+}
+
 test "every line is blank when a newcomer takes over" {
   expect broken_by_asking((db, ids) => start_over(edit db, "ann", ids.cy)) is none
   expect broken("ann", db => start_over(edit db, "ann", "cy"))
     == "only a painter starts a plate or manages it"
   expect broken_by_asking((db, ids) => {
     revise(edit db, saved => saved.spellers = Spellers { first: "ann", second: ids.cy })
+  }) == "every line is blank when a newcomer takes over"
+
+  // A dispute would show them the leaver's answer.
+  expect broken_by_asking((db, ids) => {
+    start_over(edit db, "ann", ids.cy)
+    revise(edit db, saved => saved.lines.place =
+      :disputed(Dispute { first: "A", second: "B", tries: 1 }))
   }) == "every line is blank when a newcomer takes over"
 }
 
