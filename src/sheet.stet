@@ -35,6 +35,11 @@ export query get(painter: Staff, db: State, id: Text) -> Sheet {
       and is_whole_inscription(result.lines, saved)
   }
 
+  // The page goes by this status to warn her that a sheet isn't locked yet.
+  claim if succeeds and result.lines.size > 0 {
+    (result.status == :agreed) == (db.plates.row(id)?.stage == :open)
+  }
+
   plate = access.studio_plate(db, painter, id)
   Sheet {
     id,
