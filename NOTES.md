@@ -12,9 +12,10 @@
 4. A line that's disputed or reopened has to be typed again by both. Neither's earlier answer counts.
 5. The painter can lock an inscription only if every line is agreed, and it hasn't changed since she opened it. That holds even if it was changed and then changed back.
 6. A locked inscription never changes.
-7. Only a painter starts, locks, fires or cancels a plate, or chooses who spells it. She can't type or correct a line.
+7. Only a painter starts, locks, fires or cancels a plate, or chooses who spells it. She can't type or correct a line, be asked to spell, or manage a plate that she was asked to spell before she became a painter.
 8. Someone who takes over from a relative is shown nothing that was typed before, and agrees to nothing that they haven't typed.
 9. A plate's history is only ever added to.
+10. Only its author can take back a sealed answer. Otherwise it stays until it's compared, the plate is canceled, or a replacement discards it.
 
 ## Who may see and do what
 - **A visitor** can sign in, or ask for a link to choose a password. Nobody joins without being asked.
@@ -28,9 +29,9 @@
 - A date is entered as a day, a month and a four-digit year, so 3 and 03 are the same day. It has to exist, and a birth can't be in the future. The painter chooses how it's written out, until she locks it.
 - A relative sends all the lines that wait for them at once. If the plate has changed since their screen showed it, they're asked to look again.
 - Reopening a line takes a reason, which both relatives and the painter see.
-- A painter can't be asked to spell. A relative who later becomes a painter is still just a relative on the plates that they were asked for.
-- Replacing a relative discards their sealed answers. If anything has been compared, every line starts over.
+- A relative who later becomes a painter is still just a relative on the plates that they were asked for.
+- Replacing a relative discards their sealed answers. If anything has been compared, every line starts over, and the other's sealed answers go too.
 - The firing day is optional, and only a reminder: nothing closes when it passes. It can't be set to a day that's over in the Netherlands.
-- A locked plate can be marked as fired. Any plate that isn't fired can be canceled. Neither can be undone, and no plate is deleted.
+- A locked plate can be marked as fired. Any plate that isn't fired can be canceled, which discards its sealed answers. Neither can be undone, and no plate is deleted.
 - Relatives get an email when they're asked, reminded or have to retype, and when the plate is locked or canceled. Someone who has no password yet gets only an invitation, which a reminder renews. The painter who started a plate gets one when it's agreed. No email has a line of the inscription in it.
 - An invitation can't be deleted while that person is asked to spell a plate that's still open.

@@ -9,23 +9,33 @@ Open http://127.0.0.1:8081, sign in with those, and start a plate. The relatives
 ## What's proved
 These hold for every change that the server can save, including any that's added later:
 - A line only becomes agreed or disputed when one of its two relatives answers and the other's sealed answer is there. That answer is then used up, so both have to retype. Nobody can seal an answer in another's name.
-- Only a painter starts, locks, fires or cancels a plate, or changes who spells it. When a newcomer takes over, every line is blank.
+- A sealed answer only goes when its author takes it back, it's compared, the plate is canceled or a relative is replaced. None outlasts canceling. A replacement keeps the answers of the relative who stays if every line was still blank, and no others.
+- Only a painter starts, locks, fires or cancels a plate, or changes who spells it, and never on a plate that she spells herself. Nobody is a painter when they're asked to spell. When a newcomer takes over, every line is blank.
 - A plate is only locked with every line agreed. After that its lines, its date style and its relatives never change.
 - Any change to those raises the plate's revision, and a plate's history is only added to.
 
-These are proved of the functions that do the job:
-- Two answers are agreed just if they're the same apart from surrounding spaces, and the line then says what both typed.
-- Locking only succeeds for the revision that the painter's page names. That the page names the one she opened is only tested.
-- What someone else has sealed makes no difference to a relative's view of a plate, the painter's view of it, or her sheet. For the lists, the history and the other calls, that's only tested.
-- The sheet has all four lines or none, and its names and place are the agreed ones. How the date is written out is only tested.
+These are proved of the calls that do the job:
+- **Sending.** Answers are accepted just if they come from a relative of an open plate who has seen its latest revision, and there's a fit one for each line that waits for them and for no other. What's sealed, agreed or disputed is what they typed, apart from surrounding spaces, and a line is agreed just if the two answers are then the same.
+- **Fit answers.** A date has to exist, and a birth can't be in the future. Any other line has up to 60 characters, with a letter or digit and nothing invisible, unless it's an empty place. Which characters count as invisible is only tested.
+- **Second thoughts.** Taking back discards all of one's own sealed answers, and reopening changes just the line that was named.
+- **Locking** only succeeds for the revision that the painter's page names. That the page names the one she opened is only tested.
+- **The sheet** has all four lines if they're agreed and the plate isn't canceled, and otherwise none. It gives their revision, and says whether they're still to be locked. Its names and place are the agreed ones, and its date is the agreed day in the chosen style, with the months' names compared with a second list. The large letters spell each line exactly. The notes on their accents are only tested.
+- **Secrecy.** What someone else has sealed makes no difference to a relative's form or list, to a painter's view, list, sheet or history, to the words of an email about a plate, or to whether and how a send is refused. Sending saves a sealed answer only in its envelope. For every other call, secrecy is only tested.
+
+The compiler also checks that an envelope is only opened by the two queries that show it to its signed-in author, by sending, and by the rules. That wouldn't stop new code from testing an exact guess at one, which is left to the secrecy proofs and tests.
+
+The proofs stop at the server's replies. They trust sign-in, the store and Stet's Unicode tables, and say nothing of timing, of a call that panics, or of rows that another release saved.
+
+## What's checked as it runs
+A change is refused if it gives a plate the same relative twice, or if someone who isn't a painter sets another person's name.
 
 ## What's only tested
-Everything on the page, marking and naming the differences, what may be typed, the emails, what the history says, and that strangers are kept out of each call. The tests include several people acting at once, screens that are out of date, lost replies and crashes.
+Everything on the page, marking and naming the differences, who gets which email, what the history says, and that strangers are kept out of each call. So is hiding the order's name and people's addresses from relatives, and earlier answers from a newcomer. That a valid call is accepted is only tested too, apart from sending and taking back. The tests include several people acting at once, screens that are out of date, lost replies and crashes.
 
 The app can't tell whether two addresses belong to one person, or whether two relatives conferred. Whoever runs the server can read its files, which include sealed answers.
 
 ## Finding your way
-- src/ is the server. Start with plate.stet and sealing.stet. state.stet and rules.stet hold the rules, access.stet says who gets which rows, and promises.stet has the proofs that compare two calls.
+- src/ is the server. Start with plate.stet and sealing.stet. state.stet and rules.stet hold the rules, access.stet says who gets which rows, and promises.stet has the proofs that compare two calls. sending_spec.stet and date_spec.stet say what the claims expect of an answer and of a date.
 - site/src/ is the page, and share/ is what both sides use.
 - The page uses Stet's look, data table, dialogs, menus, tabs and toasts. It leaves out extra/diff_view, which marks whole words as added or removed. Here single characters matter, and neither answer is the older one.
 
