@@ -19,6 +19,8 @@ export mutation by_relative(
   field: Field,
   reason: Reason,
 ) {
+  claim if succeeds { reopens_just(old db, db, id, field, reason) }
+
   saved = access.plate_to_spell(db, tx.user_id, id)
   saved.check_revision(revision)
   reopen(edit db, edit tx, id, saved, field, reason)
@@ -33,22 +35,26 @@ export mutation by_painter(
   field: Field,
   reason: Reason,
 ) {
+  claim if succeeds { reopens_just(old db, db, id, field, reason) }
+
   saved = access.plate_to_manage(db, painter, tx, id)
   saved.check_revision(revision)
   reopen(edit db, edit tx, id, saved, field, reason)
 }
 
+// Whether the line that was asked for has been reopened, and no other.
+spec fn reopens_just(before: State, after: State, id: Text, field: Field, reason: Reason) -> Bool {
+  before.plates.row(id) is some(was)
+    and after.plates.row(id) is some(now)
+    and now.lines.get(field) is :reopened(doubt)
+    and doubt.reason == reason
+    and every other: Field {
+      other == field or now.lines.get(other) == was.lines.get(other)
+    }
+}
+
 fn reopen(edit db: State, edit tx: Tx, id: Str, saved: Plate, field: Field, reason: Reason) {
-  // It reopens the line that was asked for, and no other.
   claim succeeds == (saved.lines.get(field) is :agreed(_))
-  claim if succeeds {
-    db.plates.row(id) is some(now)
-      and now.lines.get(field) is :reopened(doubt)
-      and doubt.reason == reason
-      and every other: Field {
-        other == field or now.lines.get(other) == saved.lines.get(other)
-      }
-  }
 
   :agreed(text) = saved.lines.get(field) else fail calls.invalid("That line is still open.")
   var reopened = copy saved
