@@ -1,4 +1,5 @@
 import tasks
+import test_server
 import test_tabs { BrowserTab, css }
 import server/scenarios { anonymous, becomes_true, kill, start, wait }
 import ./account { joined }
@@ -205,6 +206,22 @@ test "answers count for one round, whatever the network does" with test_tabs {
     tab.click("Send my answers")
     wait(45s)
     expect cast.anns_view().revision == 1 and cast.anns_view().me.is_awaited
+    expect tab.value("Given names") == ""
+  })
+}
+
+test "a disputed line has to be retyped, even if the page never heard that it was sent"
+    with test_tabs {
+  play(() => {
+    cast = asked()
+    cast.bo.send(cast.sending(cast.bo, entry("Zoe")))
+    tab = cast.ann.open_tab("/spell/{cast.id}")
+    fill_in(tab, "Zoë")
+    tab.set_network(:lost_reply(test_server.every_time))
+    tab.click("Send my answers")
+    wait(1m)
+    tab.set_network(:ok)
+    expect becomes_true(30s, () => tab.is_visible("Please check, and type again"))
     expect tab.value("Given names") == ""
   })
 }
