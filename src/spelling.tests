@@ -1,10 +1,14 @@
+import calls { Edit }
 import tasks
 import test_server
 import test_tabs { BrowserTab, css }
-import server/scenarios { anonymous, becomes_true, kill, start, wait }
+import server/scenarios { TestClient, anonymous, becomes_true, kill, start, wait }
 import ./account { joined }
 import ./cast { Cast, asked, entry, retyped }
 import ./main { play }
+import ./orders
+import ./reopening
+import ./studio
 
 with scenarios
 
@@ -280,4 +284,90 @@ test "an accented letter can be picked, and goes where the caret is" with test_t
     tab.click("ñ")
     expect tab.value("Family name") == "Bézéñe"
   })
+}
+
+// ## A form that's left open
+
+// Ann's form stays open on her laptop, while she sends her answers from her phone.
+type Move =
+  | ann_types
+  | ann_sends
+  | bo_sends(differs: PerField<Bool>)
+  | painter_reopens(Field)
+  | painter_restyles
+
+// A line's box. The date's is its year.
+fn box(field: Field) -> Text {
+  if field == :date { "Year" } else { inscription.label(:birth, field) }
+}
+
+fn awaited_lines(request: Request) -> List<Field> {
+  Field.all.filter(
+    field => request.lines.get(field) is not :agreed(_) and request.my_sealed.get(field) is none
+  )
+}
+
+// Sends an answer for each line that waits for this relative, and returns those that it compared.
+fn Cast.answer_all(self, relative: TestClient, differs: PerField<Bool>) -> List<Field> {
+  awaited = awaited_lines(relative.send(Server.spelling.get(@id)))
+  if awaited.is_empty() { return [] }
+
+  var typed = retyped()
+  for field in awaited {
+    typed.set(field, Text(if differs.get(field) { "02-01-2027" } else { "01-02-2027" }))
+  }
+
+  relative.send(@sending(relative, typed))
+  sealed = relative.send(Server.spelling.get(@id)).my_sealed
+  awaited.filter(field => sealed.get(field) is none)
+}
+
+// `drafts` has what Ann has typed on her laptop since each line was last compared.
+fn make_move(cast: Cast, laptop: BrowserTab, edit drafts: PerField<Text>, move: Move) {
+  plate = cast.painter.send(Server.studio.get(cast.id))
+  match move {
+    :ann_types => for field in awaited_lines(cast.anns_view()) {
+      laptop.type(box(field), "2026")
+      drafts.set(field, "2026")
+    }
+    :ann_sends => for field in cast.answer_all(cast.ann, per_field(_ => false)) {
+      drafts.set(field, "")
+    }
+    :bo_sends(differs) => for field in cast.answer_all(cast.bo, differs) { drafts.set(field, "") }
+    :painter_reopens(field) => if plate.lines.get(field) is :agreed(_) {
+      cast.painter.send(Server.reopening.by_painter(cast.id, plate.revision, field, "Why?"))
+    }
+    :painter_restyles => {
+      var details = copy plate.details
+      details.date_style = if details.date_style == :dutch { :digits } else { :dutch }
+      _ = cast.painter.send(Server.orders.change(cast.id, Edit.of(plate.details, details)))
+    }
+  }
+}
+
+fn check_form_after_each(moves: [Move]) {
+  play(() => {
+    cast = asked()
+    laptop = cast.ann.open_tab("/spell/{cast.id}")
+    var drafts = per_field(_ => Text(""))
+    for move in moves {
+      make_move(cast, laptop, edit drafts, move)
+      wait(1s)
+      for field in awaited_lines(cast.anns_view()) {
+        expect laptop.value(box(field)) == drafts.get(field)
+      }
+    }
+  })
+}
+
+test "after any moves, a box has just what was typed since its line was last compared" (
+  moves: [Move; 12],
+) with test_tabs {
+  set_time_limit(3m)
+  check_form_after_each(moves)
+}
+
+test "that holds when a round ends just as the last one did" with test_tabs {
+  round: List<Move> = [:bo_sends(per_field(_ => true)), :ann_types, :painter_restyles, :ann_sends]
+  check_form_after_each(round + round)
 }
