@@ -27,7 +27,12 @@ pub fn status(plate: Plate) -> Status {
   }
 }
 
-pub type Verdict = blank | agreed(Text) | disputed(Comparison) | reopened(Objection)
+// `tries` tells a dispute from an earlier one that came out the same.
+pub type Verdict =
+  | blank
+  | agreed(Text)
+  | disputed(comparison: Comparison, tries: Int)
+  | reopened(Objection)
 
 // Why a line that had been agreed is open again.
 pub data Objection { text: Text, by: Text, reason: Text }
@@ -36,7 +41,7 @@ pub fn verdicts(db: State, lines: PerField<Line>) -> PerField<Verdict> {
   per_field(field => match lines.get(field) {
     :blank => Verdict.blank
     :agreed(text) => :agreed(text)
-    :disputed(dispute) => :disputed(explain(lines, field, dispute))
+    :disputed(dispute) => :disputed(explain(lines, field, dispute), dispute.tries)
     :reopened(Doubt { text, by_id, reason }) =>
       :reopened(Objection { text, by: account.name_of(db, by_id), reason })
   })

@@ -18,6 +18,10 @@ pub fn Typing.answer(self, field: Field) -> Text {
   if field == :date { @date.text() } else { @words.get(field) }
 }
 
+pub fn Typing.clear(edit self, field: Field) {
+  if field == :date { @date = DateBoxes {} } else { @words.set(field, "") }
+}
+
 // Fills the form with answers that were taken back.
 pub fn Typing.of(answers: PerField<Text?>) -> Typing {
   var typing = Typing { words: per_field(field => answers.get(field) else "") }

@@ -24,7 +24,7 @@ pub view LineView(
       match verdict {
         :blank => {}
         :agreed(_) => <span class="badge success"><Icon name={icons.check}/>"Agreed"</span>
-        :disputed(_) => <span class="badge danger">"Different"</span>
+        :disputed(_, _) => <span class="badge danger">"Different"</span>
         :reopened(_) => <span class="badge warning">"Reopened"</span>
       }
       if may_reopen and verdict is :agreed(_) {
@@ -34,7 +34,7 @@ pub view LineView(
     match verdict {
       :blank => {}
       :agreed(text) => <Lettering text={inscription.lettering(field, text, style)}/>
-      :disputed(comparison) => <Tiles comparison={comparison} authors={authors}/>
+      :disputed(comparison, _) => <Tiles comparison={comparison} authors={authors}/>
       :reopened(objection) => {
         <div class="doubted">
           <Lettering text={inscription.lettering(field, objection.text, style)}/>

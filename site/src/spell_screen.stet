@@ -16,6 +16,19 @@ import ./tiles { Authors }
 view SpellScreen(id: Text) at "/spell/{id}" in Shell {
   live request = await Server.spelling.get(id)
   var typing = Typing {}
+  var typed_for = @request.lines
+
+  // A line can move on without this form's being emptied, as when a reply is lost or the answer
+  // comes from another device. What's left in its box mustn't pass for retyping.
+  task forget_earlier_rounds {
+    restart on @request.lines
+
+    for field in Field.all {
+      if @request.lines.get(field) != @typed_for.get(field) { @typing.clear(field) }
+    }
+
+    @typed_for = @request.lines
+  }
 
   <title>{@request.occasion.title}</title>
   <main class="flow">
