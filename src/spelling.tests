@@ -200,6 +200,19 @@ test "answers that are taken back return to the form" with test_tabs {
   })
 }
 
+test "a sealed answer can be taken back while another line waits" with test_tabs {
+  play(() => {
+    cast = asked()
+    cast.both_send(entry("Zoë"), entry("Zoe"))
+    cast.ann.send(cast.sending(cast.ann, retyped("Zoe")))
+    cast.painter.send(Server.reopening.by_painter(cast.id, 1, :place, "Wasn't it Gouda?"))
+    tab = cast.ann.open_tab("/spell/{cast.id}")
+    tab.type("Place of birth", "Gouda")
+    tab.click("Change my answers")
+    expect tab.value("Given names") == "Zoe" and tab.value("Place of birth") == "Gouda"
+  })
+}
+
 test "answers count for one round, whatever the network does" with test_tabs {
   play(() => {
     cast = asked()
