@@ -305,6 +305,7 @@ test "an accented letter can be picked, and goes where the caret is" with test_t
 type Move =
   | ann_types
   | ann_sends
+  | ann_takes_back
   | bo_sends(differs: PerField<Bool>)
   | painter_reopens(Field)
   | painter_restyles
@@ -335,7 +336,7 @@ fn Cast.answer_all(self, relative: TestClient, differs: PerField<Bool>) -> List<
   awaited.filter(field => sealed.get(field) is none)
 }
 
-// `drafts` has what Ann has typed on her laptop since each line was last compared.
+// `drafts` has what Ann has typed or taken back on her laptop since each line was last compared.
 fn make_move(cast: Cast, laptop: BrowserTab, edit drafts: PerField<Text>, move: Move) {
   plate = cast.painter.send(Server.studio.get(cast.id))
   match move {
@@ -345,6 +346,15 @@ fn make_move(cast: Cast, laptop: BrowserTab, edit drafts: PerField<Text>, move: 
     }
     :ann_sends => for field in cast.answer_all(cast.ann, per_field(_ => false)) {
       drafts.set(field, "")
+    }
+    :ann_takes_back => {
+      sealed = cast.anns_view().my_sealed
+      if sealed != retyped() { laptop.click("Change my answers") }
+      for field in Field.all {
+        if sealed.get(field) is some(answer) {
+          drafts.set(field, if field == :date { Text(answer[6..]) } else { answer })
+        }
+      }
     }
     :bo_sends(differs) => for field in cast.answer_all(cast.bo, differs) { drafts.set(field, "") }
     :painter_reopens(field) => if plate.lines.get(field) is :agreed(_) {
@@ -366,14 +376,15 @@ fn check_form_after_each(moves: [Move]) {
     for move in moves {
       make_move(cast, laptop, edit drafts, move)
       wait(1s)
-      for field in awaited_lines(cast.anns_view()) {
-        expect laptop.value(box(field)) == drafts.get(field)
-      }
+      request = cast.anns_view()
+      for field in awaited_lines(request) { expect laptop.value(box(field)) == drafts.get(field) }
+      expect laptop.is_visible("Send my answers") == not awaited_lines(request).is_empty()
+      expect laptop.is_visible("Change my answers") == (request.my_sealed != retyped())
     }
   })
 }
 
-test "after any moves, a box has just what was typed since its line was last compared" (
+test "after any moves, the form has just this round's typing, and each button that would work" (
   moves: [Move; 12],
 ) with test_tabs {
   set_time_limit(3m)
