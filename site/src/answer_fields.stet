@@ -22,14 +22,15 @@ pub fn Typing.clear(edit self, field: Field) {
   if field == :date { @date = DateBoxes {} } else { @words.set(field, "") }
 }
 
-// Fills the form with answers that were taken back.
-pub fn Typing.of(answers: PerField<Text?>) -> Typing {
-  var typing = Typing { words: per_field(field => answers.get(field) else "") }
-  if (answers.date else "").split('-').list() is [day, month, year] {
-    typing.date = DateBoxes { day, month, year }
+// Puts answers that were taken back in their boxes, and leaves the others as they are.
+pub fn Typing.restore(edit self, answers: PerField<Text?>) {
+  for field in Field.all {
+    if answers.get(field) is some(answer) { @words.set(field, answer) }
   }
 
-  typing
+  if (answers.date else "").split('-').list() is [day, month, year] {
+    @date = DateBoxes { day, month, year }
+  }
 }
 
 pub view AnswerField(occasion: Occasion, field: Field, edit typing: Typing) {

@@ -104,9 +104,9 @@ view AnswerForm(request: Request, edit typing: Typing) {
   }
 
   fn take_back() {
-    sealed = Typing.of(request.my_sealed)
+    sealed = copy request.my_sealed
     await Server.spelling.take_back(request.id, request.revision)
-    @typing = sealed
+    @typing.restore(sealed)
   }
 
   <form class="card" data-never-store="" on.submit={await send()}>
@@ -132,11 +132,12 @@ view AnswerForm(request: Request, edit typing: Typing) {
         </LineView>
       }
     </ul>
-    if request.me.is_awaited {
-      <footer><button class="primary">"Send my answers"</button></footer>
-    } else if @has_sealed {
+    if @has_sealed or request.me.is_awaited {
       <footer>
-        <button type="button" on.click={await take_back()}>"Change my answers"</button>
+        if @has_sealed {
+          <button type="button" on.click={await take_back()}>"Change my answers"</button>
+        }
+        if request.me.is_awaited { <button class="primary">"Send my answers"</button> }
       </footer>
     }
   </form>
