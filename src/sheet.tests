@@ -96,6 +96,18 @@ test "a sheet that changes while it's open has to be opened again" with test_tab
   })
 }
 
+test "going Back to a sheet that has changed doesn't count as reading it" with test_tabs {
+  play(() => {
+    cast = agreed()
+    tab = cast.painter.open_tab("/plates/{cast.id}/sheet")
+    tab.click("Back to the plate")
+    change_name(cast)
+    tab.back()
+    expect becomes_true(15s, () => tab.is_visible("Open the new version"))
+    expect not tab.is_visible("Lock the inscription")
+  })
+}
+
 test "a change that comes while the painter is confirming stops the lock" with test_tabs {
   play(() => {
     cast = agreed()
