@@ -108,6 +108,55 @@ test "going Back to a sheet that has changed doesn't count as reading it" with t
   })
 }
 
+// The ways in which a sheet can be out of the painter's sight, without her opening it anew.
+type Absence = looks_away | hidden | offline | reloaded | back | forward | reloaded_then_back
+
+fn be_absent(tab: BrowserTab, absence: Absence, meanwhile: fn()) {
+  match absence {
+    :looks_away => {}
+    :hidden | :reloaded => tab.hide()
+    :offline => tab.set_network(:offline, optional: true)
+    :back | :reloaded_then_back => tab.click("People")
+    :forward => tab.back()
+  }
+
+  meanwhile()
+  tab.show()
+  match absence {
+    :looks_away | :hidden => {}
+    :offline => tab.set_network(:ok)
+    :reloaded => tab.reload()
+    :back => tab.back()
+    :forward => tab.forward()
+    :reloaded_then_back => {
+      tab.reload()
+      tab.back()
+    }
+  }
+
+  wait(15s)
+}
+
+test "however she returns to a sheet, she can lock it just if it's the one that she opened"
+    with test_tabs {
+  (absence, is_changed) = (Absence.all[each(0..Absence.all.size)], each(false, true))
+  play(() => {
+    cast = agreed()
+    tab = cast.painter.open_tab("/plates/{cast.id}")
+    tab.click("Read and lock")
+    be_absent(tab, absence, () => if is_changed { change_name(cast) })
+    expect tab.is_visible("Lock the inscription") == not is_changed
+
+    if is_changed {
+      tab.click("Open the new version")
+      be_absent(tab, absence, () => {})
+    }
+
+    lock(tab)
+    expect cast.sheet().status == :locked
+  })
+}
+
 test "a change that comes while the painter is confirming stops the lock" with test_tabs {
   play(() => {
     cast = agreed()
