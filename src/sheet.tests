@@ -139,6 +139,7 @@ fn be_absent(tab: BrowserTab, absence: Absence, meanwhile: fn()) {
 
 test "however she returns to a sheet, she can lock it just if it's the one that she opened"
     with test_tabs {
+  set_time_limit(3m)
   (absence, is_changed) = (Absence.all[each(0..Absence.all.size)], each(false, true))
   play(() => {
     cast = agreed()

@@ -9,18 +9,23 @@ import ../../src/stages
 import ./layout { Shell }
 import ./plate_picture { PlatePicture }
 
-view SheetScreen(id: Text) at "/plates/{id}/sheet" in Shell {
+// The sheet follows other people's changes, but the revision that she `opened` only moves when the
+// painter says so. It's in the address, since a var would start over after Back or a reload.
+view SheetScreen(id: Text, edit opened: Int? = none) at "/plates/{id}/sheet" in Shell {
   live sheet = await Server.sheet.get(id)
+  live revision = @opened else @sheet.revision
+  live is_readable = not @sheet.lines.is_empty() and @sheet.revision == @revision
 
-  // The sheet follows other people's changes, but this only moves when the painter says so.
-  var opened = @sheet.revision
+  task note_opening {
+    run while @opened is none
 
-  live is_readable = not @sheet.lines.is_empty() and @sheet.revision == @opened
+    @opened = @sheet.revision
+  }
 
   fn lock() {
     detail = "Nobody can change it after this, not even you."
     if await dialog.confirm("Lock this inscription?", detail: detail, accept: "Lock it") {
-      await Server.stages.lock(id, @opened)
+      await Server.stages.lock(id, @revision)
     }
   }
 
