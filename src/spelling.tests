@@ -341,6 +341,7 @@ fn make_move(cast: Cast, laptop: BrowserTab, edit drafts: PerField<Text>, move: 
   plate = cast.painter.send(Server.studio.get(cast.id))
   match move {
     :ann_types => for field in awaited_lines(cast.anns_view()) {
+      laptop.click(box(field))
       laptop.type(box(field), "2026")
       drafts.set(field, "2026")
     }
