@@ -77,6 +77,16 @@ test "the large letters and the picture both show what was agreed, in each date 
   })
 }
 
+test "a Hebrew name's last apostrophe is drawn at its end, which is on the left" with test_tabs {
+  play(() => {
+    cast = asked()
+    cast.both_send(entry("ג'ורג'"), entry("ג'ורג'"))
+    tab = cast.painter.open_tab("/plates/{cast.id}/sheet")
+    letters = tab.bounding_boxes(css(".line:first-child .letters span"))
+    expect letters.size == 6 and letters == letters.sorted_by(letter => -letter.x)
+  })
+}
+
 fn change_name(cast: Cast) {
   cast.ann.send(Server.reopening.by_relative(cast.id, 1, :first_name, "There's a y"))
   cast.both_send(retyped("Zoey"), retyped("Zoey"))
