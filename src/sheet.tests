@@ -87,6 +87,47 @@ test "a Hebrew name's last apostrophe is drawn at its end, which is on the left"
   })
 }
 
+// Every ש on the screen has to be where the browser takes the direction from the text itself, and
+// won't translate it. What's only read aloud has no direction.
+fn check_shown_as_typed(tab: BrowserTab) {
+  protected = css("bdi[translate=no], [dir=auto][translate=no], .sr-only")
+  expect count_of_shin(tab, protected) == count_of_shin(tab, css("body"))
+  expect count_of_shin(tab, protected) > 0
+}
+
+fn count_of_shin(tab: BrowserTab, target: Str) -> Int {
+  tab.texts(target).sum(text => text.split_text("ש").size - 1)
+}
+
+test "no screen lets the browser reorder or translate an answer" with test_tabs {
+  play(() => {
+    (cast, sara) = (asked(), entry("שרה"))
+    form = cast.ann.open_tab("/spell/{cast.id}")
+    form.type("Given names", "שרה")
+    expect form.count(css("input[id^=answer]:not([dir=auto])")) == 0
+    check_shown_as_typed(form)
+
+    cast.ann.send(cast.sending(cast.ann, sara))
+    check_shown_as_typed(cast.ann.open_tab("/spell/{cast.id}"))
+
+    cast.bo.send(cast.sending(cast.bo, entry("שרי")))
+    check_both_sides(cast)
+
+    cast.both_send(retyped("שרה"), retyped("שרה"))
+    check_both_sides(cast)
+    check_shown_as_typed(cast.ann.open_tab("/"))
+    check_shown_as_typed(cast.painter.open_tab("/plates/{cast.id}/sheet"))
+
+    cast.ann.send(Server.reopening.by_relative(cast.id, 2, :first_name, "Not sure"))
+    check_both_sides(cast)
+  })
+}
+
+fn check_both_sides(cast: Cast) {
+  check_shown_as_typed(cast.ann.open_tab("/spell/{cast.id}"))
+  check_shown_as_typed(cast.painter.open_tab("/plates/{cast.id}"))
+}
+
 fn change_name(cast: Cast) {
   cast.ann.send(Server.reopening.by_relative(cast.id, 1, :first_name, "There's a y"))
   cast.both_send(retyped("Zoey"), retyped("Zoey"))
