@@ -22,7 +22,10 @@ pub fn record_comparison(edit db: State, edit tx: Tx, id: Str, was: Plate, now: 
   record(edit db, edit tx, id, :compared(first, second, lines))
 }
 
-pub data Entry { at: Moment, summary: Text, details: List<Text> }
+// An answer is kept apart from the words around it, so that the page can show it as it was typed.
+pub type Phrase = words(Text) | answer(Text)
+
+pub data Entry { at: Moment, summary: Text, details: List<List<Phrase>> }
 
 // The newest entry comes first.
 export query of_plate(painter: Staff, db: State, id: Text) -> List<Entry> {
@@ -48,15 +51,15 @@ fn summary(occasion: Occasion, event: Event) -> Text {
   }
 }
 
-fn details(occasion: Occasion, what: Happening) -> List<Text> {
+fn details(occasion: Occasion, what: Happening) -> List<List<Phrase>> {
   match what {
-    :reopened(_, reason) => ["“{reason}”"]
+    :reopened(_, reason) => [[:words("“{reason}”")]]
     :compared(first, second, lines) => lines.filter_map(compared => {
       label = inscription.label(occasion, compared.field)
       match compared.line {
-        :agreed(text) => Text("{label}: both {typed(text)}")
+        :agreed(text) => typed("{label}: both", text)
         :disputed(dispute) =>
-          Text("{label}: {first} {typed(dispute.first)}, {second} {typed(dispute.second)}")
+          typed("{label}: {first}", dispute.first) + typed(", {second}", dispute.second)
         else => none
       }
     })
@@ -64,6 +67,7 @@ fn details(occasion: Occasion, what: Happening) -> List<Text> {
   }
 }
 
-fn typed(answer: Str) -> Text {
-  if answer.is_empty() { "left it empty" } else { "typed “{answer}”" }
+fn typed(who: Str, answer: Str) -> List<Phrase> {
+  if answer.is_empty() { return [:words("{who} left it empty")] }
+  [:words("{who} typed “"), :answer(answer), :words("”")]
 }

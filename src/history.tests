@@ -55,7 +55,7 @@ test "the history outlasts a fresh start, and is only for painters" {
       "ann and bo both answered",
       "Admin asked ann and bo",
     ]
-    expect entries[2].details == ["“Was it January?”"]
+    expect entries[2].details == [[:words("“Was it January?”")]]
     expect cast.ann.send(Server.history.of_plate(cast.id)) fails e and e.kind is :forbidden
   })
 }

@@ -73,6 +73,7 @@ view WordsField(occasion: Occasion, field: Field, text: Str, on.input: Text) {
         name={field.name}
         aria-label={inscription.label(occasion, field)}
         aria-describedby="hint-{field.name}"
+        dir="auto"
         value={text}
         on.input={on.input(value)}
         autocomplete="off"

@@ -4,6 +4,7 @@ import ../../share/dates { DateStyle }
 import ../../share/inscription { Field }
 import ../../share/occasions { Occasion }
 import ../../src/progress { Verdict }
+import ./as_typed { AsTyped }
 import ./reopen_dialog { ReopenButton }
 import ./tiles { Authors, Tiles }
 
@@ -50,6 +51,6 @@ pub view Lettering(text: Str) {
   if text.is_empty() {
     <p class="muted">"Left off the plate"</p>
   } else {
-    <p class="lettering">{text}</p>
+    <p class="lettering"><AsTyped>{text}</AsTyped></p>
   }
 }

@@ -2,6 +2,7 @@
 import icons { Icon }
 import ../../share/inscription { Field, PerField }
 import ../../share/occasions { Occasion }
+import ./as_typed { AsTyped }
 
 // A line that's none is drawn as a gap, and an empty one is left off.
 pub view PlatePicture(occasion: Occasion, lettering: PerField<Text?>) {
@@ -13,7 +14,7 @@ pub view PlatePicture(occasion: Occasion, lettering: PerField<Text?>) {
         none => <span class="gap"></span>
         some(text) => if not text.is_empty() {
           <p class="painted {field.name}" style.font-size="{letter_size(occasion, field, text)}cqi">
-            {text}
+            <AsTyped>{text}</AsTyped>
           </p>
         }
       }

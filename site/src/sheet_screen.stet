@@ -6,6 +6,7 @@ import ../../share/inscription { per_field }
 import ../../share/occasions { Occasion }
 import ../../src/sheet { Sheet, SheetLine }
 import ../../src/stages
+import ./as_typed { AsTyped }
 import ./layout { Shell }
 import ./plate_picture { PlatePicture }
 
@@ -107,9 +108,11 @@ view LineToPaint(occasion: Occasion, line: SheetLine) {
       <p class="muted">"Left off the plate"</p>
     } else {
       <p class="letters">
-        for i, letter in line.letters key i {
-          <span class.care={letter.needs_care}>{letter.text}</span>
-        }
+        <AsTyped>
+          for i, letter in line.letters key i {
+            <span class.care={letter.needs_care}>{letter.text}</span>
+          }
+        </AsTyped>
       </p>
     }
     if @notes.size > 0 {

@@ -10,7 +10,7 @@ pub view Tiles(comparison: Comparison, authors: Authors) {
   // Each column is one piece, so the two rows stay lined up when a long name wraps.
   <div class="tiles" aria-hidden="true">
     <div class="authors"><span>{authors.first}</span> <span>{authors.second}</span></div>
-    <div class="strip">
+    <div class="strip" dir="auto" translate="no">
       for i, column in comparison.columns key i {
         <div class="column" class.differs={column.first != column.second}>
           <Tile character={column.first}/>
