@@ -24,6 +24,10 @@ test "a line has up to 60 characters, and none that can't be seen" {
     and why.contains("invisible")
 }
 
+test "the blank that's left where a picture was pasted can't be seen either" {
+  expect problem_with(:first_name, "Zoë\u{fffc}") is some(why) and why.contains("invisible")
+}
+
 test "a date has to exist" {
   expect problem_with(:date, "29-02-2024") is none
   expect problem_with(:date, each("29-02-2025", "00-01-2025", "13-13-2025"))

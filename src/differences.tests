@@ -36,6 +36,11 @@ test "a difference that can't be seen is explained" {
   check_words("de Wit", "De\u{a0}Wit", ["d/D", " /\u{a0}"], [:capital, :look_alike])
 }
 
+test "a joiner that only one answer has isn't blamed on the letter before it" {
+  expect of_words("Zoë", "Zoë\u{200d}").differences is [difference]
+    and difference.note.contains("invisible")
+}
+
 test "a swapped day and month is told from other mistakes in a date" {
   expect of_dates("03-02-2027", "02-03-2027").differences == [:day_and_month]
   expect marked(of_dates("03-02-2027", "02-03-2027")) == ["3/2", "2/3"]
