@@ -1,3 +1,6 @@
+import ./differences
+import ./letter_notes
+
 // It's already 2 March in Auckland.
 fn problem_with(field: Field, typed: Str, occasion: Occasion = :birth) -> Text? {
   problem(occasion, field, typed, time.parse("2027-03-01T12:00:00Z") else never)
@@ -26,6 +29,31 @@ test "a line has up to 60 characters, and none that can't be seen" {
 
 test "the blank that's left where a picture was pasted can't be seen either" {
   expect problem_with(:first_name, "Zoë\u{fffc}") is some(why) and why.contains("invisible")
+}
+
+// Those that Unicode says to leave undrawn, and those that its charts show as a blank.
+fn characters_without_ink() -> List<Char> {
+  var found: List<Char> = [
+    '\u{2800}', '\u{fffc}', '\u{13441}', '\u{13442}', '\u{16fe4}', '\u{1d159}',
+  ]
+  for code in 0..=0x10ffff {
+    if Char.of(code) is some(it) and unicode.is_default_ignorable(it) { found.push(it) }
+  }
+
+  found
+}
+
+fn notes_on(line: Str) -> List<Text> { letter_notes.letters(line).filter_map(it => it.note) }
+
+test "a character without ink is refused, or else is named in a dispute and hides no accent" {
+  (before, after) = each(("", "Zoë"), ("Zo", "ë"), ("Zoë", ""), ("Zoë ", "An"), ("लक्", "ष्मी"))
+  for character in characters_without_ink() {
+    (plain, typed) = ("{before}{after}", Text(unicode.trim("{before}{character}{after}")))
+    if typed == plain or problem_with(:first_name, typed) is not none { continue }
+    expect differences.of_words(plain, typed).differences is [it] and it.note.contains("invisible")
+    expect differences.of_words("{plain} de", "{typed} De").differences.has(:capital)
+    expect notes_on(typed) == notes_on(plain)
+  }
 }
 
 test "a date has to exist" {
