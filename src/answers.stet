@@ -55,6 +55,11 @@ fn is_invisible(character: Char) -> Bool {
     return false
   }
 
+  // Unicode counts these as symbols or letters, but they're drawn as a blank.
+  if character is '\u{2800}' | '\u{fffc}' | '\u{13441}' | '\u{13442}' | '\u{16fe4}' | '\u{1d159}' {
+    return true
+  }
+
   unicode.is_default_ignorable(character)
     or unicode.category(character) is :control | :format | :line_separator | :paragraph_separator
 }

@@ -22,6 +22,7 @@ pub table Difference | note: Str {
   extra_letter       | "One has a letter that the other doesn't."
   letter             | "A letter differs."
   look_alike         | "These only look alike: two keyboards made them in different ways. Type them afresh, without pasting."
+  invisible          | "One has an invisible character, which some scripts use to shape a letter. Type them afresh, without pasting."
 }
 
 pub data Comparison { columns: List<Column>, differences: List<Difference> }
@@ -34,6 +35,11 @@ pub fn of_words(first: Str, second: Str) -> Comparison {
 
   if first != second and unicode.nfkc(first) == unicode.nfkc(second) {
     return Comparison { columns, differences: [:look_alike] }
+  }
+
+  // A joiner can change where one character ends, so the columns needn't show this.
+  if first != second and inked(first) == inked(second) {
+    return Comparison { columns, differences: [:invisible] }
   }
 
   found = columns.filter_map(difference_in)
@@ -88,14 +94,25 @@ fn add_side_by_side(edit columns: List<Column>, first: [Text], second: [Text]) {
 }
 
 fn difference_in(column: Column) -> Difference? {
-  Column { first, second } = column
-  if first == second { return none }
+  if column.first == column.second { return none }
+  (first, second) = (inked(column.first), inked(column.second))
+  if first == second { return :invisible }
   if unicode.nfkc(first) == unicode.nfkc(second) { return :look_alike }
   if unicode.trim(first + second).is_empty() { return :space }
   if is_sign(first) or is_sign(second) { return :punctuation }
   if first.is_empty() or second.is_empty() { return :extra_letter }
   if unicode.equals_no_case(first, second) { return :capital }
   if text_search.fold(first) == text_search.fold(second) { :accent } else { :letter }
+}
+
+// Leaves out the joiners and variation selectors that an answer may have.
+fn inked(text: Str) -> Text {
+  var kept = ""
+  for character in text.chars {
+    if not unicode.is_default_ignorable(character) { kept.push_char(character) }
+  }
+
+  kept
 }
 
 fn is_sign(character: Str) -> Bool {

@@ -32,7 +32,10 @@ const plain = ascii_set_where(c => c is 'a'..='z' | 'A'..='Z' | '0'..='9' | ' ')
 // seem to have fewer.
 fn note(letter: Str) -> Text? {
   var parts = List<Char>()
-  for part in unicode.nfd(letter).chars { parts.push(part) }
+  for part in unicode.nfd(letter).chars {
+    if not unicode.is_default_ignorable(part) { parts.push(part) }
+  }
+
   if parts.size < 2 { return none }
 
   names = parts[1..].filter_map(accent_name)
