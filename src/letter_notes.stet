@@ -71,6 +71,8 @@ test "accents are named, and other unusual characters are only pointed out" {
   ]
 }
 
+test "a Latvian ģ has its mark above" { expect note("ģ") is some(said) and said.contains("above") }
+
 test "the letters spell the whole line" (line: Text) {
   expect letters(line).map(letter => letter.text).join("") == line
 }
