@@ -73,6 +73,32 @@ test "accents are named, and other unusual characters are only pointed out" {
 
 test "a Latvian ģ has its mark above" { expect note("ģ") is some(said) and said.contains("above") }
 
+// These are the accented letters of Europe's Latin alphabets, grouped by eye.
+test "each note says how its accent is drawn" {
+  for (drawn, alike) in [
+    ("a grave accent", "àèìòùẁỳÀÈÌÒÙẀỲ"),
+    ("an acute accent", "áćéíĺńóŕśúẃýźÁĆÉÍĹŃÓŔŚÚẂÝŹ"),
+    ("a circumflex", "âêîôûŵŷÂÊÎÔÛŴŶ"),
+    ("a tilde", "ãñõÃÑÕ"),
+    ("a bar above", "āēīōūĀĒĪŌŪ"),
+    ("a breve", "ăğĂĞ"),
+    ("one dot above", "ċėġżĊĖĠİŻ"),
+    ("two dots above", "äëïöüẅÿÄËÏÖÜẄŸ"),
+    ("a ring above", "åůÅŮ"),
+    ("two acute accents", "őűŐŰ"),
+    ("a caron", "čěňřšžČĎĚŇŘŠŤŽ"),
+    ("a small apostrophe", "ďľťĽ"),
+    ("a cedilla", "çşţÇŞŢ"),
+    ("a comma below", "ķļņŗșțĢĶĻŅŖȘȚ"),
+    ("a turned comma above", "ģ"),
+    ("a hook below", "ąęįųĄĘĮŲ"),
+  ] {
+    for letter in letters(alike) + letters(unicode.nfd(alike)) {
+      expect letter.note is some(said) and said[1..].starts_with(" with {drawn}")
+    }
+  }
+}
+
 test "the letters spell the whole line" (line: Text) {
   expect letters(line).map(letter => letter.text).join("") == line
 }
