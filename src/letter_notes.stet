@@ -38,27 +38,32 @@ fn note(letter: Str) -> Text? {
 
   if parts.size < 2 { return none }
 
-  names = parts[1..].filter_map(accent_name)
+  names = parts[1..].filter_map(mark => accent_name(mark, parts[0]))
   if names.size < parts.size - 1 { none } else { "{parts[0]} with {names.join(" and ")}" }
 }
 
-table accent_name(mark: Char) -> Str? {
-  '\u{300}' => "a grave accent, falling to the right"
-  '\u{301}' => "an acute accent, rising to the right"
-  '\u{302}' => "a circumflex, pointing up"
-  '\u{303}' => "a tilde"
-  '\u{304}' => "a bar above"
-  '\u{306}' => "a breve, like a small cup"
-  '\u{307}' => "one dot above"
-  '\u{308}' => "two dots above"
-  '\u{30a}' => "a ring above"
-  '\u{30b}' => "two acute accents"
-  '\u{30c}' => "a caron"
-  '\u{323}' => "one dot below"
-  '\u{326}' => "a comma below"
-  '\u{327}' => "a cedilla"
-  '\u{328}' => "a hook below, open to the right"
-  else      => none
+// On some Czech, Slovak and Latvian letters, a caron or a cedilla is drawn as another shape.
+table accent_name(mark: Char, base: Char) -> Str? {
+  '\u{300}' | _                               => "a grave accent, falling to the right"
+  '\u{301}' | _                               => "an acute accent, rising to the right"
+  '\u{302}' | _                               => "a circumflex, pointing up"
+  '\u{303}' | _                               => "a tilde"
+  '\u{304}' | _                               => "a bar above"
+  '\u{306}' | _                               => "a breve, like a small cup"
+  '\u{307}' | _                               => "one dot above"
+  '\u{308}' | _                               => "two dots above"
+  '\u{30a}' | _                               => "a ring above"
+  '\u{30b}' | _                               => "two acute accents"
+  '\u{30c}' | 'd' or 'l' or 't' or 'L'        => "a small apostrophe at its upper right"
+  '\u{30c}' | _                               => "a caron"
+  '\u{323}' | _                               => "one dot below"
+  '\u{326}' | _                               => "a comma below"
+  '\u{327}' | 'g'                             => "a turned comma above"
+  '\u{327}' | 'k' or 'l' or 'n' or 'r'        => "a comma below"
+  '\u{327}' | 'G' or 'K' or 'L' or 'N' or 'R' => "a comma below"
+  '\u{327}' | _                               => "a cedilla"
+  '\u{328}' | _                               => "a hook below, open to the right"
+  _         | _                               => none
 }
 
 test "accents are named, and other unusual characters are only pointed out" {
