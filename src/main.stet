@@ -23,6 +23,9 @@ import ./state { database }
 claim never uses private_rows.read_as except [sealing.own_answer, sealing.answer, state.State.rules]
 claim never uses private_rows.Private.read_for_index
 
+// Envelopes can be compared without opening them, so code that could make one could test a guess.
+claim never uses private_rows.Private.new except [sealing.answer]
+
 // Only queries show it to its author, so no change can copy it to where others would see it.
 claim never uses sealing.own_answer except [spelling.get, spelling.mine]
 

@@ -111,6 +111,9 @@ export mutation send(edit db: State, edit tx: Tx, id: Text, revision: Int, typed
     }
   }
 
+  // If it only seals answers, it queues no email or other job that could carry them.
+  claim if db.plates.row(id) == (old db).plates.row(id) { identical(tx, old tx) }
+
   claim identical(db.names, (old db).names)
   claim db.plates.differs_only_at((old db).plates, id)
   claim db.envelopes.differs_only_at((old db).envelopes, id)

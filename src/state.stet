@@ -150,6 +150,11 @@ pub State is saved_state.Stored {
     kept_stays_locked = tx.keeps_rule("a locked inscription never changes", stays_locked)
     proved require kept_stays_locked
 
+    // What was typed for a birth doesn't answer a wedding's questions.
+    same_questions = all_edits(before, after, (_, was, now) => now.occasion == was.occasion)
+    kept_same_questions = tx.keeps_rule("a plate keeps its occasion", same_questions)
+    proved require kept_same_questions
+
     only_added = history.all_old_rows(before.history, _ => false)
     kept_only_added = tx.keeps_rule("the history is only ever added to", only_added)
     proved require kept_only_added

@@ -335,6 +335,12 @@ test "every line is blank when a newcomer takes over" {
   }) == "every line is blank when a newcomer takes over"
 }
 
+test "a plate keeps its occasion" {
+  before = each(first_entry("ann"), at_stage(:open))
+  expect broken("marit", before: before, db => revise(edit db, saved => saved.occasion = :wedding))
+    == "a plate keeps its occasion"
+}
+
 test "the history is only ever added to" {
   event = Event { at: Moment.epoch(), by: "Marit", what: :locked }
   var before = nearly_agreed()
