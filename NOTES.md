@@ -1,21 +1,24 @@
 # Notes
 
 ## Open questions
-- **Is an é that's stored as one character the same as an e followed by an accent?** The spec says "exactly", so here it isn't. The comparison says that the two only look alike, and both people retype. Treating them as equal would mean rewriting what was typed, which changes some Japanese names.
+- **Should two addresses that reach one mailbox count as two people?** Here they do, so ann@ and ann+2@ can spell a plate together, and a painter can ask an alias of her own. She can then read the other relative's sealed entry by answering. Refusing a +tag would stop only the plainest case, and would turn away a couple who share a mailbox.
+- **May a relative take any name?** Here they may, even the painter's or the other relative's, and the history then shows their doings under it. The alternative is to add each person's address to the history.
+- **Is an é that's stored as one character the same as an e followed by an accent?** The spec says "exactly", so here it isn't. The comparison says that the two only look alike, and both people retype. If their keyboards keep differing and the accent picker lacks that letter, one has to use another device. Treating them as equal would mean rewriting what was typed, which changes some Japanese names.
 - **May the painter read the first entry before the second has come?** The spec only hides it from the other relative. Here she can't either, so that she can't pass it on by accident.
 - **Can a lock be undone?** Here it can't. If a mistake turns up before firing, the painter cancels the plate and starts another.
 
 ## Rules that always hold
 1. Nobody sees what a relative typed for a line until the other relative has sent theirs. That goes for retyping too.
-2. Each plate is spelled by two different people, and nobody can answer in another's name.
+2. Each plate is spelled from two different accounts, and nobody can answer in another's name.
 3. A line is agreed only when both typed exactly the same, apart from spaces around it.
-4. A line that's disputed or reopened has to be typed again by both. Neither's earlier answer counts.
-5. The painter can lock an inscription only if every line is agreed, and it hasn't changed since she opened it. That holds even if it was changed and then changed back.
+4. A line that's disputed or reopened has to be typed again by both. Neither's earlier answer counts, or is left in its box.
+5. The painter can lock an inscription only if every line is agreed, and it hasn't changed since she opened it. That holds even if it was changed and then changed back. Returning to the sheet by Back, Forward or a reload isn't opening it anew.
 6. A locked inscription never changes.
-7. Only a painter starts, locks, fires or cancels a plate, or chooses who spells it. She can't type or correct a line, be asked to spell, or manage a plate that she was asked to spell before she became a painter.
+7. Only a painter starts, locks, fires or cancels a plate, or chooses who spells it. She can't type or correct a line, be asked to spell, or manage a plate that she still spells from before she became a painter.
 8. Someone who takes over from a relative is shown nothing that was typed before, and agrees to nothing that they haven't typed.
 9. A plate's history is only ever added to.
 10. Only its author can take back a sealed answer. Otherwise it stays until it's compared, the plate is canceled, or a replacement discards it.
+11. A line is shown as it was typed: in its own script's direction, and never translated.
 
 ## Who may see and do what
 - **A visitor** can sign in, or ask for a link to choose a password. Nobody joins without being asked.
@@ -24,14 +27,14 @@
 - **An admin** is a painter who also gives out roles.
 
 ## Other rules
-- A birth plate has given names, a family name, a date and a place. A wedding plate has two partners' names, a date and a place. Only the place may be left empty, and it's left off the plate if both do that.
-- A line has up to 60 characters, with at least one letter or digit. Characters that can't be seen are refused, apart from the joiners and variation selectors that some scripts need.
+- A birth plate has given names, a family name, a date and a place. A wedding plate has two partners' names, a date and a place. Only the place may be left empty, and it's left off the plate if both do that. A plate's occasion can't be changed.
+- A line has up to 60 characters, with at least one letter or digit. An accent that's stored apart from its letter counts as one. Characters that can't be seen are refused, apart from the joiners and variation selectors that some scripts need. If only one answer has those, the comparison says so.
 - A date is entered as a day, a month and a four-digit year, so 3 and 03 are the same day. It has to exist, and a birth can't be in the future. The painter chooses how it's written out, until she locks it.
-- A relative sends all the lines that wait for them at once. If the plate has changed since their screen showed it, they're asked to look again.
+- A relative sends all the lines that wait for them at once. If the plate has changed since their screen showed it, they're asked to look again. What they haven't sent isn't stored on their device, so a reload loses it.
 - Reopening a line takes a reason, which both relatives and the painter see.
 - A relative who later becomes a painter is still just a relative on the plates that they were asked for.
 - Replacing a relative discards their sealed answers. If anything has been compared, every line starts over, and the other's sealed answers go too.
 - The firing day is optional, and only a reminder: nothing closes when it passes. It can't be set to a day that's over in the Netherlands.
 - A locked plate can be marked as fired. Any plate that isn't fired can be canceled, which discards its sealed answers. Neither can be undone, and no plate is deleted.
-- Relatives get an email when they're asked, reminded or have to retype, and when the plate is locked or canceled. Someone who has no password yet gets only an invitation, which a reminder renews. The painter who started a plate gets one when it's agreed. No email has a line of the inscription in it.
+- Relatives get an email when they're asked, reminded or have to retype, and when the plate is locked or canceled. Nobody is told of what they did themselves. Someone who has no password yet gets only an invitation. A reminder or a second plate sends a new one, and the earlier link stops working. The painter who started a plate gets one when it's agreed. No email has a line of the inscription in it.
 - An invitation can't be deleted while that person is asked to spell a plate that's still open.

@@ -4,7 +4,7 @@ Lettering can't be corrected once a plate is fired. So for each birth or wedding
 
     ADMIN_EMAIL=you@example.com ADMIN_PASSWORD=choose-a-password stet run --watch
 
-Open http://127.0.0.1:8081, sign in with those, and start a plate. The relatives' invitations are printed rather than mailed, so open each link in a private window of its own. The server also starts with no settings, but then nobody can sign in. `stet test` runs the tests, and `stet prove` checks the proofs. They need Node 22.15 or later.
+Open http://127.0.0.1:8081, sign in with those, and start a plate. The relatives' invitations are printed rather than mailed, so open each link in a private window of its own. The server also starts with no settings, but then nobody can sign in. `stet test` runs the tests, and `stet prove` checks the proofs. They need Node 22.15 or later, and one test needs Chromium.
 
 ## What's proved
 These hold for every change that the server can save, including any that's added later:
@@ -12,17 +12,17 @@ These hold for every change that the server can save, including any that's added
 - A sealed answer only goes when its author takes it back, it's compared, the plate is canceled or a relative is replaced. None outlasts canceling. A replacement keeps the answers of the relative who stays if every line was still blank, and no others.
 - Only a painter starts, locks, fires or cancels a plate, or changes who spells it, and never on a plate that she spells herself. Nobody is a painter when they're asked to spell. When a newcomer takes over, every line is blank.
 - A plate is only locked with every line agreed. After that its lines, its date style and its relatives never change.
-- Any change to those raises the plate's revision, and a plate's history is only added to.
+- Any change to those raises the plate's revision, and a plate's history is only added to. Its occasion never changes.
 
 These are proved of the calls that do the job:
 - **Sending.** Answers are accepted just if they come from a relative of an open plate who has seen its latest revision, and there's a fit one for each line that waits for them and for no other. What's sealed, agreed or disputed is what they typed, apart from surrounding spaces, and a line is agreed just if the two answers are then the same.
 - **Fit answers.** A date has to exist, and a birth can't be in the future. Any other line has up to 60 characters, with a letter or digit and nothing invisible, unless it's an empty place. Which characters count as invisible is only tested.
 - **Second thoughts.** Taking back discards all of one's own sealed answers, and reopening changes just the line that was named.
-- **Locking** only succeeds for the revision that the painter's page names. That the page names the one she opened is only tested.
-- **The sheet** has all four lines if they're agreed and the plate isn't canceled, and otherwise none. It gives their revision, and says whether they're still to be locked. Its names and place are the agreed ones, and its date is the agreed day in the chosen style, with the months' names compared with a second list. The large letters spell each line exactly. The notes on their accents are only tested.
-- **Secrecy.** What someone else has sealed makes no difference to a relative's form or list, to a painter's view, list, sheet or history, to the words of an email about a plate, or to whether and how a send is refused. Sending saves a sealed answer only in its envelope. For every other call, secrecy is only tested.
+- **Locking** only succeeds for the revision that the painter's page names. That the page names the one she opened is only tested. This is proved of the one call that locks, and wouldn't bind another.
+- **The sheet** has all four lines if they're agreed and the plate isn't canceled, and otherwise none. It gives their revision, and says whether they're still to be locked. Its names and place are the agreed ones, and its date is the agreed day in the chosen style, with the months' names compared with a second list. The large letters spell each line exactly. How the page draws them, and the notes on their accents, are only tested.
+- **Secrecy.** What someone else has sealed makes no difference to a relative's form or list, to a painter's view, list, sheet or history, to the words of an email about a plate, or to whether and how a send is refused. Sending saves a sealed answer in no table but the envelopes, and queues no email unless it also compares a line. For those queued emails and every other call, secrecy is only tested.
 
-The compiler also checks that an envelope is only opened by the two queries that show it to its signed-in author, by sending, and by the rules. That wouldn't stop new code from testing an exact guess at one, which is left to the secrecy proofs and tests.
+The compiler also checks that an envelope is only opened by the two queries that show it to its signed-in author, by sending, and by the rules. Only sending can make one, so other code can't test a guess by comparing two. It could still tell whether someone has sealed the same text twice.
 
 The proofs stop at the server's replies. They trust sign-in, the store and Stet's Unicode tables, and say nothing of timing, of a call that panics, or of rows that another release saved.
 
