@@ -20,7 +20,7 @@ These are proved of the calls that do the job:
 - **Second thoughts.** Taking back discards all of one's own sealed answers, and reopening changes just the line that was named.
 - **Locking** only succeeds for the revision that the painter's page names. That the page names the one she opened is only tested. This is proved of the one call that locks, and wouldn't bind another.
 - **The sheet** has all four lines if they're agreed and the plate isn't canceled, and otherwise none. It gives their revision, and says whether they're still to be locked. Its names and place are the agreed ones, and its date is the agreed day in the chosen style, with the months' names compared with a second list. The large letters spell each line exactly. How the page draws them, and the notes on their accents, are only tested.
-- **Secrecy.** What someone else has sealed makes no difference to a relative's form or list, to a painter's view, list, sheet or history, to the words of an email about a plate, or to whether and how a send is refused. Sending saves a sealed answer in no table but the envelopes, and queues no email unless it also compares a line. For those queued emails and every other call, secrecy is only tested.
+- **Secrecy.** What someone else has sealed makes no difference to a relative's form or list, to a painter's view, list, sheet or history, to the words of an email about a plate, or to whether and how a send is refused. Sending puts a sealed answer in its envelope, and in no line of the plate or its history. It queues no email unless it also compares a line. For those queued emails and every other call, secrecy is only tested.
 
 The compiler also checks that an envelope is only opened by the two queries that show it to its signed-in author, by sending, and by the rules. Only sending can make one, so other code can't test a guess by comparing two. It could still tell whether someone has sealed the same text twice.
 

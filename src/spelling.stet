@@ -112,7 +112,7 @@ export mutation send(edit db: State, edit tx: Tx, id: Text, revision: Int, typed
   }
 
   // If it only seals answers, it queues no email or other job that could carry them.
-  claim if db.plates.row(id) == (old db).plates.row(id) { identical(tx, old tx) }
+  claim if db.plates.row(id)?.lines == (old db).plates.row(id)?.lines { identical(tx, old tx) }
 
   claim identical(db.names, (old db).names)
   claim db.plates.differs_only_at((old db).plates, id)
