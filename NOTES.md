@@ -1,19 +1,15 @@
 # Notes
 
 ## Open questions
-- **Should two addresses that reach one mailbox count as two people?** Here they do, so ann@ and ann+2@ can spell a plate together, and a painter can ask an alias of her own. She can then read the other relative's sealed entry by answering. Refusing a +tag would stop only the plainest case, and would turn away a couple who share a mailbox.
-- **May a relative take any name?** Here they may, even the painter's or the other relative's, and the history then shows their doings under it. The alternative is to add each person's address to the history.
-- **Is an é that's stored as one character the same as an e followed by an accent?** The spec says "exactly", so here it isn't. The comparison says that the two only look alike, and both people retype. If their keyboards keep differing and the accent picker lacks that letter, one has to use another device. Treating them as equal would mean rewriting what was typed, which changes some Japanese names.
-- **May the painter read the first entry before the second has come?** The spec only hides it from the other relative. Here she can't either, so that she can't pass it on by accident.
-- **Can a lock be undone?** Here it can't. If a mistake turns up before firing, the painter cancels the plate and starts another.
+None.
 
 ## Rules that always hold
-1. Nobody sees what a relative typed for a line until the other relative has sent theirs. That goes for retyping too.
+1. Nobody sees what a relative typed for a line until the other relative has sent theirs. That goes for retyping too, and for the painter. Nothing that anyone else is shown, offered or mailed depends on it.
 2. Each plate is spelled from two different accounts, and nobody can answer in another's name.
-3. A line is agreed only when both typed exactly the same, apart from spaces around it.
+3. A line is agreed only when both typed exactly the same, apart from spaces around it. An é in one piece isn't the same as an e followed by an accent, and nothing that's typed is rewritten.
 4. A line that's disputed or reopened has to be typed again by both. Neither's earlier answer counts, or is left in its box.
 5. The painter can lock an inscription only if every line is agreed, and it hasn't changed since she opened it. That holds even if it was changed and then changed back. Returning to the sheet by Back, Forward or a reload isn't opening it anew.
-6. A locked inscription never changes.
+6. A locked inscription never changes, and a lock can't be undone. If a mistake turns up before firing, the painter cancels the plate and starts another.
 7. Only a painter starts, locks, fires or cancels a plate, or chooses who spells it. She can't type or correct a line, be asked to spell, or manage a plate that she still spells from before she became a painter.
 8. Someone who takes over from a relative is shown nothing that was typed before, and agrees to nothing that they haven't typed.
 9. A plate's history is only ever added to.
@@ -32,6 +28,7 @@
 - A date is entered as a day, a month and a four-digit year, so 3 and 03 are the same day. It has to exist, and a birth can't be in the future. The painter chooses how it's written out, until she locks it.
 - A relative sends all the lines that wait for them at once. If the plate has changed since their screen showed it, they're asked to look again. What they haven't sent isn't stored on their device, so a reload loses it.
 - Reopening a line takes a reason, which both relatives and the painter see.
+- Anyone may take any name, even the painter's or the other relative's.
 - A relative who later becomes a painter is still just a relative on the plates that they were asked for.
 - Replacing a relative discards their sealed answers. If anything has been compared, every line starts over, and the other's sealed answers go too.
 - The firing day is optional, and only a reminder: nothing closes when it passes. It can't be set to a day that's over in the Netherlands.

@@ -32,7 +32,7 @@ A change is refused if it gives a plate the same relative twice, or if someone w
 ## What's only tested
 Everything on the page, marking and naming the differences, who gets which email, what the history says, and that strangers are kept out of each call. So is hiding the order's name and people's addresses from relatives, and earlier answers from a newcomer. That a valid call is accepted is only tested too, apart from sending and taking back. The tests include several people acting at once, screens that are out of date, lost replies and crashes.
 
-The app can't tell whether two addresses belong to one person, or whether two relatives conferred. Whoever runs the server can read its files, which include sealed answers.
+Two addresses count as two people, even if they reach one mailbox, as ann@ and ann+2@ may. So one person can spell a plate twice, and a painter who asks an alias of her own can read the other relative's entry by answering. Nor can the app tell whether two relatives conferred. Whoever runs the server can read its files, which include sealed answers.
 
 ## Finding your way
 - src/ is the server. Start with plate.stet and sealing.stet. state.stet and rules.stet hold the rules, access.stet says who gets which rows, and promises.stet has the proofs that compare two calls. sending_spec.stet and date_spec.stet say what the claims expect of an answer and of a date.
