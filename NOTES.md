@@ -25,6 +25,12 @@ None.
 ## Other rules
 - A birth plate has given names, a family name, a date and a place. A wedding plate has two partners' names, a date and a place. Only the place may be left empty, and it's left off the plate if both do that. A plate's occasion can't be changed.
 - A line has up to 60 characters, with at least one letter or digit. An accent that's stored apart from its letter counts as one. Characters that can't be seen are refused, apart from the joiners and variation selectors that some scripts need. If only one answer has those, the comparison says so.
+- If two answers differ in one of four ways, both relatives are told that their keyboards made that character differently, and get the same key for it beside the line's box:
+  - any two of `'`, `‘` and `’` get the straight `'`;
+  - the plain hyphen against anything else that Unicode files as a dash or a hyphen gets the plain `-`;
+  - an ordinary space against a no-break space, of any width, gets the ordinary one;
+  - a Latin letter in one piece against that letter with any of its accents stored apart gets the one piece.
+- A key puts its character at the caret, and nobody has to use it. The keys come only from the two answers that were last compared, so a reopened line has none. Other differences in the line are still named.
 - A date is entered as a day, a month and a four-digit year, so 3 and 03 are the same day. It has to exist, and a birth can't be in the future. The painter chooses how it's written out, until she locks it.
 - A relative sends all the lines that wait for them at once. If the plate has changed since their screen showed it, they're asked to look again. What they haven't sent isn't stored on their device, so a reload loses it.
 - Reopening a line takes a reason, which both relatives and the painter see.

@@ -4,6 +4,7 @@ import diff
 import text_search
 import unicode
 import ../share/dates
+import ./keyboards
 
 // A character of each answer, as a person would count them. One that's missing is "".
 pub data Column { first: Text, second: Text }
@@ -15,6 +16,10 @@ pub table Difference | note: Str {
   year               | "The year differs."
   order              | "The two names are the other way round."
   left_empty         | "One answer is empty."
+  two_apostrophes    | "The two keyboards made the apostrophe differently."
+  two_hyphens        | "The two keyboards made the hyphen differently."
+  two_spaces         | "The two keyboards made the space differently."
+  two_accents        | "The two keyboards made a letter with an accent differently."
   accent             | "An accent differs."
   capital            | "One has a capital where the other doesn't."
   space              | "The spaces differ."
@@ -25,7 +30,8 @@ pub table Difference | note: Str {
   invisible          | "One has an invisible character, which some scripts use to shape a letter. Type them afresh, without pasting."
 }
 
-pub data Comparison { columns: List<Column>, differences: List<Difference> }
+// `keys` has each character that the two keyboards made differently, in the form that both can use.
+pub data Comparison { columns: List<Column>, differences: List<Difference>, keys: List<Text> = [] }
 
 pub fn of_words(first: Str, second: Str) -> Comparison {
   columns = align(characters(first), characters(second))
@@ -33,17 +39,32 @@ pub fn of_words(first: Str, second: Str) -> Comparison {
     return Comparison { columns, differences: [:left_empty] }
   }
 
-  if first != second and unicode.nfkc(first) == unicode.nfkc(second) {
-    return Comparison { columns, differences: [:look_alike] }
+  var keys = List<Text>(), rest = List<Column>()
+  for column in columns {
+    match keyboards.key_for(column.first, column.second) {
+      some(key) => if not keys.has(key) { keys.push(key) }
+      none => rest.push(column)
+    }
   }
+
+  found = keys.map(it => settled_by(it)) + differences_in(rest)
+  Comparison { columns, differences: Difference.all.filter(kind => found.has(kind)), keys }
+}
+
+table settled_by(key: Str) -> Difference {
+  "'"  => :two_apostrophes
+  "-"  => :two_hyphens
+  " "  => :two_spaces
+  else => :two_accents
+}
+
+fn differences_in(columns: [Column]) -> List<Difference> {
+  (first, second) = (columns.map(it => it.first).join(""), columns.map(it => it.second).join(""))
+  if first != second and unicode.nfkc(first) == unicode.nfkc(second) { return [:look_alike] }
 
   // A joiner can change where one character ends, so the columns needn't show this.
-  if first != second and inked(first) == inked(second) {
-    return Comparison { columns, differences: [:invisible] }
-  }
-
-  found = columns.filter_map(difference_in)
-  Comparison { columns, differences: Difference.all.filter(kind => found.has(kind)) }
+  if first != second and inked(first) == inked(second) { return [:invisible] }
+  columns.filter_map(difference_in)
 }
 
 // Dates all have the same shape, so each digit is compared with the one in the same place.
@@ -71,12 +92,14 @@ fn characters(text: Str) -> List<Text> {
   found
 }
 
-// Accents and capitals are ignored while lining up, so that an ë goes above an e.
+// What a character is lined up by, so that an ë goes above an e, and a dash above a hyphen.
+fn outline(character: Str) -> Text {
+  keyboards.plain_sign(character) else text_search.fold(character)
+}
+
 fn align(first: [Text], second: [Text]) -> List<Column> {
   var columns = List<Column>(), next_first = 0, next_second = 0
-  changes =
-    diff.items(first.map(it => text_search.fold(it)), second.map(it => text_search.fold(it)))
-  for change in changes {
+  for change in diff.items(first.map(it => outline(it)), second.map(it => outline(it))) {
     :same(i, j) = change else continue
     add_side_by_side(edit columns, first[next_first..i], second[next_second..j])
     columns.push(Column { first: first[i], second: second[j] })

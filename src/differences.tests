@@ -18,7 +18,7 @@ test "just the characters that differ are marked, and each kind is named" {
   check_words("IJsbrand", "Ijsbrand", ["J/j"], [:capital])
   check_words("de Vries", "deVries", [" /"], [:space])
   check_words("Anne-Marie", "Anne Marie", ["-/ "], [:punctuation])
-  check_words("'t Hart", "’t Hart", ["'/’"], [:punctuation])
+  check_words("'t Hart", "’t Hart", ["'/’"], [:two_apostrophes])
   check_words("Mathijs", "Matthijs", ["/t"], [:extra_letter])
   check_words("Carel", "Karel", ["C/K"], [:letter])
   check_words(
@@ -31,9 +31,10 @@ test "just the characters that differ are marked, and each kind is named" {
 }
 
 test "a difference that can't be seen is explained" {
-  check_words("Zoë", "Zoe\u{308}", ["ë/e\u{308}"], [:look_alike])
+  check_words("Zoë", "Zoe\u{308}", ["ë/e\u{308}"], [:two_accents])
   check_words("Dĳk", "Dijk", ["ĳ/i", "/j"], [:look_alike])
-  check_words("de Wit", "De\u{a0}Wit", ["d/D", " /\u{a0}"], [:capital, :look_alike])
+  check_words("de Wit", "De\u{a0}Wit", ["d/D", " /\u{a0}"], [:two_spaces, :capital])
+  check_words("de Wit", "De\u{2009}Wit", ["d/D", " /\u{2009}"], [:capital, :look_alike])
 }
 
 test "a joiner that only one answer has isn't blamed on the letter before it" {

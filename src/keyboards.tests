@@ -3,7 +3,8 @@ import test_tabs { BrowserTab, css }
 import unicode
 import server/scenarios
 import ../share/inscription { Field, PerField }
-import ./cast { Cast, asked, entry }
+import ./cast { Cast, asked, entry, retyped }
+import ./differences { Difference }
 import ./main { play }
 import ./spelling
 
@@ -43,6 +44,81 @@ test "a straight and a curly apostrophe are settled by a key" with test_tabs {
   })
 }
 
+test "another difference is named too, and nobody has to use the key" with test_tabs {
+  play(() => {
+    cast = asked()
+    for tab in cast.dispute(:second_name, "‘t Hart", "’t hart") {
+      expect notes(tab) == [Difference.two_apostrophes.note, Difference.capital.note]
+      expect tab.texts(css("#line-second_name .keys button")) == ["'"]
+      tab.type("Family name", "’t Hart")
+      tab.click("Send my answers")
+    }
+
+    expect cast.is_agreed_as(:second_name, "’t Hart")
+  })
+}
+
+test "each character gets a key, which goes where the caret is" with test_tabs {
+  play(() => {
+    cast = asked()
+    (anns, bos) = ("Nguy\u{1ec5}n Anne-Marije", "Nguye\u{302}\u{303}n Anne\u{2013}Marije")
+    for tab in cast.dispute(:first_name, anns, bos) {
+      expect notes(tab) == [Difference.two_hyphens.note, Difference.two_accents.note]
+      expect tab.texts(css(".keys button")) == ["\u{1ec5}", "-"]
+      tab.type("Given names", "Nguyn")
+      tab.press_in("Given names", "arrowleft")
+      tab.click("Put \u{1ec5} in Given names")
+      expect tab.value("Given names") == "Nguy\u{1ec5}n" and tab.is_focused("Given names")
+    }
+  })
+}
+
+test "the keys are those of the last comparison" with test_tabs {
+  play(() => {
+    cast = asked()
+    tab = cast.dispute(:first_name, "D'Arcy", "D’Arcy")[0]
+    cast.both_send(retyped("D'Arcy"), retyped("DArcy"))
+    tab.reload()
+    expect notes(tab) == [Difference.punctuation.note] and tab.count(css(".keys")) == 0
+  })
+}
+
+test "two names that are the other way round get no key for each other's signs" with test_tabs {
+  play(() => {
+    cast = asked()
+    cast.both_send(
+      PerField { ..entry("D'Arcy"), second_name: "O’Neil" },
+      PerField { ..entry("O’Neil"), second_name: "D'Arcy" },
+    )
+    expect cast.ann.open_tab("/spell/{cast.id}").count(css(".keys")) == 0
+  })
+}
+
+test "a slip or another look-alike gets no key" {
+  (first, second) = each(
+    ("Zoë", "Zoe"),
+    ("Zoë", "Zoe\u{301}"),
+    ("D'Hondt", "DHondt"),
+    ("D'Hondt", "D`Hondt"),
+    ("Anne-Marie", "Anne Marie"),
+    ("Anne–Marie", "Anne—Marie"),
+    ("de Wit", "de\u{2009}Wit"),
+    ("Dĳk", "Dijk"),
+    ("Åsa", "\u{212b}sa"),
+    ("Nguyê\u{303}n", "Nguye\u{302}\u{303}n"),
+    ("Андрей", "Андреи\u{306}"),
+    ("が", "か\u{3099}"),
+  )
+
+  expect differences.of_words(first, second).keys.is_empty()
+  expect differences.of_words(second, first).keys.is_empty()
+}
+
+test "a look-alike that has no key is still named beside one that has" {
+  expect differences.of_words("Zoë Dĳk", "Zoe\u{308} Dijk").differences
+    == [:two_accents, :look_alike]
+}
+
 // ## Every such character
 
 // A character as a key gives it, and as each of two keyboards makes it.
@@ -54,7 +130,7 @@ fn strokes(key: Str, one: Str, another: Str) -> List<Stroke> {
 
 fn awkward_signs() -> List<Stroke> {
   var found = strokes("'", "'", "’") + strokes("'", "'", "‘") + strokes("'", "‘", "’")
-  for dash in "‐‑‒–—―־⸺﹣－".chars { found.extend(strokes("-", "-", "{dash}")) }
+  for dash in "‐‑‒–—―֊־᐀᠆⸗⸺⸻⹀〜゠︱︲﹘﹣－".chars { found.extend(strokes("-", "-", "{dash}")) }
   for space in "\u{a0}\u{2007}\u{202f}".chars { found.extend(strokes(" ", " ", "{space}")) }
   found
 }
@@ -71,6 +147,16 @@ fn awkward_letters() -> List<Stroke> {
   }
 
   found
+}
+
+test "each gets its one key, with or without a letter too many beside it" {
+  (before, after) = each(("", ""), ("9", ""), ("", "9"))
+  for stroke in awkward_signs() + awkward_letters() {
+    comparison = differences.of_words("1{stroke.anns}2", "1{before}{stroke.bos}{after}2")
+    expect comparison.keys == [stroke.key]
+    expect comparison.differences[0].note.starts_with("The two keyboards made")
+    expect comparison.differences[1..] == if before == after { [] } else { [:extra_letter] }
+  }
 }
 
 data Pick { is_sign: Bool, number: u16, bo_slips_before_it: Bool }

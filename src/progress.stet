@@ -49,9 +49,9 @@ pub fn verdicts(db: State, lines: PerField<Line>) -> PerField<Verdict> {
 
 fn explain(lines: PerField<Line>, field: Field, dispute: Dispute) -> Comparison {
   if field == :date { return differences.of_dates(dispute.first, dispute.second) }
-  var comparison = differences.of_words(dispute.first, dispute.second)
-  if field != :place and are_names_swapped(lines) { comparison.differences = [:order] }
-  comparison
+  comparison = differences.of_words(dispute.first, dispute.second)
+  if field == :place or not are_names_swapped(lines) { return comparison }
+  Comparison { columns: comparison.columns, differences: [:order] }
 }
 
 fn are_names_swapped(lines: PerField<Line>) -> Bool {

@@ -6,6 +6,7 @@ import ../../share/dates
 import ../../share/inscription { Field, PerField, per_field }
 import ../../share/occasions { Occasion }
 import ./accent_picker { AccentPicker }
+import ./keys { Keys }
 
 pub data DateBoxes { day: Text = "", month: Text = "", year: Text = "" }
 
@@ -33,13 +34,14 @@ pub fn Typing.restore(edit self, answers: PerField<Text?>) {
   }
 }
 
-pub view AnswerField(occasion: Occasion, field: Field, edit typing: Typing) {
+pub view AnswerField(occasion: Occasion, field: Field, keys: List<Text>, edit typing: Typing) {
   if field == :date {
     <DateField label={inscription.label(occasion, field)} boxes={edit @typing.date}/>
   } else {
     <WordsField
       occasion={occasion}
       field={field}
+      keys={keys}
       text={@typing.words.get(field)}
       on.input={@typing.words.set(field, value)}
     />
@@ -54,10 +56,10 @@ table hint(occasion: Occasion, field: Field) -> Str {
   :wedding | _           => "With every accent, hyphen and capital."
 }
 
-view WordsField(occasion: Occasion, field: Field, text: Str, on.input: Text) {
+view WordsField(occasion: Occasion, field: Field, keys: List<Text>, text: Str, on.input: Text) {
   live id: HtmlName = "answer-{field.name}"
 
-  // A field remembers its selection while the picker has the focus.
+  // A field remembers its selection while a key or the picker has the focus.
   fn insert(letter: Str) {
     input = document.get_element_by_id(@id)?.as<HTMLInputElement>() else return
     before = String.slice(text, 0, input.selection_start else 0) + letter
@@ -67,6 +69,9 @@ view WordsField(occasion: Occasion, field: Field, text: Str, on.input: Text) {
   }
 
   <fieldset class="answer" name={field.name}>
+    if not keys.is_empty() {
+      <Keys line={inscription.label(occasion, field)} keys={keys} on.press={insert(value)}/>
+    }
     <div class="input">
       <input
         id={@id}

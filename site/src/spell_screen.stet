@@ -127,7 +127,12 @@ view AnswerForm(request: Request, edit typing: Typing) {
             if request.lines.get(field) != :blank {
               <p>"Type it again, as it should be painted:"</p>
             }
-            <AnswerField occasion={request.occasion} field={field} typing={edit @typing}/>
+            <AnswerField
+              occasion={request.occasion}
+              field={field}
+              keys={keys(request, field)}
+              typing={edit @typing}
+            />
           }
         </LineView>
       }
@@ -170,6 +175,10 @@ fn is_mine_to_type(request: Request, field: Field) -> Bool {
   request.me.is_awaited
     and request.my_sealed.get(field) is none
     and request.lines.get(field) is not :agreed(_)
+}
+
+fn keys(request: Request, field: Field) -> List<Text> {
+  if request.lines.get(field) is :disputed(comparison, _) { comparison.keys } else { [] }
 }
 
 // The plate as it would be if the other relative agreed with this one.
