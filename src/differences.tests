@@ -42,6 +42,26 @@ test "a joiner that only one answer has isn't blamed on the letter before it" {
     and difference.note.contains("invisible")
 }
 
+fn notes(first: Str, second: Str) -> List<Text> {
+  of_words(first, second).differences.map(it => Text(it.note))
+}
+
+const swap_note = "Two letters are swapped."
+const order_note = "The words are in another order."
+
+test "two letters that have changed places are said to be swapped" {
+  expect notes("Marie", "Maire") == [swap_note] and notes("Thijs", "Thjis") == [swap_note]
+  expect notes("Anne", "Ane") == [Difference.extra_letter.note]
+}
+
+test "the same words in another order are said to be just that" {
+  expect notes("Jan Piet", "Piet Jan") == [order_note]
+}
+
+test "an accent doesn't hide a capital on the same letter" {
+  check_words("Émile", "emile", ["É/e"], [:accent, :capital])
+}
+
 test "a swapped day and month is told from other mistakes in a date" {
   expect of_dates("03-02-2027", "02-03-2027").differences == [:day_and_month]
   expect marked(of_dates("03-02-2027", "02-03-2027")) == ["3/2", "2/3"]
