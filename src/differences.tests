@@ -93,3 +93,95 @@ test "that holds for answers that are nearly the same" (first: List<u8>, second:
     second.map(n => pieces[n % 8]).join(""),
   )
 }
+
+// ## Slips that are made on purpose
+
+// These have double letters, repeated pairs, accents and other scripts.
+const names: [Str] = [
+  "Marie", "Thijs", "Hannah", "Anna", "Barbara", "Renée", "Zoë", "Nguye\u{302}\u{303}n", "Sanne",
+  "Anne-Marije", "D'Hondt", "Aaron", "Наташа", "שרה",
+]
+
+fn has_letter(character: Str) -> Bool { character.chars.any(it => unicode.is_letter(it)) }
+
+// Each way of swapping two neighboring letters that aren't the same.
+fn swaps_of(name: Str) -> List<Text> {
+  var found = List<Text>()
+  for i in 1..characters(name).size {
+    var letters = characters(name)
+    if letters[i - 1] == letters[i] or not letters[i - 1..i + 1].all(it => has_letter(it)) {
+      continue
+    }
+
+    letters.swap(i - 1, i)
+    found.push(letters.join(""))
+  }
+
+  found
+}
+
+test "a swap is named and marked wherever it is" {
+  name = names[each(0..names.size)]
+  for swapped in swaps_of(name) {
+    expect notes(name, swapped) == [swap_note] and notes(swapped, name) == [swap_note]
+    expect marked(of_words(name, swapped)).size == 2
+    for again in swaps_of("Fleur") {
+      expect notes("{name} Fleur", "{swapped} {again}") == [swap_note]
+    }
+  }
+}
+
+test "a swap and another slip are both named, whichever comes first" {
+  (meant, slip, kind) = each(
+    ("Wit", "wit", Difference.capital),
+    ("Wít", "Wit", Difference.accent),
+    ("Wit", "Witt", Difference.extra_letter),
+    ("Wit", "Wid", Difference.letter),
+    ("de Wit", "deWit", Difference.space),
+    ("'t Wit", "’t Wit", Difference.two_apostrophes),
+  )
+
+  for name in names {
+    for swapped in swaps_of(name) {
+      expected = [Text(swap_note), Text(kind.note)].sorted()
+      expect notes("{name} {meant}", "{swapped} {slip}").sorted() == expected
+      expect notes("{slip} {name}", "{meant} {swapped}").sorted() == expected
+    }
+  }
+}
+
+test "a letter that's dropped or changed isn't taken for a swap" {
+  name = names[each(0..names.size)]
+  for i, letter in characters(name) {
+    if not has_letter(letter) { continue }
+    (before, after) = (characters(name)[..i].join(""), characters(name)[i + 1..].join(""))
+    expect notes(name, before + after) == [Difference.extra_letter.note]
+    expect notes(name, "{before}x{after}") == [Difference.letter.note]
+  }
+}
+
+test "any words in any other order get just the note on their order" (picks: [(u8, u8); 4]) {
+  all_words = names.map(it => Text(it)) + ["anna", "Zoe", "’t", "'t", "Maire", "A", "B"]
+  chosen = picks[..each(2..=4)]
+  first = chosen.map(it => all_words[Int(it.0) % all_words.size]).join(" ")
+  second = chosen.sorted_by(it => it.1).map(it => all_words[Int(it.0) % all_words.size]).join(" ")
+  expect notes(first, second) == if first == second { [] } else { [Text(order_note)] }
+  expect of_words(first, second).keys.is_empty()
+}
+
+test "on one letter, an accent and a capital are each named just if they differ" {
+  // The accent, and whether it's a capital.
+  forms: [(Str, Str, Bool)] = [
+    ("e", "", false), ("E", "", true), ("é", "acute", false), ("É", "acute", true),
+    ("e\u{301}", "acute", false), ("E\u{301}", "acute", true), ("è", "grave", false),
+    ("E\u{300}", "grave", true),
+  ]
+
+  for (one, accent, is_capital) in forms {
+    for (other, other_accent, is_other_capital) in forms {
+      found = of_words("{one}mile", "{other}mile").differences
+      expect found.has(:accent) == (accent != other_accent)
+      expect found.has(:capital) == (is_capital != is_other_capital)
+    }
+  }
+}
