@@ -31,6 +31,7 @@ None.
   - an ordinary space against a no-break space, of any width, gets the ordinary one;
   - a Latin letter in one piece against that letter with any of its accents stored apart gets the one piece.
 - A key puts its character at the caret, and nobody has to use it. The keys come only from the two answers that were last compared, so a reopened line has none. Other differences in the line are still named.
+- A dispute says that two letters are swapped wherever two neighbors have changed places, and that the words are in another order if they are. Either is named alone unless something else differs too. An accent and a capital on one letter are both named.
 - A date is entered as a day, a month and a four-digit year, so 3 and 03 are the same day. It has to exist, and a birth can't be in the future. The painter chooses how it's written out, until she locks it.
 - A relative sends all the lines that wait for them at once. If the plate has changed since their screen showed it, they're asked to look again. What they haven't sent isn't stored on their device, so a reload loses it.
 - Reopening a line takes a reason, which both relatives and the painter see.

@@ -1,13 +1,10 @@
-// Lines up two answers character by character, and says in words how they differ. This only
-// explains a dispute. Whether there is one is decided in sealing.stet.
-import diff
+// Says in words how two answers differ. This only explains a dispute. Whether there is one is
+// decided in sealing.stet.
 import text_search
 import unicode
 import ../share/dates
+import ./alignment { characters, Column, Piece }
 import ./keyboards
-
-// A character of each answer, as a person would count them. One that's missing is "".
-pub data Column { first: Text, second: Text }
 
 pub table Difference | note: Str {
   day_and_month      | "The day and the month are swapped."
@@ -16,6 +13,8 @@ pub table Difference | note: Str {
   year               | "The year differs."
   order              | "The two names are the other way round."
   left_empty         | "One answer is empty."
+  word_order         | "The words are in another order."
+  swapped_letters    | "Two letters are swapped."
   two_apostrophes    | "The two keyboards made the apostrophe differently."
   two_hyphens        | "The two keyboards made the hyphen differently."
   two_spaces         | "The two keyboards made the space differently."
@@ -34,21 +33,74 @@ pub table Difference | note: Str {
 pub data Comparison { columns: List<Column>, differences: List<Difference>, keys: List<Text> = [] }
 
 pub fn of_words(first: Str, second: Str) -> Comparison {
-  columns = align(characters(first), characters(second))
+  var pieces = alignment.line_up(first, second)
+  columns = pieces.flat_map(piece => piece.columns())
   if first.is_empty() != second.is_empty() {
     return Comparison { columns, differences: [:left_empty] }
   }
 
+  // Words and letters that have moved are put back, to see what else differs.
+  var found = List<Difference>()
+  if with_words_put_back(first, second) is some(reordered) {
+    found.push(:word_order)
+    pieces = alignment.line_up(first, reordered)
+  }
+
+  if pieces.any(piece => piece is :swap(_, _)) { found.push(:swapped_letters) }
+
   var keys = List<Text>(), rest = List<Column>()
-  for column in columns {
+  for column in pieces.flat_map(piece => with_letters_put_back(piece)) {
     match keyboards.key_for(column.first, column.second) {
       some(key) => if not keys.has(key) { keys.push(key) }
       none => rest.push(column)
     }
   }
 
-  found = keys.map(it => settled_by(it)) + differences_in(rest)
+  found += keys.map(it => settled_by(it)) + differences_in(rest)
   Comparison { columns, differences: Difference.all.filter(kind => found.has(kind)), keys }
+}
+
+// If `second` has the words of `first` in another order, returns it with them in the same order.
+// Its spaces stay where they are.
+fn with_words_put_back(first: Str, second: Str) -> Text? {
+  (wanted, words) = (unicode.words(first), unicode.words(second))
+  ordered = if wanted.sorted() == words.sorted() { wanted } else { try matching(wanted, words) }
+  if ordered == words { return none }
+
+  var text = "", rest = second
+  for i, word in words {
+    spaces = rest.cut_text(word).0
+    text.add(spaces + ordered[i])
+    rest = rest[spaces.size + word.size..]
+  }
+
+  text + rest
+}
+
+// For each wanted word, one of `words` that's the same in outline, if that uses them all up.
+fn matching(wanted: [Str], words: [Str]) -> List<Str>? {
+  if wanted.size != words.size { return none }
+  var left = words.map(word => (word, outline_of(word))), found = List<Str>()
+  for word in wanted {
+    outline = outline_of(word)
+    found.push(left.remove(try left.find_where(it => it.1 == outline)).0)
+  }
+
+  found
+}
+
+fn outline_of(word: Str) -> Text { characters(word).map(it => alignment.outline(it)).join("") }
+
+fn with_letters_put_back(piece: Piece) -> List<Column> {
+  :swap(left, right) = piece else return piece.columns()
+  columns: List<Column> = [
+    Column { first: left.first, second: right.second },
+    Column { first: right.first, second: left.second },
+  ]
+
+  // In Eline against Leine, the capital has stayed where it was.
+  if piece.columns().any(it => is_capital(it.first) != is_capital(it.second)) { return columns }
+  columns.map(it => Column { first: unicode.lower(it.first), second: unicode.lower(it.second) })
 }
 
 table settled_by(key: Str) -> Difference {
@@ -64,13 +116,13 @@ fn differences_in(columns: [Column]) -> List<Difference> {
 
   // A joiner can change where one character ends, so the columns needn't show this.
   if first != second and inked(first) == inked(second) { return [:invisible] }
-  columns.filter_map(difference_in)
+  columns.flat_map(differences_in_column)
 }
 
 // Dates all have the same shape, so each digit is compared with the one in the same place.
 pub fn of_dates(first: Str, second: Str) -> Comparison {
-  var columns = List<Column>()
-  add_side_by_side(edit columns, characters(first), characters(second))
+  (upper, lower) = (characters(first), characters(second))
+  columns = List.filled_by(upper.size, i => Column { first: upper[i], second: lower[i] })
   (day, month, year) = dates.parts(first) else panic("only a date is accepted for this line")
   (other_day, other_month, other_year) = dates.parts(second) else panic("so is the other")
 
@@ -86,47 +138,20 @@ pub fn of_dates(first: Str, second: Str) -> Comparison {
   Comparison { columns, differences }
 }
 
-fn characters(text: Str) -> List<Text> {
-  var found = List<Text>()
-  for character in unicode.graphemes(text) { found.push(character) }
-  found
-}
-
-// What a character is lined up by, so that an ë goes above an e, and a dash above a hyphen.
-fn outline(character: Str) -> Text {
-  keyboards.plain_sign(character) else text_search.fold(character)
-}
-
-fn align(first: [Text], second: [Text]) -> List<Column> {
-  var columns = List<Column>(), next_first = 0, next_second = 0
-  for change in diff.items(first.map(it => outline(it)), second.map(it => outline(it))) {
-    :same(i, j) = change else continue
-    add_side_by_side(edit columns, first[next_first..i], second[next_second..j])
-    columns.push(Column { first: first[i], second: second[j] })
-    (next_first, next_second) = (i + 1, j + 1)
-  }
-
-  add_side_by_side(edit columns, first[next_first..], second[next_second..])
-  columns
-}
-
-fn add_side_by_side(edit columns: List<Column>, first: [Text], second: [Text]) {
-  for i in 0..max(first.size, second.size) {
-    columns.push(Column { first: first.get(i) else "", second: second.get(i) else "" })
-  }
-}
-
-fn difference_in(column: Column) -> Difference? {
-  if column.first == column.second { return none }
+fn differences_in_column(column: Column) -> List<Difference> {
+  if column.first == column.second { return [] }
   (first, second) = (inked(column.first), inked(column.second))
-  if first == second { return :invisible }
-  if unicode.nfkc(first) == unicode.nfkc(second) { return :look_alike }
-  if unicode.trim(first + second).is_empty() { return :space }
-  if is_sign(first) or is_sign(second) { return :punctuation }
-  if first.is_empty() or second.is_empty() { return :extra_letter }
-  if unicode.equals_no_case(first, second) { return :capital }
-  if text_search.fold(first) == text_search.fold(second) { :accent } else { :letter }
+  if first == second { return [:invisible] }
+  if unicode.nfkc(first) == unicode.nfkc(second) { return [:look_alike] }
+  if unicode.trim(first + second).is_empty() { return [:space] }
+  if is_sign(first) or is_sign(second) { return [:punctuation] }
+  if first.is_empty() or second.is_empty() { return [:extra_letter] }
+  if unicode.equals_no_case(unicode.nfc(first), unicode.nfc(second)) { return [:capital] }
+  if text_search.fold(first) != text_search.fold(second) { return [:letter] }
+  if is_capital(first) == is_capital(second) { [:accent] } else { [:accent, :capital] }
 }
+
+fn is_capital(character: Str) -> Bool { character.chars.any(it => unicode.is_upper(it)) }
 
 // Leaves out the joiners and variation selectors that an answer may have.
 fn inked(text: Str) -> Text {

@@ -58,6 +58,18 @@ test "the same words in another order are said to be just that" {
   expect notes("Jan Piet", "Piet Jan") == [order_note]
 }
 
+test "a capital that stays at the front isn't part of a swap" {
+  check_words("Eline", "Leine", ["E/L", "l/e"], [:swapped_letters])
+  check_words("Eline", "leine", ["E/l", "l/e"], [:swapped_letters, :capital])
+}
+
+test "what else differs in words that have moved is named too" {
+  expect of_words("Jan Piet", "piet Jan").differences == [:word_order, :capital]
+  expect of_words("Jan Piet", "Piet  Jan").differences == [:word_order, :space]
+  expect of_words("Jan Anne-Marie", "Anne–Marie Jan").keys == ["-"]
+  expect of_words("de Vries de Wit", "De Vries de Wit").differences == [:capital]
+}
+
 test "an accent doesn't hide a capital on the same letter" {
   check_words("Émile", "emile", ["É/e"], [:accent, :capital])
 }

@@ -1,0 +1,117 @@
+// Lines up two answers, in the way that takes the fewest slips to explain.
+import text_search
+import unicode
+import ./keyboards
+
+// A character of each answer, as a person would count them. One that's missing is "".
+pub data Column { first: Text, second: Text }
+
+// In a swap, two neighboring letters have changed places.
+pub type Piece = single(Column) | swap(Column, Column)
+
+pub fn Piece.columns(self) -> List<Column> {
+  match self {
+    :single(column) => [column]
+    :swap(left, right) => [left, right]
+  }
+}
+
+pub fn characters(text: Str) -> List<Text> {
+  var found = List<Text>()
+  for character in unicode.graphemes(text) { found.push(character) }
+  found
+}
+
+// What's left of a character without its accent or capital, or its keyboard's way of making it.
+pub fn outline(character: Str) -> Text {
+  keyboards.plain_sign(character) else text_search.fold(character)
+}
+
+// A swap costs less than two accents, so that Renée against Reneé is one. Another letter costs
+// just under two gaps, so that it's put above the one that it replaces.
+const keyboard_cost = 1
+const accent_or_capital_cost = 3
+const swap_cost = 5
+const gap_cost = 10
+const other_letter_cost = 19
+
+data Character { text: Text, outline: Text, is_letter: Bool }
+
+fn Character.new(text: Str) -> Character {
+  is_letter = text.chars.any(it => unicode.is_letter(it) or unicode.is_digit(it))
+  Character { text, outline: outline(text), is_letter }
+}
+
+// How many characters the next piece takes from each answer, and the cost from there to the end.
+data Step { first: Size, second: Size, cost: Int }
+
+pub fn line_up(first: Str, second: Str) -> List<Piece> {
+  upper = characters(first).map(it => Character(it))
+  lower = characters(second).map(it => Character(it))
+  steps = cheapest_steps(upper, lower)
+
+  var pieces = List<Piece>(), i = 0, j = 0
+  while i < upper.size or j < lower.size {
+    step = steps[i][j]
+    column = Column {
+      first: if step.first > 0 { upper[i].text } else { "" },
+      second: if step.second > 0 { lower[j].text } else { "" },
+    }
+
+    if step.first == 2 {
+      pieces.push(:swap(column, Column { first: upper[i + 1].text, second: lower[j + 1].text }))
+    } else {
+      pieces.push(:single(column))
+    }
+
+    (i, j) = (i + step.first, j + step.second)
+  }
+
+  pieces
+}
+
+// The best step from each pair of places in the two answers, worked out from their ends.
+fn cheapest_steps(upper: [Character], lower: [Character]) -> List<List<Step>> {
+  var steps =
+    List.filled(upper.size + 1, List.filled(lower.size + 1, Step { first: 0, second: 0, cost: 0 }))
+  for i in reverse 0..=upper.size {
+    for j in reverse 0..=lower.size {
+      var best: Step? = none
+      for (first, second) in [(1, 1), (2, 2), (1, 0), (0, 1)] {
+        if i + first > upper.size or j + second > lower.size { continue }
+        here = cost_of(upper[i..i + first], lower[j..j + second]) else continue
+        cost = here + steps[i + first][j + second].cost
+        if best is not some(step) or cost < step.cost { best = Step { first, second, cost } }
+      }
+
+      if best is some(step) { steps[i][j] = step }
+    }
+  }
+
+  steps
+}
+
+// Returns none if these characters can't make one piece.
+fn cost_of(upper: [Character], lower: [Character]) -> Int? {
+  match (upper, lower) {
+    ([a], [b]) => column_cost(a, b)
+    ([a, b], [c, d]) => {
+      if not (a.is_letter and b.is_letter and a.outline == d.outline and b.outline == c.outline) {
+        return none
+      }
+
+      swap_cost + column_cost(a, d) + column_cost(b, c)
+    }
+    else => gap_cost
+  }
+}
+
+fn column_cost(first: Character, second: Character) -> Int {
+  if first.text == second.text { return 0 }
+  if first.outline != second.outline { return other_letter_cost }
+  if keyboards.key_for(first.text, second.text) is none {
+    accent_or_capital_cost
+  } else {
+    keyboard_cost
+  }
+}
