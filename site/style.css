@@ -43,6 +43,9 @@ fieldset[name=code] { display: contents }
 .line h3 { font: 600 0.95rem var(--font-sans) }
 .lettering { font: 1.6rem/1.25 var(--font-lettering); color: var(--primary-text); white-space: pre-wrap; overflow-wrap: anywhere }
 .doubted .lettering { color: var(--muted-foreground) }
+.objection { display: grid; grid-template-columns: minmax(0, 1fr); gap: 0.25rem }
+/* A pile of accents in a name could otherwise cover the heading. */
+.objection p { overflow: clip; overflow-wrap: anywhere }
 .sealed { padding: 0.6rem 0.9rem; border: 1px dashed var(--input); border-radius: var(--radius) }
 .sealed small { display: flex; align-items: center; gap: 0.35rem; color: var(--muted-foreground) }
 .answer { gap: 0.1rem }

@@ -34,16 +34,22 @@ pub type Verdict =
   | disputed(comparison: Comparison, tries: Int)
   | reopened(Objection)
 
-// Why a line that had been agreed is open again.
-pub data Objection { text: Text, by: Text, reason: Text }
+// Why a line that had been agreed is open again. `by` is a name, and anyone may take any name.
+pub data Objection { text: Text, by: Text, is_by_painter: Bool, reason: Text }
 
-pub fn verdicts(db: State, lines: PerField<Line>) -> PerField<Verdict> {
-  per_field(field => match lines.get(field) {
+pub fn verdicts(db: State, plate: Plate) -> PerField<Verdict> {
+  per_field(field => match plate.lines.get(field) {
     :blank => Verdict.blank
     :agreed(text) => :agreed(text)
-    :disputed(dispute) => :disputed(explain(lines, field, dispute), dispute.tries)
+    :disputed(dispute) => :disputed(explain(plate.lines, field, dispute), dispute.tries)
     :reopened(Doubt { text, by_id, reason }) =>
-      :reopened(Objection { text, by: account.name_of(db, by_id), reason })
+      :reopened(Objection {
+        text,
+        by: account.name_of(db, by_id),
+        // Their role may have changed since, but no line stays reopened if the relatives change.
+        is_by_painter: not plate.spellers.has(by_id),
+        reason,
+      })
   })
 }
 

@@ -57,7 +57,7 @@ fn request(db: State, user: User, id: Str, plate: Plate) -> Request {
     am_first: user.id == plate.spellers.first,
     me: progress.speller(db, id, plate, user.id),
     other: progress.speller(db, id, plate, plate.spellers.other(user.id)),
-    lines: progress.verdicts(db, plate.lines),
+    lines: progress.verdicts(db, plate),
     my_sealed: per_field(field => sealing.own_answer(user, envelopes.get(field))),
   }
 }

@@ -64,6 +64,6 @@ export query get(painter: Staff, db: State, id: Text) -> Overview {
     status: progress.status(plate),
     first: progress.speller(db, id, plate, plate.spellers.first),
     second: progress.speller(db, id, plate, plate.spellers.second),
-    lines: progress.verdicts(db, plate.lines),
+    lines: progress.verdicts(db, plate),
   }
 }

@@ -3,7 +3,7 @@ import icons { Icon }
 import ../../share/dates { DateStyle }
 import ../../share/inscription { Field }
 import ../../share/occasions { Occasion }
-import ../../src/progress { Verdict }
+import ../../src/progress { Objection, Verdict }
 import ./as_typed { AsTyped }
 import ./reopen_dialog { ReopenButton }
 import ./tiles { Authors, Tiles }
@@ -40,11 +40,19 @@ pub view LineView(
         <div class="doubted">
           <Lettering text={inscription.lettering(field, objection.text, style)}/>
         </div>
-        <p class="alert warning">"{objection.by}: “{objection.reason}”"</p>
+        <ObjectionNote objection={objection}/>
       }
     }
     children()
   </li>
+}
+
+// The heading has no name in it, so no name can change what it says.
+view ObjectionNote(objection: Objection) {
+  <div class="alert warning objection">
+    <strong>"A {if objection.is_by_painter { "painter" } else { "relative" }} reopened this line"</strong>
+    <p><bdi>{objection.by}</bdi> ": “{objection.reason}”"</p>
+  </div>
 }
 
 pub view Lettering(text: Str) {
