@@ -15,7 +15,7 @@ None.
 9. A plate's history is only ever added to.
 10. Only its author can take back a sealed answer. Otherwise it stays until it's compared, the plate is canceled, or a replacement discards it.
 11. A line is shown as it was typed: in its own script's direction, and never translated.
-12. No choice of name lets a relative pass for a painter on a reopened line.
+12. No choice of name lets a relative pass for a painter on a reopened line, or for anyone else in the history.
 
 ## Who may see and do what
 - **A visitor** can sign in, or ask for a link to choose a password. Nobody joins without being asked.
@@ -37,6 +37,7 @@ None.
 - A relative sends all the lines that wait for them at once. If the plate has changed since their screen showed it, they're asked to look again. What they haven't sent isn't stored on their device, so a reload loses it.
 - Reopening a line takes a reason, which both relatives and the painter see. Above it, the line says whether a painter or a relative reopened it. That's what they were on this plate at the time, whatever role they've been given since.
 - Anyone may take any name, even the painter's or the other relative's.
+- Wherever the history names someone, it gives their email address and then their name, both as they were at the time. Entries from before it gave addresses keep just their names.
 - A relative who later becomes a painter is still just a relative on the plates that they were asked for.
 - Replacing a relative discards their sealed answers. If anything has been compared, every line starts over, and the other's sealed answers go too.
 - The firing day is optional, and only a reminder: nothing closes when it passes. It can't be set to a day that's over in the Netherlands.

@@ -4,7 +4,6 @@ import server/backend { After, Staff, Tx }
 import server/members
 import server/password_reset
 import ./access
-import ./account
 import ./account_mail
 import ./history
 import ./notices
@@ -80,7 +79,7 @@ Reminder is backend.Change {
     }
 
     notices.tell(edit tx, @user_id, @id, :your_turn)
-    history.record(edit db, edit tx, @id, :reminded(account.name_of(db, @user_id)))
+    history.record(edit db, edit tx, @id, :reminded(history.person(db, tx, @user_id)))
   }
 }
 

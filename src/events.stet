@@ -1,20 +1,29 @@
 // What's saved of a plate's history. It only ever has answers that were compared, and never one
 // that's sealed.
+import server/store
 import ../share/inscription { Field }
 import ./plate { Line }
 
 pub data ComparedLine { field: Field, line: Line }
 
-// These hold people's names as they were at the time.
+// Someone as they were at the time. Anyone may take any name, so it's the address that says who.
+pub data Person { name: Text, email: Text? }
+
+// The first release saved only the name.
+pub Person is store.Row {
+  version = 2
+  fn upgrade(take name: Text) -> Person { Person { name, email: none } }
+}
+
 pub type Happening =
-  | started(first: Text, second: Text)
-  | compared(first: Text, second: Text, lines: List<ComparedLine>)
+  | started(first: Person, second: Person)
+  | compared(first: Person, second: Person, lines: List<ComparedLine>)
   | reopened(field: Field, reason: Text)
-  | replaced(leaver: Text, newcomer: Text)
-  | reminded(relative: Text)
+  | replaced(leaver: Person, newcomer: Person)
+  | reminded(relative: Person)
   | restyled
   | locked
   | fired
   | canceled
 
-pub data Event { at: Moment, by: Text, what: Happening }
+pub data Event { at: Moment, by: Person, what: Happening }

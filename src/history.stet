@@ -4,12 +4,16 @@ import ../share/inscription { Field }
 import ../share/occasions { Occasion }
 import ./access
 import ./account
-import ./events { ComparedLine, Event, Happening }
+import ./events { ComparedLine, Event, Happening, Person }
 import ./plate { Plate }
 import ./state { State }
 
+pub fn person(db: State, tx: Tx, user_id: Str) -> Person {
+  Person { name: account.name_of(db, user_id), email: tx.members.get(user_id)?.name }
+}
+
 pub fn record(edit db: State, edit tx: Tx, id: Str, what: Happening) {
-  event = Event { at: tx.now, by: account.name_of(db, tx.user_id), what }
+  event = Event { at: tx.now, by: person(db, tx, tx.user_id), what }
   db.history.insert((id, tx.new_id()), event)
 }
 
@@ -17,15 +21,15 @@ pub fn record(edit db: State, edit tx: Tx, id: Str, what: Happening) {
 pub fn record_comparison(edit db: State, edit tx: Tx, id: Str, was: Plate, now: Plate) {
   fields = Field.all.filter(field => now.lines.get(field) != was.lines.get(field))
   lines = fields.map(field => ComparedLine { field, line: now.lines.get(field) })
-  (first, second) =
-    (account.name_of(db, now.spellers.first), account.name_of(db, now.spellers.second))
+  (first, second) = (person(db, tx, now.spellers.first), person(db, tx, now.spellers.second))
   record(edit db, edit tx, id, :compared(first, second, lines))
 }
 
-// An answer is kept apart from the words around it, so that the page can show it as it was typed.
-pub type Phrase = words(Text) | answer(Text)
+// People and answers are kept apart from the words around them, so that no name can pass for an
+// address, and the page can show an answer as it was typed.
+pub type Phrase = words(Text) | person(name: Text, email: Text) | answer(Text)
 
-pub data Entry { at: Moment, summary: Text, details: List<List<Phrase>> }
+pub data Entry { at: Moment, summary: List<Phrase>, details: List<List<Phrase>> }
 
 // The newest entry comes first.
 export query of_plate(painter: Staff, db: State, id: Text) -> List<Entry> {
@@ -37,17 +41,29 @@ export query of_plate(painter: Staff, db: State, id: Text) -> List<Entry> {
   })
 }
 
-fn summary(occasion: Occasion, event: Event) -> Text {
+fn summary(occasion: Occasion, event: Event) -> List<Phrase> {
+  by = named(event.by)
   match event.what {
-    :started(first, second) => "{event.by} asked {first} and {second}"
-    :compared(first, second, _) => "{first} and {second} both answered"
-    :reopened(field, _) => "{event.by} reopened “{inscription.label(occasion, field)}”"
-    :replaced(leaver, newcomer) => "{event.by} asked {newcomer} in place of {leaver}"
-    :reminded(relative) => "{event.by} reminded {relative}"
-    :restyled => "{event.by} changed how the date is written"
-    :locked => "{event.by} locked the inscription"
-    :fired => "{event.by} marked the plate as fired"
-    :canceled => "{event.by} canceled the plate"
+    :started(first, second) => [by, :words(" asked "), named(first), :words(" and "), named(second)]
+    :compared(first, second, _) => [
+      named(first),
+      :words(" and "),
+      named(second),
+      :words(" both answered"),
+    ]
+    :reopened(field, _) => [by, :words(" reopened “{inscription.label(occasion, field)}”")]
+    :replaced(leaver, newcomer) => [
+      by,
+      :words(" asked "),
+      named(newcomer),
+      :words(" in place of "),
+      named(leaver),
+    ]
+    :reminded(relative) => [by, :words(" reminded "), named(relative)]
+    :restyled => [by, :words(" changed how the date is written")]
+    :locked => [by, :words(" locked the inscription")]
+    :fired => [by, :words(" marked the plate as fired")]
+    :canceled => [by, :words(" canceled the plate")]
   }
 }
 
@@ -55,11 +71,11 @@ fn details(occasion: Occasion, what: Happening) -> List<List<Phrase>> {
   match what {
     :reopened(_, reason) => [[:words("“{reason}”")]]
     :compared(first, second, lines) => lines.filter_map(compared => {
-      label = inscription.label(occasion, compared.field)
+      label: Text = "{inscription.label(occasion, compared.field)}: "
       match compared.line {
-        :agreed(text) => typed("{label}: both", text)
+        :agreed(text) => typed(label, :words("both"), text)
         :disputed(dispute) =>
-          typed("{label}: {first}", dispute.first) + typed(", {second}", dispute.second)
+          typed(label, named(first), dispute.first) + typed(", ", named(second), dispute.second)
         else => none
       }
     })
@@ -67,7 +83,11 @@ fn details(occasion: Occasion, what: Happening) -> List<List<Phrase>> {
   }
 }
 
-fn typed(who: Str, answer: Str) -> List<Phrase> {
-  if answer.is_empty() { return [:words("{who} left it empty")] }
-  [:words("{who} typed “"), :answer(answer), :words("”")]
+fn named(who: Person) -> Phrase {
+  if who.email is some(email) { :person(who.name, email) } else { :words(who.name) }
+}
+
+fn typed(before: Str, who: Phrase, answer: Str) -> List<Phrase> {
+  if answer.is_empty() { return [:words(before), who, :words(" left it empty")] }
+  [:words(before), who, :words(" typed “"), :answer(answer), :words("”")]
 }

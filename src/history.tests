@@ -11,6 +11,11 @@ import ./stages
 
 with scenarios
 
+const admin = "admin@example.com (Admin)"
+const ann = "ann@example.com (ann)"
+const bo = "bo@example.com (bo)"
+const cy = "cy@example.com (cy)"
+
 test "the history tells who typed what, newest first" with test_tabs {
   play(() => {
     cast = asked()
@@ -22,24 +27,24 @@ test "the history tells who typed what, newest first" with test_tabs {
 
     tab = cast.painter.open_tab("/plates/{cast.id}")
     expect tab.texts(css(".history strong")) == [
-      "Admin marked the plate as fired",
-      "Admin locked the inscription",
-      "ann and bo both answered",
-      "ann and bo both answered",
-      "Admin asked ann and bo",
+      "{admin} marked the plate as fired",
+      "{admin} locked the inscription",
+      "{ann} and {bo} both answered",
+      "{ann} and {bo} both answered",
+      "{admin} asked {ann} and {bo}",
     ]
     expect tab.texts(css(".history .detail")) == [
       "Given names: both typed “Zoë”",
       "Place of birth: both typed “Delft”",
-      "Given names: ann typed “Zoë”, bo typed “Zoe”",
+      "Given names: {ann} typed “Zoë”, {bo} typed “Zoe”",
       "Family name: both typed “de Vries”",
       "Date of birth: both typed “03-02-2027”",
-      "Place of birth: ann typed “Delft”, bo left it empty",
+      "Place of birth: {ann} typed “Delft”, {bo} left it empty",
     ]
   })
 }
 
-test "the history outlasts a fresh start, and is only for painters" {
+test "the history outlasts a fresh start, and is only for painters" with test_tabs {
   play(() => {
     cast = agreed()
     cast.bo.send(Server.reopening.by_relative(cast.id, 1, :date, "Was it January?"))
@@ -48,12 +53,12 @@ test "the history outlasts a fresh start, and is only for painters" {
     cast.painter.send(Server.stages.cancel(cast.id))
 
     entries = cast.painter.send(Server.history.of_plate(cast.id))
-    expect entries.map(it => it.summary) == [
-      "Admin canceled the plate",
-      "Admin asked cy in place of bo",
-      "bo reopened “Date of birth”",
-      "ann and bo both answered",
-      "Admin asked ann and bo",
+    expect cast.painter.open_tab("/plates/{cast.id}").texts(css(".history strong")) == [
+      "{admin} canceled the plate",
+      "{admin} asked {cy} in place of {bo}",
+      "{bo} reopened “Date of birth”",
+      "{ann} and {bo} both answered",
+      "{admin} asked {ann} and {bo}",
     ]
     expect entries[2].details == [[:words("“Was it January?”")]]
     expect cast.ann.send(Server.history.of_plate(cast.id)) fails e and e.kind is :forbidden

@@ -89,7 +89,8 @@ test "the painter can remind only a relative who is awaited" with test_tabs {
     expect cast.painter.send(Server.asking.remind(cast.id, id_of(cast.painter, "ann"))) fails e
       and e.message == "They've already answered."
     tab.click("Remind bo")
-    expect has_only("bo", since, "by yourself") and tab.is_visible("Admin reminded bo")
+    expect has_only("bo", since, "by yourself")
+    expect tab.is_visible("admin@example.com (Admin) reminded bo@example.com (bo)")
   })
 }
 

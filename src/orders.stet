@@ -6,7 +6,6 @@ import server/backend { After, Staff, Tx }
 import ../share/dates { DateStyle }
 import ../share/occasions { Occasion }
 import ./access
-import ./account
 import ./account_mail
 import ./asking { Contact }
 import ./events { Happening }
@@ -62,7 +61,7 @@ NewPlate is backend.Change {
     }
 
     db.plates.insert(id, plate)
-    started: Happening = :started(account.name_of(db, first), account.name_of(db, second))
+    started: Happening = :started(history.person(db, tx, first), history.person(db, tx, second))
     history.record(edit db, edit tx, id, started)
     notices.tell_relatives(edit tx, id, plate, :your_turn)
     id

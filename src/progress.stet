@@ -42,14 +42,13 @@ pub fn verdicts(db: State, plate: Plate) -> PerField<Verdict> {
     :blank => Verdict.blank
     :agreed(text) => :agreed(text)
     :disputed(dispute) => :disputed(explain(plate.lines, field, dispute), dispute.tries)
-    :reopened(Doubt { text, by_id, reason }) =>
-      :reopened(Objection {
-        text,
-        by: account.name_of(db, by_id),
-        // Their role may have changed since, but no line stays reopened if the relatives change.
-        is_by_painter: not plate.spellers.has(by_id),
-        reason,
-      })
+    :reopened(Doubt { text, by_id, reason }) => :reopened(Objection {
+      text,
+      by: account.name_of(db, by_id),
+      // Their role may have changed since, but no line stays reopened if the relatives change.
+      is_by_painter: not plate.spellers.has(by_id),
+      reason,
+    })
   })
 }
 

@@ -2,7 +2,6 @@
 import calls { Seen }
 import server/backend { After, Staff, Tx }
 import ./access
-import ./account
 import ./account_mail
 import ./asking { Contact }
 import ./history
@@ -53,7 +52,7 @@ Replacement is backend.Change {
       edit db,
       edit tx,
       @id,
-      :replaced(account.name_of(db, @leaver_id), account.name_of(db, newcomer_id)),
+      :replaced(history.person(db, tx, @leaver_id), history.person(db, tx, newcomer_id)),
     )
   }
 }

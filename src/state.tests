@@ -1,6 +1,7 @@
 // These tests break each rule in `State.rules` on purpose. The mutations never do, so nothing else
 // would notice if a rule were weakened or removed.
 import server/private_rows { Private }
+import ./events { Person }
 import ./plate { Dispute, Doubt, Line, Order, Spellers }
 import ../share/inscription { per_field }
 
@@ -342,13 +343,18 @@ test "a plate keeps its occasion" {
 }
 
 test "the history is only ever added to" {
-  event = Event { at: Moment.epoch(), by: "Marit", what: :locked }
+  event = Event {
+    at: Moment.epoch(),
+    by: Person { name: "Marit", email: "marit@example.com" },
+    what: :locked,
+  }
+
   var before = nearly_agreed()
   before.history.put(("1", "a"), event)
   expect broken("marit", before: before, db => db.history.put(("1", "b"), event)) is none
   expect broken("marit", before: before, db => db.history.remove(("1", "a"))) is not none
   expect broken("marit", before: before, db => db.history.put(("1", "a"), Event {
     ..event,
-    by: "Bo",
+    by: Person { ..event.by, name: "Bo" },
   })) is not none
 }

@@ -50,7 +50,9 @@ pub view LineView(
 // The heading has no name in it, so no name can change what it says.
 view ObjectionNote(objection: Objection) {
   <div class="alert warning objection">
-    <strong>"A {if objection.is_by_painter { "painter" } else { "relative" }} reopened this line"</strong>
+    <strong>
+      "A {if objection.is_by_painter { "painter" } else { "relative" }} reopened this line"
+    </strong>
     <p><bdi>{objection.by}</bdi> ": “{objection.reason}”"</p>
   </div>
 }
