@@ -35,11 +35,13 @@ const swap_cost = 5
 const gap_cost = 10
 const other_letter_cost = 19
 
-data Character { text: Text, outline: Text, is_letter: Bool }
+// `plain` is the same however a keyboard made the character.
+data Character { text: Text, plain: Text, outline: Text, is_letter: Bool }
 
 fn Character.new(text: Str) -> Character {
   is_letter = text.chars.any(it => unicode.is_letter(it) or unicode.is_digit(it))
-  Character { text, outline: outline(text), is_letter }
+  plain = keyboards.plain_sign(text) else unicode.nfc(text)
+  Character { text, plain, outline: outline(text), is_letter }
 }
 
 // How many characters the next piece takes from each answer, and the cost from there to the end.
@@ -109,9 +111,5 @@ fn cost_of(upper: [Character], lower: [Character]) -> Int? {
 fn column_cost(first: Character, second: Character) -> Int {
   if first.text == second.text { return 0 }
   if first.outline != second.outline { return other_letter_cost }
-  if keyboards.key_for(first.text, second.text) is none {
-    accent_or_capital_cost
-  } else {
-    keyboard_cost
-  }
+  if first.plain == second.plain { keyboard_cost } else { accent_or_capital_cost }
 }

@@ -114,6 +114,10 @@ test "a slip or another look-alike gets no key" {
   expect differences.of_words(second, first).keys.is_empty()
 }
 
+test "a letter gets its key even beside a stray one that's like it" {
+  expect differences.of_words("Aimeé", "Aime\u{301}").keys == ["é"]
+}
+
 test "a look-alike that has no key is still named beside one that has" {
   expect differences.of_words("Zoë Dĳk", "Zoe\u{308} Dijk").differences
     == [:two_accents, :look_alike]
