@@ -39,6 +39,25 @@ test "neither the other relative nor the painter can tell what a sealed answer i
   })
 }
 
+test "nor one that was sealed by a send that compared another line" with scenarios {
+  set_time_limit(5m)
+  two_worlds.run(play, except: ["POST /_calls/spelling/send"], worlds => {
+    cast = asked()
+    cast.both_send(entry("Zoë"), entry("Zoe"))
+    cast.bo.send(cast.sending(cast.bo, retyped("Zoë")))
+    cast.painter.send(Server.reopening.by_painter(cast.id, 1, :date, "Why?"))
+    _ = worlds.secretly_either(
+      owner: cast.ann,
+      outsiders: [copy cast.bo, copy cast.painter, anonymous()],
+      () => cast.ann.post_call(cast.sending(cast.ann, retyped("Zoë", "17-05-2026"))),
+      () => cast.ann.post_call(cast.sending(cast.ann, retyped("Zoë", "18-06-2026"))),
+    )
+
+    cast.bo.send(Server.spelling.take_back(cast.id, 3))
+    take_each_step(cast)
+  })
+}
+
 test "a painter or a stranger who sends an answer can't tell what's sealed" with scenarios {
   set_time_limit(5m)
   two_worlds.run(play, worlds => {
