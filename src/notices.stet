@@ -29,9 +29,16 @@ Notices is jobs.Queue {
 // Queues an email, in the change that it's about. Nobody is told of what they did themselves, and
 // someone who has no password yet gets only their invitation.
 pub fn tell(edit tx: Tx, user_id: Str, plate_id: Str, news: News) {
+  // `spelling.send` claims what it passes here, and nothing else gets into the queue.
+  claim before enqueue(_, notice) { notice == Notice { plate_id, user_id, news } }
+  claim never uses jobs.Queue.add except [enqueue]
+
   if user_id == tx.user_id or tx.members.get(user_id)?.invited != false { return }
-  Notices {}.add(edit tx, user_id, Notice { plate_id, user_id, news })
+  enqueue(edit tx, Notice { plate_id, user_id, news })
 }
+
+// A claim can read this function's notice, but not the library's.
+fn enqueue(edit tx: Tx, notice: Notice) { Notices {}.add(edit tx, notice.user_id, notice) }
 
 pub fn tell_relatives(edit tx: Tx, plate_id: Str, plate: Plate, news: News) {
   tell(edit tx, plate.spellers.first, plate_id, news)

@@ -4,6 +4,7 @@ import unicode
 import server/private_rows { Private }
 import ../share/inscription { Field, PerField }
 import ./answers
+import ./notices { News }
 import ./plate { Line, Plate }
 import ./rules
 import ./sealing { Envelope, Envelopes }
@@ -43,11 +44,22 @@ pub spec fn records(plate: Plate, user_id: Str, typed: Text?, was: Slot, now: Sl
   theirs = was.envelope?.read(private_rows.read_as(other_id))
     else return now.line == was.line and now.envelope?.read(private_rows.read_as(user_id)) == mine
 
+  tries = if was.line is :disputed(earlier) { earlier.tries + 1 } else { 1 }
   now.envelope is none and match now.line {
     :agreed(text) => text == mine and text == theirs
+    :disputed(dispute) if dispute.tries != tries => false
     :disputed(dispute) if is_first =>
       mine != theirs and dispute.first == mine and dispute.second == theirs
     :disputed(dispute) => mine != theirs and dispute.first == theirs and dispute.second == mine
     else => false
+  }
+}
+
+// Whether this is an email that a comparison calls for, given the plate as it left it.
+pub spec fn is_due(plate: Plate, user_id: Str, news: News) -> Bool {
+  if rules.for_each_field(field => plate.lines.get(field) is :agreed(_)) {
+    user_id == plate.painter_id and news == :agreed
+  } else {
+    rules.is_speller(plate, user_id) and news == :your_turn
   }
 }

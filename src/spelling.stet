@@ -3,12 +3,14 @@ import calls
 import time
 import unicode
 import server/backend { Tx, User }
+import server/jobs
 import ../share/dates { DateStyle }
 import ../share/inscription { Field, PerField, per_field }
 import ../share/occasions { Occasion }
 import ./access
 import ./account
 import ./answers
+import ./events { Event }
 import ./history
 import ./notices
 import ./plate { out_of_date, Plate }
@@ -102,17 +104,46 @@ export mutation send(edit db: State, edit tx: Tx, id: Text, revision: Int, typed
     }
   }
 
-  // An answer is saved nowhere else, and the history only gets lines as they are on the plate.
+  // An answer is saved nowhere else, and the history only gets lines as they are on the plate,
+  // under the relatives' own names and addresses.
   claim if succeeds and (old db).plates.row(id) is some(was) and db.plates.row(id) is some(now) {
-    now == Plate { ..was, lines: now.lines, revision: now.revision } and every key: (Text, Text) {
-      db.history.row(key) == (old db).history.row(key)
-        or (db.history.row(key)?.what is some(:compared(_, _, lines))
-          and every compared in lines { compared.line == now.lines.get(compared.field) })
-    }
+    now == Plate { ..was, lines: now.lines, revision: now.revision }
+      and now.revision == was.revision + (if now.lines == was.lines { 0 } else { 1 })
+      and every key: (Text, Text) {
+        db.history.row(key) == (old db).history.row(key)
+          or (db.history.row(key)
+              is some(Event { at: _, by, what: :compared(first, second, lines) })
+            and by == history.person(old db, old tx, old tx.user_id)
+            and first == history.person(old db, old tx, was.spellers.first)
+            and second == history.person(old db, old tx, was.spellers.second)
+            and every compared in lines { compared.line == now.lines.get(compared.field) })
+      }
   }
 
   // If it only seals answers, it queues no email or other job that could carry them.
   claim if db.plates.row(id)?.lines == (old db).plates.row(id)?.lines { identical(tx, old tx) }
+
+  // If it compares one line and seals another, the emails that it queues follow from the plate
+  // alone, so they can't carry or hint at what's sealed.
+  claim never uses jobs.Queue.add except [notices.tell]
+  claim every notices.tell(_, user_id, plate_id, news) returned _ {
+    plate_id == id and db.plates.row(id) is some(now) and sending_spec.is_due(now, user_id, news)
+  }
+
+  claim if succeeds and (old db).plates.row(id) is some(was) and db.plates.row(id) is some(now) {
+    if now.lines == was.lines {
+      notices.tell never called
+    } else if now.is_agreed() {
+      notices.tell.calls.size == 1
+    } else {
+      notices.tell.calls.size == 2
+        and notices.tell(user_id: now.spellers.first) called
+        and notices.tell(user_id: now.spellers.second) called
+    }
+  }
+
+  // An envelope is only opened for the other relative, so the caller's earlier ones stay shut.
+  claim before sealing.answer(_, user_id) { user_id == old tx.user_id }
 
   claim identical(db.names, (old db).names)
   claim db.plates.differs_only_at((old db).plates, id)
