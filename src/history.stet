@@ -9,6 +9,10 @@ import ./plate { Plate }
 import ./state { State }
 
 pub fn person(db: State, tx: Tx, user_id: Str) -> Person {
+  // Sending and its claims both call this, so only this claim would notice a mistake in it.
+  claim result.email == tx.members.get(user_id)?.name
+  claim if db.names.row(user_id) is some(name) { result.name == name }
+
   Person { name: account.name_of(db, user_id), email: tx.members.get(user_id)?.name }
 }
 

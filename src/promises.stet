@@ -4,15 +4,18 @@ import unicode
 import server/backend { Now, Staff, Tx, User }
 import server/members { Member }
 import server/private_rows { Private }
+import server/store
 import ../share/inscription { Field, PerField }
 import ./access
 import ./history
 import ./notices { News }
-import ./plate { Line, Spellers }
+import ./plate { Line, Reason, Spellers }
+import ./progress
+import ./reopening
 import ./sealing
 import ./sheet
 import ./spelling
-import ./state { State }
+import ./state { State, UserName }
 import ./studio
 
 // Whichever relative goes first, one answer changes nothing on the plate. With the second, the line
@@ -153,6 +156,33 @@ pub fn refused_send_tells_nothing(
   before = outcome(() => spelling.send(edit one, edit tx, id, revision, typed))
   after = outcome(() => spelling.send(edit db, edit same_tx, id, revision, typed))
   proof_only(identical(before, after))
+}
+
+// A line that a relative reopens is shown as a relative's doing, and one that a painter reopens as
+// a painter's, whatever anyone is called.
+pub fn reopened_line_says_who(
+  edit db: State,
+  edit tx: Tx,
+  painter: Staff?,
+  id: Text,
+  revision: Int,
+  field: Field,
+  reason: Reason,
+  take later_names: store.Table<Text, UserName>,
+) -> Bool fails nothing {
+  claim result
+
+  match painter {
+    some(staff) => reopening.by_painter(staff, edit db, edit tx, id, revision, field, reason)
+    none => reopening.by_relative(edit db, edit tx, id, revision, field, reason)
+  } catch _ {
+    return true
+  }
+
+  db.names = later_names
+  db.plates.get(id) is some(reopened)
+    and progress.verdicts(db, reopened).get(field) is :reopened(objection)
+    and objection.is_by_painter == (painter is not none)
 }
 
 pub data Secret { plate_id: Text, field: Field, text: Text }
