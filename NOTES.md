@@ -1,7 +1,7 @@
 # Notes
 
 ## Open questions
-None.
+- **Should a letter get a key if neither answer has it in one piece?** Here it doesn't, since that isn't one of the four ways below. So ê with a tilde stored apart, against e with both accents apart, gets none, and nor does an en dash against an em dash. Those disputes can still need another device. The alternative is to offer the one piece, or the plain hyphen, there too.
 
 ## Rules that always hold
 1. Nobody sees what a relative typed for a line until the other relative has sent theirs. That goes for retyping too, and for the painter. Nothing that anyone else is shown, offered or mailed depends on it.

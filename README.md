@@ -4,7 +4,7 @@ Lettering can't be corrected once a plate is fired. So for each birth or wedding
 
     ADMIN_EMAIL=you@example.com ADMIN_PASSWORD=choose-a-password stet run --watch
 
-Open http://127.0.0.1:8081, sign in with those, and start a plate. The relatives' invitations are printed rather than mailed, so open each link in a private window of its own. The server also starts with no settings, but then nobody can sign in. `stet test` runs the tests, and `stet prove` checks the proofs. They need Node 22.15 or later, and one test needs Chromium.
+Open http://127.0.0.1:8081, sign in with those, and start a plate. The relatives' invitations are printed rather than mailed, so open each link in a private window of its own. The server also starts with no settings, but then nobody can sign in. `stet test` runs the tests, and `stet prove` checks the proofs. They need Node 22.15 or later, and two tests need Chromium.
 
 ## What's proved
 These hold for every change that the server can save, including any that's added later:
@@ -18,9 +18,10 @@ These are proved of the calls that do the job:
 - **Sending.** Answers are accepted just if they come from a relative of an open plate who has seen its latest revision, and there's a fit one for each line that waits for them and for no other. What's sealed, agreed or disputed is what they typed, apart from surrounding spaces, and a line is agreed just if the two answers are then the same.
 - **Fit answers.** A date has to exist, and a birth can't be in the future. Any other line has up to 60 characters, with a letter or digit and nothing invisible, unless it's an empty place. Which characters count as invisible is only tested.
 - **Second thoughts.** Taking back discards all of one's own sealed answers, and reopening changes just the line that was named.
+- **Who spoke.** A line that has just been reopened is marked as a painter's doing just if a painter reopened it, whatever anyone is called. The history's entry for a comparison is saved with each relative's own name and address. That the mark lasts, the other entries, and how the page shows them are only tested.
 - **Locking** only succeeds for the revision that the painter's page names. That the page names the one she opened is only tested. This is proved of the one call that locks, and wouldn't bind another.
 - **The sheet** has all four lines if they're agreed and the plate isn't canceled, and otherwise none. It gives their revision, and says whether they're still to be locked. Its names and place are the agreed ones, and its date is the agreed day in the chosen style, with the months' names compared with a second list. The large letters spell each line exactly. How the page draws them, and the notes on their accents, are only tested.
-- **Secrecy.** What someone else has sealed makes no difference to a relative's form or list, to a painter's view, list, sheet or history, to the words of an email about a plate, or to whether and how a send is refused. Sending puts a sealed answer in its envelope, and in no line of the plate or its history. It queues no email unless it also compares a line. For those queued emails and every other call, secrecy is only tested.
+- **Secrecy.** What someone else has sealed makes no difference to a relative's form or list, to a painter's view, list, sheet or history, to the words of an email about a plate, or to whether and how a send is refused. Sending puts a sealed answer in its envelope, and in no line or name of the plate or its history. It queues no email unless it also compares a line. Then whom it asks to be told, and of what, follows from the plate as both relatives see it, and a queued notice holds just that and the plate's id. For the code that takes a notice from the queue and mails it, and for every other call, secrecy is only tested.
 
 The compiler also checks that an envelope is only opened by the two queries that show it to its signed-in author, by sending, and by the rules. Only sending can make one, so other code can't test a guess by comparing two. It could still tell whether someone has sealed the same text twice.
 
@@ -30,14 +31,16 @@ The proofs stop at the server's replies. They trust sign-in, the store and Stet'
 A change is refused if it gives a plate the same relative twice, or if someone who isn't a painter sets another person's name.
 
 ## What's only tested
-Everything on the page, marking and naming the differences, which keys are offered, who gets which email, what the history says, and that strangers are kept out of each call. So is hiding the order's name and people's addresses from relatives, and earlier answers from a newcomer. That a valid call is accepted is only tested too, apart from sending and taking back. The tests include several people acting at once, screens that are out of date, lost replies and crashes.
+Everything on the page, marking and naming the differences, which keys are offered, who gets which email, the history's words, opening the last release's data, and that strangers are kept out of each call. So is hiding the order's name and people's addresses from relatives, and earlier answers from a newcomer. That a valid call is accepted is only tested too, apart from sending and taking back. The tests include several people acting at once, screens that are out of date, lost replies and crashes.
 
 A key is offered where two keyboards made an apostrophe, a hyphen, a space or an accented Latin letter differently (NOTES.md). Other look-alikes get no key, such as ĳ against ij, one dash against another, or a Cyrillic й that's stored in two pieces.
+
+Anyone may take any name, so go by the heading on a reopened line, and by the addresses in the history. Entries from before it had addresses have only names.
 
 Two addresses count as two people, even if they reach one mailbox, as ann@ and ann+2@ may. So one person can spell a plate twice, and a painter who asks an alias of her own can read the other relative's entry by answering. Nor can the app tell whether two relatives conferred. Whoever runs the server can read its files, which include sealed answers.
 
 ## Finding your way
-- src/ is the server. Start with plate.stet and sealing.stet. state.stet and rules.stet hold the rules, access.stet says who gets which rows, and promises.stet has the proofs that compare two calls. sending_spec.stet and date_spec.stet say what the claims expect of an answer and of a date.
+- src/ is the server. Start with plate.stet and sealing.stet. state.stet and rules.stet hold the rules, access.stet says who gets which rows, and promises.stet has the proofs that compare two calls. sending_spec.stet and date_spec.stet say what the claims expect of an answer and of a date. differences.stet explains a dispute, with alignment.stet and keyboards.stet.
 - site/src/ is the page, and share/ is what both sides use.
 - The page uses Stet's look, data table, dialogs, menus, tabs and toasts. It leaves out extra/diff_view, which marks whole words as added or removed. Here single characters matter, and neither answer is the older one.
 
