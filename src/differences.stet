@@ -99,9 +99,16 @@ fn with_letters_put_back(piece: Piece) -> List<Column> {
   ]
 
   // In Eline against Leine, the capital has stayed where it was.
-  if piece.columns().any(it => is_capital(it.first) != is_capital(it.second)) { return columns }
-  columns.map(it => Column { first: unicode.lower(it.first), second: unicode.lower(it.second) })
+  if columns.any(has_one_capital) and not piece.columns().any(has_one_capital) {
+    return columns.map(it => Column { first: small(it.first), second: small(it.second) })
+  }
+
+  columns
 }
+
+fn has_one_capital(column: Column) -> Bool { is_capital(column.first) != is_capital(column.second) }
+
+fn small(letter: Str) -> Text { unicode.nfc(unicode.lower(letter)) }
 
 table settled_by(key: Str) -> Difference {
   "'"  => :two_apostrophes
@@ -148,7 +155,7 @@ fn differences_in_column(column: Column) -> List<Difference> {
   if first.is_empty() or second.is_empty() { return [:extra_letter] }
   if unicode.equals_no_case(unicode.nfc(first), unicode.nfc(second)) { return [:capital] }
   if text_search.fold(first) != text_search.fold(second) { return [:letter] }
-  if is_capital(first) == is_capital(second) { [:accent] } else { [:accent, :capital] }
+  if has_one_capital(column) { [:accent, :capital] } else { [:accent] }
 }
 
 fn is_capital(character: Str) -> Bool { character.chars.any(it => unicode.is_upper(it)) }

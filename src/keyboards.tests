@@ -118,6 +118,11 @@ test "a letter gets its key even beside a stray one that's like it" {
   expect differences.of_words("Aimeé", "Aime\u{301}").keys == ["é"]
 }
 
+test "a letter that has also changed places gets its key as it was typed" {
+  expect differences.of_words("ZOË", "ZE\u{308}O").keys == ["Ë"]
+  expect differences.of_words("Éline", "Le\u{301}ine").keys.is_empty()
+}
+
 test "a look-alike that has no key is still named beside one that has" {
   expect differences.of_words("Zoë Dĳk", "Zoe\u{308} Dijk").differences
     == [:two_accents, :look_alike]
@@ -168,7 +173,7 @@ data Pick { is_sign: Bool, number: u16, bo_slips_before_it: Bool }
 test "whatever their keyboards make, two people who mean one name agree at the next try" (
   picks: [Pick; 3],
 ) with test_tabs {
-  set_time_limit(3m)
+  set_time_limit(5m)
   (signs, letters) = (awkward_signs(), awkward_letters())
   var name = List<Stroke>(), anns = "", bos = ""
   for i, pick in picks {

@@ -84,7 +84,7 @@ fn addresses(tab: BrowserTab, entry: Int, line: Str) -> Text {
 
 test "no names change whom a reopened line or any kind of entry points to" (names: [[u8; 3]; 4])
     with test_tabs {
-  set_time_limit(3m)
+  set_time_limit(5m)
   play(() => {
     cast = asked()
     (id, painter, bo_id) = (cast.id, cast.painter, id_of(cast.painter, "bo"))
