@@ -1,0 +1,66 @@
+// The server wrote this store when every plate had four lines. Its accounts are made up.
+import test_tabs { css }
+import server/scenarios { TestClient, anonymous, checkpoint }
+import ./cast { Cast, accepted, retyped }
+import ./main { play_on }
+import ./reset
+import ./sheet
+import ./spelling
+import ./studio
+
+with scenarios
+
+const old_head: [u8] = embed "../test/saved_with_four_lines/state.0"
+const old_journal: [u8] = embed "../test/saved_with_four_lines/state.1"
+
+// A scene can't check a password that was hashed outside it.
+fn with_new_password(name: Str) -> TestClient {
+  since = checkpoint()
+  anonymous().send(Server.reset.send_link("{name}@example.com"))
+  accepted(name, since)
+}
+
+fn play_saved(order_name: Str, scene: fn(Cast)) {
+  play_on([("data/state.0", old_head), ("data/state.1", old_journal)], () => {
+    painter = with_new_password("admin")
+    plates = painter.send(Server.studio.list())
+    id = copy (plates.first_where(it => it.name == order_name)?.id else never)
+    scene(Cast { painter, ann: with_new_password("ann"), bo: with_new_password("bo"), id })
+  })
+}
+
+test "a disputed plate opens with its four lines, its history and its sealed answer"
+    with test_tabs {
+  play_saved("De Vries baby", cast => {
+    tab = cast.painter.open_tab("/plates/{cast.id}")
+    expect tab.texts(css(".line h3"))
+      == ["Given names", "Family name", "Date of birth", "Place of birth"]
+    expect tab.texts(css(".differs .tile")) == ["ë", "e"]
+    expect tab.texts(css(".history .detail")) == [
+      "Given names: ann@example.com (ann) typed “Zoë”, bo@example.com (bo) typed “Zoe”",
+      "Family name: both typed “de Vries”",
+      "Date of birth: both typed “03-04-2026”",
+      "Place of birth: both typed “Delft”",
+    ]
+
+    expect cast.ann.send(Server.spelling.get(cast.id)).my_sealed == retyped("Zoë")
+    cast.bo.send(cast.sending(cast.bo, retyped("Zoë")))
+    expect cast.painter.send(Server.studio.get(cast.id)).status == :agreed
+  })
+}
+
+test "a whole entry is still sealed, each answer for its own line" with test_tabs {
+  play_saved("Sealed", cast => {
+    expect cast.bo.open_tab("/spell/{cast.id}").texts(css(".sealed p"))
+      == ["Zoë", "de Vries", "3 april 2026", "Left off the plate"]
+    expect cast.ann.send(Server.spelling.get(cast.id)).my_sealed == retyped()
+  })
+}
+
+test "a locked plate has the sheet that it had" {
+  play_saved("Locked", cast => {
+    locked = cast.painter.send(Server.sheet.get(cast.id))
+    expect locked.status == :locked and locked.revision == 1
+    expect locked.lines.map(line => line.text) == ["Zoë", "de Vries", "3 april 2026", "Delft"]
+  })
+}
