@@ -2,9 +2,8 @@ import calls { Seen }
 import server/access_test { Customer }
 import server/scenarios { TestClient, anonymous }
 import server/two_worlds { Worlds }
-import ../share/inscription { PerField }
 import ./account { joined, signed_in }
-import ./cast { Cast, asked, contact, entry, new_plate, retyped }
+import ./cast { Answers, Cast, asked, contact, entry, new_plate, retyped, with_line }
 import ./main { play }
 import ./people { id_of, invited }
 import ./orders { NewPlate }
@@ -77,7 +76,7 @@ fn seal_either(
   cast: Cast,
   is_retyping: Bool,
   outsiders: [TestClient],
-) -> PerField<Text?> {
+) -> Answers {
   if is_retyping { cast.both_send(entry("Zoë"), entry("Zoe")) }
   (one, another) = if is_retyping {
     (retyped("Zoë"), retyped("Zoey"))
@@ -97,13 +96,15 @@ fn seal_either(
 
 // Each of these has Ann's answer in one world but not in the other, and a flaw that gets it
 // refused.
-fn send_refused_guesses(cast: Cast, guess: PerField<Text?>) {
+fn send_refused_guesses(cast: Cast, guess: Answers) {
   revision = cast.bo.send(Server.spelling.get(cast.id)).revision
+  var wrong_lines = copy guess
+  if wrong_lines.swap_remove(:place) is none { wrong_lines[:place] = "Delft" }
   for (seen, typed) in [
     (revision + 1, copy guess),
-    (revision, PerField { ..guess, place: if guess.place is none { "Delft" } else { none } }),
-    (revision, PerField { ..guess, date: "31-02-2027" }),
-    (revision, PerField { ..guess, first_name: "Zoë\u{200b}" }),
+    (revision, wrong_lines),
+    (revision, with_line(guess, :date, "31-02-2027")),
+    (revision, with_line(guess, :first_name, "Zoë\u{200b}")),
   ] {
     expect cast.bo.send(Server.spelling.send(cast.id, seen, typed)) fails e and e.kind is :invalid
   }
@@ -172,7 +173,10 @@ test "only painters can tell what someone's email address is" with scenarios {
       () => admin.post_call(Server.people.invite("Ann", "amy@example.com", :relative)),
     )
 
-    for outsider in [bo, anonymous()] { _ = outsider.post_call(Server.stages.lock("1", 0)) }
+    for outsider in [bo, anonymous()] {
+      _ = outsider.post_call(Server.stages.lock("1", 0))
+      _ = outsider.post_call(Server.spelling.send("1", 0, entry()))
+    }
   })
 }
 
@@ -193,7 +197,7 @@ fn set_up_users(name: Str) -> Customer {
   var plate = new_plate(name, "cousin-{name}")
   plate.details.message = "For {name}'s niece"
   (answered, _) = (admin.send(Server.orders.start(plate)), admin.send(Server.orders.start(plate)))
-  user.send(Server.spelling.send(answered, 0, entry("Little {name}")))
+  seal_with_each_line_first(user, answered, entry("Little {name}"))
   cast = Cast { painter: admin, ann: user, bo: cousin, id: answered }
   (_, spare) = (agreed_plate(cast, plate), agreed_plate(cast, plate))
   admin.send(
@@ -209,6 +213,15 @@ fn set_up_users(name: Str) -> Customer {
     ],
     refused: [(signed_out, "/_calls/account/my_name"), (clerk, only_for_admins)],
     leavers: [(leaver, admin.new_call(Server.people.set_disabled(leaver_id, true)))],
+  }
+}
+
+// The test wants to have seen each line at the head of a send that worked.
+fn seal_with_each_line_first(relative: TestClient, id: Str, answers: Answers) {
+  for first in answers.keys() {
+    relative.send(Server.spelling.take_back(id, 0))
+    typed = Map.of(answers.keys().sorted_by(it => it != first), field => (field, answers[field]))
+    relative.send(Server.spelling.send(id, 0, typed))
   }
 }
 

@@ -1,11 +1,12 @@
 // The people and the plate that most scenes begin with.
 import calls { ExportCall }
 import server/scenarios { TestClient, anonymous, checkpoint }
-import ../share/inscription { PerField }
+import ../share/inscription { Field }
 import ../share/occasions { Occasion }
 import ./account { mailed_code, signed_in }
 import ./asking { Contact }
 import ./orders { Details, NewPlate }
+import ./progress { ShownLine, Verdict }
 import ./reset
 import ./spelling
 
@@ -38,22 +39,43 @@ pub fn accepted(name: Str, since: scenarios.Checkpoint) -> TestClient {
   signed_in(name)
 }
 
+pub type Answers = Map<Field, Text>
+
 // A relative's answers for a whole birth plate.
-pub fn entry(given_names: Str = "Zoë", date: Str = "03-02-2027") -> PerField<Text?> {
-  PerField { first_name: given_names, second_name: "de Vries", date, place: "Delft" }
+pub fn entry(
+  given_names: Str = "Zoë",
+  date: Str = "03-02-2027",
+  family_name: Str = "de Vries",
+  place: Str = "Delft",
+) -> Answers {
+  with_line(retyped(given_names, date: date, place: place), :second_name, family_name)
 }
 
 // A relative's answers for the lines that have to be retyped.
-pub fn retyped(given_names: Text? = none, date: Text? = none) -> PerField<Text?> {
-  PerField { first_name: given_names, second_name: none, date, place: none }
+pub fn retyped(given_names: Str? = none, date: Str? = none, place: Str? = none) -> Answers {
+  var typed = Answers()
+  for (field, text) in [(Field.first_name, given_names), (Field.date, date), (Field.place, place)] {
+    if text is some(answer) { typed[field] = answer }
+  }
+
+  typed
+}
+
+pub fn with_line(take typed: Answers, field: Field, text: Str) -> Answers {
+  typed[field] = text
+  typed
+}
+
+pub fn verdict_on(lines: [ShownLine], field: Field) -> Verdict {
+  lines.first_where(line => line.field == field)?.verdict else panic("the plate has no such line")
 }
 
 // The call that this relative's page would make now.
-pub fn Cast.sending(self, relative: TestClient, typed: PerField<Text?>) -> ExportCall<()> {
+pub fn Cast.sending(self, relative: TestClient, typed: Answers) -> ExportCall<()> {
   Server.spelling.send(@id, relative.send(Server.spelling.get(@id)).revision, typed)
 }
 
-pub fn Cast.both_send(self, anns: PerField<Text?>, bos: PerField<Text?>) {
+pub fn Cast.both_send(self, anns: Answers, bos: Answers) {
   @ann.send(@sending(@ann, anns))
   @bo.send(@sending(@bo, bos))
 }

@@ -1,6 +1,6 @@
 // A plate's history, which shows the painter who spelled what if a family ever asks.
 import server/backend { Staff, Tx }
-import ../share/inscription { Field }
+import ../share/inscription
 import ../share/occasions { Occasion }
 import ./access
 import ./account
@@ -23,8 +23,8 @@ pub fn record(edit db: State, edit tx: Tx, id: Str, what: Happening) {
 
 // Records the lines that differ between `was` and `now`.
 pub fn record_comparison(edit db: State, edit tx: Tx, id: Str, was: Plate, now: Plate) {
-  fields = Field.all.filter(field => now.lines.get(field) != was.lines.get(field))
-  lines = fields.map(field => ComparedLine { field, line: now.lines.get(field) })
+  fields = now.fields.filter(field => now.line(field) != was.line(field))
+  lines = fields.map(field => ComparedLine { field, line: now.line(field) })
   (first, second) = (person(db, tx, now.spellers.first), person(db, tx, now.spellers.second))
   record(edit db, edit tx, id, :compared(first, second, lines))
 }

@@ -1,7 +1,6 @@
 import calls { Seen }
 import test_tabs { css }
 import server/scenarios { anonymous, checkpoint }
-import ../share/inscription { PerField }
 import ./cast { accepted, agreed, asked, contact, entry, retyped }
 import ./main { play, play_on }
 import ./people { id_of }
@@ -21,8 +20,8 @@ const cy = "cy@example.com (cy)"
 test "the history tells who typed what, newest first" with test_tabs {
   play(() => {
     cast = asked()
-    cast.both_send(entry("Zoë"), PerField { ..entry("Zoe"), place: "" })
-    retyping = PerField { ..retyped("Zoë"), place: "Delft" }
+    cast.both_send(entry("Zoë"), entry("Zoe", place: ""))
+    retyping = retyped("Zoë", place: "Delft")
     cast.both_send(retyping, retyping)
     cast.painter.send(Server.stages.lock(cast.id, 2))
     cast.painter.send(Server.stages.mark_fired(cast.id))

@@ -2,28 +2,22 @@
 import test_tabs { BrowserTab, css }
 import unicode
 import server/scenarios
-import ../share/inscription { Field, PerField }
-import ./cast { Cast, asked, entry, retyped }
+import ../share/inscription { Field }
+import ./cast { Cast, asked, entry, retyped, verdict_on, with_line }
 import ./differences { Difference }
 import ./main { play }
 import ./spelling
 
 with scenarios
 
-fn entry_with(field: Field, text: Str) -> PerField<Text?> {
-  var typed = entry()
-  typed.set(field, Text(text))
-  typed
-}
-
 // Both relatives send this line, and then open their forms.
 fn Cast.dispute(self, field: Field, anns: Str, bos: Str) -> [BrowserTab; 2] {
-  @both_send(entry_with(field, anns), entry_with(field, bos))
+  @both_send(with_line(entry(), field, anns), with_line(entry(), field, bos))
   [@ann.open_tab("/spell/{@id}"), @bo.open_tab("/spell/{@id}")]
 }
 
 fn Cast.is_agreed_as(self, field: Field, text: Str) -> Bool {
-  @ann.send(Server.spelling.get(@id)).lines.get(field) == :agreed(text)
+  verdict_on(@ann.send(Server.spelling.get(@id)).lines, field) == :agreed(text)
 }
 
 fn notes(tab: BrowserTab) -> List<Text> { tab.texts(css(".differences li")) }
@@ -86,10 +80,7 @@ test "the keys are those of the last comparison" with test_tabs {
 test "two names that are the other way round get no key for each other's signs" with test_tabs {
   play(() => {
     cast = asked()
-    cast.both_send(
-      PerField { ..entry("D'Arcy"), second_name: "O’Neil" },
-      PerField { ..entry("O’Neil"), second_name: "D'Arcy" },
-    )
+    cast.both_send(entry("D'Arcy", family_name: "O’Neil"), entry("O’Neil", family_name: "D'Arcy"))
     expect cast.ann.open_tab("/spell/{cast.id}").count(css(".keys")) == 0
   })
 }

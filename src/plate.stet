@@ -1,9 +1,11 @@
 // A plate, as it's saved.
 import calls
 import time
+import server/store
 import ../share/dates { DateStyle }
-import ../share/inscription { PerField, per_field }
+import ../share/inscription { Field, original_fields }
 import ../share/occasions { Occasion }
+import ./four_lines { PerField }
 
 // A form shows the message that follows each `where`.
 pub type OrderName = Text
@@ -42,8 +44,6 @@ pub data Doubt { text: Text, by_id: Text, reason: Reason }
 
 pub fn Line.is_agreed(self) -> Bool { self is :agreed(_) }
 
-pub const blank_lines: PerField<Line> = per_field(_ => Line.blank)
-
 // Lines can only change while a plate is open.
 pub type Stage = open | locked | fired | canceled
 
@@ -53,18 +53,61 @@ pub data Plate {
   order: Order,
   painter_id: Text,
   spellers: Spellers,
-  lines: PerField<Line> = blank_lines,
+  // Its lines, in the painter's order.
+  fields: List<Field> = original_fields,
+  // A line that isn't here is blank.
+  lines: Map<Field, Line> = Map(),
   // This goes up whenever the inscription changes, so it also tells of one that was changed back.
   revision: Int = 0,
   stage: Stage = :open,
 }
 
-pub fn Plate.is_agreed(self) -> Bool { @lines.all(line => line.is_agreed()) }
-
-pub fn Plate.set_lines(edit self, lines: PerField<Line>) {
-  if lines != @lines { @revision += 1 }
-  @lines = lines
+pub Plate is store.Row {
+  version = 2
+  fn upgrade(take old: PlateV1) -> Plate {
+    Plate {
+      occasion: old.occasion,
+      date_style: old.date_style,
+      order: old.order,
+      painter_id: old.painter_id,
+      spellers: old.spellers,
+      lines: old.lines.by_field(),
+      revision: old.revision,
+      stage: old.stage,
+    }
+  }
 }
+
+data PlateV1 {
+  occasion: Occasion,
+  date_style: DateStyle = :dutch,
+  order: Order,
+  painter_id: Text,
+  spellers: Spellers,
+  lines: PerField<Line> = PerField {
+    first_name: :blank,
+    second_name: :blank,
+    date: :blank,
+    place: :blank,
+  },
+  revision: Int = 0,
+  stage: Stage = :open,
+}
+
+pub fn Plate.line(self, field: Field) -> Line {
+  // The rules and the code both call this, so only this claim would notice a mistake in it.
+  claim match @lines.get(field) {
+    some(saved) => result == saved
+    none => result == :blank
+  }
+
+  @lines.get(field) else :blank
+}
+
+pub fn Plate.is_agreed(self) -> Bool { @fields.all(field => @line(field).is_agreed()) }
+
+// Whether nothing has been compared yet.
+pub fn Plate.is_blank(self) -> Bool { @fields.all(field => @line(field) == :blank) }
 
 pub const out_of_date = "This plate has changed since you saw it. Please look again."
 

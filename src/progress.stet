@@ -1,8 +1,8 @@
 // How far a plate has come, as the painter and both relatives may all see it.
-import ../share/inscription { Field, PerField, per_field }
+import ../share/inscription { Field }
 import ./account
 import ./differences { Comparison }
-import ./plate { Dispute, Doubt, Line, Plate }
+import ./plate { Dispute, Doubt, Plate }
 import ./sealing { Envelopes }
 import ./state { State }
 
@@ -19,7 +19,7 @@ pub table Status | label: Str {
 pub fn status(plate: Plate) -> Status {
   match plate.stage {
     :open if plate.is_agreed() => :agreed
-    :open if plate.lines.all(line => line == :blank) => :blank
+    :open if plate.is_blank() => :blank
     :open => :disputed
     :locked => :locked
     :fired => :fired
@@ -37,11 +37,18 @@ pub type Verdict =
 // Why a line that had been agreed is open again. `by` is a name, and anyone may take any name.
 pub data Objection { text: Text, by: Text, is_by_painter: Bool, reason: Text }
 
-pub fn verdicts(db: State, plate: Plate) -> PerField<Verdict> {
-  per_field(field => match plate.lines.get(field) {
-    :blank => Verdict.blank
+pub data ShownLine { key field: Field, verdict: Verdict }
+
+// In the painter's order.
+pub fn shown_lines(db: State, plate: Plate) -> List<ShownLine> {
+  plate.fields.map(field => ShownLine { field, verdict: verdict(db, plate, field) })
+}
+
+fn verdict(db: State, plate: Plate, field: Field) -> Verdict {
+  match plate.line(field) {
+    :blank => :blank
     :agreed(text) => :agreed(text)
-    :disputed(dispute) => :disputed(explain(plate.lines, field, dispute), dispute.tries)
+    :disputed(dispute) => :disputed(explain(plate, field, dispute), dispute.tries)
     :reopened(Doubt { text, by_id, reason }) => :reopened(Objection {
       text,
       by: account.name_of(db, by_id),
@@ -49,27 +56,27 @@ pub fn verdicts(db: State, plate: Plate) -> PerField<Verdict> {
       is_by_painter: not plate.spellers.has(by_id),
       reason,
     })
-  })
+  }
 }
 
-fn explain(lines: PerField<Line>, field: Field, dispute: Dispute) -> Comparison {
+fn explain(plate: Plate, field: Field, dispute: Dispute) -> Comparison {
   if field == :date { return differences.of_dates(dispute.first, dispute.second) }
   comparison = differences.of_words(dispute.first, dispute.second)
-  if field == :place or not are_names_swapped(lines) { return comparison }
+  if field == :place or not are_names_swapped(plate) { return comparison }
   Comparison { columns: comparison.columns, differences: [:order] }
 }
 
-fn are_names_swapped(lines: PerField<Line>) -> Bool {
-  lines.first_name is :disputed(upper)
-    and lines.second_name is :disputed(lower)
+fn are_names_swapped(plate: Plate) -> Bool {
+  plate.line(:first_name) is :disputed(upper)
+    and plate.line(:second_name) is :disputed(lower)
     and (upper.first, upper.second) == (lower.second, lower.first)
 }
 
 // Whether any line is waiting for this relative.
 pub fn is_awaited(user_id: Str, plate: Plate, envelopes: Envelopes) -> Bool {
   plate.stage == :open
-    and Field.all.any(
-      field => sealing.waits_for(user_id, plate.lines.get(field), envelopes.get(field))
+    and plate.fields.any(
+      field => sealing.waits_for(user_id, plate.line(field), envelopes.get(field))
     )
 }
 

@@ -5,7 +5,7 @@ import server/backend { Now, Staff, Tx, User }
 import server/members { Member }
 import server/private_rows { Private }
 import server/store
-import ../share/inscription { Field, PerField }
+import ../share/inscription { Field }
 import ./access
 import ./history
 import ./notices { News }
@@ -142,7 +142,7 @@ pub fn refused_send_tells_nothing(
   edit same_tx: Tx,
   id: Text,
   revision: Int,
-  typed: PerField<Text?>,
+  typed: Map<Field, Text>,
   secret: Secret,
 ) -> ProofOnly<Bool> fails nothing {
   claim result
@@ -180,9 +180,11 @@ pub fn reopened_line_says_who(
   }
 
   db.names = later_names
-  db.plates.get(id) is some(reopened)
-    and progress.verdicts(db, reopened).get(field) is :reopened(objection)
-    and objection.is_by_painter == (painter is not none)
+  db.plates.get(id) is some(reopened) and progress.shown_lines(db, reopened).all(shown => {
+    shown.field != field
+      or (shown.verdict is :reopened(objection)
+        and objection.is_by_painter == (painter is not none))
+  })
 }
 
 pub data Secret { plate_id: Text, field: Field, text: Text }

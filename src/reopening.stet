@@ -46,19 +46,18 @@ export mutation by_painter(
 spec fn reopens_just(before: State, after: State, id: Text, field: Field, reason: Reason) -> Bool {
   before.plates.row(id) is some(was)
     and after.plates.row(id) is some(now)
-    and now.lines.get(field) is :reopened(doubt)
+    and now.line(field) is :reopened(doubt)
     and doubt.reason == reason
-    and every other: Field {
-      other == field or now.lines.get(other) == was.lines.get(other)
-    }
+    and now.fields == was.fields
+    and every other: Field { other == field or now.line(other) == was.line(other) }
 }
 
 fn reopen(edit db: State, edit tx: Tx, id: Str, saved: Plate, field: Field, reason: Reason) {
-  claim succeeds == (saved.lines.get(field) is :agreed(_))
+  claim succeeds == (saved.line(field) is :agreed(_))
 
-  :agreed(text) = saved.lines.get(field) else fail calls.invalid("That line is still open.")
+  :agreed(text) = saved.line(field) else fail calls.invalid("That line is still open.")
   var reopened = copy saved
-  reopened.lines.set(field, :reopened(Doubt { text, by_id: tx.user_id, reason }))
+  reopened.lines[field] = :reopened(Doubt { text, by_id: tx.user_id, reason })
   reopened.revision += 1
   db.plates.put(id, reopened)
   history.record(edit db, edit tx, id, :reopened(field, reason))

@@ -1,8 +1,8 @@
 import test_tabs { css }
 import server/scenarios { becomes_true }
-import ../share/inscription { Field, per_field }
+import ../share/inscription { Field }
 import ./account { joined }
-import ./cast { Cast, agreed, asked, entry, retyped }
+import ./cast { Cast, agreed, asked, entry, retyped, verdict_on }
 import ./main { play }
 import ./spelling
 import ./stages
@@ -43,7 +43,8 @@ test "the painter reopens a line while another is half retyped, and no answer is
 
     cast.bo.send(cast.sending(cast.bo, retyped("Zoë", "03-01-2027")))
     anns = cast.ann.send(Server.spelling.get(cast.id))
-    expect anns.lines.first_name == :agreed("Zoë") and anns.lines.date is :reopened(_)
+    expect verdict_on(anns.lines, :first_name) == :agreed("Zoë")
+      and verdict_on(anns.lines, :date) is :reopened(_)
     cast.ann.send(cast.sending(cast.ann, retyped(date: "03-01-2027")))
     expect cast.painter.send(Server.studio.get(cast.id)).status == :agreed
   })
@@ -96,7 +97,7 @@ fn take_step(cast: Cast, edit slates: [Slate; 4], step: Step) {
       for i, field in Field.all {
         if slates[i].of(who) is not none { continue }
         answer: Text = if field == odd_one { "02-01-2027" } else { "01-02-2027" }
-        typed.set(field, answer)
+        typed[field] = answer
         slates[i].write(who, answer)
         if slates[i] is Slate { ann: some(a), bo: some(b) } and a != b { slates[i] = Slate {} }
       }
@@ -129,8 +130,7 @@ test "after any steps, the same lines are agreed as in the model, and the plate 
     for step in steps {
       take_step(cast, edit slates, step)
       lines = cast.painter.send(Server.studio.get(cast.id)).lines
-      on_server =
-        Field.all.map(field => if lines.get(field) is :agreed(text) { some(text) } else { none })
+      on_server = lines.map(line => if line.verdict is :agreed(text) { some(text) } else { none })
       expect on_server == slates.map(slate => slate.agreed())
     }
 

@@ -6,7 +6,7 @@ import ./account_mail
 import ./asking { Contact }
 import ./history
 import ./notices
-import ./plate { blank_lines, Spellers }
+import ./plate { Spellers }
 import ./sealing
 import ./state { State }
 
@@ -36,7 +36,7 @@ Replacement is backend.Change {
 
     // Until something has been compared, the other relative's sealed answers are still a whole
     // entry that nobody has seen, so they needn't type it again.
-    if plate.lines == blank_lines {
+    if plate.is_blank() {
       stayer_id = plate.spellers.other(@leaver_id)
       db.envelopes.put(@id, sealing.kept(db.envelopes_of(@id), author_id => author_id == stayer_id))
     } else {
@@ -44,7 +44,7 @@ Replacement is backend.Change {
     }
 
     plate.spellers = with_newcomer(plate.spellers, @leaver_id, newcomer_id)
-    plate.lines = blank_lines
+    plate.lines.clear()
     plate.revision += 1
     db.plates.put(@id, plate)
     notices.tell_relatives(edit tx, @id, plate, :your_turn)

@@ -1,19 +1,11 @@
 // How a plate may change. State.rules holds every change to these. They call none of the code that
 // makes the changes, so that one slip can't be in both.
 import server/private_rows
-import ../share/inscription { Field }
 import ./plate { Line, Plate, Spellers }
 import ./sealing { Envelope, Envelopes }
 
-pub fn for_each_field(holds: fn(Field) -> Bool) -> Bool {
-  // Every rule about lines rests on this, so a field that it missed would have no rules at all.
-  claim result == every field: Field { holds(field) }
-
-  holds(:first_name) and holds(:second_name) and holds(:date) and holds(:place)
-}
-
 pub fn begins_blank(plate: Plate) -> Bool {
-  plate.stage == :open and for_each_field(field => plate.lines.get(field) == :blank)
+  plate.stage == :open and plate.fields.all(field => plate.line(field) == :blank)
 }
 
 pub fn is_speller(plate: Plate, user_id: Str) -> Bool {
@@ -37,10 +29,14 @@ pub fn revision_shows_changes(was: Plate, now: Plate) -> Bool {
 }
 
 fn is_same_inscription(was: Plate, now: Plate) -> Bool {
-  now.lines == was.lines
+  has_same_lines(was, now)
     and now.occasion == was.occasion
     and now.date_style == was.date_style
     and now.spellers == was.spellers
+}
+
+pub fn has_same_lines(was: Plate, now: Plate) -> Bool {
+  now.fields == was.fields and now.fields.all(field => now.line(field) == was.line(field))
 }
 
 // An inscription can't change in the change that locks it either.
@@ -50,7 +46,7 @@ pub fn stays_as_locked(was: Plate, now: Plate) -> Bool {
 
 pub fn moves_in_order(was: Plate, now: Plate) -> Bool {
   match (was.stage, now.stage) {
-    (:open, :locked) => for_each_field(field => now.lines.get(field) is :agreed(_))
+    (:open, :locked) => now.fields.all(field => now.line(field) is :agreed(_))
     (:locked, :fired) | (:open, :canceled) | (:locked, :canceled) => true
     else => now.stage == was.stage
   }
@@ -59,14 +55,14 @@ pub fn moves_in_order(was: Plate, now: Plate) -> Bool {
 // Whether each new envelope is the user's own, for a line of an open plate that they have to
 // answer.
 pub fn seals_own_answers(plate: Plate?, was: Envelopes, now: Envelopes, user_id: Str) -> Bool {
-  for_each_field(field => {
-    envelope = now.get(field) else return true
+  now.by_field.all((field, envelope) => {
     if was.get(field) == now.get(field) { return true }
     asked = plate else return false
     envelope.owner == user_id
       and is_speller(asked, user_id)
       and asked.stage == :open
-      and asked.lines.get(field) is not :agreed(_)
+      and asked.fields.has(field)
+      and asked.line(field) is not :agreed(_)
   })
 }
 
@@ -80,21 +76,18 @@ pub fn discards_fairly(
   user_id: Str,
 ) -> Bool {
   (some(was), some(now)) = (saved, edited) else return true
-  for_each_field(field => {
-    author_id = sealed.get(field)?.owner else return true
+  sealed.by_field.all((field, envelope) => {
+    author_id = envelope.owner
     if left.get(field) == sealed.get(field) or not is_speller(was, author_id) { return true }
-    line = now.lines.get(field)
+    line = now.line(field)
     author_id == user_id
-      or (line != was.lines.get(field) and has_others_answer(was, line, sealed.get(field), user_id))
+      or (line != was.line(field) and has_others_answer(was, line, sealed.get(field), user_id))
       or not may_outlast(was, now, author_id)
   })
 }
 
 pub fn leaves_no_stale_answer(was: Plate, now: Plate, left: Envelopes) -> Bool {
-  for_each_field(field => {
-    author_id = left.get(field)?.owner else return true
-    may_outlast(was, now, author_id)
-  })
+  left.by_field.all((_, envelope) => may_outlast(was, now, envelope.owner))
 }
 
 // Canceling a plate ends every sealed answer. Replacing a relative ends all but the first entry of
@@ -114,8 +107,8 @@ pub fn lines_come_from_both(
   left: Envelopes,
   user_id: Str,
 ) -> Bool {
-  for_each_field(field => {
-    (old_line, line) = (was.lines.get(field), now.lines.get(field))
+  now.fields.all(field => {
+    (old_line, line) = (was.line(field), now.line(field))
     line == old_line
       or (old_line is :agreed(text)
         and line is :reopened(doubt)

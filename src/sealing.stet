@@ -3,13 +3,36 @@
 import unicode
 import server/backend { User }
 import server/private_rows { Private }
-import ../share/inscription { PerField, per_field }
+import server/store
+import ../share/inscription { Field }
+import ./four_lines { PerField }
 import ./plate { Dispute, Line, Spellers }
 
 pub type Envelope = Private<Text>
-pub type Envelopes = PerField<Envelope?>
+pub data Envelopes { by_field: Map<Field, Envelope> = Map() }
 
-pub fn no_envelopes() -> Envelopes { per_field(_ => none) }
+pub Envelopes is store.Row {
+  version = 2
+  fn upgrade(take old: PerField<Envelope?>) -> Envelopes {
+    var envelopes = Envelopes {}
+    for field, envelope in old.by_field() { envelopes.set(field, envelope) }
+    envelopes
+  }
+}
+
+pub fn Envelopes.get(self, field: Field) -> Envelope? {
+  // The rules and the code both call this, so only this claim would notice a mistake in it.
+  claim result == @by_field.get(field)
+
+  @by_field.get(field)
+}
+
+pub fn Envelopes.set(edit self, field: Field, take envelope: Envelope?) {
+  match take envelope {
+    some(sealed) => @by_field[field] = sealed
+    none => @by_field.swap_remove(field)
+  }
+}
 
 // Whether the line is waiting for this relative's answer.
 pub fn waits_for(user_id: Str, line: Line, envelope: Envelope?) -> Bool {
@@ -47,9 +70,5 @@ pub fn answer(
 
 // Returns the envelopes whose authors pass the test.
 pub fn kept(envelopes: Envelopes, keeps: fn(Str) -> Bool) -> Envelopes {
-  per_field(field => if envelopes.get(field) is some(sealed) and keeps(sealed.owner) {
-    envelopes.get(field)
-  } else {
-    none
-  })
+  Envelopes { by_field: envelopes.by_field.filter((_, sealed) => keeps(sealed.owner)) }
 }

@@ -1,8 +1,8 @@
 // One send can compare one line and seal another. The comparison is news, and the rest isn't.
 import test_tabs
 import server/scenarios { checkpoint, wait }
-import ../share/inscription { Field, PerField }
-import ./cast { Cast, asked, entry, new_plate, retyped }
+import ../share/inscription { Field }
+import ./cast { Answers, Cast, asked, entry, new_plate, retyped, with_line }
 import ./main { play }
 import ./asking
 import ./orders
@@ -22,11 +22,6 @@ table two_secrets(field: Field) -> (Str, Str) {
   else  => ("Noor", "Daan")
 }
 
-fn with_line(take typed: PerField<Text?>, field: Field, text: Str) -> PerField<Text?> {
-  typed.set(field, Text(text))
-  typed
-}
-
 // They differ on one line, and Ann retypes it. Then the painter reopens another.
 fn Cast.wait_for_bo(self, compared: Field, sealed: Field) {
   (right, wrong) = right_and_wrong(compared)
@@ -37,7 +32,7 @@ fn Cast.wait_for_bo(self, compared: Field, sealed: Field) {
 }
 
 // Each email and each of this plate's screens that Ann and the painter get once Bo has sent this.
-fn Cast.others_get(self, typed: PerField<Text?>) -> List<Text> {
+fn Cast.others_get(self, typed: Answers) -> List<Text> {
   wait(20s)
   since = checkpoint()
   @bo.send(@sending(@bo, typed))

@@ -2,7 +2,7 @@
 // does it, apart from `answers.problem`, which has claims of its own.
 import unicode
 import server/private_rows { Private }
-import ../share/inscription { Field, PerField }
+import ../share/inscription { Field }
 import ./answers
 import ./notices { News }
 import ./plate { Line, Plate }
@@ -16,15 +16,16 @@ pub spec fn is_valid(
   sealed: Envelopes,
   user_id: Str,
   revision: Int,
-  typed: PerField<Text?>,
+  typed: Map<Field, Text>,
   now: Moment,
 ) -> Bool {
   rules.is_speller(plate, user_id)
     and plate.stage == :open
     and plate.revision == revision
-    and not typed.all(answer => answer is none)
-    and rules.for_each_field(field => {
-      is_awaited = plate.lines.get(field) is not :agreed(_) and sealed.get(field)?.owner != user_id
+    and not typed.is_empty()
+    and typed.all((field, _) => plate.fields.has(field))
+    and plate.fields.all(field => {
+      is_awaited = plate.line(field) is not :agreed(_) and sealed.get(field)?.owner != user_id
       match typed.get(field) {
         none => not is_awaited
         some(answer) => is_awaited and answers.problem(plate.occasion, field, answer, now) is none
@@ -57,7 +58,7 @@ pub spec fn records(plate: Plate, user_id: Str, typed: Text?, was: Slot, now: Sl
 
 // Whether this is an email that a comparison calls for, given the plate as it left it.
 pub spec fn is_due(plate: Plate, user_id: Str, news: News) -> Bool {
-  if rules.for_each_field(field => plate.lines.get(field) is :agreed(_)) {
+  if plate.fields.all(field => plate.line(field) is :agreed(_)) {
     user_id == plate.painter_id and news == :agreed
   } else {
     rules.is_speller(plate, user_id) and news == :your_turn

@@ -54,17 +54,18 @@ export query get(painter: Staff, db: State, id: Text) -> Sheet {
   }
 }
 
-// The painter is handed all four lines if they're agreed and the plate isn't canceled, and
-// otherwise none.
+// The painter is handed all of the plate's lines, in her order, if they're agreed and the plate
+// isn't canceled, and otherwise none.
 spec fn is_whole_inscription(lines: [SheetLine], plate: Plate) -> Bool {
-  is_agreed = every field: Field { plate.lines.get(field) is :agreed(_) }
+  is_agreed = every field in plate.fields { plate.line(field) is :agreed(_) }
   if plate.stage == :canceled or not is_agreed { return lines.size == 0 }
-  lines.map(line => line.field) == Field.all and every line in lines { is_as_agreed(line, plate) }
+  lines.map(line => line.field) == plate.fields
+    and every line in lines { is_as_agreed(line, plate) }
 }
 
 // A line says what was agreed, and so do its large letters.
 spec fn is_as_agreed(line: SheetLine, plate: Plate) -> Bool {
-  :agreed(answer) = plate.lines.get(line.field) else return false
+  :agreed(answer) = plate.line(line.field) else return false
   letter_notes.spelled(line.letters) == line.text
     and if line.field == :date and date_spec.day(answer) is not none {
       line.text == date_spec.painted(answer, plate.date_style)
@@ -79,8 +80,8 @@ fn lines_to_paint(plate: Plate) -> List<SheetLine> {
   if plate.stage == :canceled { return [] }
 
   var lines = List<SheetLine>()
-  for field in Field.all {
-    :agreed(answer) = plate.lines.get(field) else return []
+  for field in plate.fields {
+    :agreed(answer) = plate.line(field) else return []
     proof date_spec.parses_just_days(answer)
     proof date_spec.is_written_as_typed(answer, plate.date_style)
     text = inscription.lettering(field, answer, plate.date_style)

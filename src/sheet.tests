@@ -1,7 +1,6 @@
 import test_tabs { BrowserTab, css }
 import server/scenarios { becomes_true, wait }
 import ../share/dates { DateStyle }
-import ../share/inscription { PerField }
 import ./cast { Cast, agreed, asked, entry, new_plate, retyped }
 import ./main { play }
 import ./orders
@@ -68,7 +67,7 @@ test "the large letters and the picture both show what was agreed, in each date 
     order.details.date_style = style
     cast.id = cast.painter.send(Server.orders.start(order))
     (name, family) = ("Zoe\u{308} Anne-Fleur", "'t Hart <Nguyễn>")
-    typed = PerField<Text?> { first_name: name, second_name: family, date: "31-08-2026", place: "" }
+    typed = entry(name, date: "31-08-2026", family_name: family, place: "")
     cast.both_send(typed, typed)
     tab = cast.painter.open_tab("/plates/{cast.id}/sheet")
     expect tab.texts(css(".letters")) == [name, family, date]

@@ -5,7 +5,7 @@ import unicode
 import server/backend { Tx, User }
 import server/jobs
 import ../share/dates { DateStyle }
-import ../share/inscription { Field, PerField, per_field }
+import ../share/inscription { Field }
 import ../share/occasions { Occasion }
 import ./access
 import ./account
@@ -14,9 +14,9 @@ import ./events { Event }
 import ./history
 import ./notices
 import ./plate { out_of_date, Plate }
-import ./progress { Speller, Status, Verdict }
+import ./progress { ShownLine, Speller, Status }
 import ./rules
-import ./sealing { Envelopes, Outcome }
+import ./sealing { Envelopes }
 import ./sending_spec { Slot }
 import ./state { State }
 
@@ -33,8 +33,8 @@ pub data Request {
   am_first: Bool,
   me: Speller,
   other: Speller,
-  lines: PerField<Verdict>,
-  my_sealed: PerField<Text?>,
+  lines: List<ShownLine>,
+  my_sealed: Map<Field, Text>,
 }
 
 export query mine(user: User, db: State) -> List<Request> {
@@ -59,20 +59,27 @@ fn request(db: State, user: User, id: Str, plate: Plate) -> Request {
     am_first: user.id == plate.spellers.first,
     me: progress.speller(db, id, plate, user.id),
     other: progress.speller(db, id, plate, plate.spellers.other(user.id)),
-    lines: progress.verdicts(db, plate),
-    my_sealed: per_field(field => sealing.own_answer(user, envelopes.get(field))),
+    lines: progress.shown_lines(db, plate),
+    my_sealed: Map.of_pairs(
+      plate.fields.filter_map(field => (field, try sealing.own_answer(user, envelopes.get(field))))
+    ),
   }
 }
 
 // `typed` has an answer for each line that waits for the user. `revision` is the one that they saw,
 // so that an answer which arrives late can't count toward a later round.
-// allow(mass-assignment): PerField is only a container, and here it holds just what was typed.
-export mutation send(edit db: State, edit tx: Tx, id: Text, revision: Int, typed: PerField<Text?>) {
+export mutation send(
+  edit db: State,
+  edit tx: Tx,
+  id: Text,
+  revision: Int,
+  typed: Map<Field, Text>,
+) {
   // A line that this call settles says what the caller typed. State.rules covers the other
   // relative.
   claim if succeeds and (old db).plates.row(id) is some(was) and db.plates.row(id) is some(now) {
     every field: Field {
-      if now.lines.get(field) is :agreed(text) and was.lines.get(field) != :agreed(text) {
+      if now.line(field) is :agreed(text) and was.line(field) != :agreed(text) {
         typed.get(field) is some(answer) and text == unicode.trim(answer)
       }
     }
@@ -98,8 +105,8 @@ export mutation send(edit db: State, edit tx: Tx, id: Text, revision: Int, typed
         was,
         old tx.user_id,
         typed.get(field),
-        Slot { line: was.lines.get(field), envelope: (old db).envelopes_of(id).get(field) },
-        Slot { line: now.lines.get(field), envelope: db.envelopes_of(id).get(field) },
+        Slot { line: was.line(field), envelope: (old db).envelopes_of(id).get(field) },
+        Slot { line: now.line(field), envelope: db.envelopes_of(id).get(field) },
       )
     }
   }
@@ -108,7 +115,7 @@ export mutation send(edit db: State, edit tx: Tx, id: Text, revision: Int, typed
   // under the relatives' own names and addresses.
   claim if succeeds and (old db).plates.row(id) is some(was) and db.plates.row(id) is some(now) {
     now == Plate { ..was, lines: now.lines, revision: now.revision }
-      and now.revision == was.revision + (if now.lines == was.lines { 0 } else { 1 })
+      and now.revision == was.revision + (if rules.has_same_lines(was, now) { 0 } else { 1 })
       and every key: (Text, Text) {
         db.history.row(key) == (old db).history.row(key)
           or (db.history.row(key)
@@ -116,12 +123,14 @@ export mutation send(edit db: State, edit tx: Tx, id: Text, revision: Int, typed
             and by == history.person(old db, old tx, old tx.user_id)
             and first == history.person(old db, old tx, was.spellers.first)
             and second == history.person(old db, old tx, was.spellers.second)
-            and every compared in lines { compared.line == now.lines.get(compared.field) })
+            and every compared in lines { compared.line == now.line(compared.field) })
       }
   }
 
   // If it only seals answers, it queues no email or other job that could carry them.
-  claim if db.plates.row(id)?.lines == (old db).plates.row(id)?.lines { identical(tx, old tx) }
+  claim if db.plates.row(id)?.revision == (old db).plates.row(id)?.revision {
+    identical(tx, old tx)
+  }
 
   // If it compares one line and seals another, the emails that it queues follow from the plate
   // alone, so they can't carry or hint at what's sealed.
@@ -131,7 +140,7 @@ export mutation send(edit db: State, edit tx: Tx, id: Text, revision: Int, typed
   }
 
   claim if succeeds and (old db).plates.row(id) is some(was) and db.plates.row(id) is some(now) {
-    if now.lines == was.lines {
+    if rules.has_same_lines(was, now) {
       notices.tell never called
     } else if now.is_agreed() {
       notices.tell.calls.size == 1
@@ -150,22 +159,23 @@ export mutation send(edit db: State, edit tx: Tx, id: Text, revision: Int, typed
   claim db.envelopes.differs_only_at((old db).envelopes, id)
 
   var plate = access.plate_to_spell(db, tx.user_id, id)
-  envelopes = db.envelopes_of(id)
+  var envelopes = db.envelopes_of(id)
   plate.check_revision(revision)
   check_turn(tx.user_id, plate, envelopes, typed)
-  check_answers(plate.occasion, typed, tx.now)
-
-  outcomes = per_field(field => {
-    (line, envelope) = (plate.lines.get(field), envelopes.get(field))
-    text = typed.get(field) else return Outcome { line, envelope }
-    sealing.answer(plate.spellers, tx.user_id, text, line, envelope)
-  })
+  check_answers(plate, typed, tx.now)
 
   was = copy plate
-  plate.set_lines(per_field(field => outcomes.get(field).line))
+  for field, text in typed {
+    outcome = sealing.answer(was.spellers, tx.user_id, text, was.line(field), envelopes.get(field))
+    plate.lines[field] = outcome.line
+    envelopes.set(field, outcome.envelope)
+  }
+
+  has_compared = plate.fields.any(field => plate.line(field) != was.line(field))
+  if has_compared { plate.revision += 1 }
   db.plates.put(id, plate)
-  db.envelopes.put(id, per_field(field => outcomes.get(field).envelope))
-  if plate.lines != was.lines { report_comparison(edit db, edit tx, id, was, plate) }
+  db.envelopes.put(id, envelopes)
+  if has_compared { report_comparison(edit db, edit tx, id, was, plate) }
 }
 
 fn report_comparison(edit db: State, edit tx: Tx, id: Str, was: Plate, now: Plate) {
@@ -177,20 +187,21 @@ fn report_comparison(edit db: State, edit tx: Tx, id: Str, was: Plate, now: Plat
   }
 }
 
-fn check_turn(user_id: Str, plate: Plate, envelopes: Envelopes, typed: PerField<Text?>) {
+fn check_turn(user_id: Str, plate: Plate, envelopes: Envelopes, typed: Map<Field, Text>) {
   if not progress.is_awaited(user_id, plate, envelopes) {
     fail calls.invalid("You've already sent your answers.")
   }
 
-  awaited =
-    per_field(field => sealing.waits_for(user_id, plate.lines.get(field), envelopes.get(field)))
-  answered = per_field(field => typed.get(field) is not none)
-  if answered != awaited { fail calls.invalid(out_of_date) }
+  fits = typed.all((field, _) => plate.fields.has(field)) and plate.fields.all(field => {
+    typed.has(field) == sealing.waits_for(user_id, plate.line(field), envelopes.get(field))
+  })
+
+  if not fits { fail calls.invalid(out_of_date) }
 }
 
-fn check_answers(occasion: Occasion, typed: PerField<Text?>, now: Moment) {
-  problems = Field.all.filter_map(field => {
-    why = try answers.problem(occasion, field, try typed.get(field), now)
+fn check_answers(plate: Plate, typed: Map<Field, Text>, now: Moment) {
+  problems = plate.fields.filter_map(field => {
+    why = try answers.problem(plate.occasion, field, try typed.get(field), now)
     calls.invalid(why, field: field.name)
   })
 

@@ -4,7 +4,7 @@ import test_server
 import test_tabs { BrowserTab, css }
 import server/scenarios { TestClient, anonymous, becomes_true, kill, start, wait }
 import ./account { joined }
-import ./cast { Cast, asked, entry, retyped }
+import ./cast { Cast, asked, entry, retyped, verdict_on }
 import ./main { play }
 import ./orders
 import ./reopening
@@ -24,7 +24,8 @@ test "an answer stays sealed until the other relative has sent theirs" {
     expect cast.bos_view().me.is_awaited and not cast.bos_view().other.is_awaited
 
     cast.bo.send(cast.sending(cast.bo, entry("Zoë")))
-    expect cast.bos_view().status == :agreed and cast.bos_view().lines.place == :agreed("Delft")
+    expect cast.bos_view().status == :agreed
+      and verdict_on(cast.bos_view().lines, :place) == :agreed("Delft")
   })
 }
 
@@ -32,14 +33,14 @@ test "spaces around an answer don't count, but every other difference does" {
   play(() => {
     cast = asked()
     cast.both_send(entry(" Zoë An\t"), entry("Zoë  An", date: " 03-02-2027 "))
-    expect cast.anns_view().lines.date == :agreed("03-02-2027")
+    expect verdict_on(cast.anns_view().lines, :date) == :agreed("03-02-2027")
     for almost in ["Zoe An", "zoë An", "Zoë-An", "Zoë\u{a0}An", "Zoe\u{308} An", "Zoë An."] {
-      expect not (cast.anns_view().lines.first_name is :agreed(_))
+      expect not (verdict_on(cast.anns_view().lines, :first_name) is :agreed(_))
       cast.both_send(retyped("Zoë An"), retyped(almost))
     }
 
     cast.both_send(retyped("Zoë An "), retyped("\u{a0}Zoë An"))
-    expect cast.anns_view().lines.first_name == :agreed("Zoë An")
+    expect verdict_on(cast.anns_view().lines, :first_name) == :agreed("Zoë An")
   })
 }
 
@@ -269,14 +270,10 @@ test "both see what differs, under the right names, and retype just those lines"
 test "partners in the opposite order are pointed out" with test_tabs {
   play(() => {
     cast = asked(:wedding)
-    anns = PerField<Text?> {
-      first_name: "Daan",
-      second_name: "Noor",
-      date: "12-06-2027",
-      place: "",
-    }
-
-    cast.both_send(anns, PerField { ..anns, first_name: "Noor", second_name: "Daan" })
+    cast.both_send(
+      entry("Daan", date: "12-06-2027", family_name: "Noor", place: ""),
+      entry("Noor", date: "12-06-2027", family_name: "Daan", place: ""),
+    )
     notes = cast.ann.open_tab("/spell/{cast.id}").texts(css(".differences li"))
     expect notes == List.filled(2, Text("The two names are the other way round."))
   })
@@ -306,7 +303,7 @@ type Move =
   | ann_types
   | ann_sends
   | ann_takes_back
-  | bo_sends(differs: PerField<Bool>)
+  | bo_sends(differs: [Bool; 4])
   | painter_reopens(Field)
   | painter_restyles
 
@@ -316,19 +313,18 @@ fn box(field: Field) -> Text {
 }
 
 fn awaited_lines(request: Request) -> List<Field> {
-  Field.all.filter(
-    field => request.lines.get(field) is not :agreed(_) and request.my_sealed.get(field) is none
-  )
+  unsettled = request.lines.filter(line => line.verdict is not :agreed(_)).map(line => line.field)
+  unsettled.filter(field => not request.my_sealed.has(field))
 }
 
 // Sends an answer for each line that waits for this relative, and returns those that it compared.
-fn Cast.answer_all(self, relative: TestClient, differs: PerField<Bool>) -> List<Field> {
+fn Cast.answer_all(self, relative: TestClient, differs: [Bool; 4]) -> List<Field> {
   awaited = awaited_lines(relative.send(Server.spelling.get(@id)))
   if awaited.is_empty() { return [] }
 
   var typed = retyped()
   for field in awaited {
-    typed.set(field, Text(if differs.get(field) { "02-01-2027" } else { "01-02-2027" }))
+    typed.set(field, Text(if differs[Int(field)] { "02-01-2027" } else { "01-02-2027" }))
   }
 
   relative.send(@sending(relative, typed))
@@ -337,7 +333,7 @@ fn Cast.answer_all(self, relative: TestClient, differs: PerField<Bool>) -> List<
 }
 
 // `drafts` has what Ann has typed or taken back on her laptop since each line was last compared.
-fn make_move(cast: Cast, laptop: BrowserTab, edit drafts: PerField<Text>, move: Move) {
+fn make_move(cast: Cast, laptop: BrowserTab, edit drafts: Map<Field, Text>, move: Move) {
   plate = cast.painter.send(Server.studio.get(cast.id))
   match move {
     :ann_types => for field in awaited_lines(cast.anns_view()) {
@@ -345,9 +341,7 @@ fn make_move(cast: Cast, laptop: BrowserTab, edit drafts: PerField<Text>, move: 
       laptop.type(box(field), "2026")
       drafts.set(field, "2026")
     }
-    :ann_sends => for field in cast.answer_all(cast.ann, per_field(_ => false)) {
-      drafts.set(field, "")
-    }
+    :ann_sends => for field in cast.answer_all(cast.ann, [false; 4]) { drafts.set(field, "") }
     :ann_takes_back => {
       sealed = cast.anns_view().my_sealed
       if sealed != retyped() { laptop.click("Change my answers") }
@@ -358,7 +352,7 @@ fn make_move(cast: Cast, laptop: BrowserTab, edit drafts: PerField<Text>, move: 
       }
     }
     :bo_sends(differs) => for field in cast.answer_all(cast.bo, differs) { drafts.set(field, "") }
-    :painter_reopens(field) => if plate.lines.get(field) is :agreed(_) {
+    :painter_reopens(field) => if verdict_on(plate.lines, field) is :agreed(_) {
       cast.painter.send(Server.reopening.by_painter(cast.id, plate.revision, field, "Why?"))
     }
     :painter_restyles => {
@@ -373,12 +367,12 @@ fn check_form_after_each(moves: [Move]) {
   play(() => {
     cast = asked()
     laptop = cast.ann.open_tab("/spell/{cast.id}")
-    var drafts = per_field(_ => Text(""))
+    var drafts = Map.of(Field.all, field => (field, Text("")))
     for move in moves {
       make_move(cast, laptop, edit drafts, move)
       wait(1s)
       request = cast.anns_view()
-      for field in awaited_lines(request) { expect laptop.value(box(field)) == drafts.get(field) }
+      for field in awaited_lines(request) { expect laptop.value(box(field)) == drafts[field] }
       expect laptop.is_visible("Send my answers") == not awaited_lines(request).is_empty()
       expect laptop.is_visible("Change my answers") == (request.my_sealed != retyped())
     }
@@ -393,6 +387,6 @@ test "after any moves, the form has just this round's typing, and each button th
 }
 
 test "that holds when a round ends just as the last one did" with test_tabs {
-  round: List<Move> = [:bo_sends(per_field(_ => true)), :ann_types, :painter_restyles, :ann_sends]
+  round: List<Move> = [:bo_sends([true; 4]), :ann_types, :painter_restyles, :ann_sends]
   check_form_after_each(round + round)
 }

@@ -1,7 +1,6 @@
 // Locking an inscription, and what may happen to a plate after that.
 import calls
 import server/backend { Staff, Tx }
-import ../share/inscription { Field }
 import ./access
 import ./history
 import ./notices
@@ -26,7 +25,7 @@ export mutation lock(painter: Staff, edit db: State, edit tx: Tx, id: Text, open
 
 // The rules would all hold if every lock were refused, so this claims exactly when one isn't.
 fn check_can_lock(plate: Plate, opened: Int) {
-  spec is_agreed = every field: Field { plate.lines.get(field) is :agreed(_) }
+  spec is_agreed = every field in plate.fields { plate.line(field) is :agreed(_) }
   claim succeeds == (plate.stage == :open and is_agreed and plate.revision == opened)
 
   plate.check_open()

@@ -43,7 +43,7 @@ pub fn State.envelopes_of(self, id: Str) -> Envelopes {
     none => every field: Field { result.get(field) is none }
   }
 
-  @envelopes.get(id) else sealing.no_envelopes()
+  @envelopes.get(id) else Envelopes {}
 }
 
 pub const database = saved_state.Database<State>.new()

@@ -3,7 +3,6 @@
 import server/private_rows { Private }
 import ./events { Person }
 import ./plate { Dispute, Doubt, Line, Order, Spellers }
-import ../share/inscription { per_field }
 
 fn blank_plate() -> Plate {
   order = Order { name: "De Vries", message: "For the new baby" }
@@ -14,14 +13,14 @@ fn blank_plate() -> Plate {
 // Ann and Bo have agreed on all but the place, for which Ann has sealed "Delft".
 fn nearly_agreed() -> State {
   var db = State {}, saved = blank_plate()
-  saved.lines = per_field(field => if field == :place { Line.blank } else { :agreed("Zoë") })
+  saved.lines = Map.of([Field.first_name, :second_name, :date], it => (it, Line.agreed("Zoë")))
   db.plates.put("1", saved)
   seal(edit db, "ann", "Delft")
   db
 }
 
 fn seal(edit db: State, author_id: Str, text: Str, field: Field = :place) {
-  var envelopes = sealing.no_envelopes()
+  var envelopes = Envelopes {}
   envelopes.set(field, Private(author_id, Text(text)))
   db.envelopes.put("1", envelopes)
 }
@@ -34,7 +33,7 @@ fn revise(edit db: State, change: fn(edit Plate)) {
 }
 
 fn settle_place(edit db: State, line: Line) {
-  revise(edit db, saved => saved.lines.place = line)
+  revise(edit db, saved => saved.lines[:place] = line)
   db.envelopes.remove("1")
 }
 
@@ -139,7 +138,7 @@ test "nobody answers in another's name" {
 
   // Bo's answer for one line can wait beside Ann's for another.
   expect broken("bo", before: first_entry("ann"), db => {
-    _ = db.envelopes.update("1", sealed => sealed.date = Private("bo", Text("03-02-2027")))
+    _ = db.envelopes.update("1", sealed => sealed.set(:date, Private("bo", Text("03-02-2027"))))
   }) is none
 
   var canceled = nearly_agreed()
@@ -216,8 +215,9 @@ test "a line is only settled by a new answer from each relative" {
   expect broken("bo", db => settle_place(edit db, :agreed("Delft"))) is none
   expect broken("bo", db => settle_place(edit db, :agreed("Gouda"))) == rule
   expect broken(each("ann", "marit"), db => settle_place(edit db, :agreed("Delft"))) == rule
-  expect broken("bo", db => revise(edit db, saved => saved.lines.place = :agreed("Delft"))) == rule
-  expect broken("marit", db => revise(edit db, saved => saved.lines.date = :agreed("1"))) == rule
+  expect broken("bo", db => revise(edit db, saved => saved.lines[:place] = :agreed("Delft")))
+    == rule
+  expect broken("marit", db => revise(edit db, saved => saved.lines[:date] = :agreed("1"))) == rule
 
   dispute = Dispute { first: "Delft", second: "Gouda", tries: 1 }
   expect broken("bo", db => settle_place(edit db, :disputed(dispute))) is none
@@ -244,9 +244,10 @@ test "an agreed line isn't overwritten, even if an answer was left sealed for it
 
 test "a line is only reopened in one's own name, with what had been agreed" {
   doubt = Doubt { text: "Zoë", by_id: "ann", reason: "Not sure" }
-  expect broken("ann", db => revise(edit db, saved => saved.lines.date = :reopened(doubt))) is none
+  expect broken("ann", db => revise(edit db, saved => saved.lines[:date] = :reopened(doubt)))
+    is none
   forged = each(Doubt { ..doubt, text: "Zoe" }, Doubt { ..doubt, by_id: "bo" })
-  expect broken("ann", db => revise(edit db, saved => saved.lines.date = :reopened(forged)))
+  expect broken("ann", db => revise(edit db, saved => saved.lines[:date] = :reopened(forged)))
     is not none
 }
 
@@ -301,7 +302,7 @@ test "a locked inscription never changes" {
   expect broken(
     "ann",
     before: locked,
-    db => revise(edit db, saved => saved.lines.date = :reopened(doubt)),
+    db => revise(edit db, saved => saved.lines[:date] = :reopened(doubt)),
   ) == rule
   expect broken(
     "marit",
@@ -331,7 +332,7 @@ test "every line is blank when a newcomer takes over" {
   // A dispute would show them the leaver's answer.
   expect broken_by_asking((db, ids) => {
     start_over(edit db, "ann", ids.cy)
-    revise(edit db, saved => saved.lines.place =
+    revise(edit db, saved => saved.lines[:place] =
       :disputed(Dispute { first: "A", second: "B", tries: 1 }))
   }) == "every line is blank when a newcomer takes over"
 }

@@ -2,12 +2,11 @@
 import fields
 import time
 import server/backend { Now, Staff }
-import ../share/inscription { Field, PerField }
 import ../share/occasions { Occasion }
 import ./access
 import ./orders { Details }
 import ./plate { Plate }
-import ./progress { Speller, Status, Verdict }
+import ./progress { Speller, ShownLine, Status }
 import ./state { State }
 
 pub data Summary {
@@ -16,6 +15,7 @@ pub data Summary {
   occasion: Occasion,
   status: Status,
   agreed_lines: Int,
+  all_lines: Int,
   waiting_for: Text,
   firing_day: time.Date?,
   is_late: Bool,
@@ -36,7 +36,8 @@ fn summary(db: State, id: Str, plate: Plate, today: time.Date) -> Summary {
     name: plate.order.name,
     occasion: plate.occasion,
     status: progress.status(plate),
-    agreed_lines: Field.all.count(field => plate.lines.get(field).is_agreed()),
+    agreed_lines: plate.fields.count(field => plate.line(field).is_agreed()),
+    all_lines: plate.fields.size,
     waiting_for: [first, second].filter(it => it.is_awaited).map(it => it.name).join(" and "),
     firing_day: plate.order.firing_day,
     is_late: plate.stage is :open | :locked and plate.order.firing_day is some(day) and day < today,
@@ -51,7 +52,7 @@ pub data Overview {
   status: Status,
   first: Speller,
   second: Speller,
-  lines: PerField<Verdict>,
+  lines: List<ShownLine>,
 }
 
 export query get(painter: Staff, db: State, id: Text) -> Overview {
@@ -64,6 +65,6 @@ export query get(painter: Staff, db: State, id: Text) -> Overview {
     status: progress.status(plate),
     first: progress.speller(db, id, plate, plate.spellers.first),
     second: progress.speller(db, id, plate, plate.spellers.second),
-    lines: progress.verdicts(db, plate),
+    lines: progress.shown_lines(db, plate),
   }
 }

@@ -3,47 +3,49 @@
 import browser
 import locale
 import ../../share/dates
-import ../../share/inscription { Field, PerField, per_field }
+import ../../share/inscription { Field }
 import ../../share/occasions { Occasion }
 import ./accent_picker { AccentPicker }
 import ./keys { Keys }
 
-pub data DateBoxes { day: Text = "", month: Text = "", year: Text = "" }
+// What's in one line's boxes. A date has its own three.
+pub data Boxes { text: Text = "", day: Text = "", month: Text = "", year: Text = "" }
 
-fn DateBoxes.text(self) -> Text { dates.join(@day, @month, @year) }
+// What's in the form. It goes by the field, so it stays with its line wherever that's drawn.
+pub data Typing { boxes: Map<Field, Boxes> = Map() }
 
-// What's in the form. The date's entry in `words` isn't used.
-pub data Typing { words: PerField<Text> = per_field(_ => ""), date: DateBoxes = DateBoxes {} }
+fn Typing.of(self, field: Field) -> Boxes { @boxes.get(field) else Boxes {} }
+
+fn Typing.edit_of(edit self, field: Field) -> edit Boxes { @boxes.get_or_insert(field, Boxes {}) }
 
 pub fn Typing.answer(self, field: Field) -> Text {
-  if field == :date { @date.text() } else { @words.get(field) }
+  typed = @of(field)
+  if field == :date { dates.join(typed.day, typed.month, typed.year) } else { typed.text }
 }
 
-pub fn Typing.clear(edit self, field: Field) {
-  if field == :date { @date = DateBoxes {} } else { @words.set(field, "") }
-}
+pub fn Typing.clear(edit self, field: Field) { @boxes.swap_remove(field) }
 
 // Puts answers that were taken back in their boxes, and leaves the others as they are.
-pub fn Typing.restore(edit self, answers: PerField<Text?>) {
-  for field in Field.all {
-    if answers.get(field) is some(answer) { @words.set(field, answer) }
-  }
-
-  if (answers.date else "").split('-').list() is [day, month, year] {
-    @date = DateBoxes { day, month, year }
+pub fn Typing.restore(edit self, answers: Map<Field, Text>) {
+  for field, answer in answers {
+    @boxes[field] = if field == :date and answer.split('-').list() is [day, month, year] {
+      Boxes { day, month, year }
+    } else {
+      Boxes { text: answer }
+    }
   }
 }
 
 pub view AnswerField(occasion: Occasion, field: Field, keys: List<Text>, edit typing: Typing) {
   if field == :date {
-    <DateField label={inscription.label(occasion, field)} boxes={edit @typing.date}/>
+    <DateField label={inscription.label(occasion, field)} field={field} typing={edit @typing}/>
   } else {
     <WordsField
       occasion={occasion}
       field={field}
       keys={keys}
-      text={@typing.words.get(field)}
-      on.input={@typing.words.set(field, value)}
+      text={@typing.of(field).text}
+      on.input={@typing.edit_of(field).text = value}
     />
   }
 }
@@ -92,23 +94,34 @@ view WordsField(occasion: Occasion, field: Field, keys: List<Text>, text: Str, o
   </fieldset>
 }
 
-view DateField(label: Str, edit boxes: DateBoxes) {
-  <fieldset class="answer" name="date" aria-label={label}>
+view DateField(label: Str, field: Field, edit typing: Typing) {
+  live typed = @typing.of(field)
+
+  <fieldset class="answer" name={field.name} aria-label={label}>
     <div class="date-boxes">
-      <label>
-        "Day" <input name="date" inputmode="numeric" autocomplete="off" value={edit @boxes.day}/>
-      </label>
-      <label>
-        "Month" <input inputmode="numeric" autocomplete="off" value={edit @boxes.month}/>
-      </label>
-      <label>"Year" <input inputmode="numeric" autocomplete="off" value={edit @boxes.year}/></label>
+      <NumberBox
+        label="Day"
+        name={field.name}
+        value={@typed.day}
+        on.input={@typing.edit_of(field).day = value}
+      />
+      <NumberBox
+        label="Month"
+        value={@typed.month}
+        on.input={@typing.edit_of(field).month = value}
+      />
+      <NumberBox label="Year" value={@typed.year} on.input={@typing.edit_of(field).year = value}/>
     </div>
     <small class="hint" role="status">
-      if dates.parse(@boxes.text()) is some(date) {
+      if dates.parse(@typing.answer(field)) is some(date) {
         "That's {locale.date(date, :full)}."
       } else {
         "In numbers, with the day first."
       }
     </small>
   </fieldset>
+}
+
+view NumberBox(label: Str, ...input) {
+  <label>{label} <input inputmode="numeric" autocomplete="off" .../></label>
 }

@@ -2,14 +2,14 @@
 import editing { Draft }
 import router
 import widgets/toasts
-import ../../share/inscription { per_field }
+import ../../share/inscription { original_fields }
 import ../../share/occasions { Occasion }
 import ../../src/account
 import ../../src/asking { Contact }
 import ../../src/orders { NewPlate }
 import ./layout { Input, Shell }
 import ./order_forms { DetailsFields }
-import ./plate_picture { PlatePicture }
+import ./plate_picture { PlatePicture, Sketched }
 
 view NewPlateScreen() at "/new" in Shell {
   live is_painter = await Server.account.is_painter()
@@ -57,7 +57,7 @@ view NewPlateForm() {
     <figure>
       <PlatePicture
         occasion={@draft.occasion.value() else :birth}
-        lettering={per_field(_ => none)}
+        lettering={original_fields.map(field => Sketched { field, text: none })}
       />
       <figcaption>
         "You don't type the lettering. The two relatives do, each by themselves."

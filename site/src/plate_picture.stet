@@ -1,16 +1,19 @@
 // A drawing of the plate, with whatever lettering is known so far.
 import icons { Icon }
-import ../../share/inscription { Field, PerField }
+import ../../share/inscription { Field }
 import ../../share/occasions { Occasion }
 import ./as_typed { AsTyped }
 
 // A line that's none is drawn as a gap, and an empty one is left off.
-pub view PlatePicture(occasion: Occasion, lettering: PerField<Text?>) {
+pub data Sketched { key field: Field, text: Text? }
+
+pub view PlatePicture(occasion: Occasion, lettering: List<Sketched>) {
   <div class="plate {occasion.name}" role="group" aria-label="The plate">
     <Icon name={if occasion == :birth { icons.bird } else { icons.heart }}/>
-    for field in Field.all {
+    for line in lettering {
+      field = line.field
       if field == :second_name and occasion == :wedding { <span class="and">"&"</span> }
-      match lettering.get(field) {
+      match line.text {
         none => <span class="gap"></span>
         some(text) => if not text.is_empty() {
           <p class="painted {field.name}" style.font-size="{letter_size(occasion, field, text)}cqi">

@@ -55,8 +55,8 @@ view Lines(plate: Overview) {
 
   <div class="card">
     <ul class="lines">
-      for field in Field.all {
-        verdict = plate.lines.get(field)
+      for line in plate.lines {
+        (field, verdict) = (line.field, line.verdict)
         <LineView
           occasion={plate.occasion}
           field={field}

@@ -2,13 +2,13 @@
 import icons { Icon }
 import locale
 import widgets/dialog
-import ../../share/inscription { per_field }
+import ../../share/inscription
 import ../../share/occasions { Occasion }
 import ../../src/sheet { Sheet, SheetLine }
 import ../../src/stages
 import ./as_typed { AsTyped }
 import ./layout { Shell }
-import ./plate_picture { PlatePicture }
+import ./plate_picture { PlatePicture, Sketched }
 
 // The sheet follows other people's changes, but the revision that she `opened` only moves when the
 // painter says so. It's in the address, since a var would start over after Back or a reload.
@@ -71,7 +71,7 @@ view SheetScreen(id: Text, edit opened: Int? = none) at "/plates/{id}/sheet" in 
 }
 
 view Inscription(sheet: Sheet) {
-  live lettering = per_field(field => sheet.lines.first_where(line => line.field == field)?.text)
+  live lettering = sheet.lines.map(line => Sketched { field: line.field, text: line.text })
 
   <div class="bench">
     <div class="stack">

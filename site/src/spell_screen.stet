@@ -2,13 +2,14 @@
 import icons { Icon }
 import locale
 import ../../share/dates
-import ../../share/inscription { Field, PerField, per_field }
+import ../../share/inscription { Field }
+import ../../src/progress { ShownLine, Verdict }
 import ../../src/reopening
 import ../../src/spelling { Request }
 import ./answer_fields { AnswerField, Typing }
 import ./layout { Shell }
 import ./line_view { Lettering, LineView }
-import ./plate_picture { PlatePicture }
+import ./plate_picture { PlatePicture, Sketched }
 import ./reopen_dialog { ReopenDialog }
 import ./status { is_open }
 import ./tiles { Authors }
@@ -23,8 +24,8 @@ view SpellScreen(id: Text) at "/spell/{id}" in Shell {
   task forget_earlier_rounds {
     restart on @request.lines
 
-    for field in Field.all {
-      if @request.lines.get(field) != @typed_for.get(field) { @typing.clear(field) }
+    for line in @typed_for {
+      if not @request.lines.has(line) { @typing.clear(line.field) }
     }
 
     @typed_for = @request.lines
@@ -86,16 +87,12 @@ fn next_step(request: Request) -> (Text, Text) {
 }
 
 view AnswerForm(request: Request, edit typing: Typing) {
-  live has_sealed = not request.my_sealed.all(answer => answer is none)
+  live has_sealed = not request.my_sealed.is_empty()
   var doubted: Field? = none
 
   fn send() {
-    answers = per_field(field => if is_mine_to_type(request, field) {
-      some(@typing.answer(field))
-    } else {
-      none
-    })
-
+    awaited = request.lines.filter(line => is_mine_to_type(request, line))
+    answers = Map.of(awaited, line => (line.field, @typing.answer(line.field)))
     await Server.spelling.send(request.id, request.revision, answers)
     @typing = Typing {}
 
@@ -111,11 +108,12 @@ view AnswerForm(request: Request, edit typing: Typing) {
 
   <form class="card" data-never-store="" on.submit={await send()}>
     <ul class="lines">
-      for field in Field.all {
+      for line in request.lines {
+        field = line.field
         <LineView
           occasion={request.occasion}
           field={field}
-          verdict={request.lines.get(field)}
+          verdict={line.verdict}
           style={request.date_style}
           authors={authors(request)}
           may_reopen={is_open(request.status)}
@@ -123,14 +121,14 @@ view AnswerForm(request: Request, edit typing: Typing) {
         >
           if request.my_sealed.get(field) is some(answer) {
             <SealedAnswer text={inscription.lettering(field, answer, request.date_style)}/>
-          } else if is_mine_to_type(request, field) {
-            if request.lines.get(field) != :blank {
+          } else if is_mine_to_type(request, line) {
+            if line.verdict != :blank {
               <p>"Type it again, as it should be painted:"</p>
             }
             <AnswerField
               occasion={request.occasion}
               field={field}
-              keys={keys(request, field)}
+              keys={keys(line.verdict)}
               typing={edit @typing}
             />
           }
@@ -171,25 +169,24 @@ fn authors(request: Request) -> Authors {
   }
 }
 
-fn is_mine_to_type(request: Request, field: Field) -> Bool {
-  request.me.is_awaited
-    and request.my_sealed.get(field) is none
-    and request.lines.get(field) is not :agreed(_)
+fn is_mine_to_type(request: Request, line: ShownLine) -> Bool {
+  request.me.is_awaited and not request.my_sealed.has(line.field) and line.verdict is not :agreed(_)
 }
 
-fn keys(request: Request, field: Field) -> List<Text> {
-  if request.lines.get(field) is :disputed(comparison, _) { comparison.keys } else { [] }
+fn keys(verdict: Verdict) -> List<Text> {
+  if verdict is :disputed(comparison, _) { comparison.keys } else { [] }
 }
 
 // The plate as it would be if the other relative agreed with this one.
-fn preview(request: Request, typing: Typing) -> PerField<Text?> {
-  per_field(field => {
-    answer = match request.lines.get(field) {
-      :agreed(text) => text
-      else => request.my_sealed.get(field) else try typed_so_far(typing, field)
+fn preview(request: Request, typing: Typing) -> List<Sketched> {
+  request.lines.map(line => {
+    field = line.field
+    answer = match line.verdict {
+      :agreed(text) => some(text)
+      else => request.my_sealed.get(field) else typed_so_far(typing, field)
     }
 
-    inscription.lettering(field, answer, request.date_style)
+    Sketched { field, text: answer.map(it => inscription.lettering(field, it, request.date_style)) }
   })
 }
 

@@ -1,7 +1,8 @@
 // Small pieces that show how far a plate has come.
 import ../../share/dates { DateStyle }
-import ../../share/inscription { PerField, per_field }
-import ../../src/progress { Status, Verdict }
+import ../../share/inscription
+import ../../src/progress { ShownLine, Status }
+import ./plate_picture { Sketched }
 
 pub view StatusBadge(status: Status) { <span class="badge {tone(status)}">{status.label}</span> }
 
@@ -15,10 +16,13 @@ table tone(status: Status) -> Literal {
 
 pub fn is_open(status: Status) -> Bool { status is :blank | :disputed | :agreed }
 
-pub fn agreed_lettering(lines: PerField<Verdict>, style: DateStyle) -> PerField<Text?> {
-  per_field(field => if lines.get(field) is :agreed(text) {
-    inscription.lettering(field, text, style)
-  } else {
-    none
+pub fn agreed_lettering(lines: [ShownLine], style: DateStyle) -> List<Sketched> {
+  lines.map(line => Sketched {
+    field: line.field,
+    text: if line.verdict is :agreed(text) {
+      inscription.lettering(line.field, text, style)
+    } else {
+      none
+    },
   })
 }

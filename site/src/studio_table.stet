@@ -2,7 +2,6 @@
 import locale
 import extra/data_table
 import widgets/tabs
-import ../../share/inscription { Field }
 import ../../src/studio { Summary }
 import ./status { StatusBadge }
 
@@ -86,7 +85,7 @@ view Cell(plate: Summary, field: Str) {
     "name" => <a class="row-link" href="/plates/{plate.id}">{plate.name}</a>
     "status" => <StatusBadge status={plate.status}/>
     "occasion" => "{plate.occasion.title}"
-    "agreed_lines" => <span class="agreed-lines">"{plate.agreed_lines} of {Field.all.size}"</span>
+    "agreed_lines" => <span class="agreed-lines">"{plate.agreed_lines} of {plate.all_lines}"</span>
     "waiting_for" if not plate.waiting_for.is_empty() => <span class="waiting-for">
       {plate.waiting_for}
     </span>

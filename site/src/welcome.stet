@@ -1,14 +1,13 @@
 // What a visitor sees: what this is for, and the form to sign in.
-import ../../share/inscription { PerField }
-import ./plate_picture { PlatePicture }
+import ./plate_picture { PlatePicture, Sketched }
 import ./sign_in { SignInForm }
 
-const example = PerField<Text?> {
-  first_name: "Zoë Renée",
-  second_name: "van der Meer",
-  date: "3 april 2026",
-  place: "Delft",
-}
+const example: List<Sketched> = [
+  Sketched { field: :first_name, text: "Zoë Renée" },
+  Sketched { field: :second_name, text: "van der Meer" },
+  Sketched { field: :date, text: "3 april 2026" },
+  Sketched { field: :place, text: "Delft" },
+]
 
 pub view Welcome() {
   <main class="welcome">
