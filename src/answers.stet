@@ -3,8 +3,10 @@ import time
 import unicode
 import ../share/dates
 import ../share/inscription { Field }
+import ../share/measures
 import ../share/occasions { Occasion }
 import ./date_spec
+import ./measure_spec
 
 const max_characters = 60
 
@@ -13,10 +15,16 @@ pub fn problem(occasion: Occasion, field: Field, typed: Str, now: Moment) -> Tex
   claim (result is none) == is_fit(occasion, field, unicode.trim(typed), now)
 
   text = unicode.trim(typed)
-  match field {
-    :date => date_problem(occasion, text, now)
-    :place if text.is_empty() => none
-    else => words_problem(text)
+  if text.is_empty() and field is :place | :extra(_) { return none }
+  match field.kind() {
+    :words => words_problem(text)
+    :date => date_problem(text, now, is_birth: occasion == :birth and field == :date)
+    :time if measures.parse_time(text) is none =>
+      "Type an hour from 0 to 23, and the minutes as two digits, from 00 to 59."
+    :weight if not measures.is_weight(text) =>
+      "Type whole grams from 200 to 7000, in digits alone and with no zero in front."
+    :length if not measures.is_length(text) => "Type whole centimeters from 20 to 70, in digits alone and with no zero in front. For a half, tick the box too."
+    :time | :weight | :length => none
   }
 }
 
@@ -26,6 +34,13 @@ spec fn is_fit(occasion: Occasion, field: Field, text: Str, now: Moment) -> Bool
     :date =>
       date_spec.day(text) is some(day) and (occasion != :birth or day <= time.date(now + 14h))
     :place => text.is_empty() or is_line(text)
+    :extra(extra) => text.is_empty() or match extra.kind {
+      :words => is_line(text)
+      :date => date_spec.day(text) is not none
+      :time => measure_spec.is_time(text)
+      :weight => measure_spec.is_weight(text)
+      :length => measure_spec.is_length(text)
+    }
     else => is_line(text)
   }
 }
@@ -64,7 +79,7 @@ fn is_invisible(character: Char) -> Bool {
     or unicode.category(character) is :control | :format | :line_separator | :paragraph_separator
 }
 
-fn date_problem(occasion: Occasion, text: Str, now: Moment) -> Text? {
+fn date_problem(text: Str, now: Moment, is_birth: Bool) -> Text? {
   proof date_spec.parses_just_days(text)
   (day, month, _) =
     dates.parts(text) else return "Enter the day, the month and a four-digit year as numbers."
@@ -75,6 +90,6 @@ fn date_problem(occasion: Occasion, text: Str, now: Moment) -> Text? {
   date = dates.parse(text) else return "There's no such day in the calendar."
 
   // The family may live anywhere, and no clock is more than 14 hours ahead of UTC.
-  if occasion == :birth and date > time.date(now + 14h) { return "That day hasn't come yet." }
+  if is_birth and date > time.date(now + 14h) { return "That day hasn't come yet." }
   none
 }

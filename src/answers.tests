@@ -1,3 +1,4 @@
+import ../share/inscription { Extra, Kind }
 import ./differences
 import ./letter_notes
 
@@ -12,7 +13,7 @@ test "a name in any script is accepted, with or without spaces around it" {
   expect problem_with(:first_name, name) is none
 }
 
-test "only the place may be left empty" {
+test "of the original four, only the place may be left empty" {
   expect problem_with(:place, each("", "  ")) is none
   expect problem_with(each(:first_name, :second_name), each("", " ", "-", "\u{200d}"))
     == "Type the name as it should be painted."
@@ -68,4 +69,37 @@ test "a wedding may be in the future, but not a birth" {
   expect problem_with(:date, "02-03-2027") is none
   expect problem_with(:date, "03-03-2027") == "That day hasn't come yet."
   expect problem_with(:date, each("03-03-2027", "31-12-9999", "01-05-1977"), :wedding) is none
+}
+
+fn extra(kind: Kind) -> Field { :extra(Extra { number: 1, label: "Any", kind }) }
+
+test "any extra line may be left empty" (kind: Kind) {
+  expect problem_with(extra(kind), each("", " \u{a0}")) is none
+}
+
+test "extra words are like a name, and an extra date may be in the future" {
+  typed = each("Daan en Renée", "-", "Del\u{200b}ft", "é".repeat(60), "é".repeat(61))
+  expect problem_with(extra(:words), typed) == problem_with(:first_name, typed)
+  expect problem_with(extra(:date), "05-06-2030") is none
+  expect problem_with(extra(:date), "29-02-2025") == "There's no such day in the calendar."
+}
+
+test "a time, a weight or a length that doesn't fit is refused, saying what to type" {
+  for (kind, accepted, refused, what) in [
+    (
+      Kind.time,
+      "00:00|09:05|23:59",
+      "24:00|09:60|09:5|09:|:05|9:05|0905|09.05",
+      "hour from 0 to 23",
+    ),
+    (:weight, "200|7000| 3450 ", "199|7001|3.450|3,45|0450|+450|3 450|3450g|٣٤٥٠", "200 to 7000"),
+    (:length, "20|70|20½|70½", "19|71|19½|½|050|50,5|50.5|50 ½|50½½", "20 to 70"),
+  ] {
+    for typed in accepted.split('|') { expect problem_with(extra(kind), typed) is none }
+    for typed in refused.split('|') {
+      expect problem_with(extra(kind), typed) is some(why) and why.contains(what)
+    }
+  }
+
+  expect problem_with(extra(:weight), "9".repeat(30)) is not none
 }

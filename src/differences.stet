@@ -3,6 +3,8 @@
 import text_search
 import unicode
 import ../share/dates
+import ../share/inscription { Kind }
+import ../share/measures
 import ./alignment { characters, Column, Piece }
 import ./keyboards
 
@@ -11,6 +13,11 @@ pub table Difference | note: Str {
   day                | "The day differs."
   month              | "The month differs."
   year               | "The year differs."
+  morning_or_evening | "One may have meant the morning, and the other the evening."
+  hour               | "The hour differs."
+  minutes            | "The minutes differ."
+  weight             | "The weight differs."
+  length             | "The length differs."
   order              | "The two names are the other way round."
   left_empty         | "One answer is empty."
   word_order         | "The words are in another order."
@@ -31,6 +38,18 @@ pub table Difference | note: Str {
 
 // `keys` has each character that the two keyboards made differently, in the form that both can use.
 pub data Comparison { columns: List<Column>, differences: List<Difference>, keys: List<Text> = [] }
+
+pub fn of_answers(kind: Kind, first: Str, second: Str) -> Comparison {
+  // A missing number is explained as missing words are.
+  if first.is_empty() or second.is_empty() { return of_words(first, second) }
+  match kind {
+    :words => of_words(first, second)
+    :date => of_dates(first, second)
+    :time => of_times(first, second)
+    :weight => Comparison { columns: digit_columns(first, second), differences: [:weight] }
+    :length => Comparison { columns: digit_columns(first, second), differences: [:length] }
+  }
+}
 
 pub fn of_words(first: Str, second: Str) -> Comparison {
   var pieces = alignment.line_up(first, second)
@@ -126,10 +145,32 @@ fn differences_in(columns: [Column]) -> List<Difference> {
   columns.flat_map(differences_in_column)
 }
 
-// Dates all have the same shape, so each digit is compared with the one in the same place.
-pub fn of_dates(first: Str, second: Str) -> Comparison {
+// If two numbers have the same shape, each digit is compared with the one in the same place.
+fn digit_columns(first: Str, second: Str) -> List<Column> {
   (upper, lower) = (characters(first), characters(second))
-  columns = List.filled_by(upper.size, i => Column { first: upper[i], second: lower[i] })
+  if upper.size != lower.size {
+    return alignment.line_up(first, second).flat_map(piece => piece.columns())
+  }
+
+  List.filled_by(upper.size, i => Column { first: upper[i], second: lower[i] })
+}
+
+fn of_times(first: Str, second: Str) -> Comparison {
+  (hour, minutes) = measures.parse_time(first) else panic("only a time is accepted for this line")
+  (other_hour, other_minutes) = measures.parse_time(second) else panic("so is the other")
+
+  var differences = List<Difference>()
+  if minutes == other_minutes and (hour - other_hour).abs() == 12 {
+    differences.push(:morning_or_evening)
+  } else {
+    if hour != other_hour { differences.push(:hour) }
+    if minutes != other_minutes { differences.push(:minutes) }
+  }
+
+  Comparison { columns: digit_columns(first, second), differences }
+}
+
+fn of_dates(first: Str, second: Str) -> Comparison {
   (day, month, year) = dates.parts(first) else panic("only a date is accepted for this line")
   (other_day, other_month, other_year) = dates.parts(second) else panic("so is the other")
 
@@ -142,7 +183,7 @@ pub fn of_dates(first: Str, second: Str) -> Comparison {
   }
 
   if year != other_year { differences.push(:year) }
-  Comparison { columns, differences }
+  Comparison { columns: digit_columns(first, second), differences }
 }
 
 fn differences_in_column(column: Column) -> List<Difference> {

@@ -197,3 +197,36 @@ test "on one letter, an accent and a capital are each named just if they differ"
     }
   }
 }
+
+fn check_answers(kind: Kind, pair: (Str, Str), columns: List<Text>, found: List<Difference>) {
+  comparison = of_answers(kind, pair.0, pair.1)
+  expect marked(comparison) == columns and comparison.differences == found
+  expect of_answers(kind, pair.1, pair.0).differences == found and comparison.keys.is_empty()
+}
+
+test "times that are twelve hours apart get only the note on morning and evening" {
+  check_answers(:time, ("09:05", "21:05"), ["0/2", "9/1"], [:morning_or_evening])
+  check_answers(:time, ("00:30", "12:30"), ["0/1", "0/2"], [:morning_or_evening])
+  check_answers(:time, ("09:05", "21:50"), ["0/2", "9/1", "0/5", "5/0"], [:hour, :minutes])
+  check_answers(:time, ("09:05", "20:05"), ["0/2", "9/0"], [:hour])
+  check_answers(:time, ("09:05", "09:06"), ["5/6"], [:minutes])
+}
+
+test "a weight or a length is said to differ, with no word of letters" {
+  check_answers(:weight, ("3450", "3540"), ["4/5", "5/4"], [:weight])
+  check_answers(:weight, ("950", "3950"), ["/3"], [:weight])
+  check_answers(:length, ("50", "50½"), ["/½"], [:length])
+  check_answers(:length, ("51", "50½"), ["1/0", "/½"], [:length])
+}
+
+test "an empty answer of any kind is just said to be empty" {
+  (kind, answer) = each(
+    (Kind.words, "Noor"),
+    (Kind.date, "05-06-2030"),
+    (Kind.time, "09:05"),
+    (Kind.weight, "3450"),
+    (Kind.length, "50½"),
+  )
+
+  check_answers(kind, (answer, ""), characters(answer).map(it => "{it}/"), [:left_empty])
+}

@@ -60,17 +60,22 @@ fn verdict(db: State, plate: Plate, field: Field) -> Verdict {
 }
 
 fn explain(plate: Plate, field: Field, dispute: Dispute) -> Comparison {
-  if field == :date { return differences.of_dates(dispute.first, dispute.second) }
-  comparison = differences.of_words(dispute.first, dispute.second)
-  if field == :place or not are_names_swapped(plate) { return comparison }
+  comparison = differences.of_answers(field.kind(), dispute.first, dispute.second)
+  if not is_swapped_name(plate, field, dispute) { return comparison }
   Comparison { columns: comparison.columns, differences: [:order] }
 }
 
-fn are_names_swapped(plate: Plate) -> Bool {
-  plate.line(:first_name) is :disputed(upper)
-    and plate.line(:second_name) is :disputed(lower)
-    and (upper.first, upper.second) == (lower.second, lower.first)
+// Whether another name has these two answers the other way round, as partners or twins may.
+fn is_swapped_name(plate: Plate, field: Field, dispute: Dispute) -> Bool {
+  if not is_name(field) or dispute.first.is_empty() or dispute.second.is_empty() { return false }
+  plate.fields.any(other => {
+    is_name(other)
+      and plate.line(other) is :disputed(theirs)
+      and (theirs.first, theirs.second) == (dispute.second, dispute.first)
+  })
 }
+
+fn is_name(field: Field) -> Bool { field.kind() == :words and field != :place }
 
 // Whether any line is waiting for this relative.
 pub fn is_awaited(user_id: Str, plate: Plate, envelopes: Envelopes) -> Bool {

@@ -1,6 +1,6 @@
 import test_tabs { css }
 import server/scenarios { becomes_true }
-import ../share/inscription { Field }
+import ../share/inscription { original_fields }
 import ./account { joined }
 import ./cast { Cast, agreed, asked, entry, retyped, verdict_on }
 import ./main { play }
@@ -66,9 +66,10 @@ test "a line isn't reopened by a stranger, twice, or from a screen that's behind
 // ## Against a plain model
 
 type Who = ann | bo
+type Place = Int where 0 <= it < 4
 
 // A relative has the choice of two answers for each line, and `odd_one` gets the second.
-type Step = send(who: Who, odd_one: Field?) | take_back(Who) | reopen(Who, Field)
+type Step = send(who: Who, odd_one: Place?) | take_back(Who) | reopen(Who, Place)
 
 // A line in the model: what each has typed since it was last opened.
 data Slate { ann: Text? = none, bo: Text? = none }
@@ -94,9 +95,9 @@ fn take_step(cast: Cast, edit slates: [Slate; 4], step: Step) {
   match step {
     :send(_, odd_one) => {
       var typed = retyped()
-      for i, field in Field.all {
+      for i, field in original_fields {
         if slates[i].of(who) is not none { continue }
-        answer: Text = if field == odd_one { "02-01-2027" } else { "01-02-2027" }
+        answer: Text = if odd_one == i { "02-01-2027" } else { "01-02-2027" }
         typed[field] = answer
         slates[i].write(who, answer)
         if slates[i] is Slate { ann: some(a), bo: some(b) } and a != b { slates[i] = Slate {} }
@@ -111,11 +112,12 @@ fn take_step(cast: Cast, edit slates: [Slate; 4], step: Step) {
         if slate.agreed() is none { slate.write(who, none) }
       }
     }
-    :reopen(_, field) => {
-      is_agreed = slates[Int(field)].agreed() is not none
+    :reopen(_, place) => {
+      field = original_fields[place]
+      is_agreed = slates[place].agreed() is not none
       expect (relative.send(Server.reopening.by_relative(cast.id, revision, field, "Why?")) fails _)
         != is_agreed
-      if is_agreed { slates[Int(field)] = Slate {} }
+      if is_agreed { slates[place] = Slate {} }
     }
   }
 }

@@ -1,7 +1,7 @@
 // One send can compare one line and seal another. The comparison is news, and the rest isn't.
 import test_tabs
 import server/scenarios { checkpoint, wait }
-import ../share/inscription { Field }
+import ../share/inscription { Field, original_fields }
 import ./cast { Answers, Cast, asked, entry, new_plate, retyped, with_line }
 import ./main { play }
 import ./asking
@@ -77,7 +77,7 @@ test "a date that's sealed as a name is agreed reaches no email or screen" with 
 
 test "nor does any line that's sealed as another is agreed or disputed" with test_tabs {
   set_time_limit(5m)
-  (compared, sealed) = (Field.all[each(0..4)], Field.all[each(0..4)])
+  (compared, sealed) = (original_fields[each(0..4)], original_fields[each(0..4)])
   if compared != sealed {
     check_others_get_the_same(compared, sealed, each(true, false))
   }

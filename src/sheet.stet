@@ -1,12 +1,14 @@
 // The one agreed inscription that a painter reads, locks and paints from.
 import time
 import server/backend { Staff }
-import ../share/inscription { Field }
+import ../share/dates { DateStyle }
+import ../share/inscription { Field, Kind }
 import ../share/occasions { Occasion }
 import ./access
 import ./account
 import ./date_spec
 import ./letter_notes { Letter }
+import ./measure_spec
 import ./plate { Plate }
 import ./progress { Status }
 import ./state { State }
@@ -67,11 +69,23 @@ spec fn is_whole_inscription(lines: [SheetLine], plate: Plate) -> Bool {
 spec fn is_as_agreed(line: SheetLine, plate: Plate) -> Bool {
   :agreed(answer) = plate.line(line.field) else return false
   letter_notes.spelled(line.letters) == line.text
-    and if line.field == :date and date_spec.day(answer) is not none {
-      line.text == date_spec.painted(answer, plate.date_style)
-    } else {
-      line.text == answer
-    }
+    and line.text == painted(line.field, answer, plate.date_style)
+}
+
+spec fn painted(field: Field, answer: Str, style: DateStyle) -> [u8] {
+  kind: Kind = match field {
+    :extra(extra) => extra.kind
+    :date => :date
+    else => :words
+  }
+
+  match kind {
+    :date if date_spec.day(answer) is not none => date_spec.painted(answer, style)
+    :time if measure_spec.is_time(answer) => measure_spec.painted_time(answer, style)
+    :weight if measure_spec.is_weight(answer) => measure_spec.painted_weight(answer, style)
+    :length if measure_spec.is_length(answer) => measure_spec.painted_length(answer, style)
+    else => answer.bytes
+  }
 }
 
 fn lines_to_paint(plate: Plate) -> List<SheetLine> {

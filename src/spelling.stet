@@ -202,7 +202,7 @@ fn check_turn(user_id: Str, plate: Plate, envelopes: Envelopes, typed: Map<Field
 fn check_answers(plate: Plate, typed: Map<Field, Text>, now: Moment) {
   problems = plate.fields.filter_map(field => {
     why = try answers.problem(plate.occasion, field, try typed.get(field), now)
-    calls.invalid(why, field: field.name)
+    calls.invalid(why, field: field.name())
   })
 
   if not problems.is_empty() { fail calls.invalid_fields(problems) }

@@ -3,6 +3,7 @@ import tasks
 import test_server
 import test_tabs { BrowserTab, css }
 import server/scenarios { TestClient, anonymous, becomes_true, kill, start, wait }
+import ../share/inscription { original_fields }
 import ./account { joined }
 import ./cast { Cast, asked, entry, retyped, verdict_on }
 import ./main { play }
@@ -298,13 +299,15 @@ test "an accented letter can be picked, and goes where the caret is" with test_t
 
 // ## A form that's left open
 
+type Place = Int where 0 <= it < 4
+
 // Ann's form stays open on her laptop, while she sends her answers from her phone.
 type Move =
   | ann_types
   | ann_sends
   | ann_takes_back
   | bo_sends(differs: [Bool; 4])
-  | painter_reopens(Field)
+  | painter_reopens(Place)
   | painter_restyles
 
 // A line's box. The date's is its year.
@@ -324,7 +327,12 @@ fn Cast.answer_all(self, relative: TestClient, differs: [Bool; 4]) -> List<Field
 
   var typed = retyped()
   for field in awaited {
-    typed.set(field, Text(if differs[Int(field)] { "02-01-2027" } else { "01-02-2027" }))
+    typed.set(
+      field,
+      Text(
+        if differs[original_fields.find(field) else never] { "02-01-2027" } else { "01-02-2027" }
+      ),
+    )
   }
 
   relative.send(@sending(relative, typed))
@@ -345,14 +353,15 @@ fn make_move(cast: Cast, laptop: BrowserTab, edit drafts: Map<Field, Text>, move
     :ann_takes_back => {
       sealed = cast.anns_view().my_sealed
       if sealed != retyped() { laptop.click("Change my answers") }
-      for field in Field.all {
+      for field in original_fields {
         if sealed.get(field) is some(answer) {
           drafts.set(field, if field == :date { Text(answer[6..]) } else { answer })
         }
       }
     }
     :bo_sends(differs) => for field in cast.answer_all(cast.bo, differs) { drafts.set(field, "") }
-    :painter_reopens(field) => if verdict_on(plate.lines, field) is :agreed(_) {
+    :painter_reopens(place) => if plate.lines[place].verdict is :agreed(_) {
+      field = plate.lines[place].field
       cast.painter.send(Server.reopening.by_painter(cast.id, plate.revision, field, "Why?"))
     }
     :painter_restyles => {
@@ -367,7 +376,7 @@ fn check_form_after_each(moves: [Move]) {
   play(() => {
     cast = asked()
     laptop = cast.ann.open_tab("/spell/{cast.id}")
-    var drafts = Map.of(Field.all, field => (field, Text("")))
+    var drafts = Map.of(original_fields, field => (field, Text("")))
     for move in moves {
       make_move(cast, laptop, edit drafts, move)
       wait(1s)

@@ -52,6 +52,7 @@ pub view AnswerField(occasion: Occasion, field: Field, keys: List<Text>, edit ty
 
 table hint(occasion: Occasion, field: Field) -> Str {
   _        | :place      => "Leave this empty if the plate shouldn't have a place on it."
+  _        | :extra(_)   => "With every accent, hyphen and capital."
   :birth   | :first_name => "All that should be on the plate, with every accent and hyphen."
   :birth   | _           => "Mind the capitals in words such as van and de."
   :wedding | :first_name => "The name that comes first on the invitation, as it should be painted."
@@ -59,7 +60,7 @@ table hint(occasion: Occasion, field: Field) -> Str {
 }
 
 view WordsField(occasion: Occasion, field: Field, keys: List<Text>, text: Str, on.input: Text) {
-  live id: HtmlName = "answer-{field.name}"
+  live id: HtmlName = "answer-{field.name()}"
 
   // A field remembers its selection while a key or the picker has the focus.
   fn insert(letter: Str) {
@@ -70,16 +71,16 @@ view WordsField(occasion: Occasion, field: Field, keys: List<Text>, text: Str, o
     Window.place_caret(@id, before)
   }
 
-  <fieldset class="answer" name={field.name}>
+  <fieldset class="answer" name={field.name()}>
     if not keys.is_empty() {
       <Keys line={inscription.label(occasion, field)} keys={keys} on.press={insert(value)}/>
     }
     <div class="input">
       <input
         id={@id}
-        name={field.name}
+        name={field.name()}
         aria-label={inscription.label(occasion, field)}
-        aria-describedby="hint-{field.name}"
+        aria-describedby="hint-{field.name()}"
         dir="auto"
         value={text}
         on.input={on.input(value)}
@@ -90,18 +91,18 @@ view WordsField(occasion: Occasion, field: Field, keys: List<Text>, text: Str, o
       />
       <AccentPicker line={inscription.label(occasion, field)} on.pick={insert(value)}/>
     </div>
-    <small class="hint" id="hint-{field.name}">{hint(occasion, field)}</small>
+    <small class="hint" id="hint-{field.name()}">{hint(occasion, field)}</small>
   </fieldset>
 }
 
 view DateField(label: Str, field: Field, edit typing: Typing) {
   live typed = @typing.of(field)
 
-  <fieldset class="answer" name={field.name} aria-label={label}>
+  <fieldset class="answer" name={field.name()} aria-label={label}>
     <div class="date-boxes">
       <NumberBox
         label="Day"
-        name={field.name}
+        name={field.name()}
         value={@typed.day}
         on.input={@typing.edit_of(field).day = value}
       />

@@ -19,7 +19,7 @@ pub view LineView(
   on.reopen,
   children: view(),
 ) {
-  <li class="line" id="line-{field.name}">
+  <li class="line" id="line-{field.name()}">
     <div class="row">
       <h3>{inscription.label(occasion, field)}</h3>
       match verdict {

@@ -16,7 +16,10 @@ pub view PlatePicture(occasion: Occasion, lettering: List<Sketched>) {
       match line.text {
         none => <span class="gap"></span>
         some(text) => if not text.is_empty() {
-          <p class="painted {field.name}" style.font-size="{letter_size(occasion, field, text)}cqi">
+          <p
+            class="painted {field.name()}"
+            style.font-size="{letter_size(occasion, field, text)}cqi"
+          >
             <AsTyped>{text}</AsTyped>
           </p>
         }
@@ -31,7 +34,7 @@ fn letter_size(occasion: Occasion, field: Field, text: Str) -> F64 {
   (largest, room) = match (occasion, field) {
     (:birth, :first_name) => (9.0, 105.0)
     (_, :first_name) | (_, :second_name) => (6.5, 105.0)
-    (_, :date) | (_, :place) => (4.5, 85.0)
+    else => (4.5, 85.0)
   }
 
   (room / F64(max(text.char_count(), 1))).clamp(3.0, largest)
