@@ -20,6 +20,8 @@ pub type Field = first_name | second_name | date | place | extra(Extra)
 // Every plate has these, and starts with them in this order.
 pub const original_fields: List<Field> = [:first_name, :second_name, :date, :place]
 
+pub const max_extra_lines = 8
+
 pub fn label(occasion: Occasion, field: Field) -> Text {
   match (occasion, field) {
     (_, :extra(extra)) => extra.label

@@ -3,7 +3,9 @@ import server/access_test { Customer }
 import server/scenarios { TestClient, anonymous }
 import server/two_worlds { Worlds }
 import ./account { joined, signed_in }
-import ./cast { Answers, Cast, asked, contact, entry, new_plate, retyped, with_line }
+import ./cast {
+  Answers, Cast, asked, contact, entry, new_plate, parents, retyped, weight, with_line,
+}
 import ./main { play }
 import ./people { id_of, invited }
 import ./orders { NewPlate }
@@ -122,6 +124,7 @@ fn take_each_step(cast: Cast) {
   painter.send(Server.reopening.by_painter(doubted, 2, :date, "Why?"))
   painter.send(Server.asking.remind(doubted, id_of(painter, "bo")))
   painter.send(Server.replacing.replace(doubted, Seen.of(3), id_of(painter, "ann"), contact("cy")))
+  Cast { ..cast, id: doubted }.add([weight])
 }
 
 test "a newcomer can't tell what was typed before they were asked" with scenarios {
@@ -196,12 +199,16 @@ fn set_up_users(name: Str) -> Customer {
   cousin = joined("cousin-{name}")
   var plate = new_plate(name, "cousin-{name}")
   plate.details.message = "For {name}'s niece"
+  plate.lines = [weight, parents]
   (answered, _) = (admin.send(Server.orders.start(plate)), admin.send(Server.orders.start(plate)))
-  seal_with_each_line_first(user, answered, entry("Little {name}"))
   cast = Cast { painter: admin, ann: user, bo: cousin, id: answered }
+  seal_with_each_line_first(cast, cast.whole_entry("Little {name}"))
   (_, spare) = (agreed_plate(cast, plate), agreed_plate(cast, plate))
   admin.send(
     Server.replacing.replace(spare, Seen.of(1), id_of(admin, name), contact("aunt-{name}"))
+  )
+  user.send(
+    Server.reopening.by_relative(agreed_plate(cast, plate), 1, cast.field("Weight"), "Why?")
   )
   Customer {
     people: [user, cousin],
@@ -209,7 +216,7 @@ fn set_up_users(name: Str) -> Customer {
     staff_only: [
       "/_calls/people/*", "/_calls/orders/*", "/_calls/asking/*", "/_calls/replacing/*",
       "/_calls/history/*", "/_calls/sheet/*", "/_calls/stages/*", "/_calls/studio/*",
-      "/_calls/reopening/by_painter",
+      "/_calls/reopening/by_painter", "/_calls/choosing/*",
     ],
     refused: [(signed_out, "/_calls/account/my_name"), (clerk, only_for_admins)],
     leavers: [(leaver, admin.new_call(Server.people.set_disabled(leaver_id, true)))],
@@ -217,18 +224,22 @@ fn set_up_users(name: Str) -> Customer {
 }
 
 // The test wants to have seen each line at the head of a send that worked.
-fn seal_with_each_line_first(relative: TestClient, id: Str, answers: Answers) {
+fn seal_with_each_line_first(cast: Cast, answers: Answers) {
   for first in answers.keys() {
-    relative.send(Server.spelling.take_back(id, 0))
+    cast.ann.send(Server.spelling.take_back(cast.id, cast.seen().value))
     typed = Map.of(answers.keys().sorted_by(it => it != first), field => (field, answers[field]))
-    relative.send(Server.spelling.send(id, 0, typed))
+    cast.ann.send(cast.sending(cast.ann, typed))
   }
+}
+
+fn Cast.whole_entry(self, given_names: Str) -> Answers {
+  Map.of(@fields(), field => (field, entry(given_names).get(field) else "3450"))
 }
 
 // Starts a plate that both relatives agree on, and returns its id.
 fn agreed_plate(cast: Cast, plate: NewPlate) -> Text {
-  id = cast.painter.send(Server.orders.start(plate))
-  answers = entry("Little {plate.first.name}")
-  Cast { ..cast, id }.both_send(answers, answers)
-  id
+  started = Cast { ..cast, id: cast.painter.send(Server.orders.start(plate)) }
+  answers = started.whole_entry("Little {plate.first.name}")
+  started.both_send(answers, answers)
+  started.id
 }

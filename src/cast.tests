@@ -1,14 +1,17 @@
 // The people and the plate that most scenes begin with.
-import calls { ExportCall }
+import calls { ExportCall, Seen }
 import server/scenarios { TestClient, anonymous, checkpoint }
 import ../share/inscription { Field }
 import ../share/occasions { Occasion }
 import ./account { mailed_code, signed_in }
 import ./asking { Contact }
+import ./choosing { NewLine }
 import ./orders { Details, NewPlate }
 import ./progress { ShownLine, Verdict }
 import ./reset
+import ./sheet
 import ./spelling
+import ./studio
 
 // The painter has asked Ann and Bo to spell the plate that has this id.
 pub data Cast { painter: TestClient, ann: TestClient, bo: TestClient, id: Text }
@@ -78,4 +81,48 @@ pub fn Cast.sending(self, relative: TestClient, typed: Answers) -> ExportCall<()
 pub fn Cast.both_send(self, anns: Answers, bos: Answers) {
   @ann.send(@sending(@ann, anns))
   @bo.send(@sending(@bo, bos))
+}
+
+// ## Extra lines
+
+pub const weight = NewLine { label: "Weight", kind: :weight }
+pub const length = NewLine { label: "Length", kind: :length }
+pub const parents = NewLine { label: "Parents", kind: :words }
+
+pub const ready_made: List<NewLine> = [
+  NewLine { label: "Time of birth", kind: :time },
+  weight,
+  length,
+  parents,
+]
+
+// The revision that the painter's page would have now.
+pub fn Cast.seen(self) -> Seen<Int> { Seen.of(@painter.send(Server.studio.get(@id)).revision) }
+
+pub fn Cast.adding(self, lines: List<NewLine>) -> ExportCall<()> {
+  Server.choosing.add(@id, @seen(), lines)
+}
+
+pub fn Cast.add(self, lines: List<NewLine>) { @painter.send(@adding(lines)) }
+
+pub fn Cast.fields(self) -> List<Field> {
+  @painter.send(Server.studio.get(@id)).lines.map(line => line.field)
+}
+
+pub fn Cast.labels(self) -> List<Text> { @fields().map(it => inscription.label(:birth, it)) }
+
+pub fn Cast.field(self, label: Str) -> Field {
+  @fields().first_where(it => inscription.label(:birth, it) == label) else panic("no such line")
+}
+
+// Answers for the lines that have these labels now.
+pub fn Cast.answers(self, by_label: [(Str, Str)]) -> Answers { @and_for(Answers(), by_label) }
+
+pub fn Cast.and_for(self, take typed: Answers, by_label: [(Str, Str)]) -> Answers {
+  for (label, text) in by_label { typed[@field(label)] = text }
+  typed
+}
+
+pub fn Cast.to_paint(self) -> List<Text> {
+  @painter.send(Server.sheet.get(@id)).lines.map(line => line.text)
 }

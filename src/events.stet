@@ -25,5 +25,6 @@ pub type Happening =
   | locked
   | fired
   | canceled
+  | added(fields: List<Field>)
 
 pub data Event { at: Moment, by: Person, what: Happening }

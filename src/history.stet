@@ -1,6 +1,6 @@
 // A plate's history, which shows the painter who spelled what if a family ever asks.
 import server/backend { Staff, Tx }
-import ../share/inscription
+import ../share/inscription { Field }
 import ../share/occasions { Occasion }
 import ./access
 import ./account
@@ -68,6 +68,7 @@ fn summary(occasion: Occasion, event: Event) -> List<Phrase> {
     :locked => [by, :words(" locked the inscription")]
     :fired => [by, :words(" marked the plate as fired")]
     :canceled => [by, :words(" canceled the plate")]
+    :added(fields) => [by, :words(" added {listed(occasion, fields)}")]
   }
 }
 
@@ -85,6 +86,12 @@ fn details(occasion: Occasion, what: Happening) -> List<List<Phrase>> {
     })
     else => []
   }
+}
+
+fn listed(occasion: Occasion, fields: [Field]) -> Text {
+  var labels = fields.map(field => Text("“{inscription.label(occasion, field)}”"))
+  last = labels.pop() else ""
+  if labels.is_empty() { last } else { "{labels.join(", ")} and {last}" }
 }
 
 fn named(who: Person) -> Phrase {

@@ -9,7 +9,7 @@ import server/members { Member }
 import ./account
 import ./mail_settings { Mailer }
 import ./plate { Plate }
-import ./progress
+import ./progress { Task }
 import ./roles { Role }
 import ./state { database, State }
 
@@ -79,7 +79,7 @@ pub fn compose(db: State, site_url: Href, member: Member, id: Str, news: News) -
   }
 
   about = if news == :agreed { plate.order.name } else { plate.order.message }
-  (subject, text) = wording(news, is_first_entry: progress.status(plate) == :blank)
+  (subject, text) = wording(news, progress.task_of(member.id, plate, db.envelopes_of(id)))
   (
     subject,
     "Dear {account.name_of(db, member.id)},\n\n{plate.occasion.title}: {about}\n\n{text}\n\n{link}\n",
@@ -96,10 +96,11 @@ fn is_still_true(db: State, id: Str, plate: Plate, member: Member, news: News) -
   }
 }
 
-table wording(news: News, is_first_entry: Bool) -> (Str, Str) {
-  :your_turn | true  => ("Please spell a plate", "Please type its names and date by yourself. Another relative does the same.")
-  :your_turn | false => ("Please type a line again", "A line isn't agreed yet, so you're both asked to check it and type it again.")
-  :agreed    | _     => ("An inscription is agreed", "Both relatives agree on every line. It's ready for you to read and lock.")
-  :locked    | _     => ("The inscription is locked", "It will be painted as you both typed it. Thank you.")
-  :canceled  | _     => ("The plate has been canceled", "There's nothing more for you to do.")
+table wording(news: News, task: Task) -> (Str, Str) {
+  :your_turn | :whole_entry => ("Please spell a plate", "Please type its names and date by yourself. Another relative does the same.")
+  :your_turn | :new_lines   => ("Please fill in the rest of a plate", "The painter has added to this plate. Please fill in what's new by yourself. Another relative does the same.")
+  :your_turn | :retyping    => ("Please type a line again", "A line isn't agreed yet, so you're both asked to check it and type it again.")
+  :agreed    | _            => ("An inscription is agreed", "Both relatives agree on every line. It's ready for you to read and lock.")
+  :locked    | _            => ("The inscription is locked", "It will be painted as you both typed it. Thank you.")
+  :canceled  | _            => ("The plate has been canceled", "There's nothing more for you to do.")
 }

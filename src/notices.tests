@@ -15,12 +15,12 @@ import ./spelling
 with scenarios
 
 // The emails that someone has had since the checkpoint.
-fn inbox(name: Str, since: Checkpoint) -> List<Text> {
+pub fn inbox(name: Str, since: Checkpoint) -> List<Text> {
   wait(20s)
   since.outgoing_calls("MAIL {name}@example.com").map(call => call.text)
 }
 
-fn has_only(name: Str, since: Checkpoint, subject: Str) -> Bool {
+pub fn has_only(name: Str, since: Checkpoint, subject: Str) -> Bool {
   inbox(name, since) is [email] and email.contains(subject)
 }
 

@@ -8,6 +8,7 @@ import ../share/occasions { Occasion }
 import ./access
 import ./account_mail
 import ./asking { Contact }
+import ./choosing { NewLine }
 import ./events { Happening }
 import ./history
 import ./notices
@@ -31,7 +32,13 @@ fn Details.order(self) -> Order {
   Order { name: @name, message: @message, firing_day: @firing_day }
 }
 
-pub data NewPlate { occasion: Occasion = :birth, details: Details, first: Contact, second: Contact }
+pub data NewPlate {
+  occasion: Occasion = :birth,
+  details: Details,
+  first: Contact,
+  second: Contact,
+  lines: List<NewLine> = [],
+}
 
 // Returns the plate's id. Checking the mail settings needs a port, which a transaction can't use,
 // so the transaction is NewPlate's `save`.
@@ -52,7 +59,7 @@ NewPlate is backend.Change {
     }
 
     id = tx.new_id()
-    plate = Plate {
+    var plate = Plate {
       occasion: @occasion,
       date_style: @details.date_style,
       order: @details.order(),
@@ -60,9 +67,11 @@ NewPlate is backend.Change {
       spellers: Spellers { first, second },
     }
 
+    added = choosing.append(edit plate, @lines)
     db.plates.insert(id, plate)
     started: Happening = :started(history.person(db, tx, first), history.person(db, tx, second))
     history.record(edit db, edit tx, id, started)
+    if not added.is_empty() { history.record(edit db, edit tx, id, :added(added)) }
     notices.tell_relatives(edit tx, id, plate, :your_turn)
     id
   }

@@ -44,6 +44,8 @@ pub data Doubt { text: Text, by_id: Text, reason: Reason }
 
 pub fn Line.is_agreed(self) -> Bool { self is :agreed(_) }
 
+pub fn Line.is_to_retype(self) -> Bool { self is :disputed(_) | :reopened(_) }
+
 // Lines can only change while a plate is open.
 pub type Stage = open | locked | fired | canceled
 
@@ -57,6 +59,8 @@ pub data Plate {
   fields: List<Field> = original_fields,
   // A line that isn't here is blank.
   lines: Map<Field, Line> = Map(),
+  // How many lines have ever been added, which is the latest one's number.
+  extras_added: Int = 0,
   // This goes up whenever the inscription changes, so it also tells of one that was changed back.
   revision: Int = 0,
   stage: Stage = :open,

@@ -19,8 +19,8 @@ pub table Status | label: Str {
 pub fn status(plate: Plate) -> Status {
   match plate.stage {
     :open if plate.is_agreed() => :agreed
-    :open if plate.is_blank() => :blank
-    :open => :disputed
+    :open if plate.fields.any(field => plate.line(field).is_to_retype()) => :disputed
+    :open => :blank
     :locked => :locked
     :fired => :fired
     :canceled => :canceled
@@ -83,6 +83,17 @@ pub fn is_awaited(user_id: Str, plate: Plate, envelopes: Envelopes) -> Bool {
     and plate.fields.any(
       field => sealing.waits_for(user_id, plate.line(field), envelopes.get(field))
     )
+}
+
+// What a relative who is awaited has to do.
+pub type Task = whole_entry | new_lines | retyping
+
+pub fn task_of(user_id: Str, plate: Plate, envelopes: Envelopes) -> Task {
+  awaited = plate.fields.filter(
+    field => sealing.waits_for(user_id, plate.line(field), envelopes.get(field))
+  )
+  if awaited.any(field => plate.line(field).is_to_retype()) { return :retyping }
+  if awaited.size == plate.fields.size { :whole_entry } else { :new_lines }
 }
 
 pub data Speller { id: Text, name: Text, is_awaited: Bool }

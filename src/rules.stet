@@ -1,11 +1,26 @@
 // How a plate may change. State.rules holds every change to these. They call none of the code that
 // makes the changes, so that one slip can't be in both.
 import server/private_rows
+import ../share/inscription { original_fields }
 import ./plate { Line, Plate, Spellers }
 import ./sealing { Envelope, Envelopes }
 
 pub fn begins_blank(plate: Plate) -> Bool {
   plate.stage == :open and plate.fields.all(field => plate.line(field) == :blank)
+}
+
+// Whether the original lines are still there, and each line that's new is blank and has a number
+// that the plate has never given out. A field has its label and kind in it, so those can't change.
+pub fn adds_only_new_lines(was: Plate?, now: Plate) -> Bool {
+  (earlier, numbers_used) = (was?.fields else original_fields, was?.extras_added else 0)
+  now.extras_added >= numbers_used
+    and earlier.all(field => field is :extra(_) or now.fields.has(field))
+    and now.fields.all(field => {
+      earlier.has(field)
+        or (field is :extra(extra)
+          and numbers_used < extra.number <= now.extras_added
+          and now.line(field) == :blank)
+    })
 }
 
 pub fn is_speller(plate: Plate, user_id: Str) -> Bool {
@@ -99,7 +114,7 @@ fn may_outlast(was: Plate, now: Plate, author_id: Str) -> Bool {
 }
 
 // Whether each line that has changed was compared by one relative with the other's sealed answer,
-// which is then used up, or else was reopened.
+// which is then used up, or else was reopened. A new line is left to `adds_only_new_lines`.
 pub fn lines_come_from_both(
   was: Plate,
   now: Plate,
@@ -110,6 +125,7 @@ pub fn lines_come_from_both(
   now.fields.all(field => {
     (old_line, line) = (was.line(field), now.line(field))
     line == old_line
+      or not was.fields.has(field)
       or (old_line is :agreed(text)
         and line is :reopened(doubt)
         and doubt.text == text

@@ -115,7 +115,8 @@ pub State is saved_state.Stored {
     starts_over = all_edits(
       before,
       after,
-      (_, was, now) => now.spellers == was.spellers or rules.begins_blank(now),
+      (_, was, now) => now.spellers == was.spellers
+        or (rules.begins_blank(now) and now.fields == was.fields),
     )
     kept_starts_over = tx.keeps_rule("every line is blank when a newcomer takes over", starts_over)
     proved require kept_starts_over
@@ -154,6 +155,13 @@ pub State is saved_state.Stored {
     same_questions = all_edits(before, after, (_, was, now) => now.occasion == was.occasion)
     kept_same_questions = tx.keeps_rule("a plate keeps its occasion", same_questions)
     proved require kept_same_questions
+
+    new_lines = plates.all_changes(before.plates, (_, was, now) => {
+      now is not some(edited) or rules.adds_only_new_lines(was, edited)
+    })
+
+    kept_new_lines = tx.keeps_rule("the original lines stay, and an added one is new", new_lines)
+    proved require kept_new_lines
 
     only_added = history.all_old_rows(before.history, _ => false)
     kept_only_added = tx.keeps_rule("the history is only ever added to", only_added)

@@ -1,6 +1,7 @@
 // These tests break each rule in `State.rules` on purpose. The mutations never do, so nothing else
 // would notice if a rule were weakened or removed.
 import server/private_rows { Private }
+import ../share/inscription { Extra }
 import ./events { Person }
 import ./plate { Dispute, Doubt, Line, Order, Spellers }
 
@@ -358,4 +359,82 @@ test "the history is only ever added to" {
     ..event,
     by: Person { ..event.by, name: "Bo" },
   })) is not none
+}
+
+// ## Extra lines
+
+fn weight(number: Int = 1, label: Str = "Weight") -> Field {
+  :extra(Extra { number, label, kind: :weight })
+}
+
+fn add_line(edit db: State, field: Field) {
+  revise(edit db, saved => {
+    saved.fields.push(field)
+    saved.extras_added += 1
+  })
+}
+
+// The original four are agreed, and Ann has sealed a weight.
+fn weighed() -> State {
+  var db = at_stage(:open)
+  add_line(edit db, weight())
+  seal(edit db, "ann", "3450", weight())
+  db
+}
+
+test "the original lines stay, and an added one is new" {
+  rule = "the original lines stay, and an added one is new"
+  open = at_stage(:open)
+  expect broken("marit", db => add_line(edit db, weight())) is none
+  expect broken("marit", db => add_line(edit db, weight(each(0, 2)))) == rule
+  expect broken("marit", before: weighed(), db => add_line(edit db, weight(1, "Mass"))) == rule
+  expect broken("marit", before: weighed(), db => revise(edit db, it => it.extras_added = 0))
+    == rule
+  expect broken("marit", before: open, db => revise(edit db, it => it.fields.truncate(3))) == rule
+  expect broken("marit", db => {
+    add_line(edit db, weight())
+    revise(edit db, saved => saved.lines[weight()] = :agreed("3450"))
+  }) == rule
+
+  expect broken_by_asking((db, ids) => {
+    start_plate(edit db, ids.cy, ids.di)
+    _ = db.plates.update("2", saved => saved.fields.truncate(3))
+  }) == rule
+}
+
+test "only a painter adds a line, to an open plate, and that raises its revision" {
+  expect broken("ann", role: each(:relative, :painter), db => add_line(edit db, weight()))
+    == "only a painter starts a plate or manages it"
+  expect broken("marit", before: at_stage(:locked), db => add_line(edit db, weight()))
+    == "a locked inscription never changes"
+  expect broken("marit", db => {
+    add_line(edit db, weight())
+    _ = db.plates.update("1", saved => saved.revision = 0)
+  }) == "every change to an inscription raises its revision"
+}
+
+fn settle_weight(edit db: State, grams: Str) {
+  revise(edit db, saved => saved.lines[weight()] = :agreed(grams))
+  discard(edit db)
+}
+
+test "an extra line is held to the rules on answering and locking" {
+  (before, from_both) = (weighed(), "a line is only settled by a new answer from each relative")
+  expect broken("bo", before: before, db => settle_weight(edit db, "3450")) is none
+  expect broken("bo", before: before, db => settle_weight(edit db, "3540")) == from_both
+  expect broken("ann", before: before, db => settle_weight(edit db, "3450")) == from_both
+  expect broken("marit", before: before, db => discard(edit db))
+    == "nobody discards another's answer at will"
+  expect move("marit", before, :locked) == "a plate is agreed, then locked, then fired"
+
+  // Nor can an answer lie in wait for a line that the plate doesn't have yet.
+  expect broken("ann", before: before, db => seal(edit db, "ann", "3450", weight(2)))
+    == "nobody answers in another's name"
+}
+
+test "a newcomer gets the same lines" {
+  expect broken_by_asking((db, ids) => {
+    start_over(edit db, "ann", ids.cy)
+    revise(edit db, saved => saved.fields.reverse())
+  }) == "every line is blank when a newcomer takes over"
 }

@@ -1,0 +1,64 @@
+// The painter chooses which lines a plate has.
+import calls { Seen }
+import unicode
+import server/backend { Staff, Tx }
+import ../share/inscription { Extra, Field, Kind, max_extra_lines }
+import ./access
+import ./history
+import ./notices
+import ./plate { Plate }
+import ./state { State }
+
+const max_label_characters = 40
+
+pub data NewLine { label: Text, kind: Kind = :words }
+
+export mutation add(
+  painter: Staff,
+  edit db: State,
+  edit tx: Tx,
+  id: Text,
+  seen: Seen<Int>,
+  lines: List<NewLine>,
+) {
+  var plate = access.plate_to_manage(db, painter, tx, id)
+  plate.check_revision(seen.value)
+  if lines.is_empty() { fail calls.invalid("Choose a line to add.") }
+
+  added = append(edit plate, lines)
+  plate.revision += 1
+  db.plates.put(id, plate)
+  history.record(edit db, edit tx, id, :added(added))
+  notices.tell_relatives(edit tx, id, plate, :your_turn)
+}
+
+// Puts these lines last, and returns their fields. A refusal is shown in the form's `lines`.
+pub fn append(edit plate: Plate, lines: [NewLine]) -> List<Field> {
+  if plate.fields.count(field => field is :extra(_)) + lines.size > max_extra_lines {
+    fail calls.invalid("A plate can have up to {max_extra_lines} extra lines.")
+  }
+
+  var added = List<Field>()
+  for i, line in lines {
+    label = unicode.trim(line.label)
+    check_label(plate, label, "lines[{i}].label")
+    plate.extras_added += 1
+    field: Field = :extra(Extra { number: plate.extras_added, label, kind: line.kind })
+    plate.fields.push(field)
+    plate.lines[field] = :blank
+    added.push(field)
+  }
+
+  added
+}
+
+fn check_label(plate: Plate, label: Str, box: Str) {
+  if label.is_empty() or label.char_count() > max_label_characters {
+    fail calls.invalid("Label the line, in up to {max_label_characters} characters.", field: box)
+  }
+
+  key = unicode.name_key(label)
+  if plate.fields.any(field => unicode.name_key(inscription.label(plate.occasion, field)) == key) {
+    fail calls.invalid("Another line of this plate has that label.", field: box)
+  }
+}
