@@ -4,6 +4,7 @@ import time
 
 // Joins what was typed in the three boxes, whether or not that's a date.
 pub fn join(day: Str, month: Str, year: Str) -> Text {
+  if day.is_blank() and month.is_blank() and year.is_blank() { return "" }
   "{day.trim().pad_start(2, '0')}-{month.trim().pad_start(2, '0')}-{year.trim()}"
 }
 
@@ -56,6 +57,7 @@ test "what's painted can be read back as the same day" (date: time.Date) {
 
 test "the boxes make one text for each day" {
   expect join(each("3", " 03 "), each("4", "04"), "2026") == "03-04-2026"
+  expect join("", " ", "") == "" and join("", "", "2026") != ""
   expect parse("03-04-2026") == time.Date.of(2026, 4, 3)
   expect parse(each("3-4-2026", "03-04-26", "03-04-0026", "+3-04-2026", "03-04-2026-", "")) is none
 }

@@ -40,7 +40,7 @@ fieldset[name=code] { display: contents }
 .line:last-child { padding-bottom: 0 }
 .line + .line { border-top: 1px solid var(--border) }
 .line p, .spellers p, .next-step p { margin: 0 }
-.line h3 { font: 600 0.95rem var(--font-sans) }
+.line h3 { font: 600 0.95rem var(--font-sans); overflow-wrap: anywhere }
 .lettering { font: 1.6rem/1.25 var(--font-lettering); color: var(--primary-text); white-space: pre-wrap; overflow-wrap: anywhere }
 .doubted .lettering { color: var(--muted-foreground) }
 .objection { display: grid; grid-template-columns: minmax(0, 1fr); gap: 0.25rem }
@@ -50,8 +50,11 @@ fieldset[name=code] { display: contents }
 .sealed small { display: flex; align-items: center; gap: 0.35rem; color: var(--muted-foreground) }
 .answer { gap: 0.1rem }
 .answer input:not([type=checkbox]) { height: 2.9rem; font: 1.35rem var(--font-lettering) }
-.date-boxes { display: grid; grid-template-columns: 4.5rem 4.5rem 6.5rem; gap: 0.6rem }
-.date-boxes label { font-weight: 400 }
+.number-boxes { display: flex; align-items: end; gap: 0.6rem }
+.number-boxes label { font-weight: 400 }
+.number-boxes [inputmode] { width: 4.5rem }
+.number-boxes .long { width: 6.5rem }
+.number-boxes .half { min-height: 2.9rem; align-items: center }
 
 .requests { display: grid; gap: 1rem; grid-template-columns: repeat(auto-fill, minmax(min(100%, 28rem), 1fr)); padding: 0; list-style: none }
 .requests > li { position: relative; display: grid; grid-template-columns: minmax(6rem, 1fr) 2fr; gap: 1.25rem; align-items: center; margin: 0 }

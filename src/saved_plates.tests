@@ -2,10 +2,11 @@
 import test_tabs { css }
 import server/scenarios { TestClient, anonymous, checkpoint }
 import ./cast { Cast, accepted, retyped }
+import ./choosing { NewLine }
 import ./main { play_on }
 import ./reset
 import ./sheet
-import ./spelling
+import ./spelling { type_date }
 import ./studio
 
 with scenarios
@@ -46,6 +47,20 @@ test "a disputed plate opens with its four lines, its history and its sealed ans
     expect cast.ann.send(Server.spelling.get(cast.id)).my_sealed == retyped("Zoë")
     cast.bo.send(cast.sending(cast.bo, retyped("Zoë")))
     expect cast.painter.send(Server.studio.get(cast.id)).status == :agreed
+  })
+}
+
+test "it can be given an extra date, which may be in the future" with test_tabs {
+  play_saved("De Vries baby", cast => {
+    cast.add([NewLine { label: "Baptism", kind: :date }])
+    cast.bo.send(cast.sending(cast.bo, cast.and_for(retyped("Zoë"), [("Baptism", "05-06-2030")])))
+    ann = cast.ann.open_tab("/spell/{cast.id}")
+    expect ann.texts(css("#line-first_name .lettering")) == ["Zoë"]
+    type_date(ann, "6", "5", "2030")
+    ann.click("Send my answers")
+    for tab in [ann, cast.bo.open_tab("/spell/{cast.id}")] {
+      expect tab.texts(css(".differences li")) == ["The day and the month are swapped."]
+    }
   })
 }
 

@@ -3,13 +3,22 @@
 import browser
 import locale
 import ../../share/dates
-import ../../share/inscription { Field }
+import ../../share/inscription { Field, Kind }
+import ../../share/measures
 import ../../share/occasions { Occasion }
 import ./accent_picker { AccentPicker }
 import ./keys { Keys }
 
-// What's in one line's boxes. A date has its own three.
-pub data Boxes { text: Text = "", day: Text = "", month: Text = "", year: Text = "" }
+// What's in one line's boxes. Words, a weight and a length use `text`.
+pub data Boxes {
+  text: Text = "",
+  day: Text = "",
+  month: Text = "",
+  year: Text = "",
+  hour: Text = "",
+  minutes: Text = "",
+  has_half: Bool = false,
+}
 
 // What's in the form. It goes by the field, so it stays with its line wherever that's drawn.
 pub data Typing { boxes: Map<Field, Boxes> = Map() }
@@ -20,26 +29,35 @@ fn Typing.edit_of(edit self, field: Field) -> edit Boxes { @boxes.get_or_insert(
 
 pub fn Typing.answer(self, field: Field) -> Text {
   typed = @of(field)
-  if field == :date { dates.join(typed.day, typed.month, typed.year) } else { typed.text }
+  match field.kind() {
+    :words | :weight => typed.text
+    :date => dates.join(typed.day, typed.month, typed.year)
+    :time => measures.join_time(typed.hour, typed.minutes)
+    :length => measures.join_length(typed.text, typed.has_half)
+  }
 }
 
 pub fn Typing.clear(edit self, field: Field) { @boxes.swap_remove(field) }
 
 // Puts answers that were taken back in their boxes, and leaves the others as they are.
 pub fn Typing.restore(edit self, answers: Map<Field, Text>) {
-  for field, answer in answers {
-    @boxes[field] = if field == :date and answer.split('-').list() is [day, month, year] {
-      Boxes { day, month, year }
-    } else {
-      Boxes { text: answer }
+  for field, answer in answers { @boxes[field] = in_boxes(field.kind(), answer) }
+}
+
+fn in_boxes(kind: Kind, answer: Str) -> Boxes {
+  match kind {
+    :date if answer.split('-').list() is [day, month, year] => Boxes { day, month, year }
+    :time if answer.split(':').list() is [hour, minutes] => Boxes { hour, minutes }
+    :length => {
+      (text, has_half) = measures.length_parts(answer)
+      Boxes { text, has_half }
     }
+    else => Boxes { text: answer }
   }
 }
 
 pub view AnswerField(occasion: Occasion, field: Field, keys: List<Text>, edit typing: Typing) {
-  if field == :date {
-    <DateField label={inscription.label(occasion, field)} field={field} typing={edit @typing}/>
-  } else {
+  if field.kind() == :words {
     <WordsField
       occasion={occasion}
       field={field}
@@ -47,6 +65,14 @@ pub view AnswerField(occasion: Occasion, field: Field, keys: List<Text>, edit ty
       text={@typing.of(field).text}
       on.input={@typing.edit_of(field).text = value}
     />
+  } else {
+    <fieldset class="answer" name={field.name()} aria-label={inscription.label(occasion, field)}>
+      <NumberBoxes field={field} typing={edit @typing}/>
+      <small class="hint" role="status">{number_hint(field.kind(), @typing.answer(field))}</small>
+    </fieldset>
+  }
+  if field is :extra(_) {
+    <small class="muted">"Leave this empty if it shouldn't be on the plate."</small>
   }
 }
 
@@ -95,32 +121,75 @@ view WordsField(occasion: Occasion, field: Field, keys: List<Text>, text: Str, o
   </fieldset>
 }
 
-view DateField(label: Str, field: Field, edit typing: Typing) {
+view NumberBoxes(field: Field, edit typing: Typing) {
   live typed = @typing.of(field)
 
-  <fieldset class="answer" name={field.name()} aria-label={label}>
-    <div class="date-boxes">
-      <NumberBox
-        label="Day"
-        name={field.name()}
-        value={@typed.day}
-        on.input={@typing.edit_of(field).day = value}
-      />
-      <NumberBox
-        label="Month"
-        value={@typed.month}
-        on.input={@typing.edit_of(field).month = value}
-      />
-      <NumberBox label="Year" value={@typed.year} on.input={@typing.edit_of(field).year = value}/>
-    </div>
-    <small class="hint" role="status">
-      if dates.parse(@typing.answer(field)) is some(date) {
-        "That's {locale.date(date, :full)}."
-      } else {
-        "In numbers, with the day first."
+  <div class="number-boxes">
+    match field.kind() {
+      :date => {
+        <NumberBox
+          label="Day"
+          name={field.name()}
+          value={@typed.day}
+          on.input={@typing.edit_of(field).day = value}
+        />
+        <NumberBox
+          label="Month"
+          value={@typed.month}
+          on.input={@typing.edit_of(field).month = value}
+        />
+        <NumberBox
+          label="Year"
+          class="long"
+          value={@typed.year}
+          on.input={@typing.edit_of(field).year = value}
+        />
       }
-    </small>
-  </fieldset>
+      :time => {
+        <NumberBox
+          label="Hour"
+          name={field.name()}
+          value={@typed.hour}
+          on.input={@typing.edit_of(field).hour = value}
+        />
+        <NumberBox
+          label="Minutes"
+          value={@typed.minutes}
+          on.input={@typing.edit_of(field).minutes = value}
+        />
+      }
+      else => <NumberBox
+        label={if field.kind() == :weight { "Grams" } else { "Centimeters" }}
+        class="long"
+        name={field.name()}
+        value={@typed.text}
+        on.input={@typing.edit_of(field).text = value}
+      />
+    }
+    if field.kind() == :length {
+      <label class="half">
+        <input
+          type="checkbox"
+          autocomplete="off"
+          checked={@typed.has_half}
+          on.change={@typing.edit_of(field).has_half = checked}
+        />
+        "and a half"
+      </label>
+    }
+  </div>
+}
+
+// None of these has an example, which both relatives might copy.
+fn number_hint(kind: Kind, answer: Str) -> Text {
+  match kind {
+    :date if dates.parse(answer) is some(date) => "That's {locale.date(date, :full)}."
+    :date => "In numbers, with the day first."
+    :time if measures.parse_time(answer) is some((hour, minutes)) =>
+      "That's {measures.written_time(hour, minutes, :english)}."
+    :time => "On the 24-hour clock, with two digits of minutes."
+    else => "A whole number, in digits alone."
+  }
 }
 
 view NumberBox(label: Str, ...input) {

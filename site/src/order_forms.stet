@@ -29,6 +29,7 @@ pub view DetailsFields(edit details: Draft<Details>, is_locked: Bool = false) {
           }
         </select>
       </label>
+      <small class="hint">"Any time, weight or length follows it."</small>
     </div>
   </div>
 }

@@ -3,6 +3,7 @@ import icons { Icon }
 import locale
 import ../../share/dates
 import ../../share/inscription { Field }
+import ../../share/measures
 import ../../src/progress { ShownLine, Verdict }
 import ../../src/reopening
 import ../../src/spelling { Request }
@@ -75,13 +76,13 @@ fn next_step(request: Request) -> (Text, Text) {
       "Waiting for {other}",
       "Your answers are sealed until {other} has sent theirs. We'll email you if anything differs.",
     )
-    :blank => (
-      "Please fill this in by yourself",
-      "{other} gets the same form, and neither of you sees the other's until you've both sent it. Copy from the card or the certificate if you can.",
-    )
-    :disputed => (
+    _ if request.lines.any(line => is_mine_to_type(request, line) and line.verdict != :blank) => (
       "Please check, and type again",
       "You and {other} both retype each marked line, even if you were right the first time.",
+    )
+    :blank | :disputed => (
+      "Please fill this in by yourself",
+      "{other} gets the same form, and neither of you sees the other's until you've both sent it. Copy from the card or the certificate if you can.",
     )
   }
 }
@@ -191,6 +192,14 @@ fn preview(request: Request, typing: Typing) -> List<Sketched> {
 }
 
 fn typed_so_far(typing: Typing, field: Field) -> Text? {
-  text = typing.answer(field)
-  if text.is_blank() or (field == :date and dates.parse(text) is none) { none } else { text.trim() }
+  text: Text = typing.answer(field).trim()
+  is_whole = match field.kind() {
+    :words => not text.is_blank()
+    :date => dates.parse(text) is not none
+    :time => measures.parse_time(text) is not none
+    :weight => measures.is_weight(text)
+    :length => measures.is_length(text)
+  }
+
+  if is_whole { text } else { none }
 }

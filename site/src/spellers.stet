@@ -80,7 +80,7 @@ view ReplaceDialog(plate: Overview, leaver: Speller, on.close) {
       }
     >
       <h2>"Ask someone in place of {leaver.name}"</h2>
-      if plate.status == :blank {
+      if plate.lines.all(line => line.verdict == :blank) {
         <p>"Anything that {leaver.name} has sent will be discarded."</p>
       } else {
         <p class="alert warning">

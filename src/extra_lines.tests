@@ -1,0 +1,204 @@
+// Spelling a plate's extra lines, through the page.
+import test_tabs { BrowserTab, css }
+import server/scenarios { becomes_true }
+import ../share/dates { DateStyle }
+import ./cast { Cast, agreed, asked, entry, new_plate, parents, ready_made, weight }
+import ./choosing { NewLine }
+import ./main { play }
+import ./orders { NewPlate }
+import ./spelling { type_date }
+
+with scenarios, test_tabs
+
+fn with_ready_made(style: DateStyle = :dutch) -> Cast {
+  var cast = asked(), order = NewPlate { ..new_plate(), lines: ready_made }
+  order.details.date_style = style
+  Cast { ..cast, id: cast.painter.send(Server.orders.start(order)) }
+}
+
+fn Cast.forms(self) -> [BrowserTab; 2] {
+  [@ann.open_tab("/spell/{@id}"), @bo.open_tab("/spell/{@id}")]
+}
+
+data Birth {
+  hour: Text = "9",
+  minutes: Text = "05",
+  grams: Text = "3450",
+  centimeters: Text = "50",
+  has_half: Bool = true,
+}
+
+fn fill_in(tab: BrowserTab, birth: Birth) {
+  tab.type("Given names", "Zoë")
+  tab.type("Family name", "de Vries")
+  type_date(tab, "3", "4", "2026")
+  tab.type("Place of birth", "Delft")
+  tab.type("Hour", birth.hour)
+  tab.type("Minutes", birth.minutes)
+  tab.type("Grams", birth.grams)
+  tab.type("Centimeters", birth.centimeters)
+  if tab.is_checked("and a half") != birth.has_half { tab.click("and a half") }
+  tab.type("Parents", "Daan en Renée")
+}
+
+// Returns Bo's form.
+fn Cast.both_fill_in(self, anns: Birth, bos: Birth) -> BrowserTab {
+  tabs = @forms()
+  for i, birth in [anns, bos] {
+    fill_in(tabs[i], birth)
+    tabs[i].click("Send my answers")
+  }
+
+  tabs[1]
+}
+
+test "the four ready-made lines reach the sheet, in each style" {
+  (style, middle) = each(
+    (DateStyle.dutch, "3 april 2026|Delft|9.05 uur|3450 gram|50,5 cm"),
+    (DateStyle.english, "3 April 2026|Delft|9:05 am|3450 grams|50.5 cm"),
+    (DateStyle.digits, "03-04-2026|Delft|09:05|3450 g|50,5 cm"),
+  )
+
+  play(() => {
+    cast = with_ready_made(style)
+    _ = cast.both_fill_in(Birth {}, Birth { hour: "09" })
+    tab = cast.painter.open_tab("/plates/{cast.id}/sheet")
+    expect tab.texts(css(".letters")).join("|") == "Zoë|de Vries|{middle}|Daan en Renée"
+    expect tab.texts(css(".painted")) == tab.texts(css(".letters"))
+    expect tab.texts(css(".line h3"))[4..] == ["Time of birth", "Weight", "Length", "Parents"]
+    expect tab.texts(css(".line:last-child .notes li"))
+      == ["é: e with an acute accent, rising to the right"]
+  })
+}
+
+test "a dispute says which number differs, and empties its boxes" {
+  (bos, notes, marked) = each(
+    (Birth { hour: "21" }, "One may have meant the morning, and the other the evening.", "0291"),
+    (Birth { hour: "21", minutes: "50" }, "The hour differs. The minutes differ.", "02910550"),
+    (Birth { grams: "3540" }, "The weight differs.", "4554"),
+    (Birth { has_half: false }, "The length differs.", "½"),
+    (Birth { grams: "" }, "One answer is empty.", "3450"),
+  )
+
+  play(() => {
+    tab = with_ready_made().both_fill_in(Birth {}, bos)
+    expect tab.texts(css(".differences li")).join(" ") == notes
+    expect tab.texts(css(".differs .tile")).join("") == marked
+    for box in ["Hour", "Minutes", "Grams", "Centimeters"] {
+      if tab.is_visible(box) { expect tab.value(box) == "" }
+    }
+  })
+}
+
+test "lines that both leave empty are agreed, and have nothing to paint" {
+  play(() => {
+    cast = agreed()
+    cast.add(ready_made + [NewLine { label: "Baptism", kind: :date }])
+    for form in cast.forms() { form.click("Send my answers") }
+    tab = cast.painter.open_tab("/plates/{cast.id}/sheet")
+    expect tab.texts(css(".letters")) == ["Zoë", "de Vries", "3 februari 2027", "Delft"]
+    expect tab.texts(css(".painted")) == tab.texts(css(".letters"))
+    expect tab.count(css(".line p.muted")) == 5 and not tab.screen().contains("gram")
+  })
+}
+
+test "a number that doesn't fit is refused at its line, and nothing of that send is sealed" {
+  play(() => {
+    cast = with_ready_made()
+    tab = cast.forms()[0]
+    for (label, birth) in [
+      ("Time of birth", Birth { hour: "24" }),
+      ("Time of birth", Birth { minutes: "60" }),
+      ("Time of birth", Birth { minutes: "5" }),
+      ("Time of birth", Birth { minutes: "" }),
+      ("Time of birth", Birth { hour: "" }),
+      ("Weight", Birth { grams: "199" }),
+      ("Weight", Birth { grams: "7001" }),
+      ("Weight", Birth { grams: "3.450" }),
+      ("Weight", Birth { grams: "3,45" }),
+      ("Weight", Birth { grams: "0450" }),
+      ("Length", Birth { centimeters: "19" }),
+      ("Length", Birth { centimeters: "71" }),
+      ("Length", Birth { centimeters: "" }),
+      ("Length", Birth { centimeters: "50½", has_half: false }),
+    ] {
+      fill_in(tab, birth)
+      tab.click("Send my answers")
+      expect tab.count(css(".field-error")) == 1
+      expect tab.has_text(css("#line-{cast.field(label).name()} .field-error"), "Type ")
+      expect cast.ann.send(Server.spelling.get(cast.id)).my_sealed.is_empty()
+    }
+  })
+}
+
+test "numbers at their limits are sealed, and return to their boxes when they're taken back" {
+  grams = each("200", "7000")
+  play(() => {
+    tab = with_ready_made().forms()[0]
+    fill_in(tab, Birth { hour: "0", minutes: "30", grams, centimeters: "70" })
+    expect tab.is_visible("That's 12:30 am.")
+    tab.click("Send my answers")
+    expect tab.texts(css(".sealed p"))[4..7] == ["0.30 uur", "{grams} gram", "70,5 cm"]
+    tab.click("Change my answers")
+    expect ["Hour", "Minutes", "Grams", "Centimeters"].map(box => tab.value(box))
+      == ["00", "30", grams, "70"]
+    expect tab.is_checked("and a half")
+  })
+}
+
+test "the form asks only for the new lines, and no screen speaks of typing again" {
+  play(() => {
+    cast = asked()
+    cast.ann.send(cast.sending(cast.ann, entry()))
+    (ann, painter) = (cast.forms()[0], cast.painter.open_tab("/plates/{cast.id}"))
+    cast.add([weight, parents])
+    expect becomes_true(15s, () => ann.is_visible("Grams"))
+    expect ann.count(css("input")) == 2 and ann.count(css(".sealed")) == 4
+
+    both = [("Weight", "3450"), ("Parents", "Daan")]
+    cast.bo.send(cast.sending(cast.bo, cast.and_for(entry(), both)))
+    for tab in [copy ann, copy painter] {
+      expect becomes_true(15s, () => tab.count(css(".badge.success")) == 4)
+    }
+
+    expect ann.is_visible("Please fill this in by yourself") and painter.is_visible("Being spelled")
+    for tab in [ann, copy painter, cast.forms()[1], cast.painter.open_tab("/")] {
+      expect not tab.screen().contains("again") and not tab.screen().contains("retype")
+    }
+
+    // It's still being spelled, but there's now something to lose.
+    painter.click("Replace bo")
+    expect painter.has_text(css("dialog"), "Every line starts over")
+  })
+}
+
+test "extra words get a name's notes and keys, and not the note of two other names" {
+  play(() => {
+    cast = asked()
+    cast.add([parents])
+    cast.both_send(
+      cast.and_for(entry("Zoë", family_name: "Noor"), [("Parents", "D'Arcy")]),
+      cast.and_for(entry("Noor", family_name: "Zoë"), [("Parents", "D’Arcy")]),
+    )
+
+    tab = cast.forms()[0]
+    expect tab.texts(css(".line:last-child .differences li"))
+      == ["The two keyboards made the apostrophe differently."]
+    tab.click("Put ' in Parents")
+    expect tab.value("Parents") == "'" and tab.value("Given names") == ""
+  })
+}
+
+test "twins' names that are the other way round are pointed out" {
+  play(() => {
+    cast = asked()
+    cast.add([NewLine { label: "Twin" }])
+    cast.both_send(
+      cast.and_for(entry("Zoë"), [("Twin", "Noor")]),
+      cast.and_for(entry("Noor"), [("Twin", "Zoë")]),
+    )
+
+    expect cast.forms()[0].texts(css(".differences li"))
+      == List.filled(2, Text("The two names are the other way round."))
+  })
+}
