@@ -1,5 +1,6 @@
-import test_tabs { css }
-import server/scenarios { checkpoint, wait }
+import test_tabs { css, role }
+import server/scenarios { becomes_true, checkpoint, wait }
+import ./account { signed_in }
 import ./cast {
   Cast, agreed, asked, entry, length, new_plate, parents, ready_made, retyped, weight,
 }
@@ -145,3 +146,77 @@ test "lines aren't changed from a screen that's behind, by a relative, or once i
 
 // Each kind of change to the lines, as the painter's page would send it now.
 fn changes(cast: Cast) -> List<calls.ExportCall<()>> { [cast.adding([parents])] }
+
+// ## Through the page
+
+test "the painter starts a birth plate with the ready-made lines, and is warned about labels"
+    with test_tabs {
+  play(() => {
+    painter = signed_in("admin")
+    tab = painter.open_tab("/new")
+    expect tab.has_text(css("form"), "Keep spellings out of it")
+    tab.click("Wedding plate")
+    expect not tab.is_visible("Weight") and tab.is_visible("A line of your own")
+    tab.click("Birth plate")
+    for line in ready_made { tab.click(line.label) }
+    expect tab.is_disabled("Weight")
+
+    tab.click("A line of your own")
+    tab.type("Label 5", "family name")
+    tab.type("Order name", "De Vries")
+    tab.type("Message to the relatives", "For the baby")
+    for (who, name) in [("First", "ann"), ("Second", "bo")] {
+      tab.type("{who} relative's name", name)
+      tab.type("{who} relative's email", "{name}@example.com")
+    }
+
+    tab.click("Ask them both")
+    expect tab.texts(css(".new-line .field-error"))
+      == ["Another line of this plate has that label."]
+    tab.click("Leave out line 5")
+    tab.click("Ask them both")
+    expect tab.texts(css(".line h3")) == original_labels + ready_made.map(line => line.label)
+    lines = painter.send(Server.studio.get(painter.send(Server.studio.list())[0].id)).lines
+    expect lines[4..].map(line => line.field.kind()) == [:time, :weight, :length, :words]
+  })
+}
+
+test "the painter adds lines to an open plate, up to eight" with test_tabs {
+  play(() => {
+    cast = agreed()
+    tab = cast.painter.open_tab("/plates/{cast.id}")
+    tab.click("Add lines")
+    expect tab.has_text(css("dialog"), "Keep spellings out of it")
+    tab.click(role(:button, "Weight"))
+    tab.click("A line of your own")
+    tab.type("Label 2", " weight ")
+    tab.type("Kind 2", "date")
+    tab.click("Add to the plate")
+    expect tab.texts(css(".new-line .field-error"))
+      == ["Another line of this plate has that label."]
+    tab.type("Label 2", "Baptism")
+    tab.click("Add to the plate")
+    expect tab.texts(css(".line h3"))[4..] == ["Weight", "Baptism"]
+    expect cast.field("Baptism").kind() == :date and tab.count(css("dialog[open]")) == 0
+
+    tab.click("Add lines")
+    expect tab.count(css(".new-line")) == 0 and tab.is_disabled(role(:button, "Weight"))
+    for _ in 0..6 { tab.click("A line of your own") }
+    expect tab.is_disabled("A line of your own") and tab.is_disabled("Parents")
+  })
+}
+
+test "a change that comes while she's adding lines stops her once" with test_tabs {
+  play(() => {
+    cast = agreed()
+    tab = cast.painter.open_tab("/plates/{cast.id}")
+    tab.click("Add lines")
+    tab.click("Parents")
+    cast.add([weight])
+    expect becomes_true(15s, () => tab.count(css(".line")) == 5)
+    tab.click("Add to the plate")
+    expect cast.labels()[4..] == ["Weight"]
+    tab.click("Add to the plate")
+    expect cast.labels()[4..] == ["Weight", "Parents"]
+  })
+}

@@ -8,6 +8,7 @@ import ../../src/account
 import ../../src/asking { Contact }
 import ../../src/orders { NewPlate }
 import ./layout { Input, Shell }
+import ./new_lines { NewLinesFields }
 import ./order_forms { DetailsFields }
 import ./plate_picture { PlatePicture, Sketched }
 
@@ -46,6 +47,12 @@ view NewPlateForm() {
         }
       </fieldset>
       <DetailsFields details={edit @draft.details}/>
+      <h2>"Extra lines (optional)"</h2>
+      <NewLinesFields
+        occasion={@draft.occasion.value() else :birth}
+        present={original_fields}
+        lines={edit @draft.lines}
+      />
       <h2>"Two people who know the family"</h2>
       <ContactFields who="First relative" contact={edit @draft.first}/>
       <ContactFields who="Second relative" contact={edit @draft.second}/>

@@ -8,6 +8,7 @@ import ../../src/studio { Overview }
 import ./history_list { HistoryList }
 import ./layout { Shell }
 import ./line_view { LineView }
+import ./new_lines { AddLinesDialog }
 import ./plate_actions { PlateActions }
 import ./plate_picture { PlatePicture }
 import ./reopen_dialog { ReopenDialog }
@@ -52,6 +53,7 @@ view PlateScreen(id: Text) at "/plates/{id}" in Shell {
 view Lines(plate: Overview) {
   live authors = Authors { first: plate.first.name, second: plate.second.name }
   var doubted: Field? = none
+  var is_adding = false
 
   <div class="card">
     <ul class="lines">
@@ -70,7 +72,15 @@ view Lines(plate: Overview) {
         </LineView>
       }
     </ul>
+    if is_open(plate.status) {
+      <footer class="row choosing">
+        <button on.click={@is_adding = true}>"Add lines"</button>
+      </footer>
+    }
   </div>
+  if @is_adding {
+    <AddLinesDialog plate={plate} on.close={@is_adding = false}/>
+  }
   if @doubted is some(field) {
     <ReopenDialog
       line={inscription.label(plate.occasion, field)}
