@@ -41,6 +41,7 @@ fieldset[name=code] { display: contents }
 .line + .line { border-top: 1px solid var(--border) }
 .line p, .spellers p, .next-step p { margin: 0 }
 .line h3 { font: 600 0.95rem var(--font-sans); overflow-wrap: anywhere }
+.line > .remove { justify-self: end }
 .choosing { margin-top: 1.1rem; padding-top: 1.1rem; border-top: 1px solid var(--border) }
 .lettering { font: 1.6rem/1.25 var(--font-lettering); color: var(--primary-text); white-space: pre-wrap; overflow-wrap: anywhere }
 .doubted .lettering { color: var(--muted-foreground) }

@@ -124,7 +124,9 @@ fn take_each_step(cast: Cast) {
   painter.send(Server.reopening.by_painter(doubted, 2, :date, "Why?"))
   painter.send(Server.asking.remind(doubted, id_of(painter, "bo")))
   painter.send(Server.replacing.replace(doubted, Seen.of(3), id_of(painter, "ann"), contact("cy")))
-  Cast { ..cast, id: doubted }.add([weight])
+  changed = Cast { ..cast, id: doubted }
+  changed.add([weight])
+  painter.send(changed.removing("Weight"))
 }
 
 test "a newcomer can't tell what was typed before they were asked" with scenarios {

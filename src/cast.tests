@@ -105,6 +105,10 @@ pub fn Cast.adding(self, lines: List<NewLine>) -> ExportCall<()> {
 
 pub fn Cast.add(self, lines: List<NewLine>) { @painter.send(@adding(lines)) }
 
+pub fn Cast.removing(self, label: Str) -> ExportCall<()> {
+  Server.choosing.remove(@id, @seen(), @field(label))
+}
+
 pub fn Cast.fields(self) -> List<Field> {
   @painter.send(Server.studio.get(@id)).lines.map(line => line.field)
 }

@@ -62,3 +62,30 @@ fn check_label(plate: Plate, label: Str, box: Str) {
     fail calls.invalid("Another line of this plate has that label.", field: box)
   }
 }
+
+// This discards the line's sealed answer unread. What was compared for it stays in the history.
+export mutation remove(
+  painter: Staff,
+  edit db: State,
+  edit tx: Tx,
+  id: Text,
+  seen: Seen<Int>,
+  field: Field,
+) {
+  var plate = access.plate_to_manage(db, painter, tx, id)
+  plate.check_revision(seen.value)
+  plate.check_has(field)
+  if field is not :extra(_) { fail calls.invalid("Only an extra line can be removed.") }
+
+  plate.fields.retain(other => other != field)
+  plate.lines.swap_remove(field)
+  plate.revision += 1
+  db.plates.put(id, plate)
+
+  var envelopes = db.envelopes_of(id)
+  envelopes.set(field, none)
+  db.envelopes.put(id, envelopes)
+
+  history.record(edit db, edit tx, id, :removed(field))
+  if plate.is_agreed() { notices.tell(edit tx, plate.painter_id, id, :agreed) }
+}

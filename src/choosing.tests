@@ -145,7 +145,9 @@ test "lines aren't changed from a screen that's behind, by a relative, or once i
 }
 
 // Each kind of change to the lines, as the painter's page would send it now.
-fn changes(cast: Cast) -> List<calls.ExportCall<()>> { [cast.adding([parents])] }
+fn changes(cast: Cast) -> List<calls.ExportCall<()>> {
+  [cast.adding([parents]), cast.removing("Weight")]
+}
 
 // ## Through the page
 

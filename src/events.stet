@@ -26,5 +26,6 @@ pub type Happening =
   | fired
   | canceled
   | added(fields: List<Field>)
+  | removed(field: Field)
 
 pub data Event { at: Moment, by: Person, what: Happening }

@@ -69,6 +69,7 @@ fn summary(occasion: Occasion, event: Event) -> List<Phrase> {
     :fired => [by, :words(" marked the plate as fired")]
     :canceled => [by, :words(" canceled the plate")]
     :added(fields) => [by, :words(" added {listed(occasion, fields)}")]
+    :removed(field) => [by, :words(" removed “{inscription.label(occasion, field)}”")]
   }
 }
 

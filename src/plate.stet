@@ -131,3 +131,7 @@ pub fn Plate.check_revision(self, seen: Int) {
   @check_open()
   if seen != @revision { fail calls.invalid(out_of_date) }
 }
+
+pub fn Plate.check_has(self, field: Field) {
+  if not @fields.has(field) { fail calls.invalid("That line is no longer on this plate.") }
+}

@@ -53,8 +53,9 @@ spec fn reopens_just(before: State, after: State, id: Text, field: Field, reason
 }
 
 fn reopen(edit db: State, edit tx: Tx, id: Str, saved: Plate, field: Field, reason: Reason) {
-  claim succeeds == (saved.line(field) is :agreed(_))
+  claim succeeds == (saved.fields.has(field) and saved.line(field) is :agreed(_))
 
+  saved.check_has(field)
   :agreed(text) = saved.line(field) else fail calls.invalid("That line is still open.")
   var reopened = copy saved
   reopened.lines[field] = :reopened(Doubt { text, by_id: tx.user_id, reason })

@@ -1,7 +1,7 @@
 // How a plate may change. State.rules holds every change to these. They call none of the code that
 // makes the changes, so that one slip can't be in both.
 import server/private_rows
-import ../share/inscription { original_fields }
+import ../share/inscription { Field, original_fields }
 import ./plate { Line, Plate, Spellers }
 import ./sealing { Envelope, Envelopes }
 
@@ -97,17 +97,19 @@ pub fn discards_fairly(
     line = now.line(field)
     author_id == user_id
       or (line != was.line(field) and has_others_answer(was, line, sealed.get(field), user_id))
-      or not may_outlast(was, now, author_id)
+      or not may_outlast(was, now, field, author_id)
   })
 }
 
 pub fn leaves_no_stale_answer(was: Plate, now: Plate, left: Envelopes) -> Bool {
-  left.by_field.all((_, envelope) => may_outlast(was, now, envelope.owner))
+  left.by_field.all((field, envelope) => may_outlast(was, now, field, envelope.owner))
 }
 
-// Canceling a plate ends every sealed answer. Replacing a relative ends all but the first entry of
-// the one who stays, since any later answer was typed after seeing the leaver's.
-fn may_outlast(was: Plate, now: Plate, author_id: Str) -> Bool {
+// Canceling a plate ends every sealed answer, and removing a line ends its own. Replacing a
+// relative ends all but the first entry of the one who stays, since any later answer was typed
+// after seeing the leaver's.
+fn may_outlast(was: Plate, now: Plate, field: Field, author_id: Str) -> Bool {
+  if was.fields.has(field) and not now.fields.has(field) { return false }
   if now.stage == :canceled and was.stage != :canceled { return false }
   now.spellers == was.spellers
     or (begins_blank(was) and is_speller(was, author_id) and is_speller(now, author_id))

@@ -438,3 +438,37 @@ test "a newcomer gets the same lines" {
     revise(edit db, saved => saved.fields.reverse())
   }) == "every line is blank when a newcomer takes over"
 }
+
+fn remove_line(edit db: State, field: Field) {
+  revise(edit db, saved => saved.fields.retain(other => other != field))
+}
+
+test "removing a line discards its sealed answer, and no other" {
+  var before = weighed()
+  add_line(edit before, weight(2, "Twin's weight"))
+  expect broken("marit", before: before, db => {
+    remove_line(edit db, weight())
+    discard(edit db)
+  }) is none
+
+  expect broken("marit", before: before, db => remove_line(edit db, weight()))
+    == "a sealed answer doesn't outlast what it was for"
+  expect broken("marit", before: before, db => {
+    remove_line(edit db, weight(2, "Twin's weight"))
+    discard(edit db)
+  }) == "nobody discards another's answer at will"
+
+  expect broken("bo", before: before, db => {
+    remove_line(edit db, weight())
+    discard(edit db)
+  }) == "only a painter starts a plate or manages it"
+}
+
+test "a line that was removed can't come back as the same line" {
+  var before = weighed()
+  remove_line(edit before, weight())
+  discard(edit before)
+  expect broken("marit", before: before, db => add_line(edit db, weight(2))) is none
+  expect broken("marit", before: before, db => add_line(edit db, weight(1)))
+    == "the original lines stay, and an added one is new"
+}

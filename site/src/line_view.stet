@@ -8,7 +8,7 @@ import ./as_typed { AsTyped }
 import ./reopen_dialog { ReopenButton }
 import ./tiles { Authors, Tiles }
 
-// `children` goes under the verdict, and is for a relative's own answer.
+// `children` goes under the verdict, and is for a relative's own answer or the painter's button.
 pub view LineView(
   occasion: Occasion,
   field: Field,

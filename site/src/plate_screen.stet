@@ -1,7 +1,10 @@
 // Where a painter follows one plate.
+import calls { Seen }
 import locale
+import widgets/dialog
 import ../../share/inscription { Field }
 import ../../src/asking
+import ../../src/choosing
 import ../../src/history
 import ../../src/reopening
 import ../../src/studio { Overview }
@@ -55,6 +58,20 @@ view Lines(plate: Overview) {
   var doubted: Field? = none
   var is_adding = false
 
+  fn remove(field: Field) {
+    // allow(unchecked-edit): the question names the line, and any change from here on is refused.
+    seen = Seen.of(plate.revision)
+    is_sure = await dialog.confirm(
+      "Remove “{inscription.label(plate.occasion, field)}”?",
+      detail: "Any sealed answer for it is discarded unread. If you add it again, it starts blank.",
+      accept: "Remove the line",
+      decline: "Keep it",
+      is_destructive: true,
+    )
+
+    if is_sure { await Server.choosing.remove(plate.id, seen, field) }
+  }
+
   <div class="card">
     <ul class="lines">
       for line in plate.lines {
@@ -69,6 +86,15 @@ view Lines(plate: Overview) {
           on.reopen={@doubted = field}
         >
           if verdict is :blank { <p class="muted">"Hidden until both have answered."</p> }
+          if field is :extra(extra) and is_open(plate.status) {
+            <button
+              class="ghost small remove"
+              aria-label="Remove {extra.label}"
+              on.click={await remove(field)}
+            >
+              "Remove"
+            </button>
+          }
         </LineView>
       }
     </ul>

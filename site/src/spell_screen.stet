@@ -4,6 +4,7 @@ import locale
 import ../../share/dates
 import ../../share/inscription { Field }
 import ../../share/measures
+import ../../src/differences { Comparison }
 import ../../src/progress { ShownLine, Verdict }
 import ../../src/reopening
 import ../../src/spelling { Request }
@@ -25,8 +26,9 @@ view SpellScreen(id: Text) at "/spell/{id}" in Shell {
   task forget_earlier_rounds {
     restart on @request.lines
 
+    rounds = @request.lines.map(round_of)
     for line in @typed_for {
-      if not @request.lines.has(line) { @typing.clear(line.field) }
+      if not rounds.has(round_of(line)) { @typing.clear(line.field) }
     }
 
     @typed_for = @request.lines
@@ -52,6 +54,13 @@ view SpellScreen(id: Text) at "/spell/{id}" in Shell {
       </figure>
     </div>
   </main>
+}
+
+// Leaves out a dispute's notes and keys, which can change when another line is removed.
+fn round_of(line: ShownLine) -> ShownLine {
+  :disputed(comparison, tries) = line.verdict else return line
+  bare = Comparison { columns: comparison.columns, differences: [] }
+  ShownLine { field: line.field, verdict: :disputed(bare, tries) }
 }
 
 view NextStep(request: Request) {
