@@ -126,6 +126,7 @@ fn take_each_step(cast: Cast) {
   painter.send(Server.replacing.replace(doubted, Seen.of(3), id_of(painter, "ann"), contact("cy")))
   changed = Cast { ..cast, id: doubted }
   changed.add([weight])
+  painter.send(changed.reordering(changed.fields().reversed()))
   painter.send(changed.removing("Weight"))
 }
 

@@ -109,6 +109,10 @@ pub fn Cast.removing(self, label: Str) -> ExportCall<()> {
   Server.choosing.remove(@id, @seen(), @field(label))
 }
 
+pub fn Cast.reordering(self, fields: List<Field>) -> ExportCall<()> {
+  Server.choosing.reorder(@id, @seen(), fields)
+}
+
 pub fn Cast.fields(self) -> List<Field> {
   @painter.send(Server.studio.get(@id)).lines.map(line => line.field)
 }

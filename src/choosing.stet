@@ -1,4 +1,4 @@
-// The painter chooses which lines a plate has.
+// The painter chooses which lines a plate has, and their order.
 import calls { Seen }
 import unicode
 import server/backend { Staff, Tx }
@@ -6,7 +6,7 @@ import ../share/inscription { Extra, Field, Kind, max_extra_lines }
 import ./access
 import ./history
 import ./notices
-import ./plate { Plate }
+import ./plate { out_of_date, Plate }
 import ./state { State }
 
 const max_label_characters = 40
@@ -88,4 +88,29 @@ export mutation remove(
 
   history.record(edit db, edit tx, id, :removed(field))
   if plate.is_agreed() { notices.tell(edit tx, plate.painter_id, id, :agreed) }
+}
+
+// `fields` has each of the plate's lines once. An answer goes by its field, so none is touched.
+export mutation reorder(
+  painter: Staff,
+  edit db: State,
+  edit tx: Tx,
+  id: Text,
+  seen: Seen<Int>,
+  fields: List<Field>,
+) {
+  var plate = access.plate_to_manage(db, painter, tx, id)
+  plate.check_revision(seen.value)
+  if not has_same_fields(fields, plate.fields) { fail calls.invalid(out_of_date) }
+  if fields == plate.fields { return }
+
+  plate.fields = fields
+  plate.revision += 1
+  db.plates.put(id, plate)
+  history.record(edit db, edit tx, id, :reordered(fields))
+}
+
+fn has_same_fields(sent: [Field], saved: [Field]) -> Bool {
+  sent.all(field => saved.has(field))
+    and saved.all(field => sent.count(it => it == field) == saved.count(it => it == field))
 }

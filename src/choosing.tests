@@ -146,7 +146,7 @@ test "lines aren't changed from a screen that's behind, by a relative, or once i
 
 // Each kind of change to the lines, as the painter's page would send it now.
 fn changes(cast: Cast) -> List<calls.ExportCall<()>> {
-  [cast.adding([parents]), cast.removing("Weight")]
+  [cast.adding([parents]), cast.removing("Weight"), cast.reordering(cast.fields().reversed())]
 }
 
 // ## Through the page

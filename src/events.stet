@@ -27,5 +27,6 @@ pub type Happening =
   | canceled
   | added(fields: List<Field>)
   | removed(field: Field)
+  | reordered(fields: List<Field>)
 
 pub data Event { at: Moment, by: Person, what: Happening }

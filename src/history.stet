@@ -69,6 +69,7 @@ fn summary(occasion: Occasion, event: Event) -> List<Phrase> {
     :fired => [by, :words(" marked the plate as fired")]
     :canceled => [by, :words(" canceled the plate")]
     :added(fields) => [by, :words(" added {listed(occasion, fields)}")]
+    :reordered(_) => [by, :words(" reordered the lines")]
     :removed(field) => [by, :words(" removed “{inscription.label(occasion, field)}”")]
   }
 }
@@ -76,6 +77,7 @@ fn summary(occasion: Occasion, event: Event) -> List<Phrase> {
 fn details(occasion: Occasion, what: Happening) -> List<List<Phrase>> {
   match what {
     :reopened(_, reason) => [[:words("“{reason}”")]]
+    :reordered(fields) => [[:words(listed(occasion, fields))]]
     :compared(first, second, lines) => lines.filter_map(compared => {
       label: Text = "{inscription.label(occasion, compared.field)}: "
       match compared.line {

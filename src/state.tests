@@ -472,3 +472,20 @@ test "a line that was removed can't come back as the same line" {
   expect broken("marit", before: before, db => add_line(edit db, weight(1)))
     == "the original lines stay, and an added one is new"
 }
+
+test "moving a line changes the inscription, and takes no answer with it" {
+  expect broken("marit", db => revise(edit db, saved => saved.fields.reverse())) is none
+  expect broken("marit", db => _ = db.plates.update("1", saved => saved.fields.reverse()))
+    == "every change to an inscription raises its revision"
+  expect broken("ann", db => revise(edit db, saved => saved.fields.reverse()))
+    == "only a painter starts a plate or manages it"
+  expect broken(
+    "marit",
+    before: at_stage(:locked),
+    db => revise(edit db, it => it.fields.reverse()),
+  ) == "a locked inscription never changes"
+  expect broken("marit", db => {
+    revise(edit db, saved => saved.fields.reverse())
+    discard(edit db)
+  }) == "nobody discards another's answer at will"
+}

@@ -15,6 +15,7 @@ import ./new_lines { AddLinesDialog }
 import ./plate_actions { PlateActions }
 import ./plate_picture { PlatePicture }
 import ./reopen_dialog { ReopenDialog }
+import ./reorder_dialog { ReorderDialog }
 import ./spellers { Spellers }
 import ./status { agreed_lettering, is_open, StatusBadge }
 import ./tiles { Authors }
@@ -57,6 +58,7 @@ view Lines(plate: Overview) {
   live authors = Authors { first: plate.first.name, second: plate.second.name }
   var doubted: Field? = none
   var is_adding = false
+  var is_reordering = false
 
   fn remove(field: Field) {
     // allow(unchecked-edit): the question names the line, and any change from here on is refused.
@@ -101,11 +103,15 @@ view Lines(plate: Overview) {
     if is_open(plate.status) {
       <footer class="row choosing">
         <button on.click={@is_adding = true}>"Add lines"</button>
+        <button on.click={@is_reordering = true}>"Reorder the lines"</button>
       </footer>
     }
   </div>
   if @is_adding {
     <AddLinesDialog plate={plate} on.close={@is_adding = false}/>
+  }
+  if @is_reordering {
+    <ReorderDialog plate={plate} on.close={@is_reordering = false}/>
   }
   if @doubted is some(field) {
     <ReopenDialog
