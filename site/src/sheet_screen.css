@@ -6,6 +6,9 @@
 @media (max-width: 30rem) { .letters { font-size: 2rem } }
 @media print {
   .screen-only { display: none }
-  .bench { gap: 1rem }
+  /* Not every browser keeps a grid's rows whole at the end of a page. */
+  .bench, .bench > .stack, .lines { display: block }
+  .card, .bench > figure { margin-top: 1rem }
+  .line { break-inside: avoid }
   .bench > figure { max-width: 5.5cm; break-inside: avoid }
 }
