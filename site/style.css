@@ -41,7 +41,6 @@ fieldset[name=code] { display: contents }
 .line + .line { border-top: 1px solid var(--border) }
 .line p, .spellers p, .next-step p { margin: 0 }
 .line h3 { font: 600 0.95rem var(--font-sans); overflow-wrap: anywhere }
-.line > .remove { justify-self: end }
 .choosing { margin-top: 1.1rem; padding-top: 1.1rem; border-top: 1px solid var(--border) }
 .lettering { font: 1.6rem/1.25 var(--font-lettering); color: var(--primary-text); white-space: pre-wrap; overflow-wrap: anywhere }
 .doubted .lettering { color: var(--muted-foreground) }
@@ -56,7 +55,7 @@ fieldset[name=code] { display: contents }
 .number-boxes label { font-weight: 400 }
 .number-boxes [inputmode] { width: 4.5rem }
 .number-boxes .long { width: 6.5rem }
-.number-boxes .half { min-height: 2.9rem; align-items: center }
+.number-boxes .half { margin-bottom: 0.75rem }
 
 .requests { display: grid; gap: 1rem; grid-template-columns: repeat(auto-fill, minmax(min(100%, 28rem), 1fr)); padding: 0; list-style: none }
 .requests > li { position: relative; display: grid; grid-template-columns: minmax(6rem, 1fr) 2fr; gap: 1.25rem; align-items: center; margin: 0 }

@@ -8,7 +8,7 @@ import ./as_typed { AsTyped }
 import ./reopen_dialog { ReopenButton }
 import ./tiles { Authors, Tiles }
 
-// `children` goes under the verdict, and is for a relative's own answer or the painter's button.
+// `children` goes under the verdict, and is for a relative's own answer.
 pub view LineView(
   occasion: Occasion,
   field: Field,
@@ -16,7 +16,9 @@ pub view LineView(
   style: DateStyle,
   authors: Authors,
   may_reopen: Bool,
+  may_remove: Bool = false,
   on.reopen,
+  on.remove,
   children: view(),
 ) {
   <li class="line" id="line-{field.name()}">
@@ -30,6 +32,17 @@ pub view LineView(
       }
       if may_reopen and verdict is :agreed(_) {
         <ReopenButton line={inscription.label(occasion, field)} on.click={on.reopen()}/>
+      }
+      if may_remove {
+        <button
+          type="button"
+          class="ghost small remove"
+          class.end={verdict is not :agreed(_)}
+          aria-label="Remove {inscription.label(occasion, field)}"
+          on.click={await on.remove()}
+        >
+          "Remove"
+        </button>
       }
     </div>
     match verdict {

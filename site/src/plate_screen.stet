@@ -85,18 +85,11 @@ view Lines(plate: Overview) {
           style={plate.details.date_style}
           authors={@authors}
           may_reopen={is_open(plate.status)}
+          may_remove={field is :extra(_) and is_open(plate.status)}
           on.reopen={@doubted = field}
+          on.remove={await remove(field)}
         >
           if verdict is :blank { <p class="muted">"Hidden until both have answered."</p> }
-          if field is :extra(extra) and is_open(plate.status) {
-            <button
-              class="ghost small remove"
-              aria-label="Remove {extra.label}"
-              on.click={await remove(field)}
-            >
-              "Remove"
-            </button>
-          }
         </LineView>
       }
     </ul>
