@@ -59,6 +59,33 @@ test "nor one that was sealed by a send that compared another line" with scenari
   })
 }
 
+test "nor one for an extra line, whether that stays or is removed" with scenarios {
+  set_time_limit(5m)
+  is_removed = each(false, true)
+  two_worlds.run(play, except: ["POST /_calls/spelling/send"], worlds => {
+    cast = asked()
+    cast.both_send(entry(), entry())
+    cast.add([weight])
+    _ = worlds.secretly_either(
+      owner: cast.ann,
+      outsiders: [copy cast.bo, copy cast.painter, anonymous()],
+      () => cast.ann.post_call(cast.sending(cast.ann, cast.answers([("Weight", "3450")]))),
+      () => cast.ann.post_call(cast.sending(cast.ann, cast.answers([("Weight", "2980")]))),
+    )
+
+    if is_removed {
+      // The test has to see that the worlds differ.
+      _ = cast.ann.send(Server.spelling.get(cast.id))
+      cast.painter.send(cast.removing("Weight"))
+      cast.add([weight])
+      cast.bo.send(cast.sending(cast.bo, cast.answers([("Weight", "3450")])))
+    }
+
+    cast.bo.send(Server.spelling.take_back(cast.id, cast.seen().value))
+    take_each_step(cast)
+  })
+}
+
 test "a painter or a stranger who sends an answer can't tell what's sealed" with scenarios {
   set_time_limit(5m)
   two_worlds.run(play, worlds => {

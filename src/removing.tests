@@ -1,4 +1,5 @@
 // Removing an extra line, whatever state it's in.
+import tasks
 import test_tabs { BrowserTab, css }
 import server/scenarios { becomes_true, checkpoint, wait }
 import ./cast { Cast, agreed, asked, entry, length, parents, weight }
@@ -9,6 +10,7 @@ import ./people { invited }
 import ./plate { out_of_date }
 import ./reopening
 import ./studio
+import ./spelling
 
 with scenarios, test_tabs
 
@@ -145,5 +147,26 @@ test "a box keeps its typing when its line's note changes because another is rem
     cast.painter.send(cast.removing("Twin"))
     expect becomes_true(15s, () => tab.count(css(".line")) == 4)
     expect tab.value("Given names") == "Zoë"
+  })
+}
+
+test "if a line is removed just as its answer comes and a painter moves it, exactly one succeeds" {
+  play(() => {
+    cast = agreed()
+    cast.add([weight])
+    (typed, before) = (cast.answers([("Weight", "3450")]), cast.fields())
+    cast.ann.send(cast.sending(cast.ann, typed))
+    requests = [
+      cast.painter.new_call(cast.removing("Weight")),
+      cast.bo.new_call(cast.sending(cast.bo, typed)),
+      cast.painter.new_call(cast.reordering(before.reversed())),
+    ]
+
+    simulate(only: [], () => {
+      succeeded = tasks.map_index(3, i => requests[i].send().status() < 300)
+      expect succeeded.count(it => it) == 1
+      expect cast.to_paint().size == if succeeded[0] { 4 } else if succeeded[1] { 5 } else { 0 }
+      expect cast.ann.send(Server.spelling.get(cast.id)).my_sealed.is_empty() != succeeded[2]
+    })
   })
 }

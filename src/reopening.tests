@@ -1,9 +1,11 @@
 import test_tabs { css }
-import server/scenarios { becomes_true }
-import ../share/inscription { original_fields }
+import server/scenarios { TestClient, becomes_true }
+import ../share/inscription { Field, Kind, original_fields }
 import ./account { joined }
 import ./cast { Cast, agreed, asked, entry, retyped, verdict_on }
+import ./choosing { NewLine }
 import ./main { play }
+import ./sheet
 import ./spelling
 import ./stages
 import ./studio
@@ -66,13 +68,28 @@ test "a line isn't reopened by a stranger, twice, or from a screen that's behind
 // ## Against a plain model
 
 type Who = ann | bo
-type Place = Int where 0 <= it < 4
+
+// This counts around the lines that the plate has at the time.
+type Place = Int where 0 <= it < 12
 
 // A relative has the choice of two answers for each line, and `odd_one` gets the second.
-type Step = send(who: Who, odd_one: Place?) | take_back(Who) | reopen(Who, Place)
+type Step =
+  | send(who: Who, odd_one: Place?)
+  | take_back(Who)
+  | reopen(Who, Place)
+  | add(Kind)
+  | remove(Place)
+  | move(from: Place, to: Place)
 
 // A line in the model: what each has typed since it was last opened.
-data Slate { ann: Text? = none, bo: Text? = none }
+data Slate { field: Field, ann: Text? = none, bo: Text? = none }
+
+table two_answers(kind: Kind) -> (Str, Str) {
+  :words or :date => ("01-02-2027", "02-01-2027")
+  :time           => ("09:05", "21:05")
+  :weight         => ("3450", "")
+  :length         => ("50", "50½")
+}
 
 fn Slate.of(self, who: Who) -> Text? {
   if who == :ann { @ann } else { @bo }
@@ -88,60 +105,92 @@ fn Slate.agreed(self) -> Text? {
 
 // Takes the step on the server and on the slates, and checks that it's refused just if it should
 // be.
-fn take_step(cast: Cast, edit slates: [Slate; 4], step: Step) {
-  (:send(who, _) | :take_back(who) | :reopen(who, _)) = step
-  relative = if who == :ann { cast.ann } else { cast.bo }
-  revision = relative.send(Server.spelling.get(cast.id)).revision
+fn take_step(cast: Cast, edit slates: List<Slate>, step: Step) {
   match step {
-    :send(_, odd_one) => {
+    :send(who, odd_one) => {
       var typed = retyped()
-      for i, field in original_fields {
+      for i in 0..slates.size {
         if slates[i].of(who) is not none { continue }
-        answer: Text = if odd_one == i { "02-01-2027" } else { "01-02-2027" }
+        field = copy slates[i].field
+        (usual, odd) = two_answers(field.kind())
+        answer: Text = if odd_one is some(place) and place % slates.size == i { odd } else { usual }
         typed[field] = answer
         slates[i].write(who, answer)
-        if slates[i] is Slate { ann: some(a), bo: some(b) } and a != b { slates[i] = Slate {} }
+        if slates[i].ann is some(a) and slates[i].bo is some(b) and a != b {
+          slates[i] = Slate { field }
+        }
       }
 
-      expect (relative.send(Server.spelling.send(cast.id, revision, typed)) fails _)
-        == (typed == retyped())
+      expect (cast.of(who).send(cast.sending(cast.of(who), typed)) fails _) == typed.is_empty()
     }
-    :take_back(_) => {
-      relative.send(Server.spelling.take_back(cast.id, revision))
+    :take_back(who) => {
+      cast.of(who).send(Server.spelling.take_back(cast.id, cast.seen().value))
       for edit slate in slates {
         if slate.agreed() is none { slate.write(who, none) }
       }
     }
-    :reopen(_, place) => {
-      field = original_fields[place]
-      is_agreed = slates[place].agreed() is not none
-      expect (relative.send(Server.reopening.by_relative(cast.id, revision, field, "Why?")) fails _)
-        != is_agreed
-      if is_agreed { slates[place] = Slate {} }
+    :reopen(who, place) => {
+      slate = copy slates[place % slates.size]
+      reopening = Server.reopening.by_relative(cast.id, cast.seen().value, slate.field, "Why?")
+      expect (cast.of(who).send(reopening) fails _) == (slate.agreed() is none)
+      if slate.agreed() is not none { slates[place % slates.size] = Slate { field: slate.field } }
+    }
+    // The label is the kind's, so a line that was removed often comes back.
+    :add(kind) => {
+      is_taken = slates.any(slate => inscription.label(:birth, slate.field) == kind.title)
+      adding = cast.adding([NewLine { label: kind.title, kind }])
+      expect (cast.painter.send(adding) fails _) == is_taken
+      if not is_taken { slates.push(Slate { field: cast.field(kind.title) }) }
+    }
+    :remove(place) => {
+      field = copy slates[slates.size - 1 - place % slates.size].field
+      is_original = original_fields.has(field)
+      expect (cast.painter.send(Server.choosing.remove(cast.id, cast.seen(), field)) fails _)
+        == is_original
+      if not is_original { slates.retain(slate => slate.field != field) }
+    }
+    :move(from, to) => {
+      moved = slates.remove(from % slates.size)
+      slates.insert(to % (slates.size + 1), moved)
+      cast.painter.send(cast.reordering(slates.map(slate => slate.field)))
     }
   }
 }
 
-test "after any steps, the same lines are agreed as in the model, and the plate can be finished" (
-  steps: [Step; 12],
+fn Cast.of(self, who: Who) -> TestClient {
+  if who == :ann { @ann } else { @bo }
+}
+
+fn check_against_model(cast: Cast, slates: [Slate]) {
+  for who in Who.all {
+    request = cast.of(who).send(Server.spelling.get(cast.id))
+    expect request.lines.map(line => line.field) == slates.map(slate => slate.field)
+    for i, slate in slates {
+      agreed_text = if request.lines[i].verdict is :agreed(text) { some(text) } else { none }
+      expect agreed_text == slate.agreed()
+      expect request.my_sealed.get(slate.field)
+        == if agreed_text is none { slate.of(who) } else { none }
+    }
+  }
+
+  is_whole = slates.all(slate => slate.agreed() is not none)
+  expect cast.painter.send(Server.sheet.get(cast.id)).lines.map(line => line.field)
+    == if is_whole { slates.map(slate => slate.field) } else { [] }
+}
+
+test "after any steps, the lines are as in the model, and the plate can be finished" (
+  steps: [Step; 24],
 ) {
-  set_time_limit(3m)
+  set_time_limit(5m)
   play(() => {
     cast = asked()
-    var slates = [Slate {}; 4]
-    for step in steps {
+    var slates = original_fields.map(field => Slate { field })
+    finishing: [Step] = [:take_back(:ann), :take_back(:bo), :send(:ann, none), :send(:bo, none)]
+    for step in steps + finishing {
       take_step(cast, edit slates, step)
-      lines = cast.painter.send(Server.studio.get(cast.id)).lines
-      on_server = lines.map(line => if line.verdict is :agreed(text) { some(text) } else { none })
-      expect on_server == slates.map(slate => slate.agreed())
+      check_against_model(cast, slates)
     }
 
-    for step in [Step.take_back(:ann), :take_back(:bo), :send(:ann, none), :send(:bo, none)] {
-      take_step(cast, edit slates, step)
-    }
-
-    cast.painter.send(
-      Server.stages.lock(cast.id, cast.painter.send(Server.studio.get(cast.id)).revision)
-    )
+    cast.painter.send(Server.stages.lock(cast.id, cast.seen().value))
   })
 }

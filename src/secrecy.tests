@@ -2,7 +2,7 @@
 import test_tabs
 import server/scenarios { checkpoint, wait }
 import ../share/inscription { Field, original_fields }
-import ./cast { Answers, Cast, asked, entry, new_plate, retyped, with_line }
+import ./cast { Answers, Cast, asked, entry, length, new_plate, retyped, weight, with_line }
 import ./main { play }
 import ./asking
 import ./orders
@@ -81,4 +81,18 @@ test "nor does any line that's sealed as another is agreed or disputed" with tes
   if compared != sealed {
     check_others_get_the_same(compared, sealed, each(true, false))
   }
+}
+
+test "nor does an extra line that's sealed as the original four are agreed" with test_tabs {
+  play(() => {
+    first = asked()
+    got = ["3450", "2980"].map(grams => {
+      cast = Cast { ..first, id: first.painter.send(Server.orders.start(new_plate())) }
+      cast.ann.send(cast.sending(cast.ann, entry()))
+      cast.add([weight, length])
+      cast.others_get(cast.and_for(entry(), [("Weight", grams), ("Length", "50½")]))
+    })
+
+    expect got[0] == got[1]
+  })
 }

@@ -123,6 +123,18 @@ test "no screen lets the browser reorder or translate an answer" with test_tabs 
   })
 }
 
+test "nor an extra line's" with test_tabs {
+  play(() => {
+    cast = agreed()
+    cast.add([NewLine { label: "Twin" }])
+    cast.both_send(cast.answers([("Twin", "שרה")]), cast.answers([("Twin", "שרי")]))
+    check_both_sides(cast)
+    cast.both_send(cast.answers([("Twin", "שרה")]), cast.answers([("Twin", "שרה")]))
+    check_both_sides(cast)
+    check_shown_as_typed(cast.painter.open_tab("/plates/{cast.id}/sheet"))
+  })
+}
+
 fn check_both_sides(cast: Cast) {
   check_shown_as_typed(cast.ann.open_tab("/spell/{cast.id}"))
   check_shown_as_typed(cast.painter.open_tab("/plates/{cast.id}"))
