@@ -15,6 +15,7 @@ pub fn problem(occasion: Occasion, field: Field, typed: Str, now: Moment) -> Tex
   claim (result is none) == is_fit(occasion, field, unicode.trim(typed), now)
 
   text = unicode.trim(typed)
+  proof measure_spec.accepts_just_measures(text)
   if text.is_empty() and field is :place | :extra(_) { return none }
   match field.kind() {
     :words => words_problem(text)
@@ -80,6 +81,9 @@ fn is_invisible(character: Char) -> Bool {
 }
 
 fn date_problem(text: Str, now: Moment, is_birth: Bool) -> Text? {
+  claim (result is none)
+    == (date_spec.day(text) is some(typed) and (not is_birth or typed <= time.date(now + 14h)))
+
   proof date_spec.parses_just_days(text)
   (day, month, _) =
     dates.parts(text) else return "Enter the day, the month and a four-digit year as numbers."

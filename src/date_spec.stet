@@ -60,7 +60,7 @@ pub proof fn is_written_as_typed(typed: Str, style: DateStyle) {
   }
 }
 
-proof fn two_digits(digits: [u8], number: Int) {
+pub proof fn two_digits(digits: [u8], number: Int) {
   require digits.size == 2, digits.parse_digits(10) == number
   claim zero_padded(number, 2) == digits
   claim signed_decimal(number) == if digits[0] == '0' { digits[1..] } else { digits }

@@ -41,10 +41,13 @@ pub data ShownLine { key field: Field, verdict: Verdict }
 
 // In the painter's order.
 pub fn shown_lines(db: State, plate: Plate) -> List<ShownLine> {
+  claim result.map(line => line.field) == plate.fields
+  claim every line in result { identical(line.verdict, verdict(db, plate, line.field)) }
+
   plate.fields.map(field => ShownLine { field, verdict: verdict(db, plate, field) })
 }
 
-fn verdict(db: State, plate: Plate, field: Field) -> Verdict {
+pub fn verdict(db: State, plate: Plate, field: Field) -> Verdict {
   match plate.line(field) {
     :blank => :blank
     :agreed(text) => :agreed(text)

@@ -9,10 +9,11 @@ import ../share/inscription { Field }
 import ./access
 import ./history
 import ./notices { News }
-import ./plate { Line, Reason, Spellers }
+import ./orders
+import ./plate { Line, Plate, Reason, Spellers }
 import ./progress
 import ./reopening
-import ./sealing
+import ./sealing { Envelopes }
 import ./sheet
 import ./spelling
 import ./state { State, UserName }
@@ -48,8 +49,13 @@ pub fn relative_sees_no_sealed_answer(
 ) -> ProofOnly<Bool> fails nothing {
   claim result
 
+  spec earlier = db
   before = outcome(() => spelling.get(user, db, asked_id))
   if not change_answer(edit db, user.id, secret) { return proof_only(true) }
+  proof if db.plates.row(asked_id) is some(plate) {
+    same_request(earlier, db, user, asked_id, plate)
+  }
+
   after = outcome(() => spelling.get(user, db, asked_id))
   proof_only(identical(before, after))
 }
@@ -79,8 +85,19 @@ pub fn relatives_list_has_no_sealed_answer(
 ) -> ProofOnly<Bool> fails nothing {
   claim result
 
+  spec earlier = db
   before = outcome(() => spelling.mine(user, db))
   if not change_answer(edit db, user.id, secret) { return proof_only(true) }
+  prove identical(access.plates_to_spell(earlier, user.id), access.plates_to_spell(db, user.id))
+  prove every row in access.plates_to_spell(db, user.id) {
+    identical(
+      spelling.request(earlier, user, row.0, row.1),
+      spelling.request(db, user, row.0, row.1),
+    )
+  } by {
+    same_request(earlier, db, user, row.0, row.1)
+  }
+
   after = outcome(() => spelling.mine(user, db))
   proof_only(identical(before, after))
 }
@@ -99,6 +116,13 @@ pub fn studios_list_has_no_sealed_answer(
   if not change_answer(edit db, painter.id, secret) { return proof_only(true) }
   after = outcome(() => studio.list(painter, db, now))
   prove identical(access.studio_plates(earlier, painter), access.studio_plates(db, painter))
+  spec today = orders.studio_day(now)
+  prove every row in access.studio_plates(db, painter) {
+    identical(studio.summary(earlier, row.0, row.1, today), studio.summary(db, row.0, row.1, today))
+  } by {
+    same_turn(earlier.envelopes_of(row.0), db.envelopes_of(row.0), row.1)
+  }
+
   proof_only(identical(before, after))
 }
 
@@ -180,23 +204,58 @@ pub fn reopened_line_says_who(
   }
 
   db.names = later_names
-  db.plates.get(id) is some(reopened) and progress.shown_lines(db, reopened).all(shown => {
-    shown.field != field
-      or (shown.verdict is :reopened(objection)
-        and objection.is_by_painter == (painter is not none))
-  })
+  db.plates.get(id) is some(reopened)
+    and reopened.fields.has(field)
+    and progress.verdict(db, reopened, field) is :reopened(objection)
+    and objection.is_by_painter == (painter is not none)
 }
 
 pub data Secret { plate_id: Text, field: Field, text: Text }
 
 // Puts another text in an envelope. Returns false if there's none, or it's the reader's own.
 fn change_answer(edit db: State, reader_id: Str?, secret: Secret) -> Bool {
+  claim identical(db, State { ..old db, envelopes: db.envelopes })
+  claim every id: Text {
+    every field: Field {
+      (was, now) = ((old db).envelopes_of(id).get(field), db.envelopes_of(id).get(field))
+      now?.owner == was?.owner and (was?.owner != reader_id or identical(now, was))
+    }
+  }
+
   var envelopes = db.envelopes_of(secret.plate_id)
   author_id = copy (envelopes.get(secret.field)?.owner else return false)
   if author_id == reader_id { return false }
   envelopes.set(secret.field, Private(author_id, secret.text))
   db.envelopes.put(secret.plate_id, envelopes)
   true
+}
+
+// Whose turn it is only depends on whose the envelopes are.
+proof fn same_turn(one: Envelopes, other: Envelopes, plate: Plate) {
+  require every field: Field { one.get(field)?.owner == other.get(field)?.owner }
+  claim every user_id: Text {
+    progress.is_awaited(user_id, plate, one) == progress.is_awaited(user_id, plate, other)
+  }
+}
+
+// A relative's view only depends on that, and on what's in their own.
+proof fn same_request(earlier: State, db: State, user: User, id: Text, plate: Plate) {
+  require identical(db.names, earlier.names)
+  require every field: Field {
+    (was, now) = (earlier.envelopes_of(id).get(field), db.envelopes_of(id).get(field))
+    now?.owner == was?.owner and (was?.owner != user.id or identical(now, was))
+  }
+
+  claim if spelling.request(earlier, user, id, plate) returns before {
+    if spelling.request(db, user, id, plate) returns after { identical(before, after) }
+  }
+
+  (one, other) = (earlier.envelopes_of(id), db.envelopes_of(id))
+  same_turn(one, other, plate)
+  prove identical(
+    sealing.own_answers(user, plate.fields, one),
+    sealing.own_answers(user, plate.fields, other),
+  )
 }
 
 type Outcome<T, E> = replied(T) | refused(E)

@@ -49,6 +49,7 @@ spec fn reopens_just(before: State, after: State, id: Text, field: Field, reason
     and now.line(field) is :reopened(doubt)
     and doubt.reason == reason
     and now.fields == was.fields
+    and now.fields.has(field)
     and every other: Field { other == field or now.line(other) == was.line(other) }
 }
 

@@ -22,7 +22,8 @@ pub Envelopes is store.Row {
 
 pub fn Envelopes.get(self, field: Field) -> Envelope? {
   // The rules and the code both call this, so only this claim would notice a mistake in it.
-  claim result == @by_field.get(field)
+  claim (result is not none) == @by_field.has(field)
+  claim every other, sealed in @by_field { other != field or identical(result, some(sealed)) }
 
   @by_field.get(field)
 }
@@ -45,6 +46,11 @@ pub fn own_answer(user: User, envelope: Envelope?) -> Text? {
 
   sealed = try envelope
   sealed.read(private_rows.read_as(user.id))
+}
+
+pub fn own_answers(user: User, fields: [Field], envelopes: Envelopes) -> Map<Field, Text> {
+  found = fields.map(field => (field, own_answer(user, envelopes.get(field))))
+  Map.of_pairs(found.filter_map(((field, text)) => (field, try text)))
 }
 
 pub data Outcome { line: Line, envelope: Envelope? }

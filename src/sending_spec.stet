@@ -22,7 +22,7 @@ pub spec fn is_valid(
   rules.is_speller(plate, user_id)
     and plate.stage == :open
     and plate.revision == revision
-    and not typed.is_empty()
+    and plate.fields.any(field => typed.has(field))
     and typed.all((field, _) => plate.fields.has(field))
     and plate.fields.all(field => {
       is_awaited = plate.line(field) is not :agreed(_) and sealed.get(field)?.owner != user_id

@@ -88,17 +88,29 @@ spec fn painted(field: Field, answer: Str, style: DateStyle) -> [u8] {
   }
 }
 
+proof fn is_painted_as_typed(field: Field, answer: Str, style: DateStyle) {
+  claim inscription.lettering(field, answer, style) == painted(field, answer, style)
+
+  date_spec.parses_just_days(answer)
+  date_spec.is_written_as_typed(answer, style)
+  measure_spec.accepts_just_measures(answer)
+  measure_spec.time_is_written_as_typed(answer, style)
+  measure_spec.length_is_written_as_typed(answer, style)
+}
+
 fn lines_to_paint(plate: Plate) -> List<SheetLine> {
   claim is_whole_inscription(result, plate)
 
   if plate.stage == :canceled { return [] }
 
   var lines = List<SheetLine>()
-  for field in plate.fields {
+  for at, field in plate.fields {
+    invariant lines.map(line => line.field) == plate.fields[..at]
+    invariant every line in lines { is_as_agreed(line, plate) }
+
     :agreed(answer) = plate.line(field) else return []
-    proof date_spec.parses_just_days(answer)
-    proof date_spec.is_written_as_typed(answer, plate.date_style)
     text = inscription.lettering(field, answer, plate.date_style)
+    proof is_painted_as_typed(field, answer, plate.date_style)
     lines.push(SheetLine { field, text, letters: letter_notes.letters(text) })
   }
 

@@ -45,7 +45,7 @@ export query get(user: User, db: State, id: Text) -> Request {
   request(db, user, id, access.plate_to_spell(db, user.id, id))
 }
 
-fn request(db: State, user: User, id: Str, plate: Plate) -> Request {
+pub fn request(db: State, user: User, id: Str, plate: Plate) -> Request {
   envelopes = db.envelopes_of(id)
   Request {
     id,
@@ -60,9 +60,7 @@ fn request(db: State, user: User, id: Str, plate: Plate) -> Request {
     me: progress.speller(db, id, plate, user.id),
     other: progress.speller(db, id, plate, plate.spellers.other(user.id)),
     lines: progress.shown_lines(db, plate),
-    my_sealed: Map.of_pairs(
-      plate.fields.filter_map(field => (field, try sealing.own_answer(user, envelopes.get(field))))
-    ),
+    my_sealed: sealing.own_answers(user, plate.fields, envelopes),
   }
 }
 
@@ -111,20 +109,27 @@ export mutation send(
     }
   }
 
-  // An answer is saved nowhere else, and the history only gets lines as they are on the plate,
-  // under the relatives' own names and addresses.
+  // An answer is saved nowhere else on the plate.
   claim if succeeds and (old db).plates.row(id) is some(was) and db.plates.row(id) is some(now) {
     now == Plate { ..was, lines: now.lines, revision: now.revision }
       and now.revision == was.revision + (if rules.has_same_lines(was, now) { 0 } else { 1 })
-      and every key: (Text, Text) {
-        db.history.row(key) == (old db).history.row(key)
-          or (db.history.row(key)
-              is some(Event { at: _, by, what: :compared(first, second, lines) })
-            and by == history.person(old db, old tx, old tx.user_id)
-            and first == history.person(old db, old tx, was.spellers.first)
-            and second == history.person(old db, old tx, was.spellers.second)
-            and every compared in lines { compared.line == now.line(compared.field) })
-      }
+  }
+
+  // The history only gets lines as they are on the plate, under the relatives' own names and
+  // addresses.
+  claim if succeeds and (old db).plates.row(id) is some(was) and db.plates.row(id) is some(now) {
+    every key: (Text, Text) {
+      db.history.row(key) == (old db).history.row(key)
+        or (db.history.row(key) is some(Event { at: _, by, what: :compared(first, second, lines) })
+          and by == history.person(old db, old tx, old tx.user_id)
+          and first == history.person(old db, old tx, was.spellers.first)
+          and second == history.person(old db, old tx, was.spellers.second)
+          and every compared in lines { compared.line == now.line(compared.field) })
+    }
+  }
+
+  claim every key: (Text, Text) {
+    (old db).history.row(key) is none or db.history.row(key) == (old db).history.row(key)
   }
 
   // If it only seals answers, it queues no email or other job that could carry them.
@@ -165,17 +170,47 @@ export mutation send(
   check_answers(plate, typed, tx.now)
 
   was = copy plate
-  for field, text in typed {
-    outcome = sealing.answer(was.spellers, tx.user_id, text, was.line(field), envelopes.get(field))
-    plate.lines[field] = outcome.line
-    envelopes.set(field, outcome.envelope)
-  }
-
+  answer_each(edit plate, edit envelopes, tx.user_id, typed)
   has_compared = plate.fields.any(field => plate.line(field) != was.line(field))
   if has_compared { plate.revision += 1 }
   db.plates.put(id, plate)
   db.envelopes.put(id, envelopes)
   if has_compared { report_comparison(edit db, edit tx, id, was, plate) }
+}
+
+fn answer_each(
+  edit plate: Plate,
+  edit envelopes: Envelopes,
+  user_id: Str,
+  typed: Map<Field, Text>,
+) {
+  claim identical(plate, Plate { ..old plate, lines: plate.lines })
+  claim every field: Field {
+    sending_spec.records(
+      old plate,
+      user_id,
+      typed.get(field),
+      Slot { line: (old plate).line(field), envelope: (old envelopes).get(field) },
+      Slot { line: plate.line(field), envelope: envelopes.get(field) },
+    )
+  }
+
+  for field, text in typed {
+    invariant identical(plate, Plate { ..old plate, lines: plate.lines })
+    invariant every other: Field {
+      sending_spec.records(
+        old plate,
+        user_id,
+        if _rest.has(other) { none } else { typed.get(other) },
+        Slot { line: (old plate).line(other), envelope: (old envelopes).get(other) },
+        Slot { line: plate.line(other), envelope: envelopes.get(other) },
+      )
+    }
+
+    outcome = sealing.answer(plate.spellers, user_id, text, plate.line(field), envelopes.get(field))
+    plate.lines[field] = outcome.line
+    envelopes.set(field, outcome.envelope)
+  }
 }
 
 fn report_comparison(edit db: State, edit tx: Tx, id: Str, was: Plate, now: Plate) {

@@ -28,7 +28,7 @@ export query list(painter: Staff, db: State, now: Now) -> List<Summary> {
   access.studio_plates(db, painter).map(((id, plate)) => summary(db, id, plate, today))
 }
 
-fn summary(db: State, id: Str, plate: Plate, today: time.Date) -> Summary {
+pub fn summary(db: State, id: Str, plate: Plate, today: time.Date) -> Summary {
   first = progress.speller(db, id, plate, plate.spellers.first)
   second = progress.speller(db, id, plate, plate.spellers.second)
   Summary {
