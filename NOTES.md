@@ -1,11 +1,10 @@
 # Notes
 
 ## Open questions
-- **Should someone who hasn't chosen a password yet be emailed when a line is added?** The ticket says that both relatives are. Here such a person isn't, as with every other notice: they haven't seen the form, and a new invitation would stop the link that they have. A reminder still sends one.
-- **Where does a wedding plate's & go once the partners are moved apart?** Here the sketch only has it while one partner comes straight after the other. It has never been a line of the sheet.
+- **Should the search find an answer that's still sealed?** The ticket asks for the latest answer that each relative has sent. But a painter could then read a sealed one by trying letters, against rule 1. So here an answer only counts once the other relative has sent theirs for that line. Until then the two that were last compared still count, and a line with none finds nothing.
 
 ## Rules that always hold
-1. Nobody sees what a relative typed for a line until the other relative has sent theirs. That goes for retyping too, and for the painter. Nothing that anyone else is shown, offered or mailed depends on it.
+1. Nobody sees what a relative typed for a line until the other relative has sent theirs. That goes for retyping too, and for the painter. Nothing that anyone else is shown, offered or mailed depends on it, and nor does what a search finds.
 2. Each plate is spelled from two different accounts, and nobody can answer in another's name.
 3. A line is agreed only when both typed exactly the same, apart from spaces around it. An é in one piece isn't the same as an e followed by an accent, and nothing that's typed is rewritten.
 4. A line that's disputed or reopened has to be typed again by both. Neither's earlier answer counts, or is left in its box.
@@ -20,10 +19,12 @@
 13. An answer counts only for the very line that it was typed for, whatever is added, removed or moved meanwhile. A line that's added again is a new line.
 14. The sheet has exactly the plate's present lines, in the painter's order, each agreed by both, or else none.
 15. All of these hold for an extra line as they do for the original four.
+16. Capitals and accents, in the search or on the plate, never change which plates are found.
+17. A search finds only plates that are in that painter's own list, and changes none of them.
 
 ## Who may see and do what
 - **A visitor** can sign in, or ask for a link to choose a password. Nobody joins without being asked.
-- **A relative** sees only the plates that they're asked to spell: the painter's message and labels, the firing day, the other relative's name, their own answers, and the lines that both have sent. They can send answers, take back those that are still sealed, and reopen an agreed line until it's locked. They don't see the order's name, the history or anyone's email address.
+- **A relative** sees only the plates that they're asked to spell: the painter's message and labels, the firing day, the other relative's name, their own answers, and the lines that both have sent. They can send answers, take back those that are still sealed, and reopen an agreed line until it's locked. They don't see the order's name, the history or anyone's email address, and have no search.
 - **A painter** sees every plate in the studio, with its history, and who has answered. She can add, remove and order lines, reopen an agreed one, and remind or replace a relative.
 - **An admin** is a painter who also gives out roles.
 
@@ -42,7 +43,7 @@
 - A dispute says that the hour, the minutes, the weight or the length differ. Times that are exactly twelve hours apart get only a note on morning and evening. Any two names that are the other way round are said to be, including extra words such as a twin's name.
 - A new line comes last and starts blank. Agreed lines and sealed answers stay, so someone who has sent is asked only for the new line. A plate is "Being spelled" while nothing is disputed or reopened, and a relative is only told to type again if such a line waits for them.
 - While a plate is open, a painter can remove an extra line in any state, after confirming. That discards its sealed answer unread, and no other. The original four stay.
-- While a plate is open, she can put all its lines in any order, which the form, the sketch and the sheet follow. The sketch keeps twelve ordinary lines inside its rim, and printing splits no line across pages.
+- While a plate is open, she can put all its lines in any order, which the form, the sketch and the sheet follow. A wedding sketch has its & only while one partner comes straight after the other. The sketch keeps twelve ordinary lines inside its rim, and printing splits no line across pages.
 - Adding, removing and ordering each change the inscription, go in the history, and are refused from a screen that's out of date. Saving the order that a plate already has changes nothing. The history keeps what was compared for a removed line, under its label.
 - A line of words has up to 60 characters, with at least one letter or digit. An accent that's stored apart from its letter counts as one. Characters that can't be seen are refused, apart from the joiners and variation selectors that some scripts need. If only one answer has those, the comparison says so.
 - If two answers differ in one of four ways, both relatives are told that their keyboards made that character differently, and get the same key for it beside the line's box:
@@ -61,5 +62,8 @@
 - Replacing a relative discards their sealed answers. If anything has been compared, every line starts over, and the other's sealed answers go too. The labels, kinds and order stay.
 - The firing day is optional, and only a reminder: nothing closes when it passes. It can't be set to a day that's over in the Netherlands.
 - A locked plate can be marked as fired. Any plate that isn't fired can be canceled, which discards its sealed answers. Neither can be undone, and no plate is deleted.
-- Relatives get an email when they're asked, reminded or have to retype, when lines are added (one for those added together), and when the plate is locked or canceled. Ordering emails nobody. Nobody is told of what they did themselves. Someone who has no password yet gets only an invitation. A reminder or a second plate sends a new one, and the earlier link stops working. The painter who started a plate gets one when it's agreed, and whenever removing a line leaves the rest agreed. No email has a line of the inscription in it.
+- Relatives get an email when they're asked, reminded or have to retype, when lines are added (one for those added together), and when the plate is locked or canceled. Ordering emails nobody. Nobody is told of what they did themselves. Someone who has no password yet gets only an invitation, and nothing when a line is added. A reminder or a second plate sends a new one, and the earlier link stops working. The painter who started a plate gets one when it's agreed, and whenever removing a line leaves the rest agreed. No email has a line of the inscription in it.
 - An invitation can't be deleted while that person is asked to spell a plate that's still open.
+- Each of the studio's two tabs searches its own plates. It looks in the order's name, the occasion, who is waited for, the firing day, the two present relatives' names, and each line of words, including the place. A line counts as it was last compared: both spellings if it's disputed, and what had been agreed if it's reopened. That ends when it's compared again or removed, or the plate starts over.
+- Every word of a search has to be found, each within one line or name, and part of a word is enough. The relatives' dates, times, weights and lengths aren't searched. Nor are labels, the message, reasons for reopening, email addresses, the history, or the words "Someone who was removed".
+- As in a dispute, ø is an o with an accent, but the Cyrillic й is a letter of its own. The vowel signs of Hindi or Thai, and the voicing marks of Japanese, aren't accents either, so a search has to have them.
