@@ -46,6 +46,16 @@ pub fn Line.is_agreed(self) -> Bool { self is :agreed(_) }
 
 pub fn Line.is_to_retype(self) -> Bool { self is :disputed(_) | :reopened(_) }
 
+// What the relatives had typed when it was last compared.
+pub fn Line.answers(self) -> List<Text> {
+  match self {
+    :blank => []
+    :agreed(text) => [text]
+    :disputed(dispute) => [dispute.first, dispute.second]
+    :reopened(doubt) => [doubt.text]
+  }
+}
+
 // Lines can only change while a plate is open.
 pub type Stage = open | locked | fired | canceled
 

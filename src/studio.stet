@@ -19,6 +19,8 @@ pub data Summary {
   waiting_for: Text,
   firing_day: time.Date?,
   is_late: Bool,
+  // The page searches this as well as the columns, and never shows it.
+  search_text: Text,
 }
 
 pub Summary is fields.Fields
@@ -41,7 +43,22 @@ pub fn summary(db: State, id: Str, plate: Plate, today: time.Date) -> Summary {
     waiting_for: [first, second].filter(it => it.is_awaited).map(it => it.name).join(" and "),
     firing_day: plate.order.firing_day,
     is_late: plate.stage is :open | :locked and plate.order.firing_day is some(day) and day < today,
+    // No word of a search has a space in it, so none can run from one of these into the next.
+    search_text: (relatives_names(db, plate) + spellings(plate)).join(" "),
   }
+}
+
+// Someone whose invitation was deleted no longer has a name to be found by.
+fn relatives_names(db: State, plate: Plate) -> List<Text> {
+  [plate.spellers.first, plate.spellers.second].filter_map(user_id => db.names.get(user_id))
+}
+
+// The answers that were last compared for each line of words. A sealed answer mustn't be searched,
+// since a painter could read it by trying one letter after another.
+fn spellings(plate: Plate) -> List<Text> {
+  plate.fields
+    .filter(field => field.kind() == :words)
+    .flat_map(field => plate.line(field).answers())
 }
 
 pub data Overview {

@@ -62,7 +62,7 @@ view Counts(plates: List<Summary>) {
 
 view PlateTable(plates: List<Summary>, empty: Str) {
   live columns = [
-    data_table.column("name", "Order", cell_class: "wrap"),
+    data_table.column("name", "Order", cell_class: "wrap", also_shows: ["search_text"]),
     data_table.column("status", "Status", cell_class: "card-top", searchable: false),
     data_table.column("occasion", "Occasion"),
     data_table.column("agreed_lines", "Lines agreed", searchable: false),
@@ -73,7 +73,9 @@ view PlateTable(plates: List<Summary>, empty: Str) {
   live table =
     data_table.table(plates, plate => plate.id, @columns, default_sort: "status,firing_day")
 
-  <div class="search"><data_table.Search table={@table}/></div>
+  <div class="search">
+    <data_table.Search table={@table} label="Search orders, relatives and lettering"/>
+  </div>
   <data_table.Table table={@table} label="Plates" empty={empty}>
     view cell(plate, field) { <Cell plate={plate} field={field}/> }
   </data_table.Table>

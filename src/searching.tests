@@ -1,0 +1,165 @@
+// The studio's search, as a painter uses it.
+import calls { Edit }
+import test_tabs { BrowserTab, css }
+import server/scenarios { becomes_true }
+import ./account { joined, signed_in }
+import ./cast { Cast, contact, entry, new_plate, parents, retyped, weight }
+import ./main { play }
+import ./orders
+import ./people { id_of }
+import ./reopening
+import ./replacing
+import ./stages
+
+with scenarios
+
+const box = "Search orders, relatives and lettering"
+
+// Returns the rows that the search leaves, by their orders' names without "Order ".
+fn found(tab: BrowserTab, search: Str) -> List<Text> {
+  tab.type(box, search)
+  tab.texts(css(".row-link")).map(name => name.replace("Order ", ""))
+}
+
+fn Cast.studio(self) -> BrowserTab { @painter.open_tab("/") }
+
+fn Cast.start(self, name: Str, first: Str = "ann", second: Str = "bo") -> Cast {
+  var order = new_plate(first, second)
+  order.details.name = name
+  Cast { ..self, id: @painter.send(Server.orders.start(order)) }
+}
+
+// Ann and Bo have agreed on Order 101. Ann and Cy have agreed on 102, so its `bo` is Cy.
+fn two_plates() -> (Cast, Cast) {
+  people = Cast { painter: signed_in("admin"), ann: joined("ann"), bo: joined("bo"), id: "" }
+
+  with_cy = Cast { ..people, bo: joined("cy") }
+  (zoe, noor) = (people.start("Order 101"), with_cy.start("Order 102", second: "cy"))
+  zoe.both_send(entry("Zoë", "03-04-2026"), entry("Zoë", "03-04-2026"))
+  noors = entry("Noor", "05-06-2026", place: "Gouda")
+  noor.both_send(noors, noors)
+  (zoe, noor)
+}
+
+test "a plate is found by its lettering, if it has every word of the search" with test_tabs {
+  play(() => {
+    tab = two_plates().0.studio()
+    for search in ["zoe", "ZOË", "delft zo"] { expect found(tab, search) == ["101"] }
+    for search in ["vries", "de vri", ""] { expect found(tab, search) == ["101", "102"] }
+    for search in ["zoe gouda", "zoede"] { expect found(tab, search).is_empty() }
+    expect found(tab, "102") == ["102"]
+    expect tab.attribute(box, "placeholder") == box
+  })
+}
+
+test "a plate is found by its relatives' present names, but not their addresses" with test_tabs {
+  play(() => {
+    (zoe, _) = two_plates()
+    tab = zoe.studio()
+    expect found(tab, "ann") == ["101", "102"]
+    expect found(tab, "cy") == ["102"]
+    expect found(tab, "bo vries") == ["101"]
+    expect found(tab, "example.com").is_empty()
+
+    _ = zoe.bo.send(Server.account.rename(Edit.of("bo", "Opa Joël")))
+    expect becomes_true(15s, () => found(tab, "joel") == ["101"])
+    expect found(tab, "bo").is_empty()
+  })
+}
+
+test "either spelling of a disputed name finds its plate, until both retype" with test_tabs {
+  play(() => {
+    smit = two_plates().0.start("Order 103")
+    smit.both_send(
+      entry("Marije", "07-08-2026", "Smit", ""),
+      entry("Marijke", "07-08-2026", "Smit", ""),
+    )
+    tab = smit.studio()
+    expect found(tab, "marije") == ["103"] and found(tab, "marijke") == ["103"]
+
+    smit.both_send(retyped("Marijke"), retyped("Marijke"))
+    expect becomes_true(15s, () => found(tab, "marije").is_empty())
+    expect found(tab, "marijke") == ["103"]
+  })
+}
+
+test "an extra line of words is searched until it's removed, but no label or number is"
+    with test_tabs {
+  play(() => {
+    (zoe, _) = two_plates()
+    zoe.add([parents, weight])
+    typed =
+      zoe.answers([("Parents", each("Daan en Renée", "Daan en Rene\u{301}e")), ("Weight", "3450")])
+    zoe.both_send(typed, typed)
+    tab = zoe.studio()
+    expect found(tab, "renee") == ["101"]
+    for search in ["3450", "parents", "april", "2026"] { expect found(tab, search).is_empty() }
+
+    zoe.painter.send(zoe.removing("Parents"))
+    expect found(zoe.studio(), "renee").is_empty()
+  })
+}
+
+test "a reopened line is searched until the plate starts over" with test_tabs {
+  play(() => {
+    (zoe, _) = two_plates()
+    zoe.bo.send(Server.reopening.by_relative(zoe.id, 1, :first_name, "Perhaps Chloë"))
+    before = zoe.studio()
+    expect found(before, "zoe") == ["101"] and found(before, "chloe").is_empty()
+
+    bo_id = id_of(zoe.painter, "bo")
+    zoe.painter.send(Server.replacing.replace(zoe.id, zoe.seen(), bo_id, contact("cy")))
+    after = zoe.studio()
+    for search in ["zoe", "delft", "bo"] { expect found(after, search).is_empty() }
+    expect found(after, "cy") == ["102", "101"]
+  })
+}
+
+test "each tab searches its own plates" with test_tabs {
+  play(() => {
+    (zoe, noor) = two_plates()
+    zoe.painter.send(Server.stages.lock(noor.id, 1))
+    zoe.painter.send(Server.stages.mark_fired(noor.id))
+    zoe.painter.send(Server.stages.cancel(zoe.id))
+    tab = zoe.studio()
+    expect found(tab, "noor").is_empty() and found(tab, "zoe").is_empty()
+    tab.click("Finished")
+    expect found(tab, "noor") == ["102"] and found(tab, "zoe") == ["101"]
+  })
+}
+
+test "a relative has no search, and as a painter doesn't find the plates that they spell"
+    with test_tabs {
+  play(() => {
+    (_, noor) = two_plates()
+    cy = noor.bo
+    expect cy.open_tab("/").count(css("input")) == 0
+
+    noor.painter.send(Server.people.set_role(id_of(noor.painter, "cy"), :painter))
+    tab = cy.open_tab("/")
+    expect found(tab, "vries") == ["101"] and found(tab, "noor").is_empty()
+  })
+}
+
+test "a first answer isn't searched while it's sealed" with test_tabs {
+  play(() => {
+    smit = two_plates().0.start("Order 103")
+    smit.ann.send(smit.sending(smit.ann, entry("Marije", "07-08-2026", "Smit", "Urk")))
+    tab = smit.studio()
+    for search in ["marije", "smit", "urk"] { expect found(tab, search).is_empty() }
+
+    smit.bo.send(smit.sending(smit.bo, entry("Marijke", "07-08-2026", "Smit", "")))
+    expect becomes_true(15s, () => found(tab, "marije marijke smit urk") == ["103"])
+  })
+}
+
+test "nor is a retyped one, so the last two count until it's compared" with test_tabs {
+  play(() => {
+    smit = two_plates().0.start("Order 103")
+    smit.both_send(entry("Marije"), entry("Marijke"))
+    smit.ann.send(smit.sending(smit.ann, retyped(each("Maaike", "Marije", "Marijke"))))
+    tab = smit.studio()
+    expect found(tab, "maaike").is_empty()
+    expect found(tab, "marije") == ["103"] and found(tab, "marijke") == ["103"]
+  })
+}
