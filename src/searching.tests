@@ -1,15 +1,18 @@
 // The studio's search, as a painter uses it.
 import calls { Edit }
 import test_tabs { BrowserTab, css }
+import time
 import server/scenarios { becomes_true }
 import ./account { joined, signed_in }
-import ./cast { Cast, contact, entry, new_plate, parents, retyped, weight }
+import ./cast { Cast, contact, entry, new_plate, parents, ready_made, retyped, weight }
+import ./choosing { NewLine }
 import ./main { play }
 import ./orders
 import ./people { id_of }
 import ./reopening
 import ./replacing
 import ./stages
+import ./studio
 
 with scenarios
 
@@ -161,5 +164,84 @@ test "nor is a retyped one, so the last two count until it's compared" with test
     tab = smit.studio()
     expect found(tab, "maaike").is_empty()
     expect found(tab, "marije") == ["103"] and found(tab, "marijke") == ["103"]
+  })
+}
+
+test "the order's name, occasion, firing day and who is waited for still find a plate"
+    with test_tabs {
+  play(() => {
+    (zoe, _) = two_plates()
+    var order = new_plate(occasion: :wedding)
+    (order.details.name, order.details.firing_day) = ("O’Neil", time.Date.of(2027, 3, 9))
+    _ = zoe.painter.send(Server.orders.start(order))
+    tab = zoe.studio()
+    for search in ["o'neil", "wedding", "ann and bo", "Mar 9, 2027", "2027-03-09"] {
+      expect found(tab, search) == ["O’Neil"]
+    }
+
+    expect found(tab, "birth order zoe") == ["101"]
+  })
+}
+
+test "no match runs from one line or name into another" with test_tabs {
+  play(() => {
+    smit = two_plates().0.start("Order 103")
+    smit.both_send(entry("Marije", family_name: "Smit"), entry("Maaike", family_name: "Smit"))
+    tab = smit.studio()
+    parts = ["103", "birth", "ann", "bo", "marije", "maaike", "smit", "delft"]
+    expect found(tab, parts.join(" ")) == ["103"]
+    for first in parts {
+      for second in parts { expect found(tab, "{first}{second}").is_empty() }
+    }
+  })
+}
+
+test "numbers aren't searched even in a dispute, and nor is the message" with test_tabs {
+  play(() => {
+    (zoe, _) = two_plates()
+    zoe.add(ready_made + [NewLine { label: "Baptized", kind: :date }])
+    lines = [
+      ("Time of birth", "09:45"), ("Length", "57"), ("Baptized", "08-08-2028"),
+      ("Parents", "Jan 3"),
+    ]
+    zoe.both_send(
+      zoe.answers(lines + [("Weight", "3450")]),
+      zoe.answers(lines + [("Weight", "2980")]),
+    )
+    tab = zoe.studio()
+    for search in ["45", "57", "2028", "3450", "2980", "baptized", "grandchild"] {
+      expect found(tab, search).is_empty()
+    }
+
+    expect found(tab, "jan 3") == ["101"]
+  })
+}
+
+test "a relative whose invitation was deleted has no name to find" with test_tabs {
+  play(() => {
+    canceled = two_plates().0.start("Order 103", second: "wim")
+    canceled.painter.send(Server.stages.cancel(canceled.id))
+    canceled.painter.send(Server.people.withdraw(id_of(canceled.painter, "wim")))
+    tab = canceled.studio()
+    tab.click("Finished")
+    expect found(tab, "wim").is_empty() and found(tab, "someone").is_empty()
+    expect found(tab, "ann") == ["103"]
+  })
+}
+
+test "a search leaves the columns, the counts, the rows' order and the plates as they are"
+    with test_tabs {
+  play(() => {
+    (zoe, noor) = two_plates()
+    zoe.painter.send(Server.stages.lock(zoe.id, 1))
+    _ = zoe.start("Order 103")
+    before = [zoe.id, noor.id].map(id => zoe.painter.send(Server.studio.get(id)))
+    tab = zoe.studio()
+    headings = tab.texts(css("th"))
+    expect found(tab, "") == ["102", "101", "103"] and found(tab, "vries") == ["102", "101"]
+    expect tab.texts(css(".stats dd")) == ["1", "1", "1", "0"]
+    expect tab.texts(css("th")) == headings and headings.size == 6
+    expect not tab.screen().contains("Vries")
+    expect [zoe.id, noor.id].map(id => zoe.painter.send(Server.studio.get(id))) == before
   })
 }
