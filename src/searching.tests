@@ -245,3 +245,54 @@ test "a search leaves the columns, the counts, the rows' order and the plates as
     expect [zoe.id, noor.id].map(id => zoe.painter.send(Server.studio.get(id))) == before
   })
 }
+
+// Each of these is one name, with and without its capitals and accents.
+const alike: List<List<Text>> = [
+  ["Renée", "RENE\u{301}E", "rènëe", "renee"],
+  ["Işık", "IŞIK", "İsik", "isik"],
+  ["Groß", "GROSS", "GROẞ", "gröss"],
+  ["Søren", "SØREN", "soren"],
+  ["Ĳsbrand", "ĳsbrand", "IJSBRAND", "íjsbrand"],
+  ["Νίκος", "ΝΙΚΟΣ", "νικοσ"],
+  ["Пётр", "ПЕТР", "пе\u{308}тр"],
+  ["Ɦaɦɑ", "ꞪAꞪⱭ", "ɦaꞪɑ\u{301}"],
+  ["Ade\u{1dc4}bayo", "ADE\u{1dc5}BAYO", "adebayo"],
+  ["ᏣᎳᎩ", "Ꮳꮃꭹ", "ꮳꮃꭹ"],
+]
+
+test "capitals and accents make no difference, in the search or on the plate" with test_tabs {
+  names = alike[each(0..alike.size)]
+  play(() => {
+    (zoe, _) = two_plates()
+    for name in names { zoe.start("Order L").both_send(entry(name), entry(name)) }
+    for name in names { _ = zoe.start(name) }
+    for i, name in names {
+      var order = new_plate(second: "r{i}")
+      order.second.name = name
+      _ = zoe.painter.send(Server.orders.start(order))
+    }
+
+    tab = zoe.studio()
+    for name in names { expect found(tab, name).size == 3 * names.size }
+  })
+}
+
+test "a search stays in its box as the rows are sorted, starts at the first page, and can be cleared"
+    with test_tabs {
+  play(() => {
+    (zoe, _) = two_plates()
+    for number in 200..230 { _ = zoe.start("Order {number}") }
+    tab = zoe.studio()
+    tab.click("Next page")
+    expect found(tab, "BÖ").size == 25
+    expect found(tab, "De Vríes") == ["101", "102"]
+    tab.click("Order")
+    tab.click("Order")
+    expect tab.texts(css(".row-link")) == ["Order 102", "Order 101"]
+    expect tab.value(box) == "De Vríes"
+
+    expect found(tab, "Daan").is_empty()
+    tab.click("Clear filters")
+    expect tab.value(box) == "" and tab.count(css(".row-link")) == 25
+  })
+}

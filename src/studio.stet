@@ -3,6 +3,7 @@ import fields
 import time
 import server/backend { Now, Staff }
 import ../share/occasions { Occasion }
+import ../share/rare_letters
 import ./access
 import ./orders { Details }
 import ./plate { Plate }
@@ -43,9 +44,14 @@ pub fn summary(db: State, id: Str, plate: Plate, today: time.Date) -> Summary {
     waiting_for: [first, second].filter(it => it.is_awaited).map(it => it.name).join(" and "),
     firing_day: plate.order.firing_day,
     is_late: plate.stage is :open | :locked and plate.order.firing_day is some(day) and day < today,
-    // No word of a search has a space in it, so none can run from one of these into the next.
-    search_text: (relatives_names(db, plate) + spellings(plate)).join(" "),
+    search_text: search_text(db, plate),
   }
+}
+
+// No word of a search has a space in it, so none can run from one line or name into the next.
+fn search_text(db: State, plate: Plate) -> Text {
+  parts = [Text(plate.order.name)] + relatives_names(db, plate) + spellings(plate)
+  rare_letters.fold(parts.join(" "))
 }
 
 // Someone whose invitation was deleted no longer has a name to be found by.

@@ -1,7 +1,8 @@
 // All of the studio's plates, for a painter.
 import locale
-import extra/data_table
+import extra/data_table { Query }
 import widgets/tabs
+import ../../share/rare_letters
 import ../../src/studio { Summary }
 import ./status { StatusBadge }
 
@@ -70,8 +71,9 @@ view PlateTable(plates: List<Summary>, empty: Str) {
     data_table.column("firing_day", "Firing day"),
   ]
 
+  var query = Query {}
   live table =
-    data_table.table(plates, plate => plate.id, @columns, default_sort: "status,firing_day")
+    data_table.table(plates, plate => plate.id, @columns, @query, default_sort: "status,firing_day", on.query: @query = Query { ..value, search: rare_letters.fold(value.search) })
 
   <div class="search">
     <data_table.Search table={@table} label="Search orders, relatives and lettering"/>
