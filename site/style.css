@@ -12,6 +12,8 @@
 .brand img { width: 1.75rem; height: 1.75rem }
 @media print { .shell > header { display: none } }
 .search { max-width: 20rem }
+/* This is wide enough for the box to say what it searches. */
+.plate-search { display: grid; max-width: 24rem }
 .hint { display: block; margin-top: 0.3rem; color: var(--muted-foreground) }
 .pair { display: grid; gap: 1rem; grid-template-columns: repeat(auto-fit, minmax(14rem, 1fr)); align-items: start }
 

@@ -75,7 +75,7 @@ view PlateTable(plates: List<Summary>, empty: Str) {
   live table =
     data_table.table(plates, plate => plate.id, @columns, @query, default_sort: "status,firing_day", on.query: @query = Query { ..value, search: rare_letters.fold(value.search) })
 
-  <div class="search">
+  <div class="plate-search">
     <data_table.Search table={@table} label="Search orders, relatives and lettering"/>
   </div>
   <data_table.Table table={@table} label="Plates" empty={empty}>
