@@ -102,7 +102,7 @@ pub fn relatives_list_has_no_sealed_answer(
   proof_only(identical(before, after))
 }
 
-// Nor to the studio's list.
+// Nor to the studio's list, which has all that a painter can search.
 pub fn studios_list_has_no_sealed_answer(
   edit db: State,
   painter: Staff,

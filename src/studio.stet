@@ -2,6 +2,7 @@
 import fields
 import time
 import server/backend { Now, Staff }
+import ../share/inscription { Field }
 import ../share/occasions { Occasion }
 import ../share/rare_letters
 import ./access
@@ -27,6 +28,15 @@ pub data Summary {
 pub Summary is fields.Fields
 
 export query list(painter: Staff, db: State, now: Now) -> List<Summary> {
+  // The page only searches these rows, so a painter can't find a plate that she spells.
+  claim if succeeds {
+    every row in result {
+      db.plates.row(row.id) is some(saved)
+        and painter.id != saved.spellers.first
+        and painter.id != saved.spellers.second
+    }
+  }
+
   today = orders.studio_day(now)
   access.studio_plates(db, painter).map(((id, plate)) => summary(db, id, plate, today))
 }
@@ -56,15 +66,39 @@ fn search_text(db: State, plate: Plate) -> Text {
 
 // Someone whose invitation was deleted no longer has a name to be found by.
 fn relatives_names(db: State, plate: Plate) -> List<Text> {
+  claim every name: Text {
+    result.has(name)
+      == (db.names.row(plate.spellers.first) == name or db.names.row(plate.spellers.second) == name)
+  }
+
   [plate.spellers.first, plate.spellers.second].filter_map(user_id => db.names.get(user_id))
 }
 
 // The answers that were last compared for each line of words. A sealed answer mustn't be searched,
 // since a painter could read it by trying one letter after another.
 fn spellings(plate: Plate) -> List<Text> {
+  claim every text: Text {
+    result.has(text) == any field in plate.fields { is_spelled(plate, field, text) }
+  }
+
   plate.fields
     .filter(field => field.kind() == :words)
     .flat_map(field => plate.line(field).answers())
+}
+
+spec fn is_spelled(plate: Plate, field: Field, text: Str) -> Bool {
+  is_words = match field {
+    :first_name | :second_name | :place => true
+    :date => false
+    :extra(extra) => extra.kind == :words
+  }
+
+  is_words and match plate.line(field) {
+    :blank => false
+    :agreed(agreed) => text == agreed
+    :disputed(dispute) => text == dispute.first or text == dispute.second
+    :reopened(doubt) => text == doubt.text
+  }
 }
 
 pub data Overview {

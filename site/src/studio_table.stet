@@ -72,8 +72,14 @@ view PlateTable(plates: List<Summary>, empty: Str) {
   ]
 
   var query = Query {}
-  live table =
-    data_table.table(plates, plate => plate.id, @columns, @query, default_sort: "status,firing_day", on.query: @query = Query { ..value, search: rare_letters.fold(value.search) })
+  live table = data_table.table(
+    plates,
+    plate => plate.id,
+    @columns,
+    @query,
+    default_sort: "status,firing_day",
+    on.query: @query = Query { ..value, search: rare_letters.fold(value.search) },
+  )
 
   <div class="plate-search">
     <data_table.Search table={@table} label="Search orders, relatives and lettering"/>
