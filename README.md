@@ -1,6 +1,6 @@
 # Spelled Twice Before Firing
 
-Lettering can't be corrected once a plate is fired. So for each birth or wedding plate, a pottery painter asks two relatives to type the names and the date separately, along with up to eight extra lines that she chooses, such as a weight or a twin's name. The app compares their answers character by character, both retype whatever differs, and the painter locks and prints one agreed inscription. NOTES.md has the rules, and who may see and do what.
+Lettering can't be corrected once a plate is fired. So for each birth or wedding plate, a pottery painter asks two relatives to type the names and the date separately, along with up to eight extra lines that she chooses, such as a weight or a twin's name. The app compares their answers character by character, both retype whatever differs, and the painter locks and prints one agreed inscription. She can find a plate by its order, its relatives or its lettering. NOTES.md has the rules, and who may see and do what.
 
     ADMIN_EMAIL=you@example.com ADMIN_PASSWORD=choose-a-password stet run --watch
 
@@ -23,7 +23,8 @@ These are proved of the calls that do the job:
 - **Who spoke.** A line that has just been reopened is marked as a painter's doing just if a painter reopened it, whatever anyone is called. The history's entry for a comparison is saved with each relative's own name and address. That the mark lasts, the other entries, and how the page shows them are only tested.
 - **Locking** only succeeds for the revision that the painter's page names. That the page names the one she opened is only tested. This is proved of the one call that locks, and wouldn't bind another.
 - **The sheet** has exactly the plate's present lines, in the painter's order, if they're all agreed and the plate isn't canceled, and otherwise none. It gives their revision, and says whether they're still to be locked. Its words are the agreed ones. Each date, time, weight and length is the agreed one in the chosen style, compared with a second description of the styles, and an empty answer gets no unit. The large letters spell each line exactly. How the page draws them, and the notes on their accents, are only tested.
-- **Secrecy.** What someone else has sealed makes no difference to a relative's form or list, to a painter's view, list, sheet or history, to the words of an email about a plate, or to whether and how a send is refused. Sending puts a sealed answer in its envelope, and in no line or name of the plate or its history. It queues no email unless it also compares a line. Then whom it asks to be told, and of what, follows from the plate as both relatives see it, and a queued notice holds just that and the plate's id. For the code that takes a notice from the queue and mails it, and for every other call, secrecy is only tested.
+- **Searching.** The list that a painter searches has no plate that she spells. The names that are gathered for a plate are just its two present relatives', and the answers just those that were last compared for its present lines of words. Joining them into one text, and the matching on the page, are only tested.
+- **Secrecy.** What someone else has sealed makes no difference to a relative's form or list, to a painter's view, list, sheet or history, to the text that she searches, to the words of an email about a plate, or to whether and how a send is refused. Sending puts a sealed answer in its envelope, and in no line or name of the plate or its history. It queues no email unless it also compares a line. Then whom it asks to be told, and of what, follows from the plate as both relatives see it, and a queued notice holds just that and the plate's id. For the code that takes a notice from the queue and mails it, and for every other call, secrecy is only tested.
 
 The compiler also checks that an envelope is only opened by the two queries that show it to its signed-in author, by sending, and by the rules. Only sending can make one, so other code can't test a guess by comparing two. It could still tell whether someone has sealed the same text twice.
 
@@ -35,6 +36,8 @@ A change is refused if it gives a plate the same relative twice, or if someone w
 ## What's only tested
 Everything on the page, marking and naming the differences, which keys are offered, who gets which email, the history's words, opening earlier releases' data, and that strangers are kept out of each call. So is hiding the order's name and people's addresses from relatives, and earlier answers from a newcomer. That a valid call is accepted is only tested too, apart from sending and taking back. The tests include several people acting at once, screens that are out of date, lost replies and crashes. That the sketch keeps twelve lines inside its rim is measured in Chromium. That printing splits no line was only looked at, in a PDF from Chromium.
 
+That the search ignores capitals is tested for every letter that has one, and that it ignores accents for every Latin, Greek and Cyrillic letter. Three rare letters have a capital that's written as two, and aren't found by that: ŉ is found as n, և as ԵՎ but not ԵՒ, and a Greek vowel with an iota below it as the vowel alone. NOTES.md says what isn't an accent.
+
 A key is offered where two keyboards made an apostrophe, a hyphen, a space or an accented Latin letter differently (NOTES.md). Other look-alikes get no key, such as ĳ against ij, one dash against another, or a Cyrillic й that's stored in two pieces.
 
 Anyone may take any name, so go by the heading on a reopened line, and by the addresses in the history. Entries from before it had addresses have only names.
@@ -43,7 +46,7 @@ Two addresses count as two people, even if they reach one mailbox, as ann@ and a
 
 ## Finding your way
 - src/ is the server. Start with plate.stet and sealing.stet. state.stet and rules.stet hold the rules, access.stet says who gets which rows, and promises.stet has the proofs that compare two calls. choosing.stet adds, removes and orders lines. sending_spec.stet, date_spec.stet and measure_spec.stet say what the claims expect of an answer, a date and the other numbers. differences.stet explains a dispute, with alignment.stet and keyboards.stet.
-- site/src/ is the page, and share/ is what both sides use.
+- site/src/ is the page, and share/ is what both sides use. The search is the data table's own, over the text that src/studio.stet gathers. share/rare_letters.stet takes out the capitals and accents that the table would miss.
 - The page uses Stet's look, data table, sortable list, dialogs, menus, tabs and toasts. It leaves out extra/diff_view, which marks whole words as added or removed. Here single characters matter, and neither answer is the older one.
 
 Admins give roles, and can demote or disable each other. Painters can invite relatives and disable them. Invitations and forgotten passwords go by mail, so nobody learns another's password.
