@@ -7,34 +7,42 @@ Lettering can't be corrected once a plate is fired. So for each birth or wedding
 Open http://127.0.0.1:8081, sign in with those, and start a plate. The relatives' invitations are printed rather than mailed, so open each link in a private window of its own. The server also starts with no settings, but then nobody can sign in. `stet test` runs the tests, and `stet prove` checks the proofs. They need Node 22.15 or later, and a few tests need Chromium.
 
 ## What's proved
+A relative's answer is *sealed*, so that only they can see it, until the other relative answers the same line. A plate's *revision* is a number that tells each version of its inscription from the last.
+
 These hold for every change that the server can save, including any that's added later, and for extra lines as for the original four:
-- A line only becomes agreed or disputed when one of its two relatives answers and the other's sealed answer is there. That answer is then used up, so both have to retype. Nobody can seal an answer in another's name, or for a line that the plate doesn't have.
-- A sealed answer only goes when its author takes it back, it's compared, its line is removed, the plate is canceled or a relative is replaced. None outlasts canceling, or the removal of its line. A replacement keeps the answers of the relative who stays if every line was still blank, and no others.
-- Only a painter starts, locks, fires or cancels a plate, or changes which lines it has, their order or who spells it, and never on a plate that she spells herself. Nobody is a painter when they're asked to spell. When a newcomer takes over, every line is blank, with the same labels, kinds and order.
-- The original four lines stay. A line that's added is blank, and has a number that its plate has never given out. Answers go by that number with the label and the kind, so none can pass to another line, even one with the same label.
-- A plate is only locked with every line agreed. After that its lines, their order, its date style and its relatives never change.
-- Any change to those raises the plate's revision, and a plate's history is only added to. Its occasion never changes.
+- A line only becomes agreed or disputed when one of its two relatives answers and the other's sealed answer is there. That answer is then used up, so after a dispute both have to retype. Nobody can seal an answer in another's name, or for a line that the plate doesn't have.
+- A sealed answer only goes when its author takes it back, it's compared, its line is removed, the plate is canceled or a relative is replaced. Canceling the plate or removing the line always discards it.
+- When a relative is replaced, every line is blank afterward, with the same labels, kinds and order. The one who stays keeps their sealed answers if every line was still blank. All other sealed answers go.
+- Only a painter starts, locks, fires or cancels a plate, or changes which lines it has, their order or who spells it. A painter can't be asked to spell. A relative who later becomes a painter can't manage a plate that they still spell.
+- The original four lines stay. A line that's added starts blank, and gets no answer from an earlier line, even one with the same label.
+- A plate is only locked with every line agreed. After that its lines, their order, its date style and its relatives never change. Before that, any change to them raises its revision.
+- A plate's history is only added to, and its occasion never changes.
 
-These are proved of the calls that do the job:
+These are proved of today's calls to the server, and wouldn't bind a new call:
 - **Sending.** Answers are accepted just if they come from a relative of an open plate who has seen its latest revision, and there's a fit one for each line that waits for them and for no other. What's sealed, agreed or disputed is what they typed, apart from surrounding spaces, and a line is agreed just if the two answers are then the same.
-- **Fit answers.** A date has to exist, and the date of birth can't be in the future. A time runs from 00:00 to 23:59, a weight from 200 to 7000, and a length from 20 to 70½, the last two with no leading zero. Words have up to 60 characters, with a letter or digit and nothing invisible. Only the place and the extra lines may be empty. Which characters count as invisible is only tested, and so is how the page joins a line's boxes into one answer.
-- **Choosing lines.** Adding, removing and ordering only succeed for the revision that the painter's page names. Adding puts the lines last, with the labels and kinds that she gave, and leaves at most eight extra ones. Removing takes just the named line and its sealed answer. Ordering gives just the order that she sent, with the same lines, and queues no email. None of them changes another line or another sealed answer. The rules on labels are only tested.
+- **Fit answers.** A date has to exist, and a date of birth can't be in the future, going by the world's earliest time zone. A time runs from 00:00 to 23:59, a weight from 200 to 7000, and a length from 20 to 70½, the last two with no leading zero. Words have up to 60 characters, with a letter or digit, and nothing invisible apart from the joiners and variation selectors that some scripts need. Only the place and the extra lines may be empty. Which characters count as invisible is only tested.
+- **Choosing lines.** Adding, removing and ordering only succeed for the revision that the painter's page names. Adding puts the lines last, with the labels and kinds that she gave, and leaves at most eight extra ones. Removing takes just the named line and its sealed answer. Ordering gives just the order that she sent, with the same lines, and emails nobody. None of them changes another line or another sealed answer. The rules on labels are only tested.
 - **Second thoughts.** Taking back discards all of one's own sealed answers, and reopening changes just the line that was named.
-- **Who spoke.** A line that has just been reopened is marked as a painter's doing just if a painter reopened it, whatever anyone is called. The history's entry for a comparison is saved with each relative's own name and address. That the mark lasts, the other entries, and how the page shows them are only tested.
-- **Locking** only succeeds for the revision that the painter's page names. That the page names the one she opened is only tested. This is proved of the one call that locks, and wouldn't bind another.
-- **The sheet** has exactly the plate's present lines, in the painter's order, if they're all agreed and the plate isn't canceled, and otherwise none. It gives their revision, and says whether they're still to be locked. Its words are the agreed ones. Each date, time, weight and length is the agreed one in the chosen style, compared with a second description of the styles, and an empty answer gets no unit. The large letters spell each line exactly. How the page draws them, and the notes on their accents, are only tested.
-- **Searching.** The list that a painter searches has no plate that she spells. The names that are gathered for a plate are just its two present relatives', and the answers just those that were last compared for its present lines of words. Joining them into one text, and the matching on the page, are only tested.
-- **Secrecy.** What someone else has sealed makes no difference to a relative's form or list, to a painter's view, list, sheet or history, to the text that she searches, to the words of an email about a plate, or to whether and how a send is refused. Sending puts a sealed answer in its envelope, and in no line or name of the plate or its history. It queues no email unless it also compares a line. Then whom it asks to be told, and of what, follows from the plate as both relatives see it, and a queued notice holds just that and the plate's id. For the code that takes a notice from the queue and mails it, and for every other call, secrecy is only tested.
+- **Who spoke.** A line that has just been reopened is marked as a painter's doing just if a painter reopened it, whatever anyone is called. That the mark lasts is only tested. Any entry that sending adds to the history has each relative's own name and address. That every comparison gets an entry, with all its lines, is only tested, and so are the other entries.
+- **Locking** only succeeds for the revision that the painter's page names. That the page names the one she opened is only tested.
+- **The sheet** has exactly the plate's present lines, in the painter's order, if they're all agreed and the plate isn't canceled, and otherwise none. It gives their revision, and says whether they're still to be locked. Its words are the agreed ones, and its large letters spell them exactly. Each date, time, weight and length is the agreed one in the plate's style, and an empty answer gets no unit. The notes on accents are only tested.
+- **Searching.** The list that a painter searches has no plate that she spells. The step that collects a plate's names and lettering takes just its two present relatives' names, and the answers that were last compared for its present lines of words. That the list has all her other plates, and that a search then finds the right ones, is only tested.
+- **Secrecy.** People can see that a relative has answered, but the words that were sealed make no difference to:
+  - the other relative's form or list, or whether and how their own answers are refused;
+  - a painter's view, list, sheet or history, or the text that she searches;
+  - the words of an email about a plate.
 
-The compiler also checks that an envelope is only opened by the two queries that show it to its signed-in author, by sending, and by the rules. Only sending can make one, so other code can't test a guess by comparing two. It could still tell whether someone has sealed the same text twice.
+  Sending saves a sealed answer in no line or name of the plate or its history. It only queues emails if it also compares a line, and which ones depends only on what both relatives can see. For the code that then mails them, and for every other call, secrecy is only tested.
 
-The proofs stop at the server's replies. They trust sign-in, the store and Stet's Unicode tables, and say nothing of timing, of a call that panics, or of rows that another release saved.
+The compiler also checks that a sealed answer is only opened to show it to its signed-in author, to compare it as the other relative sends, and to check the rules above. No other code can test a guess at one, though it could tell that someone has sealed the same text twice.
+
+The proofs stop at the server's replies, so they say nothing of how the page reads its boxes or draws an answer. They trust sign-in, the store and Stet's Unicode tables. They leave out timing, a call that panics, and data that another release saved. They go by accounts, and can't tell that two accounts are two people (see the end of "What's only tested").
 
 ## What's checked as it runs
 A change is refused if it gives a plate the same relative twice, or if someone who isn't a painter sets another person's name.
 
 ## What's only tested
-Everything on the page, marking and naming the differences, which keys are offered, who gets which email, the history's words, opening earlier releases' data, and that strangers are kept out of each call. So is hiding the order's name and people's addresses from relatives, and earlier answers from a newcomer. That a valid call is accepted is only tested too, apart from sending and taking back. The tests include several people acting at once, screens that are out of date, lost replies and crashes. That the sketch keeps twelve lines inside its rim is measured in Chromium. That printing splits no line was only looked at, in a PDF from Chromium.
+Everything on the page, marking and naming the differences, which keys are offered, who gets which email, the history's words, opening earlier releases' data, and that strangers are kept out of each call. So is hiding the order's name and people's addresses from relatives, and earlier answers from a newcomer. It's also only tested that only an admin gives out roles, and that starting a plate, editing its order and replacing a relative save what the painter entered. That a valid call is accepted is only tested too, apart from sending and taking back. The tests include several people acting at once, screens that are out of date, lost replies and crashes. That the sketch keeps twelve lines inside its rim is measured in Chromium. That printing splits no line was only looked at, in a PDF from Chromium.
 
 That the search ignores capitals is tested for every letter that has one, and that it ignores accents for every Latin, Greek and Cyrillic letter. Three rare letters have a capital that's written as two, and aren't found by that: ŉ is found as n, և as ԵՎ but not ԵՒ, and a Greek vowel with an iota below it as the vowel alone. NOTES.md says what isn't an accent.
 
