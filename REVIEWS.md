@@ -1,7 +1,7 @@
 # Reviews
 
 ## 2027-01-09, of 1ace507
-I ran the built server, called it over HTTP and used its page in Chromium. I tried strangers and visitors, repeated calls, 40 races each of two sends and of a lock against a reopening, and a kill with an answer sealed. I tried the edges of each kind of line, one address written in two ways, Back, Forward and a reload on a changed sheet, 65 pairs of near spellings, searches for 36 names in various scripts, and typing in the search box with 2,300 plates. I didn't try a real mail relay, paper or another browser.
+I ran the built server, called it over HTTP and used its page in Chromium. I tried strangers and visitors, repeated calls, 40 races each of two sends and of a lock against a reopening, and a kill with an answer sealed. I tried the edges of each kind of line, one address written in two ways, Back, Forward and a reload on a changed sheet, 65 pairs of near spellings, searches for 35 names in various scripts, and typing in the search box with 2,300 plates. I didn't try a real mail relay, paper or another browser.
 
 No sealed answer leaked, no saved data was lost, and no sheet had anything but the agreed lines. There are four bugs.
 
