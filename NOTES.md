@@ -1,7 +1,7 @@
 # Notes
 
 ## Open questions
-- **Should the search find an answer that's still sealed?** The ticket asks for the latest answer that each relative has sent. But a painter could then read a sealed one by trying letters, against rule 1. So here an answer only counts once the other relative has sent theirs for that line. Until then the two that were last compared still count, and a line with none finds nothing.
+None.
 
 ## Rules that always hold
 1. Nobody sees what a relative typed for a line until the other relative has sent theirs. That goes for retyping too, and for the painter. Nothing that anyone else is shown, offered or mailed depends on it, and nor does what a search finds.
@@ -64,6 +64,6 @@
 - A locked plate can be marked as fired. Any plate that isn't fired can be canceled, which discards its sealed answers. Neither can be undone, and no plate is deleted.
 - Relatives get an email when they're asked, reminded or have to retype, when lines are added (one for those added together), and when the plate is locked or canceled. Ordering emails nobody. Nobody is told of what they did themselves. Someone who has no password yet gets only an invitation, and nothing when a line is added. A reminder or a second plate sends a new one, and the earlier link stops working. The painter who started a plate gets one when it's agreed, and whenever removing a line leaves the rest agreed. No email has a line of the inscription in it.
 - An invitation can't be deleted while that person is asked to spell a plate that's still open.
-- Each of the studio's two tabs searches its own plates. It looks in the order's name, the occasion, who is waited for, the firing day, the two present relatives' names, and each line of words, including the place. A line counts as it was last compared: both spellings if it's disputed, and what had been agreed if it's reopened. That ends when it's compared again or removed, or the plate starts over.
+- Each of the studio's two tabs searches its own plates. It looks in the order's name, the occasion, who is waited for, the firing day, the two present relatives' names, and each line of words, including the place. A sealed answer is never searched, so a line counts as it was last compared: both spellings if it's disputed, and what had been agreed if it's reopened. That ends when it's compared again or removed, or the plate starts over.
 - Every word of a search has to be found, each within one line or name, and part of a word is enough. The relatives' dates, times, weights and lengths aren't searched. Nor are labels, the message, reasons for reopening, email addresses, the history, or the words "Someone who was removed".
 - As in a dispute, ø is an o with an accent, but the Cyrillic й is a letter of its own. The vowel signs of Hindi or Thai, and the voicing marks of Japanese, aren't accents either, so a search has to have them. The box shows a search as it was typed, except that a rare capital or accent is taken out, so Ɦ appears as ɦ.
