@@ -1,9 +1,11 @@
 // Where a dispute's tiles are drawn, as measured in Chromium.
+import random { Rng }
 import test_tabs { BrowserTab, css }
 import server/scenarios
-import ./cast { Cast, agreed, asked, entry }
+import ./cast { Answers, Cast, agreed, asked, entry, new_plate }
 import ./choosing { NewLine }
 import ./main { play }
+import ./orders { NewPlate }
 
 with scenarios, test_tabs
 
@@ -71,5 +73,75 @@ test "two answers that run in opposite directions each keep their own" {
     tab = dispute("12 אדר", "12 Adar")
     expect rows(tab, ".tile") == [adar + tiles_of("_12"), tiles_of("12_Adar")]
     expect rows(tab, ".differs .tile") == [adar, tiles_of("Adar")]
+  })
+}
+
+// ## Any mix of directions
+
+const words: [Str] = ["אב", "שָׁר", "بد", "Ab", "cé", "12", "3", "٤٥", "۶۷"]
+
+const signs: [Str] = [
+  " ", " ", " ", "-", ",", ".", "/", "+", "%", "€", "'", "&", "(", ")", "[", "]",
+]
+
+fn any_piece(edit rng: Rng) -> Text {
+  choices = if rng.chance(0.55) { words } else { signs }
+  choices[rng.below(choices.size)]
+}
+
+// Two answers that differ in one piece or a few. Each is short enough for one line of the sheet.
+fn any_pair(edit rng: Rng) -> (Text, Text) {
+  loop {
+    var pieces = List<Text>()
+    for _ in 0..rng.between(2, 7) { pieces.push(any_piece(edit rng)) }
+    first: Text = pieces.join("").trim()
+    for _ in 0..rng.between(1, 3) {
+      at = rng.below(pieces.size)
+      pieces[at] = if rng.chance(0.3) { "" } else { any_piece(edit rng) }
+    }
+
+    second: Text = pieces.join("").trim()
+    if first != second and [first[..], second[..]].all(it => words.any(word => it.contains(word))) {
+      return (first, second)
+    }
+  }
+}
+
+// Returns a new plate, on which each extra line has one of these pairs of answers.
+fn Cast.with_pairs(self, pairs: [(Text, Text)]) -> Cast {
+  lines = List.filled_by(pairs.size, i => NewLine { label: "Line {i}" })
+  cast = Cast { ..self, id: @painter.send(Server.orders.start(NewPlate { ..new_plate(), lines })) }
+  var anns = entry(), bos = entry()
+  for i, field in cast.fields()[4..] { (anns[field], bos[field]) = pairs[i] }
+  cast.both_send(anns, bos)
+  cast
+}
+
+// How the sheet shows each of these answers, from left to right.
+fn Cast.on_the_sheet(self, answers: [Text]) -> List<List<Text>> {
+  tab = @painter.open_tab("/plates/{@with_pairs(answers.map(it => (it, it))).id}/sheet")
+  List.filled_by(answers.size, i => {
+    letters = css(".line:nth-child({5 + i}) .letters span")
+    (texts, boxes) = (tab.texts(letters), tab.bounding_boxes(letters))
+    List
+      .filled_by(texts.size, at => at)
+      .sorted_by(at => boxes[at].x)
+      .map(at => if texts[at].is_empty() { Text("_") } else { texts[at] })
+  })
+}
+
+test "whatever directions two answers mix, each row reads as the sheet would" {
+  set_time_limit(5m)
+  var rng = random.new(each(0..12)), pairs = List<(Text, Text)>()
+  for _ in 0..8 { pairs.push(any_pair(edit rng)) }
+  play(() => {
+    cast = asked()
+    (anns, bos) =
+      (cast.on_the_sheet(pairs.map(it => it.0)), cast.on_the_sheet(pairs.map(it => it.1)))
+    tab = cast.ann.open_tab("/spell/{cast.with_pairs(pairs).id}")
+    for i, pair in pairs {
+      shown = rows(tab, ".line:nth-child({5 + i}) .tile:not(.missing)")
+      expect (pair, shown) == (pair, [anns[i], bos[i]])
+    }
   })
 }
