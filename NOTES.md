@@ -14,7 +14,7 @@ None.
 8. Someone who takes over from a relative is shown nothing that was typed before, and agrees to nothing that they haven't typed.
 9. A plate's history is only ever added to.
 10. Only its author can take back a sealed answer. Otherwise it stays until it's compared, the plate is canceled, a replacement discards it, or its line is removed.
-11. A line is shown as it was typed: in its own script's direction, and never translated.
+11. A line is shown as it was typed, and never translated. Every word and number in it reads in its own direction, in a dispute too.
 12. No choice of name lets a relative pass for a painter on a reopened line, or for anyone else in the history.
 13. An answer counts only for the very line that it was typed for, whatever is added, removed or moved meanwhile. A line that's added again is a new line.
 14. The sheet has exactly the plate's present lines, in the painter's order, each agreed by both, or else none.
@@ -52,6 +52,7 @@ None.
   - an ordinary space against a no-break space, of any width, gets the ordinary one;
   - a Latin letter in one piece against that letter with any of its accents stored apart gets the one piece.
 - A key puts its character at the caret, and nobody has to use it. The keys come only from the two answers that were last compared, so a reopened line has none. Outside those four ways there is no key. Other differences in the line are still named.
+- Each row of a dispute's tiles reads as the sheet would show that answer. If the two can't do that and line up, each is drawn by itself, with its differences marked and no gaps.
 - A dispute says that two letters are swapped wherever two neighbors have changed places, and that the words are in another order if they are. Either is named alone unless something else differs too. An accent and a capital on one letter are both named.
 - A date is entered as a day, a month and a four-digit year, so 3 and 03 are the same day. It has to exist, and a birth can't be in the future. The painter chooses how it's written out, until she locks it.
 - A relative sends all the lines that wait for them at once. If the plate has changed since their screen showed it, they're asked to look again, and keep what they had typed for the lines that remain. What they haven't sent isn't stored on their device, so a reload loses it.

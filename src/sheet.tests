@@ -88,9 +88,9 @@ test "a Hebrew name's last apostrophe is drawn at its end, which is on the left"
 }
 
 // Every ש on the screen has to be where the browser takes the direction from the text itself, and
-// won't translate it. What's only read aloud has no direction.
+// won't translate it. What's only read aloud has no direction, and tiles.tests measures the tiles'.
 fn check_shown_as_typed(tab: BrowserTab) {
-  protected = css("bdi[translate=no], [dir=auto][translate=no], .sr-only")
+  protected = css("bdi[translate=no], [dir=auto][translate=no], .strip[translate=no], .sr-only")
   expect count_of_shin(tab, protected) == count_of_shin(tab, css("body"))
   expect count_of_shin(tab, protected) > 0
 }

@@ -76,6 +76,34 @@ test "two answers that run in opposite directions each keep their own" {
   })
 }
 
+test "an answer that's part of the other stays lined up with it, though they run opposite ways" {
+  play(() => {
+    tab = dispute("Cohen", "שרה Cohen")
+    expect rows(tab, ".tile") == [tiles_of("Cohen____"), tiles_of("Cohen_") + sara]
+  })
+}
+
+// The browser mirrors what runs from right to left.
+test "a bracket faces as it does on the sheet, even where the other answer's faces the other way" {
+  (anns, bos, mirrored) = each(("שרה (א) Co(he)n", "שרה (ב) Co(he)n", 4), ("A א(ב", "A (", 1))
+  play(() => {
+    right_to_left = dispute(anns, bos).texts(css("[dir=rtl] > .column .tile"))
+    expect right_to_left.count(it => it is "(" | ")") == mirrored
+  })
+}
+
+test "on a phone, a long name in the other direction goes on at the next line" {
+  play(() => {
+    tab = dispute("שרה Cohen-Rosenzweig", "שרה Kohen-Rosenzweig")
+    tab.resize(360, 800)
+    lines = rows(tab, ".tile:first-child")
+    expect lines.size > 1 and lines[0].ends_with(tiles_of("_") + sara)
+    expect lines.flat_map(line => line).join("").replace("_{sara.join("")}", "")
+      == "Cohen-Rosenzweig"
+    expect not tab.overflows_horizontally(css("body"))
+  })
+}
+
 // ## Any mix of directions
 
 const words: [Str] = ["אב", "שָׁר", "بد", "Ab", "cé", "12", "3", "٤٥", "۶۷"]

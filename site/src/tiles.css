@@ -1,8 +1,11 @@
 .tiles { --tile: 2.2rem; display: flex; gap: 0.6rem; align-items: start; user-select: none }
-.authors, .column { display: grid; grid-template-rows: var(--tile) var(--tile); gap: 2px }
+.authors, .column { display: grid; grid-auto-rows: var(--tile); gap: 2px }
 .authors { flex: none; width: 5.5rem; align-items: center; font-size: 0.8rem; line-height: 1.15; color: var(--muted-foreground) }
 .authors span { max-height: 2.3em; overflow: hidden; text-overflow: ellipsis }
-.strip { display: flex; flex-wrap: wrap; gap: 0.75rem 2px }
+.strip { margin: 0 -1px -0.75rem }
+/* A run is only split across lines if it's too long for one. */
+.run { display: inline-block; vertical-align: top }
+.column { display: inline-grid; margin: 0 1px 0.75rem; vertical-align: top }
 
 .tile {
   display: grid;

@@ -1,5 +1,6 @@
 // Two answers as rows of tiles, one above the other, with the columns that differ marked.
 import ../../src/differences { Comparison }
+import ./strips { Stack }
 
 // Who gave the upper answer and who gave the lower one.
 pub data Authors { first: Text, second: Text }
@@ -7,21 +8,46 @@ pub data Authors { first: Text, second: Text }
 pub view Tiles(comparison: Comparison, authors: Authors) {
   <p class="sr-only">{spelled_out(comparison, authors)}</p>
 
-  // Each column is one piece, so the two rows stay lined up when a long name wraps.
-  <div class="tiles" aria-hidden="true">
-    <div class="authors"><span>{authors.first}</span> <span>{authors.second}</span></div>
-    <div class="strip" dir="auto" translate="no">
-      for i, column in comparison.columns key i {
-        <div class="column" class.differs={column.first != column.second}>
-          <Tile character={column.first}/>
-          <Tile character={column.second}/>
-        </div>
-      }
+  for i, strip in strips.of_columns(comparison.columns, authors.first, authors.second) key i {
+    <div class="tiles" aria-hidden="true">
+      <div class="authors">
+        for j, author in strip.authors key j { <span>{author}</span> }
+      </div>
+      <div class="strip" translate="no"><Run stacks={strip.stacks} level={0}/></div>
     </div>
-  </div>
+  }
   <ul class="differences">
     for difference in comparison.differences { <li>{difference.note}</li> }
   </ul>
+}
+
+// Stacks that run the same way, with any that run against them nested inside. Each column is one
+// piece, so the two rows stay lined up when a long name wraps.
+view Run(stacks: List<Stack>, level: Int) {
+  <span class="run" dir={if level == 1 { "rtl" } else { "ltr" }}>
+    for i, part in parts(stacks, level) key i {
+      if part[0].level > level {
+        <Run stacks={part} level={level + 1}/>
+      } else {
+        for j, stack in part key j {
+          <span class="column" class.differs={stack.differs}>
+            for k, character in stack.characters key k { <Tile character={character}/> }
+          </span>
+        }
+      }
+    }
+  </span>
+}
+
+// Splits the stacks wherever they go above this level or come back to it.
+fn parts(stacks: [Stack], level: Int) -> List<List<Stack>> {
+  var found = List<List<Stack>>()
+  for i, stack in stacks {
+    if i == 0 or (stack.level > level) != (stacks[i - 1].level > level) { found.push([]) }
+    found[found.size - 1].push(stack)
+  }
+
+  found
 }
 
 view Tile(character: Str) {
