@@ -30,6 +30,13 @@ test "just the characters that differ are marked, and each kind is named" {
   check_words("", "Ee", ["/E", "/e"], [:left_empty])
 }
 
+test "a missing letter is named beside a hyphen or a space that also differs" {
+  check_words("Anne Marie", "Ann-Marie", ["e/", " /-"], [:punctuation, :extra_letter])
+  expect of_words("Annemarie", "Ann-marie").differences == [:punctuation, :extra_letter]
+  expect of_words("Annemarie", "Ann marie").differences == [:space, :extra_letter]
+  check_words("Anne Marie", "Anne-Marie", [" /-"], [:punctuation])
+}
+
 test "a difference that can't be seen is explained" {
   check_words("Zoë", "Zoe\u{308}", ["ë/e\u{308}"], [:two_accents])
   check_words("Dĳk", "Dijk", ["ĳ/i", "/j"], [:look_alike])
