@@ -113,6 +113,55 @@ test "that holds for answers that are nearly the same" (first: List<u8>, second:
   )
 }
 
+// ## Letters beside spaces and signs
+
+const some_letters: [Str] = ["a", "n", "e", "7", "ש", "कि", "Ⅲ"]
+const some_signs: [Str] = [" ", "-", ",", "'", "’", "–", "\u{a0}", ".", "&"]
+
+// Returns an answer, and its letters.
+fn letters_and_signs(picks: [u8]) -> (Text, List<Text>) {
+  pieces =
+    picks.map(n => Text(if n % 2 == 0 { some_letters[n / 2 % 7] } else { some_signs[n / 2 % 9] }))
+  ("x{pieces.join("")}x", pieces.filter(it => some_letters.has(it)))
+}
+
+fn names_a_letter(found: [Difference]) -> Bool { found.has(:extra_letter) or found.has(:letter) }
+
+test "other letters are always named, whatever spaces and signs there are" (
+  one: List<u8>,
+  other: List<u8>,
+) {
+  ((first, first_letters), (second, second_letters)) =
+    (letters_and_signs(one), letters_and_signs(other))
+  found = of_words(first, second).differences
+  if first_letters.sorted() != second_letters.sorted() { expect names_a_letter(found) }
+  if first_letters != second_letters {
+    expect names_a_letter(found) or found.has(:swapped_letters) or found.has(:word_order)
+  }
+}
+
+test "a letter that only one has stands over a gap, whatever is beside it" {
+  joints = some_signs.map(it => Text(it)) + [""]
+  for letter in some_letters {
+    for one in joints {
+      for other in joints {
+        for first in ["Bo{letter}{one}Jo", "Bo{one}{letter}Jo"] {
+          comparison = of_words(first, "Bo{other}Jo")
+          expect marked(comparison).has("{letter}/") and comparison.differences.has(:extra_letter)
+        }
+      }
+    }
+  }
+}
+
+test "a space or a sign that's one place off isn't put down to a letter" {
+  for sign in some_signs {
+    (meant, slip) = ("Anne{sign}Marie", "Ann{sign}eMarie")
+    expect of_words(meant, slip).differences is [:space | :punctuation]
+    expect of_words(slip, meant).differences is [:space | :punctuation]
+  }
+}
+
 // ## Slips that are made on purpose
 
 // These have double letters, repeated pairs, accents and other scripts.
