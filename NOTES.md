@@ -21,6 +21,7 @@ None.
 15. All of these hold for an extra line as they do for the original four.
 16. Capitals and accents, in the search or on the plate, never change which plates are found.
 17. A search finds only plates that are in that painter's own list, and changes none of them.
+18. If two answers have different letters, a dispute never puts that down to spaces or signs alone.
 
 ## Who may see and do what
 - **A visitor** can sign in, or ask for a link to choose a password. Nobody joins without being asked.
@@ -53,6 +54,7 @@ None.
   - a Latin letter in one piece against that letter with any of its accents stored apart gets the one piece.
 - A key puts its character at the caret, and nobody has to use it. The keys come only from the two answers that were last compared, so a reopened line has none. Outside those four ways there is no key. Other differences in the line are still named.
 - Each row of a dispute's tiles reads as the sheet would show that answer. If the two can't do that and line up, each is drawn by itself, with its differences marked and no gaps.
+- A letter or a digit never stands over a space or a sign, so one against the other is named as both. But ʻ and ʼ, which Unicode files as letters, are just other signs when they're against an apostrophe.
 - A dispute says that two letters are swapped wherever two neighbors have changed places, and that the words are in another order if they are. Either is named alone unless something else differs too. An accent and a capital on one letter are both named.
 - A date is entered as a day, a month and a four-digit year, so 3 and 03 are the same day. It has to exist, and a birth can't be in the future. The painter chooses how it's written out, until she locks it.
 - A relative sends all the lines that wait for them at once. If the plate has changed since their screen showed it, they're asked to look again, and keep what they had typed for the lines that remain. What they haven't sent isn't stored on their device, so a reload loses it.

@@ -27,21 +27,30 @@ pub fn outline(character: Str) -> Text {
   keyboards.plain_sign(character) else text_search.fold(character)
 }
 
-// A swap costs less than two accents, so that Renée against Reneé is one. Another letter costs
-// just under two gaps, so that it's put above the one that it replaces.
+// Anything but a space or a sign counts as a letter, even a digit.
+pub fn is_space_or_sign(character: Str) -> Bool {
+  character.chars.any(it => it.is_space() or unicode.is_punctuation_or_symbol(it))
+    and not character.chars.any(it => unicode.is_letter(it) or unicode.is_digit(it))
+}
+
+// A swap costs less than two accents, so that Renée against Reneé is one. A missing sign costs less
+// than a missing letter, so that in Anne-Marie against Ann-eMarie it's the hyphen that has moved.
 const keyboard_cost = 1
 const accent_or_capital_cost = 3
 const swap_cost = 5
-const gap_cost = 10
-const other_letter_cost = 19
+const missing_sign_cost = 9
+const missing_letter_cost = 10
 
 // `plain` is the same however a keyboard made the character.
 data Character { text: Text, plain: Text, outline: Text, is_letter: Bool }
 
 fn Character.new(text: Str) -> Character {
-  is_letter = text.chars.any(it => unicode.is_letter(it) or unicode.is_digit(it))
   plain = keyboards.plain_sign(text) else unicode.nfc(text)
-  Character { text, plain, outline: outline(text), is_letter }
+  Character { text, plain, outline: outline(text), is_letter: not is_space_or_sign(text) }
+}
+
+fn Character.gap_cost(self) -> Int {
+  if @is_letter { missing_letter_cost } else { missing_sign_cost }
 }
 
 // How many characters the next piece takes from each answer, and the cost from there to the end.
@@ -102,14 +111,21 @@ fn cost_of(upper: [Character], lower: [Character]) -> Int? {
         return none
       }
 
-      swap_cost + column_cost(a, d) + column_cost(b, c)
+      swap_cost + (try column_cost(a, d)) + (try column_cost(b, c))
     }
-    else => gap_cost
+    else => upper.sum(it => it.gap_cost()) + lower.sum(it => it.gap_cost())
   }
 }
 
-fn column_cost(first: Character, second: Character) -> Int {
+fn column_cost(first: Character, second: Character) -> Int? {
   if first.text == second.text { return 0 }
-  if first.outline != second.outline { return other_letter_cost }
-  if first.plain == second.plain { keyboard_cost } else { accent_or_capital_cost }
+  if first.outline == second.outline {
+    return if first.plain == second.plain { keyboard_cost } else { accent_or_capital_cost }
+  }
+
+  // A letter above a sign would be two slips that pass for one.
+  if first.is_letter != second.is_letter { return none }
+
+  // This is just under two gaps, so that a character is put above the one that it replaces.
+  first.gap_cost() + second.gap_cost() - 1
 }

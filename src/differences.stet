@@ -5,7 +5,7 @@ import unicode
 import ../share/dates
 import ../share/inscription { Kind }
 import ../share/measures
-import ./alignment { characters, Column, Piece }
+import ./alignment { characters, Column, is_space_or_sign, Piece }
 import ./keyboards
 
 pub table Difference | note: Str {
@@ -192,7 +192,7 @@ fn differences_in_column(column: Column) -> List<Difference> {
   if first == second { return [:invisible] }
   if unicode.nfkc(first) == unicode.nfkc(second) { return [:look_alike] }
   if unicode.trim(first + second).is_empty() { return [:space] }
-  if is_sign(first) or is_sign(second) { return [:punctuation] }
+  if is_space_or_sign(first) or is_space_or_sign(second) { return [:punctuation] }
   if first.is_empty() or second.is_empty() { return [:extra_letter] }
   if unicode.equals_no_case(unicode.nfc(first), unicode.nfc(second)) { return [:capital] }
   if text_search.fold(first) != text_search.fold(second) { return [:letter] }
@@ -209,12 +209,4 @@ fn inked(text: Str) -> Text {
   }
 
   kept
-}
-
-fn is_sign(character: Str) -> Bool {
-  for part in character.chars {
-    if unicode.is_punctuation_or_symbol(part) { return true }
-  }
-
-  false
 }
