@@ -4,7 +4,7 @@
 None.
 
 ## Rules that always hold
-1. Nobody sees what a relative typed for a line until the other relative has sent theirs. That goes for retyping too, and for the painter. Nothing that anyone else is shown, offered or mailed depends on it, and nor does what a search finds.
+1. Nobody sees what a relative typed for a line until the other relative has sent theirs. That goes for retyping too, and for the painter. Nothing that anyone else is shown, offered or mailed depends on it, and nor does any tile, note or key, or what a search finds.
 2. Each plate is spelled from two different accounts, and nobody can answer in another's name.
 3. A line is agreed only when both typed exactly the same, apart from spaces around it. An é in one piece isn't the same as an e followed by an accent, and nothing that's typed is rewritten.
 4. A line that's disputed or reopened has to be typed again by both. Neither's earlier answer counts, or is left in its box.
@@ -41,7 +41,8 @@ None.
   | Length | 20 to 70 centimeters, and a tick for "and a half" | 50,5 cm | 50.5 cm | 50,5 cm |
 
   Grams and centimeters are digits alone, with no leading zero. A dispute and the history show the tick as ½.
-- A dispute says that the hour, the minutes, the weight or the length differ. Times that are exactly twelve hours apart get only a note on morning and evening. Any two names that are the other way round are said to be, including extra words such as a twin's name.
+- A dispute says that the hour, the minutes, the weight or the length differ. Times that are exactly twelve hours apart get only a note on morning and evening.
+- Any two names that are the other way round are said to be, on both lines. That includes extra words such as a twin's name, but not the place. Both lines then name just what differs between each name and its counterpart, and offer the keys for that. Their tiles still show their own two answers. Names that match just as well where they stand aren't the other way round.
 - A new line comes last and starts blank. Agreed lines and sealed answers stay, so someone who has sent is asked only for the new line. A plate is "Being spelled" while nothing is disputed or reopened, and a relative is only told to type again if such a line waits for them.
 - While a plate is open, a painter can remove an extra line in any state, after confirming. That discards its sealed answer unread, and no other. The original four stay.
 - While a plate is open, she can put all its lines in any order, which the form, the sketch and the sheet follow. A wedding sketch has its & only while one partner comes straight after the other. The sketch keeps twelve ordinary lines inside its rim, and printing splits no line across pages.
@@ -52,7 +53,7 @@ None.
   - the plain hyphen against anything else that Unicode files as a dash or a hyphen gets the plain `-`;
   - an ordinary space against a no-break space, of any width, gets the ordinary one;
   - a Latin letter in one piece against that letter with any of its accents stored apart gets the one piece.
-- A key puts its character at the caret, and nobody has to use it. The keys come only from the two answers that were last compared, so a reopened line has none. Outside those four ways there is no key. Other differences in the line are still named.
+- A key puts its character at the caret, and nobody has to use it. The keys come only from answers as they were last compared, so a reopened line has none. Outside those four ways there is no key. Other differences in the line are still named.
 - Each row of a dispute's tiles reads as the sheet would show that answer. If the two can't do that and line up, each is drawn by itself, with its differences marked and no gaps.
 - A letter or a digit never stands over a space or a sign, so one against the other is named as both. But ʻ and ʼ, which Unicode files as letters, are just other signs when they're against an apostrophe.
 - A dispute says that two letters are swapped wherever two neighbors have changed places, and that the words are in another order if they are. Either is named alone unless something else differs too. An accent and a capital on one letter are both named.

@@ -1,6 +1,7 @@
 // Lines up two answers, in the way that takes the fewest slips to explain.
 import text_search
 import unicode
+import ../share/rare_letters
 import ./keyboards
 
 // A character of each answer, as a person would count them. One that's missing is "".
@@ -24,7 +25,7 @@ pub fn characters(text: Str) -> List<Text> {
 
 // What's left of a character without its accent or capital, or its keyboard's way of making it.
 pub fn outline(character: Str) -> Text {
-  keyboards.plain_sign(character) else text_search.fold(character)
+  keyboards.plain_sign(character) else text_search.fold(rare_letters.fold(character))
 }
 
 // Anything but a space or a sign counts as a letter, even a digit.

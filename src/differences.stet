@@ -51,6 +51,53 @@ pub fn of_answers(kind: Kind, first: Str, second: Str) -> Comparison {
   }
 }
 
+// What each of the two relatives has for one name.
+pub data Pair { first: Text, second: Text }
+
+// If one of the plate's `other` names has these two the other way round, as partners or twins may,
+// the notes and keys come from each name and its counterpart there.
+pub fn of_name(name: Pair, others: [Pair]) -> Comparison {
+  comparison = of_words(name.first, name.second)
+  other = others.filter(it => are_other_way_round(name, it)).min_by(it => crosswise_slips(name, it))
+    else return comparison
+  (one, another) = (of_words(name.first, other.second), of_words(other.first, name.second))
+  Comparison {
+    columns: comparison.columns,
+    differences: each_once([Difference.order] + one.differences + another.differences),
+    keys: one.keys + another.keys.filter(key => not one.keys.has(key)),
+  }
+}
+
+fn are_other_way_round(name: Pair, other: Pair) -> Bool {
+  (first, second) = (bare_letters(name.first), bare_letters(name.second))
+  if first != bare_letters(other.second) or second != bare_letters(other.first) { return false }
+  first != second
+    or crosswise_slips(name, other) < slips(name.first, name.second) + slips(other.first, other.second)
+}
+
+fn crosswise_slips(name: Pair, other: Pair) -> Int {
+  slips(name.first, other.second) + slips(other.first, name.second)
+}
+
+// Two names are taken to be the same one just if they have these in common.
+fn bare_letters(text: Str) -> Text {
+  characters(inked(text))
+    .map(it => alignment.outline(it))
+    .filter(it => not is_space_or_sign(it))
+    .join("")
+}
+
+// How far apart two spellings are. An accent and a capital on one letter count as two.
+fn slips(first: Str, second: Str) -> Int {
+  alignment.line_up(first, second)
+    .flat_map(piece => piece.columns())
+    .sum(column => differences_in_column(column).size)
+}
+
+fn each_once(found: [Difference]) -> List<Difference> {
+  Difference.all.filter(kind => found.has(kind))
+}
+
 pub fn of_words(first: Str, second: Str) -> Comparison {
   var pieces = alignment.line_up(first, second)
   columns = pieces.flat_map(piece => piece.columns())
@@ -76,7 +123,7 @@ pub fn of_words(first: Str, second: Str) -> Comparison {
   }
 
   found += keys.map(it => settled_by(it)) + differences_in(rest)
-  Comparison { columns, differences: Difference.all.filter(kind => found.has(kind)), keys }
+  Comparison { columns, differences: each_once(found), keys }
 }
 
 // If `second` has the words of `first` in another order, returns it with them in the same order.

@@ -1,7 +1,7 @@
 // How far a plate has come, as the painter and both relatives may all see it.
 import ../share/inscription { Field }
 import ./account
-import ./differences { Comparison }
+import ./differences { Comparison, Pair }
 import ./plate { Dispute, Doubt, Plate }
 import ./sealing { Envelopes }
 import ./state { State }
@@ -63,22 +63,18 @@ pub fn verdict(db: State, plate: Plate, field: Field) -> Verdict {
 }
 
 fn explain(plate: Plate, field: Field, dispute: Dispute) -> Comparison {
-  comparison = differences.of_answers(field.kind(), dispute.first, dispute.second)
-  if not is_swapped_name(plate, field, dispute) { return comparison }
-  Comparison { columns: comparison.columns, differences: [:order] }
+  name = disputed_name(plate, field)
+    else return differences.of_answers(field.kind(), dispute.first, dispute.second)
+  others = plate.fields.filter(it => it != field).filter_map(it => disputed_name(plate, it))
+  differences.of_name(name, others)
 }
 
-// Whether another name has these two answers the other way round, as partners or twins may.
-fn is_swapped_name(plate: Plate, field: Field, dispute: Dispute) -> Bool {
-  if not is_name(field) or dispute.first.is_empty() or dispute.second.is_empty() { return false }
-  plate.fields.any(other => {
-    is_name(other)
-      and plate.line(other) is :disputed(theirs)
-      and (theirs.first, theirs.second) == (dispute.second, dispute.first)
-  })
+// Returns none unless this line is for a name, and each relative gave another.
+fn disputed_name(plate: Plate, field: Field) -> Pair? {
+  if field.kind() != :words or field == :place { return none }
+  :disputed(Dispute { first, second, .. }) = plate.line(field) else return none
+  if first.is_empty() or second.is_empty() { none } else { Pair { first, second } }
 }
-
-fn is_name(field: Field) -> Bool { field.kind() == :words and field != :place }
 
 // Whether any line is waiting for this relative.
 pub fn is_awaited(user_id: Str, plate: Plate, envelopes: Envelopes) -> Bool {
