@@ -72,7 +72,8 @@ fn are_other_way_round(name: Pair, other: Pair) -> Bool {
   (first, second) = (bare_letters(name.first), bare_letters(name.second))
   if first != bare_letters(other.second) or second != bare_letters(other.first) { return false }
   first != second
-    or crosswise_slips(name, other) < slips(name.first, name.second) + slips(other.first, other.second)
+    or crosswise_slips(name, other)
+      < slips(name.first, name.second) + slips(other.first, other.second)
 }
 
 fn crosswise_slips(name: Pair, other: Pair) -> Int {

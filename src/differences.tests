@@ -65,6 +65,20 @@ test "the same words in another order are said to be just that" {
   expect notes("Jan Piet", "Piet Jan") == [order_note]
 }
 
+test "a hyphen or a comma ends a word, and isn't named if it has only moved with the order" {
+  expect notes("Jansen-de Vries", "de Vries-Jansen") == [order_note]
+  expect notes("Anna, Maria", "Maria, Anna") == [order_note]
+  expect notes("Anne-Marie", "Marie-Anne") == [order_note]
+  expect of_words("Anne-Marie", "Marie Anne").differences == [:word_order, :punctuation]
+  expect of_words("Anne-Marie Louise", "Anne Marie-Louise").differences == [:punctuation]
+}
+
+test "the order of the words that both have is named, though another word differs" {
+  expect of_words("Anna Maria Sofia", "Maria Anna Sophia").differences
+    == [:word_order, :extra_letter, :letter]
+  expect of_words("Anna Maria Sofia", "Anna Maria Sophia").differences == [:extra_letter, :letter]
+}
+
 test "a capital that stays at the front isn't part of a swap" {
   check_words("Eline", "Leine", ["E/L", "l/e"], [:swapped_letters])
   check_words("Eline", "leine", ["E/l", "l/e"], [:swapped_letters, :capital])
