@@ -56,7 +56,8 @@ None.
 - A key puts its character at the caret, and nobody has to use it. The keys come only from answers as they were last compared, so a reopened line has none. Outside those four ways there is no key. Other differences in the line are still named.
 - Each row of a dispute's tiles reads as the sheet would show that answer. If the two can't do that and line up, each is drawn by itself, with its differences marked and no gaps.
 - A letter or a digit never stands over a space or a sign, so one against the other is named as both. But ʻ and ʼ, which Unicode files as letters, are just other signs when they're against an apostrophe.
-- A dispute says that two letters are swapped wherever two neighbors have changed places, and that the words are in another order if they are. Either is named alone unless something else differs too. An accent and a capital on one letter are both named.
+- A dispute says that two letters are swapped wherever two neighbors have changed places, and that the words are in another order if those that both answers have are. Either is named alone unless something else differs too. An accent and a capital on one letter are both named.
+- A space, a hyphen or dash, or a comma ends a word. When the order differs, those aren't named if they stayed in their places or went along with the words. They're named if only one answer has them, or if two words that are still neighbors are joined in another way.
 - A date is entered as a day, a month and a four-digit year, so 3 and 03 are the same day. It has to exist, and a birth can't be in the future. The painter chooses how it's written out, until she locks it.
 - A relative sends all the lines that wait for them at once. If the plate has changed since their screen showed it, they're asked to look again, and keep what they had typed for the lines that remain. What they haven't sent isn't stored on their device, so a reload loses it.
 - Reopening a line takes a reason, which both relatives and the painter see. Above it, the line says whether a painter or a relative reopened it. That's what they were on this plate at the time, whatever role they've been given since.

@@ -46,6 +46,8 @@ Everything on the page, marking and naming the differences, which keys are offer
 
 That the search ignores capitals is tested for every letter that has one, and that it ignores accents for every Latin, Greek and Cyrillic letter. Three rare letters have a capital that's written as two, and aren't found by that: ŉ is found as n, և as ԵՎ but not ԵՒ, and a Greek vowel with an iota below it as the vowel alone. NOTES.md says what isn't an accent.
 
+To tell that names are the other way round, or words in another order, a dispute has to guess which are the same. Its rule is that they have the same letters, whatever their capitals, accents, spaces and signs. So with `Sofia Anna` against `Anna Sophia`, or `Zoë` and `Daan` against `Daan` and `Zoey`, the letters are named and the order isn't. Nor is a word that's two in the other answer seen to have moved. Equal words count as staying where they are if they can, unless both answers have exactly the same words. If they can't, those that are spelled most alike go together, and then the first with the first. That can name a hyphen that only went along with one of them.
+
 A key is offered where two keyboards made an apostrophe, a hyphen, a space or an accented Latin letter differently (NOTES.md). Other look-alikes get no key, such as ĳ against ij, one dash against another, or a Cyrillic й that's stored in two pieces.
 
 Anyone may take any name, so go by the heading on a reopened line, and by the addresses in the history. Entries from before it had addresses have only names.

@@ -7,6 +7,7 @@ import ../share/inscription { Kind }
 import ../share/measures
 import ./alignment { characters, Column, is_space_or_sign, Piece }
 import ./keyboards
+import ./word_order
 
 pub table Difference | note: Str {
   day_and_month      | "The day and the month are swapped."
@@ -51,7 +52,7 @@ pub fn of_answers(kind: Kind, first: Str, second: Str) -> Comparison {
   }
 }
 
-// What each of the two relatives has for one name.
+// What each of the two relatives has for one name, or for a part of one.
 pub data Pair { first: Text, second: Text }
 
 // If one of the plate's `other` names has these two the other way round, as partners or twins may,
@@ -80,8 +81,8 @@ fn crosswise_slips(name: Pair, other: Pair) -> Int {
   slips(name.first, other.second) + slips(other.first, name.second)
 }
 
-// Two names are taken to be the same one just if they have these in common.
-fn bare_letters(text: Str) -> Text {
+// Two names or words are taken to be the same one just if they have these in common.
+pub fn bare_letters(text: Str) -> Text {
   characters(inked(text))
     .map(it => alignment.outline(it))
     .filter(it => not is_space_or_sign(it))
@@ -89,7 +90,7 @@ fn bare_letters(text: Str) -> Text {
 }
 
 // How far apart two spellings are. An accent and a capital on one letter count as two.
-fn slips(first: Str, second: Str) -> Int {
+pub fn slips(first: Str, second: Str) -> Int {
   alignment.line_up(first, second)
     .flat_map(piece => piece.columns())
     .sum(column => differences_in_column(column).size)
@@ -108,9 +109,9 @@ pub fn of_words(first: Str, second: Str) -> Comparison {
 
   // Words and letters that have moved are put back, to see what else differs.
   var found = List<Difference>()
-  if with_words_put_back(first, second) is some(reordered) {
+  if word_order.put_back(first, second) is some(parts) {
     found.push(:word_order)
-    pieces = alignment.line_up(first, reordered)
+    pieces = parts.flat_map(it => alignment.line_up(it.first, it.second))
   }
 
   if pieces.any(piece => piece is :swap(_, _)) { found.push(:swapped_letters) }
@@ -126,37 +127,6 @@ pub fn of_words(first: Str, second: Str) -> Comparison {
   found += keys.map(it => settled_by(it)) + differences_in(rest)
   Comparison { columns, differences: each_once(found), keys }
 }
-
-// If `second` has the words of `first` in another order, returns it with them in the same order.
-// Its spaces stay where they are.
-fn with_words_put_back(first: Str, second: Str) -> Text? {
-  (wanted, words) = (unicode.words(first), unicode.words(second))
-  ordered = if wanted.sorted() == words.sorted() { wanted } else { try matching(wanted, words) }
-  if ordered == words { return none }
-
-  var text = "", rest = second
-  for i, word in words {
-    spaces = rest.cut_text(word).0
-    text.add(spaces + ordered[i])
-    rest = rest[spaces.size + word.size..]
-  }
-
-  text + rest
-}
-
-// For each wanted word, one of `words` that's the same in outline, if that uses them all up.
-fn matching(wanted: [Str], words: [Str]) -> List<Str>? {
-  if wanted.size != words.size { return none }
-  var left = words.map(word => (word, outline_of(word))), found = List<Str>()
-  for word in wanted {
-    outline = outline_of(word)
-    found.push(left.remove(try left.find_where(it => it.1 == outline)).0)
-  }
-
-  found
-}
-
-fn outline_of(word: Str) -> Text { characters(word).map(it => alignment.outline(it)).join("") }
 
 fn with_letters_put_back(piece: Piece) -> List<Column> {
   :swap(left, right) = piece else return piece.columns()
