@@ -183,6 +183,20 @@ test "the order's name, occasion, firing day and who is waited for still find a 
   })
 }
 
+test "the occasion is found in the words that the list shows" with test_tabs {
+  play(() => {
+    people = Cast { painter: signed_in("admin"), ann: joined("ann"), bo: joined("bo"), id: "" }
+    people.start("Order 101").both_send(entry("Zoë", "03-04-2026"), entry("Zoë", "03-04-2026"))
+    var order = new_plate(occasion: :wedding)
+    order.details.name = "Order 102"
+    _ = people.painter.send(Server.orders.start(order))
+    tab = people.studio()
+    for search in ["wedding plate", "WEDDING"] { expect found(tab, search) == ["102"] }
+    for search in ["birth plate", "birth plate zoe"] { expect found(tab, search) == ["101"] }
+    expect found(tab, "plate") == ["101", "102"] and found(tab, "wedding plate zoe").is_empty()
+  })
+}
+
 test "no match runs from one line or name into another" with test_tabs {
   play(() => {
     smit = two_plates().0.start("Order 103")
