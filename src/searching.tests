@@ -3,6 +3,7 @@ import calls { Edit }
 import test_tabs { BrowserTab, css }
 import time
 import server/scenarios { becomes_true }
+import ../share/occasions { Occasion }
 import ./account { joined, signed_in }
 import ./cast { Cast, contact, entry, new_plate, parents, ready_made, retyped, weight }
 import ./choosing { NewLine }
@@ -194,6 +195,21 @@ test "the occasion is found in the words that the list shows" with test_tabs {
     for search in ["wedding plate", "WEDDING"] { expect found(tab, search) == ["102"] }
     for search in ["birth plate", "birth plate zoe"] { expect found(tab, search) == ["101"] }
     expect found(tab, "plate") == ["101", "102"] and found(tab, "wedding plate zoe").is_empty()
+  })
+}
+
+test "whatever a searched column shows of a plate finds it" with test_tabs {
+  var order = new_plate(occasion: Occasion.all[each(0..Occasion.all.size)])
+  order.details.firing_day = time.Date.of(2027, 3, 9)
+  play(() => {
+    painter = signed_in("admin")
+    _ = painter.send(Server.orders.start(order))
+    tab = painter.open_tab("/")
+    (headings, cells) = (tab.texts(css("thead th")), tab.texts(css("tbody tr > *")))
+    for i, heading in headings {
+      if heading.starts_with("Status") or heading == "Lines agreed" { continue }
+      expect (cells[i], found(tab, cells[i])) == (cells[i], [order.details.name])
+    }
   })
 }
 
