@@ -69,6 +69,6 @@ None.
 - A locked plate can be marked as fired. Any plate that isn't fired can be canceled, which discards its sealed answers. Neither can be undone, and no plate is deleted.
 - Relatives get an email when they're asked, reminded or have to retype, when lines are added (one for those added together), and when the plate is locked or canceled. Ordering emails nobody. Nobody is told of what they did themselves. Someone who has no password yet gets only an invitation, and nothing when a line is added. A reminder or a second plate sends a new one, and the earlier link stops working. The painter who started a plate gets one when it's agreed, and whenever removing a line leaves the rest agreed. No email has a line of the inscription in it.
 - An invitation can't be deleted while that person is asked to spell a plate that's still open.
-- Each of the studio's two tabs searches its own plates. It looks in the order's name, the occasion, who is waited for, the firing day, the two present relatives' names, and each line of words, including the place. A sealed answer is never searched, so a line counts as it was last compared: both spellings if it's disputed, and what had been agreed if it's reopened. That ends when it's compared again or removed, or the plate starts over.
-- Every word of a search has to be found, each within one line or name, and part of a word is enough. The relatives' dates, times, weights and lengths aren't searched. Nor are labels, the message, reasons for reopening, email addresses, the history, or the words "Someone who was removed".
+- Each of the studio's two tabs searches its own plates. It looks in the order's name, the occasion in the words that the list shows, who is waited for, the firing day, the two present relatives' names, and each line of words, including the place. A sealed answer is never searched, so a line counts as it was last compared: both spellings if it's disputed, and what had been agreed if it's reopened. That ends when it's compared again or removed, or the plate starts over.
+- Every word of a search has to be found, each within one line or name, and part of a word is enough. The relatives' dates, times, weights and lengths aren't searched. Nor are the status, the "passed" after a firing day, labels, the message, reasons for reopening, email addresses, the history, or the words "Someone who was removed".
 - As in a dispute, ø is an o with an accent, but the Cyrillic й is a letter of its own. The vowel signs of Hindi or Thai, and the voicing marks of Japanese, aren't accents either, so a search has to have them. The box shows a search as it was typed, except that a rare capital or accent is taken out, so Ɦ appears as ɦ.

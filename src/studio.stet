@@ -60,7 +60,9 @@ pub fn summary(db: State, id: Str, plate: Plate, today: time.Date) -> Summary {
 
 // No word of a search has a space in it, so none can run from one line or name into the next.
 fn search_text(db: State, plate: Plate) -> Text {
-  parts = [Text(plate.order.name)] + relatives_names(db, plate) + spellings(plate)
+  // The table only knows the occasion by its name in the code, and not by the title that's shown.
+  headings = [Text(plate.order.name), Text(plate.occasion.title)]
+  parts = headings + relatives_names(db, plate) + spellings(plate)
   rare_letters.fold(parts.join(" "))
 }
 
