@@ -44,6 +44,8 @@ A change is refused if it gives a plate the same relative twice, or if someone w
 ## What's only tested
 Everything on the page, marking and naming the differences, which keys are offered, who gets which email, the history's words, opening earlier releases' data, and that strangers are kept out of each call. So is hiding the order's name and people's addresses from relatives, and earlier answers from a newcomer. It's also only tested that only an admin gives out roles, and that starting a plate, editing its order and replacing a relative save what the painter entered. That a valid call is accepted is only tested too, apart from sending and taking back. The tests include several people acting at once, screens that are out of date, lost replies and crashes. That the sketch keeps twelve lines inside its rim is measured in Chromium. That printing splits no line was only looked at, in a PDF from Chromium.
 
+That a dispute's tiles read as the sheet does is measured in Chromium, for mixes of Hebrew, Arabic and Latin words, numbers and signs. The page works out the tiles' directions by Unicode's rules, with a shortened table of characters. So in an answer that mixes directions, a rare sign, such as a Hindi danda or a circled number, may stand on the other side of its word than on the sheet.
+
 That the search ignores capitals is tested for every letter that has one, and that it ignores accents for every Latin, Greek and Cyrillic letter. Three rare letters have a capital that's written as two, and aren't found by that: ŉ is found as n, և as ԵՎ but not ԵՒ, and a Greek vowel with an iota below it as the vowel alone. NOTES.md says what isn't an accent.
 
 To tell that names are the other way round, or words in another order, a dispute has to guess which are the same. Its rule is that they have the same letters, whatever their capitals, accents, spaces and signs. So with `Sofia Anna` against `Anna Sophia`, or `Zoë` and `Daan` against `Daan` and `Zoey`, the letters are named and the order isn't. Nor is a word that's two in the other answer seen to have moved. Equal words count as staying where they are if they can, unless both answers have exactly the same words. If they can't, those that are spelled most alike go together, and then the first with the first. That can name a hyphen that only went along with one of them.
@@ -55,8 +57,8 @@ Anyone may take any name, so go by the heading on a reopened line, and by the ad
 Two addresses count as two people, even if they reach one mailbox, as ann@ and ann+2@ may. So one person can spell a plate twice, and a painter who asks an alias of her own can read the other relative's entry by answering. Nor can the app tell whether two relatives conferred. Whoever runs the server can read its files, which include sealed answers.
 
 ## Finding your way
-- src/ is the server. Start with plate.stet and sealing.stet. state.stet and rules.stet hold the rules, access.stet says who gets which rows, and promises.stet has the proofs that compare two calls. choosing.stet adds, removes and orders lines. sending_spec.stet, date_spec.stet and measure_spec.stet say what the claims expect of an answer, a date and the other numbers. differences.stet explains a dispute, with alignment.stet and keyboards.stet.
-- site/src/ is the page, and share/ is what both sides use. The search is the data table's own, over the text that src/studio.stet gathers. share/rare_letters.stet takes out the capitals and accents that the table would miss.
+- src/ is the server. Start with plate.stet and sealing.stet. state.stet and rules.stet hold the rules, access.stet says who gets which rows, and promises.stet has the proofs that compare two calls. choosing.stet adds, removes and orders lines. sending_spec.stet, date_spec.stet and measure_spec.stet say what the claims expect of an answer, a date and the other numbers. differences.stet explains a dispute, with alignment.stet, keyboards.stet and word_order.stet.
+- site/src/ is the page, and share/ is what both sides use. strips.stet and directions.stet put a dispute's tiles in reading order. The search is the data table's own, over the text that src/studio.stet gathers. share/rare_letters.stet takes out the capitals and accents that the table would miss.
 - The page uses Stet's look, data table, sortable list, dialogs, menus, tabs and toasts. It leaves out extra/diff_view, which marks whole words as added or removed. Here single characters matter, and neither answer is the older one.
 
 Admins give roles, and can demote or disable each other. Painters can invite relatives and disable them. Invitations and forgotten passwords go by mail, so nobody learns another's password.
