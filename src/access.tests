@@ -4,7 +4,7 @@ import server/scenarios { TestClient, anonymous }
 import server/two_worlds { Worlds }
 import ./account { joined, signed_in }
 import ./cast {
-  Answers, Cast, asked, contact, entry, new_plate, parents, retyped, weight, with_line,
+  Answers, Cast, asked, contact, disputed, entry, new_plate, parents, retyped, weight, with_line,
 }
 import ./main { play }
 import ./people { id_of, invited }
@@ -43,8 +43,7 @@ test "neither the other relative nor the painter can tell what a sealed answer i
 test "nor one that was sealed by a send that compared another line" with scenarios {
   set_time_limit(5m)
   two_worlds.run(play, except: ["POST /_calls/spelling/send"], worlds => {
-    cast = asked()
-    cast.both_send(entry("Zoë"), entry("Zoe"))
+    cast = disputed("Zoë", "Zoe")
     cast.bo.send(cast.sending(cast.bo, retyped("Zoë")))
     cast.painter.send(Server.reopening.by_painter(cast.id, 1, :date, "Why?"))
     _ = worlds.secretly_either(

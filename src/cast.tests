@@ -1,5 +1,6 @@
 // The people and the plate that most scenes begin with.
 import calls { ExportCall, Seen }
+import test_tabs { BrowserTab }
 import server/scenarios { TestClient, anonymous, checkpoint }
 import ../share/inscription { Field }
 import ../share/occasions { Occasion }
@@ -33,6 +34,13 @@ pub fn asked(occasion: Occasion = :birth) -> Cast {
 pub fn agreed() -> Cast {
   cast = asked()
   cast.both_send(entry(), entry())
+  cast
+}
+
+// They've both sent `entry()`, but with these answers for one line.
+pub fn disputed(anns: Str, bos: Str, field: Field = :first_name) -> Cast {
+  cast = asked()
+  cast.both_send(with_line(entry(), field, anns), with_line(entry(), field, bos))
   cast
 }
 
@@ -82,6 +90,18 @@ pub fn Cast.both_send(self, anns: Answers, bos: Answers) {
   @ann.send(@sending(@ann, anns))
   @bo.send(@sending(@bo, bos))
 }
+
+// ## Screens, each of which opens in a new tab
+
+pub fn Cast.form(self, relative: TestClient) -> BrowserTab { relative.open_tab("/spell/{@id}") }
+
+pub fn Cast.forms(self) -> List<BrowserTab> { [@form(@ann), @form(@bo)] }
+
+pub fn Cast.plate_screen(self) -> BrowserTab { @painter.open_tab("/plates/{@id}") }
+
+pub fn Cast.sheet_screen(self) -> BrowserTab { @painter.open_tab("/plates/{@id}/sheet") }
+
+pub fn Cast.studio_screen(self) -> BrowserTab { @painter.open_tab("/") }
 
 // ## Extra lines
 

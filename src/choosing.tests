@@ -2,7 +2,7 @@ import test_tabs { css, role }
 import server/scenarios { becomes_true, checkpoint, wait }
 import ./account { signed_in }
 import ./cast {
-  Cast, agreed, asked, entry, length, new_plate, parents, ready_made, retyped, weight,
+  Cast, agreed, asked, disputed, entry, length, new_plate, parents, ready_made, retyped, weight,
 }
 import ./main { play }
 import ./notices { has_only, inbox }
@@ -92,8 +92,7 @@ test "someone who has sent is asked only for the new lines, in one email" {
 
 test "only someone who still has a line to retype is told to" {
   play(() => {
-    cast = asked()
-    cast.both_send(entry("Zoë"), entry("Zoe"))
+    cast = disputed("Zoë", "Zoe")
     cast.ann.send(cast.sending(cast.ann, retyped("Zoë")))
     wait(20s)
     since = checkpoint()
@@ -111,7 +110,7 @@ test "an added line has to be agreed before the lock, and is in the history" wit
       and e.message.contains("has changed")
     expect cast.painter.send(Server.stages.lock(cast.id, 2)) fails e
       and e.message.contains("haven't agreed")
-    expect cast.painter.open_tab("/plates/{cast.id}").texts(css(".history strong"))[0]
+    expect cast.plate_screen().texts(css(".history strong"))[0]
       == "admin@example.com (Admin) added “Weight”, “Length” and “Parents”"
   })
 }
@@ -186,7 +185,7 @@ test "the painter starts a birth plate with the ready-made lines, and is warned 
 test "the painter adds lines to an open plate, up to eight" with test_tabs {
   play(() => {
     cast = agreed()
-    tab = cast.painter.open_tab("/plates/{cast.id}")
+    tab = cast.plate_screen()
     tab.click("Add lines")
     expect tab.has_text(css("dialog"), "Keep spellings out of it")
     tab.click(role(:button, "Weight"))
@@ -211,7 +210,7 @@ test "the painter adds lines to an open plate, up to eight" with test_tabs {
 test "a change that comes while she's adding lines stops her once" with test_tabs {
   play(() => {
     cast = agreed()
-    tab = cast.painter.open_tab("/plates/{cast.id}")
+    tab = cast.plate_screen()
     tab.click("Add lines")
     tab.click("Parents")
     cast.add([weight])

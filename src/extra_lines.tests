@@ -16,10 +16,6 @@ fn with_ready_made(style: DateStyle = :dutch) -> Cast {
   Cast { ..cast, id: cast.painter.send(Server.orders.start(order)) }
 }
 
-fn Cast.forms(self) -> [BrowserTab; 2] {
-  [@ann.open_tab("/spell/{@id}"), @bo.open_tab("/spell/{@id}")]
-}
-
 data Birth {
   hour: Text = "9",
   minutes: Text = "05",
@@ -62,7 +58,7 @@ test "the four ready-made lines reach the sheet, in each style" {
   play(() => {
     cast = with_ready_made(style)
     _ = cast.both_fill_in(Birth {}, Birth { hour: "09" })
-    tab = cast.painter.open_tab("/plates/{cast.id}/sheet")
+    tab = cast.sheet_screen()
     expect tab.texts(css(".letters")).join("|") == "Zoë|de Vries|{middle}|Daan en Renée"
     expect tab.texts(css(".painted")) == tab.texts(css(".letters"))
     expect tab.texts(css(".line h3"))[4..] == ["Time of birth", "Weight", "Length", "Parents"]
@@ -95,7 +91,7 @@ test "lines that both leave empty are agreed, and have nothing to paint" {
     cast = agreed()
     cast.add(ready_made + [NewLine { label: "Baptism", kind: :date }])
     for form in cast.forms() { form.click("Send my answers") }
-    tab = cast.painter.open_tab("/plates/{cast.id}/sheet")
+    tab = cast.sheet_screen()
     expect tab.texts(css(".letters")) == ["Zoë", "de Vries", "3 februari 2027", "Delft"]
     expect tab.texts(css(".painted")) == tab.texts(css(".letters"))
     expect tab.count(css(".line p.muted")) == 5 and not tab.screen().contains("gram")
@@ -105,7 +101,7 @@ test "lines that both leave empty are agreed, and have nothing to paint" {
 test "a number that doesn't fit is refused at its line, and nothing of that send is sealed" {
   play(() => {
     cast = with_ready_made()
-    tab = cast.forms()[0]
+    tab = cast.form(cast.ann)
     for (label, birth) in [
       ("Time of birth", Birth { hour: "24" }),
       ("Time of birth", Birth { minutes: "60" }),
@@ -150,7 +146,7 @@ test "the form asks only for the new lines, and no screen speaks of typing again
   play(() => {
     cast = asked()
     cast.ann.send(cast.sending(cast.ann, entry()))
-    (ann, painter) = (cast.forms()[0], cast.painter.open_tab("/plates/{cast.id}"))
+    (ann, painter) = (cast.form(cast.ann), cast.plate_screen())
     cast.add([weight, parents])
     expect becomes_true(15s, () => ann.is_visible("Grams"))
     expect ann.count(css("input")) == 2 and ann.count(css(".sealed")) == 4
@@ -162,7 +158,7 @@ test "the form asks only for the new lines, and no screen speaks of typing again
     }
 
     expect ann.is_visible("Please fill this in by yourself") and painter.is_visible("Being spelled")
-    for tab in [ann, copy painter, cast.forms()[1], cast.painter.open_tab("/")] {
+    for tab in [ann, copy painter, cast.form(cast.bo), cast.studio_screen()] {
       expect not tab.screen().contains("again") and not tab.screen().contains("retype")
     }
 
@@ -181,7 +177,7 @@ test "extra words get a name's notes and keys, and not the note of two other nam
       cast.and_for(entry("Noor", family_name: "Zoë"), [("Parents", "D’Arcy")]),
     )
 
-    tab = cast.forms()[0]
+    tab = cast.form(cast.ann)
     expect tab.texts(css(".line:last-child .differences li"))
       == ["The two keyboards made the apostrophe differently."]
     tab.click("Put ' in Parents")
@@ -198,7 +194,7 @@ test "twins' names that are the other way round are pointed out" {
       cast.and_for(entry("Noor"), [("Twin", "Zoë")]),
     )
 
-    expect cast.forms()[0].texts(css(".differences li"))
+    expect cast.form(cast.ann).texts(css(".differences li"))
       == List.filled(2, Text("The two names are the other way round."))
   })
 }

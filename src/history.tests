@@ -26,7 +26,7 @@ test "the history tells who typed what, newest first" with test_tabs {
     cast.painter.send(Server.stages.lock(cast.id, 2))
     cast.painter.send(Server.stages.mark_fired(cast.id))
 
-    tab = cast.painter.open_tab("/plates/{cast.id}")
+    tab = cast.plate_screen()
     expect tab.texts(css(".history strong")) == [
       "{admin} marked the plate as fired",
       "{admin} locked the inscription",
@@ -54,7 +54,7 @@ test "the history outlasts a fresh start, and is only for painters" with test_ta
     cast.painter.send(Server.stages.cancel(cast.id))
 
     entries = cast.painter.send(Server.history.of_plate(cast.id))
-    expect cast.painter.open_tab("/plates/{cast.id}").texts(css(".history strong")) == [
+    expect cast.plate_screen().texts(css(".history strong")) == [
       "{admin} canceled the plate",
       "{admin} asked {cy} in place of {bo}",
       "{bo} reopened “Date of birth”",

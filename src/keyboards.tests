@@ -3,18 +3,12 @@ import test_tabs { BrowserTab, css }
 import unicode
 import server/scenarios
 import ../share/inscription { Field }
-import ./cast { Cast, asked, entry, retyped, verdict_on, with_line }
+import ./cast { Cast, asked, disputed, entry, retyped, verdict_on }
 import ./differences { Difference }
 import ./main { play }
 import ./spelling
 
 with scenarios
-
-// Both relatives send this line, and then open their forms.
-fn Cast.dispute(self, field: Field, anns: Str, bos: Str) -> [BrowserTab; 2] {
-  @both_send(with_line(entry(), field, anns), with_line(entry(), field, bos))
-  [@ann.open_tab("/spell/{@id}"), @bo.open_tab("/spell/{@id}")]
-}
 
 fn Cast.is_agreed_as(self, field: Field, text: Str) -> Bool {
   verdict_on(@ann.send(Server.spelling.get(@id)).lines, field) == :agreed(text)
@@ -24,8 +18,8 @@ fn notes(tab: BrowserTab) -> List<Text> { tab.texts(css(".differences li")) }
 
 test "a straight and a curly apostrophe are settled by a key" with test_tabs {
   play(() => {
-    cast = asked()
-    for tab in cast.dispute(:place, "'s-Hertogenbosch", "’s-Hertogenbosch") {
+    cast = disputed("'s-Hertogenbosch", "’s-Hertogenbosch", field: :place)
+    for tab in cast.forms() {
       expect notes(tab) == ["The two keyboards made the apostrophe differently."]
       expect tab.value("Place of birth") == "" and tab.texts(css(".keys button")) == ["'"]
       expect tab.has_text(css("#line-place .keys"), "Please use this key")
@@ -40,8 +34,8 @@ test "a straight and a curly apostrophe are settled by a key" with test_tabs {
 
 test "another difference is named too, and nobody has to use the key" with test_tabs {
   play(() => {
-    cast = asked()
-    for tab in cast.dispute(:second_name, "‘t Hart", "’t hart") {
+    cast = disputed("‘t Hart", "’t hart", field: :second_name)
+    for tab in cast.forms() {
       expect notes(tab) == [Difference.two_apostrophes.note, Difference.capital.note]
       expect tab.texts(css("#line-second_name .keys button")) == ["'"]
       tab.type("Family name", "’t Hart")
@@ -54,9 +48,8 @@ test "another difference is named too, and nobody has to use the key" with test_
 
 test "each character gets a key, which goes where the caret is" with test_tabs {
   play(() => {
-    cast = asked()
-    (anns, bos) = ("Nguy\u{1ec5}n Anne-Marije", "Nguye\u{302}\u{303}n Anne\u{2013}Marije")
-    for tab in cast.dispute(:first_name, anns, bos) {
+    cast = disputed("Nguy\u{1ec5}n Anne-Marije", "Nguye\u{302}\u{303}n Anne\u{2013}Marije")
+    for tab in cast.forms() {
       expect notes(tab) == [Difference.two_hyphens.note, Difference.two_accents.note]
       expect tab.texts(css(".keys button")) == ["\u{1ec5}", "-"]
       tab.type("Given names", "Nguyn")
@@ -69,8 +62,8 @@ test "each character gets a key, which goes where the caret is" with test_tabs {
 
 test "the keys are those of the last comparison" with test_tabs {
   play(() => {
-    cast = asked()
-    tab = cast.dispute(:first_name, "D'Arcy", "D’Arcy")[0]
+    cast = disputed("D'Arcy", "D’Arcy")
+    tab = cast.form(cast.ann)
     cast.both_send(retyped("D'Arcy"), retyped("DArcy"))
     tab.reload()
     expect notes(tab) == [Difference.punctuation.note] and tab.count(css(".keys")) == 0
@@ -81,7 +74,7 @@ test "two names that are the other way round get no key for each other's signs" 
   play(() => {
     cast = asked()
     cast.both_send(entry("D'Arcy", family_name: "O’Neil"), entry("O’Neil", family_name: "D'Arcy"))
-    expect cast.ann.open_tab("/spell/{cast.id}").count(css(".keys")) == 0
+    expect cast.form(cast.ann).count(css(".keys")) == 0
   })
 }
 
@@ -179,8 +172,8 @@ test "whatever their keyboards make, two people who mean one name agree at the n
   }
 
   play(() => {
-    cast = asked()
-    for tab in cast.dispute(:first_name, anns + "3", bos + "3") {
+    cast = disputed(anns + "3", bos + "3")
+    for tab in cast.forms() {
       expect tab.value("Given names") == ""
       expect tab.count(css(".keys button")) == Set.of(name.map(it => it.key)).size
       for i, stroke in name {

@@ -84,7 +84,7 @@ test "the painter can remind only a relative who is awaited" with test_tabs {
   play(() => {
     (cast, since) = (asked(), checkpoint())
     cast.ann.send(cast.sending(cast.ann, entry()))
-    tab = cast.painter.open_tab("/plates/{cast.id}")
+    tab = cast.plate_screen()
     expect not tab.is_visible("Remind ann")
     expect cast.painter.send(Server.asking.remind(cast.id, id_of(cast.painter, "ann"))) fails e
       and e.message == "They've already answered."

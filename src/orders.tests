@@ -1,7 +1,7 @@
 import test_tabs { css }
 import server/scenarios { anonymous, wait }
 import ./account { joined, signed_in }
-import ./cast { agreed, asked, contact, new_plate }
+import ./cast { agreed, asked, new_plate }
 import ./main { play }
 import ./people { invited }
 import ./stages
@@ -84,7 +84,7 @@ test "the painter edits an order whose firing day has passed" with scenarios, te
   set_time_limit(120s)
   play(() => {
     cast = agreed()
-    tab = cast.painter.open_tab("/plates/{cast.id}")
+    tab = cast.plate_screen()
     tab.click("More")
     tab.click("Edit the order")
     tab.type("Firing day (optional)", "2027-03-01")

@@ -2,7 +2,7 @@
 import test_tabs { BrowserTab, css }
 import server/scenarios
 import ../share/inscription { Extra, original_fields }
-import ./cast { Cast, asked, entry, with_line }
+import ./cast { asked, entry, with_line }
 import ./choosing { NewLine }
 import ./differences { Difference }
 import ./main { play }
@@ -22,7 +22,7 @@ fn check_both_lines(tab: BrowserTab, expected: [Difference], keys: List<Text>) {
 fn wedding(anns: (Str, Str), bos: (Str, Str)) -> BrowserTab {
   cast = asked(:wedding)
   cast.both_send(entry(anns.0, family_name: anns.1), entry(bos.0, family_name: bos.1))
-  cast.bo.open_tab("/spell/{cast.id}")
+  cast.form(cast.bo)
 }
 
 test "partners are the other way round even if an accent differs too" with test_tabs {
@@ -45,14 +45,14 @@ test "twins are too, and a sealed retyping changes none of it" with test_tabs {
     cast = asked()
     cast.add([NewLine { label: "Twin" }])
     cast.both_send(with_line(entry("Noor"), twin, "Chloé"), with_line(entry("chloé"), twin, "Noor"))
-    before = cast.bo.open_tab("/spell/{cast.id}")
+    before = cast.form(cast.bo)
     (tiles, notes) = (before.texts(css(".tile")), before.texts(css(".differences li")))
     on_each_line = [Text(Difference.order.note), Text(Difference.capital.note)]
     expect notes == List.filled(2, on_each_line).flat_map(it => it)
 
     retyping = cast.answers([("Given names", "Chloé"), ("Twin", "Noor")])
     cast.ann.send(cast.sending(cast.ann, retyping))
-    after = cast.bo.open_tab("/spell/{cast.id}")
+    after = cast.form(cast.bo)
     expect after.texts(css(".tile")) == tiles and after.texts(css(".differences li")) == notes
 
     cast.bo.send(cast.sending(cast.bo, retyping))

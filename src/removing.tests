@@ -2,7 +2,7 @@
 import tasks
 import test_tabs { BrowserTab, css }
 import server/scenarios { becomes_true, checkpoint, wait }
-import ./cast { Cast, agreed, asked, entry, length, parents, weight }
+import ./cast { agreed, asked, entry, length, parents, weight }
 import ./choosing { NewLine }
 import ./main { play }
 import ./notices { has_only, inbox }
@@ -27,7 +27,7 @@ test "the original four stay" {
         and e.message == "Only an extra line can be removed."
     }
 
-    expect cast.painter.open_tab("/plates/{cast.id}").count(css(".remove")) == 0
+    expect cast.plate_screen().count(css(".remove")) == 0
   })
 }
 
@@ -38,7 +38,7 @@ test "a line that's removed and added again starts blank, and the other answers 
     both = [("Weight", "3450"), ("Parents", "Daan en Renée")]
     first_answers = cast.answers(both)
     cast.ann.send(cast.sending(cast.ann, first_answers))
-    bo = cast.bo.open_tab("/spell/{cast.id}")
+    bo = cast.form(cast.bo)
     bo.type("Grams", "3450")
     bo.type("Parents", "Daan en Renée")
 
@@ -55,13 +55,13 @@ test "a line that's removed and added again starts blank, and the other answers 
     // The latest revision doesn't make it an answer for the new line either.
     expect cast.bo.send(cast.sending(cast.bo, first_answers)) fails e and e.message == out_of_date
 
-    ann = cast.ann.open_tab("/spell/{cast.id}")
+    ann = cast.form(cast.ann)
     expect ann.texts(css(".sealed p")) == ["Daan en Renée"] and ann.value("Grams") == ""
     bo.type("Grams", "3450")
     bo.click("Send my answers")
     expect bo.texts(css(".sealed p")) == ["3450 gram"] and bo.count(css(".badge.success")) == 5
     expect cast.to_paint().is_empty() and bo.is_visible("Waiting for ann")
-    for tab in [cast.ann.open_tab("/spell/{cast.id}"), cast.painter.open_tab("/plates/{cast.id}")] {
+    for tab in [cast.form(cast.ann), cast.plate_screen()] {
       expect not tab.screen().contains("3450")
     }
   })
@@ -84,7 +84,7 @@ test "removing the last dispute agrees the plate, and the history keeps both ans
     expect tab.texts(css(".history .detail"))[0]
       == "Weight: ann@example.com (ann) typed “3450”, bo@example.com (bo) typed “3540”"
 
-    sheet = cast.painter.open_tab("/plates/{cast.id}/sheet")
+    sheet = cast.sheet_screen()
     sheet.click("Lock the inscription")
     els.send(cast.adding([length]))
     els.send(cast.removing("Length"))
@@ -102,7 +102,7 @@ test "a line isn't removed if it has changed while she was being asked" {
   play(() => {
     cast = agreed()
     cast.add([weight])
-    tab = cast.painter.open_tab("/plates/{cast.id}")
+    tab = cast.plate_screen()
     tab.click("Remove Weight")
     cast.both_send(cast.answers([("Weight", "3450")]), cast.answers([("Weight", "3450")]))
     wait(15s)
@@ -142,7 +142,7 @@ test "a box keeps its typing when its line's note changes because another is rem
       cast.and_for(entry("Noor"), [("Twin", "Zoë")]),
     )
 
-    tab = cast.ann.open_tab("/spell/{cast.id}")
+    tab = cast.form(cast.ann)
     tab.type("Given names", "Zoë")
     cast.painter.send(cast.removing("Twin"))
     expect becomes_true(15s, () => tab.count(css(".line")) == 4)

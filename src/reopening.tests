@@ -2,7 +2,7 @@ import test_tabs { css }
 import server/scenarios { TestClient, becomes_true }
 import ../share/inscription { Field, Kind, original_fields }
 import ./account { joined }
-import ./cast { Cast, agreed, asked, entry, retyped, verdict_on }
+import ./cast { Cast, agreed, asked, disputed, retyped, verdict_on }
 import ./choosing { NewLine }
 import ./main { play }
 import ./sheet
@@ -15,8 +15,7 @@ with scenarios
 test "a relative reopens a line, and both have to type it again" with test_tabs {
   play(() => {
     cast = agreed()
-    (ann, painter) =
-      (cast.ann.open_tab("/spell/{cast.id}"), cast.painter.open_tab("/plates/{cast.id}"))
+    (ann, painter) = (cast.form(cast.ann), cast.plate_screen())
     ann.click("Reopen Given names")
     ann.type("What's the doubt?", "The card has an accent on the e")
     ann.click("Reopen this line")
@@ -35,10 +34,9 @@ test "a relative reopens a line, and both have to type it again" with test_tabs 
 test "the painter reopens a line while another is half retyped, and no answer is lost"
     with test_tabs {
   play(() => {
-    cast = asked()
-    cast.both_send(entry("Zoë"), entry("Zoe"))
+    cast = disputed("Zoë", "Zoe")
     cast.ann.send(cast.sending(cast.ann, retyped("Zoë")))
-    tab = cast.painter.open_tab("/plates/{cast.id}")
+    tab = cast.plate_screen()
     tab.click("Reopen Date of birth")
     tab.type("What's the doubt?", "The order says January")
     tab.click("Reopen this line")

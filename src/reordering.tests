@@ -2,7 +2,7 @@
 import test_tabs { BrowserTab, css }
 import server/scenarios { becomes_true, checkpoint, wait }
 import ./account { joined }
-import ./cast { Cast, agreed, asked, contact, entry, weight }
+import ./cast { agreed, asked, contact, entry, weight }
 import ./choosing { NewLine }
 import ./main { play }
 import ./people { id_of }
@@ -30,7 +30,7 @@ test "a twin's name is moved to second place, and stays there for a newcomer" {
     wait(20s)
     (opened, since) = (cast.seen().value, checkpoint())
 
-    tab = cast.painter.open_tab("/plates/{cast.id}")
+    tab = cast.plate_screen()
     tab.click("Reorder the lines")
     move_up(tab, 5, 3)
     tab.click("Save this order")
@@ -47,7 +47,7 @@ test "a twin's name is moved to second place, and stays there for a newcomer" {
     bo_id = id_of(cast.painter, "bo")
     cast.painter.send(Server.replacing.replace(cast.id, cast.seen(), bo_id, contact("cy")))
     for relative in [cy, copy cast.ann] {
-      form = relative.open_tab("/spell/{cast.id}")
+      form = cast.form(relative)
       expect form.texts(css(".line h3"))
         == ["Given names", twin, "Family name", "Date of birth", "Place of birth"]
       expect form.count(css(".answer")) == 5 and form.count(css(".painted")) == 0
@@ -59,7 +59,7 @@ test "what's sealed and what's being typed move with their lines" {
   play(() => {
     cast = asked()
     cast.ann.send(cast.sending(cast.ann, entry()))
-    bo = cast.bo.open_tab("/spell/{cast.id}")
+    bo = cast.form(cast.bo)
     bo.type("Given names", "Zoë")
     bo.type("Place of birth", "Delft")
     late = cast.sending(cast.bo, entry())
@@ -99,7 +99,7 @@ test "an order has each line once, and the same order changes nothing" {
 test "if another painter changes the lines meanwhile, she's stopped and starts from those" {
   play(() => {
     cast = agreed()
-    tab = cast.painter.open_tab("/plates/{cast.id}")
+    tab = cast.plate_screen()
     tab.click("Reorder the lines")
     move_up(tab, 2, 1)
     cast.add([weight])

@@ -2,7 +2,7 @@ import calls { ExportCall, Seen }
 import test_tabs { css }
 import server/scenarios { checkpoint }
 import ./account { joined, signed_in }
-import ./cast { Cast, accepted, agreed, asked, contact, entry, new_plate, retyped }
+import ./cast { Cast, accepted, asked, contact, entry, new_plate, retyped }
 import ./main { play }
 import ./orders
 import ./people { id_of }
@@ -21,7 +21,7 @@ test "the painter asks someone else, and the other's sealed entry still counts" 
   play(() => {
     cast = asked()
     cast.ann.send(cast.sending(cast.ann, entry()))
-    (tab, since) = (cast.painter.open_tab("/plates/{cast.id}"), checkpoint())
+    (tab, since) = (cast.plate_screen(), checkpoint())
     expect tab.texts(css(".spellers .email")) == ["ann@example.com", "bo@example.com"]
     tab.click("Replace bo")
     tab.type("Their name", "cy")

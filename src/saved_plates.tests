@@ -33,7 +33,7 @@ fn play_saved(order_name: Str, scene: fn(Cast)) {
 test "a disputed plate opens with its four lines, its history and its sealed answer"
     with test_tabs {
   play_saved("De Vries baby", cast => {
-    tab = cast.painter.open_tab("/plates/{cast.id}")
+    tab = cast.plate_screen()
     expect tab.texts(css(".line h3"))
       == ["Given names", "Family name", "Date of birth", "Place of birth"]
     expect tab.texts(css(".differs .tile")) == ["ë", "e"]
@@ -54,11 +54,11 @@ test "it can be given an extra date, which may be in the future" with test_tabs 
   play_saved("De Vries baby", cast => {
     cast.add([NewLine { label: "Baptism", kind: :date }])
     cast.bo.send(cast.sending(cast.bo, cast.and_for(retyped("Zoë"), [("Baptism", "05-06-2030")])))
-    ann = cast.ann.open_tab("/spell/{cast.id}")
+    ann = cast.form(cast.ann)
     expect ann.texts(css("#line-first_name .lettering")) == ["Zoë"]
     type_date(ann, "6", "5", "2030")
     ann.click("Send my answers")
-    for tab in [ann, cast.bo.open_tab("/spell/{cast.id}")] {
+    for tab in [ann, cast.form(cast.bo)] {
       expect tab.texts(css(".differences li")) == ["The day and the month are swapped."]
     }
   })
@@ -66,7 +66,7 @@ test "it can be given an extra date, which may be in the future" with test_tabs 
 
 test "a whole entry is still sealed, each answer for its own line" with test_tabs {
   play_saved("Sealed", cast => {
-    expect cast.bo.open_tab("/spell/{cast.id}").texts(css(".sealed p"))
+    expect cast.form(cast.bo).texts(css(".sealed p"))
       == ["Zoë", "de Vries", "3 april 2026", "Left off the plate"]
     expect cast.ann.send(Server.spelling.get(cast.id)).my_sealed == retyped()
   })

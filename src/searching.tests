@@ -25,8 +25,6 @@ fn found(tab: BrowserTab, search: Str) -> List<Text> {
   tab.texts(css(".row-link")).map(name => name.replace("Order ", ""))
 }
 
-fn Cast.studio(self) -> BrowserTab { @painter.open_tab("/") }
-
 fn Cast.start(self, name: Str, first: Str = "ann", second: Str = "bo") -> Cast {
   var order = new_plate(first, second)
   order.details.name = name
@@ -47,7 +45,7 @@ fn two_plates() -> (Cast, Cast) {
 
 test "a plate is found by its lettering, if it has every word of the search" with test_tabs {
   play(() => {
-    tab = two_plates().0.studio()
+    tab = two_plates().0.studio_screen()
     for search in ["zoe", "ZOË", "delft zo"] { expect found(tab, search) == ["101"] }
     for search in ["vries", "de vri", ""] { expect found(tab, search) == ["101", "102"] }
     for search in ["zoe gouda", "zoede"] { expect found(tab, search).is_empty() }
@@ -59,7 +57,7 @@ test "a plate is found by its lettering, if it has every word of the search" wit
 test "a plate is found by its relatives' present names, but not their addresses" with test_tabs {
   play(() => {
     (zoe, _) = two_plates()
-    tab = zoe.studio()
+    tab = zoe.studio_screen()
     expect found(tab, "ann") == ["101", "102"]
     expect found(tab, "cy") == ["102"]
     expect found(tab, "bo vries") == ["101"]
@@ -78,7 +76,7 @@ test "either spelling of a disputed name finds its plate, until both retype" wit
       entry("Marije", "07-08-2026", "Smit", ""),
       entry("Marijke", "07-08-2026", "Smit", ""),
     )
-    tab = smit.studio()
+    tab = smit.studio_screen()
     expect found(tab, "marije") == ["103"] and found(tab, "marijke") == ["103"]
 
     smit.both_send(retyped("Marijke"), retyped("Marijke"))
@@ -95,12 +93,12 @@ test "an extra line of words is searched until it's removed, but no label or num
     typed =
       zoe.answers([("Parents", each("Daan en Renée", "Daan en Rene\u{301}e")), ("Weight", "3450")])
     zoe.both_send(typed, typed)
-    tab = zoe.studio()
+    tab = zoe.studio_screen()
     expect found(tab, "renee") == ["101"]
     for search in ["3450", "parents", "april", "2026"] { expect found(tab, search).is_empty() }
 
     zoe.painter.send(zoe.removing("Parents"))
-    expect found(zoe.studio(), "renee").is_empty()
+    expect found(zoe.studio_screen(), "renee").is_empty()
   })
 }
 
@@ -108,12 +106,12 @@ test "a reopened line is searched until the plate starts over" with test_tabs {
   play(() => {
     (zoe, _) = two_plates()
     zoe.bo.send(Server.reopening.by_relative(zoe.id, 1, :first_name, "Perhaps Chloë"))
-    before = zoe.studio()
+    before = zoe.studio_screen()
     expect found(before, "zoe") == ["101"] and found(before, "chloe").is_empty()
 
     bo_id = id_of(zoe.painter, "bo")
     zoe.painter.send(Server.replacing.replace(zoe.id, zoe.seen(), bo_id, contact("cy")))
-    after = zoe.studio()
+    after = zoe.studio_screen()
     for search in ["zoe", "delft", "bo"] { expect found(after, search).is_empty() }
     expect found(after, "cy") == ["102", "101"]
   })
@@ -125,7 +123,7 @@ test "each tab searches its own plates" with test_tabs {
     zoe.painter.send(Server.stages.lock(noor.id, 1))
     zoe.painter.send(Server.stages.mark_fired(noor.id))
     zoe.painter.send(Server.stages.cancel(zoe.id))
-    tab = zoe.studio()
+    tab = zoe.studio_screen()
     expect found(tab, "noor").is_empty() and found(tab, "zoe").is_empty()
     tab.click("Finished")
     expect found(tab, "noor") == ["102"] and found(tab, "zoe") == ["101"]
@@ -149,7 +147,7 @@ test "a first answer isn't searched while it's sealed" with test_tabs {
   play(() => {
     smit = two_plates().0.start("Order 103")
     smit.ann.send(smit.sending(smit.ann, entry("Marije", "07-08-2026", "Smit", "Urk")))
-    tab = smit.studio()
+    tab = smit.studio_screen()
     for search in ["marije", "smit", "urk"] { expect found(tab, search).is_empty() }
 
     smit.bo.send(smit.sending(smit.bo, entry("Marijke", "07-08-2026", "Smit", "")))
@@ -162,7 +160,7 @@ test "nor is a retyped one, so the last two count until it's compared" with test
     smit = two_plates().0.start("Order 103")
     smit.both_send(entry("Marije"), entry("Marijke"))
     smit.ann.send(smit.sending(smit.ann, retyped(each("Maaike", "Marije", "Marijke"))))
-    tab = smit.studio()
+    tab = smit.studio_screen()
     expect found(tab, "maaike").is_empty()
     expect found(tab, "marije") == ["103"] and found(tab, "marijke") == ["103"]
   })
@@ -175,7 +173,7 @@ test "the order's name, occasion, firing day and who is waited for still find a 
     var order = new_plate(occasion: :wedding)
     (order.details.name, order.details.firing_day) = ("O’Neil", time.Date.of(2027, 3, 9))
     _ = zoe.painter.send(Server.orders.start(order))
-    tab = zoe.studio()
+    tab = zoe.studio_screen()
     for search in ["o'neil", "wedding", "ann and bo", "Mar 9, 2027", "2027-03-09"] {
       expect found(tab, search) == ["O’Neil"]
     }
@@ -191,7 +189,7 @@ test "the occasion is found in the words that the list shows" with test_tabs {
     var order = new_plate(occasion: :wedding)
     order.details.name = "Order 102"
     _ = people.painter.send(Server.orders.start(order))
-    tab = people.studio()
+    tab = people.studio_screen()
     for search in ["wedding plate", "WEDDING"] { expect found(tab, search) == ["102"] }
     for search in ["birth plate", "birth plate zoe"] { expect found(tab, search) == ["101"] }
     expect found(tab, "plate") == ["101", "102"] and found(tab, "wedding plate zoe").is_empty()
@@ -217,7 +215,7 @@ test "no match runs from one line or name into another" with test_tabs {
   play(() => {
     smit = two_plates().0.start("Order 103")
     smit.both_send(entry("Marije", family_name: "Smit"), entry("Maaike", family_name: "Smit"))
-    tab = smit.studio()
+    tab = smit.studio_screen()
     parts = ["103", "birth", "ann", "bo", "marije", "maaike", "smit", "delft"]
     expect found(tab, parts.join(" ")) == ["103"]
     for first in parts {
@@ -238,7 +236,7 @@ test "numbers aren't searched even in a dispute, and nor is the message" with te
       zoe.answers(lines + [("Weight", "3450")]),
       zoe.answers(lines + [("Weight", "2980")]),
     )
-    tab = zoe.studio()
+    tab = zoe.studio_screen()
     for search in ["45", "57", "2028", "3450", "2980", "baptized", "grandchild"] {
       expect found(tab, search).is_empty()
     }
@@ -252,7 +250,7 @@ test "a relative whose invitation was deleted has no name to find" with test_tab
     canceled = two_plates().0.start("Order 103", second: "wim")
     canceled.painter.send(Server.stages.cancel(canceled.id))
     canceled.painter.send(Server.people.withdraw(id_of(canceled.painter, "wim")))
-    tab = canceled.studio()
+    tab = canceled.studio_screen()
     tab.click("Finished")
     expect found(tab, "wim").is_empty() and found(tab, "someone").is_empty()
     expect found(tab, "ann") == ["103"]
@@ -266,7 +264,7 @@ test "a search leaves the columns, the counts, the rows' order and the plates as
     zoe.painter.send(Server.stages.lock(zoe.id, 1))
     _ = zoe.start("Order 103")
     before = [zoe.id, noor.id].map(id => zoe.painter.send(Server.studio.get(id)))
-    tab = zoe.studio()
+    tab = zoe.studio_screen()
     headings = tab.texts(css("th"))
     expect found(tab, "") == ["102", "101", "103"] and found(tab, "vries") == ["102", "101"]
     expect tab.texts(css(".stats dd")) == ["1", "1", "1", "0"]
@@ -302,7 +300,7 @@ test "capitals and accents make no difference, in the search or on the plate" wi
       _ = zoe.painter.send(Server.orders.start(order))
     }
 
-    tab = zoe.studio()
+    tab = zoe.studio_screen()
     for name in names { expect found(tab, name).size == 3 * names.size }
   })
 }
@@ -312,7 +310,7 @@ test "a search stays in its box as the rows are sorted, starts at the first page
   play(() => {
     (zoe, _) = two_plates()
     for number in 200..230 { _ = zoe.start("Order {number}") }
-    tab = zoe.studio()
+    tab = zoe.studio_screen()
     tab.click("Next page")
     expect found(tab, "BÖ").size == 25
     expect found(tab, "De Vríes") == ["101", "102"]

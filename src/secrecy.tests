@@ -37,11 +37,7 @@ fn Cast.others_get(self, typed: Answers) -> List<Text> {
   since = checkpoint()
   @bo.send(@sending(@bo, typed))
   wait(20s)
-  var got: List<Text> = [
-    @ann.open_tab("/spell/{@id}").screen(),
-    @painter.open_tab("/plates/{@id}").screen(),
-    @painter.open_tab("/plates/{@id}/sheet").screen(),
-  ]
+  var got: List<Text> = [@form(@ann).screen(), @plate_screen().screen(), @sheet_screen().screen()]
 
   @painter.send(Server.asking.remind(@id, id_of(@painter, "ann")))
   wait(20s)

@@ -1,7 +1,7 @@
 import test_tabs { BrowserTab, css }
 import server/scenarios { becomes_true, wait }
 import ../share/dates { DateStyle }
-import ./cast { Answers, Cast, agreed, asked, entry, new_plate, ready_made, retyped }
+import ./cast { Answers, Cast, agreed, asked, disputed, entry, new_plate, ready_made, retyped }
 import ./choosing { NewLine }
 import ./main { play }
 import ./orders
@@ -19,8 +19,7 @@ fn lock(tab: BrowserTab) {
 
 test "there's nothing to paint while a line is disputed, or once the plate is canceled" {
   play(() => {
-    cast = asked()
-    cast.both_send(entry("Zoë"), entry("Zoe"))
+    cast = disputed("Zoë", "Zoe")
     expect cast.sheet().lines.is_empty()
     cast.both_send(retyped("Zoë"), retyped("Zoë"))
     expect cast.sheet().lines.map(line => line.text)
@@ -33,7 +32,7 @@ test "there's nothing to paint while a line is disputed, or once the plate is ca
 test "the painter reads the sheet, locks it and fires the plate" with test_tabs {
   play(() => {
     cast = agreed()
-    (tab, ann) = (cast.painter.open_tab("/plates/{cast.id}"), cast.ann.open_tab("/spell/{cast.id}"))
+    (tab, ann) = (cast.plate_screen(), cast.form(cast.ann))
     tab.click("Read and lock")
     expect tab.texts(css(".painted")) == ["Zoë", "de Vries", "3 februari 2027", "Delft"]
     expect tab.texts(css(".letters")) == ["Zoë", "de Vries", "3 februari 2027", "Delft"]
@@ -70,7 +69,7 @@ test "the large letters and the picture both show what was agreed, in each date 
     (name, family) = ("Zoe\u{308} Anne-Fleur", "'t Hart <Nguyễn>")
     typed = entry(name, date: "31-08-2026", family_name: family, place: "")
     cast.both_send(typed, typed)
-    tab = cast.painter.open_tab("/plates/{cast.id}/sheet")
+    tab = cast.sheet_screen()
     expect tab.texts(css(".letters")) == [name, family, date]
     expect tab.texts(css(".painted")) == [name, family, date]
     expect tab.is_visible("Left off the plate")
@@ -81,7 +80,7 @@ test "a Hebrew name's last apostrophe is drawn at its end, which is on the left"
   play(() => {
     cast = asked()
     cast.both_send(entry("ג'ורג'"), entry("ג'ורג'"))
-    tab = cast.painter.open_tab("/plates/{cast.id}/sheet")
+    tab = cast.sheet_screen()
     letters = tab.bounding_boxes(css(".line:first-child .letters span"))
     expect letters.size == 6 and letters == letters.sorted_by(letter => -letter.x)
   })
@@ -102,13 +101,13 @@ fn count_of_shin(tab: BrowserTab, target: Str) -> Int {
 test "no screen lets the browser reorder or translate an answer" with test_tabs {
   play(() => {
     (cast, sara) = (asked(), entry("שרה"))
-    form = cast.ann.open_tab("/spell/{cast.id}")
+    form = cast.form(cast.ann)
     form.type("Given names", "שרה")
     expect form.count(css("input[id^=answer]:not([dir=auto])")) == 0
     check_shown_as_typed(form)
 
     cast.ann.send(cast.sending(cast.ann, sara))
-    check_shown_as_typed(cast.ann.open_tab("/spell/{cast.id}"))
+    check_shown_as_typed(cast.form(cast.ann))
 
     cast.bo.send(cast.sending(cast.bo, entry("שרי")))
     check_both_sides(cast)
@@ -116,7 +115,7 @@ test "no screen lets the browser reorder or translate an answer" with test_tabs 
     cast.both_send(retyped("שרה"), retyped("שרה"))
     check_both_sides(cast)
     check_shown_as_typed(cast.ann.open_tab("/"))
-    check_shown_as_typed(cast.painter.open_tab("/plates/{cast.id}/sheet"))
+    check_shown_as_typed(cast.sheet_screen())
 
     cast.ann.send(Server.reopening.by_relative(cast.id, 2, :first_name, "Not sure"))
     check_both_sides(cast)
@@ -131,13 +130,13 @@ test "nor an extra line's" with test_tabs {
     check_both_sides(cast)
     cast.both_send(cast.answers([("Twin", "שרה")]), cast.answers([("Twin", "שרה")]))
     check_both_sides(cast)
-    check_shown_as_typed(cast.painter.open_tab("/plates/{cast.id}/sheet"))
+    check_shown_as_typed(cast.sheet_screen())
   })
 }
 
 fn check_both_sides(cast: Cast) {
-  check_shown_as_typed(cast.ann.open_tab("/spell/{cast.id}"))
-  check_shown_as_typed(cast.painter.open_tab("/plates/{cast.id}"))
+  check_shown_as_typed(cast.form(cast.ann))
+  check_shown_as_typed(cast.plate_screen())
 }
 
 fn change_name(cast: Cast) {
@@ -148,7 +147,7 @@ fn change_name(cast: Cast) {
 test "a sheet that changes while it's open has to be opened again" with test_tabs {
   play(() => {
     cast = agreed()
-    tab = cast.painter.open_tab("/plates/{cast.id}/sheet")
+    tab = cast.sheet_screen()
     change_name(cast)
     expect becomes_true(15s, () => tab.is_visible("Open the new version"))
     expect not tab.is_visible("Lock the inscription")
@@ -162,7 +161,7 @@ test "a sheet that changes while it's open has to be opened again" with test_tab
 test "going Back to a sheet that has changed doesn't count as reading it" with test_tabs {
   play(() => {
     cast = agreed()
-    tab = cast.painter.open_tab("/plates/{cast.id}/sheet")
+    tab = cast.sheet_screen()
     tab.click("Back to the plate")
     change_name(cast)
     tab.back()
@@ -206,7 +205,7 @@ test "however she returns to a sheet, she can lock it just if it's the one that 
   (absence, is_changed) = (Absence.all[each(0..Absence.all.size)], each(false, true))
   play(() => {
     cast = agreed()
-    tab = cast.painter.open_tab("/plates/{cast.id}")
+    tab = cast.plate_screen()
     tab.click("Read and lock")
     be_absent(tab, absence, () => if is_changed { change_name(cast) })
     expect tab.is_visible("Lock the inscription") == not is_changed
@@ -224,7 +223,7 @@ test "however she returns to a sheet, she can lock it just if it's the one that 
 test "a change that comes while the painter is confirming stops the lock" with test_tabs {
   play(() => {
     cast = agreed()
-    tab = cast.painter.open_tab("/plates/{cast.id}/sheet")
+    tab = cast.sheet_screen()
     tab.click("Lock the inscription")
     change_name(cast)
 
@@ -244,11 +243,11 @@ test "a change that comes while the painter is confirming stops the lock" with t
 test "the painter cancels a plate, and its relatives see that" with test_tabs {
   play(() => {
     cast = asked()
-    tab = cast.painter.open_tab("/plates/{cast.id}")
+    tab = cast.plate_screen()
     tab.click("More")
     tab.click("Cancel this plate")
     tab.click("Cancel the plate")
-    ann = cast.ann.open_tab("/spell/{cast.id}")
+    ann = cast.form(cast.ann)
     expect ann.is_visible("This plate has been canceled") and ann.count(css("input")) == 0
   })
 }
@@ -299,10 +298,10 @@ test "the sketch keeps twelve lines inside its rim, in either order" with test_t
   play(() => {
     cast = with_twelve_lines(occasion)
     if is_reversed { cast.painter.send(cast.reordering(cast.fields().reversed())) }
-    check_inside_the_rim(cast.ann.open_tab("/spell/{cast.id}"))
+    check_inside_the_rim(cast.form(cast.ann))
 
     cast.both_send(cast.twelve_answers(), cast.twelve_answers())
-    tab = cast.painter.open_tab("/plates/{cast.id}/sheet")
+    tab = cast.sheet_screen()
     check_inside_the_rim(tab)
     tab.resize(390, 800)
     check_inside_the_rim(tab)
@@ -323,7 +322,7 @@ test "a wedding's & only stands between the two partners" with test_tabs {
 
     for (fields, sketch) in orders {
       cast.painter.send(cast.reordering(fields))
-      tab = cast.painter.open_tab("/plates/{cast.id}/sheet")
+      tab = cast.sheet_screen()
       expect tab.texts(css(".painted, .and")).join("|") == sketch
     }
   })

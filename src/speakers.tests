@@ -4,7 +4,7 @@ import test_tabs { BrowserTab, css }
 import server/scenarios { TestClient }
 import ./account { UserName }
 import ./asking { Contact }
-import ./cast { Cast, agreed, asked, entry }
+import ./cast { agreed, asked, entry }
 import ./main { play }
 import ./orders
 import ./people { id_of, invited }
@@ -19,12 +19,6 @@ fn rename(person: TestClient, name: Str) {
   _ = person.send(Server.account.rename(Edit.of(person.send(Server.account.my_name()), name)))
 }
 
-fn Cast.relatives_tabs(self) -> List<BrowserTab> {
-  [@ann.open_tab("/spell/{@id}"), @bo.open_tab("/spell/{@id}")]
-}
-
-fn Cast.painters_tab(self) -> BrowserTab { @painter.open_tab("/plates/{@id}") }
-
 fn reopeners(tab: BrowserTab) -> List<Text> { tab.texts(css(".objection strong")) }
 
 const by_relative = "A relative reopened this line"
@@ -37,15 +31,15 @@ test "a relative who takes the painter's name still reopens a line as a relative
     rename(cast.bo, name)
     reason = "The parents rang me: it's Zoey."
     cast.bo.send(Server.reopening.by_relative(cast.id, 1, :first_name, reason))
-    expect reopeners(cast.relatives_tabs()[0]) == [by_relative]
-    expect reopeners(cast.painters_tab()) == [by_relative]
+    expect reopeners(cast.form(cast.ann)) == [by_relative]
+    expect reopeners(cast.plate_screen()) == [by_relative]
 
     rename(cast.bo, "bo")
-    expect cast.painters_tab().texts(css(".history strong"))[0]
+    expect cast.plate_screen().texts(css(".history strong"))[0]
       == "bo@example.com ({name}) reopened “Given names”"
 
     cast.painter.send(Server.reopening.by_painter(cast.id, 2, :date, "The order says January"))
-    for tab in cast.relatives_tabs() {
+    for tab in cast.forms() {
       expect reopeners(tab) == [by_relative, by_painter]
       expect not tab.received_text().contains("@example.com")
     }
@@ -58,7 +52,7 @@ test "the history tells two relatives with one name apart" with test_tabs {
     rename(cast.ann, "Oma")
     rename(cast.bo, "Oma")
     cast.both_send(entry("Zoë"), entry("Zoe"))
-    expect cast.painters_tab().texts(css(".history .detail"))[0]
+    expect cast.plate_screen().texts(css(".history .detail"))[0]
       == "Given names: ann@example.com (Oma) typed “Zoë”, bo@example.com (Oma) typed “Zoe”"
   })
 }
@@ -96,8 +90,8 @@ test "no names change whom a reopened line or any kind of entry points to" (name
     cast.both_send(entry("Zoë"), entry("Zoe"))
     cast.bo.send(Server.reopening.by_relative(id, 1, :date, by_painter))
     painter.send(Server.reopening.by_painter(id, 2, :place, by_relative))
-    tab = cast.painters_tab()
-    for screen in cast.relatives_tabs() + [copy tab] {
+    tab = cast.plate_screen()
+    for screen in cast.forms() + [copy tab] {
       expect reopeners(screen) == [by_relative, by_painter]
     }
 
@@ -125,7 +119,7 @@ test "who reopened a line doesn't change with their role" with test_tabs {
     cast.painter.send(Server.people.set_role(els_id, :relative))
     cast.painter.send(Server.people.set_role(id_of(cast.painter, "bo"), :painter))
     cast.bo.send(Server.reopening.by_relative(cast.id, 2, :date, "Why?"))
-    expect reopeners(cast.painters_tab()) == [by_painter, by_relative]
+    expect reopeners(cast.plate_screen()) == [by_painter, by_relative]
   })
 }
 
@@ -136,7 +130,7 @@ test "no name moves an address or an answer in the history" with test_tabs {
     cast = asked()
     rename(cast.ann, name)
     cast.both_send(entry("Zoë"), entry("Zoe"))
-    tab = cast.painters_tab()
+    tab = cast.plate_screen()
     tab.resize(1600, 900)
     boxes =
       tab.bounding_boxes(css(".history .detail:first-of-type :is(.address, bdi[translate=no])"))

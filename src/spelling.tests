@@ -5,7 +5,7 @@ import test_tabs { BrowserTab, css }
 import server/scenarios { TestClient, anonymous, becomes_true, kill, start, wait }
 import ../share/inscription { original_fields }
 import ./account { joined }
-import ./cast { Cast, asked, entry, retyped, verdict_on }
+import ./cast { Cast, asked, disputed, entry, retyped, verdict_on }
 import ./main { play }
 import ./orders
 import ./reopening
@@ -47,8 +47,7 @@ test "spaces around an answer don't count, but every other difference does" {
 
 test "both have to retype a disputed line, even the one who was right" {
   play(() => {
-    cast = asked()
-    cast.both_send(entry("Zoë"), entry("Zoe"))
+    cast = disputed("Zoë", "Zoe")
     cast.bo.send(cast.sending(cast.bo, retyped("Zoë")))
     expect cast.anns_view().status == :disputed and cast.anns_view().me.is_awaited
     expect cast.bo.send(cast.sending(cast.bo, retyped("Zoë"))) fails e
@@ -74,8 +73,7 @@ test "a relative can't skip a line, overwrite an agreed one, or answer an earlie
 
 test "a round counts even if both type just what they did before" {
   play(() => {
-    cast = asked()
-    cast.both_send(entry("Zoë"), entry("Zoe"))
+    cast = disputed("Zoë", "Zoe")
     late = cast.sending(cast.ann, retyped("Zoë"))
     cast.both_send(retyped("Zoë"), retyped("Zoe"))
     expect cast.ann.send(late) fails e and e.message == out_of_date
@@ -154,7 +152,7 @@ fn fill_in(tab: BrowserTab, given_names: Str) {
 test "two relatives fill in the form, and both see the agreed plate" with test_tabs {
   play(() => {
     cast = asked()
-    (ann, bo) = (cast.ann.open_tab("/"), cast.bo.open_tab("/spell/{cast.id}"))
+    (ann, bo) = (cast.ann.open_tab("/"), cast.form(cast.bo))
     expect ann.texts(css(".requests .badge")) == ["Your turn"]
     expect ann.is_visible("Birth plate, with bo")
     ann.click("For Marijke's first grandchild")
@@ -177,7 +175,7 @@ test "two relatives fill in the form, and both see the agreed plate" with test_t
 test "each mistake is explained at its line, and what was typed stays" with test_tabs {
   play(() => {
     cast = asked()
-    tab = cast.ann.open_tab("/spell/{cast.id}")
+    tab = cast.form(cast.ann)
     tab.type("Given names", "Zoë")
     type_date(tab, "2", "14", "2027")
     tab.click("Send my answers")
@@ -193,7 +191,7 @@ test "answers that are taken back return to the form" with test_tabs {
   play(() => {
     cast = asked()
     cast.ann.send(cast.sending(cast.ann, entry("Zoe")))
-    tab = cast.ann.open_tab("/spell/{cast.id}")
+    tab = cast.form(cast.ann)
     tab.click("Change my answers")
     expect tab.value("Given names") == "Zoe" and tab.value("Month") == "02"
     tab.type("Given names", "Zoë")
@@ -204,11 +202,10 @@ test "answers that are taken back return to the form" with test_tabs {
 
 test "a sealed answer can be taken back while another line waits" with test_tabs {
   play(() => {
-    cast = asked()
-    cast.both_send(entry("Zoë"), entry("Zoe"))
+    cast = disputed("Zoë", "Zoe")
     cast.ann.send(cast.sending(cast.ann, retyped("Zoe")))
     cast.painter.send(Server.reopening.by_painter(cast.id, 1, :place, "Wasn't it Gouda?"))
-    tab = cast.ann.open_tab("/spell/{cast.id}")
+    tab = cast.form(cast.ann)
     tab.type("Place of birth", "Gouda")
     tab.click("Change my answers")
     expect tab.value("Given names") == "Zoe" and tab.value("Place of birth") == "Gouda"
@@ -219,7 +216,7 @@ test "answers count for one round, whatever the network does" with test_tabs {
   play(() => {
     cast = asked()
     cast.bo.send(cast.sending(cast.bo, entry("Zoe")))
-    tab = cast.ann.open_tab("/spell/{cast.id}")
+    tab = cast.form(cast.ann)
     fill_in(tab, "Zoë")
     tab.set_network(each(:lost_request(1), :lost_reply(1), :repeat(5s)))
     tab.click("Send my answers")
@@ -234,7 +231,7 @@ test "a disputed line has to be retyped, even if the page never heard that it wa
   play(() => {
     cast = asked()
     cast.bo.send(cast.sending(cast.bo, entry("Zoe")))
-    tab = cast.ann.open_tab("/spell/{cast.id}")
+    tab = cast.form(cast.ann)
     fill_in(tab, "Zoë")
     tab.set_network(:lost_reply(test_server.every_time))
     tab.click("Send my answers")
@@ -249,7 +246,7 @@ test "both see what differs, under the right names, and retype just those lines"
   play(() => {
     cast = asked()
     cast.both_send(entry("Zoë", date: "01-02-2027"), entry("Zoe", date: "02-01-2027"))
-    (ann, bo) = (cast.ann.open_tab("/spell/{cast.id}"), cast.bo.open_tab("/spell/{cast.id}"))
+    (ann, bo) = (cast.form(cast.ann), cast.form(cast.bo))
     expect ann.texts(css("#line-first_name .authors span")) == ["You", "bo"]
     expect bo.texts(css("#line-first_name .authors span")) == ["ann", "You"]
     expect bo.texts(css(".differs .tile")) == ["ë", "e", "1", "2", "2", "1"]
@@ -275,7 +272,7 @@ test "partners in the opposite order are pointed out" with test_tabs {
       entry("Daan", date: "12-06-2027", family_name: "Noor", place: ""),
       entry("Noor", date: "12-06-2027", family_name: "Daan", place: ""),
     )
-    notes = cast.ann.open_tab("/spell/{cast.id}").texts(css(".differences li"))
+    notes = cast.form(cast.ann).texts(css(".differences li"))
     expect notes == List.filled(2, Text("The two names are the other way round."))
   })
 }
@@ -283,7 +280,7 @@ test "partners in the opposite order are pointed out" with test_tabs {
 test "an accented letter can be picked, and goes where the caret is" with test_tabs {
   play(() => {
     cast = asked()
-    tab = cast.ann.open_tab("/spell/{cast.id}")
+    tab = cast.form(cast.ann)
     tab.click("Accents for Given names")
     tab.click("Capitals")
     tab.click("É")
@@ -375,7 +372,7 @@ fn make_move(cast: Cast, laptop: BrowserTab, edit drafts: Map<Field, Text>, move
 fn check_form_after_each(moves: [Move]) {
   play(() => {
     cast = asked()
-    laptop = cast.ann.open_tab("/spell/{cast.id}")
+    laptop = cast.form(cast.ann)
     var drafts = Map.of(original_fields, field => (field, Text("")))
     for move in moves {
       make_move(cast, laptop, edit drafts, move)

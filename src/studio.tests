@@ -18,7 +18,7 @@ with scenarios
 test "the painter follows a plate, but sees no answer until both have come" with test_tabs {
   play(() => {
     cast = asked()
-    tab = cast.painter.open_tab("/plates/{cast.id}")
+    tab = cast.plate_screen()
     expect tab.texts(css(".spellers .status")) == ["Still to answer", "Still to answer"]
 
     cast.ann.send(cast.sending(cast.ann, entry("Zoë")))
@@ -98,7 +98,7 @@ test "the studio counts and lists its plates, with those that need the painter f
     cast.painter.send(Server.stages.cancel(cast.another("Peters", 1).id))
     wait(48h)
 
-    tab = cast.painter.open_tab("/")
+    tab = cast.studio_screen()
     expect tab.texts(css(".stats dt"))
       == ["Ready to lock", "Ready to paint", "With the relatives", "Past their firing day"]
     expect tab.texts(css(".stats dd")) == ["2", "1", "2", "1"]

@@ -2,7 +2,7 @@
 import random { Rng }
 import test_tabs { BrowserTab, css }
 import server/scenarios
-import ./cast { Answers, Cast, agreed, asked, entry, new_plate }
+import ./cast { Cast, agreed, asked, disputed, entry, new_plate }
 import ./choosing { NewLine }
 import ./main { play }
 import ./orders { NewPlate }
@@ -20,10 +20,6 @@ fn rows(tab: BrowserTab, selector: Str) -> List<List<Text>> {
   })
 }
 
-fn Cast.screens(self) -> List<BrowserTab> {
-  [@ann.open_tab("/spell/{@id}"), @bo.open_tab("/spell/{@id}"), @painter.open_tab("/plates/{@id}")]
-}
-
 const adar: List<Text> = ["ר", "ד", "א"]
 const sara: List<Text> = ["ה", "ר", "ש"]
 
@@ -38,7 +34,7 @@ test "the numbers in a Hebrew date aren't drawn backward, for anyone" {
       cast.answers([("Hebrew date", "21 אדר 5787")]),
     )
 
-    for tab in cast.screens() {
+    for tab in cast.forms() + [cast.plate_screen()] {
       start = tiles_of("5787_") + adar
       expect rows(tab, ".tile") == [start + tiles_of("_12"), start + tiles_of("_21")]
       expect rows(tab, ".differs .tile") == [tiles_of("12"), tiles_of("21")]
@@ -46,15 +42,10 @@ test "the numbers in a Hebrew date aren't drawn backward, for anyone" {
   })
 }
 
-fn dispute(anns: Str, bos: Str) -> BrowserTab {
-  cast = asked()
-  cast.both_send(entry(anns), entry(bos))
-  cast.ann.open_tab("/spell/{cast.id}")
-}
-
 test "a Latin name after a Hebrew one reads from left to right" {
   play(() => {
-    tab = dispute("שרה Cohen", "שרה Kohen")
+    cast = disputed("שרה Cohen", "שרה Kohen")
+    tab = cast.form(cast.ann)
     expect rows(tab, ".tile") == [tiles_of("Cohen_") + sara, tiles_of("Kohen_") + sara]
     expect rows(tab, ".differs .tile") == [tiles_of("C"), tiles_of("K")]
   })
@@ -62,7 +53,8 @@ test "a Latin name after a Hebrew one reads from left to right" {
 
 test "a Hebrew name after a Latin one reads from right to left" {
   play(() => {
-    tab = dispute("Sara שרה", "Sarah שרה")
+    cast = disputed("Sara שרה", "Sarah שרה")
+    tab = cast.form(cast.ann)
     expect rows(tab, ".tile") == [tiles_of("Sara__") + sara, tiles_of("Sarah_") + sara]
     expect rows(tab, ".differs .tile") == [tiles_of("_"), tiles_of("h")]
   })
@@ -70,7 +62,8 @@ test "a Hebrew name after a Latin one reads from right to left" {
 
 test "two answers that run in opposite directions each keep their own" {
   play(() => {
-    tab = dispute("12 אדר", "12 Adar")
+    cast = disputed("12 אדר", "12 Adar")
+    tab = cast.form(cast.ann)
     expect rows(tab, ".tile") == [adar + tiles_of("_12"), tiles_of("12_Adar")]
     expect rows(tab, ".differs .tile") == [adar, tiles_of("Adar")]
   })
@@ -78,7 +71,8 @@ test "two answers that run in opposite directions each keep their own" {
 
 test "an answer that's part of the other stays lined up with it, though they run opposite ways" {
   play(() => {
-    tab = dispute("Cohen", "שרה Cohen")
+    cast = disputed("Cohen", "שרה Cohen")
+    tab = cast.form(cast.ann)
     expect rows(tab, ".tile") == [tiles_of("Cohen____"), tiles_of("Cohen_") + sara]
   })
 }
@@ -87,14 +81,16 @@ test "an answer that's part of the other stays lined up with it, though they run
 test "a bracket faces as it does on the sheet, even where the other answer's faces the other way" {
   (anns, bos, mirrored) = each(("שרה (א) Co(he)n", "שרה (ב) Co(he)n", 4), ("A א(ב", "A (", 1))
   play(() => {
-    right_to_left = dispute(anns, bos).texts(css("[dir=rtl] > .column .tile"))
+    cast = disputed(anns, bos)
+    right_to_left = cast.form(cast.ann).texts(css("[dir=rtl] > .column .tile"))
     expect right_to_left.count(it => it is "(" | ")") == mirrored
   })
 }
 
 test "on a phone, a long name in the other direction goes on at the next line" {
   play(() => {
-    tab = dispute("שרה Cohen-Rosenzweig", "שרה Kohen-Rosenzweig")
+    cast = disputed("שרה Cohen-Rosenzweig", "שרה Kohen-Rosenzweig")
+    tab = cast.form(cast.ann)
     tab.resize(360, 800)
     lines = rows(tab, ".tile:first-child")
     expect lines.size > 1 and lines[0].ends_with(tiles_of("_") + sara)
@@ -147,7 +143,7 @@ fn Cast.with_pairs(self, pairs: [(Text, Text)]) -> Cast {
 
 // How the sheet shows each of these answers, from left to right.
 fn Cast.on_the_sheet(self, answers: [Text]) -> List<List<Text>> {
-  tab = @painter.open_tab("/plates/{@with_pairs(answers.map(it => (it, it))).id}/sheet")
+  tab = @with_pairs(answers.map(it => (it, it))).sheet_screen()
   List.filled_by(answers.size, i => {
     letters = css(".line:nth-child({5 + i}) .letters span")
     (texts, boxes) = (tab.texts(letters), tab.bounding_boxes(letters))
@@ -166,7 +162,7 @@ test "whatever directions two answers mix, each row reads as the sheet would" {
     cast = asked()
     (anns, bos) =
       (cast.on_the_sheet(pairs.map(it => it.0)), cast.on_the_sheet(pairs.map(it => it.1)))
-    tab = cast.ann.open_tab("/spell/{cast.with_pairs(pairs).id}")
+    tab = cast.with_pairs(pairs).form(cast.ann)
     for i, pair in pairs {
       shown = rows(tab, ".line:nth-child({5 + i}) .tile:not(.missing)")
       expect (pair, shown) == (pair, [anns[i], bos[i]])
