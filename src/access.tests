@@ -8,7 +8,7 @@ import ./cast {
 }
 import ./main { play }
 import ./people { id_of, invited }
-import ./orders { NewPlate }
+import ./orders
 import ./spelling
 import ./reopening
 import ./stages
@@ -143,17 +143,19 @@ fn send_refused_guesses(cast: Cast, guess: Answers) {
 // The test can't make up a call whose arguments have to agree, so this sends one of each to copy.
 fn take_each_step(cast: Cast) {
   (painter, bo) = (cast.painter, cast.bo)
-  (fired, doubted) = (agreed_plate(cast, new_plate()), agreed_plate(cast, new_plate()))
-  painter.send(Server.stages.lock(fired, 1))
-  painter.send(Server.stages.mark_fired(fired))
-  bo.send(Server.reopening.by_relative(doubted, 1, :place, "Why?"))
-  painter.send(Server.reopening.by_painter(doubted, 2, :date, "Why?"))
-  painter.send(Server.asking.remind(doubted, id_of(painter, "bo")))
-  painter.send(Server.replacing.replace(doubted, Seen.of(3), id_of(painter, "ann"), contact("cy")))
-  changed = Cast { ..cast, id: doubted }
-  changed.add([weight])
-  painter.send(changed.reordering(changed.fields().reversed()))
-  painter.send(changed.removing("Weight"))
+  (fired, doubted) = (cast.another(), cast.another())
+  for plate in [copy fired, copy doubted] { plate.both_agree("Little ann") }
+  painter.send(Server.stages.lock(fired.id, 1))
+  painter.send(Server.stages.mark_fired(fired.id))
+  bo.send(Server.reopening.by_relative(doubted.id, 1, :place, "Why?"))
+  painter.send(Server.reopening.by_painter(doubted.id, 2, :date, "Why?"))
+  painter.send(Server.asking.remind(doubted.id, id_of(painter, "bo")))
+  painter.send(
+    Server.replacing.replace(doubted.id, Seen.of(3), id_of(painter, "ann"), contact("cy"))
+  )
+  doubted.add([weight])
+  painter.send(doubted.reordering(doubted.fields().reversed()))
+  painter.send(doubted.removing("Weight"))
 }
 
 test "a newcomer can't tell what was typed before they were asked" with scenarios {
@@ -180,7 +182,7 @@ test "a relative can't tell the order's name, or the other relative's email addr
   set_time_limit(5m)
   two_worlds.run(play, worlds => {
     cast = asked()
-    var one = new_plate("amy", "bo"), another = new_plate("amy", "bo")
+    var one = new_plate(first: "amy", second: "bo"), another = new_plate(first: "amy", second: "bo")
     (another.details.name, another.first.email) = ("De Vriesch baby", "amelia@example.com")
     _ = worlds.secretly_either(
       owner: cast.painter,
@@ -226,19 +228,17 @@ fn set_up_users(name: Str) -> Customer {
   ((clerk, _), (leaver, leaver_id)) =
     (invited("clerk-{name}", :painter), invited("left-{name}", :painter))
   cousin = joined("cousin-{name}")
-  var plate = new_plate(name, "cousin-{name}")
+  var plate = new_plate(first: name, second: "cousin-{name}", lines: [weight, parents])
   plate.details.message = "For {name}'s niece"
-  plate.lines = [weight, parents]
   (answered, _) = (admin.send(Server.orders.start(plate)), admin.send(Server.orders.start(plate)))
   cast = Cast { painter: admin, ann: user, bo: cousin, id: answered }
   seal_with_each_line_first(cast, cast.whole_entry("Little {name}"))
-  (_, spare) = (agreed_plate(cast, plate), agreed_plate(cast, plate))
+  (agreed, spare, doubted) = (cast.another(plate), cast.another(plate), cast.another(plate))
+  for other in [agreed, copy spare, copy doubted] { other.both_agree("Little {name}") }
   admin.send(
-    Server.replacing.replace(spare, Seen.of(1), id_of(admin, name), contact("aunt-{name}"))
+    Server.replacing.replace(spare.id, Seen.of(1), id_of(admin, name), contact("aunt-{name}"))
   )
-  user.send(
-    Server.reopening.by_relative(agreed_plate(cast, plate), 1, cast.field("Weight"), "Why?")
-  )
+  user.send(Server.reopening.by_relative(doubted.id, 1, cast.field("Weight"), "Why?"))
   Customer {
     people: [user, cousin],
     staff: [copy admin, copy clerk],  // They may see every user's data.
@@ -259,16 +259,4 @@ fn seal_with_each_line_first(cast: Cast, answers: Answers) {
     typed = Map.of(answers.keys().sorted_by(it => it != first), field => (field, answers[field]))
     cast.ann.send(cast.sending(cast.ann, typed))
   }
-}
-
-fn Cast.whole_entry(self, given_names: Str) -> Answers {
-  Map.of(@fields(), field => (field, entry(given_names).get(field) else "3450"))
-}
-
-// Starts a plate that both relatives agree on, and returns its id.
-fn agreed_plate(cast: Cast, plate: NewPlate) -> Text {
-  started = Cast { ..cast, id: cast.painter.send(Server.orders.start(plate)) }
-  answers = started.whole_entry("Little {plate.first.name}")
-  started.both_send(answers, answers)
-  started.id
 }

@@ -1,7 +1,9 @@
 // The people and the plate that most scenes begin with.
 import calls { ExportCall, Seen }
 import test_tabs { BrowserTab }
+import time
 import server/scenarios { TestClient, anonymous, checkpoint }
+import ../share/dates { DateStyle }
 import ../share/inscription { Field }
 import ../share/occasions { Occasion }
 import ./account { mailed_code, signed_in }
@@ -19,9 +21,17 @@ pub data Cast { painter: TestClient, ann: TestClient, bo: TestClient, id: Text }
 
 pub fn contact(name: Str) -> Contact { Contact { name, email: "{name}@example.com" } }
 
-pub fn new_plate(first: Str = "ann", second: Str = "bo", occasion: Occasion = :birth) -> NewPlate {
-  details = Details { name: "De Vries baby", message: "For Marijke's first grandchild" }
-  NewPlate { occasion, details, first: contact(first), second: contact(second) }
+pub fn new_plate(
+  name: Str = "De Vries baby",
+  first: Str = "ann",
+  second: Str = "bo",
+  occasion: Occasion = :birth,
+  lines: List<NewLine> = [],
+  firing_day: time.Date? = none,
+  date_style: DateStyle = :dutch,
+) -> NewPlate {
+  details = Details { name, message: "For Marijke's first grandchild", firing_day, date_style }
+  NewPlate { occasion, details, first: contact(first), second: contact(second), lines }
 }
 
 pub fn asked(occasion: Occasion = :birth) -> Cast {
@@ -42,6 +52,11 @@ pub fn disputed(anns: Str, bos: Str, field: Field = :first_name) -> Cast {
   cast = asked()
   cast.both_send(with_line(entry(), field, anns), with_line(entry(), field, bos))
   cast
+}
+
+// The painter starts another plate. Returns the same people, with that plate.
+pub fn Cast.another(self, order: NewPlate = new_plate()) -> Cast {
+  Cast { ..self, id: @painter.send(Server.orders.start(order)) }
 }
 
 // Follows the link in someone's invitation, and signs them in.
@@ -149,6 +164,16 @@ pub fn Cast.answers(self, by_label: [(Str, Str)]) -> Answers { @and_for(Answers(
 pub fn Cast.and_for(self, take typed: Answers, by_label: [(Str, Str)]) -> Answers {
   for (label, text) in by_label { typed[@field(label)] = text }
   typed
+}
+
+// An answer for every line, which fits as long as each extra one is words or a weight.
+pub fn Cast.whole_entry(self, given_names: Str) -> Answers {
+  Map.of(@fields(), field => (field, entry(given_names).get(field) else "3450"))
+}
+
+pub fn Cast.both_agree(self, given_names: Str = "Zoë") {
+  answers = @whole_entry(given_names)
+  @both_send(answers, answers)
 }
 
 pub fn Cast.to_paint(self) -> List<Text> {

@@ -23,8 +23,7 @@ const original_labels: List<Text> = [
 test "a plate can start with extra lines, which come last, and nobody is emailed twice" {
   play(() => {
     (cast, since) = (asked(), checkpoint())
-    order = orders.NewPlate { ..new_plate(), lines: ready_made }
-    second = Cast { ..cast, id: cast.painter.send(Server.orders.start(order)) }
+    second = cast.another(new_plate(lines: ready_made))
     expect second.labels() == original_labels + ["Time of birth", "Weight", "Length", "Parents"]
     expect has_only("ann", since, "Please spell a plate")
   })
@@ -59,7 +58,7 @@ test "a ninth line is refused, and so is a label that's taken, empty or too long
 test "a plate isn't started with lines that it couldn't be given" {
   play(() => {
     lines = each(List.filled_by(9, i => labeled("{i}")), [labeled("WEDDING DATE")])
-    (cast, order) = (asked(), orders.NewPlate { ..new_plate(occasion: :wedding), lines })
+    (cast, order) = (asked(), new_plate(occasion: :wedding, lines: lines))
     expect cast.painter.send(Server.orders.start(order)) fails e and e.kind is :invalid
     expect cast.painter.send(Server.studio.list()).size == 1
   })

@@ -5,16 +5,9 @@ import ../share/dates { DateStyle }
 import ./cast { Cast, agreed, asked, entry, new_plate, parents, ready_made, weight }
 import ./choosing { NewLine }
 import ./main { play }
-import ./orders { NewPlate }
 import ./spelling { type_date }
 
 with scenarios, test_tabs
-
-fn with_ready_made(style: DateStyle = :dutch) -> Cast {
-  var cast = asked(), order = NewPlate { ..new_plate(), lines: ready_made }
-  order.details.date_style = style
-  Cast { ..cast, id: cast.painter.send(Server.orders.start(order)) }
-}
 
 data Birth {
   hour: Text = "9",
@@ -56,7 +49,7 @@ test "the four ready-made lines reach the sheet, in each style" {
   )
 
   play(() => {
-    cast = with_ready_made(style)
+    cast = asked().another(new_plate(lines: ready_made, date_style: style))
     _ = cast.both_fill_in(Birth {}, Birth { hour: "09" })
     tab = cast.sheet_screen()
     expect tab.texts(css(".letters")).join("|") == "Zoë|de Vries|{middle}|Daan en Renée"
@@ -77,7 +70,8 @@ test "a dispute says which number differs, and empties its boxes" {
   )
 
   play(() => {
-    tab = with_ready_made().both_fill_in(Birth {}, bos)
+    cast = asked().another(new_plate(lines: ready_made))
+    tab = cast.both_fill_in(Birth {}, bos)
     expect tab.texts(css(".differences li")).join(" ") == notes
     expect tab.texts(css(".differs .tile")).join("") == marked
     for box in ["Hour", "Minutes", "Grams", "Centimeters"] {
@@ -100,7 +94,7 @@ test "lines that both leave empty are agreed, and have nothing to paint" {
 
 test "a number that doesn't fit is refused at its line, and nothing of that send is sealed" {
   play(() => {
-    cast = with_ready_made()
+    cast = asked().another(new_plate(lines: ready_made))
     tab = cast.form(cast.ann)
     for (label, birth) in [
       ("Time of birth", Birth { hour: "24" }),
@@ -130,7 +124,8 @@ test "a number that doesn't fit is refused at its line, and nothing of that send
 test "numbers at their limits are sealed, and return to their boxes when they're taken back" {
   grams = each("200", "7000")
   play(() => {
-    tab = with_ready_made().forms()[0]
+    cast = asked().another(new_plate(lines: ready_made))
+    tab = cast.form(cast.ann)
     fill_in(tab, Birth { hour: "0", minutes: "30", grams, centimeters: "70" })
     expect tab.is_visible("That's 12:30 am.")
     tab.click("Send my answers")

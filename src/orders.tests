@@ -37,7 +37,7 @@ test "a plate needs two different relatives, and a refusal invites nobody" with 
       ("gone", "That account is disabled. You can enable it under People."),
       ("no one", "That isn't an email address."),
     ] {
-      expect painter.send(Server.orders.start(new_plate("ann", second))) fails e
+      expect painter.send(Server.orders.start(new_plate(first: "ann", second: second))) fails e
         and e.message == refusal
     }
 
@@ -49,8 +49,7 @@ test "a plate needs two different relatives, and a refusal invites nobody" with 
 test "a firing day can be today, until midnight in the Netherlands" with scenarios {
   play(() => {
     painter = signed_in("admin")
-    var today = new_plate()
-    today.details.firing_day = time.Date.of(2027, 3, 1)
+    today = new_plate(firing_day: time.Date.of(2027, 3, 1))
     wait(13h)
     _ = painter.send(Server.orders.start(today))
     wait(1h)

@@ -25,18 +25,16 @@ fn found(tab: BrowserTab, search: Str) -> List<Text> {
   tab.texts(css(".row-link")).map(name => name.replace("Order ", ""))
 }
 
-fn Cast.start(self, name: Str, first: Str = "ann", second: Str = "bo") -> Cast {
-  var order = new_plate(first, second)
-  order.details.name = name
-  Cast { ..self, id: @painter.send(Server.orders.start(order)) }
+fn with_no_plate() -> Cast {
+  Cast { painter: signed_in("admin"), ann: joined("ann"), bo: joined("bo"), id: "" }
 }
 
 // Ann and Bo have agreed on Order 101. Ann and Cy have agreed on 102, so its `bo` is Cy.
 fn two_plates() -> (Cast, Cast) {
-  people = Cast { painter: signed_in("admin"), ann: joined("ann"), bo: joined("bo"), id: "" }
-
+  people = with_no_plate()
   with_cy = Cast { ..people, bo: joined("cy") }
-  (zoe, noor) = (people.start("Order 101"), with_cy.start("Order 102", second: "cy"))
+  zoe = people.another(new_plate("Order 101"))
+  noor = with_cy.another(new_plate("Order 102", second: "cy"))
   zoe.both_send(entry("Zoë", "03-04-2026"), entry("Zoë", "03-04-2026"))
   noors = entry("Noor", "05-06-2026", place: "Gouda")
   noor.both_send(noors, noors)
@@ -71,7 +69,7 @@ test "a plate is found by its relatives' present names, but not their addresses"
 
 test "either spelling of a disputed name finds its plate, until both retype" with test_tabs {
   play(() => {
-    smit = two_plates().0.start("Order 103")
+    smit = two_plates().0.another(new_plate("Order 103"))
     smit.both_send(
       entry("Marije", "07-08-2026", "Smit", ""),
       entry("Marijke", "07-08-2026", "Smit", ""),
@@ -145,7 +143,7 @@ test "a relative has no search, and as a painter doesn't find the plates that th
 
 test "a first answer isn't searched while it's sealed" with test_tabs {
   play(() => {
-    smit = two_plates().0.start("Order 103")
+    smit = two_plates().0.another(new_plate("Order 103"))
     smit.ann.send(smit.sending(smit.ann, entry("Marije", "07-08-2026", "Smit", "Urk")))
     tab = smit.studio_screen()
     for search in ["marije", "smit", "urk"] { expect found(tab, search).is_empty() }
@@ -157,7 +155,7 @@ test "a first answer isn't searched while it's sealed" with test_tabs {
 
 test "nor is a retyped one, so the last two count until it's compared" with test_tabs {
   play(() => {
-    smit = two_plates().0.start("Order 103")
+    smit = two_plates().0.another(new_plate("Order 103"))
     smit.both_send(entry("Marije"), entry("Marijke"))
     smit.ann.send(smit.sending(smit.ann, retyped(each("Maaike", "Marije", "Marijke"))))
     tab = smit.studio_screen()
@@ -170,9 +168,7 @@ test "the order's name, occasion, firing day and who is waited for still find a 
     with test_tabs {
   play(() => {
     (zoe, _) = two_plates()
-    var order = new_plate(occasion: :wedding)
-    (order.details.name, order.details.firing_day) = ("O’Neil", time.Date.of(2027, 3, 9))
-    _ = zoe.painter.send(Server.orders.start(order))
+    _ = zoe.another(new_plate("O’Neil", occasion: :wedding, firing_day: time.Date.of(2027, 3, 9)))
     tab = zoe.studio_screen()
     for search in ["o'neil", "wedding", "ann and bo", "Mar 9, 2027", "2027-03-09"] {
       expect found(tab, search) == ["O’Neil"]
@@ -184,11 +180,10 @@ test "the order's name, occasion, firing day and who is waited for still find a 
 
 test "the occasion is found in the words that the list shows" with test_tabs {
   play(() => {
-    people = Cast { painter: signed_in("admin"), ann: joined("ann"), bo: joined("bo"), id: "" }
-    people.start("Order 101").both_send(entry("Zoë", "03-04-2026"), entry("Zoë", "03-04-2026"))
-    var order = new_plate(occasion: :wedding)
-    order.details.name = "Order 102"
-    _ = people.painter.send(Server.orders.start(order))
+    people = with_no_plate()
+    zoe = people.another(new_plate("Order 101"))
+    zoe.both_send(entry("Zoë", "03-04-2026"), entry("Zoë", "03-04-2026"))
+    _ = people.another(new_plate("Order 102", occasion: :wedding))
     tab = people.studio_screen()
     for search in ["wedding plate", "WEDDING"] { expect found(tab, search) == ["102"] }
     for search in ["birth plate", "birth plate zoe"] { expect found(tab, search) == ["101"] }
@@ -197,8 +192,8 @@ test "the occasion is found in the words that the list shows" with test_tabs {
 }
 
 test "whatever a searched column shows of a plate finds it" with test_tabs {
-  var order = new_plate(occasion: Occasion.all[each(0..Occasion.all.size)])
-  order.details.firing_day = time.Date.of(2027, 3, 9)
+  occasion = Occasion.all[each(0..Occasion.all.size)]
+  order = new_plate(occasion: occasion, firing_day: time.Date.of(2027, 3, 9))
   play(() => {
     painter = signed_in("admin")
     _ = painter.send(Server.orders.start(order))
@@ -213,7 +208,7 @@ test "whatever a searched column shows of a plate finds it" with test_tabs {
 
 test "no match runs from one line or name into another" with test_tabs {
   play(() => {
-    smit = two_plates().0.start("Order 103")
+    smit = two_plates().0.another(new_plate("Order 103"))
     smit.both_send(entry("Marije", family_name: "Smit"), entry("Maaike", family_name: "Smit"))
     tab = smit.studio_screen()
     parts = ["103", "birth", "ann", "bo", "marije", "maaike", "smit", "delft"]
@@ -247,7 +242,7 @@ test "numbers aren't searched even in a dispute, and nor is the message" with te
 
 test "a relative whose invitation was deleted has no name to find" with test_tabs {
   play(() => {
-    canceled = two_plates().0.start("Order 103", second: "wim")
+    canceled = two_plates().0.another(new_plate("Order 103", second: "wim"))
     canceled.painter.send(Server.stages.cancel(canceled.id))
     canceled.painter.send(Server.people.withdraw(id_of(canceled.painter, "wim")))
     tab = canceled.studio_screen()
@@ -262,7 +257,7 @@ test "a search leaves the columns, the counts, the rows' order and the plates as
   play(() => {
     (zoe, noor) = two_plates()
     zoe.painter.send(Server.stages.lock(zoe.id, 1))
-    _ = zoe.start("Order 103")
+    _ = zoe.another(new_plate("Order 103"))
     before = [zoe.id, noor.id].map(id => zoe.painter.send(Server.studio.get(id)))
     tab = zoe.studio_screen()
     headings = tab.texts(css("th"))
@@ -292,12 +287,15 @@ test "capitals and accents make no difference, in the search or on the plate" wi
   names = alike[each(0..alike.size)]
   play(() => {
     (zoe, _) = two_plates()
-    for name in names { zoe.start("Order L").both_send(entry(name), entry(name)) }
-    for name in names { _ = zoe.start(name) }
+    for name in names {
+      zoe.another(new_plate("Order L")).both_send(entry(name), entry(name))
+    }
+
+    for name in names { _ = zoe.another(new_plate(name)) }
     for i, name in names {
       var order = new_plate(second: "r{i}")
       order.second.name = name
-      _ = zoe.painter.send(Server.orders.start(order))
+      _ = zoe.another(order)
     }
 
     tab = zoe.studio_screen()
@@ -309,7 +307,7 @@ test "a search stays in its box as the rows are sorted, starts at the first page
     with test_tabs {
   play(() => {
     (zoe, _) = two_plates()
-    for number in 200..230 { _ = zoe.start("Order {number}") }
+    for number in 200..230 { _ = zoe.another(new_plate("Order {number}")) }
     tab = zoe.studio_screen()
     tab.click("Next page")
     expect found(tab, "BÖ").size == 25

@@ -2,10 +2,9 @@
 import test_tabs
 import server/scenarios { checkpoint, wait }
 import ../share/inscription { Field, original_fields }
-import ./cast { Answers, Cast, asked, entry, length, new_plate, retyped, weight, with_line }
+import ./cast { Answers, Cast, asked, entry, length, retyped, weight, with_line }
 import ./main { play }
 import ./asking
-import ./orders
 import ./people { id_of }
 import ./reopening
 import ./stages
@@ -61,7 +60,7 @@ fn check_others_get_the_same(compared: Field, sealed: Field, bo_agrees: Bool) {
     first.wait_for_bo(compared, sealed)
     got = first.others_get(with_line(retyping, sealed, one))
 
-    second = Cast { ..first, id: first.painter.send(Server.orders.start(new_plate())) }
+    second = first.another()
     second.wait_for_bo(compared, sealed)
     expect second.others_get(with_line(retyping, sealed, another)) == got
   })
@@ -83,7 +82,7 @@ test "nor does an extra line that's sealed as the original four are agreed" with
   play(() => {
     first = asked()
     got = ["3450", "2980"].map(grams => {
-      cast = Cast { ..first, id: first.painter.send(Server.orders.start(new_plate())) }
+      cast = first.another()
       cast.ann.send(cast.sending(cast.ann, entry()))
       cast.add([weight, length])
       cast.others_get(cast.and_for(entry(), [("Weight", grams), ("Length", "50½")]))

@@ -4,7 +4,6 @@ import ../share/dates { DateStyle }
 import ./cast { Answers, Cast, agreed, asked, disputed, entry, new_plate, ready_made, retyped }
 import ./choosing { NewLine }
 import ./main { play }
-import ./orders
 import ./reopening
 import ./stages
 
@@ -63,9 +62,7 @@ test "the large letters and the picture both show what was agreed, in each date 
   )
 
   play(() => {
-    var cast = asked(), order = new_plate()
-    order.details.date_style = style
-    cast.id = cast.painter.send(Server.orders.start(order))
+    cast = asked().another(new_plate(date_style: style))
     (name, family) = ("Zoe\u{308} Anne-Fleur", "'t Hart <Nguyễn>")
     typed = entry(name, date: "31-08-2026", family_name: family, place: "")
     cast.both_send(typed, typed)

@@ -3,8 +3,9 @@ import test_tabs { css }
 import time
 import server/scenarios { becomes_true, wait }
 import ./account { joined, signed_in }
-import ./cast { Cast, agreed, asked, contact, entry, new_plate }
+import ./cast { agreed, asked, contact, entry, new_plate }
 import ./main { play }
+import ./orders { NewPlate }
 import ./people { id_of }
 import ./asking
 import ./history
@@ -68,16 +69,13 @@ test "a relative who becomes a painter can't manage their own plate, but can any
       expect reply.status() == 403 and reply.contains("another painter")
     }
 
-    ann.send(Server.stages.cancel(cast.painter.send(Server.orders.start(new_plate("bo", "cy")))))
+    ann.send(Server.stages.cancel(cast.another(new_plate(first: "bo", second: "cy")).id))
     cast.painter.send(Server.stages.lock(id, 1))
   })
 }
 
-// Starts another plate for the same people, to be fired on this day in March.
-fn Cast.another(self, name: Str, day: Int) -> Cast {
-  var order = new_plate()
-  (order.details.name, order.details.firing_day) = (name, time.Date.of(2027, 3, day))
-  Cast { ..self, id: @painter.send(Server.orders.start(order)) }
+fn due_in_march(name: Str, day: Int) -> NewPlate {
+  new_plate(name, firing_day: time.Date.of(2027, 3, day))
 }
 
 test "the studio counts and lists its plates, with those that need the painter first"
@@ -85,17 +83,18 @@ test "the studio counts and lists its plates, with those that need the painter f
   play(() => {
     cast = asked()
     cast.bo.send(cast.sending(cast.bo, entry()))
-    cast.another("Bakker", 2).both_send(entry("Zoë"), entry("Zoe"))
-    cast.another("Smit", 20).both_send(entry(), entry())
-    cast.another("Visser", 3).both_send(entry(), entry())
-    (locked, fired) = (cast.another("Mulder", 9), cast.another("Bos", 1))
+    cast.another(due_in_march("Bakker", 2)).both_send(entry("Zoë"), entry("Zoe"))
+    cast.another(due_in_march("Smit", 20)).both_send(entry(), entry())
+    cast.another(due_in_march("Visser", 3)).both_send(entry(), entry())
+    locked = cast.another(due_in_march("Mulder", 9))
+    fired = cast.another(due_in_march("Bos", 1))
     for plate in [copy locked, copy fired] {
       plate.both_send(entry(), entry())
       cast.painter.send(Server.stages.lock(plate.id, 1))
     }
 
     cast.painter.send(Server.stages.mark_fired(fired.id))
-    cast.painter.send(Server.stages.cancel(cast.another("Peters", 1).id))
+    cast.painter.send(Server.stages.cancel(cast.another(due_in_march("Peters", 1)).id))
     wait(48h)
 
     tab = cast.studio_screen()

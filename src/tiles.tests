@@ -5,7 +5,6 @@ import server/scenarios
 import ./cast { Cast, agreed, asked, disputed, entry, new_plate }
 import ./choosing { NewLine }
 import ./main { play }
-import ./orders { NewPlate }
 
 with scenarios, test_tabs
 
@@ -134,7 +133,7 @@ fn any_pair(edit rng: Rng) -> (Text, Text) {
 // Returns a new plate, on which each extra line has one of these pairs of answers.
 fn Cast.with_pairs(self, pairs: [(Text, Text)]) -> Cast {
   lines = List.filled_by(pairs.size, i => NewLine { label: "Line {i}" })
-  cast = Cast { ..self, id: @painter.send(Server.orders.start(NewPlate { ..new_plate(), lines })) }
+  cast = @another(new_plate(lines: lines))
   var anns = entry(), bos = entry()
   for i, field in cast.fields()[4..] { (anns[field], bos[field]) = pairs[i] }
   cast.both_send(anns, bos)
