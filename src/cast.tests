@@ -158,10 +158,11 @@ pub fn Cast.field(self, label: Str) -> Field {
   @fields().first_where(it => inscription.label(:birth, it) == label) else panic("no such line")
 }
 
-// Answers for the lines that have these labels now.
-pub fn Cast.answers(self, by_label: [(Str, Str)]) -> Answers { @and_for(Answers(), by_label) }
+// Answers for just the lines that have these labels now.
+pub fn Cast.answers(self, by_label: [(Str, Str)]) -> Answers { @with_lines(Answers(), by_label) }
 
-pub fn Cast.and_for(self, take typed: Answers, by_label: [(Str, Str)]) -> Answers {
+// Adds answers for the lines that have these labels now.
+pub fn Cast.with_lines(self, take typed: Answers, by_label: [(Str, Str)]) -> Answers {
   for (label, text) in by_label { typed[@field(label)] = text }
   typed
 }

@@ -74,9 +74,9 @@ test "someone who has sent is asked only for the new lines, in one email" {
     expect cast.ann.send(Server.spelling.get(cast.id)).my_sealed == entry()
 
     both = [("Weight", "3450"), ("Length", "50½")]
-    expect cast.ann.send(cast.sending(cast.ann, cast.and_for(entry(), both))) fails e
+    expect cast.ann.send(cast.sending(cast.ann, cast.with_lines(entry(), both))) fails e
       and e.message == plate.out_of_date
-    cast.bo.send(cast.sending(cast.bo, cast.and_for(entry(), both)))
+    cast.bo.send(cast.sending(cast.bo, cast.with_lines(entry(), both)))
     expect cast.painter.send(Server.studio.list()) is [listed]
       and (listed.status, listed.agreed_lines, listed.all_lines) == (:blank, 4, 6)
     expect cast.bo.send(Server.spelling.get(cast.id)).my_sealed == cast.answers(both)
@@ -118,7 +118,7 @@ test "lines aren't changed from a screen that's behind, by a relative, or once i
   play(() => {
     cast = asked()
     cast.add([weight])
-    (late, whole) = (changes(cast), cast.and_for(entry(), [("Weight", "3450")]))
+    (late, whole) = (changes(cast), cast.with_lines(entry(), [("Weight", "3450")]))
     cast.both_send(whole, whole)
     for call in late {
       expect cast.painter.send(call) fails e and e.message == plate.out_of_date

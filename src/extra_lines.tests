@@ -4,8 +4,9 @@ import server/scenarios { becomes_true }
 import ../share/dates { DateStyle }
 import ./cast { Cast, agreed, asked, entry, new_plate, parents, ready_made, weight }
 import ./choosing { NewLine }
+import ./forms { fill_in, notes }
 import ./main { play }
-import ./spelling { type_date }
+import ./spelling
 
 with scenarios, test_tabs
 
@@ -17,10 +18,8 @@ data Birth {
   has_half: Bool = true,
 }
 
-fn fill_in(tab: BrowserTab, birth: Birth) {
-  tab.type("Given names", "Zoë")
-  tab.type("Family name", "de Vries")
-  type_date(tab, "3", "4", "2026")
+fn type_birth(tab: BrowserTab, birth: Birth) {
+  fill_in(tab, "Zoë", date: ("3", "4", "2026"))
   tab.type("Place of birth", "Delft")
   tab.type("Hour", birth.hour)
   tab.type("Minutes", birth.minutes)
@@ -31,10 +30,10 @@ fn fill_in(tab: BrowserTab, birth: Birth) {
 }
 
 // Returns Bo's form.
-fn Cast.both_fill_in(self, anns: Birth, bos: Birth) -> BrowserTab {
+fn Cast.both_send_by_form(self, anns: Birth, bos: Birth) -> BrowserTab {
   tabs = @forms()
   for i, birth in [anns, bos] {
-    fill_in(tabs[i], birth)
+    type_birth(tabs[i], birth)
     tabs[i].click("Send my answers")
   }
 
@@ -50,7 +49,7 @@ test "the four ready-made lines reach the sheet, in each style" {
 
   play(() => {
     cast = asked().another(new_plate(lines: ready_made, date_style: style))
-    _ = cast.both_fill_in(Birth {}, Birth { hour: "09" })
+    _ = cast.both_send_by_form(Birth {}, Birth { hour: "09" })
     tab = cast.sheet_screen()
     expect tab.texts(css(".letters")).join("|") == "Zoë|de Vries|{middle}|Daan en Renée"
     expect tab.texts(css(".painted")) == tab.texts(css(".letters"))
@@ -61,7 +60,7 @@ test "the four ready-made lines reach the sheet, in each style" {
 }
 
 test "a dispute says which number differs, and empties its boxes" {
-  (bos, notes, marked) = each(
+  (bos, said, marked) = each(
     (Birth { hour: "21" }, "One may have meant the morning, and the other the evening.", "0291"),
     (Birth { hour: "21", minutes: "50" }, "The hour differs. The minutes differ.", "02910550"),
     (Birth { grams: "3540" }, "The weight differs.", "4554"),
@@ -71,8 +70,8 @@ test "a dispute says which number differs, and empties its boxes" {
 
   play(() => {
     cast = asked().another(new_plate(lines: ready_made))
-    tab = cast.both_fill_in(Birth {}, bos)
-    expect tab.texts(css(".differences li")).join(" ") == notes
+    tab = cast.both_send_by_form(Birth {}, bos)
+    expect notes(tab).join(" ") == said
     expect tab.texts(css(".differs .tile")).join("") == marked
     for box in ["Hour", "Minutes", "Grams", "Centimeters"] {
       if tab.is_visible(box) { expect tab.value(box) == "" }
@@ -112,7 +111,7 @@ test "a number that doesn't fit is refused at its line, and nothing of that send
       ("Length", Birth { centimeters: "" }),
       ("Length", Birth { centimeters: "50½", has_half: false }),
     ] {
-      fill_in(tab, birth)
+      type_birth(tab, birth)
       tab.click("Send my answers")
       expect tab.count(css(".field-error")) == 1
       expect tab.has_text(css("#line-{cast.field(label).name()} .field-error"), "Type ")
@@ -126,7 +125,7 @@ test "numbers at their limits are sealed, and return to their boxes when they're
   play(() => {
     cast = asked().another(new_plate(lines: ready_made))
     tab = cast.form(cast.ann)
-    fill_in(tab, Birth { hour: "0", minutes: "30", grams, centimeters: "70" })
+    type_birth(tab, Birth { hour: "0", minutes: "30", grams, centimeters: "70" })
     expect tab.is_visible("That's 12:30 am.")
     tab.click("Send my answers")
     expect tab.texts(css(".sealed p"))[4..7] == ["0.30 uur", "{grams} gram", "70,5 cm"]
@@ -147,7 +146,7 @@ test "the form asks only for the new lines, and no screen speaks of typing again
     expect ann.count(css("input")) == 2 and ann.count(css(".sealed")) == 4
 
     both = [("Weight", "3450"), ("Parents", "Daan")]
-    cast.bo.send(cast.sending(cast.bo, cast.and_for(entry(), both)))
+    cast.bo.send(cast.sending(cast.bo, cast.with_lines(entry(), both)))
     for tab in [copy ann, copy painter] {
       expect becomes_true(15s, () => tab.count(css(".badge.success")) == 4)
     }
@@ -168,13 +167,12 @@ test "extra words get a name's notes and keys, and not the note of two other nam
     cast = asked()
     cast.add([parents])
     cast.both_send(
-      cast.and_for(entry("Zoë", family_name: "Noor"), [("Parents", "D'Arcy")]),
-      cast.and_for(entry("Noor", family_name: "Zoë"), [("Parents", "D’Arcy")]),
+      cast.with_lines(entry("Zoë", family_name: "Noor"), [("Parents", "D'Arcy")]),
+      cast.with_lines(entry("Noor", family_name: "Zoë"), [("Parents", "D’Arcy")]),
     )
 
     tab = cast.form(cast.ann)
-    expect tab.texts(css(".line:last-child .differences li"))
-      == ["The two keyboards made the apostrophe differently."]
+    expect notes(tab, ".line:last-child") == ["The two keyboards made the apostrophe differently."]
     tab.click("Put ' in Parents")
     expect tab.value("Parents") == "'" and tab.value("Given names") == ""
   })
@@ -185,11 +183,11 @@ test "twins' names that are the other way round are pointed out" {
     cast = asked()
     cast.add([NewLine { label: "Twin" }])
     cast.both_send(
-      cast.and_for(entry("Zoë"), [("Twin", "Noor")]),
-      cast.and_for(entry("Noor"), [("Twin", "Zoë")]),
+      cast.with_lines(entry("Zoë"), [("Twin", "Noor")]),
+      cast.with_lines(entry("Noor"), [("Twin", "Zoë")]),
     )
 
-    expect cast.form(cast.ann).texts(css(".differences li"))
+    expect notes(cast.form(cast.ann))
       == List.filled(2, Text("The two names are the other way round."))
   })
 }

@@ -1,10 +1,11 @@
 // Two keyboards can make one character in different ways, however often it's retyped.
-import test_tabs { BrowserTab, css }
+import test_tabs { css }
 import unicode
 import server/scenarios
 import ../share/inscription { Field }
 import ./cast { Cast, asked, disputed, entry, retyped, verdict_on }
 import ./differences { Difference }
+import ./forms { notes }
 import ./main { play }
 import ./spelling
 
@@ -13,8 +14,6 @@ with scenarios
 fn Cast.is_agreed_as(self, field: Field, text: Str) -> Bool {
   verdict_on(@ann.send(Server.spelling.get(@id)).lines, field) == :agreed(text)
 }
-
-fn notes(tab: BrowserTab) -> List<Text> { tab.texts(css(".differences li")) }
 
 test "a straight and a curly apostrophe are settled by a key" with test_tabs {
   play(() => {

@@ -5,6 +5,7 @@ import ../share/inscription { Extra, original_fields }
 import ./cast { asked, entry, with_line }
 import ./choosing { NewLine }
 import ./differences { Difference }
+import ./forms { notes }
 import ./main { play }
 import ./plate { Order, Spellers }
 
@@ -14,7 +15,7 @@ const twin: Field = :extra(Extra { number: 1, label: "Twin", kind: :words })
 
 fn check_both_lines(tab: BrowserTab, expected: [Difference], keys: List<Text>) {
   for line in ["#line-first_name", "#line-second_name"] {
-    expect tab.texts(css("{line} .differences li")) == expected.map(it => Text(it.note))
+    expect notes(tab, line) == expected.map(it => Text(it.note))
     expect tab.texts(css("{line} .keys button")) == keys
   }
 }
@@ -46,14 +47,14 @@ test "twins are too, and a sealed retyping changes none of it" with test_tabs {
     cast.add([NewLine { label: "Twin" }])
     cast.both_send(with_line(entry("Noor"), twin, "Chloé"), with_line(entry("chloé"), twin, "Noor"))
     before = cast.form(cast.bo)
-    (tiles, notes) = (before.texts(css(".tile")), before.texts(css(".differences li")))
+    (tiles, said) = (before.texts(css(".tile")), notes(before))
     on_each_line = [Text(Difference.order.note), Text(Difference.capital.note)]
-    expect notes == List.filled(2, on_each_line).flat_map(it => it)
+    expect said == List.filled(2, on_each_line).flat_map(it => it)
 
     retyping = cast.answers([("Given names", "Chloé"), ("Twin", "Noor")])
     cast.ann.send(cast.sending(cast.ann, retyping))
     after = cast.form(cast.bo)
-    expect after.texts(css(".tile")) == tiles and after.texts(css(".differences li")) == notes
+    expect after.texts(css(".tile")) == tiles and notes(after) == said
 
     cast.bo.send(cast.sending(cast.bo, retyping))
     expect cast.to_paint() == ["Chloé", "de Vries", "3 februari 2027", "Delft", "Noor"]

@@ -138,8 +138,8 @@ test "a box keeps its typing when its line's note changes because another is rem
     cast = asked()
     cast.add([NewLine { label: "Twin" }])
     cast.both_send(
-      cast.and_for(entry("Zoë"), [("Twin", "Noor")]),
-      cast.and_for(entry("Noor"), [("Twin", "Zoë")]),
+      cast.with_lines(entry("Zoë"), [("Twin", "Noor")]),
+      cast.with_lines(entry("Noor"), [("Twin", "Zoë")]),
     )
 
     tab = cast.form(cast.ann)

@@ -2,7 +2,7 @@ import test_tabs { css }
 import server/scenarios { TestClient, becomes_true }
 import ../share/inscription { Field, Kind, original_fields }
 import ./account { joined }
-import ./cast { Cast, agreed, asked, disputed, retyped, verdict_on }
+import ./cast { Answers, Cast, agreed, asked, disputed, retyped, verdict_on }
 import ./choosing { NewLine }
 import ./main { play }
 import ./sheet
@@ -106,7 +106,7 @@ fn Slate.agreed(self) -> Text? {
 fn take_step(cast: Cast, edit slates: List<Slate>, step: Step) {
   match step {
     :send(who, odd_one) => {
-      var typed = retyped()
+      var typed = Answers()
       for i in 0..slates.size {
         if slates[i].of(who) is not none { continue }
         field = copy slates[i].field

@@ -47,7 +47,7 @@ test "a leaver's sealed answers are discarded, even if they're asked again" {
     cast.ann.send(cast.sending(cast.ann, entry()))
     cast.painter.send(cast.replacing("ann", "cy"))
     cast.painter.send(cast.replacing("cy", "ann"))
-    expect cast.ann.send(Server.spelling.get(cast.id)).my_sealed == retyped()
+    expect cast.ann.send(Server.spelling.get(cast.id)).my_sealed.is_empty()
   })
 }
 

@@ -3,10 +3,11 @@ import test_tabs { css }
 import server/scenarios { TestClient, anonymous, checkpoint }
 import ./cast { Cast, accepted, retyped }
 import ./choosing { NewLine }
+import ./forms { notes, type_date }
 import ./main { play_on }
 import ./reset
 import ./sheet
-import ./spelling { type_date }
+import ./spelling
 import ./studio
 
 with scenarios
@@ -53,13 +54,15 @@ test "a disputed plate opens with its four lines, its history and its sealed ans
 test "it can be given an extra date, which may be in the future" with test_tabs {
   play_saved("De Vries baby", cast => {
     cast.add([NewLine { label: "Baptism", kind: :date }])
-    cast.bo.send(cast.sending(cast.bo, cast.and_for(retyped("Zoë"), [("Baptism", "05-06-2030")])))
+    cast.bo.send(cast.sending(cast.bo, cast.with_lines(retyped("Zoë"), [
+      ("Baptism", "05-06-2030"),
+    ])))
     ann = cast.form(cast.ann)
     expect ann.texts(css("#line-first_name .lettering")) == ["Zoë"]
     type_date(ann, "6", "5", "2030")
     ann.click("Send my answers")
     for tab in [ann, cast.form(cast.bo)] {
-      expect tab.texts(css(".differences li")) == ["The day and the month are swapped."]
+      expect notes(tab) == ["The day and the month are swapped."]
     }
   })
 }
@@ -68,7 +71,7 @@ test "a whole entry is still sealed, each answer for its own line" with test_tab
   play_saved("Sealed", cast => {
     expect cast.form(cast.bo).texts(css(".sealed p"))
       == ["Zoë", "de Vries", "3 april 2026", "Left off the plate"]
-    expect cast.ann.send(Server.spelling.get(cast.id)).my_sealed == retyped()
+    expect cast.ann.send(Server.spelling.get(cast.id)).my_sealed.is_empty()
   })
 }
 

@@ -2,7 +2,7 @@
 import test_tabs
 import server/scenarios { checkpoint, wait }
 import ../share/inscription { Field, original_fields }
-import ./cast { Answers, Cast, asked, entry, length, retyped, weight, with_line }
+import ./cast { Answers, Cast, asked, entry, length, weight, with_line }
 import ./main { play }
 import ./asking
 import ./people { id_of }
@@ -26,7 +26,7 @@ fn Cast.wait_for_bo(self, compared: Field, sealed: Field) {
   (right, wrong) = right_and_wrong(compared)
   whole = entry(date: "03-04-2026")
   @both_send(with_line(whole, compared, right), with_line(whole, compared, wrong))
-  @ann.send(@sending(@ann, with_line(retyped(), compared, right)))
+  @ann.send(@sending(@ann, with_line(Answers(), compared, right)))
   @painter.send(Server.reopening.by_painter(@id, 1, sealed, "Why?"))
 }
 
@@ -54,7 +54,7 @@ fn Cast.others_get(self, typed: Answers) -> List<Text> {
 
 fn check_others_get_the_same(compared: Field, sealed: Field, bo_agrees: Bool) {
   ((right, wrong), (one, another)) = (right_and_wrong(compared), two_secrets(sealed))
-  retyping = with_line(retyped(), compared, if bo_agrees { right } else { wrong })
+  retyping = with_line(Answers(), compared, if bo_agrees { right } else { wrong })
   play(() => {
     first = asked()
     first.wait_for_bo(compared, sealed)
@@ -85,7 +85,7 @@ test "nor does an extra line that's sealed as the original four are agreed" with
       cast = first.another()
       cast.ann.send(cast.sending(cast.ann, entry()))
       cast.add([weight, length])
-      cast.others_get(cast.and_for(entry(), [("Weight", grams), ("Length", "50½")]))
+      cast.others_get(cast.with_lines(entry(), [("Weight", grams), ("Length", "50½")]))
     })
 
     expect got[0] == got[1]

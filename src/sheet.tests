@@ -265,7 +265,7 @@ fn with_twelve_lines(occasion: Occasion = :birth) -> Cast {
 }
 
 fn Cast.twelve_answers(self) -> Answers {
-  @and_for(entry("Zoë Renée Wilhelmina", date: "23-09-2026", place: "'s-Hertogenbosch"), [
+  @with_lines(entry("Zoë Renée Wilhelmina", date: "23-09-2026", place: "'s-Hertogenbosch"), [
     ("Time of birth", "21:05"),
     ("Weight", "3450"),
     ("Length", "50½"),

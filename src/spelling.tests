@@ -5,7 +5,8 @@ import test_tabs { BrowserTab, css }
 import server/scenarios { TestClient, anonymous, becomes_true, kill, start, wait }
 import ../share/inscription { original_fields }
 import ./account { joined }
-import ./cast { Cast, asked, disputed, entry, retyped, verdict_on }
+import ./cast { Answers, Cast, asked, disputed, entry, retyped, verdict_on }
+import ./forms { fill_in, notes, type_date }
 import ./main { play }
 import ./orders
 import ./reopening
@@ -137,18 +138,6 @@ test "an answer counts once, even if the server crashes or its disk fails as it'
 
 // ## Through the page
 
-pub fn type_date(tab: BrowserTab, day: Str, month: Str, year: Str) {
-  tab.type("Day", day)
-  tab.type("Month", month)
-  tab.type("Year", year)
-}
-
-fn fill_in(tab: BrowserTab, given_names: Str) {
-  tab.type("Given names", given_names)
-  tab.type("Family name", "de Vries")
-  type_date(tab, "3", "2", "2027")
-}
-
 test "two relatives fill in the form, and both see the agreed plate" with test_tabs {
   play(() => {
     cast = asked()
@@ -251,8 +240,7 @@ test "both see what differs, under the right names, and retype just those lines"
     expect bo.texts(css("#line-first_name .authors span")) == ["ann", "You"]
     expect bo.texts(css(".differs .tile")) == ["ë", "e", "1", "2", "2", "1"]
     expect bo.texts(css("#line-first_name .sr-only")) == ["ann: Z, o, ë. You: Z, o, e."]
-    expect ann.texts(css(".differences li"))
-      == ["An accent differs.", "The day and the month are swapped."]
+    expect notes(ann) == ["An accent differs.", "The day and the month are swapped."]
     expect ann.count(css("input")) == 4 and ann.value("Given names") == ""
 
     for tab in [copy ann, bo] {
@@ -272,8 +260,8 @@ test "partners in the opposite order are pointed out" with test_tabs {
       entry("Daan", date: "12-06-2027", family_name: "Noor", place: ""),
       entry("Noor", date: "12-06-2027", family_name: "Daan", place: ""),
     )
-    notes = cast.form(cast.ann).texts(css(".differences li"))
-    expect notes == List.filled(2, Text("The two names are the other way round."))
+    expect notes(cast.form(cast.ann))
+      == List.filled(2, Text("The two names are the other way round."))
   })
 }
 
@@ -322,7 +310,7 @@ fn Cast.answer_all(self, relative: TestClient, differs: [Bool; 4]) -> List<Field
   awaited = awaited_lines(relative.send(Server.spelling.get(@id)))
   if awaited.is_empty() { return [] }
 
-  var typed = retyped()
+  var typed = Answers()
   for field in awaited {
     typed.set(
       field,
@@ -349,7 +337,7 @@ fn make_move(cast: Cast, laptop: BrowserTab, edit drafts: Map<Field, Text>, move
     :ann_sends => for field in cast.answer_all(cast.ann, [false; 4]) { drafts.set(field, "") }
     :ann_takes_back => {
       sealed = cast.anns_view().my_sealed
-      if sealed != retyped() { laptop.click("Change my answers") }
+      if not sealed.is_empty() { laptop.click("Change my answers") }
       for field in original_fields {
         if sealed.get(field) is some(answer) {
           drafts.set(field, if field == :date { Text(answer[6..]) } else { answer })
@@ -380,7 +368,7 @@ fn check_form_after_each(moves: [Move]) {
       request = cast.anns_view()
       for field in awaited_lines(request) { expect laptop.value(box(field)) == drafts[field] }
       expect laptop.is_visible("Send my answers") == not awaited_lines(request).is_empty()
-      expect laptop.is_visible("Change my answers") == (request.my_sealed != retyped())
+      expect laptop.is_visible("Change my answers") == not request.my_sealed.is_empty()
     }
   })
 }

@@ -89,6 +89,6 @@ test "a canceled plate takes no more answers, and its sealed ones are discarded"
     expect cast.bo.send(cast.sending(cast.bo, entry())) fails e and e.message == canceled
     expect cast.painter.send(Server.stages.mark_fired(cast.id)) fails e and e.message == canceled
     anns = cast.ann.send(Server.spelling.get(cast.id))
-    expect anns.my_sealed == retyped() and not anns.me.is_awaited and not anns.other.is_awaited
+    expect anns.my_sealed.is_empty() and not anns.me.is_awaited and not anns.other.is_awaited
   })
 }
