@@ -206,7 +206,7 @@ test "the painter adds lines to an open plate, up to eight" with test_tabs {
   })
 }
 
-test "a change that comes while she's adding lines stops her once" with test_tabs {
+test "a change that comes while the painter is adding lines stops her once" with test_tabs {
   play(() => {
     cast = agreed()
     tab = cast.plate_screen()

@@ -84,7 +84,7 @@ test "a capital that stays at the front isn't part of a swap" {
   check_words("Eline", "leine", ["E/l", "l/e"], [:swapped_letters, :capital])
 }
 
-test "what else differs in words that have moved is named too" {
+test "a slip in words that have moved is named beside their order" {
   expect of_words("Jan Piet", "piet Jan").differences == [:word_order, :capital]
   expect of_words("Jan Piet", "Piet  Jan").differences == [:word_order, :space]
   expect of_words("Jan Anne-Marie", "Anne–Marie Jan").keys == ["-"]
@@ -119,7 +119,10 @@ test "both answers are shown whole, and are marked just if they differ" (
   check_nothing_is_hidden(first, second)
 }
 
-test "that holds for answers that are nearly the same" (first: List<u8>, second: List<u8>) {
+test "answers that are nearly the same are shown whole, and are marked just if they differ" (
+  first: List<u8>,
+  second: List<u8>,
+) {
   pieces: [Str] = ["e", "é", "E", "\u{301}", " ", "-", "n", "ĳ"]
   check_nothing_is_hidden(
     first.map(n => pieces[n % 8]).join(""),

@@ -31,7 +31,7 @@ test "a straight and a curly apostrophe are settled by a key" with test_tabs {
   })
 }
 
-test "another difference is named too, and nobody has to use the key" with test_tabs {
+test "a capital is named beside an apostrophe, and nobody has to use the key" with test_tabs {
   play(() => {
     cast = disputed("‘t Hart", "’t hart", field: :second_name)
     for tab in cast.forms() {
@@ -45,7 +45,8 @@ test "another difference is named too, and nobody has to use the key" with test_
   })
 }
 
-test "each character gets a key, which goes where the caret is" with test_tabs {
+test "each character that two keyboards made differently gets a key, which types at the caret"
+    with test_tabs {
   play(() => {
     cast = disputed("Nguy\u{1ec5}n Anne-Marije", "Nguye\u{302}\u{303}n Anne\u{2013}Marije")
     for tab in cast.forms() {
@@ -141,7 +142,7 @@ fn awkward_letters() -> List<Stroke> {
   found
 }
 
-test "each gets its one key, with or without a letter too many beside it" {
+test "every awkward character gets its one key, with or without a letter too many beside it" {
   (before, after) = each(("", ""), ("9", ""), ("", "9"))
   for stroke in awkward_signs() + awkward_letters() {
     comparison = differences.of_words("1{stroke.anns}2", "1{before}{stroke.bos}{after}2")

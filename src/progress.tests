@@ -30,7 +30,8 @@ test "partners are the other way round even if an accent differs too" with test_
   play(() => check_both_lines(wedding(("Zoë", "Daan"), ("Daan", "Zoe")), [:order, :accent], []))
 }
 
-test "or a keyboard's apostrophe, whose key both lines offer" with test_tabs {
+test "partners are the other way round despite an apostrophe, whose key both lines offer"
+    with test_tabs {
   play(() => {
     tab = wedding(("Sean O'Brien", "Emma"), ("Emma", "Sean O’Brien"))
     check_both_lines(tab, [:order, :two_apostrophes], ["'"])
@@ -41,7 +42,7 @@ test "names that match just as well where they stand aren't the other way round"
   play(() => check_both_lines(wedding(("Sam", "Sam"), ("sam", "sam")), [:capital], []))
 }
 
-test "twins are too, and a sealed retyping changes none of it" with test_tabs {
+test "twins are the other way round despite a capital, whatever is sealed for them" with test_tabs {
   play(() => {
     cast = asked()
     cast.add([NewLine { label: "Twin" }])
@@ -106,7 +107,7 @@ table key_for(slip: Difference) -> Str? {
   else             => none
 }
 
-test "both lines get the order, each name's own slip and its key, and nothing else" {
+test "two names that are the other way round get just that note, and each one's slip and key" {
   (one, other) = each((Field.first_name, Field.second_name), (twin, Field.first_name))
   (names, other_names) = (spellings[each(0..spellings.size)], spellings[each(0..spellings.size)])
   if names == other_names { return }

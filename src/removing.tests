@@ -19,7 +19,7 @@ fn remove(tab: BrowserTab, label: Str) {
   tab.click("Remove the line")
 }
 
-test "the original four stay" {
+test "the original four lines can't be removed" {
   play(() => {
     cast = asked()
     for label in cast.labels() {
@@ -98,7 +98,7 @@ test "removing the last dispute agrees the plate, and the history keeps both ans
   })
 }
 
-test "a line isn't removed if it has changed while she was being asked" {
+test "a line isn't removed if it has changed while the painter was confirming" {
   play(() => {
     cast = agreed()
     cast.add([weight])

@@ -96,7 +96,7 @@ test "an order has each line once, and the same order changes nothing" {
   })
 }
 
-test "if another painter changes the lines meanwhile, she's stopped and starts from those" {
+test "a painter who is reordering is stopped by another's change, and starts from that" {
   play(() => {
     cast = agreed()
     tab = cast.plate_screen()

@@ -31,8 +31,7 @@ fn play_saved(order_name: Str, scene: fn(Cast)) {
   })
 }
 
-test "a disputed plate opens with its four lines, its history and its sealed answer"
-    with test_tabs {
+test "a saved dispute opens with its four lines, its history and its sealed answer" with test_tabs {
   play_saved("De Vries baby", cast => {
     tab = cast.plate_screen()
     expect tab.texts(css(".line h3"))
@@ -51,7 +50,8 @@ test "a disputed plate opens with its four lines, its history and its sealed ans
   })
 }
 
-test "it can be given an extra date, which may be in the future" with test_tabs {
+test "a saved plate of four lines can be given an extra date, which may be in the future"
+    with test_tabs {
   play_saved("De Vries baby", cast => {
     cast.add([NewLine { label: "Baptism", kind: :date }])
     cast.bo.send(cast.sending(cast.bo, cast.with_lines(retyped("Zoë"), [
@@ -67,7 +67,7 @@ test "it can be given an extra date, which may be in the future" with test_tabs 
   })
 }
 
-test "a whole entry is still sealed, each answer for its own line" with test_tabs {
+test "a saved entry of four lines is still sealed, each answer for its own line" with test_tabs {
   play_saved("Sealed", cast => {
     expect cast.form(cast.bo).texts(css(".sealed p"))
       == ["Zoë", "de Vries", "3 april 2026", "Left off the plate"]
@@ -75,7 +75,7 @@ test "a whole entry is still sealed, each answer for its own line" with test_tab
   })
 }
 
-test "a locked plate has the sheet that it had" {
+test "a plate that was locked with four lines has the sheet that it had" {
   play_saved("Locked", cast => {
     locked = cast.painter.send(Server.sheet.get(cast.id))
     expect locked.status == :locked and locked.revision == 1

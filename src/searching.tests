@@ -153,7 +153,8 @@ test "a first answer isn't searched while it's sealed" with test_tabs {
   })
 }
 
-test "nor is a retyped one, so the last two count until it's compared" with test_tabs {
+test "a retyped answer isn't searched while it's sealed, so the last two still count"
+    with test_tabs {
   play(() => {
     smit = two_plates().0.another(new_plate("Order 103"))
     smit.both_send(entry("Marije"), entry("Marijke"))

@@ -119,7 +119,7 @@ test "no screen lets the browser reorder or translate an answer" with test_tabs 
   })
 }
 
-test "nor an extra line's" with test_tabs {
+test "no screen lets the browser reorder or translate an extra line's answer" with test_tabs {
   play(() => {
     cast = agreed()
     cast.add([NewLine { label: "Twin" }])

@@ -380,7 +380,7 @@ test "after any moves, the form has just this round's typing, and each button th
   check_form_after_each(moves)
 }
 
-test "that holds when a round ends just as the last one did" with test_tabs {
+test "the form has just this round's typing when a round ends as the last one did" with test_tabs {
   round: List<Move> = [:bo_sends([true; 4]), :ann_types, :painter_restyles, :ann_sends]
   check_form_after_each(round + round)
 }

@@ -37,7 +37,7 @@ test "if the words move and what's between them stays, only the order is named" 
   )
 }
 
-test "and so it is if two parts change places, each with its own hyphens and commas" (
+test "if two parts change places with their hyphens and commas, only the order is named" (
   picks: [Pick; 5],
 ) {
   ((words, _, between), at) = (shuffled(picks), each(1..5))
@@ -62,7 +62,7 @@ const slips: List<(Text, Text, List<Difference>)> = [
   ("van Dam", "vanD am", [:space]),
 ]
 
-test "another slip is named as it would be alone, wherever its word has gone" (picks: [Pick; 3]) {
+test "a slip in a word that has moved is named as it would be alone" (picks: [Pick; 3]) {
   (words, moved, _) = shuffled(picks)
   if words == moved { return }
   (from, to) = (each(0..=3), each(0..=3))
