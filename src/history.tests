@@ -1,14 +1,12 @@
 import calls { Seen }
 import test_tabs { css }
-import server/scenarios { anonymous, checkpoint }
-import ./cast { accepted, agreed, asked, contact, entry, retyped }
-import ./main { play, play_on }
+import server/scenarios
+import ./cast { agreed, asked, contact, entry, retyped }
+import ./main { play }
 import ./people { id_of }
 import ./reopening
 import ./replacing
-import ./reset
 import ./stages
-import ./studio
 
 with scenarios
 
@@ -63,37 +61,5 @@ test "the history outlasts a fresh start, and is only for painters" with test_ta
     ]
     expect entries[2].details == [[:words("“Was it January?”")]]
     expect cast.ann.send(Server.history.of_plate(cast.id)) fails e and e.kind is :forbidden
-  })
-}
-
-// The server wrote this store before the history had addresses. Its accounts are made up.
-const old_head: [u8] = embed "../test/saved_before_addresses/state.0"
-const old_journal: [u8] = embed "../test/saved_before_addresses/state.1"
-
-test "a plate from before there were addresses opens, with its history as it was" with test_tabs {
-  play_on([("data/state.0", old_head), ("data/state.1", old_journal)], () => {
-    // A scene can't check a password that was hashed outside it.
-    since = checkpoint()
-    anonymous().send(Server.reset.send_link("admin@example.com"))
-    painter = accepted("admin", since)
-    [open, canceled] = painter.send(Server.studio.list()) else panic("it has two plates")
-
-    painter.send(Server.reopening.by_painter(open.id, 3, :second_name, "With a capital?"))
-    tab = painter.open_tab("/plates/{open.id}")
-    expect tab.texts(css(".history strong")) == [
-      "{admin} reopened “Family name”",
-      "Admin reopened “Date of birth”",
-      "bo reopened “Given names”",
-      "ann and bo both answered",
-      "Admin reminded bo",
-      "Admin asked ann and bo",
-    ]
-    expect tab.texts(css(".history .detail")).last()
-      == "Place of birth: ann typed “'s-Hertogenbosch”, bo typed “’s-Hertogenbosch”"
-    expect tab.texts(css("#line-first_name .objection strong")) == ["A relative reopened this line"]
-    expect tab.texts(css("#line-date .objection strong")) == ["A painter reopened this line"]
-
-    expect painter.open_tab("/plates/{canceled.id}").texts(css(".history strong"))
-      == ["Admin canceled the plate", "Admin asked cy in place of bo", "Admin asked ann and bo"]
   })
 }

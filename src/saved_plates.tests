@@ -1,10 +1,11 @@
-// The server wrote this store when every plate had four lines. Its accounts are made up.
+// Earlier releases wrote these stores, which still have to open. Their accounts are made up.
 import test_tabs { css }
 import server/scenarios { TestClient, anonymous, checkpoint }
 import ./cast { Cast, accepted, retyped }
 import ./choosing { NewLine }
 import ./forms { notes, type_date }
 import ./main { play_on }
+import ./reopening
 import ./reset
 import ./sheet
 import ./spelling
@@ -12,15 +13,17 @@ import ./studio
 
 with scenarios
 
-const old_head: [u8] = embed "../test/saved_with_four_lines/state.0"
-const old_journal: [u8] = embed "../test/saved_with_four_lines/state.1"
-
 // A scene can't check a password that was hashed outside it.
 fn with_new_password(name: Str) -> TestClient {
   since = checkpoint()
   anonymous().send(Server.reset.send_link("{name}@example.com"))
   accepted(name, since)
 }
+
+// ## From when every plate had four lines
+
+const old_head: [u8] = embed "../test/saved_with_four_lines/state.0"
+const old_journal: [u8] = embed "../test/saved_with_four_lines/state.1"
 
 fn play_saved(order_name: Str, scene: fn(Cast)) {
   play_on([("data/state.0", old_head), ("data/state.1", old_journal)], () => {
@@ -80,5 +83,35 @@ test "a plate that was locked with four lines has the sheet that it had" {
     locked = cast.painter.send(Server.sheet.get(cast.id))
     expect locked.status == :locked and locked.revision == 1
     expect locked.lines.map(line => line.text) == ["Zoë", "de Vries", "3 april 2026", "Delft"]
+  })
+}
+
+// ## From before the history had addresses
+
+const first_head: [u8] = embed "../test/saved_before_addresses/state.0"
+const first_journal: [u8] = embed "../test/saved_before_addresses/state.1"
+
+test "a plate from before there were addresses opens, with its history as it was" with test_tabs {
+  play_on([("data/state.0", first_head), ("data/state.1", first_journal)], () => {
+    painter = with_new_password("admin")
+    [open, canceled] = painter.send(Server.studio.list()) else panic("it has two plates")
+
+    painter.send(Server.reopening.by_painter(open.id, 3, :second_name, "With a capital?"))
+    tab = painter.open_tab("/plates/{open.id}")
+    expect tab.texts(css(".history strong")) == [
+      "admin@example.com (Admin) reopened “Family name”",
+      "Admin reopened “Date of birth”",
+      "bo reopened “Given names”",
+      "ann and bo both answered",
+      "Admin reminded bo",
+      "Admin asked ann and bo",
+    ]
+    expect tab.texts(css(".history .detail")).last()
+      == "Place of birth: ann typed “'s-Hertogenbosch”, bo typed “’s-Hertogenbosch”"
+    expect tab.texts(css("#line-first_name .objection strong")) == ["A relative reopened this line"]
+    expect tab.texts(css("#line-date .objection strong")) == ["A painter reopened this line"]
+
+    expect painter.open_tab("/plates/{canceled.id}").texts(css(".history strong"))
+      == ["Admin canceled the plate", "Admin asked cy in place of bo", "Admin asked ann and bo"]
   })
 }

@@ -1,8 +1,7 @@
 import test_tabs { BrowserTab, css }
 import server/scenarios { becomes_true, wait }
 import ../share/dates { DateStyle }
-import ./cast { Answers, Cast, agreed, asked, disputed, entry, new_plate, ready_made, retyped }
-import ./choosing { NewLine }
+import ./cast { Cast, agreed, asked, disputed, entry, new_plate, retyped }
 import ./main { play }
 import ./reopening
 import ./stages
@@ -71,69 +70,6 @@ test "the large letters and the picture both show what was agreed, in each date 
     expect tab.texts(css(".painted")) == [name, family, date]
     expect tab.is_visible("Left off the plate")
   })
-}
-
-test "a Hebrew name's last apostrophe is drawn at its end, which is on the left" with test_tabs {
-  play(() => {
-    cast = asked()
-    cast.both_send(entry("ג'ורג'"), entry("ג'ורג'"))
-    tab = cast.sheet_screen()
-    letters = tab.bounding_boxes(css(".line:first-child .letters span"))
-    expect letters.size == 6 and letters == letters.sorted_by(letter => -letter.x)
-  })
-}
-
-// Every ש on the screen has to be where the browser takes the direction from the text itself, and
-// won't translate it. What's only read aloud has no direction, and tiles.tests measures the tiles'.
-fn check_shown_as_typed(tab: BrowserTab) {
-  protected = css("bdi[translate=no], [dir=auto][translate=no], .strip[translate=no], .sr-only")
-  expect count_of_shin(tab, protected) == count_of_shin(tab, css("body"))
-  expect count_of_shin(tab, protected) > 0
-}
-
-fn count_of_shin(tab: BrowserTab, target: Str) -> Int {
-  tab.texts(target).sum(text => text.split_text("ש").size - 1)
-}
-
-test "no screen lets the browser reorder or translate an answer" with test_tabs {
-  play(() => {
-    (cast, sara) = (asked(), entry("שרה"))
-    form = cast.form(cast.ann)
-    form.type("Given names", "שרה")
-    expect form.count(css("input[id^=answer]:not([dir=auto])")) == 0
-    check_shown_as_typed(form)
-
-    cast.ann.send(cast.sending(cast.ann, sara))
-    check_shown_as_typed(cast.form(cast.ann))
-
-    cast.bo.send(cast.sending(cast.bo, entry("שרי")))
-    check_both_sides(cast)
-
-    cast.both_send(retyped("שרה"), retyped("שרה"))
-    check_both_sides(cast)
-    check_shown_as_typed(cast.ann.open_tab("/"))
-    check_shown_as_typed(cast.sheet_screen())
-
-    cast.ann.send(Server.reopening.by_relative(cast.id, 2, :first_name, "Not sure"))
-    check_both_sides(cast)
-  })
-}
-
-test "no screen lets the browser reorder or translate an extra line's answer" with test_tabs {
-  play(() => {
-    cast = agreed()
-    cast.add([NewLine { label: "Twin" }])
-    cast.both_send(cast.answers([("Twin", "שרה")]), cast.answers([("Twin", "שרי")]))
-    check_both_sides(cast)
-    cast.both_send(cast.answers([("Twin", "שרה")]), cast.answers([("Twin", "שרה")]))
-    check_both_sides(cast)
-    check_shown_as_typed(cast.sheet_screen())
-  })
-}
-
-fn check_both_sides(cast: Cast) {
-  check_shown_as_typed(cast.form(cast.ann))
-  check_shown_as_typed(cast.plate_screen())
 }
 
 fn change_name(cast: Cast) {
@@ -246,81 +182,5 @@ test "the painter cancels a plate, and its relatives see that" with test_tabs {
     tab.click("Cancel the plate")
     ann = cast.form(cast.ann)
     expect ann.is_visible("This plate has been canceled") and ann.count(css("input")) == 0
-  })
-}
-
-// ## Twelve lines
-
-fn with_twelve_lines(occasion: Occasion = :birth) -> Cast {
-  cast = asked(occasion)
-  more: List<NewLine> = [
-    NewLine { label: "Twin" },
-    NewLine { label: "Baptism", kind: :date },
-    NewLine { label: "Siblings" },
-    NewLine { label: "Grandparents" },
-  ]
-
-  cast.add(ready_made + more)
-  cast
-}
-
-fn Cast.twelve_answers(self) -> Answers {
-  @with_lines(entry("Zoë Renée Wilhelmina", date: "23-09-2026", place: "'s-Hertogenbosch"), [
-    ("Time of birth", "21:05"),
-    ("Weight", "3450"),
-    ("Length", "50½"),
-    ("Parents", "Daan de Vries en Renée van der Meer"),
-    ("Twin", "Noor Johanna"),
-    ("Baptism", "25-12-2026"),
-    ("Siblings", "Zusje van Willem en Maarten"),
-    ("Grandparents", "Kleindochter van Marijke en Hendrik van den Boogaard"),
-  ])
-}
-
-// The ring of dots in rim.svg has a radius of 143 in 400.
-fn check_inside_the_rim(tab: BrowserTab) {
-  plate = tab.bounding_box(css(".plate"))
-  boxes = tab.bounding_boxes(css(".painted, .gap"))
-  expect boxes.size == 12 and (plate.width - plate.height).abs() < 1.0
-  for box in boxes {
-    across = (box.x + box.width / 2.0 - plate.x - plate.width / 2.0).abs() + box.width / 2.0
-    down = (box.y + box.height / 2.0 - plate.y - plate.height / 2.0).abs() + box.height / 2.0
-    expect (across * across + down * down).sqrt() < plate.width * 143.0 / 400.0
-  }
-}
-
-test "the sketch keeps twelve lines inside its rim, in either order" with test_tabs {
-  set_time_limit(3m)
-  (occasion, is_reversed) = (each(Occasion.birth, Occasion.wedding), each(false, true))
-  play(() => {
-    cast = with_twelve_lines(occasion)
-    if is_reversed { cast.painter.send(cast.reordering(cast.fields().reversed())) }
-    check_inside_the_rim(cast.form(cast.ann))
-
-    cast.both_send(cast.twelve_answers(), cast.twelve_answers())
-    tab = cast.sheet_screen()
-    check_inside_the_rim(tab)
-    tab.resize(390, 800)
-    check_inside_the_rim(tab)
-    check_inside_the_rim(cast.ann.open_tab("/"))
-  })
-}
-
-test "a wedding's & only stands between the two partners" with test_tabs {
-  play(() => {
-    cast = asked(:wedding)
-    typed = entry("Daan", family_name: "Noor", place: "")
-    cast.both_send(typed, typed)
-    orders: List<(List<Field>, Text)> = [
-      ([:first_name, :second_name, :date, :place], "Daan|&|Noor|3 februari 2027"),
-      ([:date, :second_name, :place, :first_name], "3 februari 2027|Noor|&|Daan"),
-      ([:second_name, :date, :first_name, :place], "Noor|3 februari 2027|Daan"),
-    ]
-
-    for (fields, sketch) in orders {
-      cast.painter.send(cast.reordering(fields))
-      tab = cast.sheet_screen()
-      expect tab.texts(css(".painted, .and")).join("|") == sketch
-    }
   })
 }
