@@ -54,41 +54,15 @@ fn notes(first: Str, second: Str) -> List<Text> {
 }
 
 const swap_note = "Two letters are swapped."
-const order_note = "The words are in another order."
 
 test "two letters that have changed places are said to be swapped" {
   expect notes("Marie", "Maire") == [swap_note] and notes("Thijs", "Thjis") == [swap_note]
   expect notes("Anne", "Ane") == [Difference.extra_letter.note]
 }
 
-test "the same words in another order are said to be just that" {
-  expect notes("Jan Piet", "Piet Jan") == [order_note]
-}
-
-test "a hyphen or a comma ends a word, and isn't named if it has only moved with the order" {
-  expect notes("Jansen-de Vries", "de Vries-Jansen") == [order_note]
-  expect notes("Anna, Maria", "Maria, Anna") == [order_note]
-  expect notes("Anne-Marie", "Marie-Anne") == [order_note]
-  expect of_words("Anne-Marie", "Marie Anne").differences == [:word_order, :punctuation]
-  expect of_words("Anne-Marie Louise", "Anne Marie-Louise").differences == [:punctuation]
-}
-
-test "the order of the words that both have is named, though another word differs" {
-  expect of_words("Anna Maria Sofia", "Maria Anna Sophia").differences
-    == [:word_order, :extra_letter, :letter]
-  expect of_words("Anna Maria Sofia", "Anna Maria Sophia").differences == [:extra_letter, :letter]
-}
-
 test "a capital that stays at the front isn't part of a swap" {
   check_words("Eline", "Leine", ["E/L", "l/e"], [:swapped_letters])
   check_words("Eline", "leine", ["E/l", "l/e"], [:swapped_letters, :capital])
-}
-
-test "a slip in words that have moved is named beside their order" {
-  expect of_words("Jan Piet", "piet Jan").differences == [:word_order, :capital]
-  expect of_words("Jan Piet", "Piet  Jan").differences == [:word_order, :space]
-  expect of_words("Jan Anne-Marie", "Anne–Marie Jan").keys == ["-"]
-  expect of_words("de Vries de Wit", "De Vries de Wit").differences == [:capital]
 }
 
 test "an accent doesn't hide a capital on the same letter" {
@@ -243,15 +217,6 @@ test "a letter that's dropped or changed isn't taken for a swap" {
     expect notes(name, before + after) == [Difference.extra_letter.note]
     expect notes(name, "{before}x{after}") == [Difference.letter.note]
   }
-}
-
-test "any words in any other order get just the note on their order" (picks: [(u8, u8); 4]) {
-  all_words = names.map(it => Text(it)) + ["anna", "Zoe", "’t", "'t", "Maire", "A", "B"]
-  chosen = picks[..each(2..=4)]
-  first = chosen.map(it => all_words[Int(it.0) % all_words.size]).join(" ")
-  second = chosen.sorted_by(it => it.1).map(it => all_words[Int(it.0) % all_words.size]).join(" ")
-  expect notes(first, second) == if first == second { [] } else { [Text(order_note)] }
-  expect of_words(first, second).keys.is_empty()
 }
 
 test "on one letter, an accent and a capital are each named just if they differ" {

@@ -161,33 +161,3 @@ test "the form asks only for the new lines, and no screen speaks of typing again
     expect painter.has_text(css("dialog"), "Every line starts over")
   })
 }
-
-test "extra words get a name's notes and keys, and not the note of two other names" {
-  play(() => {
-    cast = asked()
-    cast.add([parents])
-    cast.both_send(
-      cast.with_lines(entry("Zoë", family_name: "Noor"), [("Parents", "D'Arcy")]),
-      cast.with_lines(entry("Noor", family_name: "Zoë"), [("Parents", "D’Arcy")]),
-    )
-
-    tab = cast.form(cast.ann)
-    expect notes(tab, ".line:last-child") == ["The two keyboards made the apostrophe differently."]
-    tab.click("Put ' in Parents")
-    expect tab.value("Parents") == "'" and tab.value("Given names") == ""
-  })
-}
-
-test "twins' names that are the other way round are pointed out" {
-  play(() => {
-    cast = asked()
-    cast.add([NewLine { label: "Twin" }])
-    cast.both_send(
-      cast.with_lines(entry("Zoë"), [("Twin", "Noor")]),
-      cast.with_lines(entry("Noor"), [("Twin", "Zoë")]),
-    )
-
-    expect notes(cast.form(cast.ann))
-      == List.filled(2, Text("The two names are the other way round."))
-  })
-}

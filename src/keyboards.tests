@@ -3,7 +3,7 @@ import test_tabs { css }
 import unicode
 import server/scenarios
 import ../share/inscription { Field }
-import ./cast { Cast, asked, disputed, entry, retyped, verdict_on }
+import ./cast { Cast, disputed, retyped, verdict_on }
 import ./differences { Difference }
 import ./forms { notes }
 import ./main { play }
@@ -67,14 +67,6 @@ test "the keys are those of the last comparison" with test_tabs {
     cast.both_send(retyped("D'Arcy"), retyped("DArcy"))
     tab.reload()
     expect notes(tab) == [Difference.punctuation.note] and tab.count(css(".keys")) == 0
-  })
-}
-
-test "two names that are the other way round get no key for each other's signs" with test_tabs {
-  play(() => {
-    cast = asked()
-    cast.both_send(entry("D'Arcy", family_name: "O’Neil"), entry("O’Neil", family_name: "D'Arcy"))
-    expect cast.form(cast.ann).count(css(".keys")) == 0
   })
 }
 

@@ -2,7 +2,7 @@
 import test_tabs { BrowserTab, css }
 import server/scenarios
 import ../share/inscription { Extra, original_fields }
-import ./cast { asked, entry, with_line }
+import ./cast { asked, entry, parents, with_line }
 import ./choosing { NewLine }
 import ./differences { Difference }
 import ./forms { notes }
@@ -26,6 +26,18 @@ fn wedding(anns: (Str, Str), bos: (Str, Str)) -> BrowserTab {
   cast.form(cast.bo)
 }
 
+test "partners in the opposite order are pointed out" with test_tabs {
+  play(() => {
+    cast = asked(:wedding)
+    cast.both_send(
+      entry("Daan", date: "12-06-2027", family_name: "Noor", place: ""),
+      entry("Noor", date: "12-06-2027", family_name: "Daan", place: ""),
+    )
+    expect notes(cast.form(cast.ann))
+      == List.filled(2, Text("The two names are the other way round."))
+  })
+}
+
 test "partners are the other way round even if an accent differs too" with test_tabs {
   play(() => check_both_lines(wedding(("Zoë", "Daan"), ("Daan", "Zoe")), [:order, :accent], []))
 }
@@ -40,6 +52,44 @@ test "partners are the other way round despite an apostrophe, whose key both lin
 
 test "names that match just as well where they stand aren't the other way round" with test_tabs {
   play(() => check_both_lines(wedding(("Sam", "Sam"), ("sam", "sam")), [:capital], []))
+}
+
+test "two names that are the other way round get no key for each other's signs" with test_tabs {
+  play(() => {
+    cast = asked()
+    cast.both_send(entry("D'Arcy", family_name: "O’Neil"), entry("O’Neil", family_name: "D'Arcy"))
+    expect cast.form(cast.ann).count(css(".keys")) == 0
+  })
+}
+
+test "twins' names that are the other way round are pointed out" with test_tabs {
+  play(() => {
+    cast = asked()
+    cast.add([NewLine { label: "Twin" }])
+    cast.both_send(
+      cast.with_lines(entry("Zoë"), [("Twin", "Noor")]),
+      cast.with_lines(entry("Noor"), [("Twin", "Zoë")]),
+    )
+
+    expect notes(cast.form(cast.ann))
+      == List.filled(2, Text("The two names are the other way round."))
+  })
+}
+
+test "extra words get a name's notes and keys, and not the note of two other names" with test_tabs {
+  play(() => {
+    cast = asked()
+    cast.add([parents])
+    cast.both_send(
+      cast.with_lines(entry("Zoë", family_name: "Noor"), [("Parents", "D'Arcy")]),
+      cast.with_lines(entry("Noor", family_name: "Zoë"), [("Parents", "D’Arcy")]),
+    )
+
+    tab = cast.form(cast.ann)
+    expect notes(tab, ".line:last-child") == ["The two keyboards made the apostrophe differently."]
+    tab.click("Put ' in Parents")
+    expect tab.value("Parents") == "'" and tab.value("Given names") == ""
+  })
 }
 
 test "twins are the other way round despite a capital, whatever is sealed for them" with test_tabs {

@@ -253,18 +253,6 @@ test "both see what differs, under the right names, and retype just those lines"
   })
 }
 
-test "partners in the opposite order are pointed out" with test_tabs {
-  play(() => {
-    cast = asked(:wedding)
-    cast.both_send(
-      entry("Daan", date: "12-06-2027", family_name: "Noor", place: ""),
-      entry("Noor", date: "12-06-2027", family_name: "Daan", place: ""),
-    )
-    expect notes(cast.form(cast.ann))
-      == List.filled(2, Text("The two names are the other way round."))
-  })
-}
-
 test "an accented letter can be picked, and goes where the caret is" with test_tabs {
   play(() => {
     cast = asked()

@@ -1,6 +1,64 @@
 // Words in another order, with anything between them and any other slip.
 import ./differences { Difference, of_words }
 
+fn check(first: Str, second: Str, expected: [Difference]) {
+  wanted = Difference.all.filter(it => expected.has(it))
+  expect (first, second, of_words(first, second).differences) == (first, second, wanted)
+  expect (second, first, of_words(second, first).differences) == (second, first, wanted)
+}
+
+test "the same words in another order are said to be just that" {
+  check("Jan Piet", "Piet Jan", [:word_order])
+  expect Difference.word_order.note == "The words are in another order."
+}
+
+test "a hyphen or a comma ends a word, and isn't named if it has only moved with the order" {
+  check("Jansen-de Vries", "de Vries-Jansen", [:word_order])
+  check("Anna, Maria", "Maria, Anna", [:word_order])
+  check("Anne-Marie", "Marie-Anne", [:word_order])
+  expect of_words("Anne-Marie", "Marie Anne").differences == [:word_order, :punctuation]
+  expect of_words("Anne-Marie Louise", "Anne Marie-Louise").differences == [:punctuation]
+}
+
+test "the order of the words that both have is named, though another word differs" {
+  expect of_words("Anna Maria Sofia", "Maria Anna Sophia").differences
+    == [:word_order, :extra_letter, :letter]
+  expect of_words("Anna Maria Sofia", "Anna Maria Sophia").differences == [:extra_letter, :letter]
+}
+
+test "a slip in words that have moved is named beside their order" {
+  expect of_words("Jan Piet", "piet Jan").differences == [:word_order, :capital]
+  expect of_words("Jan Piet", "Piet  Jan").differences == [:word_order, :space]
+  expect of_words("Jan Anne-Marie", "Anne–Marie Jan").keys == ["-"]
+  expect of_words("de Vries de Wit", "De Vries de Wit").differences == [:capital]
+}
+
+test "a word that only one has is named as it would be without the order" {
+  check("Anna Maria", "Sofia Maria Anna", [:word_order, :space, :extra_letter])
+  check("Anna-Maria", "Maria-Anna-Sofia", [:word_order, :punctuation, :extra_letter])
+}
+
+test "a hyphen that has moved by itself is named beside the order" {
+  check("Anne-Marie Louise de Wit", "Anne Marie-Louise Wit de", [:word_order, :punctuation])
+  check("Anne-Marie Louise Wit", "Wit Anne Marie-Louise", [:word_order, :punctuation])
+}
+
+// ## Any words
+
+// Some of these are the same word but for a slip, and any may come twice.
+const near_words: [Str] = [
+  "Marie", "Thijs", "Hannah", "Anna", "Barbara", "Renée", "Zoë", "Nguye\u{302}\u{303}n", "Sanne",
+  "Anne-Marije", "D'Hondt", "Aaron", "Наташа", "שרה", "anna", "Zoe", "’t", "'t", "Maire", "A", "B",
+]
+
+test "any words in any other order get just the note on their order" (picks: [(u8, u8); 4]) {
+  chosen = picks[..each(2..=4)]
+  first = chosen.map(it => near_words[Int(it.0) % near_words.size]).join(" ")
+  second = chosen.sorted_by(it => it.1).map(it => near_words[Int(it.0) % near_words.size]).join(" ")
+  check(first, second, if first == second { [] } else { [:word_order] })
+  expect of_words(first, second).keys.is_empty()
+}
+
 const names: [Str] = ["Anna", "de", "Vries", "Zoë", "'t", "שרה", "12", "D'Hondt"]
 const joints: [Str] = [" ", "-", ", ", ",", " - ", "–", "\u{a0}", "، "]
 
@@ -20,12 +78,6 @@ fn shuffled(picks: [Pick]) -> (List<Text>, List<Text>, List<Text>) {
 
   between = picks[1..].map(pick => Text(joints[Int(pick.joint) % joints.size]))
   (ranked.map(it => it.1), ranked.sorted_by(it => it.0).map(it => it.1), between)
-}
-
-fn check(first: Str, second: Str, expected: [Difference]) {
-  wanted = Difference.all.filter(it => expected.has(it))
-  expect (first, second, of_words(first, second).differences) == (first, second, wanted)
-  expect (second, first, of_words(second, first).differences) == (second, first, wanted)
 }
 
 test "if the words move and what's between them stays, only the order is named" (picks: [Pick; 5]) {
@@ -72,16 +124,6 @@ test "a slip in a word that has moved is named as it would be alone" (picks: [Pi
     second.insert(to, slip)
     check(first.join(" "), second.join(" "), kinds + [:word_order])
   }
-}
-
-test "a word that only one has is named as it would be without the order" {
-  check("Anna Maria", "Sofia Maria Anna", [:word_order, :space, :extra_letter])
-  check("Anna-Maria", "Maria-Anna-Sofia", [:word_order, :punctuation, :extra_letter])
-}
-
-test "a hyphen that has moved by itself is named beside the order" {
-  check("Anne-Marie Louise de Wit", "Anne Marie-Louise Wit de", [:word_order, :punctuation])
-  check("Anne-Marie Louise Wit", "Wit Anne Marie-Louise", [:word_order, :punctuation])
 }
 
 test "leaving words out is no change of order, even if some are equal" (picks: [(u8, Bool); 6]) {
