@@ -1,10 +1,11 @@
 // Scenes get their users from `joined`, `signed_in` and `join_by_form`, and from people.tests.
-import test_tabs { BrowserTab, open_tab }
+import test_tabs { BrowserTab, css, open_tab }
 import server/scenarios {
   Checkpoint, Reply, TestClient, anonymous, as_user, becomes_true, checkpoint, last_as_reply,
 }
 import ./cast { asked }
 import ./main { play }
+import ./notices { inbox }
 import ./people { invited }
 import ./spelling
 
@@ -80,6 +81,20 @@ test "nobody joins without the code that was mailed to their address" with scena
     refusal = if anyone_may_join { "That code is wrong" } else { "You need an invitation" }
     expect post_join("bo", code).contains(refusal)
     expect anonymous().send(Server.account.sign_in("bo@example.com", "a-password")) fails _
+  })
+}
+
+test "a visitor can only sign in, and a call to join is refused and mails nobody"
+    with scenarios, test_tabs {
+  play(() => {
+    expect open_tab("/").texts(css("button")) == ["Sign in"]
+
+    since = checkpoint()
+    code = each(none, some(Text("")), some(Text("k7qm-2x9d-ht4b")))
+    reply = anonymous().post_call(Server.account.join("mal", "mal@example.com", "a-password", code))
+    expect reply.status() == 403 and reply.contains("You need an invitation to join.")
+    expect inbox("mal", since).is_empty()
+    expect anonymous().send(Server.account.sign_in("mal@example.com", "a-password")) fails _
   })
 }
 

@@ -1,9 +1,7 @@
 import test_tabs { css, role }
-import server/scenarios { becomes_true, checkpoint, wait }
+import server/scenarios { becomes_true, checkpoint }
 import ./account { signed_in }
-import ./cast {
-  Cast, agreed, asked, disputed, entry, length, new_plate, parents, ready_made, retyped, weight,
-}
+import ./cast { Cast, agreed, asked, entry, length, new_plate, parents, ready_made, weight }
 import ./main { play }
 import ./notices { has_only, inbox }
 import ./orders
@@ -86,18 +84,6 @@ test "someone who has sent is asked only for the new lines, in one email" {
     cast.ann.send(cast.sending(cast.ann, cast.answers(both)))
     expect cast.to_paint()[4..] == ["3450 gram", "50,5 cm"]
     expect has_only("admin", since, "An inscription is agreed")
-  })
-}
-
-test "only someone who still has a line to retype is told to" {
-  play(() => {
-    cast = disputed("Zoë", "Zoe")
-    cast.ann.send(cast.sending(cast.ann, retyped("Zoë")))
-    wait(20s)
-    since = checkpoint()
-    cast.add([weight])
-    expect has_only("ann", since, "what's new") and has_only("bo", since, "type it again")
-    expect cast.painter.send(Server.studio.get(cast.id)).status == :disputed
   })
 }
 

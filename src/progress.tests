@@ -50,6 +50,13 @@ test "partners are the other way round despite an apostrophe, whose key both lin
   })
 }
 
+test "partners are the other way round even if one's name is joined in another way" with test_tabs {
+  play(() => {
+    tab = wedding(("Anne-Marie", "Daan"), ("Daan", "Annemarie"))
+    check_both_lines(tab, [:order, :capital, :punctuation], [])
+  })
+}
+
 test "names that match just as well where they stand aren't the other way round" with test_tabs {
   play(() => check_both_lines(wedding(("Sam", "Sam"), ("sam", "sam")), [:capital], []))
 }

@@ -1,13 +1,33 @@
 // The drawing of the plate, which is beside the form, the painter's view and the sheet.
 import test_tabs { BrowserTab, css }
-import server/scenarios
+import server/scenarios { wait }
 import ../share/inscription { Field }
 import ../share/occasions { Occasion }
-import ./cast { Answers, Cast, asked, entry, ready_made }
+import ./cast { Answers, Cast, asked, entry, new_plate, ready_made }
 import ./choosing { NewLine }
 import ./main { play }
 
 with scenarios, test_tabs
+
+test "a number is sketched once it fits, and only for the relative who is typing it" {
+  play(() => {
+    cast = asked().another(new_plate(lines: ready_made))
+    (ann, bo) = (cast.form(cast.ann), cast.form(cast.bo))
+    for (box, text) in [("Hour", "9"), ("Minutes", "5"), ("Grams", "34"), ("Centimeters", "5")] {
+      ann.type(box, text)
+    }
+
+    expect ann.count(css(".painted")) == 0
+    for (box, text) in [("Minutes", "05"), ("Grams", "3450"), ("Centimeters", "50")] {
+      ann.type(box, text)
+    }
+
+    ann.click("and a half")
+    expect ann.texts(css(".painted")) == ["9.05 uur", "3450 gram", "50,5 cm"]
+    wait(15s)
+    expect bo.count(css(".painted")) == 0
+  })
+}
 
 fn with_twelve_lines(occasion: Occasion = :birth) -> Cast {
   cast = asked(occasion)

@@ -1,7 +1,9 @@
 import tasks
-import server/scenarios { kill, start }
+import test_tabs { css }
+import server/scenarios { checkpoint, kill, start }
 import ./cast { Cast, agreed, asked, entry, retyped }
 import ./main { play }
+import ./notices { has_only }
 import ./progress { Status }
 import ./reopening
 import ./spelling
@@ -90,5 +92,28 @@ test "a canceled plate takes no more answers, and its sealed ones are discarded"
     expect cast.painter.send(Server.stages.mark_fired(cast.id)) fails e and e.message == canceled
     anns = cast.ann.send(Server.spelling.get(cast.id))
     expect anns.my_sealed.is_empty() and not anns.me.is_awaited and not anns.other.is_awaited
+  })
+}
+
+// How many entries of the plate's history end in these words.
+fn Cast.count_in_history(self, words: Str) -> Int {
+  @plate_screen().texts(css(".history strong")).count(entry => entry.ends_with(words))
+}
+
+test "marking a plate as fired again succeeds, and isn't recorded again" with test_tabs {
+  play(() => {
+    cast = agreed()
+    cast.painter.send(Server.stages.lock(cast.id, 1))
+    for _ in 0..2 { cast.painter.send(Server.stages.mark_fired(cast.id)) }
+    expect cast.count_in_history("marked the plate as fired") == 1
+  })
+}
+
+test "canceling a plate again succeeds, and isn't recorded or mailed again" with test_tabs {
+  play(() => {
+    (cast, since) = (asked(), checkpoint())
+    for _ in 0..2 { cast.painter.send(Server.stages.cancel(cast.id)) }
+    expect cast.count_in_history("canceled the plate") == 1
+    for name in ["ann", "bo"] { expect has_only(name, since, "The plate has been canceled") }
   })
 }

@@ -20,6 +20,12 @@ test "a hyphen or a comma ends a word, and isn't named if it has only moved with
   expect of_words("Anne-Marie Louise", "Anne Marie-Louise").differences == [:punctuation]
 }
 
+test "a family name's small words are in another order only if they've moved" {
+  check("van der Berg", "Berg, van der", [:word_order, :punctuation])
+  check("van der Berg", "Vanderberg", [:capital, :space])
+  check("Daan en Renée", "Renée en Daan", [:word_order])
+}
+
 test "the order of the words that both have is named, though another word differs" {
   expect of_words("Anna Maria Sofia", "Maria Anna Sophia").differences
     == [:word_order, :extra_letter, :letter]
