@@ -2,11 +2,11 @@
 import calls { Seen }
 import server/access_test { Customer }
 import server/scenarios
-import ./account { joined, signed_in }
+import ./account { signed_in }
 import ./cast { Answers, Cast, contact, new_plate, parents, weight }
 import ./main { play }
 import ./orders
-import ./people { id_of, invited }
+import ./people { id_of, invited, new_relative }
 import ./reopening
 import ./replacing
 import ./spelling
@@ -30,11 +30,11 @@ const only_for_admins = """
 // This is called for each of two users, on one server. If the test can't make an export work, it
 // prints a line to add here, and a release waits for that.
 fn set_up_users(name: Str) -> Customer {
-  (user, signed_out, admin) = (joined(name), joined("old-{name}"), signed_in("admin"))
+  (user, signed_out, admin) = (new_relative(name), new_relative("old-{name}"), signed_in("admin"))
   expect signed_out.post("/_calls/sign_out", "").status() == 204
   ((clerk, _), (leaver, leaver_id)) =
     (invited("clerk-{name}", :painter), invited("left-{name}", :painter))
-  cousin = joined("cousin-{name}")
+  cousin = new_relative("cousin-{name}")
   var plate = new_plate(first: name, second: "cousin-{name}", lines: [weight, parents])
   plate.details.message = "For {name}'s niece"
   (answered, _) = (admin.send(Server.orders.start(plate)), admin.send(Server.orders.start(plate)))

@@ -1,10 +1,10 @@
 import calls { Seen }
 import test_tabs
 import server/scenarios { Checkpoint, checkpoint, kill, start, wait }
-import ./account { joined, signed_in }
+import ./account { signed_in }
 import ./cast { accepted, agreed, asked, contact, entry, new_plate, retyped }
 import ./main { play }
-import ./people { id_of }
+import ./people { id_of, new_relative }
 import ./orders
 import ./stages
 import ./reopening
@@ -26,7 +26,7 @@ pub fn has_only(name: Str, since: Checkpoint, subject: Str) -> Bool {
 
 test "someone who has an account is sent the plate's link, and a newcomer just an invitation" {
   play(() => {
-    (_, since) = (joined("ann"), checkpoint())
+    (_, since) = (new_relative("ann"), checkpoint())
     id = signed_in("admin").send(Server.orders.start(new_plate()))
     expect inbox("ann", since) is [email]
       and email.contains("https://app.example/spell/{id}")

@@ -1,16 +1,16 @@
 import test_tabs { css }
 import server/scenarios { anonymous, wait }
-import ./account { joined, signed_in }
+import ./account { signed_in }
 import ./cast { agreed, asked, new_plate }
 import ./main { play }
-import ./people { invited }
+import ./people { invited, new_relative }
 import ./stages
 import ./studio
 
 test "a new studio has no plates, and only a painter may list them" with scenarios {
   play(() => {
     expect signed_in("admin").send(Server.studio.list()).is_empty()
-    expect joined("ann").send(Server.studio.list()) fails e and e.kind is :forbidden
+    expect new_relative("ann").send(Server.studio.list()) fails e and e.kind is :forbidden
     expect anonymous().send(Server.studio.list()) fails e and e.kind is :signed_out
   })
 }

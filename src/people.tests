@@ -14,6 +14,8 @@ pub fn invited(name: Str, role: Role = :relative) -> (TestClient, Text) {
   (signed_in(name), id_of(admin, name))
 }
 
+pub fn new_relative(name: Str) -> TestClient { invited(name).0 }
+
 pub fn id_of(staff: TestClient, name: Str) -> Text {
   everyone = staff.send(Server.people.list())
   copy (everyone.first_where(it => it.email == "{name}@example.com") else panic("not listed")).id

@@ -1,10 +1,10 @@
 import test_tabs { css }
 import server/scenarios { TestClient, becomes_true }
 import ../share/inscription { Field, Kind, original_fields }
-import ./account { joined }
 import ./cast { Answers, Cast, agreed, asked, disputed, retyped, verdict_on }
 import ./choosing { NewLine }
 import ./main { play }
+import ./people { new_relative }
 import ./sheet
 import ./spelling
 import ./stages
@@ -54,7 +54,7 @@ test "a line isn't reopened by a stranger, twice, or from a screen that's behind
   play(() => {
     cast = agreed()
     first = Server.reopening.by_relative(cast.id, 1, :date, "Not sure")
-    expect joined("mal").send(first) fails e and e.kind is :not_found
+    expect new_relative("mal").send(first) fails e and e.kind is :not_found
     cast.ann.send(first)
     expect cast.bo.send(Server.reopening.by_relative(cast.id, 2, :date, "Me neither")) fails e
       and e.message == "That line is still open."

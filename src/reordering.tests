@@ -1,11 +1,10 @@
 // Putting a plate's lines in another order.
 import test_tabs { BrowserTab, css }
 import server/scenarios { becomes_true, checkpoint, wait }
-import ./account { joined }
 import ./cast { agreed, asked, contact, entry, weight }
 import ./choosing { NewLine }
 import ./main { play }
-import ./people { id_of }
+import ./people { id_of, new_relative }
 import ./plate { out_of_date }
 import ./replacing
 import ./stages
@@ -24,7 +23,7 @@ fn move_up(tab: BrowserTab, place: Int, steps: Int) {
 
 test "a twin's name is moved to second place, and stays there for a newcomer" {
   play(() => {
-    (cast, cy) = (agreed(), joined("cy"))
+    (cast, cy) = (agreed(), new_relative("cy"))
     cast.add([NewLine { label: twin }])
     cast.both_send(cast.answers([(twin, "Noor")]), cast.answers([(twin, "Noor")]))
     wait(20s)

@@ -1,11 +1,11 @@
 import calls { ExportCall, Seen }
 import test_tabs { css }
 import server/scenarios { checkpoint }
-import ./account { joined, signed_in }
+import ./account { signed_in }
 import ./cast { Cast, accepted, asked, contact, entry, new_plate, retyped }
 import ./main { play }
 import ./orders
-import ./people { id_of }
+import ./people { id_of, new_relative }
 import ./spelling
 import ./stages
 import ./studio
@@ -53,7 +53,7 @@ test "a leaver's sealed answers are discarded, even if they're asked again" {
 
 test "after a comparison, a newcomer sees nothing of it, and both start over" {
   play(() => {
-    (cast, cy) = (asked(), joined("cy"))
+    (cast, cy) = (asked(), new_relative("cy"))
     cast.both_send(entry("Zoë"), entry("Zoe"))
     cast.ann.send(cast.sending(cast.ann, retyped("Zoë")))
     cast.painter.send(cast.replacing("bo", "cy"))

@@ -4,12 +4,12 @@ import test_tabs { BrowserTab, css }
 import time
 import server/scenarios { becomes_true }
 import ../share/occasions { Occasion }
-import ./account { joined, signed_in }
+import ./account { signed_in }
 import ./cast { Cast, contact, entry, new_plate, parents, ready_made, retyped, weight }
 import ./choosing { NewLine }
 import ./main { play }
 import ./orders
-import ./people { id_of }
+import ./people { id_of, new_relative }
 import ./reopening
 import ./replacing
 import ./stages
@@ -26,13 +26,13 @@ fn found(tab: BrowserTab, search: Str) -> List<Text> {
 }
 
 fn with_no_plate() -> Cast {
-  Cast { painter: signed_in("admin"), ann: joined("ann"), bo: joined("bo"), id: "" }
+  Cast { painter: signed_in("admin"), ann: new_relative("ann"), bo: new_relative("bo"), id: "" }
 }
 
 // Ann and Bo have agreed on Order 101. Ann and Cy have agreed on 102, so its `bo` is Cy.
 fn two_plates() -> (Cast, Cast) {
   people = with_no_plate()
-  with_cy = Cast { ..people, bo: joined("cy") }
+  with_cy = Cast { ..people, bo: new_relative("cy") }
   zoe = people.another(new_plate("Order 101"))
   noor = with_cy.another(new_plate("Order 102", second: "cy"))
   zoe.both_send(entry("Zoë", "03-04-2026"), entry("Zoë", "03-04-2026"))

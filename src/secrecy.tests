@@ -4,14 +4,14 @@ import test_tabs
 import server/scenarios { TestClient, anonymous, checkpoint, wait }
 import server/two_worlds { Worlds }
 import ../share/inscription { Field, original_fields }
-import ./account { joined, signed_in }
+import ./account { signed_in }
 import ./asking
 import ./cast {
   Answers, Cast, asked, contact, disputed, entry, length, new_plate, retyped, weight, with_line,
 }
 import ./main { play }
 import ./orders
-import ./people { id_of, invited }
+import ./people { id_of, invited, new_relative }
 import ./reopening
 import ./replacing
 import ./spelling
@@ -85,7 +85,7 @@ test "nobody else can tell an extra line's sealed answer, whether the line stays
 test "a painter or a stranger who sends an answer can't tell what's sealed" {
   set_time_limit(5m)
   two_worlds.run(play, worlds => {
-    (cast, mal) = (asked(), joined("mal"))
+    (cast, mal) = (asked(), new_relative("mal"))
     guess = seal_either(edit worlds, cast, false, [copy cast.painter, copy mal, anonymous()])
     for outsider in [copy cast.painter, mal] {
       expect outsider.post_call(Server.spelling.send(cast.id, 0, guess)).status() == 404
@@ -158,7 +158,7 @@ fn take_each_step(cast: Cast) {
 test "a newcomer can't tell what was typed before they were asked" {
   set_time_limit(5m)
   two_worlds.run(play, worlds => {
-    (cast, cy) = (asked(), joined("cy"))
+    (cast, cy) = (asked(), new_relative("cy"))
     cast.ann.send(cast.sending(cast.ann, entry("Zoë")))
     _ = worlds.secretly_either(
       owner: cast.painter,

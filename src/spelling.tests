@@ -4,10 +4,10 @@ import test_server
 import test_tabs { BrowserTab, css }
 import server/scenarios { TestClient, anonymous, becomes_true, kill, start, wait }
 import ../share/inscription { original_fields }
-import ./account { joined }
 import ./cast { Answers, Cast, asked, disputed, entry, retyped, verdict_on }
 import ./forms { fill_in, notes, type_date }
 import ./main { play }
+import ./people { new_relative }
 import ./orders
 import ./reopening
 import ./studio
@@ -99,7 +99,7 @@ test "nobody else can see a relative's form or answer it, not even the painter" 
   play(() => {
     cast = asked()
     sending = cast.sending(cast.ann, entry())
-    for outsider in [joined("mal"), copy cast.painter] {
+    for outsider in [new_relative("mal"), copy cast.painter] {
       expect outsider.send(Server.spelling.mine()).is_empty()
       expect outsider.send(Server.spelling.get(cast.id)) fails e and e.kind is :not_found
       expect outsider.send(sending) fails e and e.kind is :not_found

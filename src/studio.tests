@@ -2,11 +2,11 @@ import calls { Edit, Seen }
 import test_tabs { css }
 import time
 import server/scenarios { becomes_true, wait }
-import ./account { joined, signed_in }
+import ./account { signed_in }
 import ./cast { agreed, asked, contact, entry, new_plate }
 import ./main { play }
 import ./orders { NewPlate }
-import ./people { id_of }
+import ./people { id_of, new_relative }
 import ./asking
 import ./history
 import ./reopening
@@ -50,7 +50,7 @@ test "a relative can't open the painter's view, even after becoming a painter" {
 
 test "a relative who becomes a painter can't manage their own plate, but can any other" {
   play(() => {
-    (cast, _) = (agreed(), joined("cy"))
+    (cast, _) = (agreed(), new_relative("cy"))
     (ann, id, bo_id) = (cast.ann, cast.id, id_of(cast.painter, "bo"))
     details = cast.painter.send(Server.studio.get(id)).details
     cast.painter.send(Server.people.set_role(id_of(cast.painter, "ann"), each(:painter, :admin)))
