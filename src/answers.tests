@@ -1,5 +1,5 @@
 import ../share/inscription { Extra, Kind }
-import ./differences
+import ./disputes/differences
 import ./letter_notes
 
 // It's already 2 March in Auckland.

@@ -1,7 +1,7 @@
 // How far a plate has come, as the painter and both relatives may all see it.
 import ../share/inscription { Field }
 import ./account
-import ./differences { Comparison, Pair }
+import ./disputes/differences { Comparison, Pair }
 import ./plate { Dispute, Doubt, Plate }
 import ./sealing { Envelopes }
 import ./state { State }

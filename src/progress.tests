@@ -4,7 +4,7 @@ import server/scenarios
 import ../share/inscription { Extra, original_fields }
 import ./cast { asked, entry, parents, with_line }
 import ./choosing { NewLine }
-import ./differences { Difference }
+import ./disputes/differences { Difference }
 import ./forms { notes }
 import ./main { play }
 import ./plate { Order, Spellers }

@@ -4,7 +4,7 @@ import locale
 import ../../share/dates
 import ../../share/inscription { Field }
 import ../../share/measures
-import ../../src/differences { Comparison }
+import ../../src/disputes/differences { Comparison }
 import ../../src/progress { ShownLine, Verdict }
 import ../../src/reopening
 import ../../src/spelling { Request }

@@ -1,5 +1,5 @@
 // Two answers as rows of tiles, one above the other, with the columns that differ marked.
-import ../../src/differences { Comparison }
+import ../../src/disputes/differences { Comparison }
 import ./strips { Stack }
 
 // Who gave the upper answer and who gave the lower one.

@@ -2,9 +2,9 @@
 // decided in sealing.stet.
 import text_search
 import unicode
-import ../share/dates
-import ../share/inscription { Kind }
-import ../share/measures
+import ../../share/dates
+import ../../share/inscription { Kind }
+import ../../share/measures
 import ./alignment { characters, Column, is_space_or_sign, Piece }
 import ./keyboards
 import ./word_order

@@ -2,12 +2,12 @@
 import test_tabs { css }
 import unicode
 import server/scenarios
-import ../share/inscription { Field }
-import ./cast { Cast, disputed, retyped, verdict_on }
+import ../../share/inscription { Field }
+import ../cast { Cast, disputed, retyped, verdict_on }
 import ./differences { Difference }
-import ./forms { notes }
-import ./main { play }
-import ./spelling
+import ../forms { notes }
+import ../main { play }
+import ../spelling
 
 with scenarios
 

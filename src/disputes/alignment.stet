@@ -1,7 +1,7 @@
 // Lines up two answers, in the way that takes the fewest slips to explain.
 import text_search
 import unicode
-import ../share/rare_letters
+import ../../share/rare_letters
 import ./keyboards
 
 // A character of each answer, as a person would count them. One that's missing is "".
