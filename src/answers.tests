@@ -1,5 +1,5 @@
 import ../share/inscription { Extra, Kind }
-import ./disputes/differences
+import ./disputes/words { of_words }
 import ./letter_notes
 
 // It's already 2 March in Auckland.
@@ -51,8 +51,8 @@ test "a character without ink is refused, or else is named in a dispute and hide
   for character in characters_without_ink() {
     (plain, typed) = ("{before}{after}", Text(unicode.trim("{before}{character}{after}")))
     if typed == plain or problem_with(:first_name, typed) is not none { continue }
-    expect differences.of_words(plain, typed).differences is [it] and it.note.contains("invisible")
-    expect differences.of_words("{plain} de", "{typed} De").differences.has(:capital)
+    expect of_words(plain, typed).differences is [it] and it.note.contains("invisible")
+    expect of_words("{plain} de", "{typed} De").differences.has(:capital)
     expect notes_on(typed) == notes_on(plain)
   }
 }

@@ -1,8 +1,9 @@
 // How far a plate has come, as the painter and both relatives may all see it.
 import ../share/inscription { Field }
 import ./account
-import ./disputes/differences { Comparison, Pair }
-import ./plate { Dispute, Doubt, Plate }
+import ./disputes/differences { Comparison }
+import ./disputes/explaining { explain }
+import ./plate { Doubt, Plate }
 import ./sealing { Envelopes }
 import ./state { State }
 
@@ -60,20 +61,6 @@ pub fn verdict(db: State, plate: Plate, field: Field) -> Verdict {
       reason,
     })
   }
-}
-
-fn explain(plate: Plate, field: Field, dispute: Dispute) -> Comparison {
-  name = disputed_name(plate, field)
-    else return differences.of_answers(field.kind(), dispute.first, dispute.second)
-  others = plate.fields.filter(it => it != field).filter_map(it => disputed_name(plate, it))
-  differences.of_name(name, others)
-}
-
-// Returns none unless this line is for a name, and each relative gave another.
-fn disputed_name(plate: Plate, field: Field) -> Pair? {
-  if field.kind() != :words or field == :place { return none }
-  :disputed(Dispute { first, second, .. }) = plate.line(field) else return none
-  if first.is_empty() or second.is_empty() { none } else { Pair { first, second } }
 }
 
 // Whether any line is waiting for this relative.

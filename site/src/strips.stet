@@ -1,5 +1,5 @@
 // Lays out a dispute's two rows, so that each reads as the sheet would show it.
-import ../../src/disputes/alignment { Column }
+import ../../src/disputes/differences { Column }
 import ./directions { Level }
 
 // The tiles that stand above each other, one for each row of a strip.

@@ -2,10 +2,8 @@
 import text_search
 import unicode
 import ../../share/rare_letters
+import ./differences { Column }
 import ./keyboards
-
-// A character of each answer, as a person would count them. One that's missing is "".
-pub data Column { first: Text, second: Text }
 
 // In a swap, two neighboring letters have changed places.
 pub type Piece = single(Column) | swap(Column, Column)
@@ -80,6 +78,10 @@ pub fn line_up(first: Str, second: Str) -> List<Piece> {
   }
 
   pieces
+}
+
+pub fn columns(first: Str, second: Str) -> List<Column> {
+  line_up(first, second).flat_map(piece => piece.columns())
 }
 
 // The best step from each pair of places in the two answers, worked out from their ends.

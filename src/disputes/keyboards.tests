@@ -4,10 +4,11 @@ import unicode
 import server/scenarios
 import ../../share/inscription { Field }
 import ../cast { Cast, disputed, retyped, verdict_on }
-import ./differences { Difference }
 import ../forms { notes }
 import ../main { play }
 import ../spelling
+import ./differences { Difference }
+import ./words { of_words }
 
 with scenarios
 
@@ -86,22 +87,21 @@ test "a slip or another look-alike gets no key" {
     ("が", "か\u{3099}"),
   )
 
-  expect differences.of_words(first, second).keys.is_empty()
-  expect differences.of_words(second, first).keys.is_empty()
+  expect of_words(first, second).keys.is_empty()
+  expect of_words(second, first).keys.is_empty()
 }
 
 test "a letter gets its key even beside a stray one that's like it" {
-  expect differences.of_words("Aimeé", "Aime\u{301}").keys == ["é"]
+  expect of_words("Aimeé", "Aime\u{301}").keys == ["é"]
 }
 
 test "a letter that has also changed places gets its key as it was typed" {
-  expect differences.of_words("ZOË", "ZE\u{308}O").keys == ["Ë"]
-  expect differences.of_words("Éline", "Le\u{301}ine").keys.is_empty()
+  expect of_words("ZOË", "ZE\u{308}O").keys == ["Ë"]
+  expect of_words("Éline", "Le\u{301}ine").keys.is_empty()
 }
 
 test "a look-alike that has no key is still named beside one that has" {
-  expect differences.of_words("Zoë Dĳk", "Zoe\u{308} Dijk").differences
-    == [:two_accents, :look_alike]
+  expect of_words("Zoë Dĳk", "Zoe\u{308} Dijk").differences == [:two_accents, :look_alike]
 }
 
 // ## Every such character
@@ -137,7 +137,7 @@ fn awkward_letters() -> List<Stroke> {
 test "every awkward character gets its one key, with or without a letter too many beside it" {
   (before, after) = each(("", ""), ("9", ""), ("", "9"))
   for stroke in awkward_signs() + awkward_letters() {
-    comparison = differences.of_words("1{stroke.anns}2", "1{before}{stroke.bos}{after}2")
+    comparison = of_words("1{stroke.anns}2", "1{before}{stroke.bos}{after}2")
     expect comparison.keys == [stroke.key]
     expect comparison.differences[0].note.starts_with("The two keyboards made")
     expect comparison.differences[1..] == if before == after { [] } else { [:extra_letter] }

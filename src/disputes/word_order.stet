@@ -1,7 +1,7 @@
 // Finds words that have moved, so that the rest of two answers can be compared without that.
 import unicode
 import ./alignment
-import ./differences { Pair }
+import ./slips { bare_letters, Pair }
 
 // If the words that both answers have are in another order, returns the parts to compare: each word
 // with its counterpart, the words that have none, and what's between them.
@@ -42,7 +42,7 @@ fn ends_a_word(character: Char) -> Bool {
 
 // A word such as & has no letters to go by.
 fn key_of(word: Str) -> Text {
-  letters = differences.bare_letters(word)
+  letters = bare_letters(word)
   if letters.is_empty() { word } else { letters }
 }
 
@@ -54,7 +54,7 @@ fn partners_of(upper: Split, lower: Split) -> Partners {
   var candidates = List<(Int, Size, Size)>()
   for i, word in upper.words {
     for j, other in lower.words {
-      if upper.keys[i] == lower.keys[j] { candidates.push((differences.slips(word, other), i, j)) }
+      if upper.keys[i] == lower.keys[j] { candidates.push((slips.between(word, other), i, j)) }
     }
   }
 
@@ -103,7 +103,7 @@ fn paired_joints(upper: Split, lower: Split, partners: Partners) -> List<Pair> {
   if all_slips(stayed) < all_slips(moved) { stayed } else { moved }
 }
 
-fn all_slips(parts: [Pair]) -> Int { parts.sum(it => differences.slips(it.first, it.second)) }
+fn all_slips(parts: [Pair]) -> Int { parts.sum(it => slips.between(it.first, it.second)) }
 
 // Two words that are still neighbors should have the same joint. The rest may have gone anywhere.
 fn moved_joints(upper: Split, lower: Split, partners: Partners) -> List<Pair> {

@@ -1,5 +1,6 @@
 // Words in another order, with anything between them and any other slip.
-import ./differences { Difference, of_words }
+import ./differences { Difference }
+import ./words { of_words }
 
 fn check(first: Str, second: Str, expected: [Difference]) {
   wanted = Difference.all.filter(it => expected.has(it))
@@ -103,7 +104,7 @@ test "if two parts change places with their hyphens and commas, only the order i
   check(front + between[at - 1] + back, back + between[at - 1] + front, [:word_order])
 }
 
-const slips: List<(Text, Text, List<Difference>)> = [
+const other_slips: List<(Text, Text, List<Difference>)> = [
   ("Wit", "wit", [:capital]),
   ("Wít", "Wit", [:accent]),
   ("Wít", "Wi\u{301}t", [:two_accents]),
@@ -124,7 +125,7 @@ test "a slip in a word that has moved is named as it would be alone" (picks: [Pi
   (words, moved, _) = shuffled(picks)
   if words == moved { return }
   (from, to) = (each(0..=3), each(0..=3))
-  for (meant, slip, kinds) in slips {
+  for (meant, slip, kinds) in other_slips {
     var first = copy words, second = copy moved
     first.insert(from, meant)
     second.insert(to, slip)

@@ -1,5 +1,7 @@
+import ./alignment { characters }
+
 // The columns that differ, each written as "first/second".
-fn marked(comparison: Comparison) -> List<Text> {
+pub fn marked(comparison: Comparison) -> List<Text> {
   comparison.columns.filter(it => it.first != it.second).map(it => "{it.first}/{it.second}")
 }
 
@@ -49,15 +51,15 @@ test "a joiner that only one answer has isn't blamed on the letter before it" {
     and difference.note.contains("invisible")
 }
 
-fn notes(first: Str, second: Str) -> List<Text> {
+fn notes_on(first: Str, second: Str) -> List<Text> {
   of_words(first, second).differences.map(it => Text(it.note))
 }
 
 const swap_note = "Two letters are swapped."
 
 test "two letters that have changed places are said to be swapped" {
-  expect notes("Marie", "Maire") == [swap_note] and notes("Thijs", "Thjis") == [swap_note]
-  expect notes("Anne", "Ane") == [Difference.extra_letter.note]
+  expect notes_on("Marie", "Maire") == [swap_note] and notes_on("Thijs", "Thjis") == [swap_note]
+  expect notes_on("Anne", "Ane") == [Difference.extra_letter.note]
 }
 
 test "a capital that stays at the front isn't part of a swap" {
@@ -67,15 +69,6 @@ test "a capital that stays at the front isn't part of a swap" {
 
 test "an accent doesn't hide a capital on the same letter" {
   check_words("Émile", "emile", ["É/e"], [:accent, :capital])
-}
-
-test "a swapped day and month is told from other mistakes in a date" {
-  expect of_dates("03-02-2027", "02-03-2027").differences == [:day_and_month]
-  expect marked(of_dates("03-02-2027", "02-03-2027")) == ["3/2", "2/3"]
-  expect of_dates("01-12-2026", "12-01-2027").differences == [:day_and_month, :year]
-  expect of_dates("02-02-2026", "02-02-2027").differences == [:year]
-  expect of_dates("03-02-2027", "02-04-2027").differences == [:day, :month]
-  expect of_dates("12-02-2027", "21-02-2027").differences == [:day]
 }
 
 fn check_nothing_is_hidden(first: Str, second: Str) {
@@ -182,10 +175,10 @@ fn swaps_of(name: Str) -> List<Text> {
 test "a swap is named and marked wherever it is" {
   name = names[each(0..names.size)]
   for swapped in swaps_of(name) {
-    expect notes(name, swapped) == [swap_note] and notes(swapped, name) == [swap_note]
+    expect notes_on(name, swapped) == [swap_note] and notes_on(swapped, name) == [swap_note]
     expect marked(of_words(name, swapped)).size == 2
     for again in swaps_of("Fleur") {
-      expect notes("{name} Fleur", "{swapped} {again}") == [swap_note]
+      expect notes_on("{name} Fleur", "{swapped} {again}") == [swap_note]
     }
   }
 }
@@ -203,8 +196,8 @@ test "a swap and another slip are both named, whichever comes first" {
   for name in names {
     for swapped in swaps_of(name) {
       expected = [Text(swap_note), Text(kind.note)].sorted()
-      expect notes("{name} {meant}", "{swapped} {slip}").sorted() == expected
-      expect notes("{slip} {name}", "{meant} {swapped}").sorted() == expected
+      expect notes_on("{name} {meant}", "{swapped} {slip}").sorted() == expected
+      expect notes_on("{slip} {name}", "{meant} {swapped}").sorted() == expected
     }
   }
 }
@@ -214,8 +207,8 @@ test "a letter that's dropped or changed isn't taken for a swap" {
   for i, letter in characters(name) {
     if not has_letter(letter) { continue }
     (before, after) = (characters(name)[..i].join(""), characters(name)[i + 1..].join(""))
-    expect notes(name, before + after) == [Difference.extra_letter.note]
-    expect notes(name, "{before}x{after}") == [Difference.letter.note]
+    expect notes_on(name, before + after) == [Difference.extra_letter.note]
+    expect notes_on(name, "{before}x{after}") == [Difference.letter.note]
   }
 }
 
@@ -234,37 +227,4 @@ test "on one letter, an accent and a capital are each named just if they differ"
       expect found.has(:capital) == (is_capital != is_other_capital)
     }
   }
-}
-
-fn check_answers(kind: Kind, pair: (Str, Str), columns: List<Text>, found: List<Difference>) {
-  comparison = of_answers(kind, pair.0, pair.1)
-  expect marked(comparison) == columns and comparison.differences == found
-  expect of_answers(kind, pair.1, pair.0).differences == found and comparison.keys.is_empty()
-}
-
-test "times that are twelve hours apart get only the note on morning and evening" {
-  check_answers(:time, ("09:05", "21:05"), ["0/2", "9/1"], [:morning_or_evening])
-  check_answers(:time, ("00:30", "12:30"), ["0/1", "0/2"], [:morning_or_evening])
-  check_answers(:time, ("09:05", "21:50"), ["0/2", "9/1", "0/5", "5/0"], [:hour, :minutes])
-  check_answers(:time, ("09:05", "20:05"), ["0/2", "9/0"], [:hour])
-  check_answers(:time, ("09:05", "09:06"), ["5/6"], [:minutes])
-}
-
-test "a weight or a length is said to differ, with no word of letters" {
-  check_answers(:weight, ("3450", "3540"), ["4/5", "5/4"], [:weight])
-  check_answers(:weight, ("950", "3950"), ["/3"], [:weight])
-  check_answers(:length, ("50", "50½"), ["/½"], [:length])
-  check_answers(:length, ("51", "50½"), ["1/0", "/½"], [:length])
-}
-
-test "an empty answer of any kind is just said to be empty" {
-  (kind, answer) = each(
-    (Kind.words, "Noor"),
-    (Kind.date, "05-06-2030"),
-    (Kind.time, "09:05"),
-    (Kind.weight, "3450"),
-    (Kind.length, "50½"),
-  )
-
-  check_answers(kind, (answer, ""), characters(answer).map(it => "{it}/"), [:left_empty])
 }

@@ -1,13 +1,14 @@
 // Two names that are the other way round.
 import test_tabs { BrowserTab, css }
 import server/scenarios
-import ../share/inscription { Extra, original_fields }
-import ./cast { asked, entry, parents, with_line }
-import ./choosing { NewLine }
-import ./disputes/differences { Difference }
-import ./forms { notes }
-import ./main { play }
-import ./plate { Order, Spellers }
+import ../../share/inscription { Extra, original_fields }
+import ../cast { asked, entry, parents, with_line }
+import ../choosing { NewLine }
+import ../forms { notes }
+import ../main { play }
+import ../plate { Order, Spellers }
+import ../progress { verdict }
+import ../state { State }
 
 with scenarios
 
@@ -176,7 +177,7 @@ test "two names that are the other way round get just that note, and each one's 
         expect comparison.differences == Difference.all.filter(it => it == :order or slips.has(it))
         expect comparison.keys.sorted()
           == slips.filter_map(it => key_for(it).map(k => Text(k))).sorted()
-        expect comparison.columns == differences.of_words(answers[i].1, answers[i].2).columns
+        expect comparison.columns == of_words(answers[i].1, answers[i].2).columns
       }
     }
   }
@@ -212,5 +213,5 @@ test "a place, an empty answer or a name with other letters is explained by itse
   )
 
   expect explained([(:first_name, anns.0, bos.0), (field, anns.1, bos.1)])
-    == [differences.of_words(anns.0, bos.0), differences.of_words(anns.1, bos.1)]
+    == [of_words(anns.0, bos.0), of_words(anns.1, bos.1)]
 }
