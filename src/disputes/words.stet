@@ -2,7 +2,7 @@
 import unicode
 import ./alignment { Piece }
 import ./differences { Column, Comparison, Difference, each_once }
-import ./keyboards
+import ./keyboards { Key }
 import ./slips { differences_in_column, has_one_capital, inked }
 import ./word_order
 
@@ -22,7 +22,7 @@ pub fn of_words(first: Str, second: Str) -> Comparison {
 
   if pieces.any(piece => piece is :swap(_, _)) { found.push(:swapped_letters) }
 
-  var keys = List<Text>(), rest = List<Column>()
+  var keys = List<Key>(), rest = List<Column>()
   for column in pieces.flat_map(piece => with_letters_put_back(piece)) {
     match keyboards.key_for(column.first, column.second) {
       some(key) => if not keys.has(key) { keys.push(key) }
@@ -30,8 +30,8 @@ pub fn of_words(first: Str, second: Str) -> Comparison {
     }
   }
 
-  found += keys.map(it => settled_by(it)) + differences_in(rest)
-  Comparison { columns, differences: each_once(found), keys }
+  found += keys.map(it => it.settles) + differences_in(rest)
+  Comparison { columns, differences: each_once(found), keys: keys.map(it => it.text) }
 }
 
 fn with_letters_put_back(piece: Piece) -> List<Column> {
@@ -50,13 +50,6 @@ fn with_letters_put_back(piece: Piece) -> List<Column> {
 }
 
 fn small(letter: Str) -> Text { unicode.nfc(unicode.lower(letter)) }
-
-table settled_by(key: Str) -> Difference {
-  "'"  => :two_apostrophes
-  "-"  => :two_hyphens
-  " "  => :two_spaces
-  else => :two_accents
-}
 
 fn differences_in(columns: [Column]) -> List<Difference> {
   (first, second) = (columns.map(it => it.first).join(""), columns.map(it => it.second).join(""))
