@@ -1,5 +1,6 @@
 // Points out the characters that are easy to paint wrong, since an accent is small on paper.
 import unicode
+import ./ink { inked }
 
 // `note` is for an accent that has a name here.
 pub data Letter { text: Text, needs_care: Bool, note: Text? }
@@ -31,11 +32,7 @@ const plain = ascii_set_where(c => c is 'a'..='z' | 'A'..='Z' | '0'..='9' | ' ')
 // A letter with several accents only gets a note if they all have names, since it would otherwise
 // seem to have fewer.
 fn note(letter: Str) -> Text? {
-  var parts = List<Char>()
-  for part in unicode.nfd(letter).chars {
-    if not unicode.is_default_ignorable(part) { parts.push(part) }
-  }
-
+  parts = inked(unicode.nfd(letter)).chars.list()
   if parts.size < 2 { return none }
 
   names = parts[1..].filter_map(mark => accent_name(mark, parts[0]))

@@ -1,6 +1,7 @@
 // What differs in one character, and so how alike two spellings are.
 import text_search
 import unicode
+import ../ink { inked }
 import ./alignment { characters, is_space_or_sign }
 import ./differences { Column, Difference }
 
@@ -38,13 +39,3 @@ pub fn has_one_capital(column: Column) -> Bool {
 }
 
 fn is_capital(character: Str) -> Bool { character.chars.any(it => unicode.is_upper(it)) }
-
-// Leaves out the joiners and variation selectors that an answer may have.
-pub fn inked(text: Str) -> Text {
-  var kept = ""
-  for character in text.chars {
-    if not unicode.is_default_ignorable(character) { kept.push_char(character) }
-  }
-
-  kept
-}

@@ -1,9 +1,10 @@
 // How two lines of words differ.
 import unicode
+import ../ink { inked }
 import ./alignment { Piece }
 import ./differences { Column, Comparison, Difference, each_once }
 import ./keyboards { Key }
-import ./slips { differences_in_column, has_one_capital, inked }
+import ./slips { differences_in_column, has_one_capital }
 import ./word_order
 
 pub fn of_words(first: Str, second: Str) -> Comparison {
