@@ -1,4 +1,4 @@
-// What differs in one character, and so how alike two spellings are.
+// What differs in characters that are lined up, and so how alike two spellings are.
 import text_search
 import unicode
 import ../ink { inked }
@@ -21,8 +21,24 @@ pub fn between(first: Str, second: Str) -> Int {
   alignment.columns(first, second).sum(column => differences_in_column(column).size)
 }
 
-pub fn differences_in_column(column: Column) -> List<Difference> {
+pub fn differences_in(columns: [Column]) -> List<Difference> {
+  (first, second) = (columns.map(it => it.first).join(""), columns.map(it => it.second).join(""))
+
+  // One column needn't show either of these. A joiner can change where a character ends, and the
+  // look-alike of ĳ is two characters. No two answers pass both tests.
+  if first != second {
+    if inked(first) == inked(second) { return [:invisible] }
+    if unicode.nfkc(first) == unicode.nfkc(second) { return [:look_alike] }
+  }
+
+  columns.flat_map(differences_in_column)
+}
+
+fn differences_in_column(column: Column) -> List<Difference> {
   if column.first == column.second { return [] }
+
+  // The same two tests find one that's beside other slips. A joiner comes first, since the rest
+  // look at the characters without it.
   (first, second) = (inked(column.first), inked(column.second))
   if first == second { return [:invisible] }
   if unicode.nfkc(first) == unicode.nfkc(second) { return [:look_alike] }

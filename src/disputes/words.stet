@@ -1,10 +1,9 @@
 // How two lines of words differ.
 import unicode
-import ../ink { inked }
 import ./alignment { Piece }
 import ./differences { Column, Comparison, Difference, each_once }
 import ./keyboards { Key }
-import ./slips { differences_in_column, has_one_capital }
+import ./slips { differences_in, has_one_capital }
 import ./word_order
 
 pub fn of_words(first: Str, second: Str) -> Comparison {
@@ -51,12 +50,3 @@ fn with_letters_put_back(piece: Piece) -> List<Column> {
 }
 
 fn small(letter: Str) -> Text { unicode.nfc(unicode.lower(letter)) }
-
-fn differences_in(columns: [Column]) -> List<Difference> {
-  (first, second) = (columns.map(it => it.first).join(""), columns.map(it => it.second).join(""))
-  if first != second and unicode.nfkc(first) == unicode.nfkc(second) { return [:look_alike] }
-
-  // A joiner can change where one character ends, so the columns needn't show this.
-  if first != second and inked(first) == inked(second) { return [:invisible] }
-  columns.flat_map(differences_in_column)
-}

@@ -51,6 +51,10 @@ test "a joiner that only one answer has isn't blamed on the letter before it" {
     and difference.note.contains("invisible")
 }
 
+test "a look-alike is named as one even if it has a joiner too" {
+  check_words("de Ａ", "De A\u{200d}", ["d/D", "Ａ/A\u{200d}"], [:capital, :look_alike])
+}
+
 fn notes_on(first: Str, second: Str) -> List<Text> {
   of_words(first, second).differences.map(it => Text(it.note))
 }
