@@ -8,9 +8,9 @@ import ./account_mail
 import ./history
 import ./notices
 import ./plate { Plate }
-import ./progress
 import ./roles { Role }
 import ./state { database, State, UserName }
+import ./turns
 
 // Someone whom the painter wants to ask.
 pub data Contact { name: UserName, email: Text }
@@ -68,7 +68,7 @@ Reminder is backend.Change {
     plate = access.plate_to_manage(db, painter, tx, @id)
     plate.check_open()
     check_is_asked(plate, @user_id)
-    if not progress.is_awaited(@user_id, plate, db.envelopes_of(@id)) {
+    if not turns.is_awaited(@user_id, plate, db.envelopes_of(@id)) {
       fail calls.invalid("They've already answered.")
     }
 

@@ -9,9 +9,10 @@ import server/members { Member }
 import ./account
 import ./mail_settings { Mailer }
 import ./plate { Plate }
-import ./progress { Task }
+import ./progress
 import ./roles { Role }
 import ./state { database, State }
+import ./turns { Task }
 
 pub type News = your_turn | agreed | locked | canceled
 
@@ -70,7 +71,7 @@ fn send(mailer: Mailer, site_url: Href, notice: Notice) {
 // Returns the subject and the text, or none if the plate has moved on since this was queued.
 pub fn compose(db: State, site_url: Href, member: Member, id: Str, news: News) -> (Text, Text)? {
   plate = try db.plates.get(id)
-  if member.disabled or not is_still_true(db, id, plate, member, news) { return none }
+  if member.disabled or not is_still_true(plate, member, news) { return none }
 
   link: Href = if news == :agreed {
     "{site_url}/plates/{id}/sheet"
@@ -79,28 +80,29 @@ pub fn compose(db: State, site_url: Href, member: Member, id: Str, news: News) -
   }
 
   about = if news == :agreed { plate.order.name } else { plate.order.message }
-  (subject, text) = wording(news, progress.task_of(member.id, plate, db.envelopes_of(id)))
+  (subject, text) = try wording(news, turns.of(member.id, plate, db.envelopes_of(id))?.task)
   (
     subject,
     "Dear {account.name_of(db, member.id)},\n\n{plate.occasion.title}: {about}\n\n{text}\n\n{link}\n",
   )
 }
 
-fn is_still_true(db: State, id: Str, plate: Plate, member: Member, news: News) -> Bool {
+fn is_still_true(plate: Plate, member: Member, news: News) -> Bool {
   is_asked = plate.spellers.has(member.id)
   match news {
-    :your_turn => is_asked and progress.is_awaited(member.id, plate, db.envelopes_of(id))
+    :your_turn | :canceled => is_asked
     :agreed => member.role >= Role.painter.rank() and progress.status(plate) == :agreed
     :locked => is_asked and plate.stage == :locked
-    :canceled => is_asked
   }
 }
 
-table wording(news: News, task: Task) -> (Str, Str) {
-  :your_turn | :whole_entry => ("Please spell a plate", "Please type its names and date by yourself. Another relative does the same.")
-  :your_turn | :new_lines   => ("Please fill in the rest of a plate", "The painter has added to this plate. Please fill in what's new by yourself. Another relative does the same.")
-  :your_turn | :retyping    => ("Please type a line again", "A line isn't agreed yet, so you're both asked to check it and type it again.")
-  :agreed    | _            => ("An inscription is agreed", "Both relatives agree on every line. It's ready for you to read and lock.")
-  :locked    | _            => ("The inscription is locked", "It will be painted as you both typed it. Thank you.")
-  :canceled  | _            => ("The plate has been canceled", "There's nothing more for you to do.")
+// Nothing is said to someone whose turn is over.
+table wording(news: News, task: Task?) -> (Str, Str)? {
+  :your_turn | none               => none
+  :your_turn | some(:whole_entry) => ("Please spell a plate", "Please type its names and date by yourself. Another relative does the same.")
+  :your_turn | some(:new_lines)   => ("Please fill in the rest of a plate", "The painter has added to this plate. Please fill in what's new by yourself. Another relative does the same.")
+  :your_turn | some(:retyping)    => ("Please type a line again", "A line isn't agreed yet, so you're both asked to check it and type it again.")
+  :agreed    | _                  => ("An inscription is agreed", "Both relatives agree on every line. It's ready for you to read and lock.")
+  :locked    | _                  => ("The inscription is locked", "It will be painted as you both typed it. Thank you.")
+  :canceled  | _                  => ("The plate has been canceled", "There's nothing more for you to do.")
 }

@@ -6,6 +6,7 @@ import ./disputes/explaining { explain }
 import ./plate { Doubt, Plate }
 import ./sealing { Envelopes }
 import ./state { State }
+import ./turns
 
 // These are in the order in which they need the painter.
 pub table Status | label: Str {
@@ -63,31 +64,12 @@ pub fn verdict(db: State, plate: Plate, field: Field) -> Verdict {
   }
 }
 
-// Whether any line is waiting for this relative.
-pub fn is_awaited(user_id: Str, plate: Plate, envelopes: Envelopes) -> Bool {
-  plate.stage == :open
-    and plate.fields.any(
-      field => sealing.waits_for(user_id, plate.line(field), envelopes.get(field))
-    )
-}
-
-// What a relative who is awaited has to do.
-pub type Task = whole_entry | new_lines | retyping
-
-pub fn task_of(user_id: Str, plate: Plate, envelopes: Envelopes) -> Task {
-  awaited = plate.fields.filter(
-    field => sealing.waits_for(user_id, plate.line(field), envelopes.get(field))
-  )
-  if awaited.any(field => plate.line(field).is_to_retype()) { return :retyping }
-  if awaited.size == plate.fields.size { :whole_entry } else { :new_lines }
-}
-
 pub data Speller { id: Text, name: Text, is_awaited: Bool }
 
-pub fn speller(db: State, id: Str, plate: Plate, user_id: Str) -> Speller {
+pub fn speller(db: State, plate: Plate, envelopes: Envelopes, user_id: Str) -> Speller {
   Speller {
     id: user_id,
     name: account.name_of(db, user_id),
-    is_awaited: is_awaited(user_id, plate, db.envelopes_of(id)),
+    is_awaited: turns.is_awaited(user_id, plate, envelopes),
   }
 }

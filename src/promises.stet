@@ -18,6 +18,7 @@ import ./sheet
 import ./spelling
 import ./state { State, UserName }
 import ./studio
+import ./turns
 
 // Whichever relative goes first, one answer changes nothing on the plate. With the second, the line
 // is agreed just if the two match apart from surrounding spaces, and it then says what both typed.
@@ -234,7 +235,15 @@ fn change_answer(edit db: State, reader_id: Str?, secret: Secret) -> Bool {
 proof fn same_turn(one: Envelopes, other: Envelopes, plate: Plate) {
   require every field: Field { one.get(field)?.owner == other.get(field)?.owner }
   claim every user_id: Text {
-    progress.is_awaited(user_id, plate, one) == progress.is_awaited(user_id, plate, other)
+    identical(turns.of(user_id, plate, one), turns.of(user_id, plate, other))
+      and turns.is_awaited(user_id, plate, one) == turns.is_awaited(user_id, plate, other)
+  }
+
+  prove every user_id: Text {
+    identical(
+      plate.fields.filter(field => turns.waits_for(user_id, plate, one, field)),
+      plate.fields.filter(field => turns.waits_for(user_id, plate, other, field)),
+    )
   }
 }
 

@@ -35,11 +35,6 @@ pub fn Envelopes.set(edit self, field: Field, take envelope: Envelope?) {
   }
 }
 
-// Whether the line is waiting for this relative's answer.
-pub fn waits_for(user_id: Str, line: Line, envelope: Envelope?) -> Bool {
-  not line.is_agreed() and envelope?.owner != user_id
-}
-
 // Only signing in makes a User, so this can't be asked for someone else's answer, or by an email.
 pub fn own_answer(user: User, envelope: Envelope?) -> Text? {
   claim (result is not none) == (envelope?.owner == user.id)

@@ -20,16 +20,27 @@ pub spec fn is_valid(
   now: Moment,
 ) -> Bool {
   rules.is_speller(plate, user_id)
-    and plate.stage == :open
     and plate.revision == revision
+    and is_their_turn(plate, sealed, user_id, typed)
+    and plate.fields.all(field => {
+      typed.get(field) is not some(answer)
+        or answers.problem(plate.occasion, field, answer, now) is none
+    })
+}
+
+// Whether the plate is open and some lines wait for this relative, and they've typed just those.
+pub spec fn is_their_turn(
+  plate: Plate,
+  sealed: Envelopes,
+  user_id: Str,
+  typed: Map<Field, Text>,
+) -> Bool {
+  plate.stage == :open
     and plate.fields.any(field => typed.has(field))
     and typed.all((field, _) => plate.fields.has(field))
     and plate.fields.all(field => {
-      is_awaited = plate.line(field) is not :agreed(_) and sealed.get(field)?.owner != user_id
-      match typed.get(field) {
-        none => not is_awaited
-        some(answer) => is_awaited and answers.problem(plate.occasion, field, answer, now) is none
-      }
+      typed.has(field)
+        == (plate.line(field) is not :agreed(_) and sealed.get(field)?.owner != user_id)
     })
 }
 

@@ -19,6 +19,7 @@ import ./rules
 import ./sealing { Envelopes }
 import ./sending_spec { Slot }
 import ./state { State }
+import ./turns { Turn }
 
 // A plate, as one of its relatives sees it.
 pub data Request {
@@ -35,6 +36,7 @@ pub data Request {
   other: Speller,
   lines: List<ShownLine>,
   my_sealed: Map<Field, Text>,
+  my_turn: Turn?,
 }
 
 export query mine(user: User, db: State) -> List<Request> {
@@ -57,10 +59,11 @@ pub fn request(db: State, user: User, id: Str, plate: Plate) -> Request {
     painter: account.name_of(db, plate.painter_id),
     status: progress.status(plate),
     am_first: user.id == plate.spellers.first,
-    me: progress.speller(db, id, plate, user.id),
-    other: progress.speller(db, id, plate, plate.spellers.other(user.id)),
+    me: progress.speller(db, plate, envelopes, user.id),
+    other: progress.speller(db, plate, envelopes, plate.spellers.other(user.id)),
     lines: progress.shown_lines(db, plate),
     my_sealed: sealing.own_answers(user, plate.fields, envelopes),
+    my_turn: turns.of(user.id, plate, envelopes),
   }
 }
 
@@ -223,14 +226,11 @@ fn report_comparison(edit db: State, edit tx: Tx, id: Str, was: Plate, now: Plat
 }
 
 fn check_turn(user_id: Str, plate: Plate, envelopes: Envelopes, typed: Map<Field, Text>) {
-  if not progress.is_awaited(user_id, plate, envelopes) {
-    fail calls.invalid("You've already sent your answers.")
-  }
+  claim succeeds == sending_spec.is_their_turn(plate, envelopes, user_id, typed)
 
-  fits = typed.all((field, _) => plate.fields.has(field)) and plate.fields.all(field => {
-    typed.has(field) == sealing.waits_for(user_id, plate.line(field), envelopes.get(field))
-  })
-
+  turn =
+    turns.of(user_id, plate, envelopes) else fail calls.invalid("You've already sent your answers.")
+  fits = typed.all((field, _) => turn.fields.has(field)) and turn.fields.all(it => typed.has(it))
   if not fits { fail calls.invalid(out_of_date) }
 }
 

@@ -42,8 +42,9 @@ export query list(painter: Staff, db: State, now: Now) -> List<Summary> {
 }
 
 pub fn summary(db: State, id: Str, plate: Plate, today: time.Date) -> Summary {
-  first = progress.speller(db, id, plate, plate.spellers.first)
-  second = progress.speller(db, id, plate, plate.spellers.second)
+  envelopes = db.envelopes_of(id)
+  first = progress.speller(db, plate, envelopes, plate.spellers.first)
+  second = progress.speller(db, plate, envelopes, plate.spellers.second)
   Summary {
     id,
     name: plate.order.name,
@@ -116,14 +117,15 @@ pub data Overview {
 
 export query get(painter: Staff, db: State, id: Text) -> Overview {
   plate = access.studio_plate(db, painter, id)
+  envelopes = db.envelopes_of(id)
   Overview {
     id,
     revision: plate.revision,
     occasion: plate.occasion,
     details: Details(plate),
     status: progress.status(plate),
-    first: progress.speller(db, id, plate, plate.spellers.first),
-    second: progress.speller(db, id, plate, plate.spellers.second),
+    first: progress.speller(db, plate, envelopes, plate.spellers.first),
+    second: progress.speller(db, plate, envelopes, plate.spellers.second),
     lines: progress.shown_lines(db, plate),
   }
 }

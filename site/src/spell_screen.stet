@@ -81,11 +81,11 @@ fn next_step(request: Request) -> (Text, Text) {
       "You agree on every line",
       "{request.painter} will read it once more, and lock it. Until then, you can reopen a line.",
     )
-    _ if not request.me.is_awaited => (
+    _ if request.my_turn is none => (
       "Waiting for {other}",
       "Your answers are sealed until {other} has sent theirs. We'll email you if anything differs.",
     )
-    _ if request.lines.any(line => is_mine_to_type(request, line) and line.verdict != :blank) => (
+    _ if request.my_turn?.task == :retyping => (
       "Please check, and type again",
       "You and {other} both retype each marked line, even if you were right the first time.",
     )
@@ -101,8 +101,7 @@ view AnswerForm(request: Request, edit typing: Typing) {
   var doubted: Field? = none
 
   fn send() {
-    awaited = request.lines.filter(line => is_mine_to_type(request, line))
-    answers = Map.of(awaited, line => (line.field, @typing.answer(line.field)))
+    answers = Map.of(request.my_turn?.fields else [], field => (field, @typing.answer(field)))
     await Server.spelling.send(request.id, request.revision, answers)
     @typing = Typing {}
 
@@ -131,7 +130,7 @@ view AnswerForm(request: Request, edit typing: Typing) {
         >
           if request.my_sealed.get(field) is some(answer) {
             <SealedAnswer text={inscription.lettering(field, answer, request.date_style)}/>
-          } else if is_mine_to_type(request, line) {
+          } else if request.my_turn is some(turn) and turn.fields.has(field) {
             if line.verdict != :blank {
               <p>"Type it again, as it should be painted:"</p>
             }
@@ -145,12 +144,12 @@ view AnswerForm(request: Request, edit typing: Typing) {
         </LineView>
       }
     </ul>
-    if @has_sealed or request.me.is_awaited {
+    if @has_sealed or request.my_turn is not none {
       <footer>
         if @has_sealed {
           <button type="button" on.click={await take_back()}>"Change my answers"</button>
         }
-        if request.me.is_awaited { <button class="primary">"Send my answers"</button> }
+        if request.my_turn is not none { <button class="primary">"Send my answers"</button> }
       </footer>
     }
   </form>
@@ -177,10 +176,6 @@ fn authors(request: Request) -> Authors {
   } else {
     Authors { first: other, second: "You" }
   }
-}
-
-fn is_mine_to_type(request: Request, line: ShownLine) -> Bool {
-  request.me.is_awaited and not request.my_sealed.has(line.field) and line.verdict is not :agreed(_)
 }
 
 fn keys(verdict: Verdict) -> List<Text> {
