@@ -24,15 +24,6 @@ pub fn record(edit db: State, edit tx: Tx, id: Str, what: Happening) {
 // Records the lines that differ between `was` and `now`.
 pub fn record_comparison(edit db: State, edit tx: Tx, id: Str, was: Plate, now: Plate) {
   claim identical(db, State { ..old db, history: db.history })
-  claim every key: (Text, Text) {
-    db.history.row(key) == (old db).history.row(key)
-      or ((old db).history.row(key) is none
-        and db.history.row(key) is some(Event { at: _, by, what: :compared(first, second, lines) })
-        and by == person(old db, old tx, old tx.user_id)
-        and first == person(old db, old tx, now.spellers.first)
-        and second == person(old db, old tx, now.spellers.second)
-        and every compared in lines { compared.line == now.line(compared.field) })
-  }
 
   fields = now.fields.filter(field => now.line(field) != was.line(field))
   lines = fields.map(field => ComparedLine { field, line: now.line(field) })

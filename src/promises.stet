@@ -70,9 +70,14 @@ pub fn painter_sees_no_sealed_answer(
 ) -> ProofOnly<Bool> fails nothing {
   claim result
 
+  spec earlier = db
   overview = outcome(() => studio.get(painter, db, asked_id))
   to_paint = outcome(() => sheet.get(painter, db, asked_id))
   if not change_answer(edit db, painter.id, secret) { return proof_only(true) }
+  proof if db.plates.row(asked_id) is some(plate) {
+    same_turn(earlier.envelopes_of(asked_id), db.envelopes_of(asked_id), plate)
+  }
+
   overview_after = outcome(() => studio.get(painter, db, asked_id))
   to_paint_after = outcome(() => sheet.get(painter, db, asked_id))
   proof_only(identical(overview, overview_after) and identical(to_paint, to_paint_after))
@@ -176,6 +181,9 @@ pub fn refused_send_tells_nothing(
 
   var one = copy db
   if not change_answer(edit db, tx.user_id, secret) { return proof_only(true) }
+  proof if db.plates.row(id) is some(plate) {
+    same_turn(one.envelopes_of(id), db.envelopes_of(id), plate)
+  }
 
   // allow(lost-edit): only the replies are compared.
   before = outcome(() => spelling.send(edit one, edit tx, id, revision, typed))

@@ -1,7 +1,6 @@
 // What a relative sees of a plate, and how they answer.
 import calls
 import time
-import unicode
 import server/backend { Tx, User }
 import server/jobs
 import ../share/dates { DateStyle }
@@ -10,14 +9,13 @@ import ../share/occasions { Occasion }
 import ./access
 import ./account
 import ./answers
-import ./events { Event }
 import ./history
 import ./notices
 import ./plate { out_of_date, Plate }
 import ./progress { ShownLine, Speller, Status }
 import ./rules
 import ./sealing { Envelopes }
-import ./sending_spec { Slot }
+import ./sending_spec
 import ./state { State }
 import ./turns { Turn }
 
@@ -67,6 +65,9 @@ pub fn request(db: State, user: User, id: Str, plate: Plate) -> Request {
   }
 }
 
+// Seals each answer, or compares it with the other relative's if that has come. A comparison goes
+// in the history, and whoever is next gets an email.
+//
 // `typed` has an answer for each line that waits for the user. `revision` is the one that they saw,
 // so that an answer which arrives late can't count toward a later round.
 export mutation send(
@@ -76,100 +77,37 @@ export mutation send(
   revision: Int,
   typed: Map<Field, Text>,
 ) {
-  // A line that this call settles says what the caller typed. State.rules covers the other
-  // relative.
-  claim if succeeds and (old db).plates.row(id) is some(was) and db.plates.row(id) is some(now) {
-    every field: Field {
-      if now.line(field) is :agreed(text) and was.line(field) != :agreed(text) {
-        typed.get(field) is some(answer) and text == unicode.trim(answer)
-      }
-    }
-  }
-
   // It's accepted just if it's valid, so the rules aren't kept by refusing everything.
-  claim succeeds
-    == ((old db).plates.row(id) is some(was)
-      and sending_spec.is_valid(
-        was,
-        (old db).envelopes_of(id),
-        old tx.user_id,
-        revision,
-        typed,
-        old tx.now,
-      ))
+  claim succeeds == sending_spec.is_valid(old db, old tx, id, revision, typed)
 
-  // What it seals, agrees or disputes is what the caller typed, and it leaves the other lines
-  // alone.
-  claim if succeeds and (old db).plates.row(id) is some(was) {
-    db.plates.row(id) is some(now) and every field: Field {
-      sending_spec.records(
-        was,
-        old tx.user_id,
-        typed.get(field),
-        Slot { line: was.line(field), envelope: (old db).envelopes_of(id).get(field) },
-        Slot { line: now.line(field), envelope: db.envelopes_of(id).get(field) },
-      )
-    }
+  // It saves what was typed in its lines and envelopes, and nowhere else.
+  claim if succeeds {
+    sending_spec.records_all(old db, db, id, old tx.user_id, typed)
   }
 
-  // An answer is saved nowhere else on the plate.
-  claim if succeeds and (old db).plates.row(id) is some(was) and db.plates.row(id) is some(now) {
-    now == Plate { ..was, lines: now.lines, revision: now.revision }
-      and now.revision == was.revision + (if rules.has_same_lines(was, now) { 0 } else { 1 })
-  }
-
-  // The history only gets lines as they are on the plate, under the relatives' own names and
-  // addresses.
-  claim if succeeds and (old db).plates.row(id) is some(was) and db.plates.row(id) is some(now) {
-    every key: (Text, Text) {
-      db.history.row(key) == (old db).history.row(key)
-        or (db.history.row(key) is some(Event { at: _, by, what: :compared(first, second, lines) })
-          and by == history.person(old db, old tx, old tx.user_id)
-          and first == history.person(old db, old tx, was.spellers.first)
-          and second == history.person(old db, old tx, was.spellers.second)
-          and every compared in lines { compared.line == now.line(compared.field) })
-    }
-  }
-
-  claim every key: (Text, Text) {
-    (old db).history.row(key) is none or db.history.row(key) == (old db).history.row(key)
-  }
+  claim if succeeds { sending_spec.changes_only_lines(old db, db, id) }
+  claim sending_spec.leaves_others_alone(old db, db, id)
+  claim sending_spec.adds_only_comparisons(old db, db, old tx, id)
 
   // If it only seals answers, it queues no email or other job that could carry them.
   claim if db.plates.row(id)?.revision == (old db).plates.row(id)?.revision {
     identical(tx, old tx)
   }
 
-  // If it compares one line and seals another, the emails that it queues follow from the plate
-  // alone, so they can't carry or hint at what's sealed.
+  // If it compares a line too, its emails follow from the plate alone, and not from what's sealed.
   claim never uses jobs.Queue.add except [notices.tell]
+  claim if succeeds { sending_spec.tells_who_is_next(old db, db, id) }
   claim every notices.tell(_, user_id, plate_id, news) returned _ {
     plate_id == id and db.plates.row(id) is some(now) and sending_spec.is_due(now, user_id, news)
-  }
-
-  claim if succeeds and (old db).plates.row(id) is some(was) and db.plates.row(id) is some(now) {
-    if rules.has_same_lines(was, now) {
-      notices.tell never called
-    } else if now.is_agreed() {
-      notices.tell.calls.size == 1
-    } else {
-      notices.tell.calls.size == 2
-        and notices.tell(user_id: now.spellers.first) called
-        and notices.tell(user_id: now.spellers.second) called
-    }
   }
 
   // An envelope is only opened for the other relative, so the caller's earlier ones stay shut.
   claim before sealing.answer(_, user_id) { user_id == old tx.user_id }
 
-  claim identical(db.names, (old db).names)
-  claim db.plates.differs_only_at((old db).plates, id)
-  claim db.envelopes.differs_only_at((old db).envelopes, id)
-
   var plate = access.plate_to_spell(db, tx.user_id, id)
   var envelopes = db.envelopes_of(id)
   plate.check_revision(revision)
-  check_turn(tx.user_id, plate, envelopes, typed)
+  check_turn(turns.of(tx.user_id, plate, envelopes), typed)
   check_answers(plate, typed, tx.now)
 
   was = copy plate
@@ -191,23 +129,20 @@ fn answer_each(
   claim every field: Field {
     sending_spec.records(
       old plate,
+      plate,
+      old envelopes,
+      envelopes,
       user_id,
+      field,
       typed.get(field),
-      Slot { line: (old plate).line(field), envelope: (old envelopes).get(field) },
-      Slot { line: plate.line(field), envelope: envelopes.get(field) },
     )
   }
 
   for field, text in typed {
     invariant identical(plate, Plate { ..old plate, lines: plate.lines })
     invariant every other: Field {
-      sending_spec.records(
-        old plate,
-        user_id,
-        if _rest.has(other) { none } else { typed.get(other) },
-        Slot { line: (old plate).line(other), envelope: (old envelopes).get(other) },
-        Slot { line: plate.line(other), envelope: envelopes.get(other) },
-      )
+      so_far = if _rest.has(other) { none } else { typed.get(other) }
+      sending_spec.records(old plate, plate, old envelopes, envelopes, user_id, other, so_far)
     }
 
     outcome = sealing.answer(plate.spellers, user_id, text, plate.line(field), envelopes.get(field))
@@ -225,11 +160,8 @@ fn report_comparison(edit db: State, edit tx: Tx, id: Str, was: Plate, now: Plat
   }
 }
 
-fn check_turn(user_id: Str, plate: Plate, envelopes: Envelopes, typed: Map<Field, Text>) {
-  claim succeeds == sending_spec.is_their_turn(plate, envelopes, user_id, typed)
-
-  turn =
-    turns.of(user_id, plate, envelopes) else fail calls.invalid("You've already sent your answers.")
+fn check_turn(awaited: Turn?, typed: Map<Field, Text>) {
+  turn = awaited else fail calls.invalid("You've already sent your answers.")
   fits = typed.all((field, _) => turn.fields.has(field)) and turn.fields.all(it => typed.has(it))
   if not fits { fail calls.invalid(out_of_date) }
 }
