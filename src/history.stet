@@ -21,7 +21,7 @@ pub fn record(edit db: State, edit tx: Tx, id: Str, what: Happening) {
   db.history.insert((id, tx.new_id()), event)
 }
 
-// Records the lines that differ between `was` and `now`.
+// Records the lines that differ between `was` and `now`. `spelling.send` claims what the entry has.
 pub fn record_comparison(edit db: State, edit tx: Tx, id: Str, was: Plate, now: Plate) {
   claim identical(db, State { ..old db, history: db.history })
 

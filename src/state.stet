@@ -66,6 +66,16 @@ pub State is saved_state.Stored {
 
   // This runs after every change, whichever mutation or job made it. If a rule is broken, nothing
   // is saved. state.tests breaks each one on purpose.
+  //
+  // A proved rule takes three steps:
+  // 1. Work out whether it holds, from just the rows that changed.
+  // 2. `keeps_rule` names it, and refuses a change that breaks it as the server runs.
+  // 3. `proved require` has the prover show that no mutation or job can break it. That line never
+  //    runs, so it can't make the call in step 2, and is given its `kept_…` result.
+  //
+  // A helper could take the last two steps, but a failed proof would then point at the helper and
+  // not at a rule, and `stet review` would no longer see the rules. The first rule has no proof, so
+  // it only calls `guard_rule`.
   fn rules(before: State, after: State, edit tx: saved_state.Tx) {
     State { names, plates, envelopes, history } = after
     is_painter = tx.role >= Role.painter.rank()
