@@ -17,6 +17,14 @@ pub fn waits_for(user_id: Str, plate: Plate, envelopes: Envelopes, field: Field)
 
 // Returns none if no line waits for this relative.
 pub fn of(user_id: Str, plate: Plate, envelopes: Envelopes) -> Turn? {
+  claim (result is none) == plate.fields.all(it => not waits_for(user_id, plate, envelopes, it))
+  claim if result is some(turn) {
+    every field: Field {
+      turn.fields.has(field)
+        == (plate.fields.has(field) and waits_for(user_id, plate, envelopes, field))
+    }
+  }
+
   fields = plate.fields.filter(field => waits_for(user_id, plate, envelopes, field))
   if fields.is_empty() { none } else { Turn { task: task_for(fields, plate), fields } }
 }
